@@ -1,0 +1,45 @@
+// A matter and its next step, as they're saved.
+import time { Date }
+import unicode
+import ../share/silence { Limit }
+
+// A form shows the message that follows each `where`.
+pub type Label = Text
+  where not unicode.trim(it).is_empty() and it.char_count() <= 80,
+    "Enter a file label of up to 80 characters."
+
+pub type Task = Text
+  where not unicode.trim(it).is_empty() and it.char_count() <= 200,
+    "Say what happens next, in up to 200 characters."
+
+pub type Note = Text where it.char_count() <= 2_000, "Keep this to 2,000 characters."
+
+// What is to be done, by whom and when.
+pub data Plan { task: Task, owner_id: Text, due: Date }
+
+// A step keeps its `number` when it's replanned, and no other step of its matter ever has that.
+pub data Step { number: Int, plan: Plan }
+
+// The step is part of being open, so an open matter can't be saved with none, or with two.
+pub type Status = open(Step) | closed(Date)
+
+pub data Details { label: Label, about: Note = "", limit: Limit }
+
+// `revision` counts the changes to the matter, starting at 1.
+pub data Matter { details: Details, status: Status, silent_since: Date, revision: Int }
+
+pub fn Matter.new(details: Details, last_worked_on: Date, first: Plan) -> Matter {
+  Matter {
+    details,
+    status: :open(Step { number: 1, plan: first }),
+    silent_since: last_worked_on,
+    revision: 1,
+  }
+}
+
+pub fn Matter.next_step(self) -> Step? {
+  match @status {
+    :open(step) => step
+    :closed(_) => none
+  }
+}
