@@ -1,5 +1,5 @@
 import server/scenarios { anonymous }
-import ./account { joined }
+import ./account { signed_in }
 import ./fixtures { details, march, plan }
 import ./main { play }
 
@@ -15,7 +15,7 @@ fn opening(label: Str) -> Opening {
 
 test "no two matters have the same label, however it's typed" {
   play(() => {
-    ann = joined("ann")
+    ann = signed_in("lena")
     _ = ann.send(Server.matters.open(opening("Okafor estate")))
     expect ann.send(Server.matters.open(opening(" OKAFOR Estate "))) fails e
       and e.message == "Another matter, open or closed, has that label."

@@ -12,6 +12,9 @@ import ./roles { Role }
 pub type UserName = Text
   where not it.is_blank() and it.char_count() <= 100, "Enter a name of up to 100 characters."
 
+// Someone who has left is kept, since the history names them.
+pub data Person { name: UserName, is_active: Bool = true }
+
 // Clients' affairs are confidential, so their rows are private, and all have this owner.
 pub const office = "office"
 
@@ -24,12 +27,17 @@ pub MatterIndexes is store.Indexes<Text, Private<Matter>> {
 }
 
 pub type State {
-  // By user id. Show these to others, and not email addresses.
-  pub names: store.Table<Text, UserName> = store.Table(),
+  pub people: store.Table<Text, Person> = store.Table(),  // by user id
   pub matters: store.Table<Text, Private<Matter>, store.InMemory, MatterIndexes> = store.Table(),
 }
 
 pub State is store.Tables
+
+pub fn State.name_of(self, person_id: Str) -> UserName {
+  @people.get(person_id)?.name else "Someone"
+}
+
+pub fn State.works_here(self, person_id: Str) -> Bool { @people.get(person_id)?.is_active == true }
 
 pub const database = saved_state.Database<State>.new()
 
@@ -38,28 +46,26 @@ pub const store_options: saved_state.Options = saved_state.Options {
   members: members.Options {
     token_transport: :cookie,
     names: :confirmed_emails,
-    // So that an admin who leaves can be removed by another. Any admin can then demote or disable
-    // the rest, so say that in your README.
-    top_role: Role.admin.rank(),
+    top_role: Role.lawyer.rank(),  // so that a lawyer who leaves can be removed by another
   },
 }
 
 pub State is saved_state.Stored {
   keeps_members = true
   keeps_jobs = true
-  staff_role = Role.staff.rank()  // The lowest rank for an export that takes `Staff`.
+  staff_role = Role.lawyer.rank()  // The lowest rank for an export that takes `Staff`.
 
-  // This runs after every change, whichever mutation, job or sign-up made it. If a rule is broken,
-  // nothing is saved. To add a rule, copy one of these, and test it in state.tests.
+  // This runs after every change, whichever mutation made it. If a rule is broken, nothing is
+  // saved.
   fn rules(before: State, after: State, edit tx: saved_state.Tx) {
-    // A new table won't compile until it's listed here. Give it a rule, or write `name: _`.
-    State { names, matters } = after
+    State { people, matters } = after
+    is_lawyer = tx.role >= Role.lawyer.rank()
 
-    only_own_name = names.all_changes(before.names, (member_id, _, _) => member_id == tx.user_id)
-    tx.guard_rule(
-      "only staff can set someone else's name",
-      only_own_name or tx.role >= Role.staff.rank(),
-    )
+    only_renames_self = people.all_changes(before.people, (id, old_person, new_person) => {
+      id == tx.user_id and old_person?.is_active == new_person?.is_active
+    })
+
+    tx.guard_rule("only the lawyer decides who works here", is_lawyer or only_renames_self)
 
     are_kept = matters.all_changes(before.matters, (_, _, stored) => stored?.owner == office)
     tx.guard_rule("a matter is never deleted", are_kept)

@@ -2,10 +2,13 @@
 // would notice if a rule were weakened or removed.
 import ./fixtures { details, march, plan }
 
+const lawyer = Role.lawyer.rank()
+
 // Returns whether the rules let `user_id` make this edit, starting from a State that has
 // one matter.
 fn is_allowed(user_id: Str, role: Int = 0, make_edit: fn(edit State)) -> Bool {
   var before = State {}
+  before.people.insert("ann", Person { name: "Ann" })
   before.matters.insert(
     "1",
     Private(office, Matter(details("Okafor"), march(1), plan("Call", "ann", march(3)))),
@@ -16,10 +19,11 @@ fn is_allowed(user_id: Str, role: Int = 0, make_edit: fn(edit State)) -> Bool {
   tx.broken_rule is none  // It's an Error, whose text() is the rule's message, or else its name.
 }
 
-test "only staff can set someone else's name" {
-  expect is_allowed("ann", current => current.names.put("ann", "Ann"))
-  expect not is_allowed("bo", current => current.names.put("ann", "Ann"))
-  expect is_allowed("bo", Role.staff.rank(), current => current.names.put("ann", "Ann"))
+test "only the lawyer decides who works here" {
+  expect is_allowed("ann", current => current.people.put("ann", Person { name: "Annie" }))
+  expect not is_allowed("ann", current => current.people.put("bo", Person { name: "Bo" }))
+  expect not is_allowed("bo", current => current.people.put("bo", Person { name: "Bo" }))
+  expect is_allowed("lena", lawyer, current => current.people.put("bo", Person { name: "Bo" }))
 }
 
 test "a matter is never deleted" {

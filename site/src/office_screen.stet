@@ -1,0 +1,124 @@
+// The lawyer's settings for the office. Anyone else's query is refused, and they get the error
+// page.
+import avatar { Avatar }
+import widgets/dialog
+import widgets/toasts
+import ../../src/people { Account }
+import ../../src/roles { Role }
+import ./layout { Field }
+import ./shell { Shell }
+
+view OfficeScreen() at "/office" in Shell {
+  live accounts = await Server.people.list()
+
+  <title>"Office"</title>
+  <header><h1>"Office"</h1></header>
+  <div class="columns">
+    <section class="wide">
+      <h2>"People"</h2>
+      <ul class="list">
+        for account in @accounts { <AccountRow account={account}/> }
+      </ul>
+    </section>
+    <section>
+      <h2>"Invite someone"</h2>
+      <InvitationForm/>
+    </section>
+  </div>
+}
+
+view AccountRow(account: Account) {
+  <li tabindex="-1">
+    <Avatar name={account.name}/>
+    <div>{account.name}<small>"{account.role.title} · {account.email}"</small></div>
+    if account.is_invited { <span class="badge">"Invited"</span> }
+    if account.is_disabled { <span class="badge">"No access"</span> }
+    if account.may_change {
+      <div class="row actions">
+        if not account.is_disabled { <RoleButton account={account}/> }
+        <AccessButton account={account}/>
+      </div>
+    }
+  </li>
+}
+
+view RoleButton(account: Account) {
+  live other: Role = if account.role is :lawyer { :assistant } else { :lawyer }
+  live change = "Make {account.name} {if @other is :lawyer { "a lawyer" } else { "an assistant" }}"
+
+  <button
+    class="small ghost"
+    aria-label={@change}
+    on.click={
+      role = copy @other
+      if await dialog.confirm("{@change}?", detail: lawyers_powers, accept: "Change role") {
+        await Server.people.set_role(account.id, role)
+      }
+    }
+  >
+    "Make {@other.name}"
+  </button>
+}
+
+const lawyers_powers = "A lawyer can close matters, and end anyone else's access, including yours."
+
+view AccessButton(account: Account) {
+  fn agrees(question: Str, accept: Str) -> Bool {
+    await dialog.confirm(question, accept: accept, is_destructive: true)
+  }
+
+  if account.is_invited {
+    <button
+      class="small"
+      aria-label="Withdraw {account.name}'s invitation"
+      on.click={
+        if await agrees("Withdraw {account.name}'s invitation?", "Withdraw invitation") {
+          await Server.people.withdraw(account.id)
+        }
+      }
+    >
+      "Withdraw"
+    </button>
+  } else if account.is_disabled {
+    <button
+      class="small"
+      aria-label="Restore {account.name}'s access"
+      on.click={await Server.people.enable(account.id)}
+    >
+      "Restore access"
+    </button>
+  } else {
+    <button
+      class="small"
+      aria-label="End {account.name}'s access"
+      on.click={
+        if await agrees("End {account.name}'s access?", "End access") {
+          await Server.people.disable(account.id)
+        }
+      }
+    >
+      "End access…"
+    </button>
+  }
+}
+
+view InvitationForm() {
+  <form
+    on.submit={
+      await Server.people.invite(form)
+      form.reset()
+      toasts.show("The invitation is on its way.", kind: :success)
+    }
+  >
+    <Field label="Their name" name="name" required autocomplete="off"/>
+    <Field label="Their email" name="email" type="email" required autocomplete="off"/>
+    <label>
+      "Their role"
+      <select name="role">
+        for role in Role.all { <option value={role}>{role.title}</option> }
+      </select>
+    </label>
+    <small class="muted">"Everyone sees every matter. {lawyers_powers}"</small>
+    <button class="primary">"Invite"</button>
+  </form>
+}
