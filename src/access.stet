@@ -17,7 +17,7 @@ pub fn viewer(db: State, user: User) -> Viewer {
   Viewer {
     id: user.id,
     role: roles.with_rank(user.role),
-    reader: private_rows.read_as(state.office),
+    reader: private_rows.read_as(state.row_owner),
   }
 }
 

@@ -12,6 +12,7 @@ test "each route keeps to the people that it's for" with scenarios {
   access_test.run(play, set_up_users, [
     :shared("/_calls/reset/*"),
     :shared("/_calls/matters/*"),
+    :shared("/_calls/office/overview"),
   ])
 }
 
@@ -38,7 +39,7 @@ fn set_up_users(name: Str) -> Customer {
   Customer {
     people: [assistant],
     staff: [copy lena],
-    staff_only: ["/_calls/people/*"],
+    staff_only: ["/_calls/people/*", "/_calls/office/* except /_calls/office/overview"],
     refused: [(signed_out, "/_calls/account/me")],
     leavers: [(leaver, lena.new_call(Server.people.disable(leaver_id)))],
   }

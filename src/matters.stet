@@ -16,7 +16,7 @@ export mutation open(user: User, edit db: State, edit tx: Tx, opening: Opening) 
   Opening { details, last_worked_on, first } = opening
   id = tx.new_id()
   check_label(db, id, details.label)
-  db.matters.insert(id, Private(state.office, Matter(details, last_worked_on, first)))
+  db.matters.insert(id, Private(state.row_owner, Matter(details, last_worked_on, first)))
   id
 }
 

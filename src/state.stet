@@ -1,5 +1,7 @@
 // What the server saves, and the rules that it follows. Rows are held in memory, and each change is
 // synced to a log on disk before the reply is sent.
+import time { Date }
+import tzdata
 import unicode
 import server/members
 import server/private_rows { Private }
@@ -16,7 +18,7 @@ pub type UserName = Text
 pub data Person { name: UserName, is_active: Bool = true }
 
 // Clients' affairs are confidential, so their rows are private, and all have this owner.
-pub const office = "office"
+pub const row_owner = "office"
 
 pub data MatterIndexes { label: store.Index<Text> }
 
@@ -29,12 +31,18 @@ pub MatterIndexes is store.Indexes<Text, Private<Matter>> {
 pub type State {
   pub people: store.Table<Text, Person> = store.Table(),  // by user id
   pub matters: store.Table<Text, Private<Matter>, store.InMemory, MatterIndexes> = store.Table(),
+  pub time_zone: Text? = none,  // It's UTC until the lawyer has chosen one.
 }
 
 pub State is store.Tables
 
 pub fn State.name_of(self, person_id: Str) -> UserName {
   @people.get(person_id)?.name else "Someone"
+}
+
+// The date on the office's calendar.
+pub fn State.today(self, now: Moment) -> Date {
+  tzdata.load(@time_zone else "UTC")?.to_local(now).date else time.date(now)
 }
 
 pub fn State.works_here(self, person_id: Str) -> Bool { @people.get(person_id)?.is_active == true }
@@ -58,7 +66,7 @@ pub State is saved_state.Stored {
   // This runs after every change, whichever mutation made it. If a rule is broken, nothing is
   // saved.
   fn rules(before: State, after: State, edit tx: saved_state.Tx) {
-    State { people, matters } = after
+    State { people, matters, time_zone } = after
     is_lawyer = tx.role >= Role.lawyer.rank()
 
     only_renames_self = people.all_changes(before.people, (id, old_person, new_person) => {
@@ -67,7 +75,9 @@ pub State is saved_state.Stored {
 
     tx.guard_rule("only the lawyer decides who works here", is_lawyer or only_renames_self)
 
-    are_kept = matters.all_changes(before.matters, (_, _, stored) => stored?.owner == office)
+    tx.guard_rule("only the lawyer sets the time zone", is_lawyer or time_zone == before.time_zone)
+
+    are_kept = matters.all_changes(before.matters, (_, _, stored) => stored?.owner == row_owner)
     tx.guard_rule("a matter is never deleted", are_kept)
   }
 }

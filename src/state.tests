@@ -11,7 +11,7 @@ fn is_allowed(user_id: Str, role: Int = 0, make_edit: fn(edit State)) -> Bool {
   before.people.insert("ann", Person { name: "Ann" })
   before.matters.insert(
     "1",
-    Private(office, Matter(details("Okafor"), march(1), plan("Call", "ann", march(3)))),
+    Private(row_owner, Matter(details("Okafor"), march(1), plan("Call", "ann", march(3)))),
   )
   var after = copy before, tx = saved_state.fake_tx(user_id, Moment.epoch(), role)
   make_edit(edit after)
@@ -24,6 +24,11 @@ test "only the lawyer decides who works here" {
   expect not is_allowed("ann", current => current.people.put("bo", Person { name: "Bo" }))
   expect not is_allowed("bo", current => current.people.put("bo", Person { name: "Bo" }))
   expect is_allowed("lena", lawyer, current => current.people.put("bo", Person { name: "Bo" }))
+}
+
+test "only the lawyer sets the time zone" {
+  expect not is_allowed("ann", current => { current.time_zone = "Asia/Tokyo" })
+  expect is_allowed("lena", lawyer, current => { current.time_zone = "Asia/Tokyo" })
 }
 
 test "a matter is never deleted" {

@@ -3,13 +3,17 @@
 import avatar { Avatar }
 import widgets/dialog
 import widgets/toasts
+import ../../src/office
 import ../../src/people { Account }
 import ../../src/roles { Role }
 import ./layout { Field }
 import ./shell { Shell }
+import ./time_zone_form { TimeZoneForm }
 
 view OfficeScreen() at "/office" in Shell {
   live accounts = await Server.people.list()
+  live time_zone = await Server.office.time_zone()
+  live time_zones = await Server.office.time_zones()
 
   <title>"Office"</title>
   <header><h1>"Office"</h1></header>
@@ -19,6 +23,8 @@ view OfficeScreen() at "/office" in Shell {
       <ul class="list">
         for account in @accounts { <AccountRow account={account}/> }
       </ul>
+      <h2>"Calendar"</h2>
+      <TimeZoneForm saved={@time_zone} names={@time_zones}/>
     </section>
     <section>
       <h2>"Invite someone"</h2>
