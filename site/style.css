@@ -1,11 +1,43 @@
 @import "stet/look";
 
-/* The build works out the page's colors from this one. `stet doc PAGE-PARTS.look` has the other settings, and the classes. */
-@palette { color: #0f766e }
+/* Ink on warm paper. Amber and red are kept for matters that need attention. */
+@palette { color: #27496d; gray: warm }
 
+:root {
+  --radius: 6px;
+  --font-heading: "Iowan Old Style", Charter, "Palatino Linotype", Georgia, serif;
+}
+
+:root:has(:modal) { overflow: hidden }
+h1, h2, .brand { font-family: var(--font-heading) }
+main { overflow-wrap: anywhere }
+.me { display: flex; align-items: center; gap: 0.5rem; color: inherit; text-decoration: none }
+
+/* Signing in */
+.lobby { padding-block-start: 10vh }
 .sign-in { width: 100%; max-width: 24rem; margin-inline: auto }
+.sign-in svg { width: 2rem; height: 2rem; color: var(--primary-text) }
 .signed-out { visibility: hidden }
 .sign-in-again { width: 26rem; border: 0; background: none; box-shadow: none }
 .sign-in-again[open] { display: grid; gap: 1rem }
 .sign-in-again > .row { order: -1 }
 .sign-in-again::backdrop { background: var(--background) }
+
+/* Forms */
+.opening { width: 100%; max-width: 38rem; margin-inline: auto }
+.pair { display: grid; grid-template-columns: repeat(auto-fit, minmax(9rem, 1fr)); gap: 1rem; align-items: start }
+.field-with-choices { display: grid; gap: 0.5rem }
+.row:has(> .choice) { --gap: 0.375rem }
+.choices { margin-block-start: -0.5rem }
+.choice { min-height: 1.75rem; padding: 0 0.7rem; border-radius: 1rem; font-size: 0.8125rem; font-weight: 400 }
+
+/* A matter */
+.written { white-space: pre-line }
+.eyebrow { font: 600 0.75rem var(--font-sans); letter-spacing: 0.06em; text-transform: uppercase; color: var(--muted-foreground) }
+.card .task { font: 1.5rem/1.25 var(--font-heading) }
+.outlook { font-weight: 500 }
+.outlook[data-standing=planned_too_late] { color: var(--warning) }
+.outlook[data-standing=over_limit] { color: var(--destructive) }
+.facts { display: grid; gap: 0.25rem }
+.facts > div { display: flex; justify-content: space-between; gap: 1rem }
+.facts dt { color: var(--muted-foreground); font-weight: 400 }

@@ -1,6 +1,13 @@
-// Values that many tests need.
+// Values and scenes that many tests need.
+import calls { Edit }
 import time { Date }
+import server/scenarios { TestClient }
+import ./account { signed_in }
+import ./main { play }
 import ./matter { Details, Plan }
+import ./matters { Opening }
+import ./next_step { NextStep }
+import ./people { invited }
 
 // A scene starts on Monday, March 1, 2027. Day 0 is February 28, and day 32 is April 1.
 pub fn march(day: Int) -> Date {
@@ -10,3 +17,28 @@ pub fn march(day: Int) -> Date {
 pub fn details(label: Str, limit: Int = 14) -> Details { Details { label, limit } }
 
 pub fn plan(task: Str, owner_id: Str, due: Date) -> Plan { Plan { task, owner_id, due } }
+
+// Lena is the lawyer, and Ann is her assistant.
+pub data Firm { lena: TestClient, lena_id: Text, ann: TestClient, ann_id: Text }
+
+pub fn in_firm(scene: fn(Firm)) {
+  play(() => {
+    (lena, (ann, ann_id)) = (signed_in("lena"), invited("Ann"))
+    _ = lena.send(Server.account.rename(Edit.of("Lawyer", "Lena")))
+    scene(Firm { lena_id: lena.send(Server.account.me()).id, lena, ann, ann_id })
+  })
+}
+
+// Opens a matter whose step is Ann's, and returns its id. `since` and `due` are days in March.
+pub fn Firm.open(self, label: Str, limit: Int = 14, since: Int = 1, due: Int = 1) -> Text {
+  next = plan("Call the client", @ann_id, march(due))
+  @ann.send(Server.matters.open(Opening {
+    details: details(label, limit: limit),
+    last_worked_on: march(since),
+    next,
+  }))
+}
+
+pub fn Firm.next(self, id: Str) -> NextStep {
+  @lena.send(Server.matters.one(id)).next else panic("that matter is closed")
+}

@@ -2,21 +2,27 @@
 import calls
 import time { Date }
 import unicode
-import server/backend { Tx, User }
+import server/backend { Now, Tx, User }
 import server/private_rows { Private }
 import ./access
 import ./matter { Details, Matter, Plan }
+import ./next_step { NextStep }
 import ./state { State }
 
-pub data Opening { details: Details, last_worked_on: Date, first: Plan }
+pub data Opening { details: Details, last_worked_on: Date, next: Plan }
 
 // Returns the new matter's id.
 export mutation open(user: User, edit db: State, edit tx: Tx, opening: Opening) -> Text {
   _ = access.viewer(db, user)
-  Opening { details, last_worked_on, first } = opening
-  id = tx.new_id()
+  Opening { details, last_worked_on, next } = opening
+  (id, today) = (tx.new_id(), db.today(tx.now))
   check_label(db, id, details.label)
-  db.matters.insert(id, Private(state.row_owner, Matter(details, last_worked_on, first)))
+  if last_worked_on > today {
+    fail calls.invalid("That day hasn't come yet.", field: "last_worked_on")
+  }
+
+  next_step.check_plan(db, next, today)
+  db.matters.insert(id, Private(state.row_owner, Matter(details, last_worked_on, next)))
   id
 }
 
@@ -25,6 +31,15 @@ fn check_label(db: State, id: Str, label: Str) {
   if holder != id {
     fail calls.invalid("Another matter, open or closed, has that label.", field: "details.label")
   }
+}
+
+// `next` is none if the matter is closed.
+pub data MatterFile { id: Text, details: Details, silent_since: Date, next: NextStep? }
+
+export query one(user: User, db: State, now: Now, id: Text) -> MatterFile {
+  saved = access.viewer(db, user).matter(db, id)
+  next = next_step.shown(db, id, saved, db.today(now))
+  MatterFile { id, details: saved.details, silent_since: saved.silent_since, next }
 }
 
 export query labels(user: User, db: State) -> List<Text> {

@@ -1,25 +1,80 @@
+import test_tabs { BrowserTab, css }
 import server/scenarios { anonymous }
-import ./account { signed_in }
-import ./fixtures { details, march, plan }
-import ./main { play }
+import ./fixtures { details, in_firm, march, plan }
 
 with scenarios
 
-fn opening(label: Str) -> Opening {
-  Opening {
-    details: details(label),
-    last_worked_on: march(1),
-    first: plan("Call", "ann", march(2)),
-  }
+test "no two matters have the same label, however it's typed" {
+  in_firm(firm => {
+    _ = firm.open("Okafor estate")
+    expect firm.open(" OKAFOR Estate ") fails e
+      and e.message == "Another matter, open or closed, has that label."
+    expect firm.ann.send(Server.matters.labels()) == ["Okafor estate"]
+    expect anonymous().send(Server.matters.labels()) fails e and e.kind is :signed_out
+  })
 }
 
-test "no two matters have the same label, however it's typed" {
-  play(() => {
-    ann = signed_in("lena")
-    _ = ann.send(Server.matters.open(opening("Okafor estate")))
-    expect ann.send(Server.matters.open(opening(" OKAFOR Estate "))) fails e
-      and e.message == "Another matter, open or closed, has that label."
-    expect ann.send(Server.matters.labels()) == ["Okafor estate"]
-    expect anonymous().send(Server.matters.labels()) fails e and e.kind is :signed_out
+test "a matter's first step can't be a stranger's" {
+  in_firm(firm => {
+    next = plan("Call", "nobody", march(2))
+    opening = Opening { details: details("Okafor"), last_worked_on: march(1), next }
+    expect firm.ann.send(Server.matters.open(opening)) fails e
+      and e.message == "Choose someone who works in the office."
+  })
+}
+
+// ## Through the page
+
+fn fill_in_opening(tab: BrowserTab) {
+  tab.type("File label", "Okafor estate")
+  tab.type("Longest silence, in days", "10")
+  tab.type("Last worked on", "2027-02-25")
+  tab.click("Check for a reply")
+}
+
+test "the assistant opens an old file, and is warned of a step that comes too late" with test_tabs {
+  in_firm(firm => {
+    tab = firm.ann.open_tab("/new")
+    fill_in_opening(tab)
+    tab.type("Owner", firm.lena_id)
+    tab.click("Last day within the limit")
+    expect tab.value("Date") == "2027-03-07"
+    expect tab.is_visible("That makes 10 days of silence, within the limit of 10.")
+    tab.click("In two weeks")
+    expect tab.has_text(css(".forecast"), "18 days of silence, 8 over the limit of 10.")
+    tab.click("Open matter")
+
+    expect tab.texts(css("h1, .task, .owner, .due, .outlook")) == [
+      "Okafor estate",
+      "Check for a reply",
+      "Lena",
+      "Mon, Mar 15",
+      "The next step comes 8 days too late.",
+    ]
+    expect tab.texts(css("#silence dd")) == ["Thu, Feb 25", "Sun, Mar 7"]
+    expect tab.texts(css(".silence small span")) == ["Silent 4 days", "Limit 10"]
+    widths =
+      [".so-far", ".allowed", ".planned"].map(part => tab.attribute(css(part), "style") else "")
+    expect widths == ["width: 22%;", "width: 55%;", "width: 100%;"]
+  })
+}
+
+test "each mistake in a new matter is explained at its field" with test_tabs {
+  in_firm(firm => {
+    _ = firm.open("Brandt lease")
+    tab = firm.ann.open_tab("/new")
+    for (field, typed, message) in [
+      ("File label", "brandt lease", "Another matter, open or closed, has that label."),
+      ("Longest silence, in days", "0", "Enter a number of days from 1 to 365."),
+      ("Last worked on", "2027-03-02", "That day hasn't come yet."),
+      ("Next step", " ", "Say what happens next, in up to 200 characters."),
+      ("Date", "2027-02-28", "Choose today or a later date."),
+    ] {
+      fill_in_opening(tab)
+      tab.click("Today")
+      tab.type(field, typed)
+      tab.click("Open matter")
+      expect tab.texts(css(".field-error")) == [message] and tab.is_focused(field)
+    }
   })
 }

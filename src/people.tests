@@ -8,10 +8,10 @@ import ./roles { Role }
 
 // Returns someone whom the lawyer has invited, and their account's id.
 pub fn invited(name: Str, role: Role = :assistant) -> (TestClient, Text) {
-  (lawyer, since) = (signed_in("lena"), checkpoint())
-  lawyer.send(Server.people.invite(name, "{name}@example.com", role))
+  (lawyer, since, login) = (signed_in("lena"), checkpoint(), name.lower_ascii())
+  lawyer.send(Server.people.invite(name, "{login}@example.com", role))
   anonymous().send(Server.reset.set_password(mailed_code(name, since), "a-password"))
-  (signed_in(name), id_of(lawyer, name))
+  (signed_in(login), id_of(lawyer, login))
 }
 
 fn id_of(staff: TestClient, name: Str) -> Text {

@@ -4,7 +4,9 @@ import calls { CallError }
 import site
 import ./layout { Lobby }
 import ./account_screen
+import ./matter_screen
 import ./matters_screen
+import ./opening_screen
 import ./office_screen
 import ./reset_screens
 import ./sign_in { SignInForm }

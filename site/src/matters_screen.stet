@@ -5,7 +5,7 @@ import ./shell { Shell }
 view MattersScreen() at "/" in Shell {
   live labels = await Server.matters.labels()
 
-  <h1>"Matters"</h1>
+  <header><h1>"Matters"</h1><a class="button primary" href="/new">"Open a matter"</a></header>
   <ul class="list">
     for label in @labels { <li>{label}</li> }
   </ul>

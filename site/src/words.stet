@@ -1,0 +1,30 @@
+// How dates and silences are put into words.
+import locale
+import time { Date, days_between }
+import ../../share/silence { Silence }
+
+pub fn days(count: Int) -> Text { count.with_noun("day", "days") }
+
+// Such as "Tue, Mar 2". The year is left out only if it's this one, so that a mistyped one shows.
+pub fn date(day: Date, today: Date) -> Text {
+  if day.year != today.year { return locale.date(day) }
+  "{locale.date(day, :short_weekday)}, {locale.date(day, :month_and_day)}"
+}
+
+pub fn due(day: Date, today: Date) -> Text {
+  match days_between(today, day) {
+    0 => "Today"
+    1 => "Tomorrow"
+    ahead if ahead < 0 => "{days(-ahead)} overdue"
+    else => date(day, today)
+  }
+}
+
+// One sentence on where a matter stands.
+pub fn outlook(silence: Silence) -> Text {
+  match silence.standing() {
+    :over_limit => "Already {days(silence.days_so_far() - silence.limit)} over its limit."
+    :planned_too_late => "The next step comes {days(silence.days_too_many())} too late."
+    :on_track => "Within its limit."
+  }
+}

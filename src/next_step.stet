@@ -1,0 +1,38 @@
+// An open matter as the page shows it, and what's asked of any new plan.
+import calls
+import time { Date }
+import ../share/silence { Silence }
+import ./matter { Matter, Plan, Step }
+import ./state { State }
+
+pub data NextStep { key matter_id: Text, label: Text, step: Step, owner: Text, silence: Silence }
+
+// Returns none if the matter is closed.
+pub fn shown(db: State, id: Str, saved: Matter, today: Date) -> NextStep? {
+  step = try saved.next_step()
+  NextStep {
+    matter_id: id,
+    label: saved.details.label,
+    owner: db.name_of(step.plan.owner_id),
+    silence: Silence {
+      since: saved.silent_since,
+      limit: saved.details.limit,
+      due: step.plan.due,
+      today,
+    },
+    step,
+  }
+}
+
+// A form that has a new step calls it `next`.
+pub fn check_plan(db: State, next: Plan, today: Date) {
+  claim succeeds == (db.works_here(next.owner_id) and next.due >= today)
+
+  if not db.works_here(next.owner_id) {
+    fail calls.invalid("Choose someone who works in the office.", field: "next.owner_id")
+  }
+
+  if next.due < today {
+    fail calls.invalid("Choose today or a later date.", field: "next.due")
+  }
+}
