@@ -1,9 +1,9 @@
 // Who may see and do what. Queries and mutations get their rows from here, and don't test the user
 // themselves.
 import calls
-import server/backend { User }
-import server/private_rows { Reader }
-import ./matter { Matter }
+import server/backend { Tx, User }
+import server/private_rows { Private, Reader }
+import ./matter { Entry, Event, Matter }
 import ./roles { Role }
 import ./state { State }
 
@@ -24,4 +24,16 @@ pub fn viewer(db: State, user: User) -> Viewer {
 pub fn Viewer.matter(self, db: State, id: Str) -> Matter {
   stored = db.matters.get(id) else fail calls.not_found("There's no such matter.")
   stored.read(@reader) else fail calls.not_found("There's no such matter.")
+}
+
+// Oldest first.
+pub fn Viewer.history(self, db: State, id: Str) -> List<Entry> {
+  db.history.all().under(id).values().filter_map(stored => stored.read(@reader))
+}
+
+// Saves a new revision of a matter, and the event that led to it.
+pub fn Viewer.save(self, edit db: State, tx: Tx, id: Str, changed: Matter, event: Event) {
+  entry = Entry { at: tx.now, author_id: tx.user_id, event }
+  db.history.insert((id, changed.revision), Private(@reader.owner, entry))
+  db.matters.put(id, Private(@reader.owner, changed))
 }

@@ -12,6 +12,7 @@ test "each route keeps to the people that it's for" with scenarios {
   access_test.run(play, set_up_users, [
     :shared("/_calls/reset/*"),
     :shared("/_calls/matters/*"),
+    :shared("/_calls/steps/*"),
     :shared("/_calls/office/overview"),
   ])
 }

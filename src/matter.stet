@@ -1,4 +1,4 @@
-// A matter and its next step, as they're saved.
+// A matter, its next step and its history, and the ways in which a matter changes.
 import time { Date }
 import unicode
 import ../share/silence { Limit }
@@ -27,6 +27,14 @@ pub data Details { label: Label, about: Note = "", limit: Limit }
 
 // `revision` counts the changes to the matter, starting at 1.
 pub data Matter { details: Details, status: Status, silent_since: Date, revision: Int }
+  where 1 <= revision and (status is not :open(step) or step.number <= revision)
+
+pub data Finish { step: Step, done_on: Date, note: Note, next: Plan, was_silent_since: Date }
+
+pub type Event = opened(last_worked_on: Date, first: Plan) | finished(Finish)
+
+// The history has one entry for each of a matter's revisions.
+pub data Entry { at: Moment, author_id: Text, event: Event }
 
 pub fn Matter.new(details: Details, last_worked_on: Date, first: Plan) -> Matter {
   Matter {
@@ -42,4 +50,19 @@ pub fn Matter.next_step(self) -> Step? {
     :open(step) => step
     :closed(_) => none
   }
+}
+
+// ## Changes
+// Each returns the event to put in the history.
+
+pub fn Matter.finish(edit self, done_on: Date, note: Note, next: Plan) -> Event {
+  require @status is :open(_)
+  claim @next_step()?.plan == next and @silent_since == done_on
+
+  step = @next_step() else panic("it's open")
+  finish = Finish { step, done_on, note, next, was_silent_since: @silent_since }
+  @revision += 1
+  @status = :open(Step { number: @revision, plan: next })
+  @silent_since = done_on
+  :finished(finish)
 }

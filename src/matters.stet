@@ -3,7 +3,6 @@ import calls
 import time { Date }
 import unicode
 import server/backend { Now, Tx, User }
-import server/private_rows { Private }
 import ./access
 import ./matter { Details, Matter, Plan }
 import ./next_step { NextStep }
@@ -13,16 +12,17 @@ pub data Opening { details: Details, last_worked_on: Date, next: Plan }
 
 // Returns the new matter's id.
 export mutation open(user: User, edit db: State, edit tx: Tx, opening: Opening) -> Text {
-  _ = access.viewer(db, user)
+  viewer = access.viewer(db, user)
   Opening { details, last_worked_on, next } = opening
   (id, today) = (tx.new_id(), db.today(tx.now))
+  if db.matters.has(id) { panic("a new id is never in use") }
   check_label(db, id, details.label)
   if last_worked_on > today {
     fail calls.invalid("That day hasn't come yet.", field: "last_worked_on")
   }
 
   next_step.check_plan(db, next, today)
-  db.matters.insert(id, Private(state.row_owner, Matter(details, last_worked_on, next)))
+  viewer.save(edit db, tx, id, Matter(details, last_worked_on, next), :opened(last_worked_on, next))
   id
 }
 

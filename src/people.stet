@@ -21,6 +21,7 @@ pub fn add_first_lawyer() {
     database,
     Role.lawyer.rank(),
     (draft, lawyer) => {
+      if draft.tx.role < Role.lawyer.rank() { panic("this change is made as the new lawyer") }
       draft.state.people.insert(lawyer.id, Person { name: "Lawyer" })
     },
   )

@@ -4,11 +4,12 @@ import time { Date }
 import tzdata
 import unicode
 import server/members
-import server/private_rows { Private }
+import server/private_rows { Private, Reader }
 import server/saved_state
 import server/store
-import ./matter { Matter }
+import ./matter { Entry, Matter }
 import ./roles { Role }
+import ./rules { Change }
 
 // A form shows the message that follows each `where`.
 pub type UserName = Text
@@ -31,6 +32,7 @@ pub MatterIndexes is store.Indexes<Text, Private<Matter>> {
 pub type State {
   pub people: store.Table<Text, Person> = store.Table(),  // by user id
   pub matters: store.Table<Text, Private<Matter>, store.InMemory, MatterIndexes> = store.Table(),
+  pub history: store.Table<(Text, Int), Private<Entry>> = store.Table(),  // by matter and revision
   pub time_zone: Text? = none,  // It's UTC until the lawyer has chosen one.
 }
 
@@ -66,18 +68,70 @@ pub State is saved_state.Stored {
   // This runs after every change, whichever mutation made it. If a rule is broken, nothing is
   // saved.
   fn rules(before: State, after: State, edit tx: saved_state.Tx) {
-    State { people, matters, time_zone } = after
+    State { people, matters, history, time_zone } = after
+    reader = private_rows.read_as(row_owner)
     is_lawyer = tx.role >= Role.lawyer.rank()
 
     only_renames_self = people.all_changes(before.people, (id, old_person, new_person) => {
       id == tx.user_id and old_person?.is_active == new_person?.is_active
     })
 
-    tx.guard_rule("only the lawyer decides who works here", is_lawyer or only_renames_self)
+    kept_people =
+      tx.keeps_rule("only the lawyer decides who works here", is_lawyer or only_renames_self)
+    proved require kept_people
 
-    tx.guard_rule("only the lawyer sets the time zone", is_lawyer or time_zone == before.time_zone)
+    kept_time_zone = tx.keeps_rule(
+      "only the lawyer sets the time zone",
+      is_lawyer or time_zone == before.time_zone,
+    )
+    proved require kept_time_zone
 
-    are_kept = matters.all_changes(before.matters, (_, _, stored) => stored?.owner == row_owner)
-    tx.guard_rule("a matter is never deleted", are_kept)
+    none_deleted = matters.all_changes(before.matters, (_, _, stored) => stored?.owner == row_owner)
+    kept_matters = tx.keeps_rule("a matter is never deleted", none_deleted)
+    proved require kept_matters
+
+    history_is_fixed = history.all_old_rows(before.history, _ => false)
+    kept_history = tx.keeps_rule("the history is never rewritten", history_is_fixed)
+    proved require kept_history
+
+    history_is_real = history.all_changes(before.history, ((id, revision), _, _) => {
+      after.revision_of(reader, id) == revision and before.revision_of(reader, id) != revision
+    })
+
+    kept_entries = tx.keeps_rule("the history has only changes that were made", history_is_real)
+    proved require kept_entries
+
+    are_recorded = all_changes(before, after, reader, it => it.is_recorded(tx.user_id, tx.now))
+    kept_records =
+      tx.keeps_rule("each change is in the history, under its maker's name", are_recorded)
+    proved require kept_records
+
+    silence_goes_on = all_changes(before, after, reader, it => it.keeps_silence())
+    kept_silence = tx.keeps_rule("only finishing a step resets the silence", silence_goes_on)
+    proved require kept_silence
+
+    have_next_steps = all_changes(before, after, reader, it => it.finishes_properly())
+    kept_steps =
+      tx.keeps_rule("a step is finished once, and another takes its place", have_next_steps)
+    proved require kept_steps
+
+    no_future_work =
+      all_changes(before, after, reader, it => it.has_no_future_work(before.today(tx.now)))
+    kept_dates = tx.keeps_rule("no work is dated in the future", no_future_work)
+    proved require kept_dates
   }
+}
+
+// Tests each matter that has been added or changed.
+fn all_changes(before: State, after: State, reader: Reader, rule: fn(Change) -> Bool) -> Bool {
+  after.matters.all_changes(before.matters, (id, old_row, new_row) => {
+    changed = new_row?.read(reader) else return true
+    entry = after.history.get((id, changed.revision))
+    rule(Change { before: old_row?.read(reader), after: changed, entry: entry?.read(reader) })
+  })
+}
+
+fn State.revision_of(self, reader: Reader, id: Str) -> Int? {
+  stored = try @matters.get(id)
+  stored.read(reader)?.revision
 }

@@ -1,0 +1,61 @@
+// Finishing a matter's next step.
+import calls { Seen }
+import time { Date }
+import server/backend { Tx, User }
+import ./access { Viewer }
+import ./matter { Matter, Note, Plan, Step }
+import ./next_step
+import ./state { State }
+
+pub data Report { done_on: Date, note: Note = "", next: Plan }
+
+// `seen` is the step that the person was looking at, so they can't finish the one after it unread.
+export mutation finish(
+  user: User,
+  edit db: State,
+  edit tx: Tx,
+  id: Text,
+  seen: Seen<Step>,
+  report: Report,
+) {
+  (viewer, today) = (access.viewer(db, user), db.today(tx.now))
+  var saved = viewer.matter(db, id)
+  seen.check_unchanged(current_step(db, viewer, id, saved, seen.value.number))
+  check_done_on(report.done_on, saved.silent_since, today)
+  next_step.check_plan(db, report.next, today)
+  event = saved.finish(report.done_on, report.note, report.next)
+  viewer.save(edit db, tx, id, saved, event)
+}
+
+fn check_done_on(done_on: Date, silent_since: Date, today: Date) {
+  // A change of time zone can put today before the last step, and today is always allowed.
+  claim succeeds == (done_on == today or silent_since <= done_on <= today)
+
+  if done_on > today {
+    fail calls.invalid("That day hasn't come yet.", field: "done_on")
+  }
+
+  if done_on < silent_since and done_on != today {
+    fail calls.invalid("That's before the matter was last worked on.", field: "done_on")
+  }
+}
+
+// Refuses unless the step with this number is still the matter's next one.
+pub fn current_step(db: State, viewer: Viewer, id: Str, saved: Matter, number: Int) -> Step {
+  claim succeeds == (saved.next_step()?.number == number)
+
+  if saved.next_step() is some(step) and step.number == number { return step }
+  fail calls.invalid(what_became_of(db, viewer, id, saved, number))
+}
+
+fn what_became_of(db: State, viewer: Viewer, id: Str, saved: Matter, number: Int) -> Text {
+  next = saved.next_step() else return "This matter has been closed."
+  for entry in reverse viewer.history(db, id) {
+    if entry.event is :finished(finish) and finish.step.number == number {
+      name = db.name_of(entry.author_id)
+      return "{name} has already finished this step. The next one is “{next.plan.task}”."
+    }
+  }
+
+  "This is no longer the next step. That's now “{next.plan.task}”."
+}
