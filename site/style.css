@@ -30,8 +30,16 @@ main { overflow-wrap: anywhere }
 .row:has(> .choice) { --gap: 0.375rem }
 .choices { margin-block-start: -0.5rem }
 .choice { min-height: 1.75rem; padding: 0 0.7rem; border-radius: 1rem; font-size: 0.8125rem; font-weight: 400 }
+.step-dialog { width: 38rem }
+.step-dialog[open] { display: grid; gap: 1.25rem; overflow-wrap: anywhere }
+.outcome textarea { min-height: 0 }
+@media (width > 36rem) { .outcome { grid-template-columns: 1fr 10rem } }
+
+/* While a save is under way, news that the step has gone may be of that very save. */
+form[aria-busy=true] .too-late { display: none }
 
 /* A matter */
+.step-buttons { margin-block-start: auto }
 .written { white-space: pre-line }
 .eyebrow { font: 600 0.75rem var(--font-sans); letter-spacing: 0.06em; text-transform: uppercase; color: var(--muted-foreground) }
 .card .task { font: 1.5rem/1.25 var(--font-heading) }

@@ -14,7 +14,7 @@ pub data Opening { details: Details, last_worked_on: Date, next: Plan }
 export mutation open(user: User, edit db: State, edit tx: Tx, opening: Opening) -> Text {
   viewer = access.viewer(db, user)
   Opening { details, last_worked_on, next } = opening
-  (id, today) = (tx.new_id(), db.today(tx.now))
+  (id, today) = (tx.new_id(), db.date_at(tx.now))
   if db.matters.has(id) { panic("a new id is never in use") }
   check_label(db, id, details.label)
   if last_worked_on > today {
@@ -38,7 +38,7 @@ pub data MatterFile { id: Text, details: Details, silent_since: Date, next: Next
 
 export query one(user: User, db: State, now: Now, id: Text) -> MatterFile {
   saved = access.viewer(db, user).matter(db, id)
-  next = next_step.shown(db, id, saved, db.today(now))
+  next = next_step.shown(db, id, saved, db.date_at(now))
   MatterFile { id, details: saved.details, silent_since: saved.silent_since, next }
 }
 

@@ -21,7 +21,7 @@ export query overview(user: User, db: State, now: Now) -> Office {
   viewer = access.viewer(db, user)
   ids = db.people.all().keys().filter(id => db.works_here(id))
   Office {
-    today: db.today(now),
+    today: db.date_at(now),
     has_time_zone: db.time_zone is not none,
     my_id: viewer.id,
     is_lawyer: viewer.role is :lawyer,

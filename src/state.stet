@@ -42,9 +42,9 @@ pub fn State.name_of(self, person_id: Str) -> UserName {
   @people.get(person_id)?.name else "Someone"
 }
 
-// The date on the office's calendar.
-pub fn State.today(self, now: Moment) -> Date {
-  tzdata.load(@time_zone else "UTC")?.to_local(now).date else time.date(now)
+// The date on the office's calendar at that moment.
+pub fn State.date_at(self, moment: Moment) -> Date {
+  tzdata.load(@time_zone else "UTC")?.to_local(moment).date else time.date(moment)
 }
 
 pub fn State.works_here(self, person_id: Str) -> Bool { @people.get(person_id)?.is_active == true }
@@ -116,7 +116,7 @@ pub State is saved_state.Stored {
     proved require kept_steps
 
     no_future_work =
-      all_changes(before, after, reader, it => it.has_no_future_work(before.today(tx.now)))
+      all_changes(before, after, reader, it => it.has_no_future_work(before.date_at(tx.now)))
     kept_dates = tx.keeps_rule("no work is dated in the future", no_future_work)
     proved require kept_dates
   }

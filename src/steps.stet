@@ -1,10 +1,10 @@
 // Finishing a matter's next step.
 import calls { Seen }
 import time { Date }
-import server/backend { Tx, User }
+import server/backend { Now, Tx, User }
 import ./access { Viewer }
 import ./matter { Matter, Note, Plan, Step }
-import ./next_step
+import ./next_step { NextStep }
 import ./state { State }
 
 pub data Report { done_on: Date, note: Note = "", next: Plan }
@@ -18,7 +18,7 @@ export mutation finish(
   seen: Seen<Step>,
   report: Report,
 ) {
-  (viewer, today) = (access.viewer(db, user), db.today(tx.now))
+  (viewer, today) = (access.viewer(db, user), db.date_at(tx.now))
   var saved = viewer.matter(db, id)
   seen.check_unchanged(current_step(db, viewer, id, saved, seen.value.number))
   check_done_on(report.done_on, saved.silent_since, today)
@@ -37,6 +37,18 @@ fn check_done_on(done_on: Date, silent_since: Date, today: Date) {
 
   if done_on < silent_since and done_on != today {
     fail calls.invalid("That's before the matter was last worked on.", field: "done_on")
+  }
+}
+
+pub type Latest = current(NextStep) | gone(why: Text)
+
+// For a form that's open on a step, so that it can say at once if someone else got there first.
+export query latest(user: User, db: State, now: Now, id: Text, number: Int) -> Latest {
+  viewer = access.viewer(db, user)
+  saved = viewer.matter(db, id)
+  match next_step.shown(db, id, saved, db.date_at(now)) {
+    some(next) if next.step.number == number => :current(next)
+    else => :gone(what_became_of(db, viewer, id, saved, number))
   }
 }
 

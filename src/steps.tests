@@ -1,6 +1,7 @@
 import calls { Seen }
 import tasks
-import server/scenarios { anonymous, kill, power_loss, start, wait }
+import test_tabs { BrowserTab, css }
+import server/scenarios { anonymous, power_loss, start, becomes_true, wait }
 import ./fixtures { in_firm, march, plan }
 
 with scenarios
@@ -88,5 +89,88 @@ test "a step that's finished once stays finished once, through a power failure a
     retrying.send(finishing)
     expect firm.ann.send(finishing) fails e and e.message.starts_with("Ann has already finished")
     expect firm.next(id).step.number == 2 and firm.next(id).silence.since == march(1)
+  })
+}
+
+// ## Through the page
+
+fn begin_finishing(tab: BrowserTab, next_task: Str) {
+  tab.click("Finish")
+  tab.type("Next step", next_task)
+  tab.click("In a week")
+}
+
+test "finishing asks for the next step, and the history tells what happened" with test_tabs {
+  in_firm(firm => {
+    tab = firm.lena.open_tab("/matters/{firm.open("Okafor", since: -9)}")
+    tab.click("Finish")
+    tab.type("What happened (optional)", "She'll send the will.")
+    tab.click("Finish and plan next")
+    expect tab.count(css(".field-error")) == 2 and tab.texts(css(".task")) == ["Call the client"]
+
+    tab.click("Check for a reply")
+    tab.type("Done on", "2027-02-26")
+    tab.type("Owner", firm.ann_id)
+    tab.click("In a week")
+    expect tab.is_visible("That makes 10 days of silence, within the limit of 14.")
+    tab.click("Finish and plan next")
+    expect tab.texts(css(".task, .owner, .due")) == ["Check for a reply", "Ann", "Mon, Mar 8"]
+    expect tab.texts(css(".timeline p, .timeline small")) == [
+      "Lena finished “Call the client”",
+      "She'll send the will.",
+      "Done Fri, Feb 26, after 7 days of silence.",
+      "Next: Check for a reply · Ann · Mon, Mar 8",
+      "Mon, Mar 1",
+      "Ann opened the matter",
+      "It was last worked on Fri, Feb 19.",
+      "First: Call the client · Ann · Mon, Mar 1",
+      "Mon, Mar 1",
+    ]
+  })
+}
+
+test "someone who is still typing hears that the step is finished, and keeps their words"
+    with test_tabs {
+  in_firm(firm => {
+    id = firm.open("Okafor")
+    (lena, ann) = (firm.lena.open_tab("/matters/{id}"), firm.ann.open_tab("/matters/{id}"))
+    begin_finishing(lena, "File the petition")
+    begin_finishing(ann, "Send the bill")
+    ann.click("Finish and plan next")
+    notice = "Ann has already finished this step. The next one is “Send the bill”."
+    expect becomes_true(5s, () => lena.has_text(css("dialog"), notice))
+    expect lena.is_disabled("Finish and plan next")
+      and lena.value("Next step") == "File the petition"
+  })
+}
+
+test "a screen that's out of date can't finish the following step, however often it's pressed"
+    with test_tabs {
+  in_firm(firm => {
+    id = firm.open("Okafor")
+    (lena, ann) = (firm.lena.open_tab("/matters/{id}"), firm.ann.open_tab("/matters/{id}"))
+    begin_finishing(lena, "File the petition")
+    lena.set_network(:late_request(5s))
+    lena.click("Finish and plan next")
+    begin_finishing(ann, "Send the bill")
+    ann.click("Finish and plan next")
+    lena.set_network(:ok)
+    wait(20s)
+    expect lena.has_text(css("dialog"), "Ann has already finished this step.")
+    expect lena.is_disabled("Finish and plan next")
+    expect firm.next(id).step.plan.task == "Send the bill" and firm.next(id).step.number == 2
+  })
+}
+
+test "a lost reply finishes the step once, and the dialog closes" with test_tabs {
+  in_firm(firm => {
+    tab = firm.ann.open_tab("/matters/{firm.open("Okafor")}")
+    begin_finishing(tab, "Send the bill")
+    tab.set_network(:lost_reply(1), only: "/_calls/steps/finish")
+    tab.click("Finish and plan next")
+    wait(20s)
+    expect tab.count(css("dialog")) == 0
+    expect tab.texts(css(".headline"))
+      == ["Ann finished “Call the client”", "Ann opened the matter"]
   })
 }

@@ -1,13 +1,20 @@
-// One matter, with its next step and its silence.
+// One matter, with its next step, its silence and its history.
 import avatar { Avatar }
+import icons { Icon }
+import ../../src/history
+import ../../src/office
 import ../../src/matters
 import ../../src/next_step { NextStep }
 import ./shell { Shell }
 import ./silence_meter { SilenceMeter }
+import ./step_dialog
+import ./timeline { Timeline }
 import ./words
 
 view MatterScreen(id: Text) at "/matters/{id}" in Shell {
   live file = await Server.matters.one(id)
+  live past = await Server.history.of_matter(id)
+  live overview = await Server.office.overview()
 
   <title>{@file.details.label}</title>
   <header>
@@ -22,6 +29,10 @@ view MatterScreen(id: Text) at "/matters/{id}" in Shell {
       <SilenceCard next={next}/>
     </div>
   }
+  <section>
+    <h2>"History"</h2>
+    <Timeline history={@past} today={@overview.today}/>
+  </section>
 }
 
 view StepCard(next: NextStep) {
@@ -38,6 +49,11 @@ view StepCard(next: NextStep) {
         {words.due(@plan.due, @today)}
       </span>
     </p>
+    <div class="row step-buttons">
+      <button class="primary" on.click={step_dialog.open(:finish, next)}>
+        <Icon name={icons.check}/>"Finish"
+      </button>
+    </div>
   </section>
 }
 

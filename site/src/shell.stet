@@ -5,10 +5,13 @@ import router
 import widgets/dialog
 import widgets/toasts
 import ../../src/account
+import ../../src/office
 import ./layout { Layout }
+import ./step_dialog { StepDialogHost }
 
 pub view Shell(children: view()) in Layout {
   live me = await Server.account.me()
+  live overview = await Server.office.overview()
   live section = Text(router.segments().first() else "")
 
   // Shows what the other person has done meanwhile.
@@ -36,6 +39,7 @@ pub view Shell(children: view()) in Layout {
     </header>
     <main class="flow">children()</main>
   </div>
+  <StepDialogHost office={@overview}/>
   <dialog.ConfirmDialog/>
   <toasts.ToastList/>
 }

@@ -1,0 +1,48 @@
+// A matter's history, newest first.
+import icons { Icon }
+import time { Date, days_between }
+import ../../src/history { History, Line }
+import ../../src/matter { Finish, Plan }
+import ./words
+
+pub view Timeline(history: History, today: Date) {
+  <ol class="timeline">
+    for line in history.lines {
+      <li class.is-work={line.event is :finished(_)}>
+        <span class="mark">
+          if line.event is :finished(_) { <Icon name={icons.check}/> }
+        </span>
+        <div><Happening line={line} names={history.names} today={today}/></div>
+        <small class="day">{words.date(line.day, today)}</small>
+      </li>
+    }
+  </ol>
+}
+
+view Happening(line: Line, names: Map<Text, Text>, today: Date) {
+  match line.event {
+    :opened(last_worked_on, first) => {
+      <p class="headline">"{line.author} opened the matter"</p>
+      if last_worked_on != line.day {
+        <small>"It was last worked on {words.date(last_worked_on, today)}."</small>
+      }
+      <small>"First: {planned(first, names, today)}"</small>
+    }
+    :finished(finish) => {
+      <p class="headline">"{line.author} finished “{finish.step.plan.task}”"</p>
+      if not finish.note.is_blank() { <p class="written">{finish.note}</p> }
+      <small>{when_done(finish, today)}</small>
+      <small>"Next: {planned(finish.next, names, today)}"</small>
+    }
+  }
+}
+
+fn planned(plan: Plan, names: Map<Text, Text>, today: Date) -> Text {
+  "{plan.task} · {names.get(plan.owner_id) else "Someone"} · {words.date(plan.due, today)}"
+}
+
+fn when_done(finish: Finish, today: Date) -> Text {
+  silent_for = days_between(finish.was_silent_since, finish.done_on)
+  ending = if silent_for > 0 { ", after {words.days(silent_for)} of silence" } else { "" }
+  "Done {words.date(finish.done_on, today)}{ending}."
+}
