@@ -1,5 +1,5 @@
 // Values and scenes that many tests need.
-import calls { Edit }
+import calls { Edit, Seen }
 import time { Date }
 import server/scenarios { TestClient }
 import ./account { signed_in }
@@ -8,6 +8,7 @@ import ./matter { Details, Plan }
 import ./matters { Opening }
 import ./next_step { NextStep }
 import ./people { invited }
+import ./steps { Report }
 
 // A scene starts on Monday, March 1, 2027. Day 0 is February 28, and day 32 is April 1.
 pub fn march(day: Int) -> Date {
@@ -37,6 +38,18 @@ pub fn Firm.open(self, label: Str, limit: Int = 14, since: Int = 1, due: Int = 1
     last_worked_on: march(since),
     next,
   }))
+}
+
+// Ann finishes the matter's step, and gives herself the next one.
+pub fn Firm.finish(self, id: Str, task: Str, done_on: Int = 1, due: Int = 8) {
+  report = Report { done_on: march(done_on), next: plan(task, @ann_id, march(due)) }
+  @ann.send(Server.steps.finish(id, Seen.of(@next(id).step), report))
+}
+
+pub fn Firm.replan(self, id: Str, owner_id: Str, due: Int) {
+  step = @next(id).step
+  change = Edit.of(step.plan, plan(step.plan.task, owner_id, march(due)))
+  _ = @ann.send(Server.steps.replan(id, step.number, change))
 }
 
 pub fn Firm.next(self, id: Str) -> NextStep {

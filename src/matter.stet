@@ -18,7 +18,7 @@ pub type Note = Text where it.char_count() <= 2_000, "Keep this to 2,000 charact
 pub data Plan { task: Task, owner_id: Text, due: Date }
 
 // A step keeps its `number` when it's replanned, and no other step of its matter ever has that.
-pub data Step { number: Int, plan: Plan }
+pub data Step { number: Int, plan: Plan, postponements: Int = 0 }
 
 // The step is part of being open, so an open matter can't be saved with none, or with two.
 pub type Status = open(Step) | closed(Date)
@@ -31,7 +31,10 @@ pub data Matter { details: Details, status: Status, silent_since: Date, revision
 
 pub data Finish { step: Step, done_on: Date, note: Note, next: Plan, was_silent_since: Date }
 
-pub type Event = opened(last_worked_on: Date, first: Plan) | finished(Finish)
+pub type Event =
+  | opened(last_worked_on: Date, first: Plan)
+  | finished(Finish)
+  | replanned(was: Plan, now: Plan)
 
 // The history has one entry for each of a matter's revisions.
 pub data Entry { at: Moment, author_id: Text, event: Event }
@@ -65,4 +68,16 @@ pub fn Matter.finish(edit self, done_on: Date, note: Note, next: Plan) -> Event 
   @status = :open(Step { number: @revision, plan: next })
   @silent_since = done_on
   :finished(finish)
+}
+
+// Postpones, reassigns or rewords the next step.
+pub fn Matter.replan(edit self, plan: Plan) -> Event {
+  require @status is :open(_)
+  claim @next_step()?.plan == plan and @silent_since == old @silent_since
+
+  step = @next_step() else panic("it's open")
+  postponements = step.postponements + (if plan.due > step.plan.due { 1 } else { 0 })
+  @revision += 1
+  @status = :open(Step { number: step.number, plan, postponements })
+  :replanned(step.plan, plan)
 }

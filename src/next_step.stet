@@ -25,14 +25,14 @@ pub fn shown(db: State, id: Str, saved: Matter, today: Date) -> NextStep? {
 }
 
 // A form that has a new step calls it `next`.
-pub fn check_plan(db: State, next: Plan, today: Date) {
-  claim succeeds == (db.works_here(next.owner_id) and next.due >= today)
+pub fn check_plan(db: State, next: Plan, earliest: Date) {
+  claim succeeds == (db.works_here(next.owner_id) and next.due >= earliest)
 
   if not db.works_here(next.owner_id) {
     fail calls.invalid("Choose someone who works in the office.", field: "next.owner_id")
   }
 
-  if next.due < today {
+  if next.due < earliest {
     fail calls.invalid("Choose today or a later date.", field: "next.due")
   }
 }

@@ -1,5 +1,5 @@
-// Finishing a matter's next step.
-import calls { Seen }
+// Finishing a matter's next step, or changing the plan for it.
+import calls { Edit, Seen }
 import time { Date }
 import server/backend { Now, Tx, User }
 import ./access { Viewer }
@@ -38,6 +38,27 @@ fn check_done_on(done_on: Date, silent_since: Date, today: Date) {
   if done_on < silent_since and done_on != today {
     fail calls.invalid("That's before the matter was last worked on.", field: "done_on")
   }
+}
+
+export mutation replan(
+  user: User,
+  edit db: State,
+  edit tx: Tx,
+  id: Text,
+  number: Int,
+  next: Edit<Plan>,
+) -> Plan {
+  viewer = access.viewer(db, user)
+  var saved = viewer.matter(db, id)
+  was = current_step(db, viewer, id, saved, number).plan
+  plan = next.over(was)
+  if plan == was { return plan }
+
+  // An overdue step can be handed to someone else, and stay overdue.
+  next_step.check_plan(db, plan, if plan.due == was.due { was.due } else { db.date_at(tx.now) })
+  event = saved.replan(plan)
+  viewer.save(edit db, tx, id, saved, event)
+  plan
 }
 
 pub type Latest = current(NextStep) | gone(why: Text)

@@ -1,7 +1,7 @@
-import calls { Seen }
+import calls { Edit, Seen }
 import tasks
 import test_tabs { BrowserTab, css }
-import server/scenarios { anonymous, power_loss, start, becomes_true, wait }
+import server/scenarios { anonymous, move_clock, power_loss, start, becomes_true, wait }
 import ./fixtures { in_firm, march, plan }
 
 with scenarios
@@ -92,6 +92,54 @@ test "a step that's finished once stays finished once, through a power failure a
   })
 }
 
+test "postponing and reassigning never reset the silence" {
+  in_firm(firm => {
+    id = firm.open("Okafor", since: -9)
+    for (owner_id, due) in [(firm.lena_id[..], 1), (firm.lena_id[..], 20), (firm.ann_id[..], 3)] {
+      firm.replan(id, owner_id, due)
+      expect firm.next(id).silence.days_so_far() == 10
+    }
+
+    expect firm.next(id).step.postponements == 1
+    firm.finish(id, "File")
+    expect firm.next(id).step.postponements == 0
+  })
+}
+
+test "an overdue step can be reassigned, but not moved to another day that has passed" {
+  in_firm(firm => {
+    id = firm.open("Okafor")
+    move_clock(72h)
+    firm.replan(id, firm.lena_id, 1)
+    expect firm.next(id).owner == "Lena"
+    expect firm.replan(id, firm.lena_id, 3) fails e and e.message == "Choose today or a later date."
+    expect firm.replan(id, "nobody", 1) fails e and e.message.starts_with("Choose someone")
+  })
+}
+
+test "a late postponement doesn't move the following step, even if that's just like it" {
+  in_firm(firm => {
+    id = firm.open("Okafor")
+    step = firm.next(id).step
+    firm.finish(id, step.plan.task, due: 1)
+    change = Edit.of(step.plan, Plan { ..step.plan, due: march(30) })
+    expect firm.lena.send(Server.steps.replan(id, step.number, change)) fails e
+      and e.message.starts_with("Ann has already finished")
+    expect firm.next(id).step.plan.due == march(1)
+  })
+}
+
+test "a step that has been replanned since it was seen isn't finished unread" {
+  in_firm(firm => {
+    id = firm.open("Okafor")
+    seen = Seen.of(firm.next(id).step)
+    firm.replan(id, firm.lena_id, 5)
+    report = Report { done_on: march(1), next: plan("File", firm.ann_id, march(2)) }
+    expect firm.lena.send(Server.steps.finish(id, seen, report)) fails e
+      and e.message.contains("changed since you saw it")
+  })
+}
+
 // ## Through the page
 
 fn begin_finishing(tab: BrowserTab, next_task: Str) {
@@ -172,5 +220,24 @@ test "a lost reply finishes the step once, and the dialog closes" with test_tabs
     expect tab.count(css("dialog")) == 0
     expect tab.texts(css(".headline"))
       == ["Ann finished “Call the client”", "Ann opened the matter"]
+  })
+}
+
+test "postponing a step shows what it costs, and goes in the history" with test_tabs {
+  in_firm(firm => {
+    tab = firm.ann.open_tab("/matters/{firm.open("Okafor", since: -9)}")
+    tab.click("Postpone or reassign")
+    tab.type("Date", "2027-02-27")
+    tab.click("Save step")
+    expect tab.texts(css(".field-error")) == ["Choose today or a later date."]
+      and tab.is_focused("Date")
+    tab.click("In a week")
+    tab.type("Owner", firm.lena_id)
+    expect tab.has_text(css(".forecast"), "17 days of silence, 3 over the limit of 14.")
+    tab.click("Save step")
+    expect tab.texts(css(".postponed, .outlook"))
+      == ["Postponed once", "The next step comes 3 days too late."]
+    expect tab.texts(css(".timeline li:first-child div > *"))
+      == ["Ann postponed “Call the client”", "From Ann to Lena", "From Mon, Mar 1 to Mon, Mar 8"]
   })
 }

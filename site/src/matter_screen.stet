@@ -48,11 +48,15 @@ view StepCard(next: NextStep) {
       <span class="badge due" class.danger={@plan.due < @today}>
         {words.due(@plan.due, @today)}
       </span>
+      if next.step.postponements > 0 {
+        <span class="badge postponed">{words.postponed(next.step.postponements)}</span>
+      }
     </p>
     <div class="row step-buttons">
       <button class="primary" on.click={step_dialog.open(:finish, next)}>
         <Icon name={icons.check}/>"Finish"
       </button>
+      <button on.click={step_dialog.open(:replan, next)}>"Postpone or reassign"</button>
     </div>
   </section>
 }

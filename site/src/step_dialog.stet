@@ -6,9 +6,11 @@ import ../../src/next_step { NextStep }
 import ../../src/office { Office }
 import ../../src/steps
 import ./finish_form { FinishForm }
+import ./replan_form { ReplanForm }
 
 pub table Purpose | title: Str {
   finish          | "Finish this step"
+  replan          | "Postpone or reassign"
 }
 
 var opened: (Purpose, NextStep)? = none
@@ -48,6 +50,7 @@ view StepDialog(purpose: Purpose, first_seen: NextStep, office: Office) {
     </hgroup>
     match purpose {
       :finish => <FinishForm next={@next} office={office} too_late={@too_late} on.close={close()}/>
+      :replan => <ReplanForm next={@next} office={office} too_late={@too_late} on.close={close()}/>
     }
   </dialog.AlertDialog>
 }

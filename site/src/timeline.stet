@@ -34,11 +34,28 @@ view Happening(line: Line, names: Map<Text, Text>, today: Date) {
       <small>{when_done(finish, today)}</small>
       <small>"Next: {planned(finish.next, names, today)}"</small>
     }
+    :replanned(was, now) => {
+      <p class="headline">"{line.author} {replanning_verb(was, now)} “{was.task}”"</p>
+      if now.task != was.task { <small>"Now reads “{now.task}”"</small> }
+      if now.owner_id != was.owner_id {
+        <small>"From {owner(was, names)} to {owner(now, names)}"</small>
+      }
+      if now.due != was.due {
+        <small>"From {words.date(was.due, today)} to {words.date(now.due, today)}"</small>
+      }
+    }
   }
 }
 
+fn replanning_verb(was: Plan, now: Plan) -> Str {
+  if now.due > was.due { return "postponed" }
+  if now.owner_id != was.owner_id { "reassigned" } else { "changed" }
+}
+
+fn owner(plan: Plan, names: Map<Text, Text>) -> Text { names.get(plan.owner_id) else "Someone" }
+
 fn planned(plan: Plan, names: Map<Text, Text>, today: Date) -> Text {
-  "{plan.task} · {names.get(plan.owner_id) else "Someone"} · {words.date(plan.due, today)}"
+  "{plan.task} · {owner(plan, names)} · {words.date(plan.due, today)}"
 }
 
 fn when_done(finish: Finish, today: Date) -> Text {

@@ -28,3 +28,11 @@ pub fn outlook(silence: Silence) -> Text {
     :on_track => "Within its limit."
   }
 }
+
+pub fn postponed(times: Int) -> Text {
+  match times {
+    1 => "Postponed once"
+    2 => "Postponed twice"
+    else => "Postponed {times} times"
+  }
+}
