@@ -21,6 +21,18 @@ pub fn viewer(db: State, user: User) -> Viewer {
   }
 }
 
+// What only the lawyer may do to a matter. Everyone in the office may do the rest.
+pub table Power | refusal: Str {
+  close         | "Only the lawyer can close a matter."
+  reopen        | "Only the lawyer can reopen a matter."
+}
+
+pub fn Viewer.permit(self, power: Power) {
+  claim succeeds == (@role is :lawyer)
+
+  if @role is not :lawyer { fail calls.forbidden(power.refusal) }
+}
+
 pub fn Viewer.matter(self, db: State, id: Str) -> Matter {
   stored = db.matters.get(id) else fail calls.not_found("There's no such matter.")
   stored.read(@reader) else fail calls.not_found("There's no such matter.")

@@ -41,7 +41,11 @@ fn set_up_users(name: Str) -> Customer {
   Customer {
     people: [assistant],
     staff: [copy lena],
-    staff_only: ["/_calls/people/*", "/_calls/office/* except /_calls/office/overview"],
+    staff_only: [
+      "/_calls/closing/*",
+      "/_calls/people/*",
+      "/_calls/office/* except /_calls/office/overview",
+    ],
     refused: [(signed_out, "/_calls/account/me")],
     leavers: [(leaver, lena.new_call(Server.people.disable(leaver_id)))],
   }

@@ -3,6 +3,7 @@ import calls { Edit, Seen }
 import time { Date }
 import server/scenarios { TestClient }
 import ./account { signed_in }
+import ./closing
 import ./main { play }
 import ./matter { Details, Plan }
 import ./matters { Opening }
@@ -50,6 +51,10 @@ pub fn Firm.replan(self, id: Str, owner_id: Str, due: Int) {
   step = @next(id).step
   change = Edit.of(step.plan, plan(step.plan.task, owner_id, march(due)))
   _ = @ann.send(Server.steps.replan(id, step.number, change))
+}
+
+pub fn Firm.close(self, id: Str) {
+  @lena.send(Server.closing.close(id, Seen.of(@next(id).step), ""))
 }
 
 pub fn Firm.next(self, id: Str) -> NextStep {

@@ -35,6 +35,8 @@ pub type Event =
   | opened(last_worked_on: Date, first: Plan)
   | finished(Finish)
   | replanned(was: Plan, now: Plan)
+  | closed(dropped: Plan, note: Note)
+  | reopened(next: Plan)
 
 // The history has one entry for each of a matter's revisions.
 pub data Entry { at: Moment, author_id: Text, event: Event }
@@ -80,4 +82,21 @@ pub fn Matter.replan(edit self, plan: Plan) -> Event {
   @revision += 1
   @status = :open(Step { number: step.number, plan, postponements })
   :replanned(step.plan, plan)
+}
+
+pub fn Matter.close(edit self, today: Date, note: Note) -> Event {
+  require @status is :open(_)
+
+  step = @next_step() else panic("it's open")
+  @revision += 1
+  @status = :closed(today)
+  :closed(step.plan, note)
+}
+
+pub fn Matter.reopen(edit self, next: Plan) -> Event {
+  require @status is :closed(_)
+
+  @revision += 1
+  @status = :open(Step { number: @revision, plan: next })
+  :reopened(next)
 }

@@ -33,13 +33,26 @@ fn check_label(db: State, id: Str, label: Str) {
   }
 }
 
-// `next` is none if the matter is closed.
-pub data MatterFile { id: Text, details: Details, silent_since: Date, next: NextStep? }
+// An open matter has `next`, and a closed one has `closed_on`.
+pub data MatterFile {
+  id: Text,
+  revision: Int,
+  details: Details,
+  silent_since: Date,
+  next: NextStep?,
+  closed_on: Date?,
+}
 
 export query one(user: User, db: State, now: Now, id: Text) -> MatterFile {
   saved = access.viewer(db, user).matter(db, id)
-  next = next_step.shown(db, id, saved, db.date_at(now))
-  MatterFile { id, details: saved.details, silent_since: saved.silent_since, next }
+  MatterFile {
+    id,
+    revision: saved.revision,
+    details: saved.details,
+    silent_since: saved.silent_since,
+    next: next_step.shown(db, id, saved, db.date_at(now)),
+    closed_on: if saved.status is :closed(day) { day } else { none },
+  }
 }
 
 export query labels(user: User, db: State) -> List<Text> {

@@ -13,6 +13,11 @@ pub fn Change.is_recorded(self, user_id: Str, now: Moment) -> Bool {
     and entry.at == now
 }
 
+pub fn Change.closes_or_reopens(self) -> Bool {
+  was_closed = @before is some(before) and before.status is :closed(_)
+  was_closed != (@after.status is :closed(_))
+}
+
 pub fn Change.keeps_silence(self) -> Bool {
   before = @before else return true
   match @entry?.event {

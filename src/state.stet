@@ -106,6 +106,11 @@ pub State is saved_state.Stored {
       tx.keeps_rule("each change is in the history, under its maker's name", are_recorded)
     proved require kept_records
 
+    stay_open = all_changes(before, after, reader, it => not it.closes_or_reopens())
+    kept_closing =
+      tx.keeps_rule("only the lawyer closes or reopens a matter", is_lawyer or stay_open)
+    proved require kept_closing
+
     silence_goes_on = all_changes(before, after, reader, it => it.keeps_silence())
     kept_silence = tx.keeps_rule("only finishing a step resets the silence", silence_goes_on)
     proved require kept_silence

@@ -81,6 +81,17 @@ test "the history has each change under its maker's name, and nothing else" {
     == "the history has only changes that were made"
 }
 
+fn close(edit db: State) {
+  var changed = okafor()
+  event = changed.close(march(10), "")
+  save(edit db, changed, event)
+}
+
+test "only the lawyer closes a matter" {
+  expect broken_by(db => close(edit db)) == "only the lawyer closes or reopens a matter"
+  expect broken_by(db => close(edit db), role: :lawyer) == ""
+}
+
 test "only finishing a step resets the silence" {
   rule = "only finishing a step resets the silence"
   expect broken_by(db => finish_step(edit db, (changed, _) => { changed.silent_since = march(10) }))

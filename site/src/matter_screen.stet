@@ -1,10 +1,12 @@
 // One matter, with its next step, its silence and its history.
 import avatar { Avatar }
 import icons { Icon }
+import time { Date }
 import ../../src/history
-import ../../src/office
-import ../../src/matters
+import ../../src/office { Office }
+import ../../src/matters { MatterFile }
 import ../../src/next_step { NextStep }
+import ./closing_forms { ReopenDialog }
 import ./shell { Shell }
 import ./silence_meter { SilenceMeter }
 import ./step_dialog
@@ -22,12 +24,20 @@ view MatterScreen(id: Text) at "/matters/{id}" in Shell {
       <h1>{@file.details.label}</h1>
       if not @file.details.about.is_blank() { <p class="written">{@file.details.about}</p> }
     </hgroup>
+    if @overview.is_lawyer and @file.next is some(next) {
+      <button on.click={step_dialog.open(:close, next)}>
+        <Icon name={icons.archive}/>"Close matter"
+      </button>
+    }
   </header>
   if @file.next is some(next) {
     <div class="columns">
       <StepCard next={next}/>
       <SilenceCard next={next}/>
     </div>
+  }
+  if @file.closed_on is some(day) {
+    <ClosedCard file={@file} closed_on={day} office={@overview}/>
   }
   <section>
     <h2>"History"</h2>
@@ -75,4 +85,19 @@ view SilenceCard(next: NextStep) {
       }
     </dl>
   </section>
+}
+
+view ClosedCard(file: MatterFile, closed_on: Date, office: Office) {
+  var is_reopening = false
+
+  <div class="card row">
+    <Icon name={icons.archive}/>
+    <p>"Closed on {words.date(closed_on, office.today)}"</p>
+    if office.is_lawyer {
+      <button class="end" on.click={@is_reopening = true}>"Reopen"</button>
+    }
+  </div>
+  if @is_reopening {
+    <ReopenDialog file={file} office={office} on.close={@is_reopening = false}/>
+  }
 }

@@ -5,12 +5,14 @@ import widgets/dialog
 import ../../src/next_step { NextStep }
 import ../../src/office { Office }
 import ../../src/steps
+import ./closing_forms { CloseForm }
 import ./finish_form { FinishForm }
 import ./replan_form { ReplanForm }
 
 pub table Purpose | title: Str {
   finish          | "Finish this step"
   replan          | "Postpone or reassign"
+  close           | "Close this matter"
 }
 
 var opened: (Purpose, NextStep)? = none
@@ -51,6 +53,7 @@ view StepDialog(purpose: Purpose, first_seen: NextStep, office: Office) {
     match purpose {
       :finish => <FinishForm next={@next} office={office} too_late={@too_late} on.close={close()}/>
       :replan => <ReplanForm next={@next} office={office} too_late={@too_late} on.close={close()}/>
+      :close => <CloseForm next={@next} too_late={@too_late} on.close={close()}/>
     }
   </dialog.AlertDialog>
 }

@@ -44,6 +44,15 @@ view Happening(line: Line, names: Map<Text, Text>, today: Date) {
         <small>"From {words.date(was.due, today)} to {words.date(now.due, today)}"</small>
       }
     }
+    :closed(dropped, note) => {
+      <p class="headline">"{line.author} closed the matter"</p>
+      if not note.is_blank() { <p class="written">{note}</p> }
+      <small>"Its last planned step was “{dropped.task}”."</small>
+    }
+    :reopened(next) => {
+      <p class="headline">"{line.author} reopened the matter"</p>
+      <small>"Next: {planned(next, names, today)}"</small>
+    }
   }
 }
 

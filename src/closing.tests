@@ -1,0 +1,104 @@
+import calls { Edit, Seen }
+import tasks
+import test_tabs { css }
+import server/scenarios
+import ./fixtures { Firm, in_firm, march, plan }
+import ./steps { Report }
+import ./matters
+
+with scenarios
+
+fn reopen_call(firm: Firm, id: Str, due: Int = 2) -> calls.ExportCall<()> {
+  revision = firm.lena.send(Server.matters.one(id)).revision
+  Server.closing.reopen(id, Seen.of(revision), Reopening {
+    next: plan("Appeal", firm.ann_id, march(due)),
+  })
+}
+
+test "the assistant can't close a matter or reopen one, by the page or round it" with test_tabs {
+  in_firm(firm => {
+    id = firm.open("Okafor")
+    tab = firm.ann.open_tab("/matters/{id}")
+    expect tab.is_visible("Finish") and not tab.is_visible("Close matter")
+    expect firm.ann.send(Server.closing.close(id, Seen.of(firm.next(id).step), "")) fails e
+      and e.message == "Only the lawyer can close a matter."
+
+    firm.close(id)
+    tab.reload()
+    expect tab.is_visible("Closed on Mon, Mar 1") and not tab.is_visible("Reopen")
+    expect firm.ann.send(reopen_call(firm, id)) fails e
+      and e.message == "Only the lawyer can reopen a matter."
+  })
+}
+
+test "a closed matter's last step can't be finished, replanned or closed again" {
+  in_firm(firm => {
+    id = firm.open("Okafor")
+    step = firm.next(id).step
+    firm.close(id)
+    (other, closed) = (plan("File", firm.ann_id, march(2)), "This matter has been closed.")
+    expect firm.ann.send(Server.steps.finish(id, Seen.of(step), Report {
+      done_on: march(1),
+      next: other,
+    })) fails e and e.message == closed
+
+    expect firm.ann.send(Server.steps.replan(id, step.number, Edit.of(step.plan, other))) fails e
+      and e.message == closed
+    expect firm.lena.send(Server.closing.close(id, Seen.of(step), "")) fails e
+      and e.message == closed
+  })
+}
+
+test "if a matter is closed just as its step is finished, only one of those happens" {
+  in_firm(firm => {
+    id = firm.open("Okafor")
+    seen = Seen.of(firm.next(id).step)
+    report = Report { done_on: march(1), next: plan("File", firm.ann_id, march(2)) }
+    simulate(only: [], () => {
+      (was_closed, was_finished) = tasks.all(
+        () => firm.lena.post_call(Server.closing.close(id, seen, "")).status() == 200,
+        () => firm.ann.post_call(Server.steps.finish(id, seen, report)).status() == 200,
+      )
+      expect was_closed != was_finished
+      expect (firm.lena.send(Server.matters.one(id)).next is none) == was_closed
+    })
+  })
+}
+
+test "reopening takes a step that's still to come, and can't undo a newer closing" {
+  in_firm(firm => {
+    id = firm.open("Okafor")
+    firm.close(id)
+    expect firm.lena.send(reopen_call(firm, id, due: 0)) fails e
+      and e.message == "Choose today or a later date."
+    reopening = reopen_call(firm, id)
+    firm.lena.send(reopening)
+    expect firm.lena.send(reopening) fails e and e.message == "This matter is already open."
+    firm.close(id)
+    expect firm.lena.send(reopening) fails e and e.message.contains("changed since you saw it")
+  })
+}
+
+test "the lawyer closes a matter and reopens it, and its silence carries on" with test_tabs {
+  in_firm(firm => {
+    tab = firm.lena.open_tab("/matters/{firm.open("Okafor", since: -19)}")
+    tab.click("Close matter")
+    tab.type("Closing note (optional)", "Settled.")
+    tab.click("Close the matter")
+    expect tab.is_visible("Closed on Mon, Mar 1") and not tab.is_visible("Finish")
+
+    tab.click("Reopen")
+    tab.type("Next step", "Appeal")
+    tab.click("Tomorrow")
+    tab.click("Reopen the matter")
+    expect tab.texts(css(".task, .owner, .due, .outlook"))
+      == ["Appeal", "Lena", "Tomorrow", "Already 6 days over its limit."]
+    expect tab.texts(css(".timeline li:not(:last-child) div > *")) == [
+      "Lena reopened the matter",
+      "Next: Appeal · Lena · Tue, Mar 2",
+      "Lena closed the matter",
+      "Settled.",
+      "Its last planned step was “Call the client”.",
+    ]
+  })
+}
