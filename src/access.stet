@@ -25,6 +25,7 @@ pub fn viewer(db: State, user: User) -> Viewer {
 pub table Power | refusal: Str {
   close         | "Only the lawyer can close a matter."
   reopen        | "Only the lawyer can reopen a matter."
+  change_limit  | "Only the lawyer can change a matter's limit."
 }
 
 pub fn Viewer.permit(self, power: Power) {

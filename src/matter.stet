@@ -37,6 +37,7 @@ pub type Event =
   | replanned(was: Plan, now: Plan)
   | closed(dropped: Plan, note: Note)
   | reopened(next: Plan)
+  | edited(was: Details, now: Details)
 
 // The history has one entry for each of a matter's revisions.
 pub data Entry { at: Moment, author_id: Text, event: Event }
@@ -99,4 +100,10 @@ pub fn Matter.reopen(edit self, next: Plan) -> Event {
   @revision += 1
   @status = :open(Step { number: @revision, plan: next })
   :reopened(next)
+}
+
+pub fn Matter.set_details(edit self, details: Details) -> Event {
+  was = replace(edit @details, details)
+  @revision += 1
+  :edited(was, details)
 }

@@ -1,5 +1,5 @@
-// Opening matters, and listing them.
-import calls
+// Opening matters, editing their details, and looking them up.
+import calls { Edit }
 import time { Date }
 import unicode
 import server/backend { Now, Tx, User }
@@ -24,6 +24,24 @@ export mutation open(user: User, edit db: State, edit tx: Tx, opening: Opening) 
   next_step.check_plan(db, next, today)
   viewer.save(edit db, tx, id, Matter(details, last_worked_on, next), :opened(last_worked_on, next))
   id
+}
+
+export mutation edit_details(
+  user: User,
+  edit db: State,
+  edit tx: Tx,
+  id: Text,
+  details: Edit<Details>,
+) -> Details {
+  viewer = access.viewer(db, user)
+  var saved = viewer.matter(db, id)
+  edited = details.over(saved.details)
+  if edited == saved.details { return edited }
+  if edited.limit != saved.details.limit { viewer.permit(:change_limit) }
+  check_label(db, id, edited.label)
+  event = saved.set_details(edited)
+  viewer.save(edit db, tx, id, saved, event)
+  edited
 }
 
 fn check_label(db: State, id: Str, label: Str) {

@@ -78,3 +78,33 @@ test "each mistake in a new matter is explained at its field" with test_tabs {
     }
   })
 }
+
+test "the assistant corrects a label, but only the lawyer changes a limit" with test_tabs {
+  in_firm(firm => {
+    (id, _) = (firm.open("Okafro", since: -19), firm.open("Brandt"))
+    longer = Edit.of(details("Okafro"), details("Okafro", limit: 90))
+    expect firm.ann.send(Server.matters.edit_details(id, longer)) fails e
+      and e.message == "Only the lawyer can change a matter's limit."
+
+    ann = firm.ann.open_tab("/matters/{id}")
+    ann.click("Edit")
+    expect ann.is_disabled("Longest silence, in days")
+    ann.type("File label", "BRANDT")
+    ann.click("Save matter")
+    expect ann.texts(css(".field-error")) == ["Another matter, open or closed, has that label."]
+    ann.type("File label", "Okafor")
+    ann.click("Save matter")
+
+    lena = firm.lena.open_tab("/matters/{id}")
+    lena.click("Edit")
+    lena.type("Longest silence, in days", "30")
+    lena.click("Save matter")
+    expect lena.texts(css(".silence small span")) == ["Silent 20 days", "Limit 30"]
+    expect lena.texts(css(".timeline li:not(:last-child) div > *")) == [
+      "Lena edited the matter",
+      "Limit: from 14 to 30 days",
+      "Ann edited the matter",
+      "Label: from “Okafro” to “Okafor”",
+    ]
+  })
+}

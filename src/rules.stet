@@ -18,6 +18,11 @@ pub fn Change.closes_or_reopens(self) -> Bool {
   was_closed != (@after.status is :closed(_))
 }
 
+pub fn Change.keeps_limit(self) -> Bool {
+  before = @before else return true
+  @after.details.limit == before.details.limit
+}
+
 pub fn Change.keeps_silence(self) -> Bool {
   before = @before else return true
   match @entry?.event {

@@ -111,6 +111,10 @@ pub State is saved_state.Stored {
       tx.keeps_rule("only the lawyer closes or reopens a matter", is_lawyer or stay_open)
     proved require kept_closing
 
+    limits_stay = all_changes(before, after, reader, it => it.keeps_limit())
+    kept_limits = tx.keeps_rule("only the lawyer changes a limit", is_lawyer or limits_stay)
+    proved require kept_limits
+
     silence_goes_on = all_changes(before, after, reader, it => it.keeps_silence())
     kept_silence = tx.keeps_rule("only finishing a step resets the silence", silence_goes_on)
     proved require kept_silence

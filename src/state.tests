@@ -92,6 +92,17 @@ test "only the lawyer closes a matter" {
   expect broken_by(db => close(edit db), role: :lawyer) == ""
 }
 
+fn lengthen_limit(edit db: State) {
+  var changed = okafor()
+  event = changed.set_details(details("Okafor", limit: 90))
+  save(edit db, changed, event)
+}
+
+test "only the lawyer changes a limit" {
+  expect broken_by(db => lengthen_limit(edit db)) == "only the lawyer changes a limit"
+  expect broken_by(db => lengthen_limit(edit db), role: :lawyer) == ""
+}
+
 test "only finishing a step resets the silence" {
   rule = "only finishing a step resets the silence"
   expect broken_by(db => finish_step(edit db, (changed, _) => { changed.silent_since = march(10) }))

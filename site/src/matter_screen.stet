@@ -7,6 +7,7 @@ import ../../src/office { Office }
 import ../../src/matters { MatterFile }
 import ../../src/next_step { NextStep }
 import ./closing_forms { ReopenDialog }
+import ./details_dialog { DetailsDialog }
 import ./shell { Shell }
 import ./silence_meter { SilenceMeter }
 import ./step_dialog
@@ -17,6 +18,7 @@ view MatterScreen(id: Text) at "/matters/{id}" in Shell {
   live file = await Server.matters.one(id)
   live past = await Server.history.of_matter(id)
   live overview = await Server.office.overview()
+  var is_editing = false
 
   <title>{@file.details.label}</title>
   <header>
@@ -24,11 +26,14 @@ view MatterScreen(id: Text) at "/matters/{id}" in Shell {
       <h1>{@file.details.label}</h1>
       if not @file.details.about.is_blank() { <p class="written">{@file.details.about}</p> }
     </hgroup>
-    if @overview.is_lawyer and @file.next is some(next) {
-      <button on.click={step_dialog.open(:close, next)}>
-        <Icon name={icons.archive}/>"Close matter"
-      </button>
-    }
+    <div class="row">
+      <button class="ghost" on.click={@is_editing = true}><Icon name={icons.pencil}/>"Edit"</button>
+      if @overview.is_lawyer and @file.next is some(next) {
+        <button class="ghost" on.click={step_dialog.open(:close, next)}>
+          <Icon name={icons.archive}/>"Close matter"
+        </button>
+      }
+    </div>
   </header>
   if @file.next is some(next) {
     <div class="columns">
@@ -43,6 +48,13 @@ view MatterScreen(id: Text) at "/matters/{id}" in Shell {
     <h2>"History"</h2>
     <Timeline history={@past} today={@overview.today}/>
   </section>
+  if @is_editing {
+    <DetailsDialog
+      file={@file}
+      may_change_limit={@overview.is_lawyer}
+      on.close={@is_editing = false}
+    />
+  }
 }
 
 view StepCard(next: NextStep) {

@@ -53,6 +53,22 @@ view Happening(line: Line, names: Map<Text, Text>, today: Date) {
       <p class="headline">"{line.author} reopened the matter"</p>
       <small>"Next: {planned(next, names, today)}"</small>
     }
+    :edited(was, now) => {
+      <p class="headline">"{line.author} edited the matter"</p>
+      if now.label != was.label { <small>"Label: from “{was.label}” to “{now.label}”"</small> }
+      if now.limit != was.limit {
+        <small>"Limit: from {was.limit} to {words.days(now.limit)}"</small>
+      }
+      if now.about != was.about {
+        <small>
+          if was.about.is_blank() {
+            "Added a description"
+          } else {
+            "The description was “{was.about}”"
+          }
+        </small>
+      }
+    }
   }
 }
 

@@ -1,0 +1,36 @@
+// Correcting a matter's label and description, and changing its limit.
+import editing { Draft }
+import widgets/dialog
+import ../../src/matters { MatterFile }
+import ./layout { Field }
+import ./step_dialog { Buttons }
+
+pub view DetailsDialog(file: MatterFile, may_change_limit: Bool, on.close) {
+  var draft = Draft.of(file.details)
+
+  <dialog.AlertDialog class="step-dialog" aria-label="Edit this matter" on.close={on.close()}>
+    <h2>"Edit this matter"</h2>
+    <form
+      edits={edit @draft}
+      key={file.id}
+      on.submit={
+        await Server.matters.edit_details(file.id, form)
+        on.close()
+      }
+    >
+      <Field label="File label" value={edit @draft.label} required autocomplete="off"/>
+      <label>"About (optional)" <textarea value={edit @draft.about}></textarea></label>
+      <Field
+        label="Longest silence, in days"
+        type="number"
+        value={edit @draft.limit}
+        required
+        disabled={not may_change_limit}
+      />
+      if not may_change_limit {
+        <small class="muted">"Only the lawyer can change the limit."</small>
+      }
+      <Buttons label="Save matter" too_late={none} on.close={on.close()}/>
+    </form>
+  </dialog.AlertDialog>
+}
