@@ -49,3 +49,24 @@ form[aria-busy=true] .too-late { display: none }
 .facts { display: grid; gap: 0.25rem }
 .facts > div { display: flex; justify-content: space-between; gap: 1rem }
 .facts dt { color: var(--muted-foreground); font-weight: 400 }
+
+/* Today */
+.desk { display: grid; gap: 2rem 3rem; align-items: start }
+.desk > section { display: grid; gap: 0.75rem; min-width: 0; margin: 0; padding: 0; border: 0 }
+.desk header { display: flex; align-items: center; justify-content: space-between; gap: 1rem; min-height: 2.25rem }
+.desk h2 { font-size: 1.25rem }
+.desk ul:not(:has(li)) { display: none }
+.step-row .task { font-weight: 500 }
+.actions { --gap: 0.25rem; flex: none }
+#too-quiet ul { --gap: 0.75rem; margin: 0; padding: 0; list-style: none }
+.quiet-row { display: grid; gap: 0.75rem; margin: 0; padding: 1rem }
+.quiet-row a { font-weight: 600; color: inherit; text-decoration: none }
+.quiet-row a:hover { text-decoration: underline }
+.quiet-row .plan { display: flex; align-items: center; justify-content: space-between; gap: 1rem }
+.quiet-row .plan small { display: block; color: var(--muted-foreground) }
+.quiet-row button { flex: none }
+
+@media (width > 56rem) {
+  .desk { grid-template: auto 1fr / minmax(0, 1fr) 23rem }
+  #too-quiet { grid-area: 1 / 2 / span 2 }
+}

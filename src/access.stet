@@ -39,6 +39,15 @@ pub fn Viewer.matter(self, db: State, id: Str) -> Matter {
   stored.read(@reader) else fail calls.not_found("There's no such matter.")
 }
 
+// Each matter comes with its id.
+pub fn Viewer.open_matters(self, db: State) -> List<(Text, Matter)> {
+  @read_all(db.matters.all_by(it => it.step_owner).to_list())
+}
+
+fn Viewer.read_all(self, rows: [(Text, Private<Matter>)]) -> List<(Text, Matter)> {
+  rows.filter_map(((id, stored)) => (copy id, copy (try stored.read(@reader))))
+}
+
 // Oldest first.
 pub fn Viewer.history(self, db: State, id: Str) -> List<Entry> {
   db.history.all().under(id).values().filter_map(stored => stored.read(@reader))

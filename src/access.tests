@@ -11,6 +11,7 @@ test "each route keeps to the people that it's for" with scenarios {
   set_time_limit(5m)
   access_test.run(play, set_up_users, [
     :shared("/_calls/reset/*"),
+    :shared("/_calls/agenda/*"),
     :shared("/_calls/history/*"),
     :shared("/_calls/matters/*"),
     :shared("/_calls/steps/*"),

@@ -71,7 +71,7 @@ test "each mistake in a new matter is explained at its field" with test_tabs {
       ("Date", "2027-02-28", "Choose today or a later date."),
     ] {
       fill_in_opening(tab)
-      tab.click("Today")
+      tab.click("Tomorrow")
       tab.type(field, typed)
       tab.click("Open matter")
       expect tab.texts(css(".field-error")) == [message] and tab.is_focused(field)

@@ -21,11 +21,17 @@ pub data Person { name: UserName, is_active: Bool = true }
 // Clients' affairs are confidential, so their rows are private, and all have this owner.
 pub const row_owner = "office"
 
-pub data MatterIndexes { label: store.Index<Text> }
+pub data MatterIndexes {
+  label: store.Index<Text>,
+  step_owner: store.Index<Text>,  // Only an open matter has one.
+}
 
 pub MatterIndexes is store.Indexes<Text, Private<Matter>> {
   fn add_keys(edit self, _id: Text, stored: Private<Matter>) {
     @label.add_unique(unicode.name_key(stored.read_for_index(@label).details.label))
+    if stored.read_for_index(@step_owner).status is :open(step) {
+      @step_owner.add(step.plan.owner_id)
+    }
   }
 }
 

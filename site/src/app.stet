@@ -10,6 +10,7 @@ import ./opening_screen
 import ./office_screen
 import ./reset_screens
 import ./sign_in { SignInForm }
+import ./today_screen
 
 // The page's settings, which an ordinary app leaves as they are.
 const config = site.Config {}
@@ -22,6 +23,6 @@ view ErrorPage(error: CallError) at else in Lobby {
     <SignInForm/>
   } else {
     <h1>{error.message}</h1>
-    <a href="/">"Go to the first screen"</a>
+    <a href="/">"Go to today's steps"</a>
   }
 }

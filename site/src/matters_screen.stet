@@ -2,7 +2,7 @@
 import ../../src/matters
 import ./shell { Shell }
 
-view MattersScreen() at "/" in Shell {
+view MattersScreen() at "/matters" in Shell {
   live labels = await Server.matters.labels()
 
   <header><h1>"Matters"</h1><a class="button primary" href="/new">"Open a matter"</a></header>

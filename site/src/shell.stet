@@ -22,6 +22,9 @@ pub view Shell(children: view()) in Layout {
       <a class="brand" href="/"><Icon name={icons.footprints}/>"Always a Next Step"</a>
       <nav>
         <a href="/" aria-current={if @section == "" { "page" }}>
+          <Icon name={icons.calendar_check}/>"Today"
+        </a>
+        <a href="/matters" aria-current={if @section == "matters" { "page" }}>
           <Icon name={icons.folders}/>"Matters"
         </a>
         if @me.role is :lawyer {

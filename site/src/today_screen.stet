@@ -1,0 +1,88 @@
+// The first screen, with today's steps beside the matters that are too quiet.
+import icons { Icon }
+import locale
+import ../../src/agenda { Agenda }
+import ../../src/next_step { NextStep }
+import ../../src/office
+import ./shell { Shell }
+import ./today_rows { QuietRow, StepRow }
+
+view TodayScreen(edit only_mine: Bool = false) at "/" in Shell {
+  live day = await Server.agenda.today()
+  live overview = await Server.office.overview()
+  live due = @day.due.filter(it => not @only_mine or it.step.plan.owner_id == @overview.my_id)
+  live coming_up =
+    @day.coming_up.filter(it => not @only_mine or it.step.plan.owner_id == @overview.my_id)
+
+  <title>"Today"</title>
+  <header>
+    <hgroup>
+      <h1>{locale.date(@overview.today, :full)}</h1>
+      <p class="summary">{summary(@day)}</p>
+    </hgroup>
+    <a class="button primary" href="/new"><Icon name={icons.plus}/>"Open a matter"</a>
+  </header>
+  if @overview.is_lawyer and not @overview.has_time_zone {
+    <p class="alert">
+      <span>
+        "Days are counted in UTC until you " <a href="/office">"set the office's time zone"</a>
+        ". You can invite your assistant there too, and "
+        <a href="/account">"enter your own name"</a> "."
+      </span>
+    </p>
+  }
+  <div class="desk">
+    <section id="due">
+      <header>
+        <h2>"Today's steps"</h2>
+        <div class="segmented" role="group" aria-label="Whose steps">
+          <button aria-pressed={not @only_mine} on.click={@only_mine = false}>"Everyone's"</button>
+          <button aria-pressed={@only_mine} on.click={@only_mine = true}>"Mine"</button>
+        </div>
+      </header>
+      <Steps
+        steps={@due}
+        empty={if @only_mine { "Nothing of yours is due today." } else { "Nothing is due today." }}
+      />
+    </section>
+    <TooQuiet matters={@day.too_quiet}/>
+    <section id="coming-up">
+      <header><h2>"The next seven days"</h2></header>
+      <Steps steps={@coming_up} empty="Nothing is planned for those days."/>
+    </section>
+  </div>
+}
+
+// These are the whole office's figures, whoever's steps are listed.
+fn summary(day: Agenda) -> Text {
+  if day.open_count == 0 {
+    return "No matters are open. Open one, and its steps will be listed here."
+  }
+
+  overdue = day.due.count(it => it.step.plan.due < it.silence.today)
+  var parts: List<Text> = ["{day.open_count.with_noun("open matter", "open matters")}"]
+  parts.push("{day.due.size - overdue} due today")
+  if overdue > 0 { parts.push("{overdue} overdue") }
+  parts.push("{day.too_quiet.size} too quiet")
+  parts.join(" · ")
+}
+
+view Steps(steps: [NextStep], empty: Str) {
+  if steps.is_empty() { <p class="empty">{empty}</p> }
+  <ul class="list" tabindex="-1">
+    for next in steps { <StepRow next={next}/> }
+  </ul>
+}
+
+// This is never narrowed to one person, since drift is everyone's business.
+view TooQuiet(matters: [NextStep]) {
+  <section id="too-quiet">
+    <header><h2>"Too quiet"</h2></header>
+    if matters.is_empty() {
+      <p class="empty">"Every open matter will be touched within its limit."</p>
+    }
+    <ul class="stack" tabindex="-1">
+      for next in matters { <QuietRow next={next}/> }
+    </ul>
+  </section>
+}
