@@ -43,9 +43,11 @@ form[aria-busy=true] .too-late { display: none }
 .written { white-space: pre-line }
 .eyebrow { font: 600 0.75rem var(--font-sans); letter-spacing: 0.06em; text-transform: uppercase; color: var(--muted-foreground) }
 .card .task { font: 1.5rem/1.25 var(--font-heading) }
-.outlook { font-weight: 500 }
-.outlook[data-standing=planned_too_late] { color: var(--warning) }
-.outlook[data-standing=over_limit] { color: var(--destructive) }
+.outlook, .standing { font-weight: 500 }
+.standing, .date { white-space: nowrap }
+.standing[data-standing=on_track] { font-weight: 400; color: var(--muted-foreground) }
+:is(.outlook, .standing)[data-standing=planned_too_late] { color: var(--warning) }
+:is(.outlook, .standing)[data-standing=over_limit] { color: var(--destructive) }
 .facts { display: grid; gap: 0.25rem }
 .facts > div { display: flex; justify-content: space-between; gap: 1rem }
 .facts dt { color: var(--muted-foreground); font-weight: 400 }

@@ -44,6 +44,10 @@ pub fn Viewer.open_matters(self, db: State) -> List<(Text, Matter)> {
   @read_all(db.matters.all_by(it => it.step_owner).to_list())
 }
 
+pub fn Viewer.all_matters(self, db: State) -> List<(Text, Matter)> {
+  @read_all(db.matters.all().to_list())
+}
+
 fn Viewer.read_all(self, rows: [(Text, Private<Matter>)]) -> List<(Text, Matter)> {
   rows.filter_map(((id, stored)) => (copy id, copy (try stored.read(@reader))))
 }

@@ -16,9 +16,7 @@ pub data Agenda {
 }
 
 export query today(user: User, db: State, now: Now) -> Agenda {
-  date = db.date_at(now)
-  open = access.viewer(db, user).open_matters(db)
-  Agenda(open.filter_map(((id, saved)) => next_step.shown(db, id, saved, date)))
+  Agenda(next_step.all(db, access.viewer(db, user), db.date_at(now)))
 }
 
 fn Agenda.new(steps: [NextStep]) -> Agenda {

@@ -1,5 +1,6 @@
 // Opening matters, editing their details, and looking them up.
 import calls { Edit }
+import fields
 import time { Date }
 import unicode
 import server/backend { Now, Tx, User }
@@ -73,7 +74,17 @@ export query one(user: User, db: State, now: Now, id: Text) -> MatterFile {
   }
 }
 
-export query labels(user: User, db: State) -> List<Text> {
-  viewer = access.viewer(db, user)
-  db.matters.all().keys().map(id => Text(viewer.matter(db, id).details.label))
+export query list_open(user: User, db: State, now: Now) -> List<NextStep> {
+  next_step.all(db, access.viewer(db, user), db.date_at(now))
+}
+
+pub data ClosedMatter { id: Text, label: Text, about: Text, closed_on: Date }
+
+pub ClosedMatter is fields.Fields
+
+export query list_closed(user: User, db: State) -> List<ClosedMatter> {
+  access.viewer(db, user).all_matters(db).filter_map(((id, saved)) => {
+    :closed(closed_on) = saved.status else return none
+    ClosedMatter { id, label: saved.details.label, about: saved.details.about, closed_on }
+  })
 }

@@ -1,5 +1,5 @@
 import test_tabs { BrowserTab, css }
-import server/scenarios { anonymous }
+import server/scenarios { anonymous, wait }
 import ./fixtures { details, in_firm, march, plan }
 
 with scenarios
@@ -9,8 +9,8 @@ test "no two matters have the same label, however it's typed" {
     _ = firm.open("Okafor estate")
     expect firm.open(" OKAFOR Estate ") fails e
       and e.message == "Another matter, open or closed, has that label."
-    expect firm.ann.send(Server.matters.labels()) == ["Okafor estate"]
-    expect anonymous().send(Server.matters.labels()) fails e and e.kind is :signed_out
+    expect firm.ann.send(Server.matters.list_open()).map(it => it.label) == ["Okafor estate"]
+    expect anonymous().send(Server.matters.list_open()) fails e and e.kind is :signed_out
   })
 }
 
@@ -106,5 +106,29 @@ test "the assistant corrects a label, but only the lawyer changes a limit" with 
       "Ann edited the matter",
       "Label: from “Okafro” to “Okafor”",
     ]
+  })
+}
+
+test "the table lists open and closed matters apart, and sorts and searches them" with test_tabs {
+  in_firm(firm => {
+    tab = firm.ann.open_tab("/matters")
+    expect tab.has_text(css("main"), "No matters are open.")
+    _ = firm.open("Okafor", since: -8, due: 9)
+    firm.replan(firm.open("Brandt", limit: 30, since: -10), firm.lena_id, 2)
+    firm.close(firm.open("Abara"))
+    tab.reload()
+    expect tab.texts(css("[role=tab]")) == ["Open (2)", "Closed (1)"]
+    expect tab.texts(css("tbody .row-link, tbody .date, tbody .silence span, tbody .standing")) == [
+      "Brandt", "Tomorrow", "Silent 11 days", "Limit 30", "On track",
+      "Okafor", "Tue, Mar 9", "Silent 9 days", "Limit 14", "Too quiet",
+    ]
+
+    tab.click("Silence")
+    expect tab.texts(css(".row-link")) == ["Okafor", "Brandt"]
+    tab.type(css("input[type=search]"), "lena")
+    wait(1s)
+    expect tab.texts(css(".row-link")) == ["Brandt"]
+    tab.click("Closed (1)")
+    expect tab.texts(css("tbody .row-link, tbody .date")) == ["Abara", "Mar 1, 2027"]
   })
 }

@@ -2,6 +2,7 @@
 import calls
 import time { Date }
 import ../share/silence { Silence }
+import ./access { Viewer }
 import ./matter { Matter, Plan, Step }
 import ./state { State }
 
@@ -22,6 +23,11 @@ pub fn shown(db: State, id: Str, saved: Matter, today: Date) -> NextStep? {
     },
     step,
   }
+}
+
+// One for each open matter.
+pub fn all(db: State, viewer: Viewer, today: Date) -> List<NextStep> {
+  viewer.open_matters(db).filter_map(((id, saved)) => shown(db, id, saved, today))
 }
 
 // A form that has a new step calls it `next`.

@@ -1,12 +1,114 @@
-// Every matter in the office.
-import ../../src/matters
+// Every matter in the office, to sort and search.
+import fields
+import icons { Icon }
+import locale
+import time { Date }
+import extra/data_table { column, DataTable }
+import widgets/tabs
+import ../../src/matters { ClosedMatter }
+import ../../src/next_step { NextStep }
 import ./shell { Shell }
+import ./silence_meter { SilenceMeter }
+import ./words
 
-view MattersScreen() at "/matters" in Shell {
-  live labels = await Server.matters.labels()
+type Shelf = open | closed
 
-  <header><h1>"Matters"</h1><a class="button primary" href="/new">"Open a matter"</a></header>
-  <ul class="list">
-    for label in @labels { <li>{label}</li> }
-  </ul>
+view MattersScreen(edit shelf: Shelf = :open) at "/matters" in Shell {
+  live open = await Server.matters.list_open()
+  live closed = await Server.matters.list_closed()
+
+  <title>"Matters"</title>
+  <header>
+    <h1>"Matters"</h1>
+    <a class="button primary" href="/new"><Icon name={icons.plus}/>"Open a matter"</a>
+  </header>
+  <tabs.Tabs
+    id="shelves"
+    aria-label="Matters"
+    items={Shelf.all}
+    selected={@shelf}
+    on.select={@shelf = value}
+  >
+    view label(tab) {
+      if tab is :open { "Open ({@open.size})" } else { "Closed ({@closed.size})" }
+    }
+  </tabs.Tabs>
+  <tabs.Panel id="shelves">
+    if @shelf is :open { <OpenTable steps={@open}/> } else { <ClosedTable closed={@closed}/> }
+  </tabs.Panel>
+}
+
+// The table sorts, searches and filters by these fields.
+data OpenRow {
+  id: Text,
+  label: Text,
+  task: Text,
+  owner: Text,
+  due: Date,
+  silent_days: Int,
+  standing: Text,
+}
+
+OpenRow is fields.Fields
+
+fn OpenRow.new(next: NextStep) -> OpenRow {
+  OpenRow {
+    id: next.matter_id,
+    label: next.label,
+    task: next.step.plan.task,
+    owner: next.owner,
+    due: next.step.plan.due,
+    silent_days: next.silence.days_so_far(),
+    standing: if next.silence.is_too_long() { "Too quiet" } else { "On track" },
+  }
+}
+
+view OpenTable(steps: [NextStep]) {
+  live silences = Map.of(steps, it => (Text(it.matter_id), copy it.silence))
+  live columns = [
+    column("label", "File"),
+    column("task", "Next step"),
+    column("owner", "Owner", filter: true),
+    column("due", "Date", searchable: false),
+    column("silent_days", "Silence", searchable: false),
+    column("standing", "Standing", filter: true),
+  ]
+  live table =
+    data_table.table(steps.map(it => OpenRow(it)), row => row.id, @columns, default_sort: "label")
+
+  <DataTable table={@table} label="Open matters" empty="No matters are open.">
+    view cell(row, field) {
+      silence = @silences.get(row.id) else return
+      match field {
+        "label" => <a class="row-link" href="/matters/{row.id}">{row.label}</a>
+        "due" => <span class="date" class.danger={row.due < silence.today}>
+          {words.due(row.due, silence.today)}
+        </span>
+        "silent_days" => <SilenceMeter silence={silence}/>
+        "standing" => <span class="standing" data-standing={silence.standing().name}>
+          {row.standing}
+        </span>
+        else => "{@table.cell_text(row, field)}"
+      }
+    }
+  </DataTable>
+}
+
+view ClosedTable(closed: List<ClosedMatter>) {
+  live columns = [
+    column("label", "File"),
+    column("about", "About"),
+    column("closed_on", "Closed on", searchable: false),
+  ]
+  live table = data_table.table(closed, row => row.id, @columns, default_sort: "-closed_on")
+
+  <DataTable table={@table} label="Closed matters" empty="No matter has been closed.">
+    view cell(row, field) {
+      match field {
+        "label" => <a class="row-link" href="/matters/{row.id}">{row.label}</a>
+        "closed_on" => <span class="date">{locale.date(row.closed_on)}</span>
+        else => "{@table.cell_text(row, field)}"
+      }
+    }
+  </DataTable>
 }
