@@ -5,11 +5,14 @@
 
 :root {
   --radius: 6px;
+  --font-size: 15px;
   --font-heading: "Iowan Old Style", Charter, "Palatino Linotype", Georgia, serif;
 }
 
 :root:has(:modal) { overflow: hidden }
 h1, h2, .brand { font-family: var(--font-heading) }
+h2 { font-size: 1.25rem }
+.roomy { --column-width: 20rem }
 main { overflow-wrap: anywhere }
 .me { display: flex; align-items: center; gap: 0.5rem; color: inherit; text-decoration: none }
 
@@ -26,12 +29,16 @@ main { overflow-wrap: anywhere }
 /* Forms */
 .opening { width: 100%; max-width: 38rem; margin-inline: auto }
 .pair { display: grid; grid-template-columns: repeat(auto-fit, minmax(9rem, 1fr)); gap: 1rem; align-items: start }
+.hint { margin-block: -0.75rem 0; font-size: 0.875rem; color: var(--muted-foreground) }
+form hr, form h1, .step-dialog > :is(h2, hgroup, form) { margin-block: 0 }
+form > [role=status]:empty { display: none }
 .field-with-choices { display: grid; gap: 0.5rem }
 .row:has(> .choice) { --gap: 0.375rem }
 .choices { margin-block-start: -0.5rem }
 .choice { min-height: 1.75rem; padding: 0 0.7rem; border-radius: 1rem; font-size: 0.8125rem; font-weight: 400 }
 .step-dialog { width: 38rem }
 .step-dialog[open] { display: grid; gap: 1.25rem; overflow-wrap: anywhere }
+.step-dialog hgroup h2 { margin-block-start: 0.375rem }
 .outcome textarea { min-height: 0 }
 @media (width > 36rem) { .outcome { grid-template-columns: 1fr 10rem } }
 
@@ -42,23 +49,29 @@ form[aria-busy=true] .too-late { display: none }
 .step-buttons { margin-block-start: auto }
 .written { white-space: pre-line }
 .eyebrow { font: 600 0.75rem var(--font-sans); letter-spacing: 0.06em; text-transform: uppercase; color: var(--muted-foreground) }
-.card .task { font: 1.5rem/1.25 var(--font-heading) }
+#next-step .task { font: 1.5rem/1.25 var(--font-heading) }
 .outlook, .standing { font-weight: 500 }
 .standing, .date { white-space: nowrap }
 .standing[data-standing=on_track] { font-weight: 400; color: var(--muted-foreground) }
 :is(.outlook, .standing)[data-standing=planned_too_late] { color: var(--warning) }
 :is(.outlook, .standing)[data-standing=over_limit] { color: var(--destructive) }
 .facts { display: grid; gap: 0.25rem }
-.facts > div { display: flex; justify-content: space-between; gap: 1rem }
+.facts > div { display: flex; align-items: baseline; justify-content: space-between; gap: 1rem }
 .facts dt { color: var(--muted-foreground); font-weight: 400 }
 
 /* Today */
 .desk { display: grid; gap: 2rem 3rem; align-items: start }
 .desk > section { display: grid; gap: 0.75rem; min-width: 0; margin: 0; padding: 0; border: 0 }
 .desk header { display: flex; align-items: center; justify-content: space-between; gap: 1rem; min-height: 2.25rem }
-.desk h2 { font-size: 1.25rem }
+.desk p, .desk header { margin: 0 }
 .desk ul:not(:has(li)) { display: none }
-.step-row .task { font-weight: 500 }
+.steps { display: block; margin: 0; padding: 0; list-style: none }
+.step-row { display: flex; flex-wrap: wrap; align-items: center; gap: 0.5rem; margin: 0; padding: 0.875rem 1rem }
+.step-row + .step-row { border-block-start: 1px solid var(--border) }
+.step-row .what { flex: 1 1 17rem; min-width: 0 }
+.step-row .task { font-weight: 600 }
+.step-row small { color: var(--muted-foreground) }
+.step-row .actions { margin-inline-start: auto }
 .actions { --gap: 0.25rem; flex: none }
 #too-quiet ul { --gap: 0.75rem; margin: 0; padding: 0; list-style: none }
 .quiet-row { display: grid; gap: 0.75rem; margin: 0; padding: 1rem }

@@ -28,6 +28,7 @@ test "each open matter is in the lists where it belongs, most pressing first" wi
     expect labels(tab, "due") == ["Overdue", "Lapsed", "At its limit", "Lena's"]
     expect tab.texts(css("#due .owner")) == ["Ann", "Ann", "Ann", "Lena"]
     expect tab.texts(css(".due")) == ["2 days overdue", "1 day overdue", "Wed, Mar 10"]
+    expect tab.texts(css("li:has(.last-day) a")) == ["At its limit"]
     expect labels(tab, "coming-up") == ["A day late"]
     expect labels(tab, "too-quiet") == ["Lapsed", "A day late", "Far off"]
     expect tab.texts(css(".outlook")) == [

@@ -119,7 +119,7 @@ test "the table lists open and closed matters apart, and sorts and searches them
     tab.reload()
     expect tab.texts(css("[role=tab]")) == ["Open (2)", "Closed (1)"]
     expect tab.texts(css("tbody .row-link, tbody .date, tbody .silence span, tbody .standing")) == [
-      "Brandt", "Tomorrow", "Silent 11 days", "Limit 30", "On track",
+      "Brandt", "Tomorrow", "Silent 11 days", "Limit 30", "Within limit",
       "Okafor", "Tue, Mar 9", "Silent 9 days", "Limit 14", "Too quiet",
     ]
 

@@ -1,5 +1,5 @@
 import test_tabs
-import server/scenarios { wait }
+import server/scenarios { move_clock }
 import ./account { signed_in }
 import ./fixtures { march }
 import ./main { play }
@@ -15,7 +15,7 @@ test "the day changes at midnight in the office's time zone" with test_tabs {
     tab.type("Time zone", "Pacific/Honolulu")
     tab.click("Save time zone")
     expect lena.send(Server.office.overview()).today == march(0)  // It's 11 p.m. there.
-    wait(1h)
+    move_clock(1h)
     expect lena.send(Server.office.overview()).today == march(1)
   })
 }

@@ -28,7 +28,7 @@ pub view DetailsDialog(file: MatterFile, may_change_limit: Bool, on.close) {
         disabled={not may_change_limit}
       />
       if not may_change_limit {
-        <small class="muted">"Only the lawyer can change the limit."</small>
+        <p class="hint">"Only the lawyer can change the limit."</p>
       }
       <Buttons label="Save matter" too_late={none} on.close={on.close()}/>
     </form>

@@ -36,7 +36,7 @@ view MatterScreen(id: Text) at "/matters/{id}" in Shell {
     </div>
   </header>
   if @file.next is some(next) {
-    <div class="columns">
+    <div class="columns roomy">
       <StepCard next={next}/>
       <SilenceCard next={next}/>
     </div>

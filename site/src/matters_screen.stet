@@ -59,7 +59,7 @@ fn OpenRow.new(next: NextStep) -> OpenRow {
     owner: next.owner,
     due: next.step.plan.due,
     silent_days: next.silence.days_so_far(),
-    standing: if next.silence.is_too_long() { "Too quiet" } else { "On track" },
+    standing: if next.silence.is_too_long() { "Too quiet" } else { "Within limit" },
   }
 }
 

@@ -17,7 +17,7 @@ view OfficeScreen() at "/office" in Shell {
 
   <title>"Office"</title>
   <header><h1>"Office"</h1></header>
-  <div class="columns">
+  <div class="columns roomy">
     <section class="wide">
       <h2>"People"</h2>
       <ul class="list">
@@ -124,7 +124,7 @@ view InvitationForm() {
         for role in Role.all { <option value={role}>{role.title}</option> }
       </select>
     </label>
-    <small class="muted">"Everyone sees every matter. {lawyers_powers}"</small>
+    <p class="hint">"Everyone sees every matter. {lawyers_powers}"</p>
     <button class="primary">"Invite"</button>
   </form>
 }

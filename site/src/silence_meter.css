@@ -1,4 +1,4 @@
-.silence { --tone: var(--ring); display: grid; gap: 0.3rem; min-width: 9rem }
+.silence { --tone: var(--ring); display: grid; gap: 0.3rem; min-width: 9.5rem; padding-block-start: 3px }
 .silence[data-standing=planned_too_late] { --tone: var(--warning-mark) }
 .silence[data-standing=over_limit] { --tone: var(--destructive) }
 

@@ -20,7 +20,7 @@ pub view TimeZoneForm(saved: Text, names: [Text]) {
         for name in names { <option value={name}>{name}</option> }
       </select>
     </label>
-    <small class="muted">"Each day begins at midnight here, wherever you sign in from."</small>
+    <p class="hint">"Each day begins at midnight here, wherever you sign in from."</p>
     <div class="row">
       <button>"Save time zone"</button>
       if locale.zone_name() is some(own) and own != @draft.text() and names.has(own) {

@@ -10,7 +10,7 @@ pub view StepRow(next: NextStep) {
   live today = next.silence.today
 
   <li class="step-row">
-    <div>
+    <div class="what">
       <p class="task">{@plan.task}</p>
       <small>
         <a href="/matters/{next.matter_id}">{next.label}</a>
@@ -18,6 +18,9 @@ pub view StepRow(next: NextStep) {
         if next.step.postponements > 0 { " · {words.postponed(next.step.postponements)}" }
       </small>
     </div>
+    if next.silence.days_so_far() == next.silence.limit {
+      <span class="badge warning last-day">"At its limit"</span>
+    }
     if @plan.due != @today {
       <span class="badge due" class.danger={@plan.due < @today}>
         {words.due(@plan.due, @today)}

@@ -69,7 +69,7 @@ fn summary(day: Agenda) -> Text {
 
 view Steps(steps: [NextStep], empty: Str) {
   if steps.is_empty() { <p class="empty">{empty}</p> }
-  <ul class="list" tabindex="-1">
+  <ul class="card steps" tabindex="-1">
     for next in steps { <StepRow next={next}/> }
   </ul>
 }
