@@ -4,11 +4,13 @@
 // Nothing here sets a password or an address, since whoever can do that can sign in as anyone.
 // People choose their own passwords, by a link that's mailed to them.
 import calls
-import server/backend { After, Staff, Tx }
+import server/backend { After, Staff, Tx, User }
 import server/members
 import server/password_reset
+import ./access { Viewer }
 import ./account { UserName }
 import ./account_mail
+import ./matter { Plan }
 import ./roles { Role }
 import ./state { database, Person, State }
 
@@ -63,7 +65,7 @@ Invitation is backend.Change {
   fn save(self, staff: Staff, edit db: State, edit tx: Tx) {
     member = password_reset.invite(edit tx, @email, members.as_staff(staff), database)
     members.set_role(edit tx, member.id, @role.rank(), members.as_staff(staff), database)
-    db.people.put(member.id, Person { name: @name, is_active: not member.disabled })
+    db.people.put(member.id, Person { name: @name })
   }
 }
 
@@ -74,18 +76,31 @@ export mutation set_role(staff: Staff, edit _db: State, edit tx: Tx, id: Text, r
 // Removes someone who hasn't accepted, which ends their link and frees their address.
 export mutation withdraw(staff: Staff, edit db: State, edit tx: Tx, id: Text) {
   members.withdraw_invitation(edit tx, id, members.as_staff(staff), database)
-  set_active(edit db, id, false)
+  let_go(edit db, tx, access.viewer(db, User.of_staff(staff)), id)
 }
 
 // For someone who has left. They're signed out, and can't sign in.
 export mutation disable(staff: Staff, edit db: State, edit tx: Tx, id: Text) {
   members.disable(edit tx, id, members.as_staff(staff), database)
-  set_active(edit db, id, false)
+  let_go(edit db, tx, access.viewer(db, User.of_staff(staff)), id)
 }
 
 export mutation enable(staff: Staff, edit db: State, edit tx: Tx, id: Text) {
   members.enable(edit tx, id, members.as_staff(staff), database)
   set_active(edit db, id, true)
+}
+
+// The leaver's steps go to the lawyer, on the same dates, so that none is left on nobody's list.
+fn let_go(edit db: State, tx: Tx, lawyer: Viewer, leaver_id: Str) {
+  if leaver_id == lawyer.id { fail calls.forbidden("You can't end your own access.") }
+  for id in db.matters.all_with_key(it => it.step_owner, leaver_id).keys() {
+    var saved = lawyer.matter(db, id)
+    step = saved.next_step() else continue
+    event = saved.replan(Plan { ..step.plan, owner_id: lawyer.id })
+    lawyer.save(edit db, tx, id, saved, event)
+  }
+
+  set_active(edit db, leaver_id, false)
 }
 
 fn set_active(edit db: State, id: Str, is_active: Bool) {

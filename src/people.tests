@@ -1,10 +1,14 @@
+import calls { Edit }
 import test_tabs
 import server/scenarios { TestClient, anonymous, checkpoint }
 import ./account { mailed_code, signed_in }
+import ./fixtures { in_firm, march }
 import ./main { play }
 import ./people
 import ./reset
 import ./roles { Role }
+import ./office
+import ./steps
 
 // Returns someone whom the lawyer has invited, and their account's id.
 pub fn invited(name: Str, role: Role = :assistant) -> (TestClient, Text) {
@@ -61,5 +65,46 @@ test "a lawyer can disable another, even the first, but not herself" with scenar
     ann.send(Server.people.disable(id_of(ann, "lena")))
     expect first.send(Server.people.list()) fails e and e.kind is :signed_out
     expect ann.send(Server.people.disable(ann_id)) fails e and e.kind is :forbidden
+  })
+}
+
+test "when the assistant leaves, her steps become the lawyer's, and their silence goes on"
+    with scenarios {
+  in_firm(firm => {
+    ids = [firm.open("Okafor", since: -9, due: 3), firm.open("Brandt", since: -9, due: 3)]
+    firm.close(firm.open("Abara"))
+    firm.lena.send(Server.people.disable(firm.ann_id))
+    for id in ids {
+      next = firm.next(id)
+      expect (next.owner, next.step.plan.due, next.silence.days_so_far()) == ("Lena", march(3), 10)
+    }
+
+    expect firm.lena.send(Server.office.overview()).colleagues.map(it => it.name) == ["Lena"]
+    step = firm.next(ids[0]).step
+    giving_back = Edit.of(step.plan, Plan { ..step.plan, owner_id: firm.ann_id })
+    expect firm.lena.send(Server.steps.replan(ids[0], step.number, giving_back)) fails e
+      and e.message == "Choose someone who works in the office."
+  })
+}
+
+test "a step can wait for someone who is invited, and comes back if that's withdrawn"
+    with scenarios {
+  in_firm(firm => {
+    firm.lena.send(Server.people.invite("Bo", "bo@example.com", :assistant))
+    (id, bo_id) = (firm.open("Okafor"), id_of(firm.lena, "bo"))
+    firm.replan(id, bo_id, 1)
+    expect firm.next(id).owner == "Bo"
+    firm.lena.send(Server.people.withdraw(bo_id))
+    expect firm.next(id).owner == "Lena"
+  })
+}
+
+test "inviting someone who has left doesn't put them back among the owners" with scenarios {
+  in_firm(firm => {
+    firm.lena.send(Server.people.invite("Bo", "bo@example.com", :assistant))
+    firm.lena.send(Server.people.disable(id_of(firm.lena, "bo")))
+    expect firm.lena.send(Server.people.invite("Bo", "bo@example.com", :assistant)) fails e
+      and e.kind is :invalid
+    expect firm.lena.send(Server.office.overview()).colleagues.map(it => it.name) == ["Ann", "Lena"]
   })
 }

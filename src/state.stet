@@ -134,6 +134,18 @@ pub State is saved_state.Stored {
       all_changes(before, after, reader, it => it.has_no_future_work(before.date_at(tx.now)))
     kept_dates = tx.keeps_rule("no work is dated in the future", no_future_work)
     proved require kept_dates
+
+    owners_work_here = all_changes(before, after, reader, it => {
+      it.after.next_step() is not some(step) or after.works_here(step.plan.owner_id)
+    })
+
+    tx.guard_rule("a step goes only to someone who works here", owners_work_here)
+
+    leavers_have_no_steps = people.all_changes(before.people, (id, _, _) => {
+      after.works_here(id) or matters.count_by(it => it.step_owner, id) == 0
+    })
+
+    tx.guard_rule("nobody leaves while they own a step", leavers_have_no_steps)
   }
 }
 

@@ -128,3 +128,16 @@ test "no work is dated in the future" {
     (changed.silent_since, finish.done_on) = (march(11), march(11))
   })) == "no work is dated in the future"
 }
+
+test "a step always belongs to someone who works here" {
+  expect broken_by(db => {
+    var changed = okafor()
+    event = changed.replan(plan("Call", "bo", march(3)))
+    save(edit db, changed, event)
+  }) == "a step goes only to someone who works here"
+
+  expect broken_by(
+    db => db.people.put("ann", Person { name: "Ann", is_active: false }),
+    role: :lawyer,
+  ) == "nobody leaves while they own a step"
+}

@@ -70,7 +70,12 @@ const lawyers_powers = "A lawyer can close matters, and end anyone else's access
 
 view AccessButton(account: Account) {
   fn agrees(question: Str, accept: Str) -> Bool {
-    await dialog.confirm(question, accept: accept, is_destructive: true)
+    await dialog.confirm(
+      question,
+      detail: "Any steps of theirs will become yours.",
+      accept: accept,
+      is_destructive: true,
+    )
   }
 
   if account.is_invited {
