@@ -52,6 +52,11 @@ fn Viewer.read_all(self, rows: [(Text, Private<Matter>)]) -> List<(Text, Matter)
   rows.filter_map(((id, stored)) => (copy id, copy (try stored.read(@reader))))
 }
 
+pub fn Viewer.entry(self, db: State, id: Str, revision: Int) -> Entry? {
+  stored = try db.history.get((id, revision))
+  stored.read(@reader)
+}
+
 // Oldest first.
 pub fn Viewer.history(self, db: State, id: Str) -> List<Entry> {
   db.history.all().under(id).values().filter_map(stored => stored.read(@reader))

@@ -38,6 +38,7 @@ pub type Event =
   | closed(dropped: Plan, note: Note)
   | reopened(next: Plan)
   | edited(was: Details, now: Details)
+  | taken_back(Step)
 
 // The history has one entry for each of a matter's revisions.
 pub data Entry { at: Moment, author_id: Text, event: Event }
@@ -71,6 +72,17 @@ pub fn Matter.finish(edit self, done_on: Date, note: Note, next: Plan) -> Event 
   @status = :open(Step { number: @revision, plan: next })
   @silent_since = done_on
   :finished(finish)
+}
+
+// Undoes a finish that was entered by mistake, so that it no longer hides the matter's silence.
+pub fn Matter.take_back(edit self, step: Step, was_silent_since: Date) -> Event {
+  require @status is :open(_) and step.number <= @revision
+  claim @next_step() == step and @silent_since <= old @silent_since
+
+  @revision += 1
+  @status = :open(step)
+  if was_silent_since < @silent_since { @silent_since = was_silent_since }
+  :taken_back(step)
 }
 
 // Postpones, reassigns or rewords the next step.

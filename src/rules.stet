@@ -27,6 +27,7 @@ pub fn Change.keeps_silence(self) -> Bool {
   before = @before else return true
   match @entry?.event {
     some(:finished(finish)) => @after.silent_since == finish.done_on
+    some(:taken_back(_)) => @after.silent_since <= before.silent_since
     else => @after.silent_since == before.silent_since
   }
 }

@@ -108,6 +108,11 @@ test "only finishing a step resets the silence" {
   expect broken_by(db => finish_step(edit db, (changed, _) => { changed.silent_since = march(10) }))
     == rule
   reset = Matter { ..okafor(), silent_since: march(10), revision: 2 }
+  expect broken_by(db => save(edit db, reset, :taken_back(Step {
+    number: 1,
+    plan: plan("Call", "ann", march(3)),
+  }))) == rule
+
   expect broken_by(db => save(edit db, reset, :opened(march(10), plan("Call", "ann", march(3)))))
     == rule
 }

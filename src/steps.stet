@@ -1,4 +1,4 @@
-// Finishing a matter's next step, or changing the plan for it.
+// Finishing a matter's next step, taking that back, and changing the plan for a step.
 import calls { Edit, Seen }
 import time { Date }
 import server/backend { Now, Tx, User }
@@ -38,6 +38,22 @@ fn check_done_on(done_on: Date, silent_since: Date, today: Date) {
   if done_on < silent_since and done_on != today {
     fail calls.invalid("That's before the matter was last worked on.", field: "done_on")
   }
+}
+
+// Only a matter's latest change can be taken back, so this never undoes anything else.
+export mutation take_back(user: User, edit db: State, edit tx: Tx, id: Text, revision: Int) {
+  viewer = access.viewer(db, user)
+  var saved = viewer.matter(db, id)
+  if revision != saved.revision {
+    fail calls.invalid("The matter has changed since then, so that can't be taken back.")
+  }
+
+  some(:finished(mistake)) = viewer.entry(db, id, revision)?.event
+    else fail calls.invalid("Only a finished step can be taken back.")
+  var step = copy mistake.step
+  if not db.works_here(step.plan.owner_id) { step.plan.owner_id = viewer.id }
+  event = saved.take_back(step, mistake.was_silent_since)
+  viewer.save(edit db, tx, id, saved, event)
 }
 
 export mutation replan(

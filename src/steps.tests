@@ -3,6 +3,7 @@ import tasks
 import test_tabs { BrowserTab, css }
 import server/scenarios { anonymous, move_clock, power_loss, start, becomes_true, wait }
 import ./fixtures { in_firm, march, plan }
+import ./people
 
 with scenarios
 
@@ -140,6 +141,35 @@ test "a step that has been replanned since it was seen isn't finished unread" {
   })
 }
 
+test "a finish is taken back only once, and only while it's the latest change" {
+  in_firm(firm => {
+    id = firm.open("Okafor")
+    expect firm.ann.send(Server.steps.take_back(id, 1)) fails e
+      and e.message == "Only a finished step can be taken back."
+    firm.finish(id, "File")
+    firm.finish(id, "Serve")
+    expect firm.ann.send(Server.steps.take_back(id, 2)) fails e
+      and e.message.starts_with("The matter has changed")
+    firm.ann.send(Server.steps.take_back(id, 3))
+    for revision in 2..=4 {
+      expect firm.ann.send(Server.steps.take_back(id, revision)) fails e and e.kind is :invalid
+    }
+
+    expect firm.next(id).step.plan.task == "File"
+  })
+}
+
+test "a step that's taken back doesn't return to someone who has left" {
+  in_firm(firm => {
+    id = firm.open("Okafor")
+    report = Report { done_on: march(1), next: plan("File", firm.lena_id, march(2)) }
+    firm.ann.send(Server.steps.finish(id, Seen.of(firm.next(id).step), report))
+    firm.lena.send(Server.people.disable(firm.ann_id))
+    firm.lena.send(Server.steps.take_back(id, 2))
+    expect firm.next(id).step.plan == plan("Call the client", firm.lena_id, march(1))
+  })
+}
+
 // ## Through the page
 
 fn begin_finishing(tab: BrowserTab, next_task: Str) {
@@ -239,5 +269,21 @@ test "postponing a step shows what it costs, and goes in the history" with test_
       == ["Postponed once", "The next step comes 3 days too late."]
     expect tab.texts(css(".timeline li:first-child div > *"))
       == ["Ann postponed “Call the client”", "From Ann to Lena", "From Mon, Mar 1 to Mon, Mar 8"]
+  })
+}
+
+test "taking back a mistaken finish brings back the step and the silence" with test_tabs {
+  in_firm(firm => {
+    id = firm.open("Okafor", since: -19)
+    firm.finish(id, "File")
+    tab = firm.lena.open_tab("/matters/{id}")
+    expect tab.texts(css(".task, .outlook")) == ["File", "Within its limit."]
+    tab.click("Finished by mistake?")
+    tab.click("Take it back")
+    expect tab.texts(css(".task, .outlook"))
+      == ["Call the client", "Already 6 days over its limit."]
+    expect tab.texts(css(".is-taken-back .headline")) == ["Ann finished “Call the client”"]
+    expect tab.is_visible("Lena took back the finishing of “Call the client”")
+    expect not tab.is_visible("Finished by mistake?")
   })
 }

@@ -46,7 +46,7 @@ view MatterScreen(id: Text) at "/matters/{id}" in Shell {
   }
   <section>
     <h2>"History"</h2>
-    <Timeline history={@past} today={@overview.today}/>
+    <Timeline matter_id={id} history={@past} today={@overview.today}/>
   </section>
   if @is_editing {
     <DetailsDialog

@@ -1,22 +1,48 @@
 // A matter's history, newest first.
 import icons { Icon }
 import time { Date, days_between }
+import widgets/dialog
 import ../../src/history { History, Line }
 import ../../src/matter { Finish, Plan }
+import ../../src/steps
 import ./words
 
-pub view Timeline(history: History, today: Date) {
+pub view Timeline(matter_id: Text, history: History, today: Date) {
   <ol class="timeline">
-    for line in history.lines {
-      <li class.is-work={line.event is :finished(_)}>
+    for i, line in history.lines {
+      is_work = line.event is :finished(_) and not line.is_taken_back
+      <li class.is-work={is_work} class.is-taken-back={line.is_taken_back}>
         <span class="mark">
-          if line.event is :finished(_) { <Icon name={icons.check}/> }
+          if is_work { <Icon name={icons.check}/> }
         </span>
-        <div><Happening line={line} names={history.names} today={today}/></div>
+        <div>
+          <Happening line={line} names={history.names} today={today}/>
+          if is_work and i == 0 {
+            <TakeBackButton matter_id={matter_id} revision={line.revision}/>
+          }
+        </div>
         <small class="day">{words.date(line.day, today)}</small>
       </li>
     }
   </ol>
+}
+
+view TakeBackButton(matter_id: Text, revision: Int) {
+  <button
+    class="link"
+    on.click={
+      detail = "It becomes the next step again, and the silence is counted as it was before."
+      if await dialog.confirm(
+        "Was that step finished by mistake?",
+        detail: detail,
+        accept: "Take it back",
+      ) {
+        await Server.steps.take_back(matter_id, revision)
+      }
+    }
+  >
+    "Finished by mistake?"
+  </button>
 }
 
 view Happening(line: Line, names: Map<Text, Text>, today: Date) {
@@ -43,6 +69,10 @@ view Happening(line: Line, names: Map<Text, Text>, today: Date) {
       if now.due != was.due {
         <small>"From {words.date(was.due, today)} to {words.date(now.due, today)}"</small>
       }
+    }
+    :taken_back(step) => {
+      <p class="headline">"{line.author} took back the finishing of “{step.plan.task}”"</p>
+      <small>"Next: {planned(step.plan, names, today)}"</small>
     }
     :closed(dropped, note) => {
       <p class="headline">"{line.author} closed the matter"</p>
