@@ -73,6 +73,10 @@ form[aria-busy=true] .too-late { display: none }
 .step-row small { color: var(--muted-foreground) }
 .step-row .actions { margin-inline-start: auto }
 .actions { --gap: 0.25rem; flex: none }
+.done { display: grid; gap: 0.75rem; margin: 0; padding: 0; list-style: none }
+.done li { display: flex; gap: 0.625rem; margin: 0 }
+.done svg { flex: none; margin-block-start: 0.2rem; color: var(--success) }
+.done small { display: block; color: var(--muted-foreground) }
 #too-quiet ul { --gap: 0.75rem; margin: 0; padding: 0; list-style: none }
 .quiet-row { display: grid; gap: 0.75rem; margin: 0; padding: 1rem }
 .quiet-row a { font-weight: 600; color: inherit; text-decoration: none }
@@ -82,6 +86,6 @@ form[aria-busy=true] .too-late { display: none }
 .quiet-row button { flex: none }
 
 @media (width > 56rem) {
-  .desk { grid-template: auto 1fr / minmax(0, 1fr) 23rem }
-  #too-quiet { grid-area: 1 / 2 / span 2 }
+  .desk { grid-template: auto auto 1fr / minmax(0, 1fr) 23rem }
+  #too-quiet { grid-area: 1 / 2 / span 3 }
 }

@@ -1,6 +1,7 @@
 import test_tabs { BrowserTab, css }
 import server/scenarios { becomes_true, move_clock, wait }
 import ./fixtures { Firm, in_firm }
+import ./steps
 
 with scenarios
 
@@ -96,5 +97,23 @@ test "moving a step up, or finishing one, clears the warning on both people's sc
     lena.click("Finish and plan next")
     expect becomes_true(5s, () => labels(ann, "too-quiet").is_empty())
     expect ann.texts(css("#coming-up .task")) == ["Check for a reply"]
+  })
+}
+
+test "Done today has only what was done today and still stands, newest first" with test_tabs {
+  in_firm(firm => {
+    ids = ["Abara", "Brandt", "Castellano", "Duarte"].map(label => firm.open(label, since: -5))
+    firm.finish(ids[0], "File")
+    firm.finish(ids[1], "File", done_on: 0)
+    firm.finish(ids[2], "File")
+    firm.ann.send(Server.steps.take_back(ids[2], 2))
+    wait(1s)
+    firm.finish(ids[3], "File")
+    firm.close(ids[3])
+    tab = firm.lena.open_tab("/")
+    expect tab.texts(css("#done small")) == ["Duarte · Ann", "Abara · Ann"]
+    expect tab.has_text(css("#done"), "Call the client") and not tab.has_text(css("#done"), "File")
+    move_clock(24h)
+    expect becomes_true(10s, () => not tab.is_visible("Done today"))
   })
 }

@@ -1,6 +1,6 @@
-// What has happened to a matter.
+// What has happened to a matter, and what the office has got done today.
 import time { Date }
-import server/backend { User }
+import server/backend { Now, User }
 import ./access
 import ./matter { Event }
 import ./state { State }
@@ -24,4 +24,27 @@ export query of_matter(user: User, db: State, id: Text) -> History {
   }
 
   History { lines, names: Map.of(db.people.all().keys(), it => (Text(it), Text(db.name_of(it)))) }
+}
+
+pub data Done { matter_id: Text, revision: Int, at: Moment, label: Text, task: Text, author: Text }
+
+// Newest first. Those that were taken back are left out.
+export query done_today(user: User, db: State, now: Now) -> List<Done> {
+  viewer = access.viewer(db, user)
+  var done = List<Done>()
+  for (id, revision) in db.history.all_with_key(it => it.done_on, db.date_at(now)).keys() {
+    if viewer.entry(db, id, revision + 1)?.event is some(:taken_back(_)) { continue }
+    entry = viewer.entry(db, id, revision) else continue
+    :finished(finish) = entry.event else continue
+    done.push(Done {
+      matter_id: id,
+      revision,
+      at: entry.at,
+      label: viewer.matter(db, id).details.label,
+      task: finish.step.plan.task,
+      author: db.name_of(entry.author_id),
+    })
+  }
+
+  done.sorted_by(it => it.at).reversed()
 }

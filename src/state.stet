@@ -35,10 +35,21 @@ pub MatterIndexes is store.Indexes<Text, Private<Matter>> {
   }
 }
 
+pub data HistoryIndexes { done_on: store.Index<Date> }
+
+pub HistoryIndexes is store.Indexes<(Text, Int), Private<Entry>> {
+  fn add_keys(edit self, _key: (Text, Int), stored: Private<Entry>) {
+    if stored.read_for_index(@done_on).event is :finished(finish) { @done_on.add(finish.done_on) }
+  }
+}
+
 pub type State {
   pub people: store.Table<Text, Person> = store.Table(),  // by user id
   pub matters: store.Table<Text, Private<Matter>, store.InMemory, MatterIndexes> = store.Table(),
-  pub history: store.Table<(Text, Int), Private<Entry>> = store.Table(),  // by matter and revision
+
+  // By matter and revision.
+  pub history: store.Table<(Text, Int), Private<Entry>, store.InMemory, HistoryIndexes> =
+    store.Table(),
   pub time_zone: Text? = none,  // It's UTC until the lawyer has chosen one.
 }
 

@@ -2,6 +2,7 @@
 import icons { Icon }
 import locale
 import ../../src/agenda { Agenda }
+import ../../src/history { Done }
 import ../../src/next_step { NextStep }
 import ../../src/office
 import ./shell { Shell }
@@ -9,6 +10,7 @@ import ./today_rows { QuietRow, StepRow }
 
 view TodayScreen(edit only_mine: Bool = false) at "/" in Shell {
   live day = await Server.agenda.today()
+  live done = await Server.history.done_today()
   live overview = await Server.office.overview()
   live due = @day.due.filter(it => not @only_mine or it.step.plan.owner_id == @overview.my_id)
   live coming_up =
@@ -50,6 +52,7 @@ view TodayScreen(edit only_mine: Bool = false) at "/" in Shell {
       <header><h2>"The next seven days"</h2></header>
       <Steps steps={@coming_up} empty="Nothing is planned for those days."/>
     </section>
+    if not @done.is_empty() { <DoneToday done={@done}/> }
   </div>
 }
 
@@ -83,6 +86,23 @@ view TooQuiet(matters: [NextStep]) {
     }
     <ul class="stack" tabindex="-1">
       for next in matters { <QuietRow next={next}/> }
+    </ul>
+  </section>
+}
+
+view DoneToday(done: [Done]) {
+  <section id="done">
+    <header><h2>"Done today"</h2></header>
+    <ul class="done">
+      for step in done key (step.matter_id, step.revision) {
+        <li>
+          <Icon name={icons.check}/>
+          <p>
+            {step.task}
+            <small><a href="/matters/{step.matter_id}">{step.label}</a>" · {step.author}"</small>
+          </p>
+        </li>
+      }
     </ul>
   </section>
 }
