@@ -132,3 +132,16 @@ test "the table lists open and closed matters apart, and sorts and searches them
     expect tab.texts(css("tbody .row-link, tbody .date")) == ["Abara", "Mar 1, 2027"]
   })
 }
+
+test "a matter is found by part of its label, even if it's closed" with test_tabs {
+  in_firm(firm => {
+    (_, id) = (firm.open("2026-114 Okafor"), firm.open("2025-031 Brandt"))
+    firm.close(id)
+    tab = firm.ann.open_tab("/")
+    tab.click("Find a matter")
+    tab.type(css("dialog input"), "bran")
+    expect tab.texts(css("[role=option]")) == ["2025-031 Brandt (closed)"]
+    tab.press("enter")
+    expect tab.address() == "/matters/{id}" and tab.count(css("dialog")) == 0
+  })
+}

@@ -6,6 +6,7 @@ import widgets/dialog
 import widgets/toasts
 import ../../src/account
 import ../../src/office
+import ./finder { Finder }
 import ./layout { Layout }
 import ./step_dialog { StepDialogHost }
 
@@ -13,6 +14,7 @@ pub view Shell(children: view()) in Layout {
   live me = await Server.account.me()
   live overview = await Server.office.overview()
   live section = Text(router.segments().first() else "")
+  var is_finding = false
 
   // Shows what the other person has done meanwhile.
   task live { await Server.follow_changes() }
@@ -34,6 +36,9 @@ pub view Shell(children: view()) in Layout {
         }
       </nav>
       <div class="row">
+        <button class="ghost small" aria-label="Find a matter" on.click={@is_finding = true}>
+          <Icon name={icons.search}/><span class="wide-only">"Find"</span>
+        </button>
         <a class="me" href="/account" aria-label="Your account">
           <Avatar name={@me.name}/><span class="wide-only">{@me.name}</span>
         </a>
@@ -42,6 +47,7 @@ pub view Shell(children: view()) in Layout {
     </header>
     <main class="flow">children()</main>
   </div>
+  if @is_finding { <Finder on.close={@is_finding = false}/> }
   <StepDialogHost office={@overview}/>
   <dialog.ConfirmDialog/>
   <toasts.ToastList/>
