@@ -34,9 +34,13 @@ pub fn Viewer.permit(self, power: Power) {
   if @role is not :lawyer { fail calls.forbidden(power.refusal) }
 }
 
+pub fn Viewer.find(self, db: State, id: Str) -> Matter? {
+  stored = try db.matters.get(id)
+  stored.read(@reader)
+}
+
 pub fn Viewer.matter(self, db: State, id: Str) -> Matter {
-  stored = db.matters.get(id) else fail calls.not_found("There's no such matter.")
-  stored.read(@reader) else fail calls.not_found("There's no such matter.")
+  @find(db, id) else fail calls.not_found("There's no such matter.")
 }
 
 // Each matter comes with its id.

@@ -10,7 +10,7 @@ import server/password_reset
 import ./access { Viewer }
 import ./account { UserName }
 import ./account_mail
-import ./matter { Plan }
+import ./handover
 import ./roles { Role }
 import ./state { database, Person, State }
 
@@ -92,14 +92,7 @@ export mutation enable(staff: Staff, edit db: State, edit tx: Tx, id: Text) {
 
 // The leaver's steps go to the lawyer, on the same dates, so that none is left on nobody's list.
 fn let_go(edit db: State, tx: Tx, lawyer: Viewer, leaver_id: Str) {
-  if leaver_id == lawyer.id { fail calls.forbidden("You can't end your own access.") }
-  for id in db.matters.all_with_key(it => it.step_owner, leaver_id).keys() {
-    var saved = lawyer.matter(db, id)
-    step = saved.next_step() else continue
-    event = saved.replan(Plan { ..step.plan, owner_id: lawyer.id })
-    lawyer.save(edit db, tx, id, saved, event)
-  }
-
+  handover.take_over_steps(edit db, tx, lawyer, leaver_id)
   set_active(edit db, leaver_id, false)
 }
 

@@ -9,6 +9,7 @@ import ./reset
 import ./roles { Role }
 import ./office
 import ./steps
+import ./matter { Plan }
 
 // Returns someone whom the lawyer has invited, and their account's id.
 pub fn invited(name: Str, role: Role = :assistant) -> (TestClient, Text) {
