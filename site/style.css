@@ -17,7 +17,7 @@ main { overflow-wrap: anywhere }
 .me { display: flex; align-items: center; gap: 0.5rem; color: inherit; text-decoration: none }
 
 /* Signing in */
-.lobby { padding-block-start: 10vh }
+.lobby { width: 100%; max-width: 26rem; margin-inline: auto; padding: 10vh 1rem 2rem }
 .sign-in { width: 100%; max-width: 24rem; margin-inline: auto }
 .sign-in svg { width: 2rem; height: 2rem; color: var(--primary-text) }
 .signed-out { visibility: hidden }
@@ -28,6 +28,7 @@ main { overflow-wrap: anywhere }
 
 /* Forms */
 .opening { width: 100%; max-width: 38rem; margin-inline: auto }
+form.card { align-content: start }
 .pair { display: grid; grid-template-columns: repeat(auto-fit, minmax(9rem, 1fr)); gap: 1rem; align-items: start }
 .hint { margin-block: -0.75rem 0; font-size: 0.875rem; color: var(--muted-foreground) }
 form hr, form h1, .step-dialog > :is(h2, hgroup, form) { margin-block: 0 }
@@ -40,6 +41,7 @@ form > [role=status]:empty { display: none }
 .step-dialog[open] { display: grid; gap: 1.25rem; overflow-wrap: anywhere }
 .step-dialog hgroup h2 { margin-block-start: 0.375rem }
 .outcome textarea { min-height: 0 }
+.outcome { grid-template-columns: 1fr }
 @media (width > 36rem) { .outcome { grid-template-columns: 1fr 10rem } }
 
 /* While a save is under way, news that the step has gone may be of that very save. */
@@ -64,6 +66,8 @@ form[aria-busy=true] .too-late { display: none }
 .desk > section { display: grid; gap: 0.75rem; min-width: 0; margin: 0; padding: 0; border: 0 }
 .desk header { display: flex; align-items: center; justify-content: space-between; gap: 1rem; min-height: 2.25rem }
 .desk p, .desk header { margin: 0 }
+.desk .empty { max-width: none; padding: 2rem 1rem; border: 1px dashed var(--border); border-radius: 0.625rem }
+.setup { max-width: none; margin-block-end: 1.5rem }
 .desk ul:not(:has(li)) { display: none }
 .steps { display: block; margin: 0; padding: 0; list-style: none }
 .step-row { display: flex; flex-wrap: wrap; align-items: center; gap: 0.5rem; margin: 0; padding: 0.875rem 1rem }
@@ -89,3 +93,10 @@ form[aria-busy=true] .too-late { display: none }
   .desk { grid-template: auto auto 1fr / minmax(0, 1fr) 23rem }
   #too-quiet { grid-area: 1 / 2 / span 3 }
 }
+
+/* The table of matters */
+.wraps { min-width: 11rem; white-space: normal }
+
+/* The office */
+.people > li { flex-wrap: wrap; align-items: center }
+.people > li > div:first-of-type { flex: 1 1 14rem }

@@ -14,7 +14,7 @@ pub view Layout(children: view()) {
 }
 
 // Goes around the screens that come before signing in.
-pub view Lobby(children: view()) in Layout { <main class="flow narrow lobby">children()</main> }
+pub view Lobby(children: view()) in Layout { <main class="lobby stack">children()</main> }
 
 // An input and its label. If what's typed is refused, Stet puts the reason after the label, inside
 // the div.

@@ -66,8 +66,8 @@ fn OpenRow.new(next: NextStep) -> OpenRow {
 view OpenTable(steps: [NextStep]) {
   live silences = Map.of(steps, it => (Text(it.matter_id), copy it.silence))
   live columns = [
-    column("label", "File"),
-    column("task", "Next step"),
+    column("label", "File", cell_class: "wraps"),
+    column("task", "Next step", cell_class: "wraps"),
     column("owner", "Owner", filter: true),
     column("due", "Date", searchable: false),
     column("silent_days", "Silence", searchable: false),
@@ -96,8 +96,8 @@ view OpenTable(steps: [NextStep]) {
 
 view ClosedTable(closed: List<ClosedMatter>) {
   live columns = [
-    column("label", "File"),
-    column("about", "About"),
+    column("label", "File", cell_class: "wraps"),
+    column("about", "About", cell_class: "wraps"),
     column("closed_on", "Closed on", searchable: false),
   ]
   live table = data_table.table(closed, row => row.id, @columns, default_sort: "-closed_on")

@@ -20,7 +20,7 @@ view OfficeScreen() at "/office" in Shell {
   <div class="columns roomy">
     <section class="wide">
       <h2>"People"</h2>
-      <ul class="list">
+      <ul class="list people">
         for account in @accounts { <AccountRow account={account}/> }
       </ul>
       <h2>"Calendar"</h2>

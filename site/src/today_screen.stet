@@ -25,7 +25,7 @@ view TodayScreen(edit only_mine: Bool = false) at "/" in Shell {
     <a class="button primary" href="/new"><Icon name={icons.plus}/>"Open a matter"</a>
   </header>
   if @overview.is_lawyer and not @overview.has_time_zone {
-    <p class="alert">
+    <p class="alert setup">
       <span>
         "Days are counted in UTC until you " <a href="/office">"set the office's time zone"</a>
         ". You can invite your assistant there too, and "
