@@ -30,7 +30,10 @@ main { overflow-wrap: anywhere }
 .opening { width: 100%; max-width: 38rem; margin-inline: auto }
 form.card { align-content: start }
 .pair { display: grid; grid-template-columns: repeat(auto-fit, minmax(9rem, 1fr)); gap: 1rem; align-items: start }
-.hint { margin-block: -0.75rem 0; font-size: 0.875rem; color: var(--muted-foreground) }
+.hint, .last-step { font-size: 0.875rem; color: var(--muted-foreground) }
+.hint { margin-block: -0.75rem 0 }
+.step-dialog form > :is(.muted, .alert, .last-step) { margin-block: 0 }
+.last-step button { font: inherit }
 form hr, form h1, .step-dialog > :is(h2, hgroup, form) { margin-block: 0 }
 form > [role=status]:empty { display: none }
 .field-with-choices { display: grid; gap: 0.5rem }

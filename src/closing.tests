@@ -1,7 +1,7 @@
 import calls { Edit, Seen }
 import tasks
 import test_tabs { css }
-import server/scenarios
+import server/scenarios { becomes_true }
 import ./fixtures { Firm, in_firm, march, plan }
 import ./steps { Report }
 import ./matters
@@ -100,5 +100,20 @@ test "the lawyer closes a matter and reopens it, and its silence carries on" wit
       "Settled.",
       "Its last planned step was “Call the client”.",
     ]
+  })
+}
+
+test "someone who has no next step to name is shown the way to closing" with test_tabs {
+  in_firm(firm => {
+    _ = firm.open("Okafor")
+    (lena, ann) = (firm.lena.open_tab("/"), firm.ann.open_tab("/"))
+    ann.click("Finish the step for Okafor")
+    expect ann.texts(css(".last-step"))
+      == ["Nothing left to do? Give the lawyer “Review for closing”."]
+    lena.click("Finish the step for Okafor")
+    lena.click("Close the matter instead")
+    lena.click("Close the matter")
+    expect lena.is_visible("Nothing is due today.")
+    expect becomes_true(5s, () => ann.has_text(css("dialog"), "This matter has been closed."))
   })
 }

@@ -23,7 +23,7 @@ pub view CloseForm(next: NextStep, too_late: Text?, on.close) {
     }
   >
     <p class="muted">
-      "That step will come off {next.owner}'s list, and no other will follow. The history stays, and you can reopen the matter."
+      "“{next.step.plan.task}” will come off {next.owner}'s list, and no other step will follow. The history stays, and you can reopen the matter."
     </p>
     <label>"Closing note (optional)" <textarea name="note" autofocus></textarea></label>
     <Buttons label="Close the matter" too_late={too_late} on.close={on.close()}/>

@@ -37,6 +37,16 @@ pub view FinishForm(next: NextStep, office: Office, too_late: Text?, on.close) {
       since={@draft.done_on.value()}
       limit={next.silence.limit}
     />
+    <p class="last-step">
+      "Nothing left to do? "
+      if office.is_lawyer {
+        <button type="button" class="link" on.click={step_dialog.open(:close, next)}>
+          "Close the matter instead"
+        </button>
+      } else {
+        "Give the lawyer “Review for closing”."
+      }
+    </p>
     <Buttons label="Finish and plan next" too_late={too_late} on.close={on.close()}/>
   </form>
 }

@@ -47,8 +47,13 @@ view StepDialog(purpose: Purpose, first_seen: NextStep, office: Office) {
 
   <dialog.AlertDialog class="step-dialog" aria-label={purpose.title} on.close={close()}>
     <hgroup>
-      <p class="eyebrow">"{purpose.title} · {@next.label}"</p>
-      <h2>{@next.step.plan.task}</h2>
+      if purpose is :close {
+        <p class="eyebrow">{purpose.title}</p>
+        <h2>{@next.label}</h2>
+      } else {
+        <p class="eyebrow">"{purpose.title} · {@next.label}"</p>
+        <h2>{@next.step.plan.task}</h2>
+      }
     </hgroup>
     match purpose {
       :finish => <FinishForm next={@next} office={office} too_late={@too_late} on.close={close()}/>
@@ -61,7 +66,7 @@ view StepDialog(purpose: Purpose, first_seen: NextStep, office: Office) {
 // The end of each of those forms. `too_late` says what became of the step, if it has gone.
 pub view Buttons(label: Str, too_late: Text?, on.close) {
   if too_late is some(why) {
-    <p class="alert danger too-late" role="alert">"{why} What you typed here isn't saved."</p>
+    <p class="alert danger too-late" role="alert">"{why} This form can no longer be sent."</p>
   }
   <footer>
     <button type="button" on.click={on.close()}>"Cancel"</button>
