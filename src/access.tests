@@ -1,8 +1,12 @@
+import calls { Edit, ExportCall }
 import server/access_test { Customer }
-import server/scenarios { anonymous }
+import server/scenarios { TestClient, anonymous }
 import server/two_worlds
 import ./account { signed_in }
+import ./fixtures { details, march, plan }
 import ./main { play }
+import ./matters { Opening }
+import ./office
 import ./people { invited }
 
 // This finds each export by itself, and fails if an assistant can use what's only for the lawyer,
@@ -31,14 +35,48 @@ test "only the lawyer can tell what someone's email address is" with scenarios {
       () => lena.post_call(Server.people.invite("Ann", "ann@example.com", :assistant)),
       () => lena.post_call(Server.people.invite("Ann", "amy@example.com", :assistant)),
     )
+
+    try_time_zone([bo, anonymous()])
   })
 }
+
+test "neither a stranger nor someone who has left can tell anything about a matter" with scenarios {
+  set_time_limit(5m)
+  two_worlds.run(play, worlds => {
+    (lena, (leaver, leaver_id)) = (signed_in("lena"), invited("bo"))
+    lena.send(Server.people.disable(leaver_id))
+    lena_id = lena.send(Server.account.me()).id
+    _ = worlds.secretly(
+      owner: lena,
+      outsiders: [leaver, anonymous()],
+      () => lena.post_call(opening("Okafor", lena_id)),
+    )
+    try_time_zone([leaver, anonymous()])
+  })
+}
+
+// two_worlds can't make up a time zone's name by itself.
+fn try_time_zone(outsiders: [TestClient]) {
+  for outsider in outsiders {
+    _ = outsider.post_call(Server.office.set_time_zone(Edit.of("UTC", "Asia/Tokyo")))
+  }
+}
+
+fn opening(label: Str, owner_id: Str) -> ExportCall<Text> {
+  next = plan("Call", owner_id, march(20))
+  Server.matters.open(Opening { details: details(label), last_worked_on: march(1), next })
+}
+
+const all_but_signing_in =
+  "/_calls/* except /_calls/account/sign_in /_calls/reset/* /_calls/sign_out"
 
 // This is called for each of two assistants, on one server.
 fn set_up_users(name: Str) -> Customer {
   ((assistant, _), (signed_out, _)) = (invited(name), invited("old-{name}"))
   expect signed_out.post("/_calls/sign_out", "").status() == 204
-  (lena, (leaver, leaver_id)) = (signed_in("lena"), invited("left-{name}"))
+  (lena, (leaver, leaver_id)) = (signed_in("lena"), invited("left-{name}", :lawyer))
+  _ = assistant.send(opening("Estate of {name}", leaver_id))
+  lena.send(Server.people.disable(leaver_id))
   Customer {
     people: [assistant],
     staff: [copy lena],
@@ -47,7 +85,6 @@ fn set_up_users(name: Str) -> Customer {
       "/_calls/people/*",
       "/_calls/office/* except /_calls/office/overview",
     ],
-    refused: [(signed_out, "/_calls/account/me")],
-    leavers: [(leaver, lena.new_call(Server.people.disable(leaver_id)))],
+    refused: [(signed_out, all_but_signing_in), (leaver, all_but_signing_in)],
   }
 }

@@ -1,7 +1,7 @@
-import test_tabs
+import test_tabs { css }
 import server/scenarios { move_clock }
 import ./account { signed_in }
-import ./fixtures { march }
+import ./fixtures { in_firm, march }
 import ./main { play }
 import ./people { invited }
 
@@ -28,5 +28,25 @@ test "only the lawyer sets the time zone, and only to a real one" {
     expect lena.send(Server.office.set_time_zone(Edit.of("UTC", "Mars/Olympus"))) fails e
       and e.message == "Choose a time zone from the list."
     expect not lena.send(Server.office.overview()).has_time_zone
+  })
+}
+
+test "a step can still be finished if a new time zone has put today before the last one" {
+  in_firm(firm => {
+    id = firm.open("Okafor")
+    _ = firm.lena.send(Server.office.set_time_zone(Edit.of("UTC", "Pacific/Honolulu")))
+    expect firm.next(id).silence.days_so_far() == 0
+    firm.finish(id, "File", done_on: 0)
+    expect firm.next(id).silence.since == march(0)
+  })
+}
+
+test "an office that is in UTC can say so, and isn't asked again" with test_tabs {
+  play(() => {
+    tab = signed_in("lena").open_tab("/")
+    tab.click("set the office's time zone")
+    tab.click("Save time zone")
+    tab.click("Today")
+    expect tab.count(css(".setup")) == 0
   })
 }
