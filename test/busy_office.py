@@ -1,0 +1,98 @@
+#!/usr/bin/env python3
+"""Fills the built server with many years' matters, at the largest sizes that it accepts.
+
+It then races two requests to finish each step, kills the server, and reads the lists back.
+"""
+import json
+import os
+import subprocess
+import tempfile
+import time
+import urllib.error
+import urllib.request
+import uuid
+from concurrent.futures import ThreadPoolExecutor
+from datetime import date, timedelta
+
+MATTERS = 1500
+OPEN_MATTERS = 300
+URL = os.environ["URL"]
+LOGIN = {"email": "lena@example.com", "password": "a-long-test-password"}
+
+browser = urllib.request.build_opener(
+    urllib.request.ProxyHandler({}), urllib.request.HTTPCookieProcessor()
+)
+
+
+def call(name, **arguments):
+    headers = {"content-type": "application/json", "idempotency-key": str(uuid.uuid4())}
+    body = json.dumps(arguments).encode()
+    with browser.open(urllib.request.Request(f"{URL}/_calls/{name}", body, headers), timeout=60) as reply:
+        return json.loads(reply.read() or "null")
+
+
+def start(folder):
+    settings = {"DATA": folder, "ADMIN_EMAIL": LOGIN["email"], "ADMIN_PASSWORD": LOGIN["password"]}
+    server = subprocess.Popen(
+        [os.environ["PROGRAM"]], env={**os.environ, **settings}, stderr=subprocess.DEVNULL
+    )
+    for _ in range(600):
+        try:
+            browser.open(f"{URL}/healthz").close()
+            return server
+        except OSError:
+            time.sleep(0.1)
+    server.kill()
+    raise SystemExit("the server didn't start")
+
+
+def plan(office, days_ahead):
+    due = date.fromisoformat(office["today"]) + timedelta(days_ahead)
+    return {"task": "é" * 200, "owner_id": office["my_id"], "due": str(due)}
+
+
+def open_matter(office, number):
+    details = {"label": f"{number:05}".ljust(80, "é"), "about": "é" * 2000, "limit": 14}
+    opening = {"details": details, "last_worked_on": office["today"], "next": plan(office, 5)}
+    return call("matters/open", opening=opening)
+
+
+def first_step(office):
+    return {"number": 1, "plan": plan(office, 5), "postponements": 0}
+
+
+def try_to_finish(office, matter_id):
+    report = {"done_on": office["today"], "note": "é" * 2000, "next": plan(office, 20)}
+    try:
+        call("steps/finish", id=matter_id, seen=first_step(office), report=report)
+        return True
+    except urllib.error.HTTPError as refusal:
+        assert b"has already finished this step" in refusal.read(), refusal
+        return False
+
+
+def fill(pool):
+    call("account/sign_in", **LOGIN)
+    office = call("office/overview")
+    ids = list(pool.map(lambda number: open_matter(office, number), range(MATTERS)))
+    still_open, to_close = ids[:OPEN_MATTERS], ids[OPEN_MATTERS:]
+    list(pool.map(lambda it: call("closing/close", id=it, seen=first_step(office), note=""), to_close))
+    for matter_id in still_open:
+        assert sum(pool.map(lambda it: try_to_finish(office, it), [matter_id] * 2)) == 1
+
+
+def read_back():
+    agenda = call("agenda/today")
+    assert agenda["open_count"] == len(agenda["too_quiet"]) == OPEN_MATTERS
+    assert all(it["step"]["number"] == 2 for it in call("matters/list_open"))
+    assert len(call("matters/list_closed")) == MATTERS - OPEN_MATTERS
+
+
+with tempfile.TemporaryDirectory() as data, ThreadPoolExecutor(4) as workers:
+    for stage in [lambda: fill(workers), read_back]:
+        running = start(data)
+        try:
+            stage()
+        finally:
+            running.kill()
+            running.wait()
