@@ -7,7 +7,7 @@ import ./fixtures { details, march, plan }
 import ./main { play }
 import ./matters { Opening }
 import ./office
-import ./people { invited }
+import ./people { id_of, invited }
 
 // This finds each export by itself, and fails if an assistant can use what's only for the lawyer,
 // or if someone who has left can use anything. The office's matters are meant to be shared.
@@ -77,6 +77,8 @@ fn set_up_users(name: Str) -> Customer {
   (lena, (leaver, leaver_id)) = (signed_in("lena"), invited("left-{name}", :lawyer))
   _ = assistant.send(opening("Estate of {name}", leaver_id))
   lena.send(Server.people.disable(leaver_id))
+  lena.send(Server.people.invite("Temp", "temp-{name}@example.com", :assistant))
+  lena.send(Server.people.withdraw(id_of(lena, "temp-{name}")))
   Customer {
     people: [assistant],
     staff: [copy lena],
