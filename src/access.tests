@@ -14,6 +14,7 @@ import ./people { id_of, invited }
 test "each route keeps to the people that it's for" with scenarios {
   set_time_limit(5m)
   access_test.run(play, set_up_users, [
+    :shared("/_calls/account/is_server_new"),
     :shared("/_calls/reset/*"),
     :shared("/_calls/agenda/*"),
     :shared("/_calls/history/*"),
@@ -67,8 +68,7 @@ fn opening(label: Str, owner_id: Str) -> ExportCall<Text> {
   Server.matters.open(Opening { details: details(label), last_worked_on: march(1), next })
 }
 
-const all_but_signing_in =
-  "/_calls/* except /_calls/account/sign_in /_calls/reset/* /_calls/sign_out"
+const all_but_signing_in = "/_calls/* except /_calls/account/sign_in /_calls/account/is_server_new /_calls/reset/* /_calls/sign_out"
 
 // This is called for each of two assistants, on one server.
 fn set_up_users(name: Str) -> Customer {

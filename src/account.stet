@@ -21,6 +21,9 @@ export mutation rename(user: User, edit db: State, name: Edit<UserName>) -> User
   new_name
 }
 
+// So that whoever has just started a new server is told how to get in.
+export query is_server_new(db: State) -> Bool by anyone { db.people.size() == 0 }
+
 export mutation sign_in(edit session: Session, email: Text, password: Password) by anyone {
   safe to repeat
 

@@ -1,7 +1,9 @@
 // Scenes get their users from `signed_in`, and from people.tests.
-import test_tabs { BrowserTab, open_tab }
-import server/scenarios { Checkpoint, TestClient, anonymous, as_user, becomes_true, last_as_reply }
-import ./main { play }
+import test_tabs { BrowserTab, css, open_tab }
+import server/scenarios {
+  Checkpoint, TestClient, anonymous, as_user, becomes_true, kill, last_as_reply, start,
+}
+import ./main { play, play_without_settings }
 import ./people { invited }
 
 // Returns the code from the link in the newest mail to them.
@@ -44,5 +46,16 @@ test "someone changes their own name" with scenarios, test_tabs {
     tab.type("Your name", "Lena Marsh")
     tab.click("Change name")
     expect signed_in("lena").send(Server.account.me()).name == "Lena Marsh"
+  })
+}
+
+test "a server with no settings starts, and says how to add the lawyer" with scenarios, test_tabs {
+  play_without_settings(() => {
+    tab = open_tab("/")
+    expect tab.has_text(css("body"), "Nobody has an account yet.")
+    kill()
+    start(["ADMIN_EMAIL=lena@example.com", "ADMIN_PASSWORD=a-password"])
+    tab.reload()
+    expect tab.is_visible("New here? Ask the lawyer to invite you.")
   })
 }

@@ -14,3 +14,5 @@ pub fn play(scene: fn()) {
 
   scenarios.run(main, settings: settings, scene)
 }
+
+pub fn play_without_settings(scene: fn()) { scenarios.run(main, scene) }

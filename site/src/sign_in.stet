@@ -4,6 +4,8 @@ import ../../src/account
 import ./layout { Field }
 
 pub view SignInForm() {
+  live is_server_new = Server.account.is_server_new()
+
   <div class="card stack sign-in">
     <hgroup>
       <Icon name={icons.footprints}/>
@@ -23,7 +25,13 @@ pub view SignInForm() {
       // This loads a new page, so that SignInAgain doesn't stay over it.
       <a href="/forgot-password" rel="external">"Forgot your password?"</a>
     </form>
-    <small class="muted">"New here? Ask the lawyer to invite you."</small>
+    if @is_server_new == true {
+      <p class="alert">
+        "Nobody has an account yet. To add the lawyer's, start the server with ADMIN_EMAIL and ADMIN_PASSWORD set."
+      </p>
+    } else {
+      <small class="muted">"New here? Ask the lawyer to invite you."</small>
+    }
   </div>
 }
 
