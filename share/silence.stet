@@ -31,7 +31,11 @@ pub fn Silence.standing(self) -> Standing {
   if @days_too_many() > 0 { :planned_too_late } else { :on_track }
 }
 
-pub fn Silence.is_too_long(self) -> Bool { @standing() is not :on_track }
+pub fn Silence.is_too_long(self) -> Bool {
+  claim result == (max(@today.day_number(), @due.day_number()) - @since.day_number() > @limit)
+
+  @standing() is not :on_track
+}
 
 // The last day on which a step keeps the matter within its limit. It's none beyond the year 9999.
 pub fn Silence.last_safe_day(self) -> Date? { @since.plus_days(@limit) }

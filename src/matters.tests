@@ -1,5 +1,5 @@
 import test_tabs { BrowserTab, css }
-import server/scenarios { anonymous, wait }
+import server/scenarios { anonymous, move_clock, wait }
 import ./fixtures { details, in_firm, march, plan }
 
 with scenarios
@@ -143,5 +143,15 @@ test "a matter is found by part of its label, even if it's closed" with test_tab
     expect tab.texts(css("[role=option]")) == ["2025-031 Brandt (closed)"]
     tab.press("enter")
     expect tab.address() == "/matters/{id}" and tab.count(css("dialog")) == 0
+  })
+}
+
+test "the matter that was closed last is listed first" with test_tabs {
+  in_firm(firm => {
+    (first, second) = (firm.open("Abara"), firm.open("Brandt"))
+    firm.close(first)
+    move_clock(24h)
+    firm.close(second)
+    expect firm.ann.open_tab("/matters?shelf=closed").texts(css(".row-link")) == ["Brandt", "Abara"]
   })
 }

@@ -287,3 +287,30 @@ test "taking back a mistaken finish brings back the step and the silence" with t
     expect not tab.is_visible("Finished by mistake?")
   })
 }
+
+test "each postponement is counted, and a reassignment isn't one" with test_tabs {
+  in_firm(firm => {
+    id = firm.open("Okafor")
+    tab = firm.ann.open_tab("/matters/{id}")
+    for (due, badge) in [(2, "Postponed once"), (3, "Postponed twice"), (4, "Postponed 3 times")] {
+      firm.replan(id, firm.ann_id, due)
+      expect becomes_true(5s, () => tab.texts(css(".postponed")) == [badge])
+    }
+
+    firm.replan(id, firm.lena_id, 4)
+    expect becomes_true(5s, () => tab.is_visible("Ann reassigned “Call the client”"))
+    tab.visit("/")
+    expect tab.texts(css("#coming-up small")) == ["Okafor · Lena · Postponed 3 times"]
+  })
+}
+
+test "Back closes a step's dialog, and saves nothing" with test_tabs {
+  in_firm(firm => {
+    id = firm.open("Okafor")
+    tab = firm.ann.open_tab("/")
+    tab.click("Okafor")
+    begin_finishing(tab, "Send the bill")
+    tab.back()
+    expect tab.count(css("dialog")) == 0 and firm.next(id).step.number == 1
+  })
+}
