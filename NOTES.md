@@ -8,6 +8,7 @@ Each has the answer that the app gives today.
 - **Is a next step that comes too late refused?** No. It's saved with a warning, and the matter is listed as too quiet. Courts and other parties set dates too.
 - **Who may change a matter's limit?** Only the lawyer, since a longer limit would hide silence just as a reset would. Whoever opens a matter sets its first limit.
 - **Does reopening a matter restart its silence?** No, since no step was finished. A reopened matter may be too quiet at once.
+- **Can there be a second lawyer?** Only if the lawyer gives someone that role, as for cover while she's away. They then have all her powers, and can end her access.
 - **Are days working days?** No, calendar days, in the office's time zone.
 
 ## Rules that always hold
@@ -25,9 +26,25 @@ Matters and steps:
 - Every open matter has exactly one next step, with an owner and a date. A closed one has none.
 - Nobody finishes a step without naming the next one.
 - If two people finish the same step at once, one of them succeeds. The other is told who did, and nothing of theirs is saved.
-- Silence is counted from the last finished step. Postponing, reassigning, rewording, closing and reopening never reset it.
+- Silence is counted from the last finished step. Postponing, reassigning, rewording, closing and reopening never reset it. Taking back a mistaken finish puts it back as it was.
 - No step is recorded as done on a day that hasn't come yet.
 - A matter is listed as too quiet whenever its silence is over its limit, or will be by the date of its next step.
 - A next step always belongs to someone who still works in the office.
 - No two matters have the same file label.
 - A matter is never deleted. Every change to it is in its history, under the name of whoever made it, and the history is never rewritten.
+
+## Other rules
+
+- A silence of exactly the limit is acceptable. One day more is too quiet.
+- An overdue step stays among today's steps, and its matter's silence goes on growing.
+- "Mine" narrows today's steps and the next seven days'. It never hides a matter that's too quiet.
+- A step can be recorded as done on an earlier day, back to the day that the matter was last worked on.
+- A new date for a step is today or later. An overdue step can be reassigned and keep its date.
+- Anyone in the office can take back a finished step, while that's the matter's latest change. Both stay in the history.
+- Closing a matter drops its next step, and doesn't count that as finished. A closed matter keeps its label, and its details can still be corrected.
+- When someone's access is ended or their invitation is withdrawn, their steps go to the lawyer who did it, on the same dates. If a step of theirs is taken back later, it goes to whoever takes it back.
+- Someone who has been invited can be given steps before they accept.
+- People choose their own names, and the history shows each person's current one.
+- Labels that differ only in capitals, or in spaces at their ends, are the same label.
+- A limit is 1 to 365 days. A label has up to 80 characters, a step 200, and a note or a description 2,000.
+- Days are counted in UTC until the lawyer sets a time zone.
