@@ -77,11 +77,11 @@ pub fn Matter.finish(edit self, done_on: Date, note: Note, next: Plan) -> Event 
 // Undoes a finish that was entered by mistake, so that it no longer hides the matter's silence.
 pub fn Matter.take_back(edit self, step: Step, was_silent_since: Date) -> Event {
   require @status is :open(_) and step.number <= @revision
-  claim @next_step() == step and @silent_since <= old @silent_since
+  claim @next_step() == step and @silent_since == was_silent_since
 
   @revision += 1
   @status = :open(step)
-  if was_silent_since < @silent_since { @silent_since = was_silent_since }
+  @silent_since = was_silent_since
   :taken_back(step)
 }
 

@@ -4,6 +4,7 @@ import ./account { signed_in }
 import ./fixtures { in_firm, march }
 import ./main { play }
 import ./people { invited }
+import ./steps
 
 with scenarios
 
@@ -38,6 +39,17 @@ test "a step can still be finished if a new time zone has put today before the l
     expect firm.next(id).silence.days_so_far() == 0
     firm.finish(id, "File", done_on: 0)
     expect firm.next(id).silence.since == march(0)
+  })
+}
+
+test "taking that finish back puts the silence back as it was, though that's later" {
+  in_firm(firm => {
+    id = firm.open("Okafor")
+    _ = firm.lena.send(Server.office.set_time_zone(Edit.of("UTC", "Pacific/Honolulu")))
+    before = firm.next(id)
+    firm.finish(id, "File", done_on: 0)
+    firm.ann.send(Server.steps.take_back(id, 2))
+    expect firm.next(id).silence.since == march(1) and firm.next(id) == before
   })
 }
 

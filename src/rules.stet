@@ -1,10 +1,10 @@
 // What any change to a matter has to obey. `State.rules` tests these after every mutation. They
 // don't call the methods in matter.stet that make the changes, so a mistake there can't pass here.
 import time { Date }
-import ./matter { Entry, Matter }
+import ./matter { Entry, Matter, Plan, Step }
 
-// A matter before and after a change, and the history's entry for its new revision.
-pub data Change { before: Matter?, after: Matter, entry: Entry? }
+// A matter before and after a change, and the history's entries for those two revisions.
+pub data Change { before: Matter?, after: Matter, last_entry: Entry?, entry: Entry? }
 
 pub fn Change.is_recorded(self, user_id: Str, now: Moment) -> Bool {
   entry = @entry else return false
@@ -26,8 +26,10 @@ pub fn Change.keeps_limit(self) -> Bool {
 pub fn Change.keeps_silence(self) -> Bool {
   before = @before else return true
   match @entry?.event {
-    some(:finished(finish)) => @after.silent_since == finish.done_on
-    some(:taken_back(_)) => @after.silent_since <= before.silent_since
+    some(:finished(finish)) =>
+      finish.was_silent_since == before.silent_since and @after.silent_since == finish.done_on
+    some(:taken_back(_)) => @last_entry?.event is some(:finished(mistake))
+      and @after.silent_since == mistake.was_silent_since
     else => @after.silent_since == before.silent_since
   }
 }
@@ -41,7 +43,19 @@ pub fn Change.finishes_properly(self) -> Bool {
     and next.number > finish.step.number
 }
 
+// The step comes back as it was, except that if its owner has left, it goes to whoever took it
+// back.
+pub fn Change.takes_back_properly(self, works_here: fn(Str) -> Bool) -> Bool {
+  entry = @entry else return true
+  :taken_back(step) = entry.event else return true
+  some(:finished(mistake)) = @last_entry?.event else return false
+  was = mistake.step
+  owner_id = if works_here(was.plan.owner_id) { was.plan.owner_id } else { entry.author_id }
+  step == Step { ..was, plan: Plan { ..was.plan, owner_id } } and @after.next_step() == step
+}
+
+// Only opening a matter and finishing a step date any work. `keeps_silence` covers the rest.
 pub fn Change.has_no_future_work(self, today: Date) -> Bool {
-  @after.silent_since <= today
-    or (@before is some(before) and @after.silent_since <= before.silent_since)
+  is_work = @before is none or @entry?.event is some(:finished(_))
+  not is_work or @after.silent_since <= today
 }

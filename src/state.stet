@@ -141,6 +141,11 @@ pub State is saved_state.Stored {
       tx.keeps_rule("a step is finished once, and another takes its place", have_next_steps)
     proved require kept_steps
 
+    undo_finishes =
+      all_changes(before, after, reader, it => it.takes_back_properly(id => after.works_here(id)))
+    kept_take_backs = tx.keeps_rule("taking back undoes the finish just before it", undo_finishes)
+    proved require kept_take_backs
+
     no_future_work =
       all_changes(before, after, reader, it => it.has_no_future_work(before.date_at(tx.now)))
     kept_dates = tx.keeps_rule("no work is dated in the future", no_future_work)
@@ -164,8 +169,14 @@ pub State is saved_state.Stored {
 fn all_changes(before: State, after: State, reader: Reader, rule: fn(Change) -> Bool) -> Bool {
   after.matters.all_changes(before.matters, (id, old_row, new_row) => {
     changed = new_row?.read(reader) else return true
+    last_entry = before.history.get((id, changed.revision - 1))
     entry = after.history.get((id, changed.revision))
-    rule(Change { before: old_row?.read(reader), after: changed, entry: entry?.read(reader) })
+    rule(Change {
+      before: old_row?.read(reader),
+      after: changed,
+      last_entry: last_entry?.read(reader),
+      entry: entry?.read(reader),
+    })
   })
 }
 

@@ -28,7 +28,15 @@ fn office_with_one_matter() -> State {
 
 // Returns the name of the rule that this edit breaks, or "" if it's allowed.
 fn broken_by(make_edit: fn(edit State), user_id: Str = "ann", role: Role = :assistant) -> Text {
-  before = office_with_one_matter()
+  broken_in(office_with_one_matter(), make_edit, user_id: user_id, role: role)
+}
+
+fn broken_in(
+  before: State,
+  make_edit: fn(edit State),
+  user_id: Str = "ann",
+  role: Role = :assistant,
+) -> Text {
   var after = copy before, tx = saved_state.fake_tx(user_id, now, role.rank())
   make_edit(edit after)
   saved_state.run_rules(before, after, edit tx)
@@ -107,6 +115,10 @@ test "only finishing a step resets the silence" {
   rule = "only finishing a step resets the silence"
   expect broken_by(db => finish_step(edit db, (changed, _) => { changed.silent_since = march(10) }))
     == rule
+  expect broken_by(db => finish_step(edit db, (_, finish) => {
+    finish.was_silent_since = march(8)
+  })) == rule
+
   reset = Matter { ..okafor(), silent_since: march(10), revision: 2 }
   expect broken_by(db => save(edit db, reset, :taken_back(Step {
     number: 1,
@@ -128,7 +140,79 @@ test "a step is finished once, and another takes its place" {
   ) == rule
 }
 
+fn saved_matter(db: State) -> Matter {
+  stored = db.matters.get("1") else panic("it was opened")
+  stored.read(private_rows.read_as(row_owner)) else panic("it's the office's")
+}
+
+// Makes one of a matter's own changes to it, and saves that.
+fn change(edit db: State, make: fn(edit Matter) -> Event) {
+  var changed = saved_matter(db)
+  event = make(edit changed)
+  save(edit db, changed, event)
+}
+
+fn office_after_finish() -> State {
+  var db = office_with_one_matter()
+  finish_step(edit db, (_, _) => {})
+  db
+}
+
+fn first_step(owner_id: Str = "ann") -> Step {
+  Step { number: 1, plan: plan("Call", owner_id, march(3)) }
+}
+
+fn broken_by_taking_back(before: State, step: Step, since: Int = 1) -> Text {
+  broken_in(before, db => change(edit db, it => it.take_back(step, march(since))))
+}
+
+test "taking back a finish puts the silence back as it was, and no earlier or later" {
+  expect broken_by_taking_back(office_after_finish(), first_step()) == ""
+  expect broken_by_taking_back(office_after_finish(), first_step(), since: each(0, 2, 9))
+    == "only finishing a step resets the silence"
+}
+
+test "only the finish just before it is taken back" {
+  rule = "only finishing a step resets the silence"
+  expect broken_by_taking_back(office_with_one_matter(), first_step()) == rule
+  var db = office_after_finish()
+  change(edit db, it => match each(1, 2, 3) {
+    1 => it.replan(plan("Write", "ann", march(13)))
+    2 => it.finish(march(10), "", plan("File", "ann", march(13)))
+    else => it.take_back(first_step(), march(1))
+  })
+
+  expect broken_by_taking_back(db, first_step()) == rule
+}
+
+test "taking back a finish brings back its step, with a new owner only if that one has left" {
+  rule = "taking back undoes the finish just before it"
+  var db = office_after_finish()
+  db.people.put("bo", Person { name: "Bo" })
+  other = each(
+    first_step(owner_id: "bo"),
+    Step { ..first_step(), number: 2 },
+    Step { ..first_step(), postponements: 1 },
+    Step { number: 1, plan: plan("Call", "ann", march(30)) },
+  )
+  expect broken_by_taking_back(db, other) == rule
+
+  db.people.put("cy", Person { name: "Cy", is_active: false })
+  change(edit db, it => it.replan(plan("Call", "cy", march(3))))
+  change(edit db, it => it.finish(march(9), "", plan("File", "bo", march(12))))
+  expect broken_by_taking_back(db, Step { ..first_step(), number: 2 }, since: 9) == ""
+  expect broken_by_taking_back(db, Step { ..first_step(owner_id: "bo"), number: 2 }, since: 9)
+    == rule
+}
+
 test "no work is dated in the future" {
+  (tomorrow, first) = (march(11), first_step().plan)
+  var empty = State {}
+  empty.people.insert("ann", Person { name: "Ann" })
+  expect broken_in(empty, db => {
+    save(edit db, Matter(details("Okafor"), tomorrow, first), :opened(tomorrow, first))
+  }) == "no work is dated in the future"
+
   expect broken_by(db => finish_step(edit db, (changed, finish) => {
     (changed.silent_since, finish.done_on) = (march(11), march(11))
   })) == "no work is dated in the future"
