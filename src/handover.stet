@@ -52,10 +52,14 @@ spec fn was_replanned(start: State, db: State, tx: Tx, heir: Viewer, id: Str) ->
   was = heir.find(start, id) else return false
   now = heir.find(db, id) else return false
   entry = heir.entry(db, id, now.revision) else return false
+  old_step = was.next_step() else return false
+  new_step = now.next_step() else return false
   now.revision == was.revision + 1
     and now.silent_since == was.silent_since
-    and now.next_step()?.plan.owner_id == heir.id
-    and entry.event is :replanned(_, _)
+    and now.details == was.details
+    and new_step.number == old_step.number
+    and new_step.plan == Plan { ..old_step.plan, owner_id: heir.id }
+    and entry.event == :replanned(old_step.plan, new_step.plan)
     and entry.author_id == tx.user_id
     and entry.at == tx.now
 }

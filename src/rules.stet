@@ -54,6 +54,40 @@ pub fn Change.takes_back_properly(self, works_here: fn(Str) -> Bool) -> Bool {
   step == Step { ..was, plan: Plan { ..was.plan, owner_id } } and @after.next_step() == step
 }
 
+// The entry says what became of the step and the details, and nothing else about them has changed.
+pub fn Change.is_as_described(self) -> Bool {
+  event = @entry?.event else return false
+  now = @after.next_step()
+  before = @before else {
+    :opened(last_worked_on, first) = event else return false
+    return @after.silent_since == last_worked_on and now?.plan == first
+  }
+
+  was = before.next_step()
+  if event is not :edited(_, _) and @after.details != before.details { return false }
+  match event {
+    :opened(_, _) => false
+    :finished(finish) => was == finish.step and now?.plan == finish.next
+    :taken_back(step) => was is not none and now == step
+    :replanned(old_plan, new_plan) => was?.plan == old_plan and now?.plan == new_plan
+    :closed(dropped, _) => was?.plan == dropped and now is none
+    :reopened(next) => was is none and now?.plan == next
+    :edited(old_details, new_details) => before.details == old_details
+      and @after.details == new_details
+      and @after.status == before.status
+  }
+}
+
+// A new step takes the number of the revision that adds it, which no earlier step can have had.
+pub fn Change.numbers_step_properly(self) -> Bool {
+  step = @after.next_step() else return true
+  match @entry?.event {
+    some(:opened(_, _) | :finished(_) | :reopened(_)) => step.number == @after.revision
+    some(:taken_back(_)) => true  // `takes_back_properly` says which step comes back.
+    else => step.number == @before?.next_step()?.number
+  }
+}
+
 // Only opening a matter and finishing a step date any work. `keeps_silence` covers the rest.
 pub fn Change.has_no_future_work(self, today: Date) -> Bool {
   is_work = @before is none or @entry?.event is some(:finished(_))

@@ -151,6 +151,14 @@ pub State is saved_state.Stored {
     kept_dates = tx.keeps_rule("no work is dated in the future", no_future_work)
     proved require kept_dates
 
+    are_described = all_changes(before, after, reader, it => it.is_as_described())
+    kept_events = tx.keeps_rule("the history says what really changed", are_described)
+    proved require kept_events
+
+    are_numbered = all_changes(before, after, reader, it => it.numbers_step_properly())
+    kept_numbers = tx.keeps_rule("a step keeps its number, and no other step gets it", are_numbered)
+    proved require kept_numbers
+
     owners_work_here = all_changes(before, after, reader, it => {
       it.after.next_step() is not some(step) or after.works_here(step.plan.owner_id)
     })

@@ -218,6 +218,109 @@ test "no work is dated in the future" {
   })) == "no work is dated in the future"
 }
 
+type Kind = opened | finished | taken_back | replanned | closed | reopened | edited
+
+// Makes a proper change of that kind, lets `spoil` alter what's saved, and returns the broken rule.
+fn broken_by_spoiling(kind: Kind, spoil: fn(edit Matter, edit Event)) -> Text {
+  var before = office_after_finish()
+  if kind is :reopened { change(edit before, it => it.close(march(10), "")) }
+  if kind is :opened { before = State { people: before.people } }
+  next = plan("File", "ann", march(20))
+  broken_in(before, role: :lawyer, db => {
+    var changed = if kind is :opened {
+      Matter(details("Okafor"), march(1), next)
+    } else {
+      saved_matter(db)
+    }
+
+    var event: Event = match kind {
+      :opened => :opened(march(1), next)
+      :finished => changed.finish(march(10), "", next)
+      :taken_back => changed.take_back(first_step(), march(1))
+      :replanned => changed.replan(next)
+      :closed => changed.close(march(10), "")
+      :reopened => changed.reopen(next)
+      :edited => changed.set_details(details("Brandt"))
+    }
+
+    spoil(edit changed, edit event)
+    save(edit db, changed, event)
+  })
+}
+
+fn put_step(edit changed: Matter, number: Int? = none, due: Date? = none) {
+  var step = changed.next_step() else first_step()
+  (step.number, step.plan.due) = (number else step.number, due else step.plan.due)
+  changed.status = :open(step)
+}
+
+const described = "the history says what really changed"
+
+test "every kind of proper change is allowed" {
+  for kind in Kind.all {
+    expect broken_by_spoiling(kind, (_, _) => {}) == ""
+  }
+}
+
+test "a step or a label can't be swapped under an entry that doesn't say so" {
+  for kind in [Kind.opened, :replanned, :closed, :reopened, :edited] {
+    expect broken_by_spoiling(kind, (changed, _) => put_step(edit changed, due: march(99)))
+      == described
+  }
+
+  for kind in Kind.all.filter(it => it is not :opened) {
+    expect broken_by_spoiling(kind, (changed, _) => { changed.details.label = "Abara" })
+      == described
+  }
+
+  for kind in [Kind.opened, :replanned, :reopened, :edited] {
+    expect broken_by_spoiling(kind, (changed, _) => { changed.status = :closed(march(10)) })
+      == described
+  }
+}
+
+test "an entry can't misreport what came before it, or be of the wrong kind" {
+  (was, next, other) =
+    (plan("Write", "ann", march(12)), plan("File", "ann", march(20)), first_step().plan)
+  lies: List<(Kind, Event)> = [
+    (:opened, :opened(march(2), next)),
+    (:opened, :reopened(next)),
+    (:replanned, :replanned(other, next)),
+    (:replanned, :reopened(next)),
+    (:replanned, :opened(march(9), next)),
+    (:replanned, :edited(details("Okafor"), details("Okafor"))),
+    (:closed, :closed(other, "")),
+    (:reopened, :replanned(was, next)),
+    (:edited, :edited(details("Abara"), details("Brandt"))),
+  ]
+
+  for (kind, lie) in lies {
+    expect broken_by_spoiling(kind, (_, event) => { event = lie }) == described
+  }
+}
+
+test "a step keeps its number, and no other step gets it" {
+  rule = "a step keeps its number, and no other step gets it"
+  for (kind, number) in [
+    (Kind.opened, 0),
+    (:reopened, 1),
+    (:reopened, 2),
+    (:replanned, 1),
+    (:replanned, 3),
+  ] {
+    expect broken_by_spoiling(kind, (changed, _) => put_step(edit changed, number: number)) == rule
+  }
+
+  // Step 2 was taken back, so the step after step 1 can't have that number.
+  var before = office_after_finish()
+  change(edit before, it => it.take_back(first_step(), march(1)))
+  expect broken_in(before, db => change(edit db, it => {
+    event = it.finish(march(10), "", plan("File", "ann", march(20)))
+    put_step(edit it, number: 2)
+    event
+  })) == rule
+}
+
 test "a step always belongs to someone who works here" {
   expect broken_by(db => {
     var changed = okafor()
