@@ -1,0 +1,30 @@
+import ./fixtures { details, march, plan }
+import ./matter { Entry, Event, Matter }
+
+fn record(edit changes: List<Change>, after: Matter, event: Event) {
+  entry = Entry { at: march(1).start_of_day(), author_id: "ann", event }
+  change = Change { before: changes.last()?.after, after, last_entry: changes.last()?.entry, entry }
+  changes.push(change)
+}
+
+// The proofs would say nothing if no matter could meet their conditions.
+test "a real matter's changes, of every kind, are a life" {
+  call = plan("Call", "ann", march(3))
+  var saved = Matter(details("Okafor"), march(1), call), changes = List<Change>()
+  record(edit changes, saved, :opened(march(1), call))
+  first_step = copy saved.next_step() else panic("it's open")
+  for turn in 0..6 {
+    event = match turn {
+      0 => saved.finish(march(2), "", call)
+      1 => saved.take_back(first_step, march(1))
+      2 => saved.replan(plan("Write", "bo", march(9)))
+      3 => saved.close(march(4), "")
+      4 => saved.set_details(details("Brandt"))
+      else => saved.reopen(call)
+    }
+
+    record(edit changes, saved, event)
+  }
+
+  expect is_life(changes)
+}
