@@ -6,11 +6,15 @@ import ./state { State }
 
 // Each step keeps its date, and its matter's history records the change of owner.
 pub fn take_over_steps(edit db: State, tx: Tx, heir: Viewer, leaver_id: Str) {
+  require heir.id != leaver_id
+  claim if succeeds { db.matters.count_by(it => it.step_owner, leaver_id) == 0 }
+
   spec start = copy db
   ids = db.matters.all_with_key(it => it.step_owner, leaver_id).keys()
   for done, id in ids {
     // These let `State.rules` be proved, by saying what the loop has done to each table so far.
     invariant every i in done..ids.size { db.matters.row(ids[i]) == start.matters.row(ids[i]) }
+    invariant every i in 0..done { was_replanned(start, db, tx, heir, ids[i]) }
     invariant every key: Text {
       db.matters.row(key) == start.matters.row(key) or was_replanned(start, db, tx, heir, key)
     }
@@ -31,6 +35,18 @@ pub fn take_over_steps(edit db: State, tx: Tx, heir: Viewer, leaver_id: Str) {
       }
     }
   }
+
+  // Each of the leaver's rows has been replanned, so the index has none left under their id.
+  spec left = db.matters.rows_with(it => it.step_owner, leaver_id)
+  prove every key: Text {
+    if ids.has(key) { was_replanned(start, db, tx, heir, key) }
+  }
+
+  prove every key: Text {
+    if was_replanned(start, db, tx, heir, key) { not left.has(key) }
+  }
+
+  prove every key: Text { not left.has(key) }
 }
 
 fn take_over_step(edit db: State, tx: Tx, heir: Viewer, id: Str) {

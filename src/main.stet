@@ -19,7 +19,11 @@ import ./routes
 import ./state { database }
 
 // Only someone who works in the office can look inside a saved matter. This doesn't cover a copy.
-claim never uses private_rows.read_as except [access.viewer, state.State.rules]
+claim never uses private_rows.read_as except [
+  access.viewer,
+  state.State.rules,
+  state.State.invariants,
+]
 
 fn main() {
   system.private_file_modes()  // so that this machine's other users can't read what it saves

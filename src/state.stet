@@ -158,19 +158,52 @@ pub State is saved_state.Stored {
     are_numbered = all_changes(before, after, reader, it => it.numbers_step_properly())
     kept_numbers = tx.keeps_rule("a step keeps its number, and no other step gets it", are_numbered)
     proved require kept_numbers
+  }
 
-    owners_work_here = all_changes(before, after, reader, it => {
-      it.after.next_step() is not some(step) or after.works_here(step.plan.owner_id)
-    })
+  // These run after every change too, and a new release also tests them on the rows that it finds.
+  fn invariants(before: State, after: State, edit checks: saved_state.Checks) {
+    State { people, matters, .. } = after
+    reader = private_rows.read_as(row_owner)
 
-    tx.guard_rule("a step goes only to someone who works here", owners_work_here)
+    are_readable = matters.all_new_values(before.matters, it => it.owner, it => it == row_owner)
+    kept_readable = checks.keeps_rule("the office can read every matter", are_readable)
+    proved require kept_readable
+
+    owners_work_here = matters.all_new_values(
+      before.matters,
+      stored => stored.read(reader)?.next_step()?.plan.owner_id,
+      owner_id => owner_id is not some(id) or after.works_here(id),
+    )
+
+    kept_owners = checks.keeps_rule("a step goes only to someone who works here", owners_work_here)
+    proved require kept_owners
 
     leavers_have_no_steps = people.all_changes(before.people, (id, _, _) => {
       after.works_here(id) or matters.count_by(it => it.step_owner, id) == 0
     })
 
-    tx.guard_rule("nobody leaves while they own a step", leavers_have_no_steps)
+    kept_leavers = checks.keeps_rule("nobody leaves while they own a step", leavers_have_no_steps)
+    proved require kept_leavers
+
+    proved require if before.is_valid() and checks.have_passed() { after.is_valid() }
   }
+}
+
+// No matter is hidden from the office, or waiting for someone who doesn't work there.
+pub spec fn State.is_valid(self) -> Bool {
+  every id: Text {
+    if @matters.has(id) {
+      @saved_matter(id) is some(saved)
+        and (saved.status is not :open(step) or @people.row(step.plan.owner_id)?.is_active == true)
+    }
+  }
+}
+
+pub proof fn new_state_is_valid() { claim State {}.is_valid() }
+
+pub spec fn State.saved_matter(self, id: Str) -> Matter? {
+  stored = try @matters.row(id)
+  stored.read(private_rows.read_as(row_owner))
 }
 
 // Tests each matter that has been added or changed.

@@ -333,3 +333,8 @@ test "a step always belongs to someone who works here" {
     role: :lawyer,
   ) == "nobody leaves while they own a step"
 }
+
+test "no matter is saved where the office can't read it" {
+  expect broken_by(db => db.matters.put("2", Private("ann", okafor())))
+    == "a matter is never deleted"
+}
