@@ -1,6 +1,6 @@
 import calls { Edit }
 import test_tabs
-import server/scenarios { TestClient, anonymous, checkpoint }
+import server/scenarios { TestClient, anonymous, checkpoint, kill, move_clock, start, wait }
 import ./account { mailed_code, signed_in }
 import ./fixtures { in_firm, march }
 import ./main { play }
@@ -107,5 +107,38 @@ test "inviting someone who has left doesn't put them back among the owners" with
     expect firm.lena.send(Server.people.invite("Bo", "bo@example.com", :assistant)) fails e
       and e.kind is :invalid
     expect firm.lena.send(Server.office.overview()).colleagues.map(it => it.name) == ["Ann", "Lena"]
+  })
+}
+
+// A rule compares the two after every change, so if they ever differed, nobody could save anything.
+test "the owners stay those who have accounts, through each way of gaining or losing one"
+    with scenarios {
+  in_firm(firm => {
+    for name in ["Bo", "Cy", "Di"] {
+      firm.lena.send(Server.people.invite(name, "{name.lower_ascii()}@example.com", :assistant))
+    }
+
+    (bo_id, cy_id) = (id_of(firm.lena, "bo"), id_of(firm.lena, "cy"))
+    firm.lena.send(Server.people.withdraw(bo_id))
+    expect firm.lena.send(Server.people.enable(bo_id)) fails e and e.kind is :not_found
+    firm.lena.send(Server.people.invite("Bo", "bo@example.com", :assistant))
+    firm.lena.send(Server.people.disable(cy_id))
+    firm.lena.send(Server.people.withdraw(cy_id))
+    expect firm.lena.send(Server.people.withdraw(firm.ann_id)) fails _
+    firm.lena.send(Server.people.disable(firm.ann_id))
+
+    // The invitations expire, and the server is started with a leaver's address and then a new one.
+    move_clock(24h * 60)
+    for name in ["ann", "max"] {
+      kill()
+      start(["ADMIN_EMAIL={name}@example.com"])
+      wait(1h)
+    }
+
+    expect anonymous().send(Server.account.sign_in("ann@example.com", "a-password")) fails _
+    cover = signed_in("max")
+    _ = cover.send(Server.account.rename(Edit.of("Lawyer", "Max")))
+    expect cover.send(Server.office.overview()).colleagues.map(it => it.name)
+      == ["Bo", "Di", "Lena", "Max"]
   })
 }

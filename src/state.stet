@@ -158,6 +158,13 @@ pub State is saved_state.Stored {
     are_numbered = all_changes(before, after, reader, it => it.numbers_step_properly())
     kept_numbers = tx.keeps_rule("a step keeps its number, and no other step gets it", are_numbered)
     proved require kept_numbers
+
+    // A proof can't follow the library's accounts, so these two are only checked.
+    tx.guard_rule("only the lawyer gives roles", is_lawyer or tx.members.new_roles().is_empty())
+    tx.guard_rule(
+      "those who work here are those who have an account",
+      after.agrees_with(tx.members),
+    )
   }
 
   // These run after every change too, and a new release also tests them on the rows that it finds.
@@ -204,6 +211,13 @@ pub proof fn new_state_is_valid() { claim State {}.is_valid() }
 pub spec fn State.saved_matter(self, id: Str) -> Matter? {
   stored = try @matters.row(id)
   stored.read(private_rows.read_as(row_owner))
+}
+
+// An account can change while `people` doesn't, so this reads all of both. An office has few
+// people. Someone who has been invited has an account, though no password yet.
+fn State.agrees_with(self, accounts: members.Members) -> Bool {
+  @people.all().keys().all(id => @works_here(id) == (accounts.get(id)?.disabled == false))
+    and accounts.list().items.all(account => @people.has(account.id))
 }
 
 // Tests each matter that has been added or changed.

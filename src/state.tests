@@ -1,12 +1,32 @@
 // These tests break each rule in `State.rules` on purpose. The mutations never do, so nothing else
 // would notice if a rule were weakened or removed.
+import clock
 import ./fixtures { details, march, plan }
 import ./matter { Event, Finish, Step }
 
 const now = march(10).start_of_day()
 
+// The library chooses an account's id, so this gives it the same random numbers every time.
+fn tx_with_accounts(user_id: Str, role: Role) -> saved_state.Tx {
+  with Random = clock.FakeRandom() {
+    var tx = saved_state.fake_tx(user_id, now, role.rank())
+    for name in ["ann", "bo", "cy"] {
+      _ = members.add_account(edit tx, name, members.no_password(), database) catch _ {
+        panic("the name is free")
+      }
+    }
+
+    tx
+  }
+}
+
+const account_ids = tx_with_accounts("", :lawyer).members.list().items.map(it => copy it.id)
+const ann = account_ids[0]
+const bo = account_ids[1]
+const cy = account_ids[2]
+
 fn okafor() -> Matter {
-  Matter(details("Okafor"), march(1), plan("Call", "ann", march(3)))
+  Matter(details("Okafor"), march(1), plan("Call", ann, march(3)))
 }
 
 // Saves the matter's next revision, as Ann.
@@ -14,31 +34,47 @@ fn save(edit db: State, changed: Matter, event: Event) {
   db.matters.put("1", Private(row_owner, changed))
   db.history.put(("1", changed.revision), Private(row_owner, Entry {
     at: now,
-    author_id: "ann",
+    author_id: ann,
     event,
   }))
 }
 
 fn office_with_one_matter() -> State {
   var db = State {}
-  db.people.insert("ann", Person { name: "Ann" })
-  save(edit db, okafor(), :opened(march(1), plan("Call", "ann", march(3))))
+  db.people.insert(ann, Person { name: "Ann" })
+  save(edit db, okafor(), :opened(march(1), plan("Call", ann, march(3))))
   db
 }
 
 // Returns the name of the rule that this edit breaks, or "" if it's allowed.
-fn broken_by(make_edit: fn(edit State), user_id: Str = "ann", role: Role = :assistant) -> Text {
+fn broken_by(make_edit: fn(edit State), user_id: Str = ann, role: Role = :assistant) -> Text {
   broken_in(office_with_one_matter(), make_edit, user_id: user_id, role: role)
 }
 
 fn broken_in(
   before: State,
   make_edit: fn(edit State),
-  user_id: Str = "ann",
+  user_id: Str = ann,
   role: Role = :assistant,
 ) -> Text {
-  var after = copy before, tx = saved_state.fake_tx(user_id, now, role.rank())
+  var after = copy before
   make_edit(edit after)
+  broken_with(before, after, tx_matching(after, user_id, role))
+}
+
+// Leaves just the accounts of those who work there.
+fn tx_matching(db: State, user_id: Str, role: Role) -> saved_state.Tx {
+  var tx = tx_with_accounts(user_id, role)
+  for id in account_ids {
+    if not db.works_here(id) {
+      members.remove_account(edit tx, id, members.allowed_by_app(), database)
+    }
+  }
+
+  tx
+}
+
+fn broken_with(before: State, after: State, take tx: saved_state.Tx) -> Text {
   saved_state.run_rules(before, after, edit tx)
   if tx.broken_rule is some(rule) { "{rule.text()}" } else { "" }
 }
@@ -47,7 +83,7 @@ fn broken_in(
 fn finish_step(edit db: State, spoil: fn(edit Matter, edit Finish)) {
   var changed = okafor()
   :finished(proper) =
-    changed.finish(march(9), "", plan("Write", "ann", march(12))) else panic("it's a finish")
+    changed.finish(march(9), "", plan("Write", ann, march(12))) else panic("it's a finish")
   var finish = copy proper
   spoil(edit changed, edit finish)
   save(edit db, changed, :finished(finish))
@@ -55,10 +91,9 @@ fn finish_step(edit db: State, spoil: fn(edit Matter, edit Finish)) {
 
 test "only the lawyer decides who works here" {
   rule = "only the lawyer decides who works here"
-  expect broken_by(db => db.people.put("ann", Person { name: "Annie" })) == ""
-  expect broken_by(db => db.people.put("bo", Person { name: "Bo" }), user_id: each("ann", "bo"))
-    == rule
-  expect broken_by(db => db.people.put("bo", Person { name: "Bo" }), role: :lawyer) == ""
+  expect broken_by(db => db.people.put(ann, Person { name: "Annie" })) == ""
+  expect broken_by(db => db.people.put(bo, Person { name: "Bo" }), user_id: each(ann, bo)) == rule
+  expect broken_by(db => db.people.put(bo, Person { name: "Bo" }), role: :lawyer) == ""
 }
 
 test "only the lawyer sets the time zone" {
@@ -75,15 +110,11 @@ test "not even the lawyer deletes a matter, or rewrites its history" {
 test "the history has each change under its maker's name, and nothing else" {
   rule = "each change is in the history, under its maker's name"
   expect broken_by(db => finish_step(edit db, (_, _) => {})) == ""
-  expect broken_by(db => finish_step(edit db, (_, _) => {}), user_id: "bo") == rule
+  expect broken_by(db => finish_step(edit db, (_, _) => {}), user_id: bo) == rule
   renamed = Matter { ..okafor(), details: details("Brandt"), revision: each(1, 2) }
   expect broken_by(db => db.matters.put("1", Private(row_owner, renamed))) == rule
 
-  made_up = Entry {
-    at: now,
-    author_id: "ann",
-    event: :opened(march(1), plan("Call", "ann", march(3))),
-  }
+  made_up = Entry { at: now, author_id: ann, event: :opened(march(1), plan("Call", ann, march(3))) }
 
   expect broken_by(db => db.history.put(("1", 2), Private(row_owner, made_up)))
     == "the history has only changes that were made"
@@ -122,10 +153,10 @@ test "only finishing a step resets the silence" {
   reset = Matter { ..okafor(), silent_since: march(10), revision: 2 }
   expect broken_by(db => save(edit db, reset, :taken_back(Step {
     number: 1,
-    plan: plan("Call", "ann", march(3)),
+    plan: plan("Call", ann, march(3)),
   }))) == rule
 
-  expect broken_by(db => save(edit db, reset, :opened(march(10), plan("Call", "ann", march(3)))))
+  expect broken_by(db => save(edit db, reset, :opened(march(10), plan("Call", ann, march(3)))))
     == rule
 }
 
@@ -158,7 +189,7 @@ fn office_after_finish() -> State {
   db
 }
 
-fn first_step(owner_id: Str = "ann") -> Step {
+fn first_step(owner_id: Str = ann) -> Step {
   Step { number: 1, plan: plan("Call", owner_id, march(3)) }
 }
 
@@ -177,8 +208,8 @@ test "only the finish just before it is taken back" {
   expect broken_by_taking_back(office_with_one_matter(), first_step()) == rule
   var db = office_after_finish()
   change(edit db, it => match each(1, 2, 3) {
-    1 => it.replan(plan("Write", "ann", march(13)))
-    2 => it.finish(march(10), "", plan("File", "ann", march(13)))
+    1 => it.replan(plan("Write", ann, march(13)))
+    2 => it.finish(march(10), "", plan("File", ann, march(13)))
     else => it.take_back(first_step(), march(1))
   })
 
@@ -188,27 +219,26 @@ test "only the finish just before it is taken back" {
 test "taking back a finish brings back its step, with a new owner only if that one has left" {
   rule = "taking back undoes the finish just before it"
   var db = office_after_finish()
-  db.people.put("bo", Person { name: "Bo" })
+  db.people.put(bo, Person { name: "Bo" })
   other = each(
-    first_step(owner_id: "bo"),
+    first_step(owner_id: bo),
     Step { ..first_step(), number: 2 },
     Step { ..first_step(), postponements: 1 },
-    Step { number: 1, plan: plan("Call", "ann", march(30)) },
+    Step { number: 1, plan: plan("Call", ann, march(30)) },
   )
   expect broken_by_taking_back(db, other) == rule
 
-  db.people.put("cy", Person { name: "Cy", is_active: false })
-  change(edit db, it => it.replan(plan("Call", "cy", march(3))))
-  change(edit db, it => it.finish(march(9), "", plan("File", "bo", march(12))))
+  db.people.put(cy, Person { name: "Cy", is_active: false })
+  change(edit db, it => it.replan(plan("Call", cy, march(3))))
+  change(edit db, it => it.finish(march(9), "", plan("File", bo, march(12))))
   expect broken_by_taking_back(db, Step { ..first_step(), number: 2 }, since: 9) == ""
-  expect broken_by_taking_back(db, Step { ..first_step(owner_id: "bo"), number: 2 }, since: 9)
-    == rule
+  expect broken_by_taking_back(db, Step { ..first_step(owner_id: bo), number: 2 }, since: 9) == rule
 }
 
 test "no work is dated in the future" {
   (tomorrow, first) = (march(11), first_step().plan)
   var empty = State {}
-  empty.people.insert("ann", Person { name: "Ann" })
+  empty.people.insert(ann, Person { name: "Ann" })
   expect broken_in(empty, db => {
     save(edit db, Matter(details("Okafor"), tomorrow, first), :opened(tomorrow, first))
   }) == "no work is dated in the future"
@@ -225,7 +255,7 @@ fn broken_by_spoiling(kind: Kind, spoil: fn(edit Matter, edit Event)) -> Text {
   var before = office_after_finish()
   if kind is :reopened { change(edit before, it => it.close(march(10), "")) }
   if kind is :opened { before = State { people: before.people } }
-  next = plan("File", "ann", march(20))
+  next = plan("File", ann, march(20))
   broken_in(before, role: :lawyer, db => {
     var changed = if kind is :opened {
       Matter(details("Okafor"), march(1), next)
@@ -281,7 +311,7 @@ test "a step or a label can't be swapped under an entry that doesn't say so" {
 
 test "an entry can't misreport what came before it, or be of the wrong kind" {
   (was, next, other) =
-    (plan("Write", "ann", march(12)), plan("File", "ann", march(20)), first_step().plan)
+    (plan("Write", ann, march(12)), plan("File", ann, march(20)), first_step().plan)
   lies: List<(Kind, Event)> = [
     (:opened, :opened(march(2), next)),
     (:opened, :reopened(next)),
@@ -315,7 +345,7 @@ test "a step keeps its number, and no other step gets it" {
   var before = office_after_finish()
   change(edit before, it => it.take_back(first_step(), march(1)))
   expect broken_in(before, db => change(edit db, it => {
-    event = it.finish(march(10), "", plan("File", "ann", march(20)))
+    event = it.finish(march(10), "", plan("File", ann, march(20)))
     put_step(edit it, number: 2)
     event
   })) == rule
@@ -324,17 +354,46 @@ test "a step keeps its number, and no other step gets it" {
 test "a step always belongs to someone who works here" {
   expect broken_by(db => {
     var changed = okafor()
-    event = changed.replan(plan("Call", "bo", march(3)))
+    event = changed.replan(plan("Call", bo, march(3)))
     save(edit db, changed, event)
   }) == "a step goes only to someone who works here"
 
   expect broken_by(
-    db => db.people.put("ann", Person { name: "Ann", is_active: false }),
+    db => db.people.put(ann, Person { name: "Ann", is_active: false }),
     role: :lawyer,
   ) == "nobody leaves while they own a step"
 }
 
 test "no matter is saved where the office can't read it" {
-  expect broken_by(db => db.matters.put("2", Private("ann", okafor())))
-    == "a matter is never deleted"
+  expect broken_by(db => db.matters.put("2", Private(ann, okafor()))) == "a matter is never deleted"
+}
+
+test "only the lawyer gives roles" {
+  db = office_with_one_matter()
+  for (role, rule) in [(Role.assistant, "only the lawyer gives roles"), (:lawyer, "")] {
+    var tx = tx_matching(db, ann, role)
+    members.set_role(edit tx, ann, Role.lawyer.rank(), members.allowed_by_app(), database)
+    expect broken_with(db, db, tx) == rule
+  }
+}
+
+test "an account can't be added, disabled, enabled or removed unless `people` follows it" {
+  rule = "those who work here are those who have an account"
+  var db = office_with_one_matter(), tx = tx_with_accounts(ann, :lawyer)
+  db.people.put(bo, Person { name: "Bo" })
+  db.people.put(cy, Person { name: "Cy", is_active: false })
+  permission = members.allowed_by_app()
+  members.disable(edit tx, cy, permission, database)
+  expect broken_with(db, db, copy tx) == ""
+
+  match each(1, 2, 3, 4) {
+    1 => {
+      _ = members.add_account(edit tx, "stranger", members.no_password(), database)
+    }
+    2 => members.disable(edit tx, bo, permission, database)
+    3 => members.enable(edit tx, cy, permission, database)
+    else => members.remove_account(edit tx, bo, permission, database)
+  }
+
+  expect broken_with(db, db, tx) == rule
 }
