@@ -9,6 +9,7 @@ import ./state { State }
 
 // Someone who works in the office. Only this module can make one, and reading a matter takes one.
 pub check Viewer { pub readonly id: Text, pub readonly role: Role, reader: Reader }
+  where reader.owner == state.row_owner
 
 pub fn viewer(db: State, user: User) -> Viewer {
   claim succeeds == db.works_here(user.id)
@@ -45,6 +46,11 @@ pub fn Viewer.matter(self, db: State, id: Str) -> Matter {
 
 // Each matter comes with its id.
 pub fn Viewer.open_matters(self, db: State) -> List<(Text, Matter)> {
+  claim every (id, saved) in result { db.saved_matter(id) == saved }
+  claim every id: Text {
+    if db.saved_matter(id)?.status is some(:open(_)) { result.any(it => it.0 == id) }
+  }
+
   @read_all(db.matters.all_by(it => it.step_owner).to_list())
 }
 

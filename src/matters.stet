@@ -75,6 +75,8 @@ export query one(user: User, db: State, now: Now, id: Text) -> MatterFile {
 }
 
 export query list_open(user: User, db: State, now: Now) -> List<NextStep> {
+  claim if succeeds { next_step.are_all_open(result, db, db.date_at(now)) }
+
   next_step.all(db, access.viewer(db, user), db.date_at(now))
 }
 

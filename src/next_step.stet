@@ -27,7 +27,28 @@ pub fn shown(db: State, id: Str, saved: Matter, today: Date) -> NextStep? {
 
 // One for each open matter.
 pub fn all(db: State, viewer: Viewer, today: Date) -> List<NextStep> {
+  claim are_all_open(result, db, today)
+
   viewer.open_matters(db).filter_map(((id, saved)) => shown(db, id, saved, today))
+}
+
+pub spec fn are_all_open(steps: [NextStep], db: State, today: Date) -> Bool {
+  (every next in steps { is_as_saved(db, next, today) }) and every id: Text {
+    if db.saved_matter(id)?.status is some(:open(_)) { has_matter(steps, id) }
+  }
+}
+
+pub spec fn has_matter(steps: [NextStep], id: Str) -> Bool { steps.any(it => it.matter_id == id) }
+
+// It has its own matter's label, step, start and limit.
+pub spec fn is_as_saved(db: State, next: NextStep, today: Date) -> Bool {
+  db.saved_matter(next.matter_id) is some(saved)
+    and saved.status == :open(next.step)
+    and next.label == saved.details.label
+    and next.silence.since == saved.silent_since
+    and next.silence.limit == saved.details.limit
+    and next.silence.due == next.step.plan.due
+    and next.silence.today == today
 }
 
 // A form that has a new step calls it `next`.
