@@ -1,120 +1,366 @@
 // Random weeks at the office, played on the real server and on a plain model of the brief.
-import calls { Edit, Seen }
-import server/scenarios { kill, move_clock, start }
+import calls { Edit, ExportCall, Seen }
+import time
+import server/scenarios { TestClient, kill, move_clock, start }
 import ./account { signed_in }
 import ./agenda
 import ./closing { Reopening }
-import ./fixtures { Firm, details, in_firm, march, plan }
-import ./matters
-import ./steps
+import ./fixtures { details, in_firm, march, plan }
+import ./history
+import ./matter { Plan }
+import ./matters { MatterFile, Opening }
+import ./next_step { NextStep }
+import ./office
+import ./people { invited }
+import ./steps { Report }
 
-type Days = Int where 0 <= it <= 12
-
-type Move =
-  | let_days_pass(Days)
-  | finish(done_ago: Days, due_in: Days)
-  | take_back
-  | replan(to_lawyer: Bool, due_in: Days)
-  | set_limit(Days)
-  | close_or_reopen(due_in: Days)
-  | restart
-
-// Days are counted as `march` counts them. `worked` has each day on which work was done.
-data Model {
-  today: Int = 1,
-  limit: Int = 5,
-  worked: List<Int> = [1],
-  due: Int = 1,
-  is_open: Bool = true,
-  due_before_finish: Int? = none,  // It's there only if the latest change was a finish.
+table Who | title: Str {
+  lena    | "Lena"
+  ann     | "Ann"
+  bo      | "Bo"
 }
 
-fn Model.last_worked(self) -> Int { @worked.max() else panic("it was opened") }
+table Label  | text: Str {
+  abara      | "Abara"
+  brandt     | "Brandt"
+  castellano | "Castellano"
+}
+
+// None of these has summer time.
+table Zone   | id: Str              | hours_ahead: Int {
+  utc        | "UTC"                | 0
+  honolulu   | "Pacific/Honolulu"   | -10
+  kiritimati | "Pacific/Kiritimati" | 14
+}
+
+// Each range goes one past what's allowed.
+type Days = Int where -1 <= it <= 9
+type DaysAgo = Int where -1 <= it <= 2
+
+type Limit = Int where 1 <= it <= 9
+type Hours = Int where 1 <= it <= 72
+
+// How many of its matter's changes the sender's screen has missed.
+type Behind = Int where 0 <= it <= 3
+
+type Request =
+  | finish(done_ago: DaysAgo, owner: Who, due_in: Days)
+  | take_back
+  | replan(owner: Who, due_in: Days)
+  | set_limit(Limit)
+  | close_or_reopen(owner: Who, due_in: Days)
+
+type Move =
+  | let_time_pass(Hours)
+  | set_zone(by: Who, zone: Zone)
+  | end_or_restore_access(by: Who, of: Who)
+  | restart
+  | send(by: Who, about: Label, request: Request)
+  | send_late(by: Who, about: Label, request: Request, behind: Behind)
+  | finish_and_regret(about: Label, owner: Who, meanwhile: Meanwhile)
+
+// Chance alone seldom puts these between a finish and its taking back.
+type Meanwhile = nothing | owner_leaves | zone_changes(Zone)
+
+// ## The model
+// Days are counted as `march` counts them.
+
+// Every step has the same words, so only `serial` tells one from the next.
+data Todo { serial: Int, owner: Who, due: Int, postponements: Int = 0 }
+
+data File {
+  limit: Int,
+  worked: List<Int>,  // the day that it was opened with, and then that of each finish that stands
+  step: Todo?,
+  authors: List<Who>,  // one for each change
+  just_finished: Todo? = none,
+}
+
+fn File.since(self) -> Int { @worked.last() else panic("it was opened") }
+
+fn File.record(edit self, by: Who, step: Todo?) {
+  (@step, @just_finished) = (step, none)
+  @authors.push(by)
+}
+
+// `hour` counts from the start of March 1 in UTC.
+data Model {
+  files: List<File>,
+  hour: Int = 9,
+  zone: Zone = :utc,
+  has_left: List<Bool> = [false, false, false],
+}
+
+fn Model.today(self) -> Int { 1 + (@hour + @zone.hours_ahead).floor_div(24) }
+fn Model.works_here(self, who: Who) -> Bool { not @has_left[Int(who)] }
+
+// Returns whether the request is accepted. `seen` is the file as its sender's screen had it.
+fn Model.apply(edit self, by: Who, label: Label, seen: File, request: Request) -> Bool {
+  if not @works_here(by) { return false }
+  (today, is_lawyer) = (@today(), by is :lena)
+  var file = copy @files[Int(label)]
+  serial = file.authors.size
+  match request {
+    :finish(ago, owner, due_in) => {
+      if file.step is none or file.step != seen.step { return false }
+      if ago < 0 or (ago > 0 and today - ago < file.since()) { return false }
+      if due_in < 0 or not @works_here(owner) { return false }
+      finished = copy file.step
+      file.record(by, Todo { serial, owner, due: today + due_in })
+      file.worked.push(today - ago)
+      file.just_finished = finished
+    }
+    :take_back => {
+      var step = file.just_finished else return false
+      if file != seen { return false }
+      if not @works_here(step.owner) { step.owner = by }
+      file.record(by, step)
+      _ = file.worked.pop()
+    }
+    :replan(owner, due_in) => {
+      (some(step), some(was)) = (copy file.step, seen.step) else return false
+      due = today + due_in
+      if (step.serial, step.owner, step.due) != (was.serial, was.owner, was.due) { return false }
+      if (owner, due) == (step.owner, step.due) { return true }
+      if not @works_here(owner) or (due < today and due != step.due) { return false }
+      file.record(by, Todo {
+        ..step,
+        owner,
+        due,
+        postponements: step.postponements + Int(due > step.due),
+      })
+    }
+    :set_limit(limit) => {
+      if file.limit != seen.limit { return false }
+      if limit == file.limit { return true }
+      if not is_lawyer { return false }
+      file.record(by, copy file.step)
+      file.limit = limit
+    }
+    :close_or_reopen(_, _) if seen.step is not none => {
+      if not is_lawyer or file.step != seen.step { return false }
+      file.record(by, none)
+    }
+    :close_or_reopen(owner, due_in) => {
+      if not is_lawyer or file != seen or due_in < 0 or not @works_here(owner) { return false }
+      file.record(by, Todo { serial, owner, due: today + due_in })
+    }
+  }
+
+  @files[Int(label)] = file
+  true
+}
+
+fn Model.end_or_restore_access(edit self, by: Who, who: Who) -> Bool {
+  if by is not :lena or who is :lena { return false }
+  @has_left[Int(who)] = @works_here(who)
+  for edit file in @files {
+    step = copy file.step else continue
+    if step.owner == who { file.record(by, Todo { ..step, owner: by }) }
+  }
+
+  true
+}
+
+// ## Playing both
+
+// One matter at one time, as the model had it and as the server showed it.
+data Screen { file: File, shown: MatterFile }
+
+// `screens` has every revision of each matter, oldest first.
+data Office {
+  model: Model,
+  clients: List<TestClient>,
+  person_ids: List<Text>,
+  matter_ids: List<Text> = [],
+  screens: List<List<Screen>> = [[], [], []],
+}
+
+fn Office.lena(self) -> TestClient { @clients[Int(Who.lena)] }
+
+// A 500 would mean that a rule had to stop what the mutation should have refused.
+fn Office.is_accepted<T: Owned>(self, by: Who, call: ExportCall<T>) -> Bool {
+  status = @clients[Int(by)].post_call(call).status()
+  expect status < 500
+  status == 200
+}
+
+fn Office.plan(self, owner: Who, due_in: Int) -> Plan {
+  plan("Call", @person_ids[Int(owner)], march(@model.today() + due_in))
+}
+
+fn Office.post(self, by: Who, shown: MatterFile, request: Request) -> Bool {
+  (id, step) = (shown.id, shown.next?.step)
+  match request {
+    :finish(ago, owner, due_in) => {
+      report = Report { done_on: march(@model.today() - ago), next: @plan(owner, due_in) }
+      step is some(seen) and @is_accepted(by, Server.steps.finish(id, Seen.of(seen), report))
+    }
+    :take_back => @is_accepted(by, Server.steps.take_back(id, shown.revision))
+    :replan(owner, due_in) => {
+      seen = step else return false
+      @is_accepted(
+        by,
+        Server.steps.replan(id, seen.number, Edit.of(seen.plan, @plan(owner, due_in))),
+      )
+    }
+    :set_limit(limit) => {
+      change = Edit.of(shown.details, details(shown.details.label, limit: limit))
+      @is_accepted(by, Server.matters.edit_details(id, change))
+    }
+    :close_or_reopen(owner, due_in) => {
+      if step is some(seen) {
+        return @is_accepted(by, Server.closing.close(id, Seen.of(seen), ""))
+      }
+
+      reopening = Reopening { next: @plan(owner, due_in) }
+      @is_accepted(by, Server.closing.reopen(id, Seen.of(shown.revision), reopening))
+    }
+  }
+}
 
 // Makes the move in both, and expects the server to refuse just what the model does.
-fn Model.play(edit self, edit firm: Firm, id: Str, move: Move) {
+fn Office.play(edit self, move: Move) {
   match move {
-    :let_days_pass(days) => {
-      move_clock(24h * days)
-      (firm.lena, firm.ann) = (signed_in("lena"), signed_in("ann"))  // A session lasts 30 days.
-      @today += days
+    :let_time_pass(hours) => {
+      move_clock(1h * hours)
+      @model.hour += hours
+      for who in Who.all { @sign_in(who) }  // A session lasts 30 days.
     }
-    :finish(ago, due_in) if @is_open => @finish(firm, id, @today - ago, @today + due_in)
-    :take_back => @take_back(firm, id)
-    :replan(to_lawyer, due_in) if @is_open => @replan(firm, id, to_lawyer, @today + due_in)
-    :set_limit(days) => @set_limit(firm, id, days + 1)
-    :close_or_reopen(due_in) => @close_or_reopen(firm, id, @today + due_in)
+    :set_zone(by, zone) => {
+      change = Edit.of(Text(@model.zone.id), Text(zone.id))
+      expect @is_accepted(by, Server.office.set_time_zone(change)) == (by is :lena)
+      if by is :lena { @model.zone = zone }
+    }
+    :end_or_restore_access(by, who) => {
+      id = @person_ids[Int(who)]
+      call = if @model.works_here(who) {
+        Server.people.disable(id)
+      } else {
+        Server.people.enable(id)
+      }
+
+      expect @is_accepted(by, call) == @model.end_or_restore_access(by, who)
+      @sign_in(who)
+    }
     :restart => {
       kill()
       start([])
     }
-    else => {}
-  }
-}
+    :send(by, label, request) => @send(by, label, request, 0)
+    :send_late(by, label, request, behind) => @send(by, label, request, behind)
+    :finish_and_regret(label, owner, meanwhile) => {
+      was_owner = @model.files[Int(label)].step?.owner else :lena
+      @play(:send(:lena, label, :finish(0, owner, 1)))
+      match meanwhile {
+        :nothing => {}
+        :owner_leaves => @play(:end_or_restore_access(:lena, was_owner))
+        :zone_changes(zone) => @play(:set_zone(:lena, zone))
+      }
 
-fn Model.finish(edit self, firm: Firm, id: Str, done_on: Int, due: Int) {
-  was_refused = firm.finish(id, "Call", done_on: done_on, due: due) fails _
-  expect was_refused == (done_on < @last_worked())
-  if was_refused { return }
-  @worked.push(done_on)
-  (@due_before_finish, @due) = (@due, due)
-}
-
-fn Model.take_back(edit self, firm: Firm, id: Str) {
-  revision = firm.ann.send(Server.matters.one(id)).revision
-  was_refused = firm.ann.send(Server.steps.take_back(id, revision)) fails _
-  expect was_refused == (@due_before_finish is none)
-  @due = @due_before_finish.take() else return
-  _ = @worked.pop()
-}
-
-fn Model.replan(edit self, firm: Firm, id: Str, to_lawyer: Bool, due: Int) {
-  owner_id = if to_lawyer { firm.lena_id } else { firm.ann_id }
-  if due != @due or owner_id != firm.next(id).step.plan.owner_id { @due_before_finish = none }
-  firm.replan(id, owner_id, due)
-  @due = due
-}
-
-fn Model.set_limit(edit self, firm: Firm, id: Str, limit: Int) {
-  change = Edit.of(details("Okafor", limit: @limit), details("Okafor", limit: limit))
-  _ = firm.lena.send(Server.matters.edit_details(id, change))
-  if limit != @limit { @due_before_finish = none }
-  @limit = limit
-}
-
-fn Model.close_or_reopen(edit self, firm: Firm, id: Str, due: Int) {
-  if @is_open {
-    firm.close(id)
-  } else {
-    revision = firm.lena.send(Server.matters.one(id)).revision
-    reopening = Reopening { next: plan("Call", firm.ann_id, march(due)) }
-    firm.lena.send(Server.closing.reopen(id, Seen.of(revision), reopening))
+      @send(owner, label, :take_back, 0)
+    }
   }
 
-  (@is_open, @due, @due_before_finish) = (not @is_open, due, none)
+  @compare()
 }
 
-fn Model.compare(self, firm: Firm, id: Str) {
-  day = firm.ann.send(Server.agenda.today())
-  is_too_quiet = max(@today, @due) - @last_worked() > @limit
-  expect day.open_count == Int(@is_open)
-  expect day.due.size == Int(@is_open and @due <= @today)
-  expect day.coming_up.size == Int(@is_open and @today < @due <= @today + 7)
-  expect day.too_quiet.size == Int(@is_open and is_too_quiet)
-  if @is_open {
-    expect firm.next(id).silence.days_so_far() == @today - @last_worked()
-  }
+// Someone who has left keeps their old session, and goes on trying with that.
+fn Office.sign_in(edit self, who: Who) {
+  if @model.works_here(who) { @clients[Int(who)] = signed_in(who.name) }
 }
 
-test "the day's lists agree with a plain model, whatever is done" (moves: [Move; 24])
-    with scenarios {
-  set_time_limit(5m)
-  in_firm(new_firm => {
-    var firm = copy new_firm, model = Model {}
-    id = firm.open("Okafor", limit: 5)
-    for move in moves {
-      model.play(edit firm, id, move)
-      model.compare(firm, id)
+fn Office.send(edit self, by: Who, label: Label, request: Request, behind: Int) {
+  screens = @screens[Int(label)]
+  screen = copy screens[max(0, screens.size - 1 - behind)]
+  expect @post(by, screen.shown, request) == @model.apply(by, label, screen.file, request)
+}
+
+// ## Comparing them
+
+data Row { label: Text, owner: Text, due: Int, postponements: Int, since: Int, limit: Int }
+
+fn rows(steps: [NextStep]) -> List<Row> {
+  steps.map(it => Row {
+    label: it.label,
+    owner: it.owner,
+    due: time.days_between(march(0), it.step.plan.due),
+    postponements: it.step.postponements,
+    since: time.days_between(march(0), it.silence.since),
+    limit: it.silence.limit,
+  })
+}
+
+// They're in the order of their labels.
+fn Model.rows(self) -> List<Row> {
+  Label.all.filter_map(label => {
+    file = @files[Int(label)]
+    Todo { owner, due, postponements, .. } = try file.step
+    Row {
+      label: label.text,
+      owner: owner.title,
+      due,
+      postponements,
+      since: file.since(),
+      limit: file.limit,
     }
   })
+}
+
+fn Office.compare(edit self) {
+  (today, open) = (@model.today(), @model.rows())
+  by_date = open.sorted_by(it => it.due)
+  day = @lena().send(Server.agenda.today())
+  expect day.open_count == open.size
+  expect rows(day.due) == by_date.filter(it => it.due <= today)
+  expect rows(day.coming_up) == by_date.filter(it => today < it.due <= today + 7)
+  expect rows(day.too_quiet)
+    == open
+      .filter(it => max(today, it.due) - it.since > it.limit)
+      .sorted_by(it => it.limit - max(0, today - it.since))
+  expect rows(@lena().send(Server.matters.list_open())).sorted_by(it => it.label[..]) == open
+
+  done = @lena().send(Server.history.done_today())
+  for label in Label.all {
+    (file, id) = (@model.files[Int(label)], @matter_ids[Int(label)])
+    expect done.count(it => it.matter_id == id) == file.worked[1..].count(it => it == today)
+    if @screens[Int(label)].last()?.file == file { continue }
+    lines = @lena().send(Server.history.of_matter(id)).lines
+    expect lines.reversed().map(it => copy it.author) == file.authors.map(it => Text(it.title))
+    @screens[Int(label)].push(Screen { file, shown: @lena().send(Server.matters.one(id)) })
+  }
+}
+
+fn Office.open(edit self, label: Label, owner: Who, limit: Int, since: Int, due_in: Int) {
+  @matter_ids.push(@lena().send(Server.matters.open(Opening {
+    details: details(label.text, limit: limit),
+    last_worked_on: march(since),
+    next: @plan(owner, due_in),
+  })))
+
+  step = Todo { serial: 0, owner, due: @model.today() + due_in }
+  @model.files.push(File { limit, worked: [since], step, authors: [:lena] })
+}
+
+fn play_weeks(moves: [Move]) {
+  in_firm(firm => {
+    (bo, bo_id) = invited("Bo")
+    var place = Office {
+      model: Model { files: [] },
+      clients: [firm.lena, firm.ann, bo],
+      person_ids: [firm.lena_id, firm.ann_id, bo_id],
+    }
+
+    place.open(:abara, :ann, 5, 1, 0)
+    place.open(:brandt, :bo, 3, -2, 1)
+    place.open(:castellano, :bo, 9, 0, 8)
+    place.compare()
+    for move in moves { place.play(move) }
+  })
+}
+
+test "the day's lists agree with a plain model, whatever is done" (moves: [Move; 40])
+    with scenarios {
+  set_time_limit(5m)
+  play_weeks(moves)
 }
