@@ -15,6 +15,7 @@ import server/saved_state
 import ./access
 import ./life  // for its proofs
 import ./people
+import ./privacy  // for its proof
 import ./routes
 import ./state { database }
 
