@@ -21,6 +21,19 @@ test "the day changes at midnight in the office's time zone" with test_tabs {
   })
 }
 
+test "midnight moves with summer time" {
+  db = State { time_zone: "America/New_York" }
+  for (day, utc_hour) in [(14, 5), (15, 4)] {
+    midnight = march(day).start_of_day() + 1h * utc_hour
+    expect (db.date_at(midnight - 1s), db.date_at(midnight)) == (march(day - 1), march(day))
+  }
+}
+
+// `State.date_at` would quietly count in UTC for one that didn't.
+test "every time zone that's offered can be loaded" {
+  for name in tzdata.names() { expect tzdata.load(name) is not none }
+}
+
 test "only the lawyer sets the time zone, and only to a real one" {
   play(() => {
     (lena, (ann, _)) = (signed_in("lena"), invited("ann"))

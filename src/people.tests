@@ -1,9 +1,11 @@
 import calls { Edit }
+import tasks
 import test_tabs
 import server/scenarios { TestClient, anonymous, checkpoint, kill, move_clock, start, wait }
 import ./account { mailed_code, signed_in }
 import ./fixtures { in_firm, march }
 import ./main { play }
+import ./matters
 import ./people
 import ./reset
 import ./roles { Role }
@@ -85,6 +87,25 @@ test "when the assistant leaves, her steps become the lawyer's, and their silenc
     giving_back = Edit.of(step.plan, Plan { ..step.plan, owner_id: firm.ann_id })
     expect firm.lena.send(Server.steps.replan(ids[0], step.number, giving_back)) fails e
       and e.message == "Choose someone who works in the office."
+  })
+}
+
+test "a step that's given to someone just as they leave ends up the lawyer's" with scenarios {
+  in_firm(firm => {
+    id = firm.open("Okafor")
+    firm.replan(id, firm.lena_id, 1)
+    step = firm.next(id).step
+    giving = Edit.of(step.plan, Plan { ..step.plan, owner_id: firm.ann_id })
+    simulate(only: [], () => {
+      (_, status) = tasks.all(
+        () => firm.lena.send(Server.people.disable(firm.ann_id)),
+        () => firm.lena.post_call(Server.steps.replan(id, step.number, giving)).status(),
+      )
+
+      // It was either refused, or given and then handed back.
+      expect (status, firm.lena.send(Server.matters.one(id)).revision) is (400, 2) | (200, 4)
+      expect firm.next(id).step == step
+    })
   })
 }
 

@@ -159,6 +159,25 @@ test "a finish is taken back only once, and only while it's the latest change" {
   })
 }
 
+test "if a finish is taken back just as the next step is finished, only one of those happens" {
+  in_firm(firm => {
+    id = firm.open("Okafor", since: -9)
+    firm.finish(id, "File", done_on: -4)
+    seen = Seen.of(firm.next(id).step)
+    report = Report { done_on: march(1), next: plan("Serve", firm.ann_id, march(2)) }
+    simulate(only: [], () => {
+      (was_taken_back, was_finished) = tasks.all(
+        () => firm.lena.post_call(Server.steps.take_back(id, 2)).status() == 200,
+        () => firm.ann.post_call(Server.steps.finish(id, seen, report)).status() == 200,
+      )
+      expect was_taken_back != was_finished
+      next = firm.next(id)
+      expect (next.step.plan.task[..], next.silence.since)
+        == if was_finished { ("Serve", march(1)) } else { ("Call the client", march(-9)) }
+    })
+  })
+}
+
 test "a step that's taken back doesn't return to someone who has left" {
   in_firm(firm => {
     id = firm.open("Okafor")
