@@ -4,7 +4,6 @@ import server/backend { Tx, User }
 import ./access
 import ./matter { Note, Plan, Step }
 import ./next_step
-import ./roles { Role }
 import ./state { State }
 import ./steps
 
@@ -17,10 +16,6 @@ export mutation close(
   seen: Seen<Step>,
   note: Note,
 ) {
-  spec is_lawyer = (old db).works_here(user.id) and user.role >= Role.lawyer.rank()
-  claim succeeds == (is_lawyer and (old db).saved_matter(id)?.next_step() == seen.value)
-  claim if succeeds { db.saved_matter(id)?.status is some(:closed(_)) }
-
   viewer = access.viewer(db, user)
   viewer.permit(:close)
   var saved = viewer.matter(db, id)
@@ -40,9 +35,6 @@ export mutation reopen(
   seen_revision: Seen<Int>,
   reopening: Reopening,
 ) {
-  claim if succeeds { (old db).saved_matter(id)?.revision == seen_revision.value }
-  claim if succeeds { db.saved_matter(id)?.next_step()?.plan == reopening.next }
-
   viewer = access.viewer(db, user)
   viewer.permit(:reopen)
   var saved = viewer.matter(db, id)

@@ -8,6 +8,9 @@ import ./state { State }
 pub fn take_over_steps(edit db: State, tx: Tx, heir: Viewer, leaver_id: Str) {
   require heir.id != leaver_id
   claim if succeeds { db.matters.count_by(it => it.step_owner, leaver_id) == 0 }
+  claim if succeeds {
+    every id: Text { db.saved_matter(id)?.next_step()?.plan.owner_id != leaver_id }
+  }
 
   spec start = copy db
   ids = db.matters.all_with_key(it => it.step_owner, leaver_id).keys()

@@ -15,7 +15,8 @@ import server/saved_state
 import ./access
 import ./life  // for its proofs
 import ./people
-import ./privacy  // for its proof
+import ./privacy   // for its proof
+import ./requests  // for its proofs
 import ./routes
 import ./state { database }
 

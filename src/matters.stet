@@ -13,13 +13,6 @@ pub data Opening { details: Details, last_worked_on: Date, next: Plan }
 
 // Returns the new matter's id.
 export mutation open(user: User, edit db: State, edit tx: Tx, opening: Opening) -> Text {
-  claim if succeeds {
-    db.saved_matter(result) is some(opened)
-      and opened.details == opening.details
-      and opened.silent_since == opening.last_worked_on
-      and opened.next_step()?.plan == opening.next
-  }
-
   viewer = access.viewer(db, user)
   Opening { details, last_worked_on, next } = opening
   (id, today) = (tx.new_id(), db.date_at(tx.now))

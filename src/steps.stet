@@ -18,14 +18,6 @@ export mutation finish(
   seen: Seen<Step>,
   report: Report,
 ) {
-  spec is_proper = may_finish(old db, id, seen.value, report, (old db).date_at((old tx).now))
-  claim succeeds == ((old db).works_here(user.id) and is_proper)
-  claim if succeeds {
-    db.saved_matter(id) is some(finished)
-      and finished.next_step()?.plan == report.next
-      and finished.silent_since == report.done_on
-  }
-
   (viewer, today) = (access.viewer(db, user), db.date_at(tx.now))
   var saved = viewer.matter(db, id)
   seen.check_unchanged(current_step(db, viewer, id, saved, seen.value.number))
@@ -33,14 +25,6 @@ export mutation finish(
   next_step.check_plan(db, report.next, today)
   event = saved.finish(report.done_on, report.note, report.next)
   viewer.save(edit db, tx, id, saved, event)
-}
-
-spec fn may_finish(db: State, id: Str, seen: Step, report: Report, today: Date) -> Bool {
-  db.saved_matter(id) is some(saved)
-    and saved.status == :open(seen)
-    and (report.done_on == today or saved.silent_since <= report.done_on <= today)
-    and db.works_here(report.next.owner_id)
-    and report.next.due >= today
 }
 
 fn check_done_on(done_on: Date, silent_since: Date, today: Date) {
@@ -58,8 +42,6 @@ fn check_done_on(done_on: Date, silent_since: Date, today: Date) {
 
 // Only a matter's latest change can be taken back, so this never undoes anything else.
 export mutation take_back(user: User, edit db: State, edit tx: Tx, id: Text, revision: Int) {
-  claim if succeeds { (old db).saved_matter(id)?.revision == revision }
-
   viewer = access.viewer(db, user)
   var saved = viewer.matter(db, id)
   if revision != saved.revision {
@@ -82,9 +64,6 @@ export mutation replan(
   number: Int,
   next: Edit<Plan>,
 ) -> Plan {
-  claim if succeeds { (old db).saved_matter(id)?.next_step()?.number == number }
-  claim if succeeds { db.saved_matter(id)?.next_step()?.plan == result }
-
   viewer = access.viewer(db, user)
   var saved = viewer.matter(db, id)
   was = current_step(db, viewer, id, saved, number).plan

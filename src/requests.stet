@@ -1,0 +1,87 @@
+// Proofs that each request acts only on what its sender saw, and saves what they asked for. The
+// rules can't say that, since they never see a request. Nothing calls these.
+//
+// The claims aren't on the mutations themselves, because the proof of `State.rules` would then go
+// by those claims alone, and not by the code.
+import calls { Edit, Seen }
+import time { Date }
+import server/backend { Tx, User }
+import ./closing { Reopening }
+import ./matter { Note, Plan, Step }
+import ./matters { Opening }
+import ./roles { Role }
+import ./state { State }
+import ./steps { Report }
+
+pub fn open(user: User, edit db: State, edit tx: Tx, opening: Opening) -> Text {
+  claim if succeeds {
+    db.saved_matter(result) is some(opened)
+      and opened.details == opening.details
+      and opened.silent_since == opening.last_worked_on
+      and opened.next_step()?.plan == opening.next
+  }
+
+  matters.open(user, edit db, edit tx, opening)
+}
+
+pub fn finish(user: User, edit db: State, edit tx: Tx, id: Text, seen: Seen<Step>, report: Report) {
+  spec is_proper = may_finish(old db, id, seen.value, report, (old db).date_at((old tx).now))
+  claim succeeds == ((old db).works_here(user.id) and is_proper)
+  claim if succeeds {
+    db.saved_matter(id) is some(finished)
+      and finished.next_step()?.plan == report.next
+      and finished.silent_since == report.done_on
+  }
+
+  steps.finish(user, edit db, edit tx, id, seen, report)
+}
+
+spec fn may_finish(db: State, id: Str, seen: Step, report: Report, today: Date) -> Bool {
+  db.saved_matter(id) is some(saved)
+    and saved.status == :open(seen)
+    and (report.done_on == today or saved.silent_since <= report.done_on <= today)
+    and db.works_here(report.next.owner_id)
+    and report.next.due >= today
+}
+
+pub fn take_back(user: User, edit db: State, edit tx: Tx, id: Text, revision: Int) {
+  claim if succeeds { (old db).saved_matter(id)?.revision == revision }
+
+  steps.take_back(user, edit db, edit tx, id, revision)
+}
+
+pub fn replan(
+  user: User,
+  edit db: State,
+  edit tx: Tx,
+  id: Text,
+  number: Int,
+  next: Edit<Plan>,
+) -> Plan {
+  claim if succeeds { (old db).saved_matter(id)?.next_step()?.number == number }
+  claim if succeeds { db.saved_matter(id)?.next_step()?.plan == result }
+
+  steps.replan(user, edit db, edit tx, id, number, next)
+}
+
+pub fn close(user: User, edit db: State, edit tx: Tx, id: Text, seen: Seen<Step>, note: Note) {
+  spec is_lawyer = (old db).works_here(user.id) and user.role >= Role.lawyer.rank()
+  claim succeeds == (is_lawyer and (old db).saved_matter(id)?.next_step() == seen.value)
+  claim if succeeds { db.saved_matter(id)?.status is some(:closed(_)) }
+
+  closing.close(user, edit db, edit tx, id, seen, note)
+}
+
+pub fn reopen(
+  user: User,
+  edit db: State,
+  edit tx: Tx,
+  id: Text,
+  seen_revision: Seen<Int>,
+  reopening: Reopening,
+) {
+  claim if succeeds { (old db).saved_matter(id)?.revision == seen_revision.value }
+  claim if succeeds { db.saved_matter(id)?.next_step()?.plan == reopening.next }
+
+  closing.reopen(user, edit db, edit tx, id, seen_revision, reopening)
+}
