@@ -29,16 +29,17 @@ Matters and steps:
 - Silence is counted from the last finished step. Postponing, reassigning, rewording, closing and reopening never reset it. Taking back a mistaken finish puts it back as it was.
 - No step is recorded as done on a day that hasn't come yet.
 - A matter is listed as too quiet whenever its silence is over its limit, or will be by the date of its next step.
-- A next step always belongs to someone who still works in the office.
+- A request that was made for one step never acts on another, since no two steps of a matter have the same number.
+- A next step always belongs to someone who still works in the office, which means that they have an account that isn't disabled.
 - No two matters have the same file label.
-- A matter is never deleted. Every change to it is in its history, under the name of whoever made it, and the history is never rewritten.
+- A matter is never deleted. Every change to it is in its history, as it happened and under the name of whoever made it, and the history is never rewritten.
 
 ## Other rules
 
 - A silence of exactly the limit is acceptable. One day more is too quiet.
 - An overdue step stays among today's steps, and its matter's silence goes on growing.
 - "Mine" narrows today's steps and the next seven days'. It never hides a matter that's too quiet.
-- A step can be recorded as done on an earlier day, back to the day that the matter was last worked on.
+- A step can be recorded as done on an earlier day, back to the day that the matter was last worked on. Today is always allowed, even if a change of time zone has put it before that day.
 - A new date for a step is today or later. An overdue step can be reassigned and keep its date.
 - Anyone in the office can take back a finished step, while that's the matter's latest change. Both stay in the history.
 - Closing a matter drops its next step, and doesn't count that as finished. A closed matter keeps its label, and its details can still be corrected.

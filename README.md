@@ -14,29 +14,50 @@ Open http://127.0.0.1:8081 and sign in with those, as the lawyer. Under Office, 
 
 ## What's proved
 
-An open matter can't be saved with no next step or with two, since its type holds exactly one. The following are proved for every mutation, including any that's added later. They take Stet's store and its sign-in on trust.
+The proofs take Stet's store and its sign-in on trust, and say nothing of a call that panics, which saves nothing. Wherever they speak of today, working out the office's date is only tested.
 
-- A step is only recorded as finished while it's the matter's next step, and a new one takes its place in the same save.
-- A matter's silence only gets a later start when a step is recorded as finished, and then it starts on the day that step was done. That day is never in the future, by the office's calendar. Working out the office's date is only tested.
-- Only a lawyer closes a matter, reopens one, changes its limit, or sets the time zone.
-- No matter is deleted. Each change to one adds an entry to its history, with who made it and when, and no entry is ever changed or removed. That an entry describes its change correctly is only tested, apart from a finished step.
+**Of every mutation,** including any that's added later (src/state.stet and src/rules.stet):
 
-It's also proved that a silence is judged too long exactly when today, or the next step's date, is more than the limit after its start. So neither postponing nor waiting clears a warning. Of the open matters that they're given, the day's lists have just those that are due, and just those that are too quiet. Fetching the open matters, with their dates and limits, is only tested.
+- An open matter can't be saved with no next step or with two, since its type holds exactly one.
+- A step is only recorded as finished while it's the matter's next step, and a new one takes its place in the same save. The silence then starts on the day that it was done, which is never after today.
+- Taking back undoes the finish just before it. The silence's start and the step come back as they were, except that a leaver's step goes to whoever takes it back. Only finishing and taking back move the start.
+- A step keeps its number, and each new step gets one that its matter has never had.
+- A next step always belongs to someone on the office's list of people who hasn't left.
+- Only a lawyer closes a matter, reopens one, changes its limit, sets the time zone, or decides who is on that list.
+- No matter is deleted. Each change to one adds an entry to its history, with who made it and when, and no entry is ever changed or removed. The entry says truly what became of the step's plan and the matter's details, and nothing else about those has changed.
+
+Those are about this build's changes. Of rows that an earlier one saved, a new release only tests that each matter can be read, and that its step's owner hasn't left.
+
+**Of a matter's whole life,** if each change keeps those rules (src/life.stet): its silence runs from the last finish that still stands, or else from the day that it was opened with. A step that has been finished or dropped never comes back, unless the very next change takes back its finish.
+
+**Of today's requests** (src/requests.stet):
+
+- Finishing, replanning and closing act only on the step that the request names. Taking back and reopening act only on the revision that it names.
+- A finish or a closing is accepted exactly when it's a proper one, from someone who may make it. Its save still has to pass the checks below.
+- Opening, finishing and reopening save the step that was asked for, and the first two save the start that was asked for. Opening saves its label and limit too.
+
+**Of the day's lists,** from the saved rows to the query's reply (src/agenda.stet): every open matter is among today's steps exactly when its step is due or overdue, and among the next seven days' exactly when it's due in those. It's listed as too quiet exactly when today, or its step's date, is more than its limit after its start. Each row has that matter's own saved label, step, start and limit, and no closed matter is listed. The list behind the table of matters has every open one too. Neither postponing nor waiting clears a warning.
+
+**Of today's queries,** apart from the lawyer's own (src/privacy.stet): for someone who doesn't work in the office, no reply or refusal depends on any matter or its history. A new query has to be added to that proof by hand. The compiler also checks that only `access.viewer` and the store's rules can open a saved matter.
 
 ## What's checked on every save
 
-A step belongs to someone who works in the office, and no two matters share a label.
+- The people who haven't left are exactly those who have an account that isn't disabled. That includes someone who has been invited and has no password yet.
+- Only a lawyer gives a role.
+- No two matters share a label.
 
 ## What's only tested
 
 - Everything that the page shows, and the words of each refusal.
-- That a proper request succeeds. The proofs above would also hold of a server that refused everything, so src/model.tests plays random weeks against a plain model.
-- Two people finishing at once, out-of-date screens, lost replies and restarts. test/busy_office.py also races requests on the built server, with 1,500 matters.
-- Accounts and roles, and that a stranger or someone who has left learns nothing about a matter. The compiler does check that only `access.viewer` and the store's rules can open a saved matter.
+- The order of each list, that it has no matter twice, the owner's name, the count of open matters, and Done today.
+- The count of postponements, the day that a matter was closed, and that a note or an edit is saved as it was typed.
+- That the other proper requests succeed. src/model.tests plays random weeks against a plain model, with three matters, leavers, changes of time zone, out-of-date screens, and assistants who try what's only for the lawyer.
+- Two people acting at once, lost replies and restarts. test/busy_office.py also races requests on the built server, with 1,500 matters.
+- Signing in and invitations, and that a stranger or someone who has left learns nothing about a matter from a mutation.
 
 ## The code
 
-Start at src/matter.stet, which has the data, and share/silence.stet, which has the arithmetic. src/state.stet and src/rules.stet have the rules, and src/access.stet says who may do what. The screens are in site/src/.
+Start at src/matter.stet, which has the data, and share/silence.stet, which has the arithmetic. src/state.stet and src/rules.stet have the rules, and src/access.stet says who may do what. src/life.stet, src/requests.stet and src/privacy.stet are only proofs. The screens are in site/src/.
 
 The page uses Stet's look, data table, dialogs, tabs, toasts, combobox and icons. It leaves out the shortcuts' palette, whose wording is about commands, so Find is a combobox in a dialog. The day's steps and the people are short lists with buttons and nothing to sort, so they aren't data tables.
 
