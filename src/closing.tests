@@ -117,3 +117,14 @@ test "someone who has no next step to name is shown the way to closing" with tes
     expect becomes_true(5s, () => ann.has_text(css("dialog"), "This matter has been closed."))
   })
 }
+
+test "what happened isn't lost when the lawyer closes the matter instead" with test_tabs {
+  in_firm(firm => {
+    tab = firm.lena.open_tab("/matters/{firm.open("Okafor")}")
+    tab.click("Finish")
+    tab.type("What happened (optional)", "Settled for 40,000.")
+    tab.click("Close the matter instead")
+    tab.click("Close the matter")
+    expect tab.texts(css(".timeline .written")) == ["Settled for 40,000."]
+  })
+}

@@ -333,3 +333,16 @@ test "Back closes a step's dialog, and saves nothing" with test_tabs {
     expect tab.count(css("dialog")) == 0 and firm.next(id).step.number == 1
   })
 }
+
+test "a note isn't lost by a slip of the Back button" with test_tabs {
+  in_firm(firm => {
+    _ = firm.open("Okafor")
+    tab = firm.ann.open_tab("/")
+    tab.click("Okafor")
+    tab.click("Finish")
+    tab.type("What happened (optional)", "She'll send the will.")
+    tab.back()
+    tab.forward()
+    expect tab.has_text(css("body"), "You had typed: “She'll send the will.”")
+  })
+}
