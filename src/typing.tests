@@ -1,6 +1,6 @@
 // Nothing that someone has typed about a matter is lost, unless they cancel it.
 import test_tabs { BrowserTab, css }
-import server/scenarios { move_clock, wait }
+import server/scenarios { kill, move_clock, start, wait }
 import ./account { sign_in_by_form }
 import ./fixtures { in_firm }
 
@@ -15,7 +15,7 @@ table Form     | button: Str                  | field: Str {
   details      | "Edit"                       | "About (optional)"
 }
 
-type Mishap = back_and_forward | reload | step_is_finished | session_ends
+type Mishap = back_and_forward | reload | step_is_finished | outage | session_ends
 
 const words = "Settled for 40,000."
 
@@ -44,6 +44,11 @@ test "what's typed in any dialog outlasts any mishap" with scenarios, test_tabs 
       }
       :reload => tab.reload()
       :step_is_finished => if form is not :reopen { firm.finish(id, "File") }
+      :outage => {
+        kill()
+        wait(2m)
+        start([])
+      }
       :session_ends => {
         move_clock(24h * 31)
         wait(40s)

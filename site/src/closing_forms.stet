@@ -15,6 +15,7 @@ pub view CloseForm(next: NextStep, too_late: Text?, on.close) {
   live decision = calls.deciding_on(next.step)
 
   <form
+    id="closing"
     key={next.matter_id}
     on.submit={
       await Server.closing.close(next.matter_id, @decision.seen, form)

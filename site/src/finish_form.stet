@@ -8,7 +8,14 @@ import ./layout { Field }
 import ./plan_fields { PlanFields }
 import ./step_dialog { Buttons }
 
-pub view FinishForm(next: NextStep, office: Office, too_late: Text?, on.close) {
+// `on.close_instead` is given the note that has been typed.
+pub view FinishForm(
+  next: NextStep,
+  office: Office,
+  too_late: Text?,
+  on.close,
+  on.close_instead: Text,
+) {
   live decision = calls.deciding_on(next.step)
   var draft = Draft<Report>.blank().preset((edit new) => {
     new.done_on.set(office.today)
@@ -40,7 +47,7 @@ pub view FinishForm(next: NextStep, office: Office, too_late: Text?, on.close) {
     <p class="last-step">
       "Nothing left to do? "
       if office.is_lawyer {
-        <button type="button" class="link" on.click={step_dialog.open(:close, next)}>
+        <button type="button" class="link" on.click={on.close_instead(@draft.note.text())}>
           "Close the matter instead"
         </button>
       } else {

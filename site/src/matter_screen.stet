@@ -10,7 +10,7 @@ import ./closing_forms { ReopenDialog }
 import ./details_dialog { DetailsDialog }
 import ./shell { Shell }
 import ./silence_meter { SilenceMeter }
-import ./step_dialog
+import ./step_dialog { Intent, StepDialog }
 import ./timeline { Timeline }
 import ./words
 
@@ -19,6 +19,7 @@ view MatterScreen(id: Text) at "/matters/{id}" in Shell {
   live past = await Server.history.of_matter(id)
   live overview = await Server.office.overview()
   var is_editing = false
+  var intent: Intent? = none
 
   <title>{@file.details.label}</title>
   <header>
@@ -29,7 +30,7 @@ view MatterScreen(id: Text) at "/matters/{id}" in Shell {
     <div class="row">
       <button class="ghost" on.click={@is_editing = true}><Icon name={icons.pencil}/>"Edit"</button>
       if @overview.is_lawyer and @file.next is some(next) {
-        <button class="ghost" on.click={step_dialog.open(:close, next)}>
+        <button class="ghost" on.click={@intent = Intent { purpose: :close, next }}>
           <Icon name={icons.archive}/>"Close matter"
         </button>
       }
@@ -37,7 +38,7 @@ view MatterScreen(id: Text) at "/matters/{id}" in Shell {
   </header>
   if @file.next is some(next) {
     <div class="columns roomy">
-      <StepCard next={next}/>
+      <StepCard next={next} on.act={@intent = value}/>
       <SilenceCard next={next}/>
     </div>
   }
@@ -48,6 +49,9 @@ view MatterScreen(id: Text) at "/matters/{id}" in Shell {
     <h2>"History"</h2>
     <Timeline matter_id={id} history={@past} today={@overview.today}/>
   </section>
+  if @intent is some(intent) {
+    <StepDialog intent={intent} office={@overview} on.close={@intent = none}/>
+  }
   if @is_editing {
     <DetailsDialog
       file={@file}
@@ -57,7 +61,7 @@ view MatterScreen(id: Text) at "/matters/{id}" in Shell {
   }
 }
 
-view StepCard(next: NextStep) {
+view StepCard(next: NextStep, on.act: Intent) {
   live plan = next.step.plan
   live today = next.silence.today
 
@@ -75,10 +79,10 @@ view StepCard(next: NextStep) {
       }
     </p>
     <div class="row step-buttons">
-      <button class="primary" on.click={step_dialog.open(:finish, next)}>
+      <button class="primary" on.click={on.act(Intent { purpose: :finish, next })}>
         <Icon name={icons.check}/>"Finish"
       </button>
-      <button on.click={step_dialog.open(:replan, next)}>"Postpone or reassign"</button>
+      <button on.click={on.act(Intent { purpose: :replan, next })}>"Postpone or reassign"</button>
     </div>
   </section>
 }

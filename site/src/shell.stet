@@ -5,14 +5,11 @@ import router
 import widgets/dialog
 import widgets/toasts
 import ../../src/account
-import ../../src/office
 import ./finder { Finder }
 import ./layout { Layout }
-import ./step_dialog { StepDialogHost }
 
 pub view Shell(children: view()) in Layout {
   live me = await Server.account.me()
-  live overview = await Server.office.overview()
   live section = Text(router.segments().first() else "")
   var is_finding = false
 
@@ -48,7 +45,6 @@ pub view Shell(children: view()) in Layout {
     <main class="flow">children()</main>
   </div>
   if @is_finding { <Finder on.close={@is_finding = false}/> }
-  <StepDialogHost office={@overview}/>
   <dialog.ConfirmDialog/>
   <toasts.ToastList/>
 }

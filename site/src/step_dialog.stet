@@ -1,6 +1,7 @@
-// The dialog in which someone acts on a step. The shell draws it, and not the step's row, so that
-// it stays open with what was typed if the other person's change takes that row away.
-import router
+// The dialog in which someone acts on a step. The screen draws it, and not the step's row, so that
+// it stays open with what was typed if the other person's change takes that row away. If the shell
+// drew it, the page wouldn't keep that typing through Back and Forward.
+import form_state
 import widgets/dialog
 import ../../src/next_step { NextStep }
 import ../../src/office { Office }
@@ -15,50 +16,49 @@ pub table Purpose | title: Str {
   close           | "Close this matter"
 }
 
-var opened: (Purpose, NextStep)? = none
-
-pub fn open(purpose: Purpose, next: NextStep) { @opened = (purpose, next) }
-
-pub view StepDialogHost(office: Office) {
-  task close_on_leaving {
-    restart on router.url
-
-    @opened = none
-  }
-
-  if @opened is some((purpose, next)) {
-    <StepDialog
-      key={(next.matter_id, next.step.number)}
-      purpose={purpose}
-      first_seen={next}
-      office={office}
-    />
-  }
-}
+pub data Intent { purpose: Purpose, next: NextStep }
 
 // It stays with the step that it was opened for. If it followed the matter, a second press could
 // finish a step that someone else had only just planned.
-view StepDialog(purpose: Purpose, first_seen: NextStep, office: Office) {
-  live latest = Server.steps.latest(first_seen.matter_id, first_seen.step.number)
-  live next = if @latest is some(:current(current)) { current } else { first_seen }
+pub view StepDialog(intent: Intent, office: Office, on.close) {
+  live latest = Server.steps.latest(intent.next.matter_id, intent.next.step.number)
+  live next = if @latest is some(:current(current)) { current } else { intent.next }
   live too_late: Text? = if @latest is some(:gone(why)) { why } else { none }
+  var purpose = intent.purpose
 
-  fn close() { @opened = none }
+  // Entering the note, and not making it a default, has the page keep it as it does any typing.
+  action close_instead(note: Text) {
+    skip if running
 
-  <dialog.AlertDialog class="step-dialog" aria-label={purpose.title} on.close={close()}>
+    @purpose = :close
+    await form_state.enter("closing", "note", note)
+  }
+
+  <dialog.AlertDialog class="step-dialog" aria-label={@purpose.title} on.close={on.close()}>
     <hgroup>
-      if purpose is :close {
-        <p class="eyebrow">{purpose.title}</p>
+      if @purpose is :close {
+        <p class="eyebrow">{@purpose.title}</p>
         <h2>{@next.label}</h2>
       } else {
-        <p class="eyebrow">"{purpose.title} · {@next.label}"</p>
+        <p class="eyebrow">"{@purpose.title} · {@next.label}"</p>
         <h2>{@next.step.plan.task}</h2>
       }
     </hgroup>
-    match purpose {
-      :finish => <FinishForm next={@next} office={office} too_late={@too_late} on.close={close()}/>
-      :replan => <ReplanForm next={@next} office={office} too_late={@too_late} on.close={close()}/>
-      :close => <CloseForm next={@next} too_late={@too_late} on.close={close()}/>
+    match @purpose {
+      :finish => <FinishForm
+        next={@next}
+        office={office}
+        too_late={@too_late}
+        on.close={on.close()}
+        on.close_instead={close_instead(value)}
+      />
+      :replan => <ReplanForm
+        next={@next}
+        office={office}
+        too_late={@too_late}
+        on.close={on.close()}
+      />
+      :close => <CloseForm next={@next} too_late={@too_late} on.close={on.close()}/>
     }
   </dialog.AlertDialog>
 }

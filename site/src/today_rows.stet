@@ -2,10 +2,10 @@
 import icons { Icon }
 import ../../src/next_step { NextStep }
 import ./silence_meter { SilenceMeter }
-import ./step_dialog
+import ./step_dialog { Intent }
 import ./words
 
-pub view StepRow(next: NextStep) {
+pub view StepRow(next: NextStep, on.act: Intent) {
   live plan = next.step.plan
   live today = next.silence.today
 
@@ -27,11 +27,11 @@ pub view StepRow(next: NextStep) {
       </span>
     }
     <div class="row actions">
-      <ReplanButton next={next}/>
+      <ReplanButton next={next} on.act={on.act(value)}/>
       <button
         class="small"
         aria-label="Finish the step for {next.label}"
-        on.click={step_dialog.open(:finish, next)}
+        on.click={on.act(Intent { purpose: :finish, next })}
       >
         <Icon name={icons.check}/>"Finish"
       </button>
@@ -39,17 +39,17 @@ pub view StepRow(next: NextStep) {
   </li>
 }
 
-view ReplanButton(next: NextStep) {
+view ReplanButton(next: NextStep, on.act: Intent) {
   <button
     class="small ghost"
     aria-label="Postpone or reassign the step for {next.label}"
-    on.click={step_dialog.open(:replan, next)}
+    on.click={on.act(Intent { purpose: :replan, next })}
   >
     "Change"
   </button>
 }
 
-pub view QuietRow(next: NextStep) {
+pub view QuietRow(next: NextStep, on.act: Intent) {
   live silence = next.silence
 
   <li class="card quiet-row">
@@ -68,7 +68,7 @@ pub view QuietRow(next: NextStep) {
         <button
           class="small"
           aria-label="End the silence of {next.label}"
-          on.click={step_dialog.open(:finish, next)}
+          on.click={on.act(Intent { purpose: :finish, next })}
         >
           <Icon name={icons.check}/>"Finish"
         </button>
@@ -76,7 +76,7 @@ pub view QuietRow(next: NextStep) {
         <button
           class="small"
           aria-label="Move up the step for {next.label}"
-          on.click={step_dialog.open(:replan, next)}
+          on.click={on.act(Intent { purpose: :replan, next })}
         >
           "Move up"
         </button>

@@ -6,6 +6,7 @@ import ../../src/history { Done }
 import ../../src/next_step { NextStep }
 import ../../src/office
 import ./shell { Shell }
+import ./step_dialog { Intent, StepDialog }
 import ./today_rows { QuietRow, StepRow }
 
 view TodayScreen(edit only_mine: Bool = false) at "/" in Shell {
@@ -15,6 +16,7 @@ view TodayScreen(edit only_mine: Bool = false) at "/" in Shell {
   live due = @day.due.filter(it => not @only_mine or it.step.plan.owner_id == @overview.my_id)
   live coming_up =
     @day.coming_up.filter(it => not @only_mine or it.step.plan.owner_id == @overview.my_id)
+  var intent: Intent? = none
 
   <title>"Today"</title>
   <header>
@@ -45,15 +47,23 @@ view TodayScreen(edit only_mine: Bool = false) at "/" in Shell {
       <Steps
         steps={@due}
         empty={if @only_mine { "Nothing of yours is due today." } else { "Nothing is due today." }}
+        on.act={@intent = value}
       />
     </section>
-    <TooQuiet matters={@day.too_quiet}/>
+    <TooQuiet matters={@day.too_quiet} on.act={@intent = value}/>
     <section id="coming-up">
       <header><h2>"The next seven days"</h2></header>
-      <Steps steps={@coming_up} empty="Nothing is planned for those days."/>
+      <Steps
+        steps={@coming_up}
+        empty="Nothing is planned for those days."
+        on.act={@intent = value}
+      />
     </section>
     if not @done.is_empty() { <DoneToday done={@done}/> }
   </div>
+  if @intent is some(intent) {
+    <StepDialog intent={intent} office={@overview} on.close={@intent = none}/>
+  }
 }
 
 // These are the whole office's figures, whoever's steps are listed.
@@ -70,22 +80,22 @@ fn summary(day: Agenda) -> Text {
   parts.join(" · ")
 }
 
-view Steps(steps: [NextStep], empty: Str) {
+view Steps(steps: [NextStep], empty: Str, on.act: Intent) {
   if steps.is_empty() { <p class="empty">{empty}</p> }
   <ul class="card steps" tabindex="-1">
-    for next in steps { <StepRow next={next}/> }
+    for next in steps { <StepRow next={next} on.act={on.act(value)}/> }
   </ul>
 }
 
 // This is never narrowed to one person, since drift is everyone's business.
-view TooQuiet(matters: [NextStep]) {
+view TooQuiet(matters: [NextStep], on.act: Intent) {
   <section id="too-quiet">
     <header><h2>"Too quiet"</h2></header>
     if matters.is_empty() {
       <p class="empty">"Every open matter will be touched within its limit."</p>
     }
     <ul class="stack" tabindex="-1">
-      for next in matters { <QuietRow next={next}/> }
+      for next in matters { <QuietRow next={next} on.act={on.act(value)}/> }
     </ul>
   </section>
 }
