@@ -109,6 +109,23 @@ test "a step that's given to someone just as they leave ends up the lawyer's" wi
   })
 }
 
+test "a late request to restore someone's access doesn't undo a newer ending of it"
+    with scenarios, test_tabs {
+  in_firm(firm => {
+    firm.lena.send(Server.people.disable(firm.ann_id))
+    phone = firm.lena.open_tab("/office", browser: "phone")
+    phone.set_network(:late_request(20s), only: "/_calls/people/enable")
+    phone.click("Restore Ann's access")
+    desk = firm.lena.open_tab("/office")
+    desk.click("Restore Ann's access")
+    wait(1s)
+    desk.click("End Ann's access")
+    desk.click("End access")
+    wait(40s)
+    expect anonymous().send(Server.account.sign_in("ann@example.com", "a-password")) fails _
+  })
+}
+
 test "a step can wait for someone who is invited, and comes back if that's withdrawn"
     with scenarios {
   in_firm(firm => {
