@@ -1,6 +1,6 @@
 import calls { Edit }
 import tasks
-import test_tabs
+import test_tabs { BrowserTab }
 import server/scenarios { TestClient, anonymous, checkpoint, kill, move_clock, start, wait }
 import ./account { mailed_code, signed_in }
 import ./fixtures { in_firm, march }
@@ -179,4 +179,77 @@ test "the owners stay those who have accounts, through each way of gaining or lo
     expect cover.send(Server.office.overview()).colleagues.map(it => it.name)
       == ["Bo", "Di", "Lena", "Max"]
   })
+}
+
+// ## Decisions that arrive late
+
+type Decision = switch_access | switch_role
+
+data Standing { has_access: Bool = true, is_lawyer: Bool = false }
+
+// Presses the button that's offered, if there is one, and returns what the lawyer meant by it.
+fn decide(tab: BrowserTab, shown: Standing, decision: Decision) -> Standing {
+  wait(1s)
+  match decision {
+    :switch_access => {
+      tab.click(if shown.has_access { "End Ann's access" } else { "Restore Ann's access" })
+      if shown.has_access { tab.click("End access") }
+      Standing { ..shown, has_access: not shown.has_access }
+    }
+    :switch_role => {
+      if not shown.has_access { return shown }
+      tab.click(if shown.is_lawyer { "Make Ann an assistant" } else { "Make Ann a lawyer" })
+      tab.click("Change role")
+      Standing { ..shown, is_lawyer: not shown.is_lawyer }
+    }
+  }
+}
+
+const runs_of_decisions: List<List<Decision>> = [
+  [],
+  [:switch_access],
+  [:switch_role],
+  [:switch_role, :switch_access],
+  [:switch_access, :switch_role],
+  [:switch_access, :switch_access],
+  [:switch_role, :switch_role],
+]
+
+test "the lawyer's last word on someone stands, unless a late request ends their access"
+    with scenarios, test_tabs {
+  set_time_limit(5m)
+  earlier = runs_of_decisions[each(0..4)]  // one for each standing
+  held_up = each(Decision.switch_access, Decision.switch_role)
+  later = runs_of_decisions[each(0..runs_of_decisions.size)]
+  in_firm(firm => {
+    var wanted = Standing {}
+    desk = firm.lena.open_tab("/office")
+    for decision in earlier { wanted = decide(desk, wanted, decision) }
+
+    phone = firm.lena.open_tab("/office", browser: "phone")
+    phone.set_network(:offline)
+    (shown, late) = (copy wanted, decide(phone, wanted, held_up))
+    var is_overtaken = false
+    for decision in later {
+      newer = decide(desk, wanted, decision)
+      if newer != wanted { is_overtaken = true }
+      wanted = copy newer
+
+      // Someone can't bring an old request back to life by saving their own row.
+      if wanted.has_access { rename_there_and_back(signed_in("ann")) }
+    }
+
+    if not is_overtaken { wanted = copy late }
+    if shown.has_access and not late.has_access { wanted.has_access = false }
+    phone.set_network(:ok)
+    wait(30s)
+    everyone = firm.lena.send(Server.people.list())
+    ann = everyone.first_where(it => it.id == firm.ann_id) else panic("she's listed")
+    expect Standing { has_access: not ann.is_disabled, is_lawyer: ann.role is :lawyer } == wanted
+  })
+}
+
+fn rename_there_and_back(ann: TestClient) {
+  _ = ann.send(Server.account.rename(Edit.of("Ann", "Annie")))
+  _ = ann.send(Server.account.rename(Edit.of("Annie", "Ann")))
 }
