@@ -44,6 +44,7 @@ Matters and steps:
 - Anyone in the office can take back a finished step, while that's the matter's latest change. Both stay in the history.
 - Closing a matter drops its next step, and doesn't count that as finished. A closed matter keeps its label, and its details can still be corrected.
 - When someone's access is ended or their invitation is withdrawn, their steps go to the lawyer who did it, on the same dates. If a step of theirs is taken back later, it goes to whoever takes it back.
+- Restoring someone's access or changing their role is refused if either has been decided on since the lawyer's screen showed them. Ending it never is.
 - Someone who has been invited can be given steps before they accept.
 - People choose their own names, and the history shows each person's current one.
 - Labels that differ only in capitals, or in spaces at their ends, are the same label.

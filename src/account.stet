@@ -16,8 +16,9 @@ export query me(user: User, db: State) -> Me {
 
 export mutation rename(user: User, edit db: State, name: Edit<UserName>) -> UserName {
   viewer = access.viewer(db, user)
-  new_name = name.over(db.name_of(viewer.id))
-  db.people.put(viewer.id, Person { name: new_name })
+  person = db.people.get(viewer.id) else panic("a viewer works here")
+  new_name = name.over(person.name)
+  db.people.put(viewer.id, Person { ..person, name: new_name })
   new_name
 }
 

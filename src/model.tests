@@ -237,7 +237,8 @@ fn Office.play(edit self, move: Move) {
       call = if @model.works_here(who) {
         Server.people.disable(id)
       } else {
-        Server.people.enable(id)
+        listed = @lena().send(Server.people.list()).first_where(it => it.id == id)
+        Server.people.enable(id, Seen.of(listed?.revision else panic("everyone is listed")))
       }
 
       expect @is_accepted(by, call) == @model.end_or_restore_access(by, who)

@@ -3,7 +3,7 @@
 //
 // Nothing here sets a password or an address, since whoever can do that can sign in as anyone.
 // People choose their own passwords, by a link that's mailed to them.
-import calls
+import calls { Seen }
 import server/backend { After, Staff, Tx, User }
 import server/members
 import server/password_reset
@@ -31,6 +31,7 @@ pub fn add_first_lawyer() {
 
 pub data Account {
   key id: Text,
+  revision: Int,
   name: Text,
   email: Text,
   role: Role,
@@ -40,9 +41,13 @@ pub data Account {
 }
 
 export query list(staff: Staff) -> List<Account> {
+  // A save can come between the two reads. In this order a revision is never newer than its
+  // account, though someone who has just been invited may be missing from `db`.
+  db = database.state()
   database.members().list().items.map(member => Account {
     id: member.id,
-    name: database.state().name_of(member.id),
+    revision: db.people.get(member.id)?.revision else 0,
+    name: db.name_of(member.id),
     email: member.name,
     role: roles.with_rank(member.role),
     is_invited: member.invited,
@@ -65,12 +70,25 @@ Invitation is backend.Change {
   fn save(self, staff: Staff, edit db: State, edit tx: Tx) {
     member = password_reset.invite(edit tx, @email, members.as_staff(staff), database)
     members.set_role(edit tx, member.id, @role.rank(), members.as_staff(staff), database)
-    db.people.put(member.id, Person { name: @name })
+    revision = if db.people.get(member.id) is some(invited) { invited.revision + 1 } else { 0 }
+    db.people.put(member.id, Person { name: @name, revision })
   }
 }
 
-export mutation set_role(staff: Staff, edit _db: State, edit tx: Tx, id: Text, role: Role) {
+// Without `seen_revision`, here and in `enable`, a call that came late could give back what a newer
+// one had taken away. Ending someone's access takes none, so that it always goes through.
+export mutation set_role(
+  staff: Staff,
+  edit db: State,
+  edit tx: Tx,
+  id: Text,
+  seen_revision: Seen<Int>,
+  role: Role,
+) {
   members.set_role(edit tx, id, role.rank(), members.as_staff(staff), database)
+  person = person_with(db, id)
+  seen_revision.check_unchanged(person.revision)
+  db.people.put(id, Person { ..person, revision: person.revision + 1 })
 }
 
 // Removes someone who hasn't accepted, which ends their link and frees their address.
@@ -85,8 +103,15 @@ export mutation disable(staff: Staff, edit db: State, edit tx: Tx, id: Text) {
   let_go(edit db, tx, access.viewer(db, User.of_staff(staff)), id)
 }
 
-export mutation enable(staff: Staff, edit db: State, edit tx: Tx, id: Text) {
+export mutation enable(
+  staff: Staff,
+  edit db: State,
+  edit tx: Tx,
+  id: Text,
+  seen_revision: Seen<Int>,
+) {
   members.enable(edit tx, id, members.as_staff(staff), database)
+  seen_revision.check_unchanged(person_with(db, id).revision)
   set_active(edit db, id, true)
 }
 
@@ -97,6 +122,10 @@ fn let_go(edit db: State, tx: Tx, lawyer: Viewer, leaver_id: Str) {
 }
 
 fn set_active(edit db: State, id: Str, is_active: Bool) {
-  person = db.people.get(id) else fail calls.not_found("There's no such person.")
-  db.people.put(id, Person { ..person, is_active })
+  person = person_with(db, id)
+  db.people.put(id, Person { ..person, is_active, revision: person.revision + 1 })
+}
+
+fn person_with(db: State, id: Str) -> Person {
+  db.people.get(id) else fail calls.not_found("There's no such person.")
 }

@@ -1,4 +1,4 @@
-import calls { Edit }
+import calls { Edit, Seen }
 import tasks
 import test_tabs { BrowserTab }
 import server/scenarios { TestClient, anonymous, checkpoint, kill, move_clock, start, wait }
@@ -57,7 +57,8 @@ test "the assistant can't invite anyone, give a role or end someone's access"
     expect not ann.open_tab("/").is_visible("Office")
     inviting = Server.people.invite("cy", "cy@example.com", :assistant)
     expect ann.send(inviting) fails e and e.kind is :forbidden
-    expect ann.send(Server.people.set_role(ann_id, :lawyer)) fails e and e.kind is :forbidden
+    expect ann.send(Server.people.set_role(ann_id, Seen.of(0), :lawyer)) fails e
+      and e.kind is :forbidden
     expect ann.send(Server.people.disable(bo_id)) fails e and e.kind is :forbidden
   })
 }
@@ -158,7 +159,7 @@ test "the owners stay those who have accounts, through each way of gaining or lo
 
     (bo_id, cy_id) = (id_of(firm.lena, "bo"), id_of(firm.lena, "cy"))
     firm.lena.send(Server.people.withdraw(bo_id))
-    expect firm.lena.send(Server.people.enable(bo_id)) fails e and e.kind is :not_found
+    expect firm.lena.send(Server.people.enable(bo_id, Seen.of(1))) fails e and e.kind is :not_found
     firm.lena.send(Server.people.invite("Bo", "bo@example.com", :assistant))
     firm.lena.send(Server.people.disable(cy_id))
     firm.lena.send(Server.people.withdraw(cy_id))

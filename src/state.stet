@@ -15,8 +15,9 @@ import ./rules { Change }
 pub type UserName = Text
   where not it.is_blank() and it.char_count() <= 100, "Enter a name of up to 100 characters."
 
-// Someone who has left is kept, since the history names them.
-pub data Person { name: UserName, is_active: Bool = true }
+// Someone who has left is kept, since the history names them. `revision` counts the lawyer's
+// decisions on their access and role.
+pub data Person { name: UserName, is_active: Bool = true, revision: Int = 0 }
 
 // Clients' affairs are confidential, so their rows are private, and all have this owner.
 pub const row_owner = "office"

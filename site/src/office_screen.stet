@@ -1,6 +1,7 @@
 // The lawyer's settings for the office. Anyone else's query is refused, and they get the error
 // page.
 import avatar { Avatar }
+import calls
 import widgets/dialog
 import widgets/toasts
 import ../../src/office
@@ -49,6 +50,7 @@ view AccountRow(account: Account) {
 }
 
 view RoleButton(account: Account) {
+  live decision = calls.deciding_on(account.revision)
   live other: Role = if account.role is :lawyer { :assistant } else { :lawyer }
   live change = "Make {account.name} {if @other is :lawyer { "a lawyer" } else { "an assistant" }}"
 
@@ -58,7 +60,7 @@ view RoleButton(account: Account) {
     on.click={
       role = copy @other
       if await dialog.confirm("{@change}?", detail: lawyers_powers, accept: "Change role") {
-        await Server.people.set_role(account.id, role)
+        await Server.people.set_role(account.id, @decision.seen, role)
       }
     }
   >
@@ -69,6 +71,8 @@ view RoleButton(account: Account) {
 const lawyers_powers = "A lawyer can close matters, and end anyone else's access, including yours."
 
 view AccessButton(account: Account) {
+  live decision = calls.deciding_on(account.revision)
+
   fn agrees(question: Str, accept: Str) -> Bool {
     await dialog.confirm(
       question,
@@ -94,7 +98,7 @@ view AccessButton(account: Account) {
     <button
       class="small"
       aria-label="Restore {account.name}'s access"
-      on.click={await Server.people.enable(account.id)}
+      on.click={await Server.people.enable(account.id, @decision.seen)}
     >
       "Restore access"
     </button>
