@@ -14,6 +14,20 @@ test "no two matters have the same label, however it's typed" {
   })
 }
 
+test "a label isn't new for having a second space, or one that was pasted" {
+  in_firm(firm => {
+    _ = firm.open("Okafor estate")
+    expect firm.open(each("Okafor  estate", "Okafor\u{a0}estate", "Okafor estate\u{200e}")) fails e
+      and e.message == "Another matter, open or closed, has that label."
+  })
+}
+
+test "a label has to show something" {
+  in_firm(firm => {
+    expect firm.open("\u{200b}") fails e and e.message.starts_with("Enter a file label")
+  })
+}
+
 test "a matter's first step can't be a stranger's" {
   in_firm(firm => {
     next = plan("Call", "nobody", march(2))
