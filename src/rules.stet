@@ -2,6 +2,7 @@
 // don't call the methods in matter.stet that make the changes, so a mistake there can't pass here.
 import time { Date }
 import ./matter { Entry, Matter, Plan, Step }
+import ./visible
 
 // A matter before and after a change, and the history's entries for those two revisions.
 pub data Change { before: Matter?, after: Matter, last_entry: Entry?, entry: Entry? }
@@ -92,4 +93,14 @@ pub fn Change.numbers_step_properly(self) -> Bool {
 pub fn Change.has_no_future_work(self, today: Date) -> Bool {
   is_work = @before is none or @entry?.event is some(:finished(_))
   not is_work or @after.silent_since <= today
+}
+
+// A step that an earlier release saved without words can still be handed over, or come back.
+pub fn Change.names_next_step(self) -> Bool {
+  match @entry?.event {
+    some(:opened(_, next) | :reopened(next)) => not visible.is_blank(next.task)
+    some(:finished(finish)) => not visible.is_blank(finish.next.task)
+    some(:replanned(was, now)) => now.task == was.task or not visible.is_blank(now.task)
+    else => true
+  }
 }

@@ -160,6 +160,10 @@ pub State is saved_state.Stored {
     kept_numbers = tx.keeps_rule("a step keeps its number, and no other step gets it", are_numbered)
     proved require kept_numbers
 
+    are_named = all_changes(before, after, reader, it => it.names_next_step())
+    kept_names = tx.keeps_rule("every new step is named", are_named)
+    proved require kept_names
+
     // A proof can't follow the library's accounts, so these two are only checked.
     tx.guard_rule("only the lawyer gives roles", is_lawyer or tx.members.new_roles().is_empty())
     tx.guard_rule(

@@ -351,6 +351,23 @@ test "a step keeps its number, and no other step gets it" {
   })) == rule
 }
 
+test "every new step is named" {
+  (rule, blank) = ("every new step is named", plan("\u{200b}", ann, march(20)))
+  expect broken_by(db => change(edit db, it => it.finish(march(10), "", blank))) == rule
+  expect broken_by(db => change(edit db, it => it.replan(blank))) == rule
+
+  var before = office_with_one_matter()
+  change(edit before, it => it.replan(blank))
+  postponed = plan(blank.task, ann, march(21))
+  expect broken_in(before, db => change(edit db, it => it.replan(postponed))) == ""
+
+  change(edit before, it => it.close(march(10), ""))
+  expect broken_in(before, db => change(edit db, it => it.reopen(blank)), role: :lawyer) == rule
+  expect broken_in(State { people: before.people }, db => {
+    save(edit db, Matter(details("Okafor"), march(1), blank), :opened(march(1), blank))
+  }) == rule
+}
+
 test "a step always belongs to someone who works here" {
   expect broken_by(db => {
     var changed = okafor()
