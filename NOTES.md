@@ -47,6 +47,7 @@ Matters and steps:
 - Restoring someone's access or changing their role is refused if either has been decided on since the lawyer's screen showed them. Ending it never is.
 - Someone who has been invited can be given steps before they accept.
 - People choose their own names, and the history shows each person's current one.
-- Labels that differ only in capitals, or in spaces at their ends, are the same label.
+- Labels that differ only in capitals, in invisible characters, or in the kind or number of their spaces are the same label. "Okafor estate" and "Okaforestate" differ. A pair that an earlier release let in stays until one is corrected.
+- A label, a step or a name that has only spaces and invisible characters is blank, and is refused.
 - A limit is 1 to 365 days. A label has up to 80 characters, a step 200, and a note or a description 2,000.
 - Days are counted in UTC until the lawyer sets a time zone.

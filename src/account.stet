@@ -4,6 +4,7 @@ import server/backend { Password, Session, User }
 import ./access
 import ./roles { Role }
 import ./state { database, Person, State }
+import ./visible
 
 pub type UserName = state.UserName
 
@@ -18,8 +19,13 @@ export mutation rename(user: User, edit db: State, name: Edit<UserName>) -> User
   viewer = access.viewer(db, user)
   person = db.people.get(viewer.id) else panic("a viewer works here")
   new_name = name.over(person.name)
+  check_name(new_name)
   db.people.put(viewer.id, Person { ..person, name: new_name })
   new_name
+}
+
+pub fn check_name(name: Str) {
+  if visible.is_blank(name) { fail calls.invalid("Enter a name.", field: "name") }
 }
 
 // So that whoever has just started a new server is told how to get in.

@@ -2,12 +2,12 @@
 import calls { Edit }
 import fields
 import time { Date }
-import unicode
 import server/backend { Now, Tx, User }
 import ./access
 import ./matter { Details, Matter, Plan }
 import ./next_step { NextStep }
 import ./state { State }
+import ./visible
 
 pub data Opening { details: Details, last_worked_on: Date, next: Plan }
 
@@ -39,15 +39,19 @@ export mutation edit_details(
   edited = details.over(saved.details)
   if edited == saved.details { return edited }
   if edited.limit != saved.details.limit { viewer.permit(:change_limit) }
-  check_label(db, id, edited.label)
+  if edited.label != saved.details.label { check_label(db, id, edited.label) }
   event = saved.set_details(edited)
   viewer.save(edit db, tx, id, saved, event)
   edited
 }
 
 fn check_label(db: State, id: Str, label: Str) {
-  (holder, _) = db.matters.find(it => it.label, unicode.name_key(label)) else return
-  if holder != id {
+  if visible.is_blank(label) {
+    fail calls.invalid("Enter a file label.", field: "details.label")
+  }
+
+  holders = db.matters.all_with_key(it => it.label, visible.label_key(label)).keys()
+  if holders.any(it => it != id) {
     fail calls.invalid("Another matter, open or closed, has that label.", field: "details.label")
   }
 }

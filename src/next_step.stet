@@ -5,6 +5,7 @@ import ../share/silence { Silence }
 import ./access { Viewer }
 import ./matter { Matter, Plan, Step }
 import ./state { State }
+import ./visible
 
 pub data NextStep { key matter_id: Text, label: Text, step: Step, owner: Text, silence: Silence }
 
@@ -53,7 +54,12 @@ pub spec fn is_as_saved(db: State, next: NextStep, today: Date) -> Bool {
 
 // A form that has a new step calls it `next`.
 pub fn check_plan(db: State, next: Plan, earliest: Date) {
-  claim succeeds == (db.works_here(next.owner_id) and next.due >= earliest)
+  claim succeeds
+    == (not visible.is_blank(next.task) and db.works_here(next.owner_id) and next.due >= earliest)
+
+  if visible.is_blank(next.task) {
+    fail calls.invalid("Say what happens next.", field: "next.task")
+  }
 
   if not db.works_here(next.owner_id) {
     fail calls.invalid("Choose someone who works in the office.", field: "next.owner_id")

@@ -12,6 +12,7 @@ import ./matters { Opening }
 import ./roles { Role }
 import ./state { State }
 import ./steps { Report }
+import ./visible
 
 pub fn open(user: User, edit db: State, edit tx: Tx, opening: Opening) -> Text {
   claim if succeeds {
@@ -40,6 +41,7 @@ spec fn may_finish(db: State, id: Str, seen: Step, report: Report, today: Date) 
   db.saved_matter(id) is some(saved)
     and saved.status == :open(seen)
     and (report.done_on == today or saved.silent_since <= report.done_on <= today)
+    and not visible.is_blank(report.next.task)
     and db.works_here(report.next.owner_id)
     and report.next.due >= today
 }

@@ -2,7 +2,6 @@
 // synced to a log on disk before the reply is sent.
 import time { Date }
 import tzdata
-import unicode
 import server/members
 import server/private_rows { Private, Reader }
 import server/saved_state
@@ -10,6 +9,7 @@ import server/store
 import ./matter { Entry, Matter }
 import ./roles { Role }
 import ./rules { Change }
+import ./visible
 
 // A form shows the message that follows each `where`.
 pub type UserName = Text
@@ -23,13 +23,13 @@ pub data Person { name: UserName, is_active: Bool = true, revision: Int = 0 }
 pub const row_owner = "office"
 
 pub data MatterIndexes {
-  label: store.Index<Text>,
+  label: store.Index<Text>,  // Not unique, since an earlier release may have saved look-alikes.
   step_owner: store.Index<Text>,  // Only an open matter has one.
 }
 
 pub MatterIndexes is store.Indexes<Text, Private<Matter>> {
   fn add_keys(edit self, _id: Text, stored: Private<Matter>) {
-    @label.add_unique(unicode.name_key(stored.read_for_index(@label).details.label))
+    @label.add(visible.label_key(stored.read_for_index(@label).details.label))
     if stored.read_for_index(@step_owner).status is :open(step) {
       @step_owner.add(step.plan.owner_id)
     }
@@ -163,6 +163,15 @@ pub State is saved_state.Stored {
     are_named = all_changes(before, after, reader, it => it.names_next_step())
     kept_names = tx.keeps_rule("every new step is named", are_named)
     proved require kept_names
+
+    labels_differ = matters.all_new_values(
+      before.matters,
+      stored => stored.read(reader)?.details.label,
+      label => label is not some(text)
+        or matters.count_by(it => it.label, visible.label_key(text)) == 1,
+    )
+
+    tx.guard_rule("no matter is given a label that looks like another's", labels_differ)
 
     // A proof can't follow the library's accounts, so these two are only checked.
     tx.guard_rule("only the lawyer gives roles", is_lawyer or tx.members.new_roles().is_empty())

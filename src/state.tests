@@ -368,6 +368,25 @@ test "every new step is named" {
   }) == rule
 }
 
+fn open_twin(edit db: State, label: Str) {
+  first = first_step().plan
+  db.matters.put("2", Private(row_owner, Matter(details(label), march(1), first)))
+  entry = Entry { at: now, author_id: ann, event: :opened(march(1), first) }
+  db.history.put(("2", 1), Private(row_owner, entry))
+}
+
+test "no matter is given a label that looks like another's, though old twins can be worked on" {
+  rule = "no matter is given a label that looks like another's"
+  expect broken_by(db => open_twin(edit db, "Brandt")) == ""
+  expect broken_by(db => open_twin(edit db, each("Okafor", "OKAFOR\u{200e}"))) == rule
+
+  var before = office_with_one_matter()
+  open_twin(edit before, "Okafor\u{200e}")
+  expect broken_in(before, db => finish_step(edit db, (_, _) => {})) == ""
+  expect broken_in(before, db => change(edit db, it => it.set_details(details("Okafor\u{200e}"))))
+    == rule
+}
+
 test "a step always belongs to someone who works here" {
   expect broken_by(db => {
     var changed = okafor()

@@ -42,10 +42,11 @@ test "no request saves a step, a label or a name that shows nothing" {
     expect lena.send(Server.matters.edit_details(id, relabeling)) fails e
       and e.message == "Enter a file label."
 
-    expect lena.send(Server.account.rename(Edit.of("Lena", blank))) fails e
-      and e.message.contains("Enter a name")
-    expect lena.send(Server.people.invite(blank, "bo@example.com", :assistant)) fails e
-      and e.message.contains("Enter a name")
+    name = account.UserName.of(blank) else return  // Its type refuses some of these already.
+    expect lena.send(Server.account.rename(Edit.of("Lena", name))) fails e
+      and e.message == "Enter a name."
+    expect lena.send(Server.people.invite(name, "bo@example.com", :assistant)) fails e
+      and e.message == "Enter a name."
   })
 }
 
