@@ -160,6 +160,17 @@ test "a matter is found by part of its label, even if it's closed" with test_tab
   })
 }
 
+test "a short file number is found, though many others contain it" with test_tabs {
+  in_firm(firm => {
+    for number in [5, 15, 25, 35, 45, 105, 115, 125, 135, 145, 150] { _ = firm.open("{number}") }
+    tab = firm.ann.open_tab("/")
+    tab.click("Find a matter")
+    tab.type(css("dialog input"), "5")
+    tab.press("enter")
+    expect tab.texts(css("h1")) == ["5"]
+  })
+}
+
 test "the matter that was closed last is listed first" with test_tabs {
   in_firm(firm => {
     (first, second) = (firm.open("Abara"), firm.open("Brandt"))
