@@ -49,5 +49,6 @@ Matters and steps:
 - People choose their own names, and the history shows each person's current one.
 - Labels that differ only in capitals, in invisible characters, or in the kind or number of their spaces are the same label. "Okafor estate" and "Okaforestate" differ. A pair that an earlier release let in stays until one is corrected.
 - A label, a step or a name that has only spaces and invisible characters is blank, and is refused.
+- Find offers ten matters at most: the one whose whole label was typed, then open ones, then closed ones.
 - A limit is 1 to 365 days. A label has up to 80 characters, a step 200, and a note or a description 2,000.
 - Days are counted in UTC until the lawyer sets a time zone.

@@ -1,6 +1,7 @@
 // Going straight to a matter by typing part of its label, as when its client is on the phone.
 import router
 import text_search
+import unicode
 import widgets/combobox { Combobox }
 import widgets/dialog
 import ../../src/matters
@@ -43,9 +44,18 @@ pub view Finder(on.close) {
   </dialog.Dialog>
 }
 
+// The label that was typed comes first, so that it can't be crowded out by those that contain it.
 fn best_matches(everything: [Found], typed: Str) -> List<Found> {
-  var matches = everything.filter(it => text_search.contains(it.label, typed.trim()))
-  matches.sort_by(it => (it.is_closed, it.label[..]))
+  wanted = single_spaced(typed)
+  var matches = everything.filter(it => text_search.contains(single_spaced(it.label), wanted))
+  matches.sort_by(it => (distance(single_spaced(it.label), wanted), it.is_closed, it.label[..]))
   matches.truncate(min(matches.size, most_shown))
   matches
 }
+
+fn distance(label: Str, wanted: Str) -> Int {
+  if label == wanted { return 0 }
+  if text_search.fold(label) == text_search.fold(wanted) { 1 } else { 2 }
+}
+
+fn single_spaced(text: Str) -> Text { unicode.words(text).join(" ") }
