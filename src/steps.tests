@@ -2,6 +2,7 @@ import calls { Edit, Seen }
 import tasks
 import test_tabs { BrowserTab, css }
 import server/scenarios { anonymous, move_clock, power_loss, start, becomes_true, wait }
+import ./closing { Reopening }
 import ./fixtures { in_firm, march, plan }
 import ./people
 
@@ -182,6 +183,19 @@ test "if a finish is taken back just as the next step is finished, only one of t
       expect (next.step.plan.task[..], next.silence.since)
         == if was_finished { ("Serve", march(1)) } else { ("Call the client", march(-9)) }
     })
+  })
+}
+
+test "a step whose finish was taken back isn't said to be finished" {
+  in_firm(firm => {
+    id = firm.open("Okafor")
+    firm.finish(id, "File")
+    firm.ann.send(Server.steps.take_back(id, 2))
+    firm.close(id)
+    reopening = Reopening { next: plan("Appeal", firm.ann_id, march(2)) }
+    firm.lena.send(Server.closing.reopen(id, Seen.of(4), reopening))
+    expect firm.lena.send(Server.steps.latest(id, 1))
+      == :gone("This is no longer the next step. That's now “Appeal”.")
   })
 }
 
