@@ -5,6 +5,7 @@ import server/scenarios { anonymous, move_clock, power_loss, start, becomes_true
 import ./closing { Reopening }
 import ./fixtures { in_firm, march, plan }
 import ./people
+import ./matters
 
 with scenarios
 
@@ -196,6 +197,46 @@ test "a step whose finish was taken back isn't said to be finished" {
     firm.lena.send(Server.closing.reopen(id, Seen.of(4), reopening))
     expect firm.lena.send(Server.steps.latest(id, 1))
       == :gone("This is no longer the next step. That's now “Appeal”.")
+  })
+}
+
+type Turn = finish | take_back | close_and_reopen
+
+test "after any four turns, an old form names the person whose finish stands, and nobody else" {
+  set_time_limit(2m)
+  turns = [each(0..3), each(0..3), each(0..3), each(0..3)].map(it => Turn.all[it])
+  in_firm(firm => {
+    id = firm.open("Okafor")
+    next = plan("File", firm.ann_id, march(2))
+    var numbers: List<Int> = [1]
+    var finishes = List<(Int, Text)>()
+    for i, turn in turns {
+      (name, client) = if i < 2 { ("Ann", copy firm.ann) } else { ("Lena", copy firm.lena) }
+      (step, revision) = (firm.next(id).step, client.send(Server.matters.one(id)).revision)
+      match turn {
+        :finish => {
+          client.send(Server.steps.finish(id, Seen.of(step), Report { done_on: march(1), next }))
+          finishes.push((step.number, Text(name)))
+        }
+        :take_back => if i > 0 and turns[i - 1] is :finish {
+          client.send(Server.steps.take_back(id, revision))
+          _ = finishes.pop()
+        }
+        :close_and_reopen => {
+          firm.close(id)
+          firm.lena.send(Server.closing.reopen(id, Seen.of(revision + 1), Reopening { next }))
+        }
+      }
+
+      numbers.push(firm.next(id).step.number)
+    }
+
+    for number in numbers {
+      said = if firm.ann.send(Server.steps.latest(id, number)) is :gone(why) { why } else { "" }
+      (named, rest) = said.cut_text(" has already finished")
+      expect (if rest is none { none } else { some(Text(named)) })
+        == finishes.first_where(it => it.0 == number)?.1
+    }
   })
 }
 
