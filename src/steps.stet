@@ -100,6 +100,7 @@ pub fn current_step(db: State, viewer: Viewer, id: Str, saved: Matter, number: I
 fn what_became_of(db: State, viewer: Viewer, id: Str, saved: Matter, number: Int) -> Text {
   next = saved.next_step() else return "This matter has been closed."
   for entry in reverse viewer.history(db, id) {
+    if entry.event is :taken_back(step) and step.number == number { break }
     if entry.event is :finished(finish) and finish.step.number == number {
       name = db.name_of(entry.author_id)
       return "{name} has already finished this step. The next one is “{next.plan.task}”."
