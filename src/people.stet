@@ -89,6 +89,7 @@ export mutation set_role(
   members.set_role(edit tx, id, role.rank(), members.as_staff(staff), database)
   person = person_with(db, id)
   seen_revision.check_unchanged(person.revision)
+  if not person.is_active { fail calls.invalid("Restore their access first.") }
   db.people.put(id, Person { ..person, revision: person.revision + 1 })
 }
 

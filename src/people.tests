@@ -139,6 +139,14 @@ test "a step can wait for someone who is invited, and comes back if that's withd
   })
 }
 
+test "someone who has left isn't given a role" with scenarios {
+  in_firm(firm => {
+    firm.lena.send(Server.people.disable(firm.ann_id))
+    expect firm.lena.send(Server.people.set_role(firm.ann_id, Seen.of(1), :lawyer)) fails e
+      and e.message == "Restore their access first."
+  })
+}
+
 test "inviting someone who has left doesn't put them back among the owners" with scenarios {
   in_firm(firm => {
     firm.lena.send(Server.people.invite("Bo", "bo@example.com", :assistant))
