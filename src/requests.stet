@@ -7,7 +7,7 @@ import calls { Edit, Seen }
 import time { Date }
 import server/backend { Tx, User }
 import ./closing { Reopening }
-import ./matter { Note, Plan, Step }
+import ./matter { Details, Note, Plan, Step }
 import ./matters { Opening }
 import ./roles { Role }
 import ./state { State }
@@ -22,6 +22,8 @@ pub fn open(user: User, edit db: State, edit tx: Tx, opening: Opening) -> Text {
       and opened.next_step()?.plan == opening.next
   }
 
+  claim if succeeds { leaves_others_alone(old db, db, result) }
+
   matters.open(user, edit db, edit tx, opening)
 }
 
@@ -33,6 +35,8 @@ pub fn finish(user: User, edit db: State, edit tx: Tx, id: Text, seen: Seen<Step
       and finished.next_step()?.plan == report.next
       and finished.silent_since == report.done_on
   }
+
+  claim if succeeds { leaves_others_alone(old db, db, id) }
 
   steps.finish(user, edit db, edit tx, id, seen, report)
 }
@@ -48,6 +52,7 @@ spec fn may_finish(db: State, id: Str, seen: Step, report: Report, today: Date) 
 
 pub fn take_back(user: User, edit db: State, edit tx: Tx, id: Text, revision: Int) {
   claim if succeeds { (old db).saved_matter(id)?.revision == revision }
+  claim if succeeds { leaves_others_alone(old db, db, id) }
 
   steps.take_back(user, edit db, edit tx, id, revision)
 }
@@ -62,6 +67,8 @@ pub fn replan(
 ) -> Plan {
   claim if succeeds { (old db).saved_matter(id)?.next_step()?.number == number }
   claim if succeeds { db.saved_matter(id)?.next_step()?.plan == result }
+  claim if succeeds { leaves_others_alone(old db, db, id) }
+  claim if succeeds { keeps_silence(old db, db, id) }
 
   steps.replan(user, edit db, edit tx, id, number, next)
 }
@@ -70,6 +77,8 @@ pub fn close(user: User, edit db: State, edit tx: Tx, id: Text, seen: Seen<Step>
   spec is_lawyer = (old db).works_here(user.id) and user.role >= Role.lawyer.rank()
   claim succeeds == (is_lawyer and (old db).saved_matter(id)?.next_step() == seen.value)
   claim if succeeds { db.saved_matter(id)?.status is some(:closed(_)) }
+  claim if succeeds { leaves_others_alone(old db, db, id) }
+  claim if succeeds { keeps_silence(old db, db, id) }
 
   closing.close(user, edit db, edit tx, id, seen, note)
 }
@@ -84,6 +93,36 @@ pub fn reopen(
 ) {
   claim if succeeds { (old db).saved_matter(id)?.revision == seen_revision.value }
   claim if succeeds { db.saved_matter(id)?.next_step()?.plan == reopening.next }
+  claim if succeeds { leaves_others_alone(old db, db, id) }
+  claim if succeeds { keeps_silence(old db, db, id) }
 
   closing.reopen(user, edit db, edit tx, id, seen_revision, reopening)
+}
+
+pub fn edit_details(
+  user: User,
+  edit db: State,
+  edit tx: Tx,
+  id: Text,
+  details: Edit<Details>,
+) -> Details {
+  claim if succeeds {
+    db.saved_matter(id)?.status == (old db).saved_matter(id)?.status
+  }
+
+  claim if succeeds { leaves_others_alone(old db, db, id) }
+  claim if succeeds { keeps_silence(old db, db, id) }
+
+  matters.edit_details(user, edit db, edit tx, id, details)
+}
+
+// The rules let any mutation save a finish, so they alone wouldn't stop a postponement that did.
+spec fn keeps_silence(before: State, after: State, id: Str) -> Bool {
+  after.saved_matter(id)?.silent_since == before.saved_matter(id)?.silent_since
+}
+
+spec fn leaves_others_alone(before: State, after: State, id: Str) -> Bool {
+  every other: Text {
+    if other != id { after.saved_matter(other) == before.saved_matter(other) }
+  }
 }
