@@ -69,7 +69,9 @@ pub fn Viewer.entry(self, db: State, id: Str, revision: Int) -> Entry? {
 
 // Oldest first.
 pub fn Viewer.history(self, db: State, id: Str) -> List<Entry> {
-  db.history.all().under(id).values().filter_map(stored => stored.read(@reader))
+  db.history.all().under(id).values().map(stored => {
+    copy (stored.read(@reader) else panic("the office can read every entry"))
+  })
 }
 
 // Saves a new revision of a matter, and the event that led to it.

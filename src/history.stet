@@ -34,8 +34,8 @@ export query done_today(user: User, db: State, now: Now) -> List<Done> {
   var done = List<Done>()
   for (id, revision) in db.history.all_with_key(it => it.done_on, db.date_at(now)).keys() {
     if viewer.entry(db, id, revision + 1)?.event is some(:taken_back(_)) { continue }
-    entry = viewer.entry(db, id, revision) else continue
-    :finished(finish) = entry.event else continue
+    entry = viewer.entry(db, id, revision) else panic("the office can read every entry")
+    :finished(finish) = entry.event else panic("only a finish has a day that it was done")
     done.push(Done {
       matter_id: id,
       revision,
