@@ -251,7 +251,8 @@ test "the lawyer's last word on someone stands, unless a late request ends their
     if not is_overtaken { wanted = copy late }
     if shown.has_access and not late.has_access { wanted.has_access = false }
     phone.set_network(:ok)
-    wait(30s)
+    desk.close()
+    wait(10s)
     everyone = firm.lena.send(Server.people.list())
     ann = everyone.first_where(it => it.id == firm.ann_id) else panic("she's listed")
     expect Standing { has_access: not ann.is_disabled, is_lawyer: ann.role is :lawyer } == wanted
