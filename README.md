@@ -21,6 +21,7 @@ The proofs take Stet's store and its sign-in on trust, and say nothing of a call
 - An open matter can't be saved with no next step or with two, since its type holds exactly one.
 - A step is only recorded as finished while it's the matter's next step, and a new one takes its place in the same save. The silence then starts on the day that it was done, which is never after today.
 - Taking back undoes the finish just before it. The silence's start and the step come back as they were, except that a leaver's step goes to whoever takes it back. Only finishing and taking back move the start.
+- Each new or reworded step has words that show. Telling which characters show is only tested.
 - A step keeps its number, and each new step gets one that its matter has never had.
 - A next step always belongs to someone on the office's list of people who hasn't left.
 - Only a lawyer closes a matter, reopens one, changes its limit, sets the time zone, or decides who is on that list.
@@ -33,27 +34,29 @@ Those are about this build's changes. Of rows that an earlier one saved, a new r
 **Of today's requests** (src/requests.stet):
 
 - Finishing, replanning and closing act only on the step that the request names. Taking back and reopening act only on the revision that it names.
+- A request about one matter changes no other. Replanning, closing, reopening and editing leave the silence's start alone, and editing leaves the step alone. A mutation that's added later could save a finish, so it needs such a claim of its own.
 - A finish or a closing is accepted exactly when it's a proper one, from someone who may make it. Its save still has to pass the checks below.
 - Opening, finishing and reopening save the step that was asked for, and the first two save the start that was asked for. Opening saves its label and limit too.
 
 **Of the day's lists,** from the saved rows to the query's reply (src/agenda.stet): every open matter is among today's steps exactly when its step is due or overdue, and among the next seven days' exactly when it's due in those. It's listed as too quiet exactly when today, or its step's date, is more than its limit after its start. Each row has that matter's own saved label, step, start and limit, and no closed matter is listed. The list behind the table of matters has every open one too. Neither postponing nor waiting clears a warning.
 
-**Of today's queries,** apart from the lawyer's own (src/privacy.stet): for someone who doesn't work in the office, no reply or refusal depends on any matter or its history. A new query has to be added to that proof by hand. The compiler also checks that only `access.viewer` and the store's rules can open a saved matter.
+**Of today's queries,** apart from the lawyer's own (src/privacy.stet): for someone who doesn't work in the office, no reply or refusal depends on any matter or its history. A new query has to be added to that proof by hand. The compiler also checks that only `access.viewer` and the store's rules can open a saved matter. That doesn't cover the indexes, from which a new query could read labels, owners and the days of finishes.
 
 ## What's checked on every save
 
 - The people who haven't left are exactly those who have an account that isn't disabled. That includes someone who has been invited and has no password yet.
 - Only a lawyer gives a role.
-- No two matters share a label.
+- No matter is given a label that looks like another's. Telling which look alike is only tested.
 
 ## What's only tested
 
-- Everything that the page shows, and the words of each refusal.
+- Everything that the page shows, the words of each refusal, and that typing in a dialog outlasts Back, a reload, an outage and the end of a session.
+- That a blank label or name is refused, and that a late request doesn't restore someone's access or change their role.
 - The order of each list, that it has no matter twice, the owner's name, the count of open matters, and Done today.
 - The count of postponements, the day that a matter was closed, and that a note or an edit is saved as it was typed.
 - That the other proper requests succeed. src/model.tests plays random weeks against a plain model, with three matters, leavers, changes of time zone, out-of-date screens, and assistants who try what's only for the lawyer.
 - Two people acting at once, lost replies and restarts. test/busy_office.py also races requests on the built server, with 1,500 matters.
-- Signing in and invitations, and that a stranger or someone who has left learns nothing about a matter from a mutation.
+- Signing in and invitations, and that a stranger or someone who has left changes nothing, and learns nothing about a matter from a mutation.
 
 ## The code
 
@@ -68,5 +71,5 @@ For a hosting service, run `stet release --verify --target x86_64-linux-gnu` and
 - HOST=0.0.0.0 serves other machines, and PORT is 8080 by default. HOSTS lists the names that people call it by, separated by commas, such as notes.example.com or a router's nas.lan or nas.fritz.box. The server refuses any other, apart from an address or a local name such as localhost.
 - STET_BEHIND_PROXY=https says that a proxy in front of it handles TLS. With no proxy, as on a local network, set it to `none`. Passwords and cookies then travel unencrypted.
 - DATA is the folder that it saves in, which has to be on a disk that lasts. After the first start, set DATA_THERE=1, so that it won't start empty if that disk is missing. Back it up with `out/backup --from FOLDER --to NEW_FOLDER`, and never with cp.
-- ADMIN_EMAIL and ADMIN_PASSWORD add the lawyer. Use an address that's hers, since its mail can reset the password. If no lawyer can sign in, a new address adds another.
+- ADMIN_EMAIL and ADMIN_PASSWORD add the lawyer. Use an address that's hers, since its mail can reset the password. Each start with an address that has never had an account adds another lawyer, which is the way back in if none can sign in.
 - SMTP is the mail relay's HOST:PORT, and SMTP_LOGIN is user:password@HOST if it needs a login. MAIL_FROM is the sender's address, and SITE_URL is where a mail's links lead.

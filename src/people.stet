@@ -14,8 +14,8 @@ import ./handover
 import ./roles { Role }
 import ./state { database, Person, State }
 
-// If the role went to whoever came first, a stranger could take over a new server. If no lawyer can
-// sign in, a new ADMIN_EMAIL adds another.
+// If the role went to whoever came first, a stranger could take over a new server. A new
+// ADMIN_EMAIL adds another, for when no lawyer can sign in.
 pub fn add_first_lawyer() {
   members.add_admin_from_env_with(
     "ADMIN_EMAIL",
