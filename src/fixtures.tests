@@ -53,6 +53,8 @@ pub fn Firm.replan(self, id: Str, owner_id: Str, due: Int) {
   _ = @ann.send(Server.steps.replan(id, step.number, change))
 }
 
+pub fn Firm.revision(self, id: Str) -> Int { @lena.send(Server.matters.one(id)).revision }
+
 pub fn Firm.close(self, id: Str) {
   @lena.send(Server.closing.close(id, Seen.of(@next(id).step), ""))
 }
