@@ -57,10 +57,17 @@ type Move =
   | restart
   | send(by: Who, about: Label, request: Request)
   | send_late(by: Who, about: Label, request: Request, behind: Behind)
-  | finish_and_regret(about: Label, owner: Who, meanwhile: Meanwhile)
+  | finish_and_regret(about: Label, owner: Who, meanwhile: [Meanwhile; 2])
 
 // Chance alone seldom puts these between a finish and its taking back.
-type Meanwhile = nothing | owner_leaves | zone_changes(Zone)
+type Meanwhile =
+  | nothing
+  | owner_leaves
+  | heir_leaves
+  | zone_changes(Zone)
+  | postponed
+  | edited(Limit)
+  | finished_too
 
 // ## The model
 // Days are counted as `march` counts them.
@@ -68,18 +75,22 @@ type Meanwhile = nothing | owner_leaves | zone_changes(Zone)
 // Every step has the same words, so only `serial` tells one from the next.
 data Todo { serial: Int, owner: Who, due: Int, postponements: Int = 0 }
 
+// `place` is where its finish comes among the matter's changes, counting from 0.
+data Finished { step: Todo, place: Int }
+
 data File {
   limit: Int,
   worked: List<Int>,  // the day that it was opened with, and then that of each finish that stands
   step: Todo?,
-  authors: List<Who>,  // one for each change
-  just_finished: Todo? = none,
+  authors: List<Who>,             // one for each change
+  finished: List<Finished> = [],  // those that stand, since it was last closed
+  taken_back: List<Int> = [],     // their places
 }
 
 fn File.since(self) -> Int { @worked.last() else panic("it was opened") }
 
 fn File.record(edit self, by: Who, step: Todo?) {
-  (@step, @just_finished) = (step, none)
+  @step = step
   @authors.push(by)
 }
 
@@ -102,20 +113,23 @@ fn Model.apply(edit self, by: Who, label: Label, seen: File, request: Request) -
   serial = file.authors.size
   match request {
     :finish(ago, owner, due_in) => {
-      if file.step is none or file.step != seen.step { return false }
+      step = copy file.step else return false
+      if file.step != seen.step { return false }
       if ago < 0 or (ago > 0 and today - ago < file.since()) { return false }
       if due_in < 0 or not @works_here(owner) { return false }
-      finished = copy file.step
       file.record(by, Todo { serial, owner, due: today + due_in })
       file.worked.push(today - ago)
-      file.just_finished = finished
+      file.finished.push(Finished { step, place: serial })
     }
     :take_back => {
-      var step = file.just_finished else return false
       if file != seen { return false }
+      mistake = file.finished.pop() else return false
+      if not is_lawyer and mistake.place != serial - 1 { return false }
+      var step = copy mistake.step
       if not @works_here(step.owner) { step.owner = by }
       file.record(by, step)
       _ = file.worked.pop()
+      file.taken_back.push(mistake.place)
     }
     :replan(owner, due_in) => {
       (some(step), some(was)) = (copy file.step, seen.step) else return false
@@ -140,6 +154,7 @@ fn Model.apply(edit self, by: Who, label: Label, seen: File, request: Request) -
     :close_or_reopen(_, _) if seen.step is not none => {
       if not is_lawyer or file.step != seen.step { return false }
       file.record(by, none)
+      file.finished.clear()
     }
     :close_or_reopen(owner, due_in) => {
       if not is_lawyer or file != seen or due_in < 0 or not @works_here(owner) { return false }
@@ -253,13 +268,20 @@ fn Office.play(edit self, move: Move) {
     :finish_and_regret(label, owner, meanwhile) => {
       was_owner = @model.files[Int(label)].step?.owner else :lena
       @play(:send(:lena, label, :finish(0, owner, 1)))
-      match meanwhile {
-        :nothing => {}
-        :owner_leaves => @play(:end_or_restore_access(:lena, was_owner))
-        :zone_changes(zone) => @play(:set_zone(:lena, zone))
+      for happening in meanwhile {
+        match happening {
+          :nothing => {}
+          :owner_leaves => @play(:end_or_restore_access(:lena, was_owner))
+          :heir_leaves => @play(:end_or_restore_access(:lena, owner))
+          :zone_changes(zone) => @play(:set_zone(:lena, zone))
+          :postponed => @play(:send(owner, label, :replan(owner, 9)))
+          :edited(limit) => @play(:send(:lena, label, :set_limit(limit)))
+          :finished_too => @play(:send(owner, label, :finish(0, :lena, 2)))
+        }
       }
 
-      @send(owner, label, :take_back, 0)
+      @play(:send(owner, label, :take_back))
+      @send(:lena, label, :take_back, 0)
     }
   }
 
@@ -328,6 +350,8 @@ fn Office.compare(edit self) {
     if @screens[Int(label)].last()?.file == file { continue }
     lines = @lena().send(Server.history.of_matter(id)).lines
     expect lines.reversed().map(it => copy it.author) == file.authors.map(it => Text(it.title))
+    expect lines.reversed().filter(it => it.is_taken_back).map(it => it.revision - 1)
+      == file.taken_back.sorted()
     @screens[Int(label)].push(Screen { file, shown: @lena().send(Server.matters.one(id)) })
   }
 }

@@ -51,10 +51,20 @@ spec fn may_finish(db: State, id: Str, seen: Step, report: Report, today: Date) 
 }
 
 pub fn take_back(user: User, edit db: State, edit tx: Tx, id: Text, revision: Int) {
-  claim if succeeds { (old db).saved_matter(id)?.revision == revision }
+  spec is_proper = may_take_back(old db, id, revision, user.role >= Role.lawyer.rank())
+  claim succeeds == ((old db).works_here(user.id) and is_proper)
   claim if succeeds { leaves_others_alone(old db, db, id) }
 
   steps.take_back(user, edit db, edit tx, id, revision)
+}
+
+// A step's number is the revision that named it.
+spec fn may_take_back(db: State, id: Str, revision: Int, is_lawyer: Bool) -> Bool {
+  db.saved_matter(id) is some(saved)
+    and saved.revision == revision
+    and saved.status is :open(step)
+    and db.saved_entry(id, step.number)?.event is some(:finished(_))
+    and (is_lawyer or step.number == revision)
 }
 
 pub fn replan(

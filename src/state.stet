@@ -227,6 +227,11 @@ pub spec fn State.saved_matter(self, id: Str) -> Matter? {
   stored.read(private_rows.read_as(row_owner))
 }
 
+pub spec fn State.saved_entry(self, id: Str, revision: Int) -> Entry? {
+  stored = try @history.row((id, revision))
+  stored.read(private_rows.read_as(row_owner))
+}
+
 // An account can change while `people` doesn't, so this reads all of both. An office has few
 // people. Someone who has been invited has an account, though no password yet.
 fn State.agrees_with(self, accounts: members.Members) -> Bool {
