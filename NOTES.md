@@ -5,7 +5,6 @@
 Each has the answer that the app gives today.
 
 - **May someone take a colleague's name?** Yes. If the assistant renames herself "Lena", all her past entries and her steps read as Lena's, and the lawyer can't rename her. Names could be unique, or be the lawyer's to set.
-- **Can a false finish be undone once something else has changed?** No. A postponement, an edit, or the handover when its next step's owner leaves makes it final, and the silence that it hid stays hidden. The lawyer could be allowed to take back any last finish.
 - **Should a late invitation be refused?** It isn't. One that a stalled device delivers after the same address has been invited and withdrawn elsewhere invites them again, and shows in the list of people. Each invitation could name the list that its sender saw.
 
 ## Rules that always hold
@@ -15,7 +14,7 @@ Who may do what:
 - Someone who isn't signed in sees nothing about any matter, and changes nothing.
 - Nobody joins without an invitation from the lawyer.
 - The lawyer and the assistant both see every matter. Either can open one, correct its label, and finish, postpone or reassign its step, whoever owns that.
-- Only the lawyer closes a matter, reopens one, or changes its limit.
+- Only the lawyer closes a matter, reopens one, changes its limit, or takes back a finish that isn't its latest change.
 - Only the lawyer invites people, gives roles, ends someone's access, or sets the time zone.
 
 Matters and steps:
@@ -43,7 +42,8 @@ Matters and steps:
 - "Mine" narrows today's steps and the next seven days'. It never hides a matter that's too quiet.
 - A step can be recorded as done on an earlier day, back to the day that the matter was last worked on. Today is always allowed, even if a change of time zone has put it before that day.
 - A new date for a step is today or later. An overdue step can be reassigned and keep its date.
-- Anyone in the office can take back a finished step, while that's the matter's latest change. Both stay in the history.
+- Anyone in the office can take back a finish while it's the matter's latest change. The lawyer can take back the one that named the next step whatever has come since, then the one before, and so on, but never past a closing.
+- Taking back drops the current step, which the confirmation says, and keeps edits to the details. The finish stays in the history, marked as taken back, and leaves Done today. It's refused if the matter has changed since the screen showed it.
 - Cancel and Escape discard what's typed in a dialog. "Close the matter instead" keeps the note, as the closing note.
 - Closing a matter drops its next step, and doesn't count that as finished. A closed matter keeps its label, and its details can still be corrected.
 - When someone's access is ended or their invitation is withdrawn, their steps go to the lawyer who did it, on the same dates. If a step of theirs is taken back later, it goes to whoever takes it back.

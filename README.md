@@ -20,27 +20,27 @@ The proofs take Stet's store and its sign-in on trust, and say nothing of a call
 
 - An open matter can't be saved with no next step or with two, since its type holds exactly one.
 - A step is only recorded as finished while it's the matter's next step, and a new one takes its place in the same save. The silence then starts on the day that it was done, which is never after today.
-- Taking back undoes the finish just before it. The silence's start and the step come back as they were, except that a leaver's step goes to whoever takes it back. Only finishing and taking back move the start.
+- Taking back undoes the finish that named the next step. The silence's start and the step come back as they were, except that a leaver's step goes to whoever takes it back. Only finishing and taking back move the start.
 - Each new or reworded step has words that show. Telling which characters show is only tested.
 - A step keeps its number, and each new step gets one that its matter has never had.
 - A next step always belongs to someone on the office's list of people who hasn't left.
-- Only a lawyer closes a matter, reopens one, changes its limit, sets the time zone, or decides who is on that list.
+- Only a lawyer closes a matter, reopens one, changes its limit, takes back a finish that isn't its latest change, sets the time zone, or decides who is on that list.
 - No matter is deleted. Each change to one adds an entry to its history, with who made it and when, and no entry is ever changed or removed. The entry says truly what became of the step's plan and the matter's details, and nothing else about those has changed.
 
 Those are about this build's changes. Of rows that an earlier one saved, a new release only tests that each matter can be read, and that its step's owner hasn't left.
 
-**Of a matter's whole life,** if each change keeps those rules (src/life.stet): its silence runs from the last finish that still stands, or else from the day that it was opened with. A step that has been finished or dropped never comes back, unless the very next change takes back its finish.
+**Of a matter's whole life,** if each change keeps those rules (src/life.stet): its silence runs from the last finish that still stands, or else from the day that it was opened with. A step that has been finished or dropped never comes back, unless its own finish is taken back, and none comes back from before a closing.
 
 **Of today's requests** (src/requests.stet):
 
 - Finishing, replanning and closing act only on the step that the request names. Taking back and reopening act only on the revision that it names.
 - A request about one matter changes no other. Replanning, closing, reopening and editing leave the silence's start alone, and editing leaves the step alone. A mutation that's added later could save a finish, so it needs such a claim of its own.
-- A finish or a closing is accepted exactly when it's a proper one, from someone who may make it. Its save still has to pass the checks below.
+- A finish, a take-back or a closing is accepted exactly when it's a proper one, from someone who may make it. Its save still has to pass the checks below.
 - Opening, finishing and reopening save the step that was asked for, and the first two save the start that was asked for. Opening saves its label and limit too.
 
 **Of the day's lists,** from the saved rows to the query's reply (src/agenda.stet): every open matter is among today's steps exactly when its step is due or overdue, and among the next seven days' exactly when it's due in those. It's listed as too quiet exactly when today, or its step's date, is more than its limit after its start. Each row has that matter's own saved label, step, start and limit, and no closed matter is listed. The list behind the table of matters has every open one too. Neither postponing nor waiting clears a warning.
 
-**Of today's queries,** apart from the lawyer's own (src/privacy.stet): for someone who doesn't work in the office, no reply or refusal depends on any matter or its history. A new query has to be added to that proof by hand. The compiler also checks that only `access.viewer` and the store's rules can open a saved matter. That doesn't cover the indexes, from which a new query could read labels, owners and the days of finishes.
+**Of today's queries,** apart from the lawyer's own (src/privacy.stet): for someone who doesn't work in the office, no reply or refusal depends on any matter or its history. A new query has to be added to that proof by hand. The compiler also checks that only `access.viewer` and the store's rules can open a saved matter. That doesn't cover the indexes, from which a new query could read labels, owners, the days of finishes and which were taken back.
 
 ## What's checked on every save
 
@@ -52,7 +52,7 @@ Those are about this build's changes. Of rows that an earlier one saved, a new r
 
 - Everything that the page shows, the words of each refusal, and that typing in a dialog outlasts Back, a reload, an outage and the end of a session.
 - That a blank label or name is refused, and that a late request doesn't restore someone's access or change their role.
-- The order of each list, that it has no matter twice, the owner's name, the count of open matters, and Done today.
+- The order of each list, that it has no matter twice, the owner's name, the count of open matters, Done today, and which finishes the history marks as taken back.
 - The count of postponements, the day that a matter was closed, and that a note or an edit is saved as it was typed.
 - That the other proper requests succeed. src/model.tests plays random weeks against a plain model, with three matters, leavers, changes of time zone, out-of-date screens, and assistants who try what's only for the lawyer.
 - Two people acting at once, lost replies and restarts. test/busy_office.py also races requests on the built server, with 1,500 matters.

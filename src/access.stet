@@ -27,6 +27,7 @@ pub table Power | refusal: Str {
   close         | "Only the lawyer can close a matter."
   reopen        | "Only the lawyer can reopen a matter."
   change_limit  | "Only the lawyer can change a matter's limit."
+  reach_back    | "Only the lawyer can take back a finish once something else has changed."
 }
 
 pub fn Viewer.permit(self, power: Power) {

@@ -1,6 +1,7 @@
 // What the rules in rules.stet add up to, over the whole life of a matter. Those are about one
 // change at a time, so this would catch a way round them that takes several.
 import time { Date }
+import ./matter { Entry, Event, Matter }
 import ./rules { Change }
 
 // Whoever made it, `State.rules` has asked at least this of it.
@@ -13,26 +14,48 @@ fn is_allowed(change: Change) -> Bool {
     and (change.takes_back_properly(_ => true) or change.takes_back_properly(_ => false))
 }
 
-// These are all of one matter's changes, from its opening on.
+// These are all of one matter's changes, from its opening on. `changes[i]` made revision i + 1.
 fn is_life(changes: [Change]) -> Bool {
   changes.first()?.before is none
     and (every i in 0..changes.size { is_allowed(changes[i]) })
     and every i in 1..changes.size {
-      changes[i].before == changes[i - 1].after and changes[i].last_entry == changes[i - 1].entry
+      changes[i].before == changes[i - 1].after
+        and changes[i].origin == origin_of(changes, changes[i - 1].after)
     }
 }
 
-// The day of the last finish that still stands, going by the history alone as far as `changes[at]`.
-spec fn last_worked_on(changes: [Change], at: Int) -> Date? {
-  decreases max(at + 1, 0)
+fn origin_of(changes: [Change], saved: Matter) -> Entry? {
+  step = try saved.next_step()
+  if step.number < 1 { return none }
+  (try changes.get(step.number - 1)).entry
+}
 
-  match (try changes.get(at)).entry?.event {
-    some(:opened(day, _)) => day
-    some(:finished(finish)) => finish.done_on
-    some(:taken_back(_)) => last_worked_on(changes, at - 2)
-    else => last_worked_on(changes, at - 1)
+// ## Going by the history alone, as far as `changes[at]`
+
+spec fn event_at(changes: [Change], at: Int) -> Event? { (try changes.get(at)).entry?.event }
+
+// Where the last finish that still stands is, or -1. Each taking back strikes out the last one.
+spec fn last_finish(changes: [Change], at: Int) -> Int {
+  decreases max(at + 1, 0)
+  claim -1 <= result <= max(at, -1)
+
+  if at < 0 { return -1 }
+  match event_at(changes, at) {
+    some(:finished(_)) => at
+    some(:taken_back(_)) => last_finish(changes, last_finish(changes, at - 1) - 1)
+    else => last_finish(changes, at - 1)
   }
 }
+
+spec fn last_worked_on(changes: [Change], at: Int) -> Date? {
+  if event_at(changes, last_finish(changes, at)) is some(:finished(finish)) {
+    return finish.done_on
+  }
+
+  if event_at(changes, 0) is some(:opened(day, _)) { day } else { none }
+}
+
+// ## What follows
 
 // No run of postponing, reassigning, editing, closing, reopening or taking back hides any silence.
 pub proof fn silence_runs_from_last_finish(changes: [Change], at: Int) {
@@ -40,21 +63,100 @@ pub proof fn silence_runs_from_last_finish(changes: [Change], at: Int) {
   claim last_worked_on(changes, at) == changes[at].after.silent_since
   decreases at
 
-  if at >= 1 { silence_runs_from_last_finish(changes, at - 1) }
-  if at >= 2 { silence_runs_from_last_finish(changes, at - 2) }
+  if at >= 1 {
+    silence_runs_from_last_finish(changes, at - 1)
+    step_is_from_last_finish(changes, at - 1)
+    finish = last_finish(changes, at - 1)
+    if finish >= 1 { silence_runs_from_last_finish(changes, finish - 1) }
+  }
 }
 
-// Once a step is no longer the next one, no step has its number again, unless the very next change
-// takes that back. So a request that names it, however late, can't finish, move or drop another.
+// If a finish named the next step, it's the last one that stands.
+proof fn step_is_from_last_finish(changes: [Change], at: Int) {
+  require is_life(changes) and 0 <= at < changes.size
+  claim changes[at].after.revision == at + 1
+  claim if changes[at].after.next_step() is some(step) {
+    1 <= step.number <= at + 1
+      and if event_at(changes, step.number - 1) is some(:finished(_)) {
+        last_finish(changes, at) == step.number - 1
+      }
+  }
+
+  decreases at
+
+  if at >= 1 {
+    step_is_from_last_finish(changes, at - 1)
+    finish = last_finish(changes, at - 1)
+    if finish >= 1 { step_is_from_last_finish(changes, finish - 1) }
+  }
+}
+
+proof fn taking_back_undoes_last_finish(changes: [Change], at: Int) {
+  require is_life(changes) and event_at(changes, at) is some(:taken_back(_))
+
+  spec finish = last_finish(changes, at - 1)
+  claim finish >= 1 and changes[at - 1].after.next_step()?.number == finish + 1
+  claim changes[at].after.next_step()?.number == changes[finish - 1].after.next_step()?.number
+
+  prove is_allowed(changes[at]) and at >= 1
+  step_is_from_last_finish(changes, at - 1)
+  prove finish >= 0 and changes[at].origin == changes[finish].entry
+  prove is_allowed(changes[finish]) and finish >= 1
+}
+
+// Once a step is no longer the next one, no step has its number again, unless it was finished and
+// that very finish is taken back. So a request that names it, however late, can't finish, move or
+// drop another.
 pub proof fn a_number_never_comes_back(changes: [Change], ended: Int, number: Int, at: Int) {
   require is_life(changes) and 0 <= ended <= at < changes.size
   require changes[ended].before?.next_step()?.number == number
   require changes[ended].after.next_step()?.number != number
-  require changes.get(ended + 1)?.entry?.event is not some(:taken_back(_))
+  require every i in (ended + 1)..=at { not takes_back(changes, i, ended) }
+  claim if changes[at].after.next_step() is some(step) {
+    step.number < number or step.number > ended
+  }
+
   claim changes[at].after.next_step()?.number != number
   claim changes[at].after.revision > number
   decreases at
 
-  if at >= ended + 1 { a_number_never_comes_back(changes, ended, number, at - 1) }
-  if at >= ended + 2 { a_number_never_comes_back(changes, ended, number, at - 2) }
+  step_is_from_last_finish(changes, at)
+  step_is_from_last_finish(changes, ended - 1)
+  step_is_from_last_finish(changes, at - 1)
+  if at > ended { a_number_never_comes_back(changes, ended, number, at - 1) }
+  if event_at(changes, at) is some(:taken_back(_)) {
+    finish = last_finish(changes, at - 1)
+    step_is_from_last_finish(changes, finish - 1)
+    taking_back_undoes_last_finish(changes, at)
+    prove not takes_back(changes, at, ended)
+    if finish > ended {
+      a_number_never_comes_back(changes, ended, number, finish - 1)
+    }
+  }
+}
+
+// No step from before a closing is ever next again, so no finish from then can be taken back.
+pub proof fn nothing_comes_back_past_a_closing(changes: [Change], closed: Int, at: Int) {
+  require is_life(changes) and 0 <= closed <= at < changes.size
+  require changes[closed].after.status is :closed(_)
+  claim if changes[at].after.next_step() is some(step) {
+    step.number > changes[closed].after.revision
+  }
+
+  decreases at
+
+  step_is_from_last_finish(changes, closed)
+  step_is_from_last_finish(changes, at)
+  if at > closed {
+    step_is_from_last_finish(changes, at - 1)
+    nothing_comes_back_past_a_closing(changes, closed, at - 1)
+    finish = last_finish(changes, at - 1)
+    if finish > closed {
+      nothing_comes_back_past_a_closing(changes, closed, finish - 1)
+    }
+  }
+}
+
+spec fn takes_back(changes: [Change], at: Int, finish: Int) -> Bool {
+  event_at(changes, at) is some(:taken_back(_)) and last_finish(changes, at - 1) == finish
 }

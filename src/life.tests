@@ -1,10 +1,10 @@
 import ./fixtures { details, march, plan }
-import ./matter { Entry, Event, Matter }
 
 fn record(edit changes: List<Change>, after: Matter, event: Event) {
   entry = Entry { at: march(1).start_of_day(), author_id: "ann", event }
-  change = Change { before: changes.last()?.after, after, last_entry: changes.last()?.entry, entry }
-  changes.push(change)
+  before = copy changes.last()?.after
+  origin = if before is some(was) { origin_of(changes, was) } else { none }
+  changes.push(Change { before, after, origin, entry })
 }
 
 // The proofs would say nothing if no matter could meet their conditions.
@@ -16,8 +16,8 @@ test "a real matter's changes, of every kind, are a life" {
   for turn in 0..6 {
     event = match turn {
       0 => saved.finish(march(2), "", call)
-      1 => saved.take_back(first_step, march(1))
-      2 => saved.replan(plan("Write", "bo", march(9)))
+      1 => saved.replan(plan("Write", "bo", march(9)))
+      2 => saved.take_back(first_step, march(1))
       3 => saved.close(march(4), "")
       4 => saved.set_details(details("Brandt"))
       else => saved.reopen(call)

@@ -17,7 +17,8 @@ pub type Note = Text where it.char_count() <= 2_000, "Keep this to 2,000 charact
 // What is to be done, by whom and when.
 pub data Plan { task: Task, owner_id: Text, due: Date }
 
-// A step keeps its `number` when it's replanned, and no other step of its matter ever has that.
+// A step's `number` is the revision that named it. It keeps that when it's replanned or comes back,
+// and no other step of its matter ever has it.
 pub data Step { number: Int, plan: Plan, postponements: Int = 0 }
 
 // The step is part of being open, so an open matter can't be saved with none, or with two.
@@ -38,7 +39,7 @@ pub type Event =
   | closed(dropped: Plan, note: Note)
   | reopened(next: Plan)
   | edited(was: Details, now: Details)
-  | taken_back(Step)
+  | taken_back(Step)  // the step that came back
 
 // The history has one entry for each of a matter's revisions.
 pub data Entry { at: Moment, author_id: Text, event: Event }

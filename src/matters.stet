@@ -7,6 +7,7 @@ import ./access
 import ./matter { Details, Matter, Plan }
 import ./next_step { NextStep }
 import ./state { State }
+import ./steps
 import ./visible
 
 pub data Opening { details: Details, last_worked_on: Date, next: Plan }
@@ -64,10 +65,13 @@ pub data MatterFile {
   silent_since: Date,
   next: NextStep?,
   closed_on: Date?,
+  may_take_back: Bool,  // the finish that named `next`
 }
 
 export query one(user: User, db: State, now: Now, id: Text) -> MatterFile {
-  saved = access.viewer(db, user).matter(db, id)
+  viewer = access.viewer(db, user)
+  saved = viewer.matter(db, id)
+  mistake = some(steps.finish_to_take_back(db, viewer, id, saved)) catch _ { none }
   MatterFile {
     id,
     revision: saved.revision,
@@ -75,6 +79,7 @@ export query one(user: User, db: State, now: Now, id: Text) -> MatterFile {
     silent_since: saved.silent_since,
     next: next_step.shown(db, id, saved, db.date_at(now)),
     closed_on: if saved.status is :closed(day) { day } else { none },
+    may_take_back: mistake is not none,
   }
 }
 

@@ -4,8 +4,9 @@ import time { Date }
 import ./matter { Entry, Matter, Plan, Step }
 import ./visible
 
-// A matter before and after a change, and the history's entries for those two revisions.
-pub data Change { before: Matter?, after: Matter, last_entry: Entry?, entry: Entry? }
+// A matter before and after a change, and the history's entry for that. `origin` is the entry that
+// named the step which was next before it.
+pub data Change { before: Matter?, after: Matter, origin: Entry?, entry: Entry? }
 
 pub fn Change.is_recorded(self, user_id: Str, now: Moment) -> Bool {
   entry = @entry else return false
@@ -29,8 +30,8 @@ pub fn Change.keeps_silence(self) -> Bool {
   match @entry?.event {
     some(:finished(finish)) =>
       finish.was_silent_since == before.silent_since and @after.silent_since == finish.done_on
-    some(:taken_back(_)) => @last_entry?.event is some(:finished(mistake))
-      and @after.silent_since == mistake.was_silent_since
+    some(:taken_back(_)) =>
+      @origin?.event is some(:finished(mistake)) and @after.silent_since == mistake.was_silent_since
     else => @after.silent_since == before.silent_since
   }
 }
@@ -49,10 +50,14 @@ pub fn Change.finishes_properly(self) -> Bool {
 pub fn Change.takes_back_properly(self, works_here: fn(Str) -> Bool) -> Bool {
   entry = @entry else return true
   :taken_back(step) = entry.event else return true
-  some(:finished(mistake)) = @last_entry?.event else return false
+  some(:finished(mistake)) = @origin?.event else return false
   was = mistake.step
   owner_id = if works_here(was.plan.owner_id) { was.plan.owner_id } else { entry.author_id }
   step == Step { ..was, plan: Plan { ..was.plan, owner_id } } and @after.next_step() == step
+}
+
+pub fn Change.takes_back_earlier_change(self) -> Bool {
+  @entry?.event is some(:taken_back(_)) and @before?.next_step()?.number != @before?.revision
 }
 
 // The entry says what became of the step and the details, and nothing else about them has changed.

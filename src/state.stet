@@ -36,11 +36,17 @@ pub MatterIndexes is store.Indexes<Text, Private<Matter>> {
   }
 }
 
-pub data HistoryIndexes { done_on: store.Index<Date> }
+pub data HistoryIndexes {
+  done_on: store.Index<Date>,
+  taken_back: store.Index<(Text, Int)>,  // by matter, and the number of the step that came back
+}
 
 pub HistoryIndexes is store.Indexes<(Text, Int), Private<Entry>> {
-  fn add_keys(edit self, _key: (Text, Int), stored: Private<Entry>) {
+  fn add_keys(edit self, key: (Text, Int), stored: Private<Entry>) {
     if stored.read_for_index(@done_on).event is :finished(finish) { @done_on.add(finish.done_on) }
+    if stored.read_for_index(@taken_back).event is :taken_back(step) {
+      @taken_back.add((key.0, step.number))
+    }
   }
 }
 
@@ -144,8 +150,14 @@ pub State is saved_state.Stored {
 
     undo_finishes =
       all_changes(before, after, reader, it => it.takes_back_properly(id => after.works_here(id)))
-    kept_take_backs = tx.keeps_rule("taking back undoes the finish just before it", undo_finishes)
+    kept_take_backs =
+      tx.keeps_rule("taking back undoes the finish that named the step", undo_finishes)
     proved require kept_take_backs
+
+    undo_latest = all_changes(before, after, reader, it => not it.takes_back_earlier_change())
+    kept_reach =
+      tx.keeps_rule("only the lawyer takes back an earlier change", is_lawyer or undo_latest)
+    proved require kept_reach
 
     no_future_work =
       all_changes(before, after, reader, it => it.has_no_future_work(before.date_at(tx.now)))
@@ -243,12 +255,18 @@ fn State.agrees_with(self, accounts: members.Members) -> Bool {
 fn all_changes(before: State, after: State, reader: Reader, rule: fn(Change) -> Bool) -> Bool {
   after.matters.all_changes(before.matters, (id, old_row, new_row) => {
     changed = new_row?.read(reader) else return true
-    last_entry = before.history.get((id, changed.revision - 1))
+    was = old_row?.read(reader)
+    origin = if was?.next_step() is some(step) {
+      before.history.get((id, step.number))
+    } else {
+      none
+    }
+
     entry = after.history.get((id, changed.revision))
     rule(Change {
-      before: old_row?.read(reader),
+      before: was,
       after: changed,
-      last_entry: last_entry?.read(reader),
+      origin: origin?.read(reader),
       entry: entry?.read(reader),
     })
   })

@@ -193,8 +193,13 @@ fn first_step(owner_id: Str = ann) -> Step {
   Step { number: 1, plan: plan("Call", owner_id, march(3)) }
 }
 
-fn broken_by_taking_back(before: State, step: Step, since: Int = 1) -> Text {
-  broken_in(before, db => change(edit db, it => it.take_back(step, march(since))))
+fn broken_by_taking_back(
+  before: State,
+  step: Step,
+  since: Int = 1,
+  role: Role = :assistant,
+) -> Text {
+  broken_in(before, db => change(edit db, it => it.take_back(step, march(since))), role: role)
 }
 
 test "taking back a finish puts the silence back as it was, and no earlier or later" {
@@ -203,21 +208,31 @@ test "taking back a finish puts the silence back as it was, and no earlier or la
     == "only finishing a step resets the silence"
 }
 
-test "only the finish just before it is taken back" {
+test "only the finish that named the next step is taken back, even by the lawyer" {
   rule = "only finishing a step resets the silence"
-  expect broken_by_taking_back(office_with_one_matter(), first_step()) == rule
+  expect broken_by_taking_back(office_with_one_matter(), first_step(), role: :lawyer) == rule
   var db = office_after_finish()
-  change(edit db, it => match each(1, 2, 3) {
-    1 => it.replan(plan("Write", ann, march(13)))
-    2 => it.finish(march(10), "", plan("File", ann, march(13)))
-    else => it.take_back(first_step(), march(1))
-  })
+  match each(1, 2, 3) {
+    1 => {
+      change(edit db, it => it.close(march(10), ""))
+      change(edit db, it => it.reopen(plan("Write", ann, march(13))))
+    }
+    2 => change(edit db, it => it.finish(march(10), "", plan("File", ann, march(13))))
+    else => change(edit db, it => it.take_back(first_step(), march(1)))
+  }
 
-  expect broken_by_taking_back(db, first_step()) == rule
+  expect broken_by_taking_back(db, first_step(), role: :lawyer) == rule
+}
+
+test "only the lawyer takes back a finish that isn't the latest change" {
+  var db = office_after_finish()
+  change(edit db, it => it.replan(plan("Write", ann, march(13))))
+  expect broken_by_taking_back(db, first_step()) == "only the lawyer takes back an earlier change"
+  expect broken_by_taking_back(db, first_step(), role: :lawyer) == ""
 }
 
 test "taking back a finish brings back its step, with a new owner only if that one has left" {
-  rule = "taking back undoes the finish just before it"
+  rule = "taking back undoes the finish that named the step"
   var db = office_after_finish()
   db.people.put(bo, Person { name: "Bo" })
   other = each(

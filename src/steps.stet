@@ -3,7 +3,7 @@ import calls { Edit, Seen }
 import time { Date }
 import server/backend { Now, Tx, User }
 import ./access { Viewer }
-import ./matter { Matter, Note, Plan, Step }
+import ./matter { Finish, Matter, Note, Plan, Step }
 import ./next_step { NextStep }
 import ./state { State }
 
@@ -40,7 +40,8 @@ fn check_done_on(done_on: Date, silent_since: Date, today: Date) {
   }
 }
 
-// Only a matter's latest change can be taken back, so this never undoes anything else.
+// Undoes the finish that named the next step, and drops that step. `revision` is the matter's as
+// the person saw it, so they can't drop a step, or a change to one, unread.
 export mutation take_back(user: User, edit db: State, edit tx: Tx, id: Text, revision: Int) {
   viewer = access.viewer(db, user)
   var saved = viewer.matter(db, id)
@@ -48,12 +49,21 @@ export mutation take_back(user: User, edit db: State, edit tx: Tx, id: Text, rev
     fail calls.invalid("The matter has changed since then, so that can't be taken back.")
   }
 
-  some(:finished(mistake)) = viewer.entry(db, id, revision)?.event
-    else fail calls.invalid("Only a finished step can be taken back.")
+  mistake = finish_to_take_back(db, viewer, id, saved)
   var step = copy mistake.step
   if not db.works_here(step.plan.owner_id) { step.plan.owner_id = viewer.id }
   event = saved.take_back(step, mistake.was_silent_since)
   viewer.save(edit db, tx, id, saved, event)
+}
+
+// Refuses if there's none that this person may take back. A reopening names a step of its own, so
+// nobody can go back past a closing.
+pub fn finish_to_take_back(db: State, viewer: Viewer, id: Str, saved: Matter) -> Finish {
+  step = saved.next_step() else fail calls.invalid("This matter has been closed.")
+  some(:finished(mistake)) = viewer.entry(db, id, step.number)?.event
+    else fail calls.invalid("Only a finished step can be taken back.")
+  if step.number != saved.revision { viewer.permit(:reach_back) }
+  mistake
 }
 
 export mutation replan(

@@ -150,7 +150,7 @@ test "a step that has been replanned since it was seen isn't finished unread" {
   })
 }
 
-test "a finish is taken back only once, and only while it's the latest change" {
+test "the assistant takes back a finish only once, and only while it's the latest change" {
   in_firm(firm => {
     id = firm.open("Okafor")
     expect firm.ann.send(Server.steps.take_back(id, 1)) fails e
@@ -160,10 +160,11 @@ test "a finish is taken back only once, and only while it's the latest change" {
     expect firm.ann.send(Server.steps.take_back(id, 2)) fails e
       and e.message.starts_with("The matter has changed")
     firm.ann.send(Server.steps.take_back(id, 3))
-    for revision in 2..=4 {
+    for revision in 2..=3 {
       expect firm.ann.send(Server.steps.take_back(id, revision)) fails e and e.kind is :invalid
     }
 
+    expect firm.ann.send(Server.steps.take_back(id, 4)) fails e and e.kind is :forbidden
     expect firm.next(id).step.plan.task == "File"
   })
 }
@@ -209,7 +210,7 @@ test "after any four turns, an old form names the person whose finish stands, an
     id = firm.open("Okafor")
     next = plan("File", firm.ann_id, march(2))
     var numbers: List<Int> = [1]
-    var finishes = List<(Int, Text)>()
+    var finishes = List<(Int, Text)>(), since_closing = 0
     for i, turn in turns {
       (name, client) = if i < 2 { ("Ann", copy firm.ann) } else { ("Lena", copy firm.lena) }
       (step, revision) = (firm.next(id).step, client.send(Server.matters.one(id)).revision)
@@ -217,14 +218,17 @@ test "after any four turns, an old form names the person whose finish stands, an
         :finish => {
           client.send(Server.steps.finish(id, Seen.of(step), Report { done_on: march(1), next }))
           finishes.push((step.number, Text(name)))
+          since_closing += 1
         }
-        :take_back => if i > 0 and turns[i - 1] is :finish {
+        :take_back => if since_closing > 0 and (name == "Lena" or turns[i - 1] is :finish) {
           client.send(Server.steps.take_back(id, revision))
           _ = finishes.pop()
+          since_closing -= 1
         }
         :close_and_reopen => {
           firm.close(id)
           firm.lena.send(Server.closing.reopen(id, Seen.of(revision + 1), Reopening { next }))
+          since_closing = 0
         }
       }
 

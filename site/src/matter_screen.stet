@@ -47,7 +47,7 @@ view MatterScreen(id: Text) at "/matters/{id}" in Shell {
   }
   <section>
     <h2>"History"</h2>
-    <Timeline matter_id={id} history={@past} today={@overview.today}/>
+    <Timeline file={@file} history={@past} today={@overview.today}/>
   </section>
   if @intent is some(intent) {
     <StepDialog intent={intent} office={@overview} on.close={@intent = none}/>

@@ -4,12 +4,13 @@ import time { Date, days_between }
 import widgets/dialog
 import ../../src/history { History, Line }
 import ../../src/matter { Finish, Plan }
+import ../../src/matters { MatterFile }
 import ../../src/steps
 import ./words
 
-pub view Timeline(matter_id: Text, history: History, today: Date) {
+pub view Timeline(file: MatterFile, history: History, today: Date) {
   <ol class="timeline">
-    for i, line in history.lines {
+    for line in history.lines {
       is_work = line.event is :finished(_) and not line.is_taken_back
       <li class.is-work={is_work} class.is-taken-back={line.is_taken_back}>
         <span class="mark">
@@ -17,8 +18,12 @@ pub view Timeline(matter_id: Text, history: History, today: Date) {
         </span>
         <div>
           <Happening line={line} names={history.names} today={today}/>
-          if is_work and i == 0 {
-            <TakeBackButton matter_id={matter_id} revision={line.revision}/>
+          if line.is_taken_back { <span class="badge">"Taken back"</span> }
+          if file.may_take_back
+              and file.next?.step is some(step)
+              and step.number == line.revision
+              and line.event is :finished(finish) {
+            <TakeBackButton file={file} finished={finish.step.plan} dropped={step.plan}/>
           }
         </div>
         <small class="day">{words.date(line.day, today)}</small>
@@ -27,17 +32,18 @@ pub view Timeline(matter_id: Text, history: History, today: Date) {
   </ol>
 }
 
-view TakeBackButton(matter_id: Text, revision: Int) {
+view TakeBackButton(file: MatterFile, finished: Plan, dropped: Plan) {
   <button
     class="link"
     on.click={
-      detail = "It becomes the next step again, and the silence is counted as it was before."
+      // The matter may change while the question is open, and the answer is about what it said.
+      revision = copy file.revision
       if await dialog.confirm(
         "Was that step finished by mistake?",
-        detail: detail,
+        detail: "“{finished.task}” becomes the next step again, and the silence is counted as it was before. The current step, “{dropped.task}”, is dropped.",
         accept: "Take it back",
       ) {
-        await Server.steps.take_back(matter_id, revision)
+        await Server.steps.take_back(file.id, revision)
       }
     }
   >
