@@ -1,11 +1,15 @@
 // The lawyer's taking back of a finish that other changes have followed.
-import calls { Edit }
-import server/scenarios { TestClient, move_clock }
+import calls { Edit, Seen }
+import tasks
+import test_tabs { css }
+import server/scenarios { TestClient, becomes_true, move_clock, wait }
 import ./fixtures { Firm, details, in_firm, march, plan }
 import ./agenda
+import ./closing { Reopening }
 import ./history
 import ./matters
-import ./steps
+import ./people { invited }
+import ./steps { Report }
 
 with scenarios
 
@@ -26,7 +30,7 @@ test "the lawyer takes back a false finish, though a postponement and an edit ca
     firm.replan(id, firm.ann_id, 9)
     relabeling = Edit.of(details("Marsh will", limit: 10), details("Marsh estate", limit: 10))
     _ = firm.ann.send(Server.matters.edit_details(id, relabeling))
-    expect take_back(firm, firm.ann, id) fails _
+    expect take_back(firm, firm.ann, id) fails e and e.kind is :forbidden
 
     take_back(firm, firm.lena, id)
     next = firm.next(id)
@@ -35,5 +39,129 @@ test "the lawyer takes back a false finish, though a postponement and an edit ca
     expect firm.lena.send(Server.agenda.today()).too_quiet == [next]
     expect marks(firm, id) == [false, true, false, false, false]
     expect firm.lena.send(Server.history.done_today()).is_empty()
+  })
+}
+
+test "the lawyer goes back one finish after another, until none is left" {
+  in_firm(firm => {
+    move_clock(48h)
+    id = firm.open("Okafor", since: -8, due: 3)
+    firm.finish(id, "File", done_on: -3)
+    firm.finish(id, "Serve", done_on: 2)
+    take_back(firm, firm.ann, id)
+    expect firm.next(id).step.plan.task == "File" and firm.next(id).silence.days_so_far() == 6
+    expect take_back(firm, firm.ann, id) fails e and e.kind is :forbidden
+
+    take_back(firm, firm.lena, id)
+    next = firm.next(id)
+    expect next.step.plan.task == "Call the client" and next.silence.days_so_far() == 11
+    expect marks(firm, id) == [false, true, true, false, false]
+    expect take_back(firm, firm.lena, id) fails e
+      and e.message == "Only a finished step can be taken back."
+  })
+}
+
+test "a step that came back can be finished again, and only its first finish is marked" {
+  in_firm(firm => {
+    id = firm.open("Okafor")
+    firm.finish(id, "File")
+    firm.replan(id, firm.ann_id, 9)
+    take_back(firm, firm.lena, id)
+    firm.finish(id, "Serve")
+    expect marks(firm, id) == [false, true, false, false, false]
+    expect firm.lena.send(Server.history.done_today()).map(it => it.revision) == [5]
+  })
+}
+
+test "a leaver's finish is taken back after the handover, and their step is the lawyer's" {
+  in_firm(firm => {
+    (id, (bo, bo_id)) = (firm.open("Okafor"), invited("Bo"))
+    firm.replan(id, bo_id, 4)
+    report = Report { done_on: march(1), next: plan("File", bo_id, march(8)) }
+    bo.send(Server.steps.finish(id, Seen.of(firm.next(id).step), report))
+    firm.lena.send(Server.people.disable(bo_id))
+    expect firm.next(id).step.plan == plan("File", firm.lena_id, march(8))
+    take_back(firm, firm.lena, id)
+    expect firm.next(id).step.plan == plan("Call the client", firm.lena_id, march(4))
+  })
+}
+
+test "nobody goes back past a closing" {
+  in_firm(firm => {
+    id = firm.open("Okafor")
+    firm.finish(id, "File")
+    firm.close(id)
+    expect take_back(firm, firm.lena, id) fails e and e.message == "This matter has been closed."
+    reopening = Reopening { next: plan("Appeal", firm.ann_id, march(2)) }
+    firm.lena.send(Server.closing.reopen(id, Seen.of(3), reopening))
+    expect take_back(firm, firm.lena, id) fails e and e.kind is :invalid
+
+    firm.finish(id, "Serve")
+    take_back(firm, firm.lena, id)
+    expect take_back(firm, firm.lena, id) fails e and e.kind is :invalid
+    expect firm.next(id).step.plan == reopening.next
+  })
+}
+
+test "if a postponed step is finished just as the lawyer drops it, only one of those happens" {
+  in_firm(firm => {
+    id = firm.open("Okafor", since: -9)
+    firm.finish(id, "File", done_on: -4)
+    firm.replan(id, firm.ann_id, 9)
+    seen = Seen.of(firm.next(id).step)
+    report = Report { done_on: march(1), next: plan("Serve", firm.ann_id, march(2)) }
+    simulate(only: [], () => {
+      (was_taken_back, was_finished) = tasks.all(
+        () => firm.lena.post_call(Server.steps.take_back(id, 3)).status() == 200,
+        () => firm.ann.post_call(Server.steps.finish(id, seen, report)).status() == 200,
+      )
+      expect was_taken_back != was_finished
+      next = firm.next(id)
+      expect (next.step.plan.task[..], next.silence.since)
+        == if was_finished { ("Serve", march(1)) } else { ("Call the client", march(-9)) }
+    })
+  })
+}
+
+// ## Through the page
+
+test "only the lawyer is offered an earlier finish, and she's told what will be dropped"
+    with test_tabs {
+  in_firm(firm => {
+    id = firm.open("Okafor", since: -19)
+    firm.finish(id, "File")
+    firm.finish(id, "Serve")
+    firm.replan(id, firm.ann_id, 9)
+    expect not firm.ann.open_tab("/matters/{id}").is_visible("Finished by mistake?")
+
+    tab = firm.lena.open_tab("/matters/{id}")
+    for (finished, dropped) in [("File", "Serve"), ("Call the client", "File")] {
+      expect tab.texts(css("li:has(button) .headline")) == ["Ann finished “{finished}”"]
+      wait(1s)
+      tab.click("Finished by mistake?")
+      expect tab.has_text(css("dialog"), "“{finished}” becomes the next step again")
+      expect tab.has_text(css("dialog"), "The current step, “{dropped}”, is dropped.")
+      tab.click("Take it back")
+    }
+
+    expect tab.texts(css(".task, .outlook"))
+      == ["Call the client", "Already 6 days over its limit."]
+    expect tab.texts(css(".is-taken-back .headline, .timeline .badge"))
+      == ["Ann finished “File”", "Taken back", "Ann finished “Call the client”", "Taken back"]
+    expect not tab.is_visible("Finished by mistake?")
+  })
+}
+
+test "a take-back is refused if the step is changed while the question is open" with test_tabs {
+  in_firm(firm => {
+    id = firm.open("Okafor")
+    firm.finish(id, "File")
+    tab = firm.lena.open_tab("/matters/{id}")
+    tab.click("Finished by mistake?")
+    firm.replan(id, firm.ann_id, 9)
+    expect becomes_true(5s, () => tab.count(css(".postponed")) == 1)
+    tab.click("Take it back")
+    expect tab.has_text(css("body"), "The matter has changed since then")
+    expect firm.next(id).step.plan.task == "File"
   })
 }
