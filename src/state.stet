@@ -185,7 +185,17 @@ pub State is saved_state.Stored {
 
     tx.guard_rule("no matter is given a label that looks like another's", labels_differ)
 
-    // A proof can't follow the library's accounts, so these two are only checked.
+    // A proof can't follow the library's accounts, so these three are only checked.
+    names_differ = people.all_changes(before.people, (id, old_person, new_person) => {
+      person = new_person else return true
+      key = visible.label_key(person.name)
+      is_added_at_start = old_person is none and id == tx.user_id
+      is_added_at_start
+        or (old_person is some(was) and visible.label_key(was.name) == key)
+        or tx.members.list().items.count(it => visible.label_key(after.name_of(it.id)) == key) <= 1
+    })
+
+    tx.guard_rule("nobody takes a name that looks like a colleague's", names_differ)
     tx.guard_rule("only the lawyer gives roles", is_lawyer or tx.members.new_roles().is_empty())
     tx.guard_rule(
       "those who work here are those who have an account",

@@ -402,6 +402,23 @@ test "no matter is given a label that looks like another's, though old twins can
     == rule
 }
 
+test "nobody takes a name that looks like a colleague's, though old twins can stay" {
+  rule = "nobody takes a name that looks like a colleague's"
+  var before = office_with_one_matter()
+  expect broken_in(before, db => db.people.put(bo, Person { name: "ANN" }), role: :lawyer) == rule
+
+  // A lawyer who's added at start-up makes that change herself.
+  expect broken_in(before, user_id: bo, role: :lawyer, db => {
+    db.people.put(bo, Person { name: "Ann" })
+  }) == ""
+
+  before.people.put(bo, Person { name: "Bo" })
+  expect broken_in(before, db => db.people.put(ann, Person { name: "b\u{200b}o " })) == rule
+
+  before.people.put(bo, Person { name: "Ann" })
+  expect broken_in(before, db => db.people.put(ann, Person { name: each("ANN", "Annie") })) == ""
+}
+
 test "a step always belongs to someone who works here" {
   expect broken_by(db => {
     var changed = okafor()
