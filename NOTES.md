@@ -4,7 +4,6 @@
 
 Each has the answer that the app gives today.
 
-- **May someone take a colleague's name?** Yes. If the assistant renames herself "Lena", all her past entries and her steps read as Lena's, and the lawyer can't rename her. Names could be unique, or be the lawyer's to set.
 - **Should a late invitation be refused?** It isn't. One that a stalled device delivers after the same address has been invited and withdrawn elsewhere invites them again, and shows in the list of people. Each invitation could name the list that its sender saw.
 
 ## Rules that always hold
@@ -13,6 +12,7 @@ Who may do what:
 
 - Someone who isn't signed in sees nothing about any matter, and changes nothing.
 - Nobody joins without an invitation from the lawyer.
+- Nobody takes a name that looks like a colleague's.
 - The lawyer and the assistant both see every matter. Either can open one, correct its label, and finish, postpone or reassign its step, whoever owns that.
 - Only the lawyer closes a matter, reopens one, changes its limit, or takes back a finish that isn't its latest change.
 - Only the lawyer invites people, gives roles, ends someone's access, or sets the time zone.
@@ -52,6 +52,8 @@ Matters and steps:
 - Someone who has only been invited can be given steps, which wait for them even after their link has expired.
 - The lawyer can give someone else her role. They then have all her powers, and can end her access.
 - People choose their own names, and the history shows each person's current one.
+- A new name, in a renaming or an invitation, is refused if it looks like another person's, by the test for labels below. Those who've only been invited count, and so do those whose access has been ended. A withdrawn invitation frees its name.
+- Anyone may respell their own name, and an invitation may be sent again under the same one. Twins that are already saved stay until one is changed. A lawyer who's added at start-up is named "Lawyer", even if someone else is.
 - Labels that differ only in capitals, in invisible characters, or in the kind or number of their spaces are the same label. "Okafor estate" and "Okaforestate" differ. A pair that an earlier release let in stays until one is corrected.
 - A label, a step or a name that has only spaces and invisible characters is blank, and is refused.
 - Find offers ten matters at most: the one whose whole label was typed, then open ones, then closed ones.

@@ -46,7 +46,7 @@ Those are about this build's changes. Of rows that an earlier one saved, a new r
 
 - The people who haven't left are exactly those who have an account that isn't disabled. That includes someone who has been invited and has no password yet.
 - Only a lawyer gives a role.
-- No matter is given a label that looks like another's. Telling which look alike is only tested.
+- No matter is given a label that looks like another's. Nobody is given a name that looks like that of someone else with an account, unless it's a respelling of their own or they're a lawyer who's added at start-up. Telling which look alike is only tested.
 
 ## What's only tested
 

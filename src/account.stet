@@ -1,6 +1,6 @@
 // Signing in, and a user's own account.
 import calls { Edit }
-import server/backend { Password, Session, User }
+import server/backend { Password, Session, Tx, User }
 import ./access
 import ./roles { Role }
 import ./state { database, Person, State }
@@ -15,17 +15,34 @@ export query me(user: User, db: State) -> Me {
   Me { id: viewer.id, name: db.name_of(viewer.id), role: viewer.role }
 }
 
-export mutation rename(user: User, edit db: State, name: Edit<UserName>) -> UserName {
+export mutation rename(user: User, edit db: State, edit tx: Tx, name: Edit<UserName>) -> UserName {
   viewer = access.viewer(db, user)
   person = db.people.get(viewer.id) else panic("a viewer works here")
   new_name = name.over(person.name)
   check_name(new_name)
+  check_name_is_free(db, tx, viewer.id, new_name)
   db.people.put(viewer.id, Person { ..person, name: new_name })
   new_name
 }
 
 pub fn check_name(name: Str) {
   if visible.is_blank(name) { fail calls.invalid("Enter a name.", field: "name") }
+}
+
+// Anyone may respell their own name, even if it has a twin. Everyone with an account holds theirs,
+// which leaves out only those whose invitation was withdrawn.
+pub fn check_name_is_free(db: State, tx: Tx, person_id: Str, name: Str) {
+  key = visible.label_key(name)
+  holders = db.people.all().keys().filter(id => {
+    tx.members.get(id) is not none and visible.label_key(db.name_of(id)) == key
+  })
+
+  if not holders.is_empty() and not holders.any(id => id == person_id) {
+    fail calls.invalid(
+      "Someone else in the office has that name, or had it when they left.",
+      field: "name",
+    )
+  }
 }
 
 // So that whoever has just started a new server is told how to get in.

@@ -1,8 +1,11 @@
 // Nobody takes a name that looks like a colleague's.
 import calls { Edit }
-import server/scenarios { TestClient }
-import ./account { UserName }
+import tasks
+import test_tabs { css }
+import server/scenarios { TestClient, checkpoint, kill, start, wait }
+import ./account { UserName, mailed_code, signed_in }
 import ./fixtures { in_firm }
+import ./office
 import ./people { id_of, invited }
 
 with scenarios
@@ -64,4 +67,69 @@ test "a name is refused exactly when it looks like one that's held, however it's
 fn refusal(request: fn() fails calls.CallError) -> Text {
   request() catch e { return e.message }
   ""
+}
+
+test "a leaver keeps their name, and a withdrawn invitation frees one" {
+  in_firm(firm => {
+    firm.lena.send(Server.people.disable(invited("Bo").1))
+    since = checkpoint()
+    expect firm.lena.send(Server.people.invite("Bo", "bo2@example.com", :assistant)) fails e
+      and e.message == taken
+    wait(1m)
+    expect since.outgoing_calls("MAIL bo2@example.com").is_empty()
+    firm.lena.send(Server.people.invite("Bo K.", "bo2@example.com", :assistant))
+
+    firm.lena.send(Server.people.invite("Cy", "cu@example.com", :assistant))
+    firm.lena.send(Server.people.withdraw(id_of(firm.lena, "cu")))
+    for _ in 0..2 {
+      before = checkpoint()
+      firm.lena.send(Server.people.invite("Cy", "cy@example.com", :assistant))
+      _ = mailed_code("cy", before)
+    }
+
+    expect firm.lena.send(Server.office.overview()).colleagues.map(it => it.name)
+      == ["Ann", "Bo K.", "Cy", "Lena"]
+  })
+}
+
+test "a lawyer who's added at start-up may be a twin, and twins stay until one is changed" {
+  in_firm(firm => {
+    rename(firm.ann, "Lawyer")
+    kill()
+    start(["ADMIN_EMAIL=max@example.com"])
+    expect signed_in("max").send(Server.account.me()).name == "Lawyer"
+    rename(firm.ann, "LAWYER")
+    firm.lena.send(Server.people.disable(id_of(firm.lena, "max")))
+    rename(firm.ann, "Ann")
+    expect rename(firm.ann, "Lawyer") fails e and e.message == taken
+  })
+}
+
+test "when a renaming and an invitation ask for one name at once, just one gets it" {
+  in_firm(firm => {
+    simulate(only: [], () => {
+      (renaming, inviting) = tasks.all(
+        () => refusal(() => rename(firm.ann, "Cy")),
+        () => refusal(
+          () => firm.lena.send(Server.people.invite("CY", "cy@example.com", :assistant))
+        ),
+      )
+      expect [renaming, inviting].sorted() == ["", taken]
+    })
+  })
+}
+
+test "each form says that a name is taken" with test_tabs {
+  in_firm(firm => {
+    ann = firm.ann.open_tab("/account")
+    ann.type("Your name", "Lena")
+    ann.click("Change name")
+    expect ann.texts(css(".form-error")) == [taken]
+
+    lena = firm.lena.open_tab("/office")
+    lena.type("Their name", "ann")
+    lena.type("Their email", "amy@example.com")
+    lena.click("Invite")
+    expect lena.texts(css(".field-error")) == [taken] and lena.is_focused("Their name")
+  })
 }

@@ -70,6 +70,7 @@ data Invitation { name: UserName, email: Text, role: Role }
 Invitation is backend.Change {
   fn save(self, staff: Staff, edit db: State, edit tx: Tx) {
     member = password_reset.invite(edit tx, @email, members.as_staff(staff), database)
+    account.check_name_is_free(db, tx, member.id, @name)
     members.set_role(edit tx, member.id, @role.rank(), members.as_staff(staff), database)
     revision = if db.people.get(member.id) is some(invited) { invited.revision + 1 } else { 0 }
     db.people.put(member.id, Person { name: @name, revision })

@@ -19,5 +19,5 @@ fn is_invisible(char: Char) -> Bool {
 
 pub fn is_blank(text: Str) -> Bool { as_shown(text).is_empty() }
 
-// Two labels are the same if they have the same key.
+// Two labels, or two names, are the same if they have the same key.
 pub fn label_key(label: Str) -> Text { unicode.name_key(as_shown(label)) }
