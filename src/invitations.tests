@@ -41,3 +41,58 @@ test "a late invitation doesn't undo a withdrawal, and a new one goes through" {
     expect since.outgoing_calls("MAIL dee@example.com").size == 1
   })
 }
+
+// Invites them if they aren't listed, and otherwise withdraws that. Returns whether it withdrew.
+fn switch(tab: BrowserTab, edit listed: Set<Text>, name: Str) -> Bool {
+  was_listed = listed.has(name)
+  if was_listed {
+    withdraw(tab, name)
+    _ = listed.swap_remove(name)
+  } else {
+    invite(tab, name)
+    listed.add(name)
+  }
+
+  was_listed
+}
+
+const runs: List<List<Text>> = [
+  [],
+  ["Dee"],
+  ["Eve"],
+  ["Eve", "Eve"],
+  ["Dee", "Dee"],
+  ["Dee", "Dee", "Eve"],
+  ["Dee", "Dee", "Dee"],
+]
+
+test "an invitation goes through exactly when none was withdrawn since its screen showed the list" {
+  set_time_limit(5m)
+  (earlier, later) = (runs[each(0..4)], runs[each(0..runs.size)])
+  in_firm(firm => {
+    (desk, phone) = (firm.lena.open_tab("/office"), firm.lena.open_tab("/office", browser: "phone"))
+    var listed = Set<Text>(), is_overtaken = false
+    for name in earlier { _ = switch(desk, edit listed, name) }
+
+    wait(5s)
+    phone.set_network(:offline)
+    invite(phone, "Dee")
+    for name in later {
+      if switch(desk, edit listed, name) { is_overtaken = true }
+    }
+
+    wait(5s)
+    desk.close()
+    since = checkpoint()
+    phone.set_network(:ok)
+    wait(15s)
+    colleagues = firm.lena.send(Server.office.overview()).colleagues
+    expect colleagues.any(it => it.name == "Dee") == (listed.has("Dee") or not is_overtaken)
+    expect since.outgoing_calls("MAIL dee@example.com").size == if is_overtaken { 0 } else { 1 }
+    expect phone.is_visible(too_late) == is_overtaken
+
+    // The phone has caught up by now, and still has what was typed.
+    if is_overtaken { phone.click("Invite") }
+    expect phone.is_visible("Withdraw Dee's invitation")
+  })
+}
