@@ -4,7 +4,7 @@
 
 Each has the answer that the app gives today.
 
-- **Should a late invitation be refused?** It isn't. One that a stalled device delivers after the same address has been invited and withdrawn elsewhere invites them again, and shows in the list of people. Each invitation could name the list that its sender saw.
+- **Should a late invitation also be refused if nothing was withdrawn?** It isn't. If a stalled phone invites Dee as a lawyer, and the desk then invites her as an assistant, the phone's request makes her a lawyer, unless she has accepted by then. The list of people shows it. An invitation could be refused after any newer decision about its address.
 
 ## Rules that always hold
 
@@ -47,6 +47,7 @@ Matters and steps:
 - Cancel and Escape discard what's typed in a dialog. "Close the matter instead" keeps the note, as the closing note.
 - Closing a matter drops its next step, and doesn't count that as finished. A closed matter keeps its label, and its details can still be corrected.
 - When someone's access is ended or their invitation is withdrawn, their steps go to the lawyer who did it, on the same dates. If a step of theirs is taken back later, it goes to whoever takes it back.
+- An invitation is refused, with the reason and no mail, if any invitation has been withdrawn since the sender's screen last showed the list of people.
 - Restoring someone's access or changing their role is refused if either has been decided on since the lawyer's screen showed them. Ending it never is.
 - Someone who has left keeps their role, which can't be changed until their access is restored.
 - Someone who has only been invited can be given steps, which wait for them even after their link has expired.

@@ -51,7 +51,7 @@ Those are about this build's changes. Of rows that an earlier one saved, a new r
 ## What's only tested
 
 - Everything that the page shows, the words of each refusal, and that typing in a dialog outlasts Back, a reload, an outage and the end of a session.
-- That a blank label or name is refused, and that a late request doesn't restore someone's access or change their role.
+- That a blank label or name is refused, and that a late request doesn't restore someone's access, undo a withdrawal, or change the role of someone who has accepted.
 - The order of each list, that it has no matter twice, the owner's name, the count of open matters, Done today, and which finishes the history marks as taken back.
 - The count of postponements, the day that a matter was closed, and that a note or an edit is saved as it was typed.
 - That the other proper requests succeed. src/model.tests plays random weeks against a plain model, with three matters, leavers, changes of time zone, out-of-date screens, and assistants who try what's only for the lawyer.

@@ -1,4 +1,4 @@
-import calls { Edit, ExportCall }
+import calls { Edit, ExportCall, Seen }
 import server/access_test { Customer }
 import server/scenarios { TestClient, anonymous }
 import server/two_worlds
@@ -7,7 +7,7 @@ import ./fixtures { details, march, plan }
 import ./main { play }
 import ./matters { Opening }
 import ./office
-import ./people { id_of, invited }
+import ./people { id_of, invite_as, invited }
 
 // This finds each export by itself, and fails if an assistant can use what's only for the lawyer,
 // or if someone who has left can use anything. The office's matters are meant to be shared.
@@ -33,8 +33,8 @@ test "only the lawyer can tell what someone's email address is" with scenarios {
     _ = worlds.secretly_either(
       owner: lena,
       outsiders: [bo, anonymous()],
-      () => lena.post_call(Server.people.invite("Ann", "ann@example.com", :assistant)),
-      () => lena.post_call(Server.people.invite("Ann", "amy@example.com", :assistant)),
+      () => lena.post_call(Server.people.invite(Seen.of(0), "Ann", "ann@example.com", :assistant)),
+      () => lena.post_call(Server.people.invite(Seen.of(0), "Ann", "amy@example.com", :assistant)),
     )
 
     try_time_zone([bo, anonymous()])
@@ -77,7 +77,7 @@ fn set_up_users(name: Str) -> Customer {
   (lena, (leaver, leaver_id)) = (signed_in("lena"), invited("left-{name}", :lawyer))
   _ = assistant.send(opening("Estate of {name}", leaver_id))
   lena.send(Server.people.disable(leaver_id))
-  lena.send(Server.people.invite("Temp", "temp-{name}@example.com", :assistant))
+  invite_as(lena, "Temp", "temp-{name}@example.com")
   lena.send(Server.people.withdraw(id_of(lena, "temp-{name}")))
   Customer {
     people: [assistant],

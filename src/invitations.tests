@@ -33,7 +33,7 @@ test "a late invitation doesn't undo a withdrawal, and a new one goes through" {
     wait(40s)
     expect firm.lena.send(Server.office.overview()).colleagues.map(it => it.name) == ["Ann", "Lena"]
     expect since.outgoing_calls("MAIL dee@example.com").is_empty()
-    expect phone.texts(css(".form-error")) == [too_late]
+    expect phone.has_text(css(".form-error"), too_late)  // The page adds a word about its retries.
 
     invite(desk, "Dee")
     wait(20s)

@@ -252,7 +252,7 @@ fn Office.play(edit self, move: Move) {
       call = if @model.works_here(who) {
         Server.people.disable(id)
       } else {
-        listed = @lena().send(Server.people.list()).first_where(it => it.id == id)
+        listed = @lena().send(Server.people.list()).accounts.first_where(it => it.id == id)
         Server.people.enable(id, Seen.of(listed?.revision else panic("everyone is listed")))
       }
 

@@ -6,7 +6,7 @@ import server/scenarios { TestClient, checkpoint, kill, start, wait }
 import ./account { UserName, mailed_code, signed_in }
 import ./fixtures { in_firm }
 import ./office
-import ./people { id_of, invited }
+import ./people { id_of, invite_as, invited }
 
 with scenarios
 
@@ -37,15 +37,13 @@ test "a name is refused exactly when it looks like one that's held, however it's
       rename(bo, "Bo Chen")
       if holder is :renamed { rename(bo, "Robert Chen") }
     } else {
-      firm.lena.send(Server.people.invite("Bo Chen", "bo@example.com", :assistant))
+      invite_as(firm.lena, "Bo Chen", "bo@example.com")
     }
 
     bo_id = id_of(firm.lena, "bo")
     if holder is :ended | :ended_and_withdrawn { firm.lena.send(Server.people.disable(bo_id)) }
     if holder is :withdrawn | :ended_and_withdrawn { firm.lena.send(Server.people.withdraw(bo_id)) }
-    if way is :inviting_again {
-      firm.lena.send(Server.people.invite("Cy", "cy@example.com", :assistant))
-    }
+    if way is :inviting_again { invite_as(firm.lena, "Cy", "cy@example.com") }
 
     is_held = holder is :working | :invited | :ended
     spellings: List<(UserName, Bool)> = [
@@ -58,7 +56,7 @@ test "a name is refused exactly when it looks like one that's held, however it's
       expect refusal(() => if way is :renaming {
         rename(firm.ann, name)
       } else {
-        firm.lena.send(Server.people.invite(name, "cy@example.com", :assistant))
+        invite_as(firm.lena, name, "cy@example.com")
       }) == if is_held and looks_alike { taken } else { "" }
     }
   })
@@ -73,17 +71,16 @@ test "a leaver keeps their name, and a withdrawn invitation frees one" {
   in_firm(firm => {
     firm.lena.send(Server.people.disable(invited("Bo").1))
     since = checkpoint()
-    expect firm.lena.send(Server.people.invite("Bo", "bo2@example.com", :assistant)) fails e
-      and e.message == taken
+    expect invite_as(firm.lena, "Bo", "bo2@example.com") fails e and e.message == taken
     wait(1m)
     expect since.outgoing_calls("MAIL bo2@example.com").is_empty()
-    firm.lena.send(Server.people.invite("Bo K.", "bo2@example.com", :assistant))
+    invite_as(firm.lena, "Bo K.", "bo2@example.com")
 
-    firm.lena.send(Server.people.invite("Cy", "cu@example.com", :assistant))
+    invite_as(firm.lena, "Cy", "cu@example.com")
     firm.lena.send(Server.people.withdraw(id_of(firm.lena, "cu")))
     for _ in 0..2 {
       before = checkpoint()
-      firm.lena.send(Server.people.invite("Cy", "cy@example.com", :assistant))
+      invite_as(firm.lena, "Cy", "cy@example.com")
       _ = mailed_code("cy", before)
     }
 
@@ -110,9 +107,7 @@ test "when a renaming and an invitation ask for one name at once, just one gets 
     simulate(only: [], () => {
       (renaming, inviting) = tasks.all(
         () => refusal(() => rename(firm.ann, "Cy")),
-        () => refusal(
-          () => firm.lena.send(Server.people.invite("CY", "cy@example.com", :assistant))
-        ),
+        () => refusal(() => invite_as(firm.lena, "CY", "cy@example.com")),
       )
       expect [renaming, inviting].sorted() == ["", taken]
     })

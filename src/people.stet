@@ -40,11 +40,14 @@ pub data Account {
   may_change: Bool,
 }
 
-export query list(staff: Staff) -> List<Account> {
+pub data People { accounts: List<Account>, withdrawals: Int }
+
+export query list(staff: Staff) -> People {
   // A save can come between the two reads. In this order a revision is never newer than its
   // account, though someone who has just been invited may be missing from `db`.
   db = database.state()
-  database.members().list().items.map(member => Account {
+  everyone = database.members()
+  accounts = everyone.list().items.map(member => Account {
     id: member.id,
     revision: db.people.get(member.id)?.revision else 0,
     name: db.name_of(member.id),
@@ -54,21 +57,42 @@ export query list(staff: Staff) -> List<Account> {
     is_disabled: member.disabled,
     may_change: member.id != staff.id,
   })
+
+  People { accounts, withdrawals: count_withdrawals(db, everyone) }
+}
+
+// This only ever grows, since a withdrawal removes the account and keeps the person. Inviting that
+// address again adds a new one of each.
+fn count_withdrawals(db: State, everyone: members.Members) -> Int {
+  db.people.all().keys().count(id => everyone.get(id) is none)
 }
 
 // Adds someone, and mails them a link. Until they've used it, inviting them again sends a new one.
+// Without `seen_withdrawals`, a call that came late could undo a newer withdrawal.
+//
 // Checking the mail settings needs a port, which a transaction can't use. So this returns `After`,
 // and Invitation's `save` is the transaction.
-export mutation invite(_: Staff, name: UserName, email: Text, role: Role) -> After<Invitation, ()> {
+export mutation invite(
+  _: Staff,
+  seen_withdrawals: Seen<Int>,
+  name: UserName,
+  email: Text,
+  role: Role,
+) -> After<Invitation, ()> {
   account.check_name(name)
   account_mail.check_can_send()
-  After(Invitation { name, email, role })
+  After(Invitation { seen_withdrawals, name, email, role })
 }
 
-data Invitation { name: UserName, email: Text, role: Role }
+data Invitation { seen_withdrawals: Seen<Int>, name: UserName, email: Text, role: Role }
 
 Invitation is backend.Change {
   fn save(self, staff: Staff, edit db: State, edit tx: Tx) {
+    @seen_withdrawals.check_unchanged(
+      count_withdrawals(db, tx.members),
+      message: "An invitation has been withdrawn since you saw the list of people, so this one wasn't sent. Look at the list, and send it again if you still want to.",
+    )
+
     member = password_reset.invite(edit tx, @email, members.as_staff(staff), database)
     account.check_name_is_free(db, tx, member.id, @name)
     members.set_role(edit tx, member.id, @role.rank(), members.as_staff(staff), database)

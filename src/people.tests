@@ -13,16 +13,22 @@ import ./office
 import ./steps
 import ./matter { Plan }
 
+// Sends an invitation from a screen that's up to date.
+pub fn invite_as(lawyer: TestClient, name: UserName, email: Str, role: Role = :assistant) {
+  seen = Seen.of(lawyer.send(Server.people.list()).withdrawals)
+  lawyer.send(Server.people.invite(seen, name, email, role))
+}
+
 // Returns someone whom the lawyer has invited, and their account's id.
 pub fn invited(name: Str, role: Role = :assistant) -> (TestClient, Text) {
   (lawyer, since, login) = (signed_in("lena"), checkpoint(), name.lower_ascii())
-  lawyer.send(Server.people.invite(name, "{login}@example.com", role))
+  invite_as(lawyer, name, "{login}@example.com", role: role)
   anonymous().send(Server.reset.set_password(mailed_code(name, since), "a-password"))
   (signed_in(login), id_of(lawyer, login))
 }
 
 pub fn id_of(staff: TestClient, name: Str) -> Text {
-  everyone = staff.send(Server.people.list())
+  everyone = staff.send(Server.people.list()).accounts
   copy (everyone.first_where(it => it.email == "{name}@example.com") else panic("not listed")).id
 }
 
@@ -38,7 +44,7 @@ test "the lawyer invites someone, changes their role, and ends and restores thei
     anonymous().send(Server.reset.set_password(mailed_code("ann", since), "a-password"))
 
     ann = signed_in("ann")
-    expect ann.send(Server.people.list()).size == 2
+    expect ann.send(Server.people.list()).accounts.size == 2
     office.click("Make Ann an assistant")
     office.click("Change role")
     expect ann.send(Server.people.list()) fails e and e.kind is :forbidden
@@ -55,7 +61,7 @@ test "the assistant can't invite anyone, give a role or end someone's access"
   play(() => {
     ((ann, ann_id), (_, bo_id)) = (invited("ann"), invited("bo"))
     expect not ann.open_tab("/").is_visible("Office")
-    inviting = Server.people.invite("cy", "cy@example.com", :assistant)
+    inviting = Server.people.invite(Seen.of(0), "cy", "cy@example.com", :assistant)
     expect ann.send(inviting) fails e and e.kind is :forbidden
     expect ann.send(Server.people.set_role(ann_id, Seen.of(0), :lawyer)) fails e
       and e.kind is :forbidden
@@ -130,7 +136,7 @@ test "a late request to restore someone's access doesn't undo a newer ending of 
 test "a step can wait for someone who is invited, and comes back if that's withdrawn"
     with scenarios {
   in_firm(firm => {
-    firm.lena.send(Server.people.invite("Bo", "bo@example.com", :assistant))
+    invite_as(firm.lena, "Bo", "bo@example.com")
     (id, bo_id) = (firm.open("Okafor"), id_of(firm.lena, "bo"))
     firm.replan(id, bo_id, 1)
     expect firm.next(id).owner == "Bo"
@@ -149,10 +155,9 @@ test "someone who has left isn't given a role" with scenarios {
 
 test "inviting someone who has left doesn't put them back among the owners" with scenarios {
   in_firm(firm => {
-    firm.lena.send(Server.people.invite("Bo", "bo@example.com", :assistant))
+    invite_as(firm.lena, "Bo", "bo@example.com")
     firm.lena.send(Server.people.disable(id_of(firm.lena, "bo")))
-    expect firm.lena.send(Server.people.invite("Bo", "bo@example.com", :assistant)) fails e
-      and e.kind is :invalid
+    expect invite_as(firm.lena, "Bo", "bo@example.com") fails e and e.kind is :invalid
     expect firm.lena.send(Server.office.overview()).colleagues.map(it => it.name) == ["Ann", "Lena"]
   })
 }
@@ -162,13 +167,13 @@ test "the owners stay those who have accounts, through each way of gaining or lo
     with scenarios {
   in_firm(firm => {
     for name in ["Bo", "Cy", "Di"] {
-      firm.lena.send(Server.people.invite(name, "{name.lower_ascii()}@example.com", :assistant))
+      invite_as(firm.lena, name, "{name.lower_ascii()}@example.com")
     }
 
     (bo_id, cy_id) = (id_of(firm.lena, "bo"), id_of(firm.lena, "cy"))
     firm.lena.send(Server.people.withdraw(bo_id))
     expect firm.lena.send(Server.people.enable(bo_id, Seen.of(1))) fails e and e.kind is :not_found
-    firm.lena.send(Server.people.invite("Bo", "bo@example.com", :assistant))
+    invite_as(firm.lena, "Bo", "bo@example.com")
     firm.lena.send(Server.people.disable(cy_id))
     firm.lena.send(Server.people.withdraw(cy_id))
     expect firm.lena.send(Server.people.withdraw(firm.ann_id)) fails _
@@ -253,7 +258,7 @@ test "the lawyer's last word on someone stands, unless a late request ends their
     phone.set_network(:ok)
     desk.close()
     wait(10s)
-    everyone = firm.lena.send(Server.people.list())
+    everyone = firm.lena.send(Server.people.list()).accounts
     ann = everyone.first_where(it => it.id == firm.ann_id) else panic("she's listed")
     expect Standing { has_access: not ann.is_disabled, is_lawyer: ann.role is :lawyer } == wanted
   })

@@ -4,7 +4,7 @@ import ./account
 import ./closing { Reopening }
 import ./fixtures { details, in_firm, march, plan }
 import ./matters { Opening }
-import ./people
+import ./people { invite_as }
 import ./steps
 
 with scenarios
@@ -45,8 +45,7 @@ test "no request saves a step, a label or a name that shows nothing" {
     name = account.UserName.of(blank) else return  // Its type refuses some of these already.
     expect lena.send(Server.account.rename(Edit.of("Lena", name))) fails e
       and e.message == "Enter a name."
-    expect lena.send(Server.people.invite(name, "bo@example.com", :assistant)) fails e
-      and e.message == "Enter a name."
+    expect invite_as(lena, name, "bo@example.com") fails e and e.message == "Enter a name."
   })
 }
 

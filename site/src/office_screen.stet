@@ -12,7 +12,7 @@ import ./shell { Shell }
 import ./time_zone_form { TimeZoneForm }
 
 view OfficeScreen() at "/office" in Shell {
-  live accounts = await Server.people.list()
+  live people = await Server.people.list()
   live time_zone = await Server.office.time_zone()
   live time_zones = await Server.office.time_zones()
 
@@ -22,14 +22,14 @@ view OfficeScreen() at "/office" in Shell {
     <section class="wide">
       <h2>"People"</h2>
       <ul class="list people">
-        for account in @accounts { <AccountRow account={account}/> }
+        for account in @people.accounts { <AccountRow account={account}/> }
       </ul>
       <h2>"Calendar"</h2>
       <TimeZoneForm saved={@time_zone} names={@time_zones}/>
     </section>
     <section>
       <h2>"Invite someone"</h2>
-      <InvitationForm/>
+      <InvitationForm withdrawals={@people.withdrawals}/>
     </section>
   </div>
 }
@@ -117,10 +117,11 @@ view AccessButton(account: Account) {
   }
 }
 
-view InvitationForm() {
+// A screen that shows the latest withdrawal is up to date, so this doesn't use `deciding_on`.
+view InvitationForm(withdrawals: Int) {
   <form
     on.submit={
-      await Server.people.invite(form)
+      await Server.people.invite(calls.Seen.of(withdrawals), form)
       form.reset()
       toasts.show("The invitation is on its way.", kind: :success)
     }
