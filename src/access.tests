@@ -30,11 +30,12 @@ test "only the lawyer can tell what someone's email address is" with scenarios {
   set_time_limit(5m)
   two_worlds.run(play, worlds => {
     (lena, (bo, _)) = (signed_in("lena"), invited("bo"))
+    seen = Seen.of(lena.send(Server.people.list()).withdrawals)
     _ = worlds.secretly_either(
       owner: lena,
       outsiders: [bo, anonymous()],
-      () => lena.post_call(Server.people.invite(Seen.of(0), "Ann", "ann@example.com", :assistant)),
-      () => lena.post_call(Server.people.invite(Seen.of(0), "Ann", "amy@example.com", :assistant)),
+      () => lena.post_call(Server.people.invite(seen, "Ann", "ann@example.com", :assistant)),
+      () => lena.post_call(Server.people.invite(seen, "Ann", "amy@example.com", :assistant)),
     )
 
     try_time_zone([bo, anonymous()])

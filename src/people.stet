@@ -40,7 +40,10 @@ pub data Account {
   may_change: Bool,
 }
 
-pub data People { accounts: List<Account>, withdrawals: Int }
+pub data People { accounts: List<Account>, withdrawals: Withdrawals }
+
+// This is a record so that access.tests can find it in the list, and make up an invitation.
+pub data Withdrawals { count: Int }
 
 export query list(staff: Staff) -> People {
   // A save can come between the two reads. In this order a revision is never newer than its
@@ -63,8 +66,8 @@ export query list(staff: Staff) -> People {
 
 // This only ever grows, since a withdrawal removes the account and keeps the person. Inviting that
 // address again adds a new one of each.
-fn count_withdrawals(db: State, everyone: members.Members) -> Int {
-  db.people.all().keys().count(id => everyone.get(id) is none)
+fn count_withdrawals(db: State, everyone: members.Members) -> Withdrawals {
+  Withdrawals { count: db.people.all().keys().count(id => everyone.get(id) is none) }
 }
 
 // Adds someone, and mails them a link. Until they've used it, inviting them again sends a new one.
@@ -74,7 +77,7 @@ fn count_withdrawals(db: State, everyone: members.Members) -> Int {
 // and Invitation's `save` is the transaction.
 export mutation invite(
   _: Staff,
-  seen_withdrawals: Seen<Int>,
+  seen_withdrawals: Seen<Withdrawals>,
   name: UserName,
   email: Text,
   role: Role,
@@ -84,7 +87,7 @@ export mutation invite(
   After(Invitation { seen_withdrawals, name, email, role })
 }
 
-data Invitation { seen_withdrawals: Seen<Int>, name: UserName, email: Text, role: Role }
+data Invitation { seen_withdrawals: Seen<Withdrawals>, name: UserName, email: Text, role: Role }
 
 Invitation is backend.Change {
   fn save(self, staff: Staff, edit db: State, edit tx: Tx) {

@@ -61,7 +61,8 @@ test "the assistant can't invite anyone, give a role or end someone's access"
   play(() => {
     ((ann, ann_id), (_, bo_id)) = (invited("ann"), invited("bo"))
     expect not ann.open_tab("/").is_visible("Office")
-    inviting = Server.people.invite(Seen.of(0), "cy", "cy@example.com", :assistant)
+    inviting =
+      Server.people.invite(Seen.of(Withdrawals { count: 0 }), "cy", "cy@example.com", :assistant)
     expect ann.send(inviting) fails e and e.kind is :forbidden
     expect ann.send(Server.people.set_role(ann_id, Seen.of(0), :lawyer)) fails e
       and e.kind is :forbidden

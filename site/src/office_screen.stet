@@ -5,7 +5,7 @@ import calls
 import widgets/dialog
 import widgets/toasts
 import ../../src/office
-import ../../src/people { Account }
+import ../../src/people { Account, Withdrawals }
 import ../../src/roles { Role }
 import ./layout { Field }
 import ./shell { Shell }
@@ -118,7 +118,7 @@ view AccessButton(account: Account) {
 }
 
 // A screen that shows the latest withdrawal is up to date, so this doesn't use `deciding_on`.
-view InvitationForm(withdrawals: Int) {
+view InvitationForm(withdrawals: Withdrawals) {
   <form
     on.submit={
       await Server.people.invite(calls.Seen.of(withdrawals), form)
