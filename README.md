@@ -20,7 +20,8 @@ The proofs take Stet's store and its sign-in on trust, and say nothing of a call
 
 - An open matter can't be saved with no next step or with two, since its type holds exactly one.
 - A step is only recorded as finished while it's the matter's next step, and a new one takes its place in the same save. The silence then starts on the day that it was done, which is never after today.
-- Taking back undoes the finish that named the next step. The silence's start and the step come back as they were, except that a leaver's step goes to whoever takes it back. Only finishing and taking back move the start.
+- Taking back undoes the finish that named the next step. The silence's start and the step come back as they were, except that a leaver's step goes to whoever takes it back. Only finishing, taking back and correcting "last worked on" move the start.
+- A correction only moves the start earlier, and only while the matter has no more finishes than take-backs. The indexes that count those are only tested.
 - Each new or reworded step has words that show. Telling which characters show is only tested.
 - A step keeps its number, and each new step gets one that its matter has never had.
 - A next step always belongs to someone on the office's list of people who hasn't left.
@@ -29,12 +30,12 @@ The proofs take Stet's store and its sign-in on trust, and say nothing of a call
 
 Those are about this build's changes. Of rows that an earlier one saved, a new release only tests that each matter can be read, and that its step's owner hasn't left.
 
-**Of a matter's whole life,** if each change keeps those rules (src/life.stet): its silence runs from the last finish that still stands, or else from the day that it was opened with. A step that has been finished or dropped never comes back, unless its own finish is taken back, and none comes back from before a closing.
+**Of a matter's whole life,** if each change keeps those rules (src/life.stet): its silence runs from the last finish that still stands, or else from its "last worked on" day as last corrected, which never moves later. A step that has been finished or dropped never comes back, unless its own finish is taken back, and none comes back from before a closing.
 
 **Of today's requests** (src/requests.stet):
 
 - Finishing, replanning and closing act only on the step that the request names. Taking back and reopening act only on the revision that it names.
-- A request about one matter changes no other. Replanning, closing, reopening and editing leave the silence's start alone, and editing leaves the step alone. A mutation that's added later could save a finish, so it needs such a claim of its own.
+- A request about one matter changes no other. Replanning, closing, reopening and editing leave the silence's start alone, and editing leaves the step alone. Correcting "last worked on" never moves the start later, and leaves the step and the details alone. A mutation that's added later could save a finish, so it needs such a claim of its own.
 - A finish, a take-back or a closing is accepted exactly when it's a proper one, from someone who may make it. Its save still has to pass the checks below.
 - Opening, finishing and reopening save the step that was asked for, and the first two save the start that was asked for. Opening saves its label and limit too.
 

@@ -28,7 +28,7 @@ export query of_matter(user: User, db: State, id: Text) -> History {
 
 // A finished step only comes back by the taking back of its finish, and may then be finished again.
 fn is_taken_back(db: State, id: Str, revision: Int, finish: Finish) -> Bool {
-  returns = db.history.all_with_key(it => it.taken_back, (id, finish.step.number))
+  returns = db.history.all_with_key(it => it.came_back, (id, finish.step.number))
   returns.after((id, revision)).limit(1).count() > 0
 }
 

@@ -10,6 +10,7 @@ fn is_allowed(change: Change) -> Bool {
     and change.is_recorded(entry.author_id, entry.at)
     and change.is_as_described()
     and change.keeps_silence()
+    and change.backdates_properly()
     and change.numbers_step_properly()
     and (change.takes_back_properly(_ => true) or change.takes_back_properly(_ => false))
 }
@@ -17,11 +18,22 @@ fn is_allowed(change: Change) -> Bool {
 // These are all of one matter's changes, from its opening on. `changes[i]` made revision i + 1.
 fn is_life(changes: [Change]) -> Bool {
   changes.first()?.before is none
+    and (changes.first()?.standing_finishes else 0) == 0
     and (every i in 0..changes.size { is_allowed(changes[i]) })
     and every i in 1..changes.size {
       changes[i].before == changes[i - 1].after
         and changes[i].origin == origin_of(changes, changes[i - 1].after)
+        and changes[i].standing_finishes
+          == changes[i - 1].standing_finishes + finishes_added(changes[i - 1])
     }
+}
+
+fn finishes_added(change: Change) -> Int {
+  match change.entry?.event {
+    some(:finished(_)) => 1
+    some(:taken_back(_)) => -1
+    else => 0
+  }
 }
 
 fn origin_of(changes: [Change], saved: Matter) -> Entry? {
@@ -52,12 +64,23 @@ spec fn last_worked_on(changes: [Change], at: Int) -> Date? {
     return finish.done_on
   }
 
-  if event_at(changes, 0) is some(:opened(day, _)) { day } else { none }
+  stated_day(changes, at)
+}
+
+// The "last worked on" day that the matter was opened with, or its latest correction.
+spec fn stated_day(changes: [Change], at: Int) -> Date? {
+  decreases max(at + 1, 0)
+
+  match try event_at(changes, at) {
+    :opened(day, _) | :backdated(_, day) => day
+    else => stated_day(changes, at - 1)
+  }
 }
 
 // ## What follows
 
-// No run of postponing, reassigning, editing, closing, reopening or taking back hides any silence.
+// No run of postponing, reassigning, editing, closing, reopening, backdating or taking back hides
+// any silence.
 pub proof fn silence_runs_from_last_finish(changes: [Change], at: Int) {
   require is_life(changes) and 0 <= at < changes.size
   claim last_worked_on(changes, at) == changes[at].after.silent_since
@@ -67,7 +90,48 @@ pub proof fn silence_runs_from_last_finish(changes: [Change], at: Int) {
     silence_runs_from_last_finish(changes, at - 1)
     step_is_from_last_finish(changes, at - 1)
     finish = last_finish(changes, at - 1)
+    standing_finish_fixes_stated_day(changes, at - 1)
     if finish >= 1 { silence_runs_from_last_finish(changes, finish - 1) }
+  }
+}
+
+// Not even a finish that's taken back later lets the stated day move forward.
+pub proof fn stated_day_never_moves_later(changes: [Change], at: Int) {
+  require is_life(changes) and 1 <= at < changes.size
+  claim stated_day(changes, at - 1) is some(was)
+    and stated_day(changes, at) is some(now)
+    and now.day_number() <= was.day_number()
+  decreases at
+
+  silence_runs_from_last_finish(changes, at - 1)
+  standing_finish_fixes_stated_day(changes, at - 1)
+  if at >= 2 { stated_day_never_moves_later(changes, at - 1) }
+}
+
+// The count that the rules go by is above 0 just while a finish stands.
+proof fn standing_finish_fixes_stated_day(changes: [Change], at: Int) {
+  require is_life(changes) and 0 <= at < changes.size
+
+  spec finish = last_finish(changes, at)
+  spec standing = changes[at].standing_finishes + finishes_added(changes[at])
+  claim finish != 0 and changes[at].standing_finishes >= 0
+  claim if finish < 0 {
+    standing == 0
+  } else {
+    standing == changes[finish].standing_finishes + 1
+      and standing > 0
+      and event_at(changes, finish) is some(:finished(_))
+      and stated_day(changes, at) == stated_day(changes, finish - 1)
+  }
+
+  decreases at
+
+  if at >= 1 {
+    standing_finish_fixes_stated_day(changes, at - 1)
+    if event_at(changes, at) is some(:taken_back(_)) {
+      taking_back_undoes_last_finish(changes, at)
+      standing_finish_fixes_stated_day(changes, last_finish(changes, at - 1) - 1)
+    }
   }
 }
 

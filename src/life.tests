@@ -4,7 +4,8 @@ fn record(edit changes: List<Change>, after: Matter, event: Event) {
   entry = Entry { at: march(1).start_of_day(), author_id: "ann", event }
   before = copy changes.last()?.after
   origin = if before is some(was) { origin_of(changes, was) } else { none }
-  changes.push(Change { before, after, origin, entry })
+  standing_finishes = changes.sum(finishes_added)
+  changes.push(Change { before, after, origin, entry, standing_finishes })
 }
 
 // The proofs would say nothing if no matter could meet their conditions.
@@ -13,13 +14,14 @@ test "a real matter's changes, of every kind, are a life" {
   var saved = Matter(details("Okafor"), march(1), call), changes = List<Change>()
   record(edit changes, saved, :opened(march(1), call))
   first_step = copy saved.next_step() else panic("it's open")
-  for turn in 0..6 {
+  for turn in 0..7 {
     event = match turn {
       0 => saved.finish(march(2), "", call)
       1 => saved.replan(plan("Write", "bo", march(9)))
       2 => saved.take_back(first_step, march(1))
       3 => saved.close(march(4), "")
       4 => saved.set_details(details("Brandt"))
+      5 => saved.backdate(march(0))
       else => saved.reopen(call)
     }
 

@@ -39,7 +39,8 @@ pub type Event =
   | closed(dropped: Plan, note: Note)
   | reopened(next: Plan)
   | edited(was: Details, now: Details)
-  | taken_back(Step)  // the step that came back
+  | taken_back(Step)                 // the step that came back
+  | backdated(was: Date, now: Date)  // the day that it was last worked on
 
 // The history has one entry for each of a matter's revisions.
 pub data Entry { at: Moment, author_id: Text, event: Event }
@@ -84,6 +85,15 @@ pub fn Matter.take_back(edit self, step: Step, was_silent_since: Date) -> Event 
   @status = :open(step)
   @silent_since = was_silent_since
   :taken_back(step)
+}
+
+// Corrects the day that the matter was last worked on, which can only lengthen its silence.
+pub fn Matter.backdate(edit self, day: Date) -> Event {
+  require day < @silent_since
+
+  was = replace(edit @silent_since, day)
+  @revision += 1
+  :backdated(was, day)
 }
 
 // Postpones, reassigns or rewords the next step.

@@ -57,6 +57,27 @@ fn check_label(db: State, id: Str, label: Str) {
   }
 }
 
+export mutation backdate(
+  user: User,
+  edit db: State,
+  edit tx: Tx,
+  id: Text,
+  last_worked_on: Edit<Date>,
+) -> Date {
+  viewer = access.viewer(db, user)
+  var saved = viewer.matter(db, id)
+  if db.standing_finishes(id) > 0 {
+    fail calls.invalid("A step has been finished, so the silence counts from that.")
+  }
+
+  day = last_worked_on.over(saved.silent_since)
+  if day == saved.silent_since { return day }
+  if day > saved.silent_since { fail calls.invalid("This day can only be moved earlier.") }
+  event = saved.backdate(day)
+  viewer.save(edit db, tx, id, saved, event)
+  day
+}
+
 // An open matter has `next`, and a closed one has `closed_on`.
 pub data MatterFile {
   id: Text,
@@ -66,6 +87,7 @@ pub data MatterFile {
   next: NextStep?,
   closed_on: Date?,
   may_take_back: Bool,  // the finish that named `next`
+  may_backdate: Bool,
 }
 
 export query one(user: User, db: State, now: Now, id: Text) -> MatterFile {
@@ -80,6 +102,7 @@ export query one(user: User, db: State, now: Now, id: Text) -> MatterFile {
     next: next_step.shown(db, id, saved, db.date_at(now)),
     closed_on: if saved.status is :closed(day) { day } else { none },
     may_take_back: mistake is not none,
+    may_backdate: db.standing_finishes(id) == 0,
   }
 }
 

@@ -48,6 +48,7 @@ type Request =
   | take_back
   | replan(owner: Who, due_in: Days)
   | set_limit(Limit)
+  | backdate(earlier_by: DaysAgo)
   | close_or_reopen(owner: Who, due_in: Days)
 
 type Move =
@@ -80,7 +81,7 @@ data Finished { step: Todo, place: Int }
 
 data File {
   limit: Int,
-  worked: List<Int>,  // the day that it was opened with, and then that of each finish that stands
+  worked: List<Int>,  // its "last worked on" day, and then that of each finish that stands
   step: Todo?,
   authors: List<Who>,             // one for each change
   finished: List<Finished> = [],  // those that stand, since it was last closed
@@ -150,6 +151,13 @@ fn Model.apply(edit self, by: Who, label: Label, seen: File, request: Request) -
       if not is_lawyer { return false }
       file.record(by, copy file.step)
       file.limit = limit
+    }
+    :backdate(earlier_by) => {
+      if file.worked.size > 1 { return false }
+      if earlier_by == 0 and file.since() == seen.since() { return true }
+      if earlier_by < 0 or file.since() != seen.since() { return false }
+      file.record(by, copy file.step)
+      file.worked = [file.since() - earlier_by]
     }
     :close_or_reopen(_, _) if seen.step is not none => {
       if not is_lawyer or file.step != seen.step { return false }
@@ -222,6 +230,10 @@ fn Office.post(self, by: Who, shown: MatterFile, request: Request) -> Bool {
     :set_limit(limit) => {
       change = Edit.of(shown.details, details(shown.details.label, limit: limit))
       @is_accepted(by, Server.matters.edit_details(id, change))
+    }
+    :backdate(earlier_by) => {
+      day = shown.silent_since.plus_days(-earlier_by) else panic("that's not a date")
+      @is_accepted(by, Server.matters.backdate(id, Edit.of(shown.silent_since, day)))
     }
     :close_or_reopen(owner, due_in) => {
       if step is some(seen) {

@@ -126,6 +126,21 @@ pub fn edit_details(
   matters.edit_details(user, edit db, edit tx, id, details)
 }
 
+pub fn backdate(user: User, edit db: State, edit tx: Tx, id: Text, day: Edit<Date>) -> Date {
+  claim if succeeds {
+    (old db).saved_matter(id) is some(was)
+      and db.saved_matter(id) is some(now)
+      and now.silent_since == result
+      and now.silent_since.day_number() <= was.silent_since.day_number()
+      and now.status == was.status
+      and now.details == was.details
+  }
+
+  claim if succeeds { leaves_others_alone(old db, db, id) }
+
+  matters.backdate(user, edit db, edit tx, id, day)
+}
+
 // The rules let any mutation save a finish, so they alone wouldn't stop a postponement that did.
 spec fn keeps_silence(before: State, after: State, id: Str) -> Bool {
   after.saved_matter(id)?.silent_since == before.saved_matter(id)?.silent_since

@@ -5,8 +5,14 @@ import ./matter { Entry, Matter, Plan, Step }
 import ./visible
 
 // A matter before and after a change, and the history's entry for that. `origin` is the entry that
-// named the step which was next before it.
-pub data Change { before: Matter?, after: Matter, origin: Entry?, entry: Entry? }
+// named the step which was next before it, and `standing_finishes` is from before it too.
+pub data Change {
+  before: Matter?,
+  after: Matter,
+  origin: Entry?,
+  entry: Entry?,
+  standing_finishes: Int,
+}
 
 pub fn Change.is_recorded(self, user_id: Str, now: Moment) -> Bool {
   entry = @entry else return false
@@ -32,8 +38,14 @@ pub fn Change.keeps_silence(self) -> Bool {
       finish.was_silent_since == before.silent_since and @after.silent_since == finish.done_on
     some(:taken_back(_)) =>
       @origin?.event is some(:finished(mistake)) and @after.silent_since == mistake.was_silent_since
+    some(:backdated(was, now)) => was == before.silent_since and @after.silent_since == now
     else => @after.silent_since == before.silent_since
   }
+}
+
+pub fn Change.backdates_properly(self) -> Bool {
+  some(:backdated(was, now)) = @entry?.event else return true
+  now < was and @standing_finishes <= 0
 }
 
 // Once a step is finished it's no longer the next one, so nobody can finish it again.
@@ -75,6 +87,7 @@ pub fn Change.is_as_described(self) -> Bool {
     :opened(_, _) => false
     :finished(finish) => was == finish.step and now?.plan == finish.next
     :taken_back(step) => was is not none and now == step
+    :backdated(_, _) => @after.status == before.status
     :replanned(old_plan, new_plan) => was?.plan == old_plan and now?.plan == new_plan
     :closed(dropped, _) => was?.plan == dropped and now is none
     :reopened(next) => was is none and now?.plan == next

@@ -38,14 +38,23 @@ pub MatterIndexes is store.Indexes<Text, Private<Matter>> {
 
 pub data HistoryIndexes {
   done_on: store.Index<Date>,
-  taken_back: store.Index<(Text, Int)>,  // by matter, and the number of the step that came back
+  finishes: store.Index<Text>,          // by matter
+  take_backs: store.Index<Text>,        // by matter
+  came_back: store.Index<(Text, Int)>,  // The take-backs, by matter and the number of their step.
 }
 
 pub HistoryIndexes is store.Indexes<(Text, Int), Private<Entry>> {
   fn add_keys(edit self, key: (Text, Int), stored: Private<Entry>) {
-    if stored.read_for_index(@done_on).event is :finished(finish) { @done_on.add(finish.done_on) }
-    if stored.read_for_index(@taken_back).event is :taken_back(step) {
-      @taken_back.add((key.0, step.number))
+    match stored.read_for_index(@done_on).event {
+      :finished(finish) => {
+        @done_on.add(finish.done_on)
+        @finishes.add(key.0)
+      }
+      :taken_back(step) => {
+        @take_backs.add(key.0)
+        @came_back.add((key.0, step.number))
+      }
+      else => {}
     }
   }
 }
@@ -72,6 +81,11 @@ pub fn State.date_at(self, moment: Moment) -> Date {
 }
 
 pub fn State.works_here(self, person_id: Str) -> Bool { @people.get(person_id)?.is_active == true }
+
+// Counts a matter's finishes that haven't been taken back, including any from before a closing.
+pub fn State.standing_finishes(self, id: Str) -> Int {
+  @history.count_by(it => it.finishes, id) - @history.count_by(it => it.take_backs, id)
+}
 
 pub const database = saved_state.Database<State>.new()
 
@@ -142,6 +156,13 @@ pub State is saved_state.Stored {
     silence_goes_on = all_changes(before, after, reader, it => it.keeps_silence())
     kept_silence = tx.keeps_rule("only finishing a step resets the silence", silence_goes_on)
     proved require kept_silence
+
+    lengthen_silence = all_changes(before, after, reader, it => it.backdates_properly())
+    kept_backdating = tx.keeps_rule(
+      "the day last worked on only moves earlier, while no finish stands",
+      lengthen_silence,
+    )
+    proved require kept_backdating
 
     have_next_steps = all_changes(before, after, reader, it => it.finishes_properly())
     kept_steps =
@@ -278,6 +299,7 @@ fn all_changes(before: State, after: State, reader: Reader, rule: fn(Change) -> 
       after: changed,
       origin: origin?.read(reader),
       entry: entry?.read(reader),
+      standing_finishes: before.standing_finishes(id),
     })
   })
 }

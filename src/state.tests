@@ -250,6 +250,21 @@ test "taking back a finish brings back its step, with a new owner only if that o
   expect broken_by_taking_back(db, Step { ..first_step(owner_id: bo), number: 2 }, since: 9) == rule
 }
 
+test "the day last worked on only moves earlier, while no finish stands" {
+  rule = "the day last worked on only moves earlier, while no finish stands"
+  later = Matter { ..okafor(), silent_since: march(2), revision: 2 }
+  expect broken_by(db => save(edit db, later, :backdated(march(1), march(2)))) == rule
+  expect broken_by(db => save(edit db, later, :backdated(march(1), march(0))))
+    == "only finishing a step resets the silence"
+  expect broken_by(db => save(edit db, later, :backdated(march(3), march(2))))
+    == "only finishing a step resets the silence"
+
+  var before = office_after_finish()
+  expect broken_in(before, db => change(edit db, it => it.backdate(march(0)))) == rule
+  change(edit before, it => it.take_back(first_step(), march(1)))
+  expect broken_in(before, db => change(edit db, it => it.backdate(march(0)))) == ""
+}
+
 test "no work is dated in the future" {
   (tomorrow, first) = (march(11), first_step().plan)
   var empty = State {}
@@ -263,12 +278,13 @@ test "no work is dated in the future" {
   })) == "no work is dated in the future"
 }
 
-type Kind = opened | finished | taken_back | replanned | closed | reopened | edited
+type Kind = opened | finished | taken_back | replanned | closed | reopened | edited | backdated
 
 // Makes a proper change of that kind, lets `spoil` alter what's saved, and returns the broken rule.
 fn broken_by_spoiling(kind: Kind, spoil: fn(edit Matter, edit Event)) -> Text {
   var before = office_after_finish()
   if kind is :reopened { change(edit before, it => it.close(march(10), "")) }
+  if kind is :backdated { before = office_with_one_matter() }
   if kind is :opened { before = State { people: before.people } }
   next = plan("File", ann, march(20))
   broken_in(before, role: :lawyer, db => {
@@ -286,6 +302,7 @@ fn broken_by_spoiling(kind: Kind, spoil: fn(edit Matter, edit Event)) -> Text {
       :closed => changed.close(march(10), "")
       :reopened => changed.reopen(next)
       :edited => changed.set_details(details("Brandt"))
+      :backdated => changed.backdate(march(0))
     }
 
     spoil(edit changed, edit event)
@@ -308,7 +325,7 @@ test "every kind of proper change is allowed" {
 }
 
 test "a step or a label can't be swapped under an entry that doesn't say so" {
-  for kind in [Kind.opened, :replanned, :closed, :reopened, :edited] {
+  for kind in [Kind.opened, :replanned, :closed, :reopened, :edited, :backdated] {
     expect broken_by_spoiling(kind, (changed, _) => put_step(edit changed, due: march(99)))
       == described
   }
@@ -318,7 +335,7 @@ test "a step or a label can't be swapped under an entry that doesn't say so" {
       == described
   }
 
-  for kind in [Kind.opened, :replanned, :reopened, :edited] {
+  for kind in [Kind.opened, :replanned, :reopened, :edited, :backdated] {
     expect broken_by_spoiling(kind, (changed, _) => { changed.status = :closed(march(10)) })
       == described
   }

@@ -117,10 +117,10 @@ view AccessButton(account: Account) {
   }
 }
 
-// A screen that shows the latest withdrawal is up to date, so this doesn't use `deciding_on`.
 view InvitationForm(withdrawals: Withdrawals) {
   <form
     on.submit={
+      // allow(unchecked-edit): a screen that shows the latest withdrawal is up to date.
       await Server.people.invite(calls.Seen.of(withdrawals), form)
       form.reset()
       toasts.show("The invitation is on its way.", kind: :success)

@@ -80,6 +80,10 @@ view Happening(line: Line, names: Map<Text, Text>, today: Date) {
       <p class="headline">"{line.author} took back the finishing of “{step.plan.task}”"</p>
       <small>"Next: {planned(step.plan, names, today)}"</small>
     }
+    :backdated(was, now) => {
+      <p class="headline">"{line.author} corrected the day it was last worked on"</p>
+      <small>"From {words.date(was, today)} to {words.date(now, today)}"</small>
+    }
     :closed(dropped, note) => {
       <p class="headline">"{line.author} closed the matter"</p>
       if not note.is_blank() { <p class="written">{note}</p> }
