@@ -60,6 +60,7 @@ form[aria-busy=true] .too-late { display: none }
 .standing[data-standing=on_track] { font-weight: 400; color: var(--muted-foreground) }
 :is(.outlook, .standing)[data-standing=planned_too_late] { color: var(--warning) }
 :is(.outlook, .standing)[data-standing=over_limit] { color: var(--destructive) }
+.backdate { width: fit-content; font-size: 0.875rem }
 .facts { display: grid; gap: 0.25rem }
 .facts > div { display: flex; align-items: baseline; justify-content: space-between; gap: 1rem }
 .facts dt { color: var(--muted-foreground); font-weight: 400 }

@@ -1,7 +1,8 @@
 // Correcting the day that a matter was last worked on.
 import calls { Edit, Seen }
 import tasks
-import server/scenarios { TestClient, move_clock }
+import test_tabs { css }
+import server/scenarios { TestClient, becomes_true, move_clock }
 import ./agenda
 import ./closing { Reopening }
 import ./fixtures { in_firm, march, plan }
@@ -78,5 +79,47 @@ test "a correction that races a finish counts if it came first, and outlasts the
       firm.ann.send(Server.steps.take_back(id, firm.revision(id)))
       expect (status, firm.next(id).silence.days_so_far()) is (200, 10) | (400, 0)
     })
+  })
+}
+
+// ## Through the page
+
+const correct = "Correct “last worked on”"
+
+test "the form says beforehand that the day can't go later, and the history has both days"
+    with test_tabs {
+  in_firm(firm => {
+    (id, is_closed) = (firm.open("Dunn LLC"), each(false, true))
+    if is_closed { firm.close(id) }
+    tab = firm.ann.open_tab("/matters/{id}")
+    tab.click(correct)
+    expect tab.has_text(css("dialog"), "Nobody can move it later")
+    tab.type("Last worked on", "2027-03-02")
+    tab.click("Save day")
+    expect tab.texts(css(".form-error")) == [only_earlier]
+
+    tab.type("Last worked on", "2027-02-10")
+    expect tab.is_visible("That makes 19 days of silence so far. The limit is 14.")
+    tab.click("Save day")
+    expect tab.count(css("dialog")) == 0
+    expect tab.texts(css(".timeline li:first-child div > *"))
+      == ["Ann corrected the day it was last worked on", "From Mon, Mar 1 to Wed, Feb 10"]
+    expect tab.is_visible(
+      if is_closed { "Last worked on Wed, Feb 10" } else { "Already 5 days over its limit." }
+    )
+  })
+}
+
+test "a correction isn't offered once a step is finished, and an open form says so" with test_tabs {
+  in_firm(firm => {
+    id = firm.open("Dunn LLC", since: -3)
+    tab = firm.lena.open_tab("/matters/{id}")
+    tab.click(correct)
+    tab.type("Last worked on", "2027-02-10")
+    firm.finish(id, "File")
+    expect becomes_true(5s, () => tab.has_text(css("dialog"), "A step has now been finished."))
+    expect tab.is_disabled("Save day")
+    tab.click("Cancel")
+    expect not tab.is_visible(correct)
   })
 }

@@ -6,6 +6,7 @@ import ../../src/history
 import ../../src/office { Office }
 import ../../src/matters { MatterFile }
 import ../../src/next_step { NextStep }
+import ./backdate_dialog { BackdateDialog }
 import ./closing_forms { ReopenDialog }
 import ./details_dialog { DetailsDialog }
 import ./shell { Shell }
@@ -19,6 +20,7 @@ view MatterScreen(id: Text) at "/matters/{id}" in Shell {
   live past = await Server.history.of_matter(id)
   live overview = await Server.office.overview()
   var is_editing = false
+  var is_backdating = false
   var intent: Intent? = none
 
   <title>{@file.details.label}</title>
@@ -39,11 +41,18 @@ view MatterScreen(id: Text) at "/matters/{id}" in Shell {
   if @file.next is some(next) {
     <div class="columns roomy">
       <StepCard next={next} on.act={@intent = value}/>
-      <SilenceCard next={next}/>
+      <SilenceCard next={next}>
+        if @file.may_backdate { <BackdateButton on.press={@is_backdating = true}/> }
+      </SilenceCard>
     </div>
   }
   if @file.closed_on is some(day) {
-    <ClosedCard file={@file} closed_on={day} office={@overview}/>
+    <ClosedCard file={@file} closed_on={day} office={@overview}>
+      if @file.may_backdate {
+        <p class="muted">"Last worked on {words.date(@file.silent_since, @overview.today)}"</p>
+        <BackdateButton on.press={@is_backdating = true}/>
+      }
+    </ClosedCard>
   }
   <section>
     <h2>"History"</h2>
@@ -51,6 +60,9 @@ view MatterScreen(id: Text) at "/matters/{id}" in Shell {
   </section>
   if @intent is some(intent) {
     <StepDialog intent={intent} office={@overview} on.close={@intent = none}/>
+  }
+  if @is_backdating {
+    <BackdateDialog file={@file} today={@overview.today} on.close={@is_backdating = false}/>
   }
   if @is_editing {
     <DetailsDialog
@@ -87,7 +99,11 @@ view StepCard(next: NextStep, on.act: Intent) {
   </section>
 }
 
-view SilenceCard(next: NextStep) {
+view BackdateButton(on.press) {
+  <button class="link backdate" on.click={on.press()}>"Correct “last worked on”"</button>
+}
+
+view SilenceCard(next: NextStep, children: view()) {
   live silence = next.silence
 
   <section class="card stack" id="silence">
@@ -100,15 +116,17 @@ view SilenceCard(next: NextStep) {
         <div><dt>"Last day within the limit"</dt><dd>{words.date(day, @silence.today)}</dd></div>
       }
     </dl>
+    children()
   </section>
 }
 
-view ClosedCard(file: MatterFile, closed_on: Date, office: Office) {
+view ClosedCard(file: MatterFile, closed_on: Date, office: Office, children: view()) {
   var is_reopening = false
 
   <div class="card row">
     <Icon name={icons.archive}/>
     <p>"Closed on {words.date(closed_on, office.today)}"</p>
+    children()
     if office.is_lawyer {
       <button class="end" on.click={@is_reopening = true}>"Reopen"</button>
     }

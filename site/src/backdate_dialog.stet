@@ -1,0 +1,43 @@
+// Correcting the day that a matter was last worked on.
+import editing { Draft }
+import time { Date }
+import widgets/dialog
+import ../../share/silence { Silence }
+import ../../src/matters { MatterFile }
+import ./layout { Field }
+import ./step_dialog { Buttons }
+import ./words
+
+pub view BackdateDialog(file: MatterFile, today: Date, on.close) {
+  var draft = Draft.of(file.silent_since)
+
+  <dialog.AlertDialog class="step-dialog" aria-label="Correct this day" on.close={on.close()}>
+    <h2>"When was {file.details.label} last worked on?"</h2>
+    <form
+      edits={edit @draft}
+      key={file.id}
+      on.submit={
+        await Server.matters.backdate(file.id, form)
+        on.close()
+      }
+    >
+      <p class="muted">
+        "This day can only be moved earlier. Nobody can move it later again, so check it before you save."
+      </p>
+      <Field label="Last worked on" type="date" value={edit @draft} required autofocus/>
+      <div role="status">
+        if file.may_backdate and @draft.value() is some(day) and day < file.silent_since {
+          so_far = Silence { since: day, limit: file.details.limit, due: today, today }.days_so_far()
+          <p class="alert forecast">
+            "That makes {words.days(so_far)} of silence so far. The limit is {file.details.limit}."
+          </p>
+        }
+      </div>
+      <Buttons
+        label="Save day"
+        too_late={if file.may_backdate { none } else { "A step has now been finished." }}
+        on.close={on.close()}
+      />
+    </form>
+  </dialog.AlertDialog>
+}
