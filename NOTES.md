@@ -60,5 +60,5 @@ Matters and steps:
 - Find offers ten matters at most: the one whose whole label was typed, then open ones, then closed ones.
 - A limit is 1 to 365 days. A label has up to 80 characters, a step 200, and a note or a description 2,000.
 - Days are calendar days in the office's time zone, which is UTC until the lawyer sets one.
-- The banner on Today names only what the lawyer has still to do, out of setting the time zone, inviting her assistant and entering her name. It goes when nothing is left.
+- The banner on Today names only what the lawyer has still to do, out of setting the time zone, inviting her assistant and entering her name. It goes when nothing is left. Any invitation counts, unless it was withdrawn, and any name but "Lawyer".
 - Each silence bar says in words what its solid part, its hatched part and its tick are, and the limit is written at the tick.

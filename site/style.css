@@ -72,6 +72,7 @@ form[aria-busy=true] .too-late { display: none }
 .desk p, .desk header { margin: 0 }
 .desk .empty { max-width: none; padding: 2rem 1rem; border: 1px dashed var(--border); border-radius: 0.625rem }
 .setup { max-width: none; margin-block-end: 1.5rem }
+.setup :is(p, ul, li) { margin-block: 0 }
 .desk ul:not(:has(li)) { display: none }
 .steps { display: block; margin: 0; padding: 0; list-style: none }
 .step-row { display: flex; flex-wrap: wrap; align-items: center; gap: 0.5rem; margin: 0; padding: 0.875rem 1rem }

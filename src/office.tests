@@ -1,9 +1,9 @@
 import test_tabs { css }
-import server/scenarios { move_clock }
+import server/scenarios { becomes_true, kill, move_clock, start }
 import ./account { signed_in }
 import ./fixtures { in_firm, march }
 import ./main { play }
-import ./people { invited }
+import ./people { id_of, invite_as, invited }
 import ./steps
 
 with scenarios
@@ -41,7 +41,7 @@ test "only the lawyer sets the time zone, and only to a real one" {
       and e.kind is :forbidden
     expect lena.send(Server.office.set_time_zone(Edit.of("UTC", "Mars/Olympus"))) fails e
       and e.message == "Choose a time zone from the list."
-    expect not lena.send(Server.office.overview()).has_time_zone
+    expect lena.send(Server.office.setup_left()).has(:set_time_zone)
   })
 }
 
@@ -72,6 +72,47 @@ test "an office that is in UTC can say so, and isn't asked again" with test_tabs
     tab.click("set the office's time zone")
     tab.click("Save time zone")
     tab.click("Today")
+    expect tab.texts(css(".setup a")) == ["invite your assistant", "enter your own name"]
+  })
+}
+
+test "the banner names only what's still to do, in whatever order that's done" with test_tabs {
+  links: List<Text> = ["set the office's time zone", "invite your assistant", "enter your own name"]
+  order = each([0, 1, 2], [0, 2, 1], [1, 0, 2], [1, 2, 0], [2, 0, 1], [2, 1, 0])
+  play(() => {
+    lena = signed_in("lena")
+    tab = lena.open_tab("/")
+    var left = copy links
+    expect tab.texts(css(".setup a")) == left
+    for done in order {
+      match done {
+        0 => {
+          _ = lena.send(Server.office.set_time_zone(Edit.of("UTC", "Asia/Tokyo")))
+        }
+        1 => invite_as(lena, "Ann", "ann@example.com")
+        else => {
+          _ = lena.send(Server.account.rename(Edit.of("Lawyer", "Lena")))
+        }
+      }
+
+      left.retain(it => it != links[done])
+      expect becomes_true(5s, () => tab.texts(css(".setup a")) == left)
+      expect tab.has_text(css("main"), "UTC") == left.has(links[0])
+    }
+
     expect tab.count(css(".setup")) == 0
+  })
+}
+
+test "an invitation counts though its person has left, and not if it was withdrawn" {
+  play(() => {
+    kill()
+    start(["ADMIN_EMAIL=mistyped@example.com"])
+    lena = signed_in("lena")
+    invite_as(lena, "Ann", "amn@example.com")
+    lena.send(Server.people.withdraw(id_of(lena, "amn")))
+    expect lena.send(Server.office.setup_left()).has(:invite_assistant)
+    lena.send(Server.people.disable(invited("Ann").1))
+    expect not lena.send(Server.office.setup_left()).has(:invite_assistant)
   })
 }

@@ -14,6 +14,9 @@ import ./handover
 import ./roles { Role }
 import ./state { database, Person, State }
 
+// A lawyer who's added at start-up has this name until she enters her own.
+pub const starting_name: UserName = "Lawyer"
+
 // If the role went to whoever came first, a stranger could take over a new server. A new
 // ADMIN_EMAIL adds another, for when no lawyer can sign in.
 pub fn add_first_lawyer() {
@@ -24,7 +27,7 @@ pub fn add_first_lawyer() {
     Role.lawyer.rank(),
     (draft, lawyer) => {
       if draft.tx.role < Role.lawyer.rank() { panic("this change is made as the new lawyer") }
-      draft.state.people.insert(lawyer.id, Person { name: "Lawyer" })
+      draft.state.people.insert(lawyer.id, Person { name: starting_name })
     },
   )
 }

@@ -27,7 +27,8 @@ pub view BackdateDialog(file: MatterFile, today: Date, on.close) {
       <Field label="Last worked on" type="date" value={edit @draft} required autofocus/>
       <div role="status">
         if file.may_backdate and @draft.value() is some(day) and day < file.silent_since {
-          so_far = Silence { since: day, limit: file.details.limit, due: today, today }.days_so_far()
+          so_far =
+            Silence { since: day, limit: file.details.limit, due: today, today }.days_so_far()
           <p class="alert forecast">
             "That makes {words.days(so_far)} of silence so far. The limit is {file.details.limit}."
           </p>

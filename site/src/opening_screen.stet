@@ -45,7 +45,9 @@ view OpeningScreen() at "/new" in Shell {
       />
       <Field label="Last worked on" type="date" value={edit @draft.last_worked_on} required/>
     </div>
-    <p class="hint">"Silence is counted from that day, until a step is finished. The day can be moved earlier afterwards, but never later."</p>
+    <p class="hint">
+      "Silence is counted from that day, until a step is finished. The day can be moved earlier afterwards, but never later."
+    </p>
     <hr/>
     <PlanFields
       plan={edit @draft.next}

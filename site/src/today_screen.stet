@@ -5,6 +5,7 @@ import ../../src/agenda { Agenda }
 import ../../src/history { Done }
 import ../../src/next_step { NextStep }
 import ../../src/office
+import ./setup_banner { SetupBanner }
 import ./shell { Shell }
 import ./step_dialog { Intent, StepDialog }
 import ./today_rows { QuietRow, StepRow }
@@ -26,15 +27,7 @@ view TodayScreen(edit only_mine: Bool = false) at "/" in Shell {
     </hgroup>
     <a class="button primary" href="/new"><Icon name={icons.plus}/>"Open a matter"</a>
   </header>
-  if @overview.is_lawyer and not @overview.has_time_zone {
-    <p class="alert setup">
-      <span>
-        "Days are counted in UTC until you " <a href="/office">"set the office's time zone"</a>
-        ". You can invite your assistant there too, and "
-        <a href="/account">"enter your own name"</a> "."
-      </span>
-    </p>
-  }
+  if @overview.is_lawyer { <SetupBanner/> }
   <div class="desk">
     <section id="due">
       <header>
