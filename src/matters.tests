@@ -66,10 +66,13 @@ test "the assistant opens an old file, and is warned of a step that comes too la
       "The next step comes 8 days too late.",
     ]
     expect tab.texts(css("#silence dd")) == ["Thu, Feb 25", "Sun, Mar 7"]
-    expect tab.texts(css(".silence small span")) == ["Silent 4 days", "Limit 10"]
+    expect tab.texts(css(".silence small span"))
+      == ["Limit 10 days", "Silent 4 days so far", "14 more until the next step"]
     widths =
       [".so-far", ".allowed", ".planned"].map(part => tab.attribute(css(part), "style") else "")
     expect widths == ["width: 22%;", "width: 55%;", "width: 100%;"]
+    expect tab.attribute(css(".limit i:first-child"), "style") == "flex-grow: 55;"
+    expect tab.attribute(css(".limit i:last-child"), "style") == "flex-grow: 45;"
   })
 }
 
@@ -113,7 +116,7 @@ test "the assistant corrects a label, but only the lawyer changes a limit" with 
     lena.click("Edit")
     lena.type("Longest silence, in days", "30")
     lena.click("Save matter")
-    expect lena.texts(css(".silence small span")) == ["Silent 20 days", "Limit 30"]
+    expect lena.texts(css(".silence small span")) == ["Limit 30 days", "Silent 20 days so far"]
     expect lena.texts(css(".timeline li:not(:last-child) div > *")) == [
       "Lena edited the matter",
       "Limit: from 14 to 30 days",
@@ -133,8 +136,10 @@ test "the table lists open and closed matters apart, and sorts and searches them
     tab.reload()
     expect tab.texts(css("[role=tab]")) == ["Open (2)", "Closed (1)"]
     expect tab.texts(css("tbody .row-link, tbody .date, tbody .silence span, tbody .standing")) == [
-      "Brandt", "Tomorrow", "Silent 11 days", "Limit 30", "Within limit",
-      "Okafor", "Tue, Mar 9", "Silent 9 days", "Limit 14", "Too quiet",
+      "Brandt", "Tomorrow", "Limit 30 days", "Silent 11 days so far", "1 more until the next step",
+      "Within limit",
+      "Okafor", "Tue, Mar 9", "Limit 14 days", "Silent 9 days so far", "8 more until the next step",
+      "Too quiet",
     ]
 
     tab.click("Silence")
