@@ -123,3 +123,14 @@ test "a correction isn't offered once a step is finished, and an open form says 
     expect not tab.is_visible(correct)
   })
 }
+
+test "the earliest day that can be typed is still shown" with test_tabs {
+  in_firm(firm => {
+    tab = firm.ann.open_tab("/matters/{firm.open("Dunn LLC")}")
+    tab.click(correct)
+    tab.type("Last worked on", "1000-01-01")
+    tab.click("Save day")
+    tab.click("Today")
+    expect tab.texts(css(".key-so-far")) == ["Silent 375,163 days so far"]
+  })
+}

@@ -2,6 +2,7 @@
 """Fills the built server with many years' matters, at the largest sizes that it accepts.
 
 It then races two requests to finish each step, kills the server, and reads the lists back.
+Last, it gives one matter a long run of finishes, and takes them all back.
 """
 import json
 import os
@@ -16,6 +17,7 @@ from datetime import date, timedelta
 
 MATTERS = 1500
 OPEN_MATTERS = 300
+FINISHES_IN_A_ROW = 500
 URL = os.environ["URL"]
 LOGIN = {"email": "lena@example.com", "password": "a-long-test-password"}
 
@@ -88,8 +90,25 @@ def read_back():
     assert len(call("matters/list_closed")) == MATTERS - OPEN_MATTERS
 
 
+def go_all_the_way_back():
+    office = call("office/overview")
+    matter_id = open_matter(office, MATTERS)
+    for number in range(1, FINISHES_IN_A_ROW + 1):
+        report = {"done_on": office["today"], "note": "é" * 2000, "next": plan(office, 5)}
+        call("steps/finish", id=matter_id, seen={**first_step(office), "number": number}, report=report)
+    for taken_back in range(FINISHES_IN_A_ROW):
+        call("steps/take_back", id=matter_id, revision=1 + FINISHES_IN_A_ROW + taken_back)
+
+    lines = call("history/of_matter", id=matter_id)["lines"]
+    assert sum(it["is_taken_back"] for it in lines) == FINISHES_IN_A_ROW
+    assert all(it["matter_id"] != matter_id for it in call("history/done_today"))
+    call("matters/backdate", id=matter_id, last_worked_on={"was": office["today"], "now": "0001-01-01"})
+    matter = call("matters/one", id=matter_id)
+    assert (matter["next"]["step"], matter["silent_since"]) == (first_step(office), "0001-01-01")
+
+
 with tempfile.TemporaryDirectory() as data, ThreadPoolExecutor(4) as workers:
-    for stage in [lambda: fill(workers), read_back]:
+    for stage in [lambda: fill(workers), read_back, go_all_the_way_back]:
         running = start(data)
         try:
             stage()

@@ -12,7 +12,7 @@ pub view BackdateDialog(file: MatterFile, today: Date, on.close) {
   var draft = Draft.of(file.silent_since)
 
   <dialog.AlertDialog class="step-dialog" aria-label="Correct this day" on.close={on.close()}>
-    <h2>"When was {file.details.label} last worked on?"</h2>
+    <h2>"When was “{file.details.label}” last worked on?"</h2>
     <form
       edits={edit @draft}
       key={file.id}
