@@ -184,8 +184,6 @@ pub proof fn a_number_never_comes_back(changes: [Change], ended: Int, number: In
   claim changes[at].after.revision > number
   decreases at
 
-  step_is_from_last_finish(changes, at)
-  step_is_from_last_finish(changes, ended - 1)
   step_is_from_last_finish(changes, at - 1)
   if at > ended { a_number_never_comes_back(changes, ended, number, at - 1) }
   if event_at(changes, at) is some(:taken_back(_)) {
