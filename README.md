@@ -21,7 +21,7 @@ The proofs take Stet's store and its sign-in on trust, and say nothing of a call
 - An open matter can't be saved with no next step or with two, since its type holds exactly one.
 - A step is only recorded as finished while it's the matter's next step, and a new one takes its place in the same save. The silence then starts on the day that it was done, which is never after today.
 - Taking back undoes the finish that named the next step. The silence's start and the step come back as they were, except that a leaver's step goes to whoever takes it back. Only finishing, taking back and correcting "last worked on" move the start.
-- A correction only moves the start earlier, and only while the matter has no more finishes than take-backs. The indexes that count those are only tested.
+- A correction only moves the start earlier, and only while the matter has no more finishes than take-backs. Its entry gives both days. The indexes that count those changes are only tested.
 - Each new or reworded step has words that show. Telling which characters show is only tested.
 - A step keeps its number, and each new step gets one that its matter has never had.
 - A next step always belongs to someone on the office's list of people who hasn't left.
@@ -51,7 +51,8 @@ Those are about this build's changes. Of rows that an earlier one saved, a new r
 
 ## What's only tested
 
-- Everything that the page shows, the words of each refusal, and that typing in a dialog outlasts Back, a reload, an outage and the end of a session.
+- Everything that the page shows, the words of each refusal, and that words typed in a dialog outlast Back, a reload, an outage and the end of a session.
+- That a name is free again once its invitation is withdrawn, and what the banner counts as done.
 - That a blank label or name is refused, and that a late request doesn't restore someone's access, undo a withdrawal, or change the role of someone who has accepted.
 - The order of each list, that it has no matter twice, the owner's name, the count of open matters, Done today, and which finishes the history marks as taken back.
 - The count of postponements, the day that a matter was closed, and that a note or an edit is saved as it was typed.
