@@ -4,7 +4,7 @@
 
 Each has the answer that the app gives today.
 
-- **Should a late invitation also be refused if nothing was withdrawn?** It isn't. If a stalled phone invites Dee as a lawyer, and the desk then invites her as an assistant, the phone's request makes her a lawyer, unless she has accepted by then. The list of people shows it. An invitation could be refused after any newer decision about its address.
+- **Should a late invitation also be refused after a change of role?** It isn't. If Dee's invitation as a lawyer is sent again from a phone that stalls, and the desk then presses "Make assistant", the phone's request makes her a lawyer again, unless she has accepted by then. The list of people shows it.
 
 ## Rules that always hold
 
@@ -15,6 +15,7 @@ Who may do what:
 - Nobody takes a name that looks like a colleague's.
 - The lawyer and the assistant both see every matter. Either can open one, correct its label, and finish, postpone or reassign its step, whoever owns that.
 - Only the lawyer closes a matter, reopens one, changes its limit, or takes back a finish that isn't its latest change.
+- Only the lawyer makes a deadline later, shortens its warning or strikes it out, and she has to give a reason.
 - Only the lawyer invites people, gives roles, ends someone's access, or sets the time zone.
 
 Matters and steps:
@@ -31,6 +32,13 @@ Matters and steps:
 - No matter is given a file label that another has, or that looks the same.
 - A matter is never deleted. Every change to it is in its history, as it happened and under the name of whoever made it, and the history is never rewritten.
 
+Deadlines:
+
+- A deadline stays pending until a finish that still stands has met it, or the lawyer strikes it out. Only a pending one can be changed.
+- No closed matter has a pending deadline.
+- Every pending deadline that's overdue, within its warning or before its matter's next step is on Today.
+- Adding, changing or striking out a deadline leaves the next step and the silence as they were.
+
 ## Other rules
 
 - Whoever opens a matter sets its first limit, and its "last worked on" day, which is today unless they say otherwise.
@@ -39,7 +47,7 @@ Matters and steps:
 - A reopened matter may be too quiet at once.
 - A silence of exactly the limit is acceptable. One day more is too quiet.
 - An overdue step stays among today's steps, and its matter's silence goes on growing.
-- "Mine" narrows today's steps and the next seven days'. It never hides a matter that's too quiet.
+- "Mine" narrows today's steps and the next seven days'. It never hides a deadline, or a matter that's too quiet.
 - A step can be recorded as done on an earlier day, back to the day that the matter was last worked on. Today is always allowed, even if a change of time zone has put it before that day.
 - A new date for a step is today or later. An overdue step can be reassigned and keep its date.
 - Anyone in the office can take back a finish while it's the matter's latest change. The lawyer can take back the one that named the next step whatever has come since, then the one before, and so on, but never past a closing.
@@ -47,7 +55,7 @@ Matters and steps:
 - Cancel and Escape discard what's typed in a dialog. "Close the matter instead" keeps the note, as the closing note.
 - Closing a matter drops its next step, and doesn't count that as finished. A closed matter keeps its label, and its details can still be corrected.
 - When someone's access is ended or their invitation is withdrawn, their steps go to the lawyer who did it, on the same dates. If a step of theirs is taken back later, it goes to whoever takes it back.
-- An invitation is refused, with the reason and no mail, if any invitation has been withdrawn since the sender's screen last showed the list of people.
+- An invitation is refused, with the reason and no mail, if its address has been invited, or any invitation has been withdrawn, since the sender's screen last showed the list of people.
 - Restoring someone's access or changing their role is refused if either has been decided on since the lawyer's screen showed them. Ending it never is.
 - Someone who has left keeps their role, which can't be changed until their access is restored.
 - Someone who has only been invited can be given steps, which wait for them even after their link has expired.
@@ -56,9 +64,22 @@ Matters and steps:
 - A new name, in a renaming or an invitation, is refused if it looks like another person's, by the test for labels below. Those who've only been invited count, and so do those whose access has been ended. A withdrawn invitation frees its name.
 - Anyone may respell their own name, and an invitation may be sent again under the same one. Twins that are already saved stay until one is changed. A lawyer who's added at start-up is named "Lawyer", even if someone else is.
 - Labels that differ only in capitals, in invisible characters, or in the kind or number of their spaces are the same label. "Okafor estate" and "Okaforestate" differ. A pair that an earlier release let in stays until one is corrected.
-- A label, a step or a name that has only spaces and invisible characters is blank, and is refused.
+- A label, a step, a deadline, a required reason or a name that has only spaces and invisible characters is blank, and is refused.
 - Find offers ten matters at most: the one whose whole label was typed, then open ones, then closed ones.
-- A limit is 1 to 365 days. A label has up to 80 characters, a step 200, and a note or a description 2,000.
+- A limit is 1 to 365 days. A label has up to 80 characters, a step or a deadline 200, and a note, a reason or a description 2,000.
 - Days are calendar days in the office's time zone, which is UTC until the lawyer sets one.
 - The banner on Today names only what the lawyer has still to do, out of setting the time zone, inviting her assistant and entering her name. It goes when nothing is left. Any invitation counts, unless it was withdrawn, and any name but "Lawyer".
 - Each silence bar says in words what its solid part, its hatched part and its tick are, and the limit is written at the tick.
+
+Deadlines:
+
+- An open matter may have any number. Each has words, any date, and a warning of 0 to 365 days, 14 by default. It has no owner, and is overdue from the day after its date.
+- Anyone in the office may add one, reword it, move it earlier or lengthen its warning, and may give a reason for a change. A request that also does what only the lawyer may is refused whole.
+- Adding, changing or striking one out is a change to the matter, so the assistant can't then take back an earlier finish. The history gives what it was, what it became and any reason. Saving one unchanged records nothing.
+- The finish form lists the pending ones, none ticked. Those ticked are met on the "Done on" day, and met late if that's after their date. The finish's entry names them.
+- Taking a finish back makes those that it met pending again, which the confirmation says, and undoes nothing else about deadlines. Nothing brings back one that was struck out.
+- A request to change, strike out or meet a deadline is refused whole if that has been changed, met or struck out since the screen showed it, even if it has since been put back as it was. For a tick, that's since it was ticked. What was typed is kept, and the next press goes by what the form then shows.
+- A form warns if its step is dated after a pending deadline that it isn't meeting, and names the earliest. The step is still saved.
+- A closing that's refused names the earliest pending deadline.
+- Today and the Deadlines screen list the earliest first, then by label as the steps are, then in the order of adding. A row says so whenever it's before its matter's next step. With none on Today, neither the list nor its count is shown.
+- A matter's screen has its pending ones, and then those met or struck out, each earliest first.
