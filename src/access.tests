@@ -34,8 +34,8 @@ test "only the lawyer can tell what someone's email address is" with scenarios {
     _ = worlds.secretly_either(
       owner: lena,
       outsiders: [bo, anonymous()],
-      () => lena.post_call(Server.people.invite(seen, "Ann", "ann@example.com", :assistant)),
-      () => lena.post_call(Server.people.invite(seen, "Ann", "amy@example.com", :assistant)),
+      () => lena.post_call(Server.people.invite(seen, 1, "Ann", "ann@example.com", :assistant)),
+      () => lena.post_call(Server.people.invite(seen, 1, "Ann", "amy@example.com", :assistant)),
     )
 
     try_time_zone([bo, anonymous()])

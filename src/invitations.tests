@@ -1,8 +1,14 @@
 // Invitations that arrive late.
+import calls { Seen }
+import tasks
 import test_tabs { BrowserTab, css }
-import server/scenarios { checkpoint, wait }
+import server/scenarios { anonymous, checkpoint, wait }
+import ./account { mailed_code, signed_in }
 import ./fixtures { in_firm }
 import ./office
+import ./people { invite_as }
+import ./roles { Role }
+import ./reset
 
 with scenarios, test_tabs
 
@@ -20,6 +26,7 @@ fn withdraw(tab: BrowserTab, name: Str) {
 }
 
 const too_late = "An invitation has been withdrawn since you saw the list of people, so this one wasn't sent. Look at the list, and send it again if you still want to."
+const overtaken = "That address has been invited since you saw the list of people, so this invitation wasn't sent. Look at the list, and send it again if you still want to."
 
 test "a late invitation doesn't undo a withdrawal, and a new one goes through" {
   in_firm(firm => {
@@ -39,6 +46,62 @@ test "a late invitation doesn't undo a withdrawal, and a new one goes through" {
     wait(20s)
     expect desk.is_visible("Withdraw Dee's invitation")
     expect since.outgoing_calls("MAIL dee@example.com").size == 1
+  })
+}
+
+test "a late invitation doesn't undo a newer one to its address, and others go through" {
+  in_firm(firm => {
+    phone = firm.lena.open_tab("/office", browser: "phone")
+    tablet = firm.lena.open_tab("/office", browser: "tablet")
+    phone.set_network(:late_request(20s), only: "/_calls/people/invite")
+    tablet.set_network(:late_request(20s), only: "/_calls/people/invite")
+    phone.type("Their role", "lawyer")
+    invite(phone, "Dee")
+    invite(tablet, "Eve")
+    desk = firm.lena.open_tab("/office")
+    invite(desk, "Dee")
+    wait(5s)
+    since = checkpoint()
+    wait(40s)
+    expect phone.has_text(css(".form-error"), overtaken)
+    expect since.outgoing_calls("MAIL dee@example.com").is_empty()
+    expect desk.is_visible("Assistant · dee@example.com")
+    expect desk.is_visible("Assistant · eve@example.com")
+
+    invite(desk, "Dee")
+    wait(20s)
+    expect since.outgoing_calls("MAIL dee@example.com").size == 1
+  })
+}
+
+const anns_invitation = 1
+
+test "a late invitation is refused however its address is spelled, and the newer link still works" {
+  in_firm(firm => {
+    (seen, since) = (Seen.of(firm.lena.send(Server.people.list()).withdrawals), checkpoint())
+    invite_as(firm.lena, "Dee", "dee@example.com")
+    code = mailed_code("dee", since)
+    expect firm.lena.send(
+      Server.people.invite(seen, anns_invitation, "Di", "DEE@Example.com", :lawyer)
+    ) fails e and e.message == overtaken
+    anonymous().send(Server.reset.set_password(code, "a-password"))
+    expect signed_in("dee").send(Server.account.me()).role == :assistant
+  })
+}
+
+test "of two invitations to one address at once, one is sent, and gives the role" {
+  in_firm(firm => {
+    seen = Seen.of(firm.lena.send(Server.people.list()).withdrawals)
+    simulate(only: [], () => {
+      were_sent = tasks.map_index(2, i => {
+        inviting =
+          Server.people.invite(seen, anns_invitation, "Dee", "dee@example.com", Role.all[i])
+        firm.lena.post_call(inviting).status() == 200
+      })
+
+      dee = firm.lena.send(Server.people.list()).accounts.first_where(it => it.name == "Dee")
+      expect were_sent == Role.all.map(it => dee?.role == it) and were_sent.has(true)
+    })
   })
 }
 
@@ -66,21 +129,22 @@ const runs: List<List<Text>> = [
   ["Dee", "Dee", "Dee"],
 ]
 
-test "an invitation goes through exactly when none was withdrawn since its screen showed the list" {
+test "an invitation goes through unless its screen has missed a withdrawal, or one to its address" {
   set_time_limit(5m)
   (earlier, later) = (runs[each(0..4)], runs[each(0..runs.size)])
   in_firm(firm => {
     (desk, phone) = (firm.lena.open_tab("/office"), firm.lena.open_tab("/office", browser: "phone"))
-    var listed = Set<Text>(), is_overtaken = false
+    var listed = Set<Text>(), was_withdrawn = false
     for name in earlier { _ = switch(desk, edit listed, name) }
 
     wait(5s)
     phone.set_network(:offline)
     invite(phone, "Dee")
     for name in later {
-      if switch(desk, edit listed, name) { is_overtaken = true }
+      if switch(desk, edit listed, name) { was_withdrawn = true }
     }
 
+    is_overtaken = was_withdrawn or later.has("Dee")
     wait(5s)
     desk.close()
     since = checkpoint()
@@ -89,7 +153,8 @@ test "an invitation goes through exactly when none was withdrawn since its scree
     colleagues = firm.lena.send(Server.office.overview()).colleagues
     expect colleagues.any(it => it.name == "Dee") == (listed.has("Dee") or not is_overtaken)
     expect since.outgoing_calls("MAIL dee@example.com").size == if is_overtaken { 0 } else { 1 }
-    expect phone.is_visible(too_late) == is_overtaken
+    expect phone.is_visible(too_late) == was_withdrawn
+    expect phone.is_visible(overtaken) == (is_overtaken and not was_withdrawn)
 
     // The phone has caught up by now, and still has what was typed.
     if is_overtaken { phone.click("Invite") }

@@ -43,7 +43,7 @@ pub data Account {
   may_change: Bool,
 }
 
-pub data People { accounts: List<Account>, withdrawals: Withdrawals }
+pub data People { accounts: List<Account>, withdrawals: Withdrawals, last_invitation: Int }
 
 // This is a record so that access.tests can find it in the list, and make up an invitation.
 pub data Withdrawals { count: Int }
@@ -64,8 +64,11 @@ export query list(staff: Staff) -> People {
     may_change: member.id != staff.id,
   })
 
-  People { accounts, withdrawals: count_withdrawals(db, everyone) }
+  withdrawals = count_withdrawals(db, everyone)
+  People { accounts, withdrawals, last_invitation: last_invitation(db) }
 }
+
+fn last_invitation(db: State) -> Int { db.people.all().values().map(it => it.invitation).max() else 0 }
 
 // This only ever grows, since a withdrawal removes the account and keeps the person. Inviting that
 // address again adds a new one of each.
@@ -74,23 +77,25 @@ fn count_withdrawals(db: State, everyone: members.Members) -> Withdrawals {
 }
 
 // Adds someone, and mails them a link. Until they've used it, inviting them again sends a new one.
-// Without `seen_withdrawals`, a call that came late could undo a newer withdrawal.
+// Without `seen_withdrawals`, a call that came late could undo a newer withdrawal, and without
+// `last_seen`, a newer invitation.
 //
 // Checking the mail settings needs a port, which a transaction can't use. So this returns `After`,
 // and Invitation's `save` is the transaction.
 export mutation invite(
   _: Staff,
   seen_withdrawals: Seen<Withdrawals>,
+  last_seen: Int,
   name: UserName,
   email: Text,
   role: Role,
 ) -> After<Invitation, ()> {
   account.check_name(name)
   account_mail.check_can_send()
-  After(Invitation { seen_withdrawals, name, email, role })
+  After(Invitation { seen_withdrawals, last_seen, name, email, role })
 }
 
-data Invitation { seen_withdrawals: Seen<Withdrawals>, name: UserName, email: Text, role: Role }
+data Invitation { seen_withdrawals: Seen<Withdrawals>, last_seen: Int, name: UserName, email: Text, role: Role }
 
 Invitation is backend.Change {
   fn save(self, staff: Staff, edit db: State, edit tx: Tx) {
@@ -99,11 +104,18 @@ Invitation is backend.Change {
       message: "An invitation has been withdrawn since you saw the list of people, so this one wasn't sent. Look at the list, and send it again if you still want to.",
     )
 
+    // This finds whose address it is, however it's spelled. A refusal undoes it, mail and all.
     member = password_reset.invite(edit tx, @email, members.as_staff(staff), database)
+    if db.people.get(member.id) is some(invited) and invited.invitation > @last_seen {
+      fail calls.invalid(
+        "That address has been invited since you saw the list of people, so this invitation wasn't sent. Look at the list, and send it again if you still want to.",
+      )
+    }
+
     account.check_name_is_free(db, tx, member.id, @name)
     members.set_role(edit tx, member.id, @role.rank(), members.as_staff(staff), database)
     revision = if db.people.get(member.id) is some(invited) { invited.revision + 1 } else { 0 }
-    db.people.put(member.id, Person { name: @name, revision })
+    db.people.put(member.id, Person { name: @name, revision, invitation: last_invitation(db) + 1 })
   }
 }
 

@@ -15,8 +15,8 @@ import ./matter { Plan }
 
 // Sends an invitation from a screen that's up to date.
 pub fn invite_as(lawyer: TestClient, name: UserName, email: Str, role: Role = :assistant) {
-  seen = Seen.of(lawyer.send(Server.people.list()).withdrawals)
-  lawyer.send(Server.people.invite(seen, name, email, role))
+  People { withdrawals, last_invitation: last_seen, .. } = lawyer.send(Server.people.list())
+  lawyer.send(Server.people.invite(Seen.of(withdrawals), last_seen, name, email, role))
 }
 
 // Returns someone whom the lawyer has invited, and their account's id.
@@ -62,7 +62,7 @@ test "the assistant can't invite anyone, give a role or end someone's access"
     ((ann, ann_id), (_, bo_id)) = (invited("ann"), invited("bo"))
     expect not ann.open_tab("/").is_visible("Office")
     inviting =
-      Server.people.invite(Seen.of(Withdrawals { count: 0 }), "cy", "cy@example.com", :assistant)
+      Server.people.invite(Seen.of(Withdrawals { count: 0 }), 2, "cy", "cy@example.com", :assistant)
     expect ann.send(inviting) fails e and e.kind is :forbidden
     expect ann.send(Server.people.set_role(ann_id, Seen.of(0), :lawyer)) fails e
       and e.kind is :forbidden

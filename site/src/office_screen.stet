@@ -29,7 +29,7 @@ view OfficeScreen() at "/office" in Shell {
     </section>
     <section>
       <h2>"Invite someone"</h2>
-      <InvitationForm withdrawals={@people.withdrawals}/>
+      <InvitationForm withdrawals={@people.withdrawals} last_invitation={@people.last_invitation}/>
     </section>
   </div>
 }
@@ -117,11 +117,11 @@ view AccessButton(account: Account) {
   }
 }
 
-view InvitationForm(withdrawals: Withdrawals) {
+view InvitationForm(withdrawals: Withdrawals, last_invitation: Int) {
   <form
     on.submit={
       // allow(unchecked-edit): a screen that shows the latest withdrawal is up to date.
-      await Server.people.invite(calls.Seen.of(withdrawals), form)
+      await Server.people.invite(calls.Seen.of(withdrawals), last_invitation, form)
       form.reset()
       toasts.show("The invitation is on its way.", kind: :success)
     }
