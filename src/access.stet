@@ -28,6 +28,8 @@ pub table Power | refusal: Str {
   reopen        | "Only the lawyer can reopen a matter."
   change_limit  | "Only the lawyer can change a matter's limit."
   reach_back    | "Only the lawyer can take back a finish once something else has changed."
+  ease_deadline | "Only the lawyer can move a deadline later or shorten its warning."
+  strike_out    | "Only the lawyer can strike out a deadline."
 }
 
 pub fn Viewer.permit(self, power: Power) {

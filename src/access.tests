@@ -3,7 +3,8 @@ import server/access_test { Customer }
 import server/scenarios { TestClient, anonymous }
 import server/two_worlds
 import ./account { signed_in }
-import ./fixtures { details, march, plan }
+import ./deadlines
+import ./fixtures { details, march, plan, terms }
 import ./main { play }
 import ./matters { Opening }
 import ./office
@@ -17,6 +18,7 @@ test "each route keeps to the people that it's for" with scenarios {
     :shared("/_calls/account/is_server_new"),
     :shared("/_calls/reset/*"),
     :shared("/_calls/agenda/*"),
+    :shared("/_calls/deadlines/* except /_calls/deadlines/strike_out"),
     :shared("/_calls/history/*"),
     :shared("/_calls/matters/*"),
     :shared("/_calls/steps/*"),
@@ -77,6 +79,8 @@ fn set_up_users(name: Str) -> Customer {
   expect signed_out.post("/_calls/sign_out", "").status() == 204
   (lena, (leaver, leaver_id)) = (signed_in("lena"), invited("left-{name}", :lawyer))
   _ = assistant.send(opening("Estate of {name}", leaver_id))
+  suit = assistant.send(opening("Suit of {name}", leaver_id))
+  assistant.send(Server.deadlines.add(suit, terms("Trial of {name}", 10)))
   lena.send(Server.people.disable(leaver_id))
   invite_as(lena, "Temp", "temp-{name}@example.com")
   lena.send(Server.people.withdraw(id_of(lena, "temp-{name}")))
@@ -85,6 +89,7 @@ fn set_up_users(name: Str) -> Customer {
     staff: [copy lena],
     staff_only: [
       "/_calls/closing/*",
+      "/_calls/deadlines/strike_out",
       "/_calls/people/*",
       "/_calls/office/* except /_calls/office/overview",
     ],

@@ -20,6 +20,12 @@ export mutation close(
   viewer.permit(:close)
   var saved = viewer.matter(db, id)
   seen.check_unchanged(steps.current_step(db, viewer, id, saved, seen.value.number))
+  if saved.pending_deadlines().first() is some(earliest) {
+    fail calls.invalid(
+      "“{earliest.terms.words}” is still pending. Every deadline has to be met or struck out before the matter is closed.",
+    )
+  }
+
   event = saved.close(db.date_at(tx.now), note)
   viewer.save(edit db, tx, id, saved, event)
 }

@@ -1,9 +1,11 @@
 // Values and scenes that many tests need.
 import calls { Edit, Seen }
 import time { Date }
-import server/scenarios { TestClient }
+import server/scenarios { TestClient, move_clock }
 import ./account { signed_in }
 import ./closing
+import ./deadline { Deadline, Outcome, Terms }
+import ./deadlines
 import ./main { play }
 import ./matter { Details, Plan }
 import ./matters { Opening }
@@ -61,4 +63,47 @@ pub fn Firm.close(self, id: Str) {
 
 pub fn Firm.next(self, id: Str) -> NextStep {
   @lena.send(Server.matters.one(id)).next else panic("that matter is closed")
+}
+
+// ## Deadlines
+
+pub fn terms(words: Str, due: Int, warning: Int = 14) -> Terms { Terms { words, due: march(due), warning } }
+
+// It's March 3, and Ann has just added a hearing on March 30. The scene is given the matter's id.
+pub fn with_hearing(scene: fn(Firm, Str)) {
+  in_firm(firm => {
+    move_clock(48h)
+    id = firm.ann.send(Server.matters.open(Opening {
+      details: details("Brandt", limit: 21),
+      last_worked_on: march(1),
+      next: plan("Draft the brief", firm.ann_id, march(15)),
+    }))
+
+    firm.add_deadline(id, "Hearing", 30)
+    scene(firm, id)
+  })
+}
+
+pub fn Firm.add_deadline(self, id: Str, words: Str, due: Int) {
+  @ann.send(Server.deadlines.add(id, Terms { words, due: march(due) }))
+}
+
+pub fn Firm.deadline(self, id: Str, words: Str) -> Deadline {
+  listed = @lena.send(Server.matters.one(id)).deadlines
+  listed.first_where(it => it.terms.words == words) else panic("there's no such deadline")
+}
+
+// The earliest deadline's is first.
+pub fn Firm.outcomes(self, id: Str) -> List<Outcome> {
+  @lena.send(Server.matters.one(id)).deadlines.map(it => it.outcome)
+}
+
+// Changes the deadline that has the same words.
+pub fn Firm.change_deadline(self, by: TestClient, id: Str, now: Terms, reason: Str = "") {
+  seen = @deadline(id, now.words)
+  _ = by.send(Server.deadlines.change(id, Seen.of(seen), Edit.of(seen.terms, now), reason))
+}
+
+pub fn Firm.strike_out(self, by: TestClient, id: Str, words: Str, reason: Str = "Settled") {
+  by.send(Server.deadlines.strike_out(id, Seen.of(@deadline(id, words)), reason))
 }

@@ -2,6 +2,7 @@
 import time { Date }
 import unicode
 import ../share/silence { Limit }
+import ./deadline { Deadline, Terms }
 
 // A form shows the message that follows each `where`.
 pub type Label = Text
@@ -26,9 +27,11 @@ pub type Status = open(Step) | closed(Date)
 
 pub data Details { label: Label, about: Note = "", limit: Limit }
 
-// `revision` counts the changes to the matter, starting at 1.
-pub data Matter { details: Details, status: Status, silent_since: Date, revision: Int }
+// `revision` counts the changes to the matter, starting at 1. Its deadlines are in the order of
+// adding, and a closed matter can't be saved with a pending one.
+pub data Matter { details: Details, status: Status, silent_since: Date, revision: Int, deadlines: List<Deadline> = [] }
   where 1 <= revision and (status is not :open(step) or step.number <= revision)
+    and (status is :open(_) or deadlines.all(it => it.outcome is not :pending))
 
 pub data Finish { step: Step, done_on: Date, note: Note, next: Plan, was_silent_since: Date }
 
@@ -41,6 +44,9 @@ pub type Event =
   | edited(was: Details, now: Details)
   | taken_back(Step)                 // the step that came back
   | backdated(was: Date, now: Date)  // the day that it was last worked on
+  | deadline_added(Terms)
+  | deadline_changed(number: Int, was: Terms, now: Terms, reason: Note)
+  | struck_out(number: Int, was: Terms, reason: Note)
 
 // The history has one entry for each of a matter's revisions.
 pub data Entry { at: Moment, author_id: Text, event: Event }
@@ -59,6 +65,10 @@ pub fn Matter.next_step(self) -> Step? {
     :open(step) => step
     :closed(_) => none
   }
+}
+
+pub fn Matter.pending_deadlines(self) -> List<Deadline> {
+  deadline.earliest_first(@deadlines.filter(it => it.outcome is :pending))
 }
 
 // ## Changes
@@ -109,7 +119,7 @@ pub fn Matter.replan(edit self, plan: Plan) -> Event {
 }
 
 pub fn Matter.close(edit self, today: Date, note: Note) -> Event {
-  require @status is :open(_)
+  require @status is :open(_) and @deadlines.all(it => it.outcome is not :pending)
 
   step = @next_step() else panic("it's open")
   @revision += 1
@@ -129,4 +139,30 @@ pub fn Matter.set_details(edit self, details: Details) -> Event {
   was = replace(edit @details, details)
   @revision += 1
   :edited(was, details)
+}
+
+pub fn Matter.add_deadline(edit self, terms: Terms) -> Event {
+  require @status is :open(_)
+
+  @revision += 1
+  @deadlines.push(Deadline { number: @deadlines.size, revision: @revision, terms, outcome: :pending })
+  :deadline_added(terms)
+}
+
+pub fn Matter.change_deadline(edit self, number: Int, terms: Terms, reason: Note) -> Event {
+  require @deadlines.get(number)?.outcome is some(:pending)
+
+  was = copy @deadlines[number]
+  @revision += 1
+  @deadlines[number] = Deadline { ..was, revision: @revision, terms }
+  :deadline_changed(number, was.terms, terms, reason)
+}
+
+pub fn Matter.strike_out(edit self, number: Int, reason: Note) -> Event {
+  require @deadlines.get(number)?.outcome is some(:pending)
+
+  was = copy @deadlines[number]
+  @revision += 1
+  @deadlines[number] = Deadline { ..was, revision: @revision, outcome: :struck_out }
+  :struck_out(number, was.terms, reason)
 }

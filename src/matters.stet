@@ -4,6 +4,7 @@ import fields
 import time { Date }
 import server/backend { Now, Tx, User }
 import ./access
+import ./deadline { Deadline }
 import ./matter { Details, Matter, Plan }
 import ./next_step { NextStep }
 import ./state { State }
@@ -86,6 +87,7 @@ pub data MatterFile {
   silent_since: Date,
   next: NextStep?,
   closed_on: Date?,
+  deadlines: List<Deadline>,  // earliest first
   may_take_back: Bool,  // the finish that named `next`
   may_backdate: Bool,
 }
@@ -101,6 +103,7 @@ export query one(user: User, db: State, now: Now, id: Text) -> MatterFile {
     silent_since: saved.silent_since,
     next: next_step.shown(db, id, saved, db.date_at(now)),
     closed_on: if saved.status is :closed(day) { day } else { none },
+    deadlines: deadline.earliest_first(saved.deadlines),
     may_take_back: mistake is not none,
     may_backdate: db.standing_finishes(id) == 0,
   }

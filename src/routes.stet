@@ -5,6 +5,7 @@ import ./account
 import ./account_mail
 import ./agenda
 import ./closing
+import ./deadlines
 import ./history
 import ./matters
 import ./office
@@ -25,6 +26,7 @@ pub fn add(edit router: backend.Router) {
   account.add_routes(edit router)
   agenda.add_routes(edit router)
   closing.add_routes(edit router)
+  deadlines.add_routes(edit router)
   history.add_routes(edit router)
   matters.add_routes(edit router)
   office.add_routes(edit router)

@@ -87,7 +87,7 @@ pub fn Change.is_as_described(self) -> Bool {
     :opened(_, _) => false
     :finished(finish) => was == finish.step and now?.plan == finish.next
     :taken_back(step) => was is not none and now == step
-    :backdated(_, _) => @after.status == before.status
+    :backdated(_, _) | :deadline_added(_) | :deadline_changed(_, _, _, _) | :struck_out(_, _, _) => @after.status == before.status
     :replanned(old_plan, new_plan) => was?.plan == old_plan and now?.plan == new_plan
     :closed(dropped, _) => was?.plan == dropped and now is none
     :reopened(next) => was is none and now?.plan == next

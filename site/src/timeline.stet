@@ -109,6 +109,26 @@ view Happening(line: Line, names: Map<Text, Text>, today: Date) {
         </small>
       }
     }
+    :deadline_added(terms) => {
+      <p class="headline">"{line.author} added the deadline “{terms.words}”"</p>
+      <small>"Due {words.date(terms.due, today)}, with a warning of {words.days(terms.warning)}."</small>
+    }
+    :deadline_changed(_, was, now, reason) => {
+      <p class="headline">"{line.author} changed the deadline “{was.words}”"</p>
+      if now.words != was.words { <small>"Now reads “{now.words}”"</small> }
+      if now.due != was.due {
+        <small>"From {words.date(was.due, today)} to {words.date(now.due, today)}"</small>
+      }
+      if now.warning != was.warning {
+        <small>"Warning: from {was.warning} to {words.days(now.warning)}"</small>
+      }
+      if not reason.is_blank() { <p class="written">"Reason: {reason}"</p> }
+    }
+    :struck_out(_, was, reason) => {
+      <p class="headline">"{line.author} struck out the deadline “{was.words}”"</p>
+      <small>"It was due {words.date(was.due, today)}."</small>
+      <p class="written">"Reason: {reason}"</p>
+    }
   }
 }
 

@@ -1,0 +1,85 @@
+// Adding a matter's deadlines, changing them and striking them out. Only a finish meets one.
+import calls { Edit, Seen }
+import server/backend { Tx, User }
+import ./access
+import ./deadline { Deadline, Terms }
+import ./matter { Matter, Note }
+import ./state { State }
+import ./visible
+
+export mutation add(user: User, edit db: State, edit tx: Tx, id: Text, terms: Terms) {
+  viewer = access.viewer(db, user)
+  var saved = viewer.matter(db, id)
+  if saved.status is :closed(_) { fail calls.invalid("This matter has been closed.") }
+  check_words(terms)
+  event = saved.add_deadline(terms)
+  viewer.save(edit db, tx, id, saved, event)
+}
+
+export mutation change(
+  user: User,
+  edit db: State,
+  edit tx: Tx,
+  id: Text,
+  seen: Seen<Deadline>,
+  terms: Edit<Terms>,
+  reason: Note,
+) -> Terms {
+  viewer = access.viewer(db, user)
+  var saved = viewer.matter(db, id)
+  check_pending(saved, seen.value)
+  was = seen.value.terms
+  now = terms.over(was)
+  if now == was { return now }
+  if now.due > was.due or now.warning < was.warning {
+    viewer.permit(:ease_deadline)
+    check_reason(reason)
+  }
+
+  check_words(now)
+  event = saved.change_deadline(seen.value.number, now, reason)
+  viewer.save(edit db, tx, id, saved, event)
+  now
+}
+
+export mutation strike_out(
+  user: User,
+  edit db: State,
+  edit tx: Tx,
+  id: Text,
+  seen: Seen<Deadline>,
+  reason: Note,
+) {
+  viewer = access.viewer(db, user)
+  viewer.permit(:strike_out)
+  var saved = viewer.matter(db, id)
+  check_pending(saved, seen.value)
+  check_reason(reason)
+  event = saved.strike_out(seen.value.number, reason)
+  viewer.save(edit db, tx, id, saved, event)
+}
+
+// Refuses unless the deadline is pending, and is still just as the screen showed it.
+pub fn check_pending(saved: Matter, seen: Deadline) {
+  claim succeeds == (saved.deadlines.get(seen.number) == seen and seen.outcome is :pending)
+
+  current = saved.deadlines.get(seen.number) else fail calls.not_found("There's no such deadline.")
+  name = "“{seen.terms.words}”"
+  match current.outcome {
+    :met(_) => fail calls.invalid("{name} has already been met.")
+    :struck_out => fail calls.invalid("{name} has been struck out.")
+    :pending => if current != seen {
+      fail calls.invalid("{name} has been changed since you saw it. Check it, and try again.")
+    }
+  }
+}
+
+fn check_words(terms: Terms) {
+  if visible.is_blank(terms.words) {
+    fail calls.invalid("Say what the deadline is.", field: "terms.words")
+  }
+}
+
+fn check_reason(reason: Str) {
+  if visible.is_blank(reason) { fail calls.invalid("Give a reason.", field: "reason") }
+}
