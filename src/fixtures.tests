@@ -44,8 +44,8 @@ pub fn Firm.open(self, label: Str, limit: Int = 14, since: Int = 1, due: Int = 1
 }
 
 // Ann finishes the matter's step, and gives herself the next one.
-pub fn Firm.finish(self, id: Str, task: Str, done_on: Int = 1, due: Int = 8) {
-  report = Report { done_on: march(done_on), next: plan(task, @ann_id, march(due)) }
+pub fn Firm.finish(self, id: Str, task: Str, done_on: Int = 1, due: Int = 8, meets: [Str] = []) {
+  report = Report { done_on: march(done_on), next: plan(task, @ann_id, march(due)), meets: meets.map(words => @deadline(id, words)) }
   @ann.send(Server.steps.finish(id, Seen.of(@next(id).step), report))
 }
 

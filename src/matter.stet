@@ -33,7 +33,8 @@ pub data Matter { details: Details, status: Status, silent_since: Date, revision
   where 1 <= revision and (status is not :open(step) or step.number <= revision)
     and (status is :open(_) or deadlines.all(it => it.outcome is not :pending))
 
-pub data Finish { step: Step, done_on: Date, note: Note, next: Plan, was_silent_since: Date }
+// `met` has the deadlines that it met, as they were until then.
+pub data Finish { step: Step, done_on: Date, note: Note, next: Plan, was_silent_since: Date, met: List<Deadline> = [] }
 
 pub type Event =
   | opened(last_worked_on: Date, first: Plan)
@@ -74,15 +75,20 @@ pub fn Matter.pending_deadlines(self) -> List<Deadline> {
 // ## Changes
 // Each returns the event to put in the history.
 
-pub fn Matter.finish(edit self, done_on: Date, note: Note, next: Plan) -> Event {
+pub fn Matter.finish(edit self, done_on: Date, note: Note, next: Plan, meets: [Deadline] = []) -> Event {
   require @status is :open(_)
   claim @next_step()?.plan == next and @silent_since == done_on
 
   step = @next_step() else panic("it's open")
-  finish = Finish { step, done_on, note, next, was_silent_since: @silent_since }
+  met = @deadlines.filter(it => meets.has(it))
+  finish = Finish { step, done_on, note, next, was_silent_since: @silent_since, met }
   @revision += 1
   @status = :open(Step { number: @revision, plan: next })
   @silent_since = done_on
+  @deadlines = @deadlines.map(it => {
+    if meets.has(it) { Deadline { ..it, revision: @revision, outcome: :met(done_on) } } else { copy it }
+  })
+
   :finished(finish)
 }
 
@@ -91,9 +97,15 @@ pub fn Matter.take_back(edit self, step: Step, was_silent_since: Date) -> Event 
   require @status is :open(_) and step.number <= @revision
   claim @next_step() == step and @silent_since == was_silent_since
 
+  finish = copy @next_step()?.number  // A step's number is the revision that named it.
   @revision += 1
   @status = :open(step)
   @silent_since = was_silent_since
+  @deadlines = @deadlines.map(it => {
+    was_met_by_it = it.outcome is :met(_) and it.revision == finish
+    if was_met_by_it { Deadline { ..it, revision: @revision, outcome: :pending } } else { copy it }
+  })
+
   :taken_back(step)
 }
 

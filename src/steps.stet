@@ -3,11 +3,14 @@ import calls { Edit, Seen }
 import time { Date }
 import server/backend { Now, Tx, User }
 import ./access { Viewer }
+import ./deadline { Deadline }
+import ./deadlines
 import ./matter { Finish, Matter, Note, Plan, Step }
 import ./next_step { NextStep }
 import ./state { State }
 
-pub data Report { done_on: Date, note: Note = "", next: Plan }
+// `meets` has the deadlines that were ticked, as the form showed them.
+pub data Report { done_on: Date, note: Note = "", next: Plan, meets: List<Deadline> = [] }
 
 // `seen` is the step that the person was looking at, so they can't finish the one after it unread.
 export mutation finish(
@@ -21,9 +24,11 @@ export mutation finish(
   (viewer, today) = (access.viewer(db, user), db.date_at(tx.now))
   var saved = viewer.matter(db, id)
   seen.check_unchanged(current_step(db, viewer, id, saved, seen.value.number))
+  for ticked in report.meets { deadlines.check_pending(saved, ticked) }
+
   check_done_on(report.done_on, saved.silent_since, today)
   next_step.check_plan(db, report.next, today)
-  event = saved.finish(report.done_on, report.note, report.next)
+  event = saved.finish(report.done_on, report.note, report.next, meets: report.meets)
   viewer.save(edit db, tx, id, saved, event)
 }
 

@@ -23,7 +23,7 @@ pub view Timeline(file: MatterFile, history: History, today: Date) {
               and file.next?.step is some(step)
               and step.number == line.revision
               and line.event is :finished(finish) {
-            <TakeBackButton file={file} finished={finish.step.plan} dropped={step.plan}/>
+            <TakeBackButton file={file} finish={finish} dropped={step.plan}/>
           }
         </div>
         <small class="day">{words.date(line.day, today)}</small>
@@ -32,7 +32,7 @@ pub view Timeline(file: MatterFile, history: History, today: Date) {
   </ol>
 }
 
-view TakeBackButton(file: MatterFile, finished: Plan, dropped: Plan) {
+view TakeBackButton(file: MatterFile, finish: Finish, dropped: Plan) {
   <button
     class="link"
     on.click={
@@ -40,7 +40,7 @@ view TakeBackButton(file: MatterFile, finished: Plan, dropped: Plan) {
       revision = copy file.revision
       if await dialog.confirm(
         "Was that step finished by mistake?",
-        detail: "“{finished.task}” becomes the next step again, and the silence is counted as it was before. The current step, “{dropped.task}”, is dropped.",
+        detail: taking_back(finish, dropped),
         accept: "Take it back",
       ) {
         await Server.steps.take_back(file.id, revision)
@@ -49,6 +49,16 @@ view TakeBackButton(file: MatterFile, finished: Plan, dropped: Plan) {
   >
     "Finished by mistake?"
   </button>
+}
+
+fn taking_back(finish: Finish, dropped: Plan) -> Text {
+  var said = "“{finish.step.plan.task}” becomes the next step again, and the silence is counted as it was before. The current step, “{dropped.task}”, is dropped."
+  if not finish.met.is_empty() {
+    names = finish.met.map(it => "“{it.terms.words}”").join(" and ")
+    said.add(" {names} will be pending again.")
+  }
+
+  said
 }
 
 view Happening(line: Line, names: Map<Text, Text>, today: Date) {
@@ -64,6 +74,11 @@ view Happening(line: Line, names: Map<Text, Text>, today: Date) {
       <p class="headline">"{line.author} finished “{finish.step.plan.task}”"</p>
       if not finish.note.is_blank() { <p class="written">{finish.note}</p> }
       <small>{when_done(finish, today)}</small>
+      for met in finish.met {
+        <small>
+          "{words.met(finish.done_on, met.terms.due)}: “{met.terms.words}”, due {words.date(met.terms.due, today)}"
+        </small>
+      }
       <small>"Next: {planned(finish.next, names, today)}"</small>
     }
     :replanned(was, now) => {

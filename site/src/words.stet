@@ -20,6 +20,8 @@ pub fn due(day: Date, today: Date) -> Text {
   }
 }
 
+pub fn met(day: Date, due_on: Date) -> Str { if day > due_on { "Met late" } else { "Met in time" } }
+
 // One sentence on where a matter stands.
 pub fn outlook(silence: Silence) -> Text {
   match silence.standing() {
