@@ -76,6 +76,7 @@ spec fn was_replanned(start: State, db: State, tx: Tx, heir: Viewer, id: Str) ->
   now.revision == was.revision + 1
     and now.silent_since == was.silent_since
     and now.details == was.details
+    and now.deadlines == was.deadlines
     and new_step.number == old_step.number
     and new_step.plan == Plan { ..old_step.plan, owner_id: heir.id }
     and entry.event == :replanned(old_step.plan, new_step.plan)

@@ -1,6 +1,7 @@
 // What any change to a matter has to obey. `State.rules` tests these after every mutation. They
 // don't call the methods in matter.stet that make the changes, so a mistake there can't pass here.
 import time { Date }
+import ./deadline { Deadline }
 import ./matter { Entry, Matter, Plan, Step }
 import ./visible
 
@@ -120,5 +121,65 @@ pub fn Change.names_next_step(self) -> Bool {
     some(:finished(finish)) => not visible.is_blank(finish.next.task)
     some(:replanned(was, now)) => now.task == was.task or not visible.is_blank(now.task)
     else => true
+  }
+}
+
+// ## Deadlines
+
+// Each deadline is as it was, unless the entry says what became of it. None is ever removed.
+pub fn Change.keeps_deadlines(self) -> Bool {
+  before = @before else return @after.deadlines.is_empty()
+  added = if @entry?.event is some(:deadline_added(_)) { 1 } else { 0 }
+  @after.deadlines.size == before.deadlines.size + added
+    and every i in 0..before.deadlines.size {
+      @after.deadlines[i] == @described_deadline(i, before.deadlines[i])
+    }
+}
+
+fn Change.described_deadline(self, position: Int, was: Deadline) -> Deadline {
+  (revision, is_pending) = (@after.revision, was.outcome is :pending)
+  match @entry?.event {
+    some(:deadline_changed(number, _, terms, _)) if is_pending and number == position =>
+      Deadline { ..was, revision, terms }
+    some(:struck_out(number, _, _)) if is_pending and number == position =>
+      Deadline { ..was, revision, outcome: :struck_out }
+    some(:finished(finish)) if is_pending and finish.met.has(was) =>
+      Deadline { ..was, revision, outcome: :met(finish.done_on) }
+    some(:taken_back(_)) if was.outcome is :met(_) and was.revision == @before?.next_step()?.number =>
+      Deadline { ..was, revision, outcome: :pending }
+    else => was
+  }
+}
+
+// Each deadline that the entry names was pending, on the terms that it gives.
+pub fn Change.names_real_deadlines(self) -> Bool {
+  before = @before else return true
+  match @entry?.event {
+    some(:deadline_added(terms)) => @after.deadlines.last()
+      == Deadline { number: before.deadlines.size, revision: @after.revision, terms, outcome: :pending }
+    some(:deadline_changed(number, was, _, _) | :struck_out(number, was, _)) =>
+      before.deadlines.get(number) is some(named) and named.terms == was and named.outcome is :pending
+    some(:finished(finish)) => finish.met.all(it => it.outcome is :pending and before.deadlines.has(it))
+    else => true
+  }
+}
+
+// This goes by the deadlines themselves, whatever the entry says.
+pub fn Change.eases_a_deadline(self) -> Bool {
+  before = @before else return false
+  any i in 0..before.deadlines.size { is_eased(before.deadlines[i], @after.deadlines.get(i)) }
+}
+
+fn is_eased(was: Deadline, kept: Deadline?) -> Bool {
+  now = kept else return true
+  now.terms.due > was.terms.due
+    or now.terms.warning < was.terms.warning
+    or (now.outcome is :struck_out and was.outcome is not :struck_out)
+}
+
+pub fn Change.explains_any_easing(self) -> Bool {
+  match @entry?.event {
+    some(:deadline_changed(_, _, _, reason) | :struck_out(_, _, reason)) if not visible.is_blank(reason) => true
+    else => not @eases_a_deadline()
   }
 }

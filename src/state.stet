@@ -198,6 +198,22 @@ pub State is saved_state.Stored {
     kept_names = tx.keeps_rule("every new step is named", are_named)
     proved require kept_names
 
+    deadlines_stay = all_changes(before, after, reader, it => it.keeps_deadlines())
+    kept_deadlines = tx.keeps_rule("a deadline only changes as the history says", deadlines_stay)
+    proved require kept_deadlines
+
+    are_real = all_changes(before, after, reader, it => it.names_real_deadlines())
+    kept_real = tx.keeps_rule("the history names only deadlines that were pending", are_real)
+    proved require kept_real
+
+    none_eased = all_changes(before, after, reader, it => not it.eases_a_deadline())
+    kept_easing = tx.keeps_rule("only the lawyer eases a deadline", is_lawyer or none_eased)
+    proved require kept_easing
+
+    are_explained = all_changes(before, after, reader, it => it.explains_any_easing())
+    kept_reasons = tx.keeps_rule("a deadline is only eased with a reason", are_explained)
+    proved require kept_reasons
+
     labels_differ = matters.all_new_values(
       before.matters,
       stored => stored.read(reader)?.details.label,

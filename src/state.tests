@@ -1,7 +1,7 @@
 // These tests break each rule in `State.rules` on purpose. The mutations never do, so nothing else
 // would notice if a rule were weakened or removed.
 import clock
-import ./fixtures { details, march, plan }
+import ./fixtures { details, march, plan, terms }
 import ./matter { Event, Finish, Step }
 
 const now = march(10).start_of_day()
@@ -398,6 +398,62 @@ test "every new step is named" {
   expect broken_in(State { people: before.people }, db => {
     save(edit db, Matter(details("Okafor"), march(1), blank), :opened(march(1), blank))
   }) == rule
+}
+
+// The hearing is pending, and the answer was met by the latest finish.
+fn office_with_deadlines() -> State {
+  var db = office_with_one_matter()
+  change(edit db, it => it.add_deadline(terms("Hearing", 30)))
+  change(edit db, it => it.add_deadline(terms("Answer", 9)))
+  meet(edit db, 1)
+  db
+}
+
+fn meet(edit db: State, number: Int) {
+  ticked = copy saved_matter(db).deadlines[number]
+  change(edit db, it => it.finish(march(9), "", plan("File", ann, march(12)), meets: [ticked]))
+}
+
+test "a deadline only changes as the history says" {
+  (rule, before) = ("a deadline only changes as the history says", office_with_deadlines())
+  expect broken_in(before, db => meet(edit db, 0)) == ""
+  expect broken_in(before, db => meet(edit db, 1)) == rule
+  slip = each(0..6)
+  expect broken_in(before, role: :lawyer, db => change(edit db, it => {
+    event = it.take_back(first_step(), march(1))
+    match slip {
+      1 => it.deadlines[0].terms.due = march(29)
+      2 => it.deadlines[0].outcome = :met(march(9))
+      3 => it.deadlines[1].outcome = :met(march(9))
+      4 => it.deadlines.clear()
+      5 => it.deadlines.push(copy it.deadlines[0])
+      else => {}
+    }
+
+    event
+  })) == if slip == 0 { "" } else { rule }
+}
+
+test "the history names only deadlines that were pending" {
+  expect broken_in(office_with_deadlines(), role: :lawyer, db => change(edit db, it => {
+    _ = it.strike_out(0, "Settled")
+    :struck_out(0, terms("Lunch", 30), "Settled")
+  })) == "the history names only deadlines that were pending"
+}
+
+fn broken_by_easing(way: Int, role: Role, reason: Str) -> Text {
+  broken_in(office_with_deadlines(), role: role, db => change(edit db, it => match way {
+    0 => it.change_deadline(0, terms("Hearing", 31), reason)
+    1 => it.change_deadline(0, terms("Hearing", 29, warning: 13), reason)
+    else => it.strike_out(0, reason)
+  }))
+}
+
+test "only the lawyer eases a deadline, and only with a reason" {
+  way = each(0..3)
+  expect broken_by_easing(way, :assistant, "Adjourned") == "only the lawyer eases a deadline"
+  expect broken_by_easing(way, :lawyer, " ") == "a deadline is only eased with a reason"
+  expect broken_by_easing(way, :lawyer, "Adjourned") == ""
 }
 
 fn open_twin(edit db: State, label: Str) {
