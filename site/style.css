@@ -99,6 +99,29 @@ form[aria-busy=true] .too-late { display: none }
   #too-quiet { grid-area: 1 / 2 / span 3 }
 }
 
+/* Deadlines */
+main > .docket { margin-block: 0 2rem; padding: 0; border: 0 }
+.docket > h2 { margin-block: 0 0.75rem; break-after: avoid }
+.deadlines { display: block; margin: 0; padding: 0; list-style: none }
+.deadlines > li { display: flex; flex-wrap: wrap; align-items: center; gap: 0.375rem 1rem; max-width: none; margin: 0; padding: 0.75rem 1rem; break-inside: avoid }
+.deadlines > li + li { border-block-start: 1px solid var(--border) }
+.deadlines .what { flex: 1 1 17rem; min-width: 0 }
+.deadlines .wording { margin: 0; font-weight: 600 }
+.deadlines small { display: block; color: var(--muted-foreground) }
+.deadlines .comes-first { font-weight: 500; color: var(--warning) }
+.deadlines .when { display: flex; flex-wrap: wrap; align-items: center; gap: 0.25rem 0.75rem }
+
+@media (width > 40rem) {
+  .deadlines .when { min-width: 14.5rem }
+  .deadlines .when .date { min-width: 6rem }
+}
+
+@media print {
+  .deadlines { border: 0; box-shadow: none; break-inside: auto }
+  .deadlines > li { padding: 0.5rem 0 }
+  .deadlines a { color: inherit; text-decoration: none }
+}
+
 /* The table of matters */
 .wraps { min-width: 11rem; white-space: normal }
 

@@ -19,6 +19,7 @@ test "each route keeps to the people that it's for" with scenarios {
     :shared("/_calls/reset/*"),
     :shared("/_calls/agenda/*"),
     :shared("/_calls/deadlines/* except /_calls/deadlines/strike_out"),
+    :shared("/_calls/docket/*"),
     :shared("/_calls/history/*"),
     :shared("/_calls/matters/*"),
     :shared("/_calls/steps/*"),

@@ -1,7 +1,8 @@
-// The day's work, and the matters that are too quiet.
+// The day's work, the deadlines that are near, and the matters that are too quiet.
 import time { Date, days_between }
 import server/backend { Now, User }
 import ./access
+import ./docket { Listing }
 import ./matter { Matter }
 import ./next_step { NextStep, has_matter }
 import ./state { State }
@@ -14,13 +15,15 @@ pub data Agenda {
   due: List<NextStep>,  // today or overdue
   coming_up: List<NextStep>,
   too_quiet: List<NextStep>,
+  deadlines: List<Listing>,
 }
 
 export query today(user: User, db: State, now: Now) -> Agenda {
   claim succeeds == db.works_here(user.id)
   claim if succeeds { is_agenda_of(result, db, db.date_at(now)) }
 
-  Agenda(next_step.all(db, access.viewer(db, user), db.date_at(now)))
+  day = db.date_at(now)
+  Agenda(next_step.all(db, access.viewer(db, user), day), day)
 }
 
 // Each list has every saved matter that belongs in it, as it was saved, and no other.
@@ -42,7 +45,7 @@ spec fn is_listed_properly(agenda: Agenda, id: Str, saved: Matter, due: Int, tod
     and has_matter(agenda.too_quiet, id) == (today > last_safe_day or due > last_safe_day)
 }
 
-fn Agenda.new(steps: [NextStep]) -> Agenda {
+fn Agenda.new(steps: [NextStep], day: Date) -> Agenda {
   claim is_permutation(result.due, steps.filter(it => days_until_due(it) <= 0))
   claim is_permutation(result.coming_up, steps.filter(it => 0 < days_until_due(it) <= days_ahead))
   claim is_permutation(result.too_quiet, steps.filter(it => it.silence.is_too_long()))
@@ -55,6 +58,7 @@ fn Agenda.new(steps: [NextStep]) -> Agenda {
     too_quiet: steps
       .filter(it => it.silence.is_too_long())
       .sorted_by(it => (days_left(it), it.label[..])),
+    deadlines: docket.listings(steps).filter(it => it.is_pressing(day)),
   }
 }
 

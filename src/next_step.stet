@@ -3,11 +3,19 @@ import calls
 import time { Date }
 import ../share/silence { Silence }
 import ./access { Viewer }
+import ./deadline { Deadline }
 import ./matter { Matter, Plan, Step }
 import ./state { State }
 import ./visible
 
-pub data NextStep { key matter_id: Text, label: Text, step: Step, owner: Text, silence: Silence }
+pub data NextStep {
+  key matter_id: Text,
+  label: Text,
+  step: Step,
+  owner: Text,
+  silence: Silence,
+  deadlines: List<Deadline>,  // the pending ones, earliest first
+}
 
 // Returns none if the matter is closed.
 pub fn shown(db: State, id: Str, saved: Matter, today: Date) -> NextStep? {
@@ -23,6 +31,7 @@ pub fn shown(db: State, id: Str, saved: Matter, today: Date) -> NextStep? {
       today,
     },
     step,
+    deadlines: saved.pending_deadlines(),
   }
 }
 
@@ -41,7 +50,7 @@ pub spec fn are_all_open(steps: [NextStep], db: State, today: Date) -> Bool {
 
 pub spec fn has_matter(steps: [NextStep], id: Str) -> Bool { steps.any(it => it.matter_id == id) }
 
-// It has its own matter's label, step, start and limit.
+// It has its own matter's label, step, start, limit and pending deadlines.
 pub spec fn is_as_saved(db: State, next: NextStep, today: Date) -> Bool {
   db.saved_matter(next.matter_id) is some(saved)
     and saved.status == :open(next.step)
@@ -50,6 +59,8 @@ pub spec fn is_as_saved(db: State, next: NextStep, today: Date) -> Bool {
     and next.silence.limit == saved.details.limit
     and next.silence.due == next.step.plan.due
     and next.silence.today == today
+    and (every it in next.deadlines { saved.deadlines.has(it) and it.outcome is :pending })
+    and every it in saved.deadlines { it.outcome is not :pending or next.deadlines.has(it) }
 }
 
 // A form that has a new step calls it `next`.

@@ -2,6 +2,7 @@
 import server/backend { Now, User }
 import ./account
 import ./agenda
+import ./docket
 import ./history
 import ./matters
 import ./office
@@ -25,6 +26,7 @@ pub fn outsider_learns_nothing(
     is_same(db, other, it => account.is_server_new(it)),
     is_same(db, other, it => account.me(user, it)),
     is_same(db, other, it => agenda.today(user, it, now)),
+    is_same(db, other, it => docket.all(user, it, now)),
     is_same(db, other, it => history.done_today(user, it, now)),
     is_same(db, other, it => history.of_matter(user, it, id)),
     is_same(db, other, it => matters.list_closed(user, it)),

@@ -6,6 +6,7 @@ import ./account_mail
 import ./agenda
 import ./closing
 import ./deadlines
+import ./docket
 import ./history
 import ./matters
 import ./office
@@ -27,6 +28,7 @@ pub fn add(edit router: backend.Router) {
   agenda.add_routes(edit router)
   closing.add_routes(edit router)
   deadlines.add_routes(edit router)
+  docket.add_routes(edit router)
   history.add_routes(edit router)
   matters.add_routes(edit router)
   office.add_routes(edit router)

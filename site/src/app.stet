@@ -3,6 +3,7 @@ import calls { CallError }
 import site
 import ./layout { Layout }
 import ./account_screen
+import ./deadlines_screen
 import ./matter_screen
 import ./matters_screen
 import ./opening_screen

@@ -26,6 +26,9 @@ pub view Shell(children: view()) in Layout {
         <a href="/matters" aria-current={if @section == "matters" { "page" }}>
           <Icon name={icons.folders}/>"Matters"
         </a>
+        <a href="/deadlines" aria-current={if @section == "deadlines" { "page" }}>
+          <Icon name={icons.calendar_clock}/>"Deadlines"
+        </a>
         if @me.role is :lawyer {
           <a href="/office" aria-current={if @section == "office" { "page" }}>
             <Icon name={icons.users}/>"Office"

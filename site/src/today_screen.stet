@@ -5,6 +5,7 @@ import ../../src/agenda { Agenda }
 import ../../src/history { Done }
 import ../../src/next_step { NextStep }
 import ../../src/office
+import ./deadline_rows { Listings }
 import ./setup_banner { SetupBanner }
 import ./shell { Shell }
 import ./step_dialog { Intent, StepDialog }
@@ -28,6 +29,12 @@ view TodayScreen(edit only_mine: Bool = false) at "/" in Shell {
     <a class="button primary" href="/new"><Icon name={icons.plus}/>"Open a matter"</a>
   </header>
   if @overview.is_lawyer { <SetupBanner/> }
+  if not @day.deadlines.is_empty() {
+    <section class="docket" id="deadlines">
+      <h2>"Deadlines"</h2>
+      <Listings listings={@day.deadlines} today={@overview.today}/>
+    </section>
+  }
   <div class="desk">
     <section id="due">
       <header>
@@ -70,6 +77,7 @@ fn summary(day: Agenda) -> Text {
   parts.push("{day.due.size - overdue} due today")
   if overdue > 0 { parts.push("{overdue} overdue") }
   parts.push("{day.too_quiet.size} too quiet")
+  if not day.deadlines.is_empty() { parts.push(day.deadlines.size.with_noun("deadline", "deadlines")) }
   parts.join(" · ")
 }
 

@@ -20,6 +20,11 @@ pub fn due(day: Date, today: Date) -> Text {
   }
 }
 
+pub fn days_left(count: Int) -> Text {
+  if count == 0 { return "Due today" }
+  if count < 0 { "{days(-count)} overdue" } else { "{days(count)} left" }
+}
+
 pub fn met(day: Date, due_on: Date) -> Str { if day > due_on { "Met late" } else { "Met in time" } }
 
 // One sentence on where a matter stands.
