@@ -107,6 +107,8 @@ main > .docket { margin-block: 0 2rem; padding: 0; border: 0 }
 .deadlines > li + li { border-block-start: 1px solid var(--border) }
 .deadlines .what { flex: 1 1 17rem; min-width: 0 }
 .deadlines .wording { margin: 0; font-weight: 600 }
+.deadlines .settled .wording { font-weight: 400; color: var(--muted-foreground) }
+.deadlines .actions { margin-inline-start: auto }
 .deadlines small { display: block; color: var(--muted-foreground) }
 .deadlines .comes-first { font-weight: 500; color: var(--warning) }
 .deadlines .when { display: flex; flex-wrap: wrap; align-items: center; gap: 0.25rem 0.75rem }

@@ -1,6 +1,7 @@
 import tasks
 import test_tabs { css }
 import server/scenarios
+import server/scenarios { wait }
 import ./closing { Reopening }
 import ./fixtures { in_firm, march, plan, terms, with_hearing }
 import ./deadlines
@@ -138,5 +139,72 @@ test "if a matter is closed just as a deadline is added, exactly one of those ha
 
       expect (statuses, firm.outcomes(id).size) is ((200, 400), 0) | ((400, 200), 1)
     })
+  })
+}
+
+// ## Through the page
+
+test "a matter's screen adds, changes and strikes out deadlines, and lists the settled ones last"
+    with test_tabs {
+  with_hearing((firm, id) => {
+    ann = firm.ann.open_tab("/matters/{id}")
+    ann.click("Add a deadline")
+    expect ann.value("Warning, in days") == "14"
+    ann.type("Deadline", "Answer due")
+    ann.type("Date", "2027-03-01")
+    ann.click("Add deadline")
+    rows = css(".wording, .deadlines .badge")
+    expect ann.texts(rows) == ["Answer due", "2 days overdue", "Hearing", "27 days left"]
+    expect not ann.is_visible("Strike out Hearing")
+
+    ann.click("Change Hearing")
+    ann.type("Deadline", "Trial")
+    ann.type("Date", "2027-03-31")
+    ann.click("Save deadline")
+    expect ann.is_visible("Only the lawyer can move a deadline later or shorten its warning.")
+    ann.type("Date", "2027-03-25")
+    ann.click("Save deadline")
+    expect ann.is_visible("Now reads “Trial”")
+
+    firm.finish(id, "File", done_on: 2, meets: ["Answer due"])
+    lena = firm.lena.open_tab("/matters/{id}")
+    lena.click("Change Trial")
+    lena.type("Date", "2027-04-20")
+    lena.click("Save deadline")
+    expect lena.texts(css(".field-error")) == ["Give a reason."]
+    lena.type("Reason", "Adjourned")
+    lena.click("Save deadline")
+    expect lena.texts(rows) == ["Trial", "48 days left", "Answer due", "Met late on Tue, Mar 2"]
+
+    lena.click("Strike out Trial")
+    lena.type("Reason", "Settled")
+    lena.click("Strike it out")
+    expect lena.texts(rows) == ["Answer due", "Met late on Tue, Mar 2", "Trial", "Struck out"]
+  })
+}
+
+test "a change that's overtaken is refused with the reason, and keeps what was typed"
+    with test_tabs {
+  with_hearing((firm, id) => {
+    tab = firm.lena.open_tab("/matters/{id}")
+    tab.click("Change Hearing")
+    tab.type("Date", "2027-04-20")
+    tab.type("Reason", "Adjourned")
+    tab.set_network(:late_request(5s), only: "/_calls/deadlines/change")
+    tab.click("Save deadline")
+    is_met = each(false, true)
+    if is_met {
+      firm.finish(id, "File", meets: ["Hearing"])
+    } else {
+      firm.change_deadline(firm.ann, id, terms("Hearing", 25))
+    }
+
+    wait(20s)
+    expect tab.has_text(
+      css(".form-error"),
+      if is_met { "has already been met" } else { "has been changed since" },
+    )
+    expect tab.value("Reason") == "Adjourned" and tab.value("Date") == "2027-04-20"
+    expect tab.is_disabled("Save deadline") == is_met and firm.revision(id) == 3
   })
 }

@@ -5,14 +5,17 @@ import ./account { sign_in_by_form }
 import ./fixtures { in_firm }
 
 // Each dialog that takes text. It's opened from the matter's screen, or else from the first one.
-table Form     | button: Str                  | field: Str {
-  finish       | "Finish"                     | "What happened (optional)"
-  finish_today | "Finish the step for Okafor" | "What happened (optional)"
-  finish_close | "Finish"                     | "What happened (optional)"
-  replan       | "Postpone or reassign"       | "Next step"
-  close        | "Close matter"               | "Closing note (optional)"
-  reopen       | "Reopen"                     | "Next step"
-  details      | "Edit"                       | "About (optional)"
+table Form      | button: Str                  | field: Str {
+  finish        | "Finish"                     | "What happened (optional)"
+  finish_today  | "Finish the step for Okafor" | "What happened (optional)"
+  finish_close  | "Finish"                     | "What happened (optional)"
+  replan        | "Postpone or reassign"       | "Next step"
+  close         | "Close matter"               | "Closing note (optional)"
+  reopen        | "Reopen"                     | "Next step"
+  details       | "Edit"                       | "About (optional)"
+  add_deadline  | "Add a deadline"             | "Deadline"
+  ease_deadline | "Change Hearing"             | "Reason"
+  strike_out    | "Strike out Hearing"         | "Reason"
 }
 
 type Mishap = back_and_forward | reload | step_is_finished | outage | session_ends
@@ -30,7 +33,7 @@ test "what's typed in any dialog outlasts any mishap" with scenarios, test_tabs 
   (form, mishap) = (Form.all[each(0..Form.all.size)], Mishap.all[each(0..Mishap.all.size)])
   in_firm(firm => {
     id = firm.open("Okafor")
-    if form is :reopen { firm.close(id) }
+    if form is :reopen { firm.close(id) } else { firm.add_deadline(id, "Hearing", 30) }
     tab = firm.lena.open_tab(if form is :reopen { "/matters?shelf=closed" } else { "/matters" })
     tab.click(if form is :finish_today { "Today" } else { "Okafor" })
     tab.click(form.button)

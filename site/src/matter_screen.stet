@@ -1,4 +1,4 @@
-// One matter, with its next step, its silence and its history.
+// One matter, with its next step, its silence, its deadlines and its history.
 import avatar { Avatar }
 import icons { Icon }
 import time { Date }
@@ -9,6 +9,7 @@ import ../../src/next_step { NextStep }
 import ./backdate_dialog { BackdateDialog }
 import ./closing_forms { ReopenDialog }
 import ./details_dialog { DetailsDialog }
+import ./matter_deadlines { MatterDeadlines }
 import ./shell { Shell }
 import ./silence_meter { SilenceMeter }
 import ./step_dialog { Intent, StepDialog }
@@ -54,6 +55,7 @@ view MatterScreen(id: Text) at "/matters/{id}" in Shell {
       }
     </ClosedCard>
   }
+  <MatterDeadlines file={@file} office={@overview}/>
   <section>
     <h2>"History"</h2>
     <Timeline file={@file} history={@past} today={@overview.today}/>
