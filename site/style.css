@@ -43,6 +43,7 @@ form > [role=status]:empty { display: none }
 .step-dialog { width: 38rem }
 .step-dialog[open] { display: grid; gap: 1.25rem; overflow-wrap: anywhere }
 .step-dialog hgroup h2 { margin-block-start: 0.375rem }
+.forecast + .after-deadline { margin-block-start: 0.5rem }
 .outcome textarea { min-height: 0 }
 .outcome { grid-template-columns: 1fr }
 @media (width > 36rem) { .outcome { grid-template-columns: 1fr 10rem } }

@@ -64,14 +64,14 @@ pub fn check_pending(saved: Matter, seen: Deadline) {
   claim succeeds == (saved.deadlines.get(seen.number) == seen and seen.outcome is :pending)
 
   current = saved.deadlines.get(seen.number) else fail calls.not_found("There's no such deadline.")
-  name = "“{seen.terms.words}”"
-  match current.outcome {
-    :met(_) => fail calls.invalid("{name} has already been met.")
-    :struck_out => fail calls.invalid("{name} has been struck out.")
-    :pending => if current != seen {
-      fail calls.invalid("{name} has been changed since you saw it. Check it, and try again.")
-    }
+  why = match current.outcome {
+    :pending if current == seen => return
+    :pending => "has been changed since you saw it. Check it, and try again."
+    :met(_) => "has already been met."
+    :struck_out => "has been struck out."
   }
+
+  fail calls.invalid("“{seen.terms.words}” {why}").with_code("deadline_changed")
 }
 
 fn check_words(terms: Terms) {

@@ -1,8 +1,8 @@
 // Meeting deadlines by finishing a step, and taking that back.
 import calls { Seen }
 import tasks
-import test_tabs { css }
-import server/scenarios { move_clock }
+import test_tabs { BrowserTab, css }
+import server/scenarios { move_clock, wait }
 import ./fixtures { in_firm, march, plan, terms, with_hearing }
 import ./steps { Report }
 
@@ -79,5 +79,80 @@ test "when both finish a step at once, only the deadline of the one who succeeds
       expect went_through[0] != went_through[1]
       expect firm.outcomes(id).map(it => it is :met(_)) == went_through
     })
+  })
+}
+
+// ## Through the page
+
+const hearing = "Hearing · Tue, Mar 30"
+const after_hearing = "That's after the deadline “Hearing”, on Tue, Mar 30."
+
+fn warnings(tab: BrowserTab) -> List<Text> { tab.texts(css(".after-deadline")) }
+
+test "postponing a step past a deadline warns of it, and is still saved" with test_tabs {
+  with_hearing((firm, id) => {
+    tab = firm.ann.open_tab("/matters/{id}")
+    tab.click("Postpone or reassign")
+    tab.type("Date", "2027-03-30")
+    expect warnings(tab).is_empty()
+    tab.type("Date", "2027-03-31")
+    expect warnings(tab) == [after_hearing]
+    tab.click("Save step")
+    expect firm.next(id).step.plan.due == march(31)
+  })
+}
+
+test "the finish form warns of the earliest deadline that isn't ticked" with test_tabs {
+  with_hearing((firm, id) => {
+    firm.add_deadline(id, "Answer due", 1)
+    (tab, answer) = (firm.ann.open_tab("/matters/{id}"), "Answer due · Mon, Mar 1")
+    tab.click("Finish")
+    expect not tab.is_checked(answer) and not tab.is_checked(hearing)
+    tab.click("Check for a reply")
+    tab.type("Date", "2027-03-31")
+    expect warnings(tab) == ["That's after the deadline “Answer due”, on Mon, Mar 1."]
+    tab.click(answer)
+    expect warnings(tab) == [after_hearing]
+    tab.click(hearing)
+    expect warnings(tab).is_empty()
+    tab.click(hearing)
+    tab.click("Finish and plan next")
+    expect firm.outcomes(id) == [:met(march(3)), :pending]
+  })
+}
+
+test "a finish is refused once if a ticked deadline has changed, before the press or after it"
+    with test_tabs {
+  (is_ticked, is_in_flight, is_struck) = (each(true, false), each(true, false), each(false, true))
+  with_hearing((firm, id) => {
+    (before, tab) = (firm.next(id), firm.ann.open_tab("/matters/{id}"))
+    tab.click("Finish")
+    tab.type("What happened (optional)", "Argued it.")
+    tab.click("Check for a reply")
+    tab.click("In a week")
+    if is_ticked { tab.click(hearing) }
+    tab.set_network(:late_request(5s), only: "/_calls/steps/finish")
+    if is_in_flight { tab.click("Finish and plan next") }
+    if is_struck {
+      firm.strike_out(firm.lena, id, "Hearing")
+    } else {
+      firm.change_deadline(firm.lena, id, terms("Hearing", 51), reason: "Adjourned")
+    }
+
+    wait(3s)
+    if not is_in_flight { tab.click("Finish and plan next") }
+    wait(20s)
+    if is_ticked {
+      why = if is_struck { "“Hearing” has been struck out." } else { "“Hearing” has been changed" }
+      expect tab.has_text(css(".form-error"), why)
+      expect (firm.next(id).step, firm.next(id).silence) == (before.step, before.silence)
+      expect tab.value("What happened (optional)") == "Argued it."
+      expect is_struck or tab.is_checked("Hearing · Tue, Apr 20")
+      tab.click("Finish and plan next")
+      wait(20s)
+    }
+
+    expect firm.next(id).step.plan.task == "Check for a reply"
+    expect (firm.outcomes(id) == [:met(march(3))]) == (is_ticked and not is_struck)
   })
 }

@@ -27,6 +27,7 @@ pub view ReplanForm(next: NextStep, office: Office, too_late: Text?, on.close) {
       office={office}
       since={next.silence.since}
       limit={next.silence.limit}
+      deadlines={next.deadlines}
     />
     <Buttons label="Save step" too_late={too_late} on.close={on.close()}/>
   </form>
