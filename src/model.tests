@@ -5,7 +5,10 @@ import server/scenarios { TestClient, kill, move_clock, start }
 import ./account { signed_in }
 import ./agenda
 import ./closing { Reopening }
-import ./fixtures { details, in_firm, march, plan }
+import ./deadline { Outcome }
+import ./deadlines
+import ./docket { Listing }
+import ./fixtures { details, in_firm, march, plan, terms }
 import ./history
 import ./matter { Plan }
 import ./matters { MatterFile, Opening }
@@ -43,8 +46,17 @@ type Hours = Int where 1 <= it <= 72
 // How many of its matter's changes the sender's screen has missed.
 type Behind = Int where 0 <= it <= 3
 
+type Warning = Int where 0 <= it <= 3
+
+// One of a matter's deadlines, counting round from the first that was added.
+type Which = Int where 0 <= it <= 3
+type Ticks = nothing | one(Which) | all_pending
+
 type Request =
-  | finish(done_ago: DaysAgo, owner: Who, due_in: Days)
+  | finish(done_ago: DaysAgo, owner: Who, due_in: Days, ticks: Ticks)
+  | add_deadline(due_in: Days, warning: Warning)
+  | change_deadline(which: Which, due_in: Days, warning: Warning, has_reason: Bool)
+  | strike_out(which: Which, has_reason: Bool)
   | take_back
   | replan(owner: Who, due_in: Days)
   | set_limit(Limit)
@@ -58,7 +70,7 @@ type Move =
   | restart
   | send(by: Who, about: Label, request: Request)
   | send_late(by: Who, about: Label, request: Request, behind: Behind)
-  | finish_and_regret(about: Label, owner: Who, meanwhile: [Meanwhile; 2])
+  | finish_and_regret(about: Label, owner: Who, ticks: Ticks, meanwhile: [Meanwhile; 2])
 
 // Chance alone seldom puts these between a finish and its taking back.
 type Meanwhile =
@@ -69,6 +81,8 @@ type Meanwhile =
   | postponed
   | edited(Limit)
   | finished_too
+  | deadline_added
+  | deadline_struck(Which)
 
 // ## The model
 // Days are counted as `march` counts them.
@@ -77,7 +91,9 @@ type Meanwhile =
 data Todo { serial: Int, owner: Who, due: Int, postponements: Int = 0 }
 
 // `place` is where its finish comes among the matter's changes, counting from 0.
-data Finished { step: Todo, place: Int }
+data Finished { step: Todo, place: Int, met: List<Int> }
+
+data Hearing { due: Int, warning: Int, outcome: Outcome = :pending, changes: Int = 0 }
 
 data File {
   limit: Int,
@@ -86,6 +102,7 @@ data File {
   authors: List<Who>,             // one for each change
   finished: List<Finished> = [],  // those that stand, since it was last closed
   taken_back: List<Int> = [],     // their places
+  hearings: List<Hearing> = [],
 }
 
 fn File.since(self) -> Int { @worked.last() else panic("it was opened") }
@@ -93,6 +110,27 @@ fn File.since(self) -> Int { @worked.last() else panic("it was opened") }
 fn File.record(edit self, by: Who, step: Todo?) {
   @step = step
   @authors.push(by)
+}
+
+fn File.settle(edit self, at: Int, outcome: Outcome) {
+  @hearings[at].outcome = outcome
+  @hearings[at].changes += 1
+}
+
+fn File.pick(self, which: Int) -> Int? {
+  if @hearings.is_empty() { none } else { which % @hearings.size }
+}
+
+fn File.ticked(self, ticks: Ticks) -> List<Int> {
+  List.filled_by(@hearings.size, i => Int(i)).filter(at => match ticks {
+    :nothing => false
+    :one(which) => @pick(which) == at
+    :all_pending => @hearings[at].outcome is :pending
+  })
+}
+
+fn File.is_pending_as_seen(self, seen: File, at: Int) -> Bool {
+  @hearings[at] == seen.hearings[at] and @hearings[at].outcome is :pending
 }
 
 // `hour` counts from the start of March 1 in UTC.
@@ -113,14 +151,41 @@ fn Model.apply(edit self, by: Who, label: Label, seen: File, request: Request) -
   var file = copy @files[Int(label)]
   serial = file.authors.size
   match request {
-    :finish(ago, owner, due_in) => {
+    :add_deadline(due_in, warning) => {
+      if file.step is none { return false }
+      file.record(by, copy file.step)
+      file.hearings.push(Hearing { due: today + due_in, warning })
+    }
+    :change_deadline(which, due_in, warning, has_reason) => {
+      at = seen.pick(which) else return false
+      if not file.is_pending_as_seen(seen, at) { return false }
+      (was, due) = (seen.hearings[at], today + due_in)
+      if due == was.due and warning == was.warning { return true }
+      if (due > was.due or warning < was.warning) and not (is_lawyer and has_reason) {
+        return false
+      }
+
+      file.record(by, copy file.step)
+      file.hearings[at] = Hearing { due, warning, changes: was.changes + 1 }
+    }
+    :strike_out(which, has_reason) => {
+      at = seen.pick(which) else return false
+      if not (is_lawyer and has_reason and file.is_pending_as_seen(seen, at)) { return false }
+      file.record(by, copy file.step)
+      file.settle(at, :struck_out)
+    }
+    :finish(ago, owner, due_in, ticks) => {
+      met = seen.ticked(ticks)
+      if not met.all(at => file.is_pending_as_seen(seen, at)) { return false }
       step = copy file.step else return false
       if file.step != seen.step { return false }
       if ago < 0 or (ago > 0 and today - ago < file.since()) { return false }
       if due_in < 0 or not @works_here(owner) { return false }
       file.record(by, Todo { serial, owner, due: today + due_in })
       file.worked.push(today - ago)
-      file.finished.push(Finished { step, place: serial })
+      for at in met { file.settle(at, :met(march(today - ago))) }
+
+      file.finished.push(Finished { step, place: serial, met })
     }
     :take_back => {
       if file != seen { return false }
@@ -131,6 +196,7 @@ fn Model.apply(edit self, by: Who, label: Label, seen: File, request: Request) -
       file.record(by, step)
       _ = file.worked.pop()
       file.taken_back.push(mistake.place)
+      for at in mistake.met { file.settle(at, :pending) }
     }
     :replan(owner, due_in) => {
       (some(step), some(was)) = (copy file.step, seen.step) else return false
@@ -161,6 +227,7 @@ fn Model.apply(edit self, by: Who, label: Label, seen: File, request: Request) -
     }
     :close_or_reopen(_, _) if seen.step is not none => {
       if not is_lawyer or file.step != seen.step { return false }
+      if file.hearings.any(it => it.outcome is :pending) { return false }
       file.record(by, none)
       file.finished.clear()
     }
@@ -212,11 +279,28 @@ fn Office.plan(self, owner: Who, due_in: Int) -> Plan {
   plan("Call", @person_ids[Int(owner)], march(@model.today() + due_in))
 }
 
-fn Office.post(self, by: Who, shown: MatterFile, request: Request) -> Bool {
+fn Office.post(self, by: Who, screen: Screen, request: Request) -> Bool {
+  Screen { file, shown } = screen
+  listed = shown.deadlines.sorted_by(it => it.number)
   (id, step) = (shown.id, shown.next?.step)
   match request {
-    :finish(ago, owner, due_in) => {
-      report = Report { done_on: march(@model.today() - ago), next: @plan(owner, due_in) }
+    :add_deadline(due_in, warning) => @is_accepted(
+      by,
+      Server.deadlines.add(id, terms("Hearing", @model.today() + due_in, warning: warning)),
+    )
+    :change_deadline(which, due_in, warning, has_reason) => {
+      at = file.pick(which) else return false
+      change =
+        Edit.of(listed[at].terms, terms("Hearing", @model.today() + due_in, warning: warning))
+      @is_accepted(by, Server.deadlines.change(id, Seen.of(listed[at]), change, reason(has_reason)))
+    }
+    :strike_out(which, has_reason) => {
+      at = file.pick(which) else return false
+      @is_accepted(by, Server.deadlines.strike_out(id, Seen.of(listed[at]), reason(has_reason)))
+    }
+    :finish(ago, owner, due_in, ticks) => {
+      meets = file.ticked(ticks).map(at => copy listed[at])
+      report = Report { done_on: march(@model.today() - ago), next: @plan(owner, due_in), meets }
       step is some(seen) and @is_accepted(by, Server.steps.finish(id, Seen.of(seen), report))
     }
     :take_back => @is_accepted(by, Server.steps.take_back(id, shown.revision))
@@ -244,6 +328,10 @@ fn Office.post(self, by: Who, shown: MatterFile, request: Request) -> Bool {
       @is_accepted(by, Server.closing.reopen(id, Seen.of(shown.revision), reopening))
     }
   }
+}
+
+fn reason(is_given: Bool) -> Text {
+  if is_given { "Adjourned" } else { "" }
 }
 
 // Makes the move in both, and expects the server to refuse just what the model does.
@@ -277,9 +365,9 @@ fn Office.play(edit self, move: Move) {
     }
     :send(by, label, request) => @send(by, label, request, 0)
     :send_late(by, label, request, behind) => @send(by, label, request, behind)
-    :finish_and_regret(label, owner, meanwhile) => {
+    :finish_and_regret(label, owner, ticks, meanwhile) => {
       was_owner = @model.files[Int(label)].step?.owner else :lena
-      @play(:send(:lena, label, :finish(0, owner, 1)))
+      @play(:send(:lena, label, :finish(0, owner, 1, ticks)))
       for happening in meanwhile {
         match happening {
           :nothing => {}
@@ -288,7 +376,9 @@ fn Office.play(edit self, move: Move) {
           :zone_changes(zone) => @play(:set_zone(:lena, zone))
           :postponed => @play(:send(owner, label, :replan(owner, 9)))
           :edited(limit) => @play(:send(:lena, label, :set_limit(limit)))
-          :finished_too => @play(:send(owner, label, :finish(0, :lena, 2)))
+          :finished_too => @play(:send(owner, label, :finish(0, :lena, 2, :all_pending)))
+          :deadline_added => @play(:send(owner, label, :add_deadline(5, 2)))
+          :deadline_struck(which) => @play(:send(:lena, label, :strike_out(which, true)))
         }
       }
 
@@ -308,7 +398,7 @@ fn Office.sign_in(edit self, who: Who) {
 fn Office.send(edit self, by: Who, label: Label, request: Request, behind: Int) {
   screens = @screens[Int(label)]
   screen = copy screens[max(0, screens.size - 1 - behind)]
-  expect @post(by, screen.shown, request) == @model.apply(by, label, screen.file, request)
+  expect @post(by, screen, request) == @model.apply(by, label, screen.file, request)
 }
 
 // ## Comparing them
@@ -342,6 +432,32 @@ fn Model.rows(self) -> List<Row> {
   })
 }
 
+data Dated { label: Text, number: Int, due: Int, warning: Int, step_due: Int }
+
+fn dated(listings: [Listing]) -> List<Dated> {
+  listings.map(it => Dated {
+    label: it.label,
+    number: it.deadline.number,
+    due: time.days_between(march(0), it.deadline.terms.due),
+    warning: it.deadline.terms.warning,
+    step_due: time.days_between(march(0), it.next.due),
+  })
+}
+
+fn Model.pending(self) -> List<Dated> {
+  var found = List<Dated>()
+  for label in Label.all {
+    file = @files[Int(label)]
+    for number in file.ticked(:all_pending) {
+      Hearing { due, warning, .. } = file.hearings[number]
+      step_due = file.step?.due else panic("a closed matter has no pending deadline")
+      found.push(Dated { label: label.text, number, due, warning, step_due })
+    }
+  }
+
+  found.sorted_by(it => it.due)
+}
+
 fn Office.compare(edit self) {
   (today, open) = (@model.today(), @model.rows())
   by_date = open.sorted_by(it => it.due)
@@ -355,6 +471,11 @@ fn Office.compare(edit self) {
       .sorted_by(it => it.limit - max(0, today - it.since))
   expect rows(@lena().send(Server.matters.list_open())).sorted_by(it => it.label[..]) == open
 
+  pending = @model.pending()
+  expect dated(@lena().send(Server.docket.all())) == pending
+  expect dated(day.deadlines)
+    == pending.filter(it => it.due < today or it.due - today <= it.warning or it.due < it.step_due)
+
   done = @lena().send(Server.history.done_today())
   for label in Label.all {
     (file, id) = (@model.files[Int(label)], @matter_ids[Int(label)])
@@ -364,7 +485,10 @@ fn Office.compare(edit self) {
     expect lines.reversed().map(it => copy it.author) == file.authors.map(it => Text(it.title))
     expect lines.reversed().filter(it => it.is_taken_back).map(it => it.revision - 1)
       == file.taken_back.sorted()
-    @screens[Int(label)].push(Screen { file, shown: @lena().send(Server.matters.one(id)) })
+    shown = @lena().send(Server.matters.one(id))
+    expect shown.deadlines.sorted_by(it => it.number).map(it => it.outcome)
+      == file.hearings.map(it => it.outcome)
+    @screens[Int(label)].push(Screen { file, shown })
   }
 }
 
@@ -392,6 +516,8 @@ fn play_weeks(moves: [Move]) {
     place.open(:brandt, :bo, 3, -2, 1)
     place.open(:castellano, :bo, 9, 0, 8)
     place.compare()
+    for due_in in [6, 3] { place.play(:send(:ann, :brandt, :add_deadline(due_in, 2))) }
+
     for move in moves { place.play(move) }
   })
 }
