@@ -22,7 +22,7 @@ export mutation close(
   seen.check_unchanged(steps.current_step(db, viewer, id, saved, seen.value.number))
   if saved.pending_deadlines().first() is some(earliest) {
     fail calls.invalid(
-      "“{earliest.terms.words}” is still pending. Every deadline has to be met or struck out before the matter is closed.",
+      "“{earliest.terms.words}” is still pending. Every deadline has to be met or struck out before the matter is closed."
     )
   }
 

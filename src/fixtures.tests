@@ -45,7 +45,12 @@ pub fn Firm.open(self, label: Str, limit: Int = 14, since: Int = 1, due: Int = 1
 
 // Ann finishes the matter's step, and gives herself the next one.
 pub fn Firm.finish(self, id: Str, task: Str, done_on: Int = 1, due: Int = 8, meets: [Str] = []) {
-  report = Report { done_on: march(done_on), next: plan(task, @ann_id, march(due)), meets: meets.map(words => @deadline(id, words)) }
+  report = Report {
+    done_on: march(done_on),
+    next: plan(task, @ann_id, march(due)),
+    meets: meets.map(words => @deadline(id, words)),
+  }
+
   @ann.send(Server.steps.finish(id, Seen.of(@next(id).step), report))
 }
 
@@ -67,7 +72,9 @@ pub fn Firm.next(self, id: Str) -> NextStep {
 
 // ## Deadlines
 
-pub fn terms(words: Str, due: Int, warning: Int = 14) -> Terms { Terms { words, due: march(due), warning } }
+pub fn terms(words: Str, due: Int, warning: Int = 14) -> Terms {
+  Terms { words, due: march(due), warning }
+}
 
 // It's March 3, and Ann has just added a hearing on March 30. The scene is given the matter's id.
 pub fn with_hearing(scene: fn(Firm, Str)) {

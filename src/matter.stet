@@ -29,12 +29,26 @@ pub data Details { label: Label, about: Note = "", limit: Limit }
 
 // `revision` counts the changes to the matter, starting at 1. Its deadlines are in the order of
 // adding, and a closed matter can't be saved with a pending one.
-pub data Matter { details: Details, status: Status, silent_since: Date, revision: Int, deadlines: List<Deadline> = [] }
-  where 1 <= revision and (status is not :open(step) or step.number <= revision)
+pub data Matter {
+  details: Details,
+  status: Status,
+  silent_since: Date,
+  revision: Int,
+  deadlines: List<Deadline> = [],
+}
+  where 1 <= revision
+    and (status is not :open(step) or step.number <= revision)
     and (status is :open(_) or deadlines.all(it => it.outcome is not :pending))
 
 // `met` has the deadlines that it met, as they were until then.
-pub data Finish { step: Step, done_on: Date, note: Note, next: Plan, was_silent_since: Date, met: List<Deadline> = [] }
+pub data Finish {
+  step: Step,
+  done_on: Date,
+  note: Note,
+  next: Plan,
+  was_silent_since: Date,
+  met: List<Deadline> = [],
+}
 
 pub type Event =
   | opened(last_worked_on: Date, first: Plan)
@@ -75,7 +89,13 @@ pub fn Matter.pending_deadlines(self) -> List<Deadline> {
 // ## Changes
 // Each returns the event to put in the history.
 
-pub fn Matter.finish(edit self, done_on: Date, note: Note, next: Plan, meets: [Deadline] = []) -> Event {
+pub fn Matter.finish(
+  edit self,
+  done_on: Date,
+  note: Note,
+  next: Plan,
+  meets: [Deadline] = [],
+) -> Event {
   require @status is :open(_)
   claim @next_step()?.plan == next and @silent_since == done_on
 
@@ -86,7 +106,11 @@ pub fn Matter.finish(edit self, done_on: Date, note: Note, next: Plan, meets: [D
   @status = :open(Step { number: @revision, plan: next })
   @silent_since = done_on
   @deadlines = @deadlines.map(it => {
-    if meets.has(it) { Deadline { ..it, revision: @revision, outcome: :met(done_on) } } else { copy it }
+    if meets.has(it) {
+      Deadline { ..it, revision: @revision, outcome: :met(done_on) }
+    } else {
+      copy it
+    }
   })
 
   :finished(finish)
@@ -157,7 +181,13 @@ pub fn Matter.add_deadline(edit self, terms: Terms) -> Event {
   require @status is :open(_)
 
   @revision += 1
-  @deadlines.push(Deadline { number: @deadlines.size, revision: @revision, terms, outcome: :pending })
+  @deadlines.push(Deadline {
+    number: @deadlines.size,
+    revision: @revision,
+    terms,
+    outcome: :pending,
+  })
+
   :deadline_added(terms)
 }
 

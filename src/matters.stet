@@ -88,7 +88,7 @@ pub data MatterFile {
   next: NextStep?,
   closed_on: Date?,
   deadlines: List<Deadline>,  // earliest first
-  may_take_back: Bool,  // the finish that named `next`
+  may_take_back: Bool,        // the finish that named `next`
   may_backdate: Bool,
 }
 

@@ -68,7 +68,9 @@ export query list(staff: Staff) -> People {
   People { accounts, withdrawals, last_invitation: last_invitation(db) }
 }
 
-fn last_invitation(db: State) -> Int { db.people.all().values().map(it => it.invitation).max() else 0 }
+fn last_invitation(db: State) -> Int {
+  db.people.all().values().map(it => it.invitation).max() else 0
+}
 
 // This only ever grows, since a withdrawal removes the account and keeps the person. Inviting that
 // address again adds a new one of each.
@@ -95,7 +97,13 @@ export mutation invite(
   After(Invitation { seen_withdrawals, last_seen, name, email, role })
 }
 
-data Invitation { seen_withdrawals: Seen<Withdrawals>, last_seen: Int, name: UserName, email: Text, role: Role }
+data Invitation {
+  seen_withdrawals: Seen<Withdrawals>,
+  last_seen: Int,
+  name: UserName,
+  email: Text,
+  role: Role,
+}
 
 Invitation is backend.Change {
   fn save(self, staff: Staff, edit db: State, edit tx: Tx) {
@@ -108,7 +116,7 @@ Invitation is backend.Change {
     member = password_reset.invite(edit tx, @email, members.as_staff(staff), database)
     if db.people.get(member.id) is some(invited) and invited.invitation > @last_seen {
       fail calls.invalid(
-        "That address has been invited since you saw the list of people, so this invitation wasn't sent. Look at the list, and send it again if you still want to.",
+        "That address has been invited since you saw the list of people, so this invitation wasn't sent. Look at the list, and send it again if you still want to."
       )
     }
 

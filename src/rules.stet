@@ -88,7 +88,8 @@ pub fn Change.is_as_described(self) -> Bool {
     :opened(_, _) => false
     :finished(finish) => was == finish.step and now?.plan == finish.next
     :taken_back(step) => was is not none and now == step
-    :backdated(_, _) | :deadline_added(_) | :deadline_changed(_, _, _, _) | :struck_out(_, _, _) => @after.status == before.status
+    :backdated(_, _) | :deadline_added(_) | :deadline_changed(_, _, _, _) | :struck_out(_, _, _) =>
+      @after.status == before.status
     :replanned(old_plan, new_plan) => was?.plan == old_plan and now?.plan == new_plan
     :closed(dropped, _) => was?.plan == dropped and now is none
     :reopened(next) => was is none and now?.plan == next
@@ -130,23 +131,35 @@ pub fn Change.names_next_step(self) -> Bool {
 pub fn Change.keeps_deadlines(self) -> Bool {
   before = @before else return @after.deadlines.is_empty()
   added = if @entry?.event is some(:deadline_added(_)) { 1 } else { 0 }
-  @after.deadlines.size == before.deadlines.size + added
-    and every i in 0..before.deadlines.size {
-      @after.deadlines[i] == @described_deadline(i, before.deadlines[i])
-    }
+  @after.deadlines.size == before.deadlines.size + added and every i in 0..before.deadlines.size {
+    @after.deadlines[i] == @described_deadline(i, before.deadlines[i])
+  }
 }
 
 fn Change.described_deadline(self, position: Int, was: Deadline) -> Deadline {
   (revision, is_pending) = (@after.revision, was.outcome is :pending)
   match @entry?.event {
-    some(:deadline_changed(number, _, terms, _)) if is_pending and number == position =>
-      Deadline { ..was, revision, terms }
-    some(:struck_out(number, _, _)) if is_pending and number == position =>
-      Deadline { ..was, revision, outcome: :struck_out }
-    some(:finished(finish)) if is_pending and finish.met.has(was) =>
-      Deadline { ..was, revision, outcome: :met(finish.done_on) }
-    some(:taken_back(_)) if was.outcome is :met(_) and was.revision == @before?.next_step()?.number =>
-      Deadline { ..was, revision, outcome: :pending }
+    some(:deadline_changed(number, _, terms, _)) if is_pending and number == position => Deadline {
+      ..was,
+      revision,
+      terms,
+    }
+    some(:struck_out(number, _, _)) if is_pending and number == position => Deadline {
+      ..was,
+      revision,
+      outcome: :struck_out,
+    }
+    some(:finished(finish)) if is_pending and finish.met.has(was) => Deadline {
+      ..was,
+      revision,
+      outcome: :met(finish.done_on),
+    }
+    some(:taken_back(_))
+      if was.outcome is :met(_) and was.revision == @before?.next_step()?.number => Deadline {
+        ..was,
+        revision,
+        outcome: :pending,
+      }
     else => was
   }
 }
@@ -155,11 +168,18 @@ fn Change.described_deadline(self, position: Int, was: Deadline) -> Deadline {
 pub fn Change.names_real_deadlines(self) -> Bool {
   before = @before else return true
   match @entry?.event {
-    some(:deadline_added(terms)) => @after.deadlines.last()
-      == Deadline { number: before.deadlines.size, revision: @after.revision, terms, outcome: :pending }
+    some(:deadline_added(terms)) => @after.deadlines.last() == Deadline {
+      number: before.deadlines.size,
+      revision: @after.revision,
+      terms,
+      outcome: :pending,
+    }
     some(:deadline_changed(number, was, _, _) | :struck_out(number, was, _)) =>
-      before.deadlines.get(number) is some(named) and named.terms == was and named.outcome is :pending
-    some(:finished(finish)) => finish.met.all(it => it.outcome is :pending and before.deadlines.has(it))
+      before.deadlines.get(number) is some(named)
+        and named.terms == was
+        and named.outcome is :pending
+    some(:finished(finish)) =>
+      finish.met.all(it => it.outcome is :pending and before.deadlines.has(it))
     else => true
   }
 }
@@ -179,7 +199,8 @@ fn is_eased(was: Deadline, kept: Deadline?) -> Bool {
 
 pub fn Change.explains_any_easing(self) -> Bool {
   match @entry?.event {
-    some(:deadline_changed(_, _, _, reason) | :struck_out(_, _, reason)) if not visible.is_blank(reason) => true
+    some(:deadline_changed(_, _, _, reason) | :struck_out(_, _, reason))
+      if not visible.is_blank(reason) => true
     else => not @eases_a_deadline()
   }
 }

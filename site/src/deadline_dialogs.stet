@@ -42,6 +42,7 @@ pub view ChangeDialog(matter_id: Text, shown: Deadline, is_lawyer: Bool, on.clos
       edits={edit @draft}
       key={shown.number}
       on.submit={
+        // allow(unchecked-edit): the draft already stops a press after someone else's change.
         await Server.deadlines.change(matter_id, calls.Seen.of(shown), form)
         on.close()
       }
@@ -63,7 +64,11 @@ pub view ChangeDialog(matter_id: Text, shown: Deadline, is_lawyer: Bool, on.clos
 pub view StrikeDialog(matter_id: Text, shown: Deadline, today: Date, on.close) {
   live decision = calls.deciding_on(shown)
 
-  <dialog.AlertDialog class="step-dialog" aria-label="Strike out this deadline" on.close={on.close()}>
+  <dialog.AlertDialog
+    class="step-dialog"
+    aria-label="Strike out this deadline"
+    on.close={on.close()}
+  >
     <h2>"Strike out “{shown.terms.words}”"</h2>
     <form
       key={shown.number}

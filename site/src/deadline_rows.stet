@@ -24,7 +24,9 @@ pub view Listings(listings: [Listing], today: Date) {
   </ul>
 }
 
-pub view ComesFirst() { <small class="comes-first">"Comes before the next step."</small> }
+pub view ComesFirst() {
+  <small class="comes-first">"Comes before the next step."</small>
+}
 
 pub view Countdown(terms: Terms, today: Date) {
   live left = days_between(today, terms.due)

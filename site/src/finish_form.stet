@@ -65,7 +65,11 @@ pub view FinishForm(
         <legend>"Deadlines that this meets"</legend>
         for listed in @pending {
           <label>
-            <input type="checkbox" checked={is_among(listed, @ticked)} on.change={tick(listed, checked)}/>
+            <input
+              type="checkbox"
+              checked={is_among(listed, @ticked)}
+              on.change={tick(listed, checked)}
+            />
             "{listed.terms.words} · {words.date(listed.terms.due, office.today)}"
           </label>
         }
@@ -93,4 +97,6 @@ pub view FinishForm(
   </form>
 }
 
-fn is_among(listed: Deadline, ticked: [Deadline]) -> Bool { ticked.any(it => it.number == listed.number) }
+fn is_among(listed: Deadline, ticked: [Deadline]) -> Bool {
+  ticked.any(it => it.number == listed.number)
+}

@@ -17,7 +17,9 @@ pub view MatterDeadlines(file: MatterFile, office: Office) {
     <header>
       <h2>"Deadlines"</h2>
       if file.next is not none {
-        <button class="small" on.click={@is_adding = true}><Icon name={icons.plus}/>"Add a deadline"</button>
+        <button class="small" on.click={@is_adding = true}>
+          <Icon name={icons.plus}/>"Add a deadline"
+        </button>
       }
     </header>
     if file.deadlines.is_empty() {
@@ -43,10 +45,20 @@ pub view MatterDeadlines(file: MatterFile, office: Office) {
   // These aren't in the rows, so they keep what was typed if someone else settles that deadline.
   if @is_adding { <AddDialog file={file} on.close={@is_adding = false}/> }
   if file.deadlines.first_where(it => it.number == @changing) is some(shown) {
-    <ChangeDialog matter_id={file.id} shown={shown} is_lawyer={office.is_lawyer} on.close={@changing = none}/>
+    <ChangeDialog
+      matter_id={file.id}
+      shown={shown}
+      is_lawyer={office.is_lawyer}
+      on.close={@changing = none}
+    />
   }
   if file.deadlines.first_where(it => it.number == @striking) is some(shown) {
-    <StrikeDialog matter_id={file.id} shown={shown} today={office.today} on.close={@striking = none}/>
+    <StrikeDialog
+      matter_id={file.id}
+      shown={shown}
+      today={office.today}
+      on.close={@striking = none}
+    />
   }
 }
 
@@ -61,9 +73,13 @@ view PendingRow(pending: Deadline, step_due: Date?, office: Office, on.change, o
     </div>
     <Countdown terms={@terms} today={office.today}/>
     <div class="row actions">
-      <button class="small ghost" aria-label="Change {@terms.words}" on.click={on.change()}>"Change"</button>
+      <button class="small ghost" aria-label="Change {@terms.words}" on.click={on.change()}>
+        "Change"
+      </button>
       if office.is_lawyer {
-        <button class="small ghost" aria-label="Strike out {@terms.words}" on.click={on.strike()}>"Strike out"</button>
+        <button class="small ghost" aria-label="Strike out {@terms.words}" on.click={on.strike()}>
+          "Strike out"
+        </button>
       }
     </div>
   </li>

@@ -12,7 +12,13 @@ const usual_tasks: List<Task> = ["Check for a reply", "Update the client", "Revi
 
 // `since` and `limit` are the matter's as they'll be once the form is saved. Each is none while
 // the field that it comes from is unfinished. `deadlines` will still be pending, earliest first.
-pub view PlanFields(edit plan: Draft<Plan>, office: Office, since: Date?, limit: Limit?, deadlines: [Deadline] = []) {
+pub view PlanFields(
+  edit plan: Draft<Plan>,
+  office: Office,
+  since: Date?,
+  limit: Limit?,
+  deadlines: [Deadline] = [],
+) {
   <div class="field-with-choices">
     <Field label="Next step" value={edit @plan.task} required autocomplete="off"/>
     <div class="row" role="group" aria-label="Usual steps">
@@ -41,7 +47,8 @@ pub view PlanFields(edit plan: Draft<Plan>, office: Office, since: Date?, limit:
     if (since, limit, @plan.due.value()) is (some(start), some(days), some(due)) {
       <Forecast silence={Silence { since: start, limit: days, due, today: office.today }}/>
     }
-    if (deadlines.first()?.terms, @plan.due.value()) is (some(earliest), some(due)) and due > earliest.due {
+    if (deadlines.first()?.terms, @plan.due.value()) is (some(earliest), some(due))
+        and due > earliest.due {
       <p class="alert warning after-deadline">
         "That's after the deadline “{earliest.words}”, on {words.date(earliest.due, office.today)}."
       </p>

@@ -126,7 +126,9 @@ view Happening(line: Line, names: Map<Text, Text>, today: Date) {
     }
     :deadline_added(terms) => {
       <p class="headline">"{line.author} added the deadline “{terms.words}”"</p>
-      <small>"Due {words.date(terms.due, today)}, with a warning of {words.days(terms.warning)}."</small>
+      <small>
+        "Due {words.date(terms.due, today)}, with a warning of {words.days(terms.warning)}."
+      </small>
     }
     :deadline_changed(_, was, now, reason) => {
       <p class="headline">"{line.author} changed the deadline “{was.words}”"</p>

@@ -77,7 +77,10 @@ fn summary(day: Agenda) -> Text {
   parts.push("{day.due.size - overdue} due today")
   if overdue > 0 { parts.push("{overdue} overdue") }
   parts.push("{day.too_quiet.size} too quiet")
-  if not day.deadlines.is_empty() { parts.push(day.deadlines.size.with_noun("deadline", "deadlines")) }
+  if not day.deadlines.is_empty() {
+    parts.push(day.deadlines.size.with_noun("deadline", "deadlines"))
+  }
+
   parts.join(" · ")
 }
 

@@ -25,7 +25,9 @@ pub fn days_left(count: Int) -> Text {
   if count < 0 { "{days(-count)} overdue" } else { "{days(count)} left" }
 }
 
-pub fn met(day: Date, due_on: Date) -> Str { if day > due_on { "Met late" } else { "Met in time" } }
+pub fn met(day: Date, due_on: Date) -> Str {
+  if day > due_on { "Met late" } else { "Met in time" }
+}
 
 // One sentence on where a matter stands.
 pub fn outlook(silence: Silence) -> Text {
