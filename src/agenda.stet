@@ -2,6 +2,7 @@
 import time { Date, days_between }
 import server/backend { Now, User }
 import ./access
+import ./deadline { Terms }
 import ./docket { Listing }
 import ./matter { Matter }
 import ./next_step { NextStep, has_matter }
@@ -21,9 +22,14 @@ pub data Agenda {
 export query today(user: User, db: State, now: Now) -> Agenda {
   claim succeeds == db.works_here(user.id)
   claim if succeeds { is_agenda_of(result, db, db.date_at(now)) }
+  claim if succeeds { has_only_pressing(result.deadlines, db, db.date_at(now)) }
+  claim if succeeds { has_all_pressing(result.deadlines, db, db.date_at(now)) }
 
   day = db.date_at(now)
-  Agenda(next_step.all(db, access.viewer(db, user), day), day)
+  steps = next_step.all(db, access.viewer(db, user), day)
+  agenda = Agenda(steps, day)
+  proof no_deadline_is_left_off(agenda.deadlines, steps, db, day)
+  agenda
 }
 
 // Each list has every saved matter that belongs in it, as it was saved, and no other.
@@ -45,10 +51,52 @@ spec fn is_listed_properly(agenda: Agenda, id: Str, saved: Matter, due: Int, tod
     and has_matter(agenda.too_quiet, id) == (today > last_safe_day or due > last_safe_day)
 }
 
+spec fn has_only_pressing(listed: [Listing], db: State, today: Date) -> Bool {
+  every it in listed {
+    docket.is_as_saved(db, it) and belongs_on_today(it.deadline.terms, it.next.due, today)
+  }
+}
+
+spec fn has_all_pressing(listed: [Listing], db: State, today: Date) -> Bool {
+  every id: Text {
+    if db.saved_matter(id) is some(saved) and saved.status is :open(step) {
+      every it in saved.deadlines {
+        if it.outcome is :pending and belongs_on_today(it.terms, step.plan.due, today) {
+          docket.is_listed(listed, id, it)
+        }
+      }
+    }
+  }
+}
+
+spec fn lists_pressing_of(listed: [Listing], steps: [NextStep], today: Date) -> Bool {
+  every next in steps {
+    every it in next.deadlines {
+      if belongs_on_today(it.terms, next.step.plan.due, today) {
+        docket.is_listed(listed, next.matter_id, it)
+      }
+    }
+  }
+}
+
+proof fn no_deadline_is_left_off(listed: [Listing], steps: [NextStep], db: State, today: Date) {
+  require next_step.are_all_open(steps, db, today) and lists_pressing_of(listed, steps, today)
+  claim has_all_pressing(listed, db, today)
+}
+
+spec fn belongs_on_today(terms: Terms, step_due: Date, today: Date) -> Bool {
+  due = terms.due.day_number()
+  due < today.day_number()
+    or due - today.day_number() <= terms.warning
+    or due < step_due.day_number()
+}
+
 fn Agenda.new(steps: [NextStep], day: Date) -> Agenda {
   claim is_permutation(result.due, steps.filter(it => days_until_due(it) <= 0))
   claim is_permutation(result.coming_up, steps.filter(it => 0 < days_until_due(it) <= days_ahead))
   claim is_permutation(result.too_quiet, steps.filter(it => it.silence.is_too_long()))
+  claim result.deadlines == docket.listings(steps).filter(it => it.is_pressing(day))
+  claim lists_pressing_of(result.deadlines, steps, day)
 
   by_date = steps.sorted_by(it => (days_until_due(it), it.label[..]))
   Agenda {

@@ -1,6 +1,7 @@
 // What the rules in rules.stet add up to, over the whole life of a matter. Those are about one
 // change at a time, so this would catch a way round them that takes several.
 import time { Date }
+import ./deadline { Deadline }
 import ./matter { Entry, Event, Matter }
 import ./rules { Change }
 
@@ -10,6 +11,8 @@ fn is_allowed(change: Change) -> Bool {
     and change.is_recorded(entry.author_id, entry.at)
     and change.is_as_described()
     and change.keeps_silence()
+    and change.keeps_deadlines()
+    and change.names_real_deadlines()
     and change.backdates_properly()
     and change.numbers_step_properly()
     and (change.takes_back_properly(_ => true) or change.takes_back_properly(_ => false))
@@ -216,6 +219,37 @@ pub proof fn nothing_comes_back_past_a_closing(changes: [Change], closed: Int, a
     if finish > closed {
       nothing_comes_back_past_a_closing(changes, closed, finish - 1)
     }
+  }
+}
+
+// A deadline stays pending until it's struck out, or a finish that still stands has met it.
+pub proof fn no_deadline_is_settled_silently(changes: [Change], at: Int, position: Int) {
+  require is_life(changes) and 0 <= at < changes.size
+  require 0 <= position < changes[at].after.deadlines.size
+  claim is_accounted_for(changes, at, position, changes[at].after.deadlines[position])
+  decreases at
+
+  prove is_allowed(changes[at])
+
+  step_is_from_last_finish(changes, at)
+  if at >= 1 and position < changes[at - 1].after.deadlines.size {
+    no_deadline_is_settled_silently(changes, at - 1, position)
+    if event_at(changes, at) is some(:taken_back(_)) { taking_back_undoes_last_finish(changes, at) }
+  }
+}
+
+spec fn is_accounted_for(changes: [Change], at: Int, position: Int, saved: Deadline) -> Bool {
+  cause = saved.revision - 1
+  match saved.outcome {
+    :pending => true
+    :struck_out => cause <= at
+      and event_at(changes, cause) is some(:struck_out(number, _, _))
+      and number == position
+    :met(day) => cause <= at
+      and event_at(changes, cause) is some(:finished(finish))
+      and finish.done_on == day
+      and finish.met.any(it => it.number == saved.number and it.terms == saved.terms)
+      and every i in (cause + 1)..=at { not takes_back(changes, i, cause) }
   }
 }
 

@@ -1,4 +1,4 @@
-import ./fixtures { details, march, plan }
+import ./fixtures { details, march, plan, terms }
 
 fn record(edit changes: List<Change>, after: Matter, event: Event) {
   entry = Entry { at: march(1).start_of_day(), author_id: "ann", event }
@@ -14,14 +14,17 @@ test "a real matter's changes, of every kind, are a life" {
   var saved = Matter(details("Okafor"), march(1), call), changes = List<Change>()
   record(edit changes, saved, :opened(march(1), call))
   first_step = copy saved.next_step() else panic("it's open")
-  for turn in 0..7 {
+  for turn in 0..10 {
     event = match turn {
-      0 => saved.finish(march(2), "", call)
-      1 => saved.replan(plan("Write", "bo", march(9)))
-      2 => saved.take_back(first_step, march(1))
-      3 => saved.close(march(4), "")
-      4 => saved.set_details(details("Brandt"))
-      5 => saved.backdate(march(0))
+      0 => saved.add_deadline(terms("Hearing", 30))
+      1 => saved.finish(march(2), "", call, meets: copy saved.deadlines)
+      2 => saved.replan(plan("Write", "bo", march(9)))
+      3 => saved.take_back(first_step, march(1))
+      4 => saved.change_deadline(0, terms("Trial", 40), "Adjourned")
+      5 => saved.strike_out(0, "Settled")
+      6 => saved.close(march(4), "")
+      7 => saved.set_details(details("Brandt"))
+      8 => saved.backdate(march(0))
       else => saved.reopen(call)
     }
 

@@ -98,6 +98,18 @@ pub fn Matter.finish(
 ) -> Event {
   require @status is :open(_)
   claim @next_step()?.plan == next and @silent_since == done_on
+  claim @deadlines.size == (old @deadlines).size
+  claim every i, was in old @deadlines {
+    if meets.has(was) {
+      @deadlines[i] == Deadline { ..was, revision: @revision, outcome: :met(done_on) }
+    } else {
+      @deadlines[i] == was
+    }
+  }
+
+  claim result is :finished(made)
+    and (every it in made.met { meets.has(it) and (old @deadlines).has(it) })
+    and every it in old @deadlines { made.met.has(it) == meets.has(it) }
 
   step = @next_step() else panic("it's open")
   met = @deadlines.filter(it => meets.has(it))

@@ -7,6 +7,8 @@ import calls { Edit, Seen }
 import time { Date }
 import server/backend { Tx, User }
 import ./closing { Reopening }
+import ./deadline { Deadline, Terms }
+import ./deadlines
 import ./matter { Details, Note, Plan, Step }
 import ./matters { Opening }
 import ./roles { Role }
@@ -36,6 +38,7 @@ pub fn finish(user: User, edit db: State, edit tx: Tx, id: Text, seen: Seen<Step
       and finished.silent_since == report.done_on
   }
 
+  claim if succeeds { meets_just_those_ticked(old db, db, id, report) }
   claim if succeeds { leaves_others_alone(old db, db, id) }
 
   steps.finish(user, edit db, edit tx, id, seen, report)
@@ -48,6 +51,20 @@ spec fn may_finish(db: State, id: Str, seen: Step, report: Report, today: Date) 
     and not visible.is_blank(report.next.task)
     and db.works_here(report.next.owner_id)
     and report.next.due >= today
+    and every ticked in report.meets { is_pending(db, id, ticked) }
+}
+
+spec fn meets_just_those_ticked(before: State, after: State, id: Str, report: Report) -> Bool {
+  before.saved_matter(id) is some(was)
+    and after.saved_matter(id) is some(now)
+    and now.deadlines.size == was.deadlines.size
+    and every i in 0..was.deadlines.size {
+      if report.meets.has(was.deadlines[i]) {
+        now.deadlines[i].outcome == :met(report.done_on)
+      } else {
+        now.deadlines[i] == was.deadlines[i]
+      }
+    }
 }
 
 pub fn take_back(user: User, edit db: State, edit tx: Tx, id: Text, revision: Int) {
@@ -85,12 +102,18 @@ pub fn replan(
 
 pub fn close(user: User, edit db: State, edit tx: Tx, id: Text, seen: Seen<Step>, note: Note) {
   spec is_lawyer = (old db).works_here(user.id) and user.role >= Role.lawyer.rank()
-  claim succeeds == (is_lawyer and (old db).saved_matter(id)?.next_step() == seen.value)
+  claim succeeds == (is_lawyer and may_close(old db, id, seen.value))
   claim if succeeds { db.saved_matter(id)?.status is some(:closed(_)) }
   claim if succeeds { leaves_others_alone(old db, db, id) }
   claim if succeeds { keeps_silence(old db, db, id) }
 
   closing.close(user, edit db, edit tx, id, seen, note)
+}
+
+spec fn may_close(db: State, id: Str, seen: Step) -> Bool {
+  db.saved_matter(id) is some(saved)
+    and saved.next_step() == seen
+    and every it in saved.deadlines { it.outcome is not :pending }
 }
 
 pub fn reopen(
@@ -139,6 +162,73 @@ pub fn backdate(user: User, edit db: State, edit tx: Tx, id: Text, day: Edit<Dat
   claim if succeeds { leaves_others_alone(old db, db, id) }
 
   matters.backdate(user, edit db, edit tx, id, day)
+}
+
+pub fn add_deadline(user: User, edit db: State, edit tx: Tx, id: Text, terms: Terms) {
+  spec is_open = (old db).saved_matter(id)?.status is some(:open(_))
+  claim succeeds == ((old db).works_here(user.id) and is_open and not visible.is_blank(terms.words))
+  claim if succeeds {
+    db.saved_matter(id) is some(saved)
+      and saved.deadlines.last() is some(added)
+      and added.terms == terms
+      and added.outcome is :pending
+  }
+
+  claim if succeeds { leaves_others_alone(old db, db, id) }
+  claim if succeeds { keeps_silence(old db, db, id) and keeps_step(old db, db, id) }
+
+  deadlines.add(user, edit db, edit tx, id, terms)
+}
+
+pub fn change_deadline(
+  user: User,
+  edit db: State,
+  edit tx: Tx,
+  id: Text,
+  seen: Seen<Deadline>,
+  terms: Edit<Terms>,
+  reason: Note,
+) -> Terms {
+  claim if succeeds { is_pending(old db, id, seen.value) }
+  claim if succeeds { saved_deadline(db, id, seen.value.number)?.terms == result }
+  claim if succeeds { leaves_others_alone(old db, db, id) }
+  claim if succeeds { keeps_silence(old db, db, id) and keeps_step(old db, db, id) }
+
+  deadlines.change(user, edit db, edit tx, id, seen, terms, reason)
+}
+
+pub fn strike_out(
+  user: User,
+  edit db: State,
+  edit tx: Tx,
+  id: Text,
+  seen: Seen<Deadline>,
+  reason: Note,
+) {
+  spec is_lawyer = (old db).works_here(user.id) and user.role >= Role.lawyer.rank()
+  claim succeeds
+    == (is_lawyer and is_pending(old db, id, seen.value) and not visible.is_blank(reason))
+  claim if succeeds {
+    saved_deadline(db, id, seen.value.number)?.outcome is some(:struck_out)
+  }
+
+  claim if succeeds { leaves_others_alone(old db, db, id) }
+  claim if succeeds { keeps_silence(old db, db, id) and keeps_step(old db, db, id) }
+
+  deadlines.strike_out(user, edit db, edit tx, id, seen, reason)
+}
+
+spec fn saved_deadline(db: State, id: Str, number: Int) -> Deadline? {
+  (try db.saved_matter(id)).deadlines.get(number)
+}
+
+// It's still just as the screen showed it, too.
+spec fn is_pending(db: State, id: Str, seen: Deadline) -> Bool {
+  saved_deadline(db, id, seen.number) == seen and seen.outcome is :pending
+}
+
+spec fn keeps_step(before: State, after: State, id: Str) -> Bool {
+  after.saved_matter(id)?.status == before.saved_matter(id)?.status
 }
 
 // The rules let any mutation save a finish, so they alone wouldn't stop a postponement that did.

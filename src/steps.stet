@@ -24,12 +24,19 @@ export mutation finish(
   (viewer, today) = (access.viewer(db, user), db.date_at(tx.now))
   var saved = viewer.matter(db, id)
   seen.check_unchanged(current_step(db, viewer, id, saved, seen.value.number))
-  for ticked in report.meets { deadlines.check_pending(saved, ticked) }
-
+  check_ticks(saved, report.meets)
   check_done_on(report.done_on, saved.silent_since, today)
   next_step.check_plan(db, report.next, today)
   event = saved.finish(report.done_on, report.note, report.next, meets: report.meets)
   viewer.save(edit db, tx, id, saved, event)
+}
+
+fn check_ticks(saved: Matter, meets: [Deadline]) {
+  claim succeeds == (every it in meets {
+    saved.deadlines.get(it.number) == it and it.outcome is :pending
+  })
+
+  for ticked in meets { deadlines.check_pending(saved, ticked) }
 }
 
 fn check_done_on(done_on: Date, silent_since: Date, today: Date) {
