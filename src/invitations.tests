@@ -6,7 +6,7 @@ import server/scenarios { anonymous, checkpoint, wait }
 import ./account { mailed_code, signed_in }
 import ./fixtures { in_firm }
 import ./office
-import ./people { invite_as }
+import ./people { invite_as, invited }
 import ./roles { Role }
 import ./reset
 
@@ -102,6 +102,20 @@ test "of two invitations to one address at once, one is sent, and gives the role
       dee = firm.lena.send(Server.people.list()).accounts.first_where(it => it.name == "Dee")
       expect were_sent == Role.all.map(it => dee?.role == it) and were_sent.has(true)
     })
+  })
+}
+
+// access.tests can't try this, since an invitation only works once.
+test "a lawyer who has left or signed out can't invite anyone, and nor can a stranger" {
+  in_firm(firm => {
+    ((leaver, leaver_id), (signed_out, _)) = (invited("Bo", :lawyer), invited("Cy", :lawyer))
+    firm.lena.send(Server.people.disable(leaver_id))
+    expect signed_out.post("/_calls/sign_out", "").status() == 204
+    shown = firm.lena.send(Server.people.list())
+    (seen, last_seen) = (Seen.of(shown.withdrawals), shown.last_invitation)
+    inviting = Server.people.invite(seen, last_seen, "Dee", "dee@example.com", :assistant)
+    senders = [leaver, signed_out, anonymous(), copy firm.ann, copy firm.lena]
+    expect senders.map(it => it.post_call(inviting).status()) == [401, 401, 401, 403, 200]
   })
 }
 
