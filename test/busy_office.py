@@ -2,7 +2,8 @@
 """Fills the built server with many years' matters, at the largest sizes that it accepts.
 
 It then races two requests to finish each step, kills the server, and reads the lists back.
-Last, it gives one matter a long run of finishes, and takes them all back.
+Last, it gives one matter a long run of finishes, and takes them all back, and gives another a long
+list of deadlines, which one finish meets.
 """
 import json
 import os
@@ -18,6 +19,7 @@ from datetime import date, timedelta
 MATTERS = 1500
 OPEN_MATTERS = 300
 FINISHES_IN_A_ROW = 500
+DEADLINES = 500
 URL = os.environ["URL"]
 LOGIN = {"email": "lena@example.com", "password": "a-long-test-password"}
 
@@ -107,8 +109,30 @@ def go_all_the_way_back():
     assert (matter["next"]["step"], matter["silent_since"]) == (first_step(office), "0001-01-01")
 
 
+def meet_every_deadline():
+    office = call("office/overview")
+    matter_id = open_matter(office, MATTERS + 1)
+    for number in range(DEADLINES):
+        due = "0001-01-01" if number % 2 else "9999-12-31"
+        call("deadlines/add", id=matter_id, terms={"words": "é" * 200, "due": due, "warning": 365})
+    assert len(call("agenda/today")["deadlines"]) == DEADLINES // 2
+
+    pending = call("matters/one", id=matter_id)["deadlines"]
+    report = {"done_on": office["today"], "next": plan(office, 5), "meets": pending}
+    call("steps/finish", id=matter_id, seen=first_step(office), report=report)
+    assert call("docket/all") == []
+
+    call("steps/take_back", id=matter_id, revision=DEADLINES + 2)
+    first, second = call("matters/one", id=matter_id)["deadlines"][:2]
+    moving = {"was": first["terms"], "now": {**first["terms"], "due": "9999-12-31"}}
+    call("deadlines/change", id=matter_id, seen=first, terms=moving, reason="é" * 2000)
+    call("deadlines/strike_out", id=matter_id, seen=second, reason="é" * 2000)
+    assert len(call("docket/all")) == DEADLINES - 1
+    assert len(call("agenda/today")["deadlines"]) == DEADLINES // 2 - 2
+
+
 with tempfile.TemporaryDirectory() as data, ThreadPoolExecutor(4) as workers:
-    for stage in [lambda: fill(workers), read_back, go_all_the_way_back]:
+    for stage in [lambda: fill(workers), read_back, go_all_the_way_back, meet_every_deadline]:
         running = start(data)
         try:
             stage()
