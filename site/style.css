@@ -120,7 +120,8 @@ main > .docket { margin-block: 0 2rem; padding: 0; border: 0 }
 }
 
 @media print {
-  .deadlines { border: 0; box-shadow: none; break-inside: auto }
+  .shell > header > .row { display: none }
+  .deadlines { border: 0; background: none; box-shadow: none; break-inside: auto }
   .deadlines > li { padding: 0.5rem 0 }
   .deadlines a { color: inherit; text-decoration: none }
 }
