@@ -4,7 +4,8 @@
 
 Each has the answer that the app gives today.
 
-- **Should a late invitation also be refused after a change of role?** It isn't. If Dee's invitation as a lawyer is sent again from a phone that stalls, and the desk then presses "Make assistant", the phone's request makes her a lawyer again, unless she has accepted by then. The list of people shows it.
+- **May anyone undo a change that moved a deadline earlier or lengthened its warning, with nothing typed?** No. That undo makes the deadline later or shortens its warning, which only the lawyer may do, with a reason. So she's asked for one, and an assistant is told why there's no "Undo".
+- **What should an undo do if the step's earlier owner has left?** It isn't offered, and the entry says why, since a step can't belong to someone who has left. That covers the handing over of a leaver's steps. It's offered again if their access is restored.
 
 ## Rules that always hold
 
@@ -15,7 +16,7 @@ Who may do what:
 - Nobody takes a name that looks like a colleague's.
 - The lawyer and the assistant both see every matter. Either can open one, correct its label, and finish, postpone or reassign its step, whoever owns that.
 - Only the lawyer closes a matter, reopens one, changes its limit, or takes back a finish that isn't its latest change.
-- Only the lawyer makes a deadline later, shortens its warning or strikes it out, and she has to give a reason.
+- Only the lawyer makes a deadline later, shortens its warning or strikes it out, even by an undo, and she has to give a reason.
 - Only the lawyer invites people, gives roles, ends someone's access, or sets the time zone.
 
 Matters and steps:
@@ -29,6 +30,8 @@ Matters and steps:
 - A matter is listed as too quiet whenever its silence is over its limit, or will be by the date of its next step.
 - A request that was made for one step never acts on another, since no two steps of a matter have the same number.
 - A next step always belongs to someone who still works in the office, which means that they have an account that isn't disabled.
+- An undo acts only on the change that the screen showed, and only once.
+- An undo leaves the silence as it was, and never removes or rewrites an entry in the history.
 - No matter is given a file label that another has, or that looks the same.
 - A matter is never deleted. Every change to it is in its history, as it happened and under the name of whoever made it, and the history is never rewritten.
 
@@ -49,13 +52,13 @@ Deadlines:
 - An overdue step stays among today's steps, and its matter's silence goes on growing.
 - "Mine" narrows today's steps and the next seven days'. It never hides a deadline, or a matter that's too quiet.
 - A step can be recorded as done on an earlier day, back to the day that the matter was last worked on. Today is always allowed, even if a change of time zone has put it before that day.
-- A new date for a step is today or later. An overdue step can be reassigned and keep its date.
+- A new date for a step is today or later, though an undo can bring back a past one. An overdue step can be reassigned and keep its date.
 - Anyone in the office can take back a finish while it's the matter's latest change. The lawyer can take back the one that named the next step whatever has come since, then the one before, and so on, but never past a closing.
 - Taking back drops the current step, which the confirmation says, and keeps edits to the details. The finish stays in the history, marked as taken back, and leaves Done today. It's refused if the matter has changed since the screen showed it.
 - Cancel and Escape discard what's typed in a dialog. "Close the matter instead" keeps the note, as the closing note.
 - Closing a matter drops its next step, and doesn't count that as finished. A closed matter keeps its label, and its details can still be corrected.
 - When someone's access is ended or their invitation is withdrawn, their steps go to the lawyer who did it, on the same dates. If a step of theirs is taken back later, it goes to whoever takes it back.
-- An invitation is refused, with the reason and no mail, if its address has been invited, or any invitation has been withdrawn, since the sender's screen last showed the list of people.
+- An invitation is refused, with the reason and no mail, if its address has been invited, that person's role has been changed, or any invitation has been withdrawn, since the sender's screen last showed the list of people.
 - Restoring someone's access or changing their role is refused if either has been decided on since the lawyer's screen showed them. Ending it never is.
 - Someone who has left keeps their role, which can't be changed until their access is restored.
 - Someone who has only been invited can be given steps, which wait for them even after their link has expired.
@@ -69,7 +72,17 @@ Deadlines:
 - A limit is 1 to 365 days. A label has up to 80 characters, a step or a deadline 200, and a note, a reason or a description 2,000.
 - Days are calendar days in the office's time zone, which is UTC until the lawyer sets one.
 - The banner on Today names only what the lawyer has still to do, out of setting the time zone, inviting her assistant and entering her name. It goes when nothing is left. Any invitation counts, unless it was withdrawn, and any name but "Lawyer".
+- Each count in Today's summary leads to its list: those due and overdue to today's steps, and the open matters to the Matters screen. "Mine" stays as it was.
+- The finish form's buttons stay in view however long it is.
 - Each silence bar says in words what its solid part, its hatched part and its tick are, and the limit is written at the tick.
+
+Undoing:
+
+- While a matter's latest change is to its step (date, owner or words) or to a deadline (date, warning or words), that entry offers "Undo" to anyone in the office, apart from the two open questions above. No other kind of entry does, and nor does an undo.
+- The confirmation says what will come back. The step or the deadline is then as it was just before that change, and so is the step's count of postponements.
+- The undo is a new entry, under the name of whoever pressed it, and the earlier one is marked as undone.
+- It's a change to the matter, so the assistant can't then take back an earlier finish. It's also a change to any deadline that it puts back, so an earlier tick of that is refused.
+- It's refused, with the reason, if the matter has changed since the screen showed it.
 
 Deadlines:
 
