@@ -6,7 +6,7 @@ import server/scenarios { anonymous, checkpoint, wait }
 import ./account { mailed_code, signed_in }
 import ./fixtures { in_firm }
 import ./office
-import ./people { invite_as, invited }
+import ./people { id_of, invite_as, invited }
 import ./roles { Role }
 import ./reset
 
@@ -27,6 +27,7 @@ fn withdraw(tab: BrowserTab, name: Str) {
 
 const too_late = "An invitation has been withdrawn since you saw the list of people, so this one wasn't sent. Look at the list, and send it again if you still want to."
 const overtaken = "That address has been invited since you saw the list of people, so this invitation wasn't sent. Look at the list, and send it again if you still want to."
+const role_changed = "That person's role has been changed since you saw the list of people, so this invitation wasn't sent. Look at the list, and send it again if you still want to."
 
 test "a late invitation doesn't undo a withdrawal, and a new one goes through" {
   in_firm(firm => {
@@ -74,6 +75,46 @@ test "a late invitation doesn't undo a newer one to its address, and others go t
   })
 }
 
+test "a late invitation doesn't undo a change of role, and others go through" {
+  in_firm(firm => {
+    invite_as(firm.lena, "Dee", "dee@example.com", role: :lawyer)
+    phone = firm.lena.open_tab("/office", browser: "phone")
+    tablet = firm.lena.open_tab("/office", browser: "tablet")
+    phone.set_network(:late_request(20s), only: "/_calls/people/invite")
+    tablet.set_network(:late_request(20s), only: "/_calls/people/invite")
+    phone.type("Their role", "lawyer")
+    invite(phone, "Dee")
+    invite(tablet, "Eve")
+    desk = firm.lena.open_tab("/office")
+    desk.click("Make Dee an assistant")
+    desk.click("Change role")
+    since = checkpoint()
+    wait(40s)
+    expect phone.has_text(css(".form-error"), role_changed)
+    expect since.outgoing_calls("MAIL dee@example.com").is_empty()
+    expect desk.is_visible("Assistant · dee@example.com")
+    expect desk.is_visible("Withdraw Dee's invitation")
+    expect since.outgoing_calls("MAIL eve@example.com").size == 1
+
+    desk.type("Their role", "lawyer")
+    invite(desk, "Dee")
+    expect desk.is_visible("Lawyer · dee@example.com")
+  })
+}
+
+test "a role that was changed and changed back still refuses an invitation from before that" {
+  in_firm(firm => {
+    invite_as(firm.lena, "Dee", "dee@example.com")
+    (shown, dee) = (firm.lena.send(Server.people.list()), id_of(firm.lena, "dee"))
+    firm.lena.send(Server.people.set_role(dee, Seen.of(0), :lawyer))
+    firm.lena.send(Server.people.set_role(dee, Seen.of(1), :assistant))
+    (seen, last_seen) = (Seen.of(shown.withdrawals), shown.last_change)
+    expect firm.lena.send(
+      Server.people.invite(seen, last_seen, "Dee", "dee@example.com", :lawyer)
+    ) fails e and e.message == role_changed
+  })
+}
+
 const anns_invitation = 1
 
 test "a late invitation is refused however its address is spelled, and the newer link still works" {
@@ -112,7 +153,7 @@ test "a lawyer who has left or signed out can't invite anyone, and nor can a str
     firm.lena.send(Server.people.disable(leaver_id))
     expect signed_out.post("/_calls/sign_out", "").status() == 204
     shown = firm.lena.send(Server.people.list())
-    (seen, last_seen) = (Seen.of(shown.withdrawals), shown.last_invitation)
+    (seen, last_seen) = (Seen.of(shown.withdrawals), shown.last_change)
     inviting = Server.people.invite(seen, last_seen, "Dee", "dee@example.com", :assistant)
     senders = [leaver, signed_out, anonymous(), copy firm.ann, copy firm.lena]
     expect senders.map(it => it.post_call(inviting).status()) == [401, 401, 401, 403, 200]

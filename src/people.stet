@@ -43,7 +43,7 @@ pub data Account {
   may_change: Bool,
 }
 
-pub data People { accounts: List<Account>, withdrawals: Withdrawals, last_invitation: Int }
+pub data People { accounts: List<Account>, withdrawals: Withdrawals, last_change: Int }
 
 // This is a record so that access.tests can find it in the list, and make up an invitation.
 pub data Withdrawals { count: Int }
@@ -65,11 +65,12 @@ export query list(staff: Staff) -> People {
   })
 
   withdrawals = count_withdrawals(db, everyone)
-  People { accounts, withdrawals, last_invitation: last_invitation(db) }
+  People { accounts, withdrawals, last_change: last_change(db) }
 }
 
-fn last_invitation(db: State) -> Int {
-  db.people.all().values().map(it => it.invitation).max() else 0
+// The number of the office's latest invitation or change of role.
+fn last_change(db: State) -> Int {
+  db.people.all().values().map(it => max(it.invitation, it.role_change)).max() else 0
 }
 
 // This only ever grows, since a withdrawal removes the account and keeps the person. Inviting that
@@ -80,7 +81,7 @@ fn count_withdrawals(db: State, everyone: members.Members) -> Withdrawals {
 
 // Adds someone, and mails them a link. Until they've used it, inviting them again sends a new one.
 // Without `seen_withdrawals`, a call that came late could undo a newer withdrawal, and without
-// `last_seen`, a newer invitation.
+// `last_seen`, a newer invitation or change of role.
 //
 // Checking the mail settings needs a port, which a transaction can't use. So this returns `After`,
 // and Invitation's `save` is the transaction.
@@ -114,17 +115,25 @@ Invitation is backend.Change {
 
     // This finds whose address it is, however it's spelled. A refusal undoes it, mail and all.
     member = password_reset.invite(edit tx, @email, members.as_staff(staff), database)
-    if db.people.get(member.id) is some(invited) and invited.invitation > @last_seen {
-      fail calls.invalid(
-        "That address has been invited since you saw the list of people, so this invitation wasn't sent. Look at the list, and send it again if you still want to."
-      )
-    }
-
+    if db.people.get(member.id) is some(invited) { check_not_overtaken(invited, @last_seen) }
     account.check_name_is_free(db, tx, member.id, @name)
     members.set_role(edit tx, member.id, @role.rank(), members.as_staff(staff), database)
     revision = if db.people.get(member.id) is some(invited) { invited.revision + 1 } else { 0 }
-    db.people.put(member.id, Person { name: @name, revision, invitation: last_invitation(db) + 1 })
+    db.people.put(member.id, Person { name: @name, revision, invitation: last_change(db) + 1 })
   }
+}
+
+fn check_not_overtaken(invited: Person, last_seen: Int) {
+  if max(invited.invitation, invited.role_change) <= last_seen { return }
+  news = if invited.role_change > invited.invitation {
+    "That person's role has been changed"
+  } else {
+    "That address has been invited"
+  }
+
+  fail calls.invalid(
+    "{news} since you saw the list of people, so this invitation wasn't sent. Look at the list, and send it again if you still want to."
+  )
 }
 
 // Without `seen_revision`, here and in `enable`, a call that came late could give back what a newer
@@ -141,7 +150,8 @@ export mutation set_role(
   person = person_with(db, id)
   seen_revision.check_unchanged(person.revision)
   if not person.is_active { fail calls.invalid("Restore their access first.") }
-  db.people.put(id, Person { ..person, revision: person.revision + 1 })
+  role_change = last_change(db) + 1
+  db.people.put(id, Person { ..person, revision: person.revision + 1, role_change })
 }
 
 // Removes someone who hasn't accepted, which ends their link and frees their address.

@@ -15,7 +15,7 @@ import ./matter { Plan }
 
 // Sends an invitation from a screen that's up to date.
 pub fn invite_as(lawyer: TestClient, name: UserName, email: Str, role: Role = :assistant) {
-  People { withdrawals, last_invitation: last_seen, .. } = lawyer.send(Server.people.list())
+  People { withdrawals, last_change: last_seen, .. } = lawyer.send(Server.people.list())
   lawyer.send(Server.people.invite(Seen.of(withdrawals), last_seen, name, email, role))
 }
 

@@ -16,9 +16,15 @@ pub type UserName = Text
   where not it.is_blank() and it.char_count() <= 100, "Enter a name of up to 100 characters."
 
 // Someone who has left is kept, since the history names them. `revision` counts the lawyer's
-// decisions on their access and role. The office's invitations are numbered as they're sent, and
-// `invitation` is this person's latest.
-pub data Person { name: UserName, is_active: Bool = true, revision: Int = 0, invitation: Int = 0 }
+// decisions on their access and role. The office's invitations and changes of role are numbered in
+// one series, and `invitation` and `role_change` are this person's latest.
+pub data Person {
+  name: UserName,
+  is_active: Bool = true,
+  revision: Int = 0,
+  invitation: Int = 0,
+  role_change: Int = 0,
+}
 
 // Clients' affairs are confidential, so their rows are private, and all have this owner.
 pub const row_owner = "office"

@@ -29,7 +29,7 @@ view OfficeScreen() at "/office" in Shell {
     </section>
     <section>
       <h2>"Invite someone"</h2>
-      <InvitationForm withdrawals={@people.withdrawals} last_invitation={@people.last_invitation}/>
+      <InvitationForm withdrawals={@people.withdrawals} last_change={@people.last_change}/>
     </section>
   </div>
 }
@@ -117,11 +117,11 @@ view AccessButton(account: Account) {
   }
 }
 
-view InvitationForm(withdrawals: Withdrawals, last_invitation: Int) {
+view InvitationForm(withdrawals: Withdrawals, last_change: Int) {
   <form
     on.submit={
       // allow(unchecked-edit): a screen that shows the latest withdrawal is up to date.
-      await Server.people.invite(calls.Seen.of(withdrawals), last_invitation, form)
+      await Server.people.invite(calls.Seen.of(withdrawals), last_change, form)
       form.reset()
       toasts.show("The invitation is on its way.", kind: :success)
     }
