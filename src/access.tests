@@ -23,6 +23,7 @@ test "each route keeps to the people that it's for" with scenarios {
     :shared("/_calls/history/*"),
     :shared("/_calls/matters/*"),
     :shared("/_calls/steps/*"),
+    :shared("/_calls/undo/*"),
     :shared("/_calls/office/overview"),
   ])
 }

@@ -70,14 +70,8 @@ pub fn Firm.next(self, id: Str) -> NextStep {
   @lena.send(Server.matters.one(id)).next else panic("that matter is closed")
 }
 
-// ## Deadlines
-
-pub fn terms(words: Str, due: Int, warning: Int = 14) -> Terms {
-  Terms { words, due: march(due), warning }
-}
-
-// It's March 3, and Ann has just added a hearing on March 30. The scene is given the matter's id.
-pub fn with_hearing(scene: fn(Firm, Str)) {
+// It's March 3, and Ann has just opened "Brandt". The scene is given the matter's id.
+pub fn with_brandt(scene: fn(Firm, Str)) {
   in_firm(firm => {
     move_clock(48h)
     id = firm.ann.send(Server.matters.open(Opening {
@@ -86,6 +80,19 @@ pub fn with_hearing(scene: fn(Firm, Str)) {
       next: plan("Draft the brief", firm.ann_id, march(15)),
     }))
 
+    scene(firm, id)
+  })
+}
+
+// ## Deadlines
+
+pub fn terms(words: Str, due: Int, warning: Int = 14) -> Terms {
+  Terms { words, due: march(due), warning }
+}
+
+// Ann has also added a hearing on March 30 to that matter.
+pub fn with_hearing(scene: fn(Firm, Str)) {
+  with_brandt((firm, id) => {
     firm.add_deadline(id, "Hearing", 30)
     scene(firm, id)
   })

@@ -62,6 +62,7 @@ pub type Event =
   | deadline_added(Terms)
   | deadline_changed(number: Int, was: Terms, now: Terms, reason: Note)
   | struck_out(number: Int, was: Terms, reason: Note)
+  | step_put_back(was: Plan, now: Plan)  // This undoes the entry before it.
 
 // The history has one entry for each of a matter's revisions.
 pub data Entry { at: Moment, author_id: Text, event: Event }
@@ -164,6 +165,16 @@ pub fn Matter.replan(edit self, plan: Plan) -> Event {
   @revision += 1
   @status = :open(Step { number: step.number, plan, postponements })
   :replanned(step.plan, plan)
+}
+
+// Undoes the latest change, which replanned the step. `earlier` is the step as it was until then.
+pub fn Matter.put_step_back(edit self, earlier: Step) -> Event {
+  require @next_step()?.number == earlier.number
+
+  step = @next_step() else panic("it's open")
+  @revision += 1
+  @status = :open(earlier)
+  :step_put_back(step.plan, earlier.plan)
 }
 
 pub fn Matter.close(edit self, today: Date, note: Note) -> Event {

@@ -90,7 +90,7 @@ pub fn Change.is_as_described(self) -> Bool {
     :taken_back(step) => was is not none and now == step
     :backdated(_, _) | :deadline_added(_) | :deadline_changed(_, _, _, _) | :struck_out(_, _, _) =>
       @after.status == before.status
-    :replanned(old_plan, new_plan) => was?.plan == old_plan and now?.plan == new_plan
+    :replanned(old_plan, new_plan) | :step_put_back(old_plan, new_plan) => was?.plan == old_plan and now?.plan == new_plan
     :closed(dropped, _) => was?.plan == dropped and now is none
     :reopened(next) => was is none and now?.plan == next
     :edited(old_details, new_details) => before.details == old_details

@@ -10,6 +10,6 @@ small { color: var(--muted-foreground) }
 .mark { position: relative; display: grid; place-items: center; width: 0.625rem; height: 0.625rem; margin: 0.4375rem; border: 2px solid var(--input); border-radius: 50%; background: var(--background) }
 .is-work .mark { width: 1.5rem; height: 1.5rem; margin: 0; border: 0; background: var(--primary); color: var(--primary-foreground) }
 .is-work .headline { font-weight: 600 }
-.is-taken-back > div > :not(.badge) { color: var(--muted-foreground); text-decoration: line-through }
+:is(.is-taken-back, .is-undone) > div > :not(.badge) { color: var(--muted-foreground); text-decoration: line-through }
 .badge { justify-self: start }
 button { justify-self: start; font-size: 0.875rem }

@@ -12,13 +12,14 @@ pub view Timeline(file: MatterFile, history: History, today: Date) {
   <ol class="timeline">
     for line in history.lines {
       is_work = line.event is :finished(_) and not line.is_taken_back
-      <li class.is-work={is_work} class.is-taken-back={line.is_taken_back}>
+      <li class.is-work={is_work} class.is-taken-back={line.is_taken_back} class.is-undone={line.is_undone}>
         <span class="mark">
           if is_work { <Icon name={icons.check}/> }
         </span>
         <div>
           <Happening line={line} names={history.names} today={today}/>
           if line.is_taken_back { <span class="badge">"Taken back"</span> }
+          if line.is_undone { <span class="badge">"Undone"</span> }
           if file.may_take_back
               and file.next?.step is some(step)
               and step.number == line.revision
@@ -83,13 +84,11 @@ view Happening(line: Line, names: Map<Text, Text>, today: Date) {
     }
     :replanned(was, now) => {
       <p class="headline">"{line.author} {replanning_verb(was, now)} “{was.task}”"</p>
-      if now.task != was.task { <small>"Now reads “{now.task}”"</small> }
-      if now.owner_id != was.owner_id {
-        <small>"From {owner(was, names)} to {owner(now, names)}"</small>
-      }
-      if now.due != was.due {
-        <small>"From {words.date(was.due, today)} to {words.date(now.due, today)}"</small>
-      }
+      <PlanChanges was={was} now={now} names={names} today={today}/>
+    }
+    :step_put_back(was, now) => {
+      <p class="headline">"{line.author} undid the change to “{now.task}”"</p>
+      <PlanChanges was={was} now={now} names={names} today={today}/>
     }
     :taken_back(step) => {
       <p class="headline">"{line.author} took back the finishing of “{step.plan.task}”"</p>
@@ -146,6 +145,16 @@ view Happening(line: Line, names: Map<Text, Text>, today: Date) {
       <small>"It was due {words.date(was.due, today)}."</small>
       <p class="written">"Reason: {reason}"</p>
     }
+  }
+}
+
+view PlanChanges(was: Plan, now: Plan, names: Map<Text, Text>, today: Date) {
+  if now.task != was.task { <small>"Now reads “{now.task}”"</small> }
+  if now.owner_id != was.owner_id {
+    <small>"From {owner(was, names)} to {owner(now, names)}"</small>
+  }
+  if now.due != was.due {
+    <small>"From {words.date(was.due, today)} to {words.date(now.due, today)}"</small>
   }
 }
 

@@ -1,0 +1,161 @@
+// Undoing a matter's latest change.
+import calls { Edit, Seen }
+import tasks
+import time
+import server/scenarios { TestClient, anonymous, kill, move_clock, start }
+import ./agenda
+import ./closing { Reopening }
+import ./fixtures { Firm, details, in_firm, march, plan, with_brandt }
+import ./history
+import ./matters
+import ./people { invited }
+import ./steps
+
+with scenarios
+
+const too_late = "The matter has changed since then, so that can't be undone."
+const wrong_kind = "Only a change to a step or a deadline can be undone."
+
+fn undo(firm: Firm, by: TestClient, id: Str) { by.send(Server.undo.latest(id, firm.revision(id))) }
+
+// Each entry's author, and whether it's marked as undone. Oldest first.
+fn marks(firm: Firm, id: Str) -> List<(Text, Bool)> {
+  lines = firm.lena.send(Server.history.of_matter(id)).lines
+  lines.reversed().map(it => (copy it.author, it.is_undone))
+}
+
+// The step's owner, date and count of postponements.
+fn step_of(firm: Firm, id: Str) -> (Text, time.Date, Int) {
+  next = firm.next(id)
+  (next.owner, next.step.plan.due, next.step.postponements)
+}
+
+test "an overdue step gets back its owner, its past date and its count, and the lists follow" {
+  in_firm(firm => {
+    id = firm.open("Okafor", since: -8, due: 2)
+    move_clock(48h)
+    firm.replan(id, firm.lena_id, 17)
+    slipped = firm.ann.send(Server.agenda.today())
+    expect (slipped.due.size, slipped.too_quiet.size) == (0, 1)
+
+    undo(firm, firm.ann, id)
+    for _ in 0..2 {
+      day = firm.ann.send(Server.agenda.today())
+      expect day.due == [firm.next(id)] and day.too_quiet.is_empty()
+      expect step_of(firm, id) == ("Ann", march(2), 0)
+      expect firm.next(id).silence.days_so_far() == 11
+      expect marks(firm, id) == [("Ann", false), ("Ann", true), ("Ann", false)]
+      kill()
+      start([])
+    }
+  })
+}
+
+test "an undo goes back one change and no further, and only uncounts a postponement" {
+  with_brandt((firm, id) => {
+    (bo, _) = invited("Bo")
+    for due in [18, 25] { firm.replan(id, firm.ann_id, due) }
+
+    undo(firm, firm.lena, id)
+    expect step_of(firm, id) == ("Ann", march(18), 1)
+    expect undo(firm, firm.lena, id) fails e and e.message == wrong_kind
+    expect firm.lena.send(Server.undo.latest(id, each(2, 3))) fails e and e.message == too_late
+
+    for due in [25, 20] { firm.replan(id, firm.ann_id, due) }
+
+    undo(firm, bo, id)
+    expect step_of(firm, id) == ("Ann", march(25), 2)
+    expect firm.ann.send(Server.agenda.today()).too_quiet == [firm.next(id)]
+  })
+}
+
+test "an undo is refused after a newer change, and of two at once only one succeeds" {
+  with_brandt((firm, id) => {
+    (bo, bo_id) = invited("Bo")
+    firm.replan(id, firm.ann_id, 18)
+    step = firm.next(id).step
+    giving = Edit.of(step.plan, Plan { ..step.plan, owner_id: bo_id })
+    _ = firm.lena.send(Server.steps.replan(id, step.number, giving))
+    expect firm.ann.send(Server.undo.latest(id, 2)) fails e and e.message == too_late
+    expect step_of(firm, id) == ("Bo", march(18), 1)
+
+    simulate(only: [], () => {
+      (by_lena, by_bo) = tasks.all(
+        () => firm.lena.post_call(Server.undo.latest(id, 3)).status(),
+        () => bo.post_call(Server.undo.latest(id, 3)).status(),
+      )
+      expect (by_lena, by_bo) is (200, 400) | (400, 200)
+      expect marks(firm, id)[2..]
+        == [("Lena", true), (if by_lena == 200 { "Lena" } else { "Bo" }, false)]
+      expect step_of(firm, id) == ("Ann", march(18), 1)
+    })
+  })
+}
+
+test "an undo is a change to the matter, so only the lawyer can take back the finish before it" {
+  with_brandt((firm, id) => {
+    firm.finish(id, "Check for a reply", done_on: 3, due: 10)
+    firm.replan(id, firm.ann_id, 12)
+    undo(firm, firm.ann, id)
+    expect (firm.next(id).step.plan.due, firm.next(id).silence.days_so_far()) == (march(10), 0)
+
+    taking_back = Server.steps.take_back(id, firm.revision(id))
+    expect firm.ann.send(taking_back) fails e and e.kind is :forbidden
+    firm.lena.send(taking_back)
+    next = firm.next(id)
+    expect (next.step.plan.task[..], next.silence.days_so_far()) == ("Draft the brief", 2)
+  })
+}
+
+fn expect_no_undo(firm: Firm, id: Str) {
+  expect undo(firm, firm.lena, id) fails e and e.message == wrong_kind
+}
+
+test "no other kind of entry can be undone" {
+  with_brandt((firm, id) => {
+    expect_no_undo(firm, id)
+    firm.replan(id, firm.ann_id, 18)
+    firm.finish(id, "File")
+    expect_no_undo(firm, id)
+    firm.ann.send(Server.steps.take_back(id, firm.revision(id)))
+    expect_no_undo(firm, id)
+    firm.close(id)
+    expect_no_undo(firm, id)
+    reopening = Reopening { next: plan("Appeal", firm.ann_id, march(9)) }
+    firm.lena.send(Server.closing.reopen(id, Seen.of(firm.revision(id)), reopening))
+    expect_no_undo(firm, id)
+    relabeling = Edit.of(details("Brandt", limit: 21), details("Brand", limit: 21))
+    _ = firm.ann.send(Server.matters.edit_details(id, relabeling))
+    expect_no_undo(firm, id)
+    _ = firm.ann.send(Server.matters.backdate(id, Edit.of(march(1), march(0))))
+    expect_no_undo(firm, id)
+    firm.add_deadline(id, "Hearing", 30)
+    expect_no_undo(firm, id)
+    firm.strike_out(firm.lena, id, "Hearing")
+    expect_no_undo(firm, id)
+  })
+}
+
+test "neither a stranger nor someone who has left can undo anything" {
+  with_brandt((firm, id) => {
+    (bo, bo_id) = invited("Bo")
+    firm.replan(id, firm.ann_id, 18)
+    firm.lena.send(Server.people.disable(bo_id))
+    senders = [anonymous(), bo, copy firm.ann]
+    expect senders.map(it => it.post_call(Server.undo.latest(id, 2)).status()) == [401, 401, 200]
+  })
+}
+
+test "no undo gives a step to someone who has left, until their access is restored" {
+  is_handed_over = each(true, false)
+  with_brandt((firm, id) => {
+    if not is_handed_over { firm.replan(id, firm.lena_id, 18) }
+    firm.lena.send(Server.people.disable(firm.ann_id))
+    expect undo(firm, firm.lena, id) fails e
+      and e.message == "This can't be undone, since Ann no longer works in the office."
+
+    firm.lena.send(Server.people.enable(firm.ann_id, Seen.of(1)))
+    undo(firm, firm.lena, id)
+    expect step_of(firm, id) == ("Ann", march(15), 0)
+  })
+}
