@@ -29,6 +29,7 @@ pub table Power | refusal: Str {
   change_limit  | "Only the lawyer can change a matter's limit."
   reach_back    | "Only the lawyer can take back a finish once something else has changed."
   ease_deadline | "Only the lawyer can move a deadline later or shorten its warning."
+  undo_to_ease  | "Only the lawyer can undo this, since that moves the deadline later or shortens its warning."
   strike_out    | "Only the lawyer can strike out a deadline."
 }
 

@@ -12,6 +12,9 @@ pub type Warning = Int where 0 <= it <= 365, "Enter a number of days from 0 to 3
 
 pub data Terms { words: Wording, due: Date, warning: Warning = 14 }
 
+// Only the lawyer may make such a change, and she has to give a reason.
+pub fn Terms.is_easier_than(self, was: Terms) -> Bool { @due > was.due or @warning < was.warning }
+
 pub type Outcome = pending | met(Date) | struck_out
 
 // `number` is its position among its matter's, and `revision` is the matter's that last changed it.

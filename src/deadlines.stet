@@ -31,7 +31,7 @@ export mutation change(
   was = seen.value.terms
   now = terms.over(was)
   if now == was { return now }
-  if now.due > was.due or now.warning < was.warning {
+  if now.is_easier_than(was) {
     viewer.permit(:ease_deadline)
     check_reason(reason)
   }
@@ -80,6 +80,6 @@ fn check_words(terms: Terms) {
   }
 }
 
-fn check_reason(reason: Str) {
+pub fn check_reason(reason: Str) {
   if visible.is_blank(reason) { fail calls.invalid("Give a reason.", field: "reason") }
 }

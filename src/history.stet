@@ -5,7 +5,14 @@ import ./access
 import ./matter { Event, Finish }
 import ./state { State }
 
-pub data Line { key revision: Int, day: Date, author: Text, event: Event, is_taken_back: Bool, is_undone: Bool }
+pub data Line {
+  key revision: Int,
+  day: Date,
+  author: Text,
+  event: Event,
+  is_taken_back: Bool,
+  is_undone: Bool,
+}
 
 // The newest line is first. Events name people by their ids, and `names` has those.
 pub data History { lines: List<Line>, names: Map<Text, Text> }
@@ -14,14 +21,14 @@ export query of_matter(user: User, db: State, id: Text) -> History {
   viewer = access.viewer(db, user)
   var lines = List<Line>()
   for i, entry in reverse viewer.history(db, id) {
-    is_undone = lines.last()?.event is some(:step_put_back(_, _))
+    newer = copy lines.last()?.event
     lines.push(Line {
       revision: i + 1,
       day: db.date_at(entry.at),
       author: db.name_of(entry.author_id),
       event: entry.event,
       is_taken_back: entry.event is :finished(finish) and is_taken_back(db, id, i + 1, finish),
-      is_undone,
+      is_undone: newer is some(:step_put_back(_, _) | :deadline_put_back(_, _, _, _)),
     })
   }
 

@@ -62,7 +62,9 @@ pub type Event =
   | deadline_added(Terms)
   | deadline_changed(number: Int, was: Terms, now: Terms, reason: Note)
   | struck_out(number: Int, was: Terms, reason: Note)
-  | step_put_back(was: Plan, now: Plan)  // This undoes the entry before it.
+  // Each of these undoes the entry before it.
+  | step_put_back(was: Plan, now: Plan)
+  | deadline_put_back(number: Int, was: Terms, now: Terms, reason: Note)
 
 // The history has one entry for each of a matter's revisions.
 pub data Entry { at: Moment, author_id: Text, event: Event }
@@ -221,6 +223,15 @@ pub fn Matter.change_deadline(edit self, number: Int, terms: Terms, reason: Note
   @revision += 1
   @deadlines[number] = Deadline { ..was, revision: @revision, terms }
   :deadline_changed(number, was.terms, terms, reason)
+}
+
+// Undoes the latest change, which was to this deadline. `earlier` has its terms until then.
+pub fn Matter.put_deadline_back(edit self, number: Int, earlier: Terms, reason: Note) -> Event {
+  require @deadlines.get(number)?.outcome is some(:pending)
+
+  was = copy @deadlines[number].terms
+  _ = @change_deadline(number, earlier, reason)
+  :deadline_put_back(number, was, earlier, reason)
 }
 
 pub fn Matter.strike_out(edit self, number: Int, reason: Note) -> Event {

@@ -88,9 +88,13 @@ pub fn Change.is_as_described(self) -> Bool {
     :opened(_, _) => false
     :finished(finish) => was == finish.step and now?.plan == finish.next
     :taken_back(step) => was is not none and now == step
-    :backdated(_, _) | :deadline_added(_) | :deadline_changed(_, _, _, _) | :struck_out(_, _, _) =>
-      @after.status == before.status
-    :replanned(old_plan, new_plan) | :step_put_back(old_plan, new_plan) => was?.plan == old_plan and now?.plan == new_plan
+    :backdated(_, _)
+      | :deadline_added(_)
+      | :deadline_changed(_, _, _, _)
+      | :struck_out(_, _, _)
+      | :deadline_put_back(_, _, _, _) => @after.status == before.status
+    :replanned(old_plan, new_plan) | :step_put_back(old_plan, new_plan) =>
+      was?.plan == old_plan and now?.plan == new_plan
     :closed(dropped, _) => was?.plan == dropped and now is none
     :reopened(next) => was is none and now?.plan == next
     :edited(old_details, new_details) => before.details == old_details
@@ -139,11 +143,8 @@ pub fn Change.keeps_deadlines(self) -> Bool {
 fn Change.described_deadline(self, position: Int, was: Deadline) -> Deadline {
   (revision, is_pending) = (@after.revision, was.outcome is :pending)
   match @entry?.event {
-    some(:deadline_changed(number, _, terms, _)) if is_pending and number == position => Deadline {
-      ..was,
-      revision,
-      terms,
-    }
+    some(:deadline_changed(number, _, terms, _) | :deadline_put_back(number, _, terms, _))
+      if is_pending and number == position => Deadline { ..was, revision, terms }
     some(:struck_out(number, _, _)) if is_pending and number == position => Deadline {
       ..was,
       revision,
@@ -174,10 +175,13 @@ pub fn Change.names_real_deadlines(self) -> Bool {
       terms,
       outcome: :pending,
     }
-    some(:deadline_changed(number, was, _, _) | :struck_out(number, was, _)) =>
-      before.deadlines.get(number) is some(named)
-        and named.terms == was
-        and named.outcome is :pending
+    some(
+      :deadline_changed(number, was, _, _)
+        | :deadline_put_back(number, was, _, _)
+        | :struck_out(number, was, _)
+    ) => before.deadlines.get(number) is some(named)
+      and named.terms == was
+      and named.outcome is :pending
     some(:finished(finish)) =>
       finish.met.all(it => it.outcome is :pending and before.deadlines.has(it))
     else => true
@@ -199,8 +203,11 @@ fn is_eased(was: Deadline, kept: Deadline?) -> Bool {
 
 pub fn Change.explains_any_easing(self) -> Bool {
   match @entry?.event {
-    some(:deadline_changed(_, _, _, reason) | :struck_out(_, _, reason))
-      if not visible.is_blank(reason) => true
+    some(
+      :deadline_changed(_, _, _, reason)
+        | :deadline_put_back(_, _, _, reason)
+        | :struck_out(_, _, reason)
+    ) if not visible.is_blank(reason) => true
     else => not @eases_a_deadline()
   }
 }

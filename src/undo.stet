@@ -1,15 +1,24 @@
-// Undoing a matter's latest change, if that was to its step.
+// Undoing a matter's latest change, if that was to its step or to a deadline.
 import calls
 import server/backend { Tx, User }
 import ./access { Viewer }
-import ./matter { Matter, Plan, Step }
+import ./deadline { Terms }
+import ./deadlines
+import ./matter { Matter, Note, Plan, Step }
 import ./state { State }
 
 // What an undo would put back.
-pub type Undo = step(Step)
+pub type Undo = step(Step) | deadline(number: Int, terms: Terms, needs_reason: Bool)
 
 // `revision` is the change that the screen showed. An undo makes a new one, so it only works once.
-export mutation latest(user: User, edit db: State, edit tx: Tx, id: Text, revision: Int) {
+export mutation latest(
+  user: User,
+  edit db: State,
+  edit tx: Tx,
+  id: Text,
+  revision: Int,
+  reason: Note,
+) {
   viewer = access.viewer(db, user)
   var saved = viewer.matter(db, id)
   if revision != saved.revision {
@@ -20,6 +29,10 @@ export mutation latest(user: User, edit db: State, edit tx: Tx, id: Text, revisi
     else fail calls.invalid("Only a change to a step or a deadline can be undone.")
   event = match found {
     :step(step) => saved.put_step_back(step)
+    :deadline(number, terms, needs_reason) => {
+      if needs_reason { deadlines.check_reason(reason) }
+      saved.put_deadline_back(number, terms, reason)
+    }
   }
 
   viewer.save(edit db, tx, id, saved, event)
@@ -35,6 +48,11 @@ fn find(db: State, viewer: Viewer, id: Str, saved: Matter) -> Undo? {
       // The entry doesn't have the old count, but only a later date added to it.
       postponements = step.postponements - (if now.due > was.due { 1 } else { 0 })
       :step(Step { number: step.number, plan: was, postponements })
+    }
+    :deadline_changed(number, was, now, _) => {
+      would_ease = was.is_easier_than(now)
+      if would_ease { viewer.permit(:undo_to_ease) }
+      :deadline(number, was, would_ease)
     }
     else => none
   }

@@ -5,18 +5,21 @@ import time
 import server/scenarios { TestClient, anonymous, kill, move_clock, start }
 import ./agenda
 import ./closing { Reopening }
-import ./fixtures { Firm, details, in_firm, march, plan, with_brandt }
+import ./deadlines
+import ./fixtures { Firm, details, in_firm, march, plan, terms, with_brandt, with_hearing }
 import ./history
 import ./matters
 import ./people { invited }
-import ./steps
+import ./steps { Report }
 
 with scenarios
 
 const too_late = "The matter has changed since then, so that can't be undone."
 const wrong_kind = "Only a change to a step or a deadline can be undone."
 
-fn undo(firm: Firm, by: TestClient, id: Str) { by.send(Server.undo.latest(id, firm.revision(id))) }
+fn undo(firm: Firm, by: TestClient, id: Str, reason: Str = "") {
+  by.send(Server.undo.latest(id, firm.revision(id), reason))
+}
 
 // Each entry's author, and whether it's marked as undone. Oldest first.
 fn marks(firm: Firm, id: Str) -> List<(Text, Bool)> {
@@ -59,7 +62,7 @@ test "an undo goes back one change and no further, and only uncounts a postponem
     undo(firm, firm.lena, id)
     expect step_of(firm, id) == ("Ann", march(18), 1)
     expect undo(firm, firm.lena, id) fails e and e.message == wrong_kind
-    expect firm.lena.send(Server.undo.latest(id, each(2, 3))) fails e and e.message == too_late
+    expect firm.lena.send(Server.undo.latest(id, each(2, 3), "")) fails e and e.message == too_late
 
     for due in [25, 20] { firm.replan(id, firm.ann_id, due) }
 
@@ -76,13 +79,13 @@ test "an undo is refused after a newer change, and of two at once only one succe
     step = firm.next(id).step
     giving = Edit.of(step.plan, Plan { ..step.plan, owner_id: bo_id })
     _ = firm.lena.send(Server.steps.replan(id, step.number, giving))
-    expect firm.ann.send(Server.undo.latest(id, 2)) fails e and e.message == too_late
+    expect firm.ann.send(Server.undo.latest(id, 2, "")) fails e and e.message == too_late
     expect step_of(firm, id) == ("Bo", march(18), 1)
 
     simulate(only: [], () => {
       (by_lena, by_bo) = tasks.all(
-        () => firm.lena.post_call(Server.undo.latest(id, 3)).status(),
-        () => bo.post_call(Server.undo.latest(id, 3)).status(),
+        () => firm.lena.post_call(Server.undo.latest(id, 3, "")).status(),
+        () => bo.post_call(Server.undo.latest(id, 3, "")).status(),
       )
       expect (by_lena, by_bo) is (200, 400) | (400, 200)
       expect marks(firm, id)[2..]
@@ -142,7 +145,8 @@ test "neither a stranger nor someone who has left can undo anything" {
     firm.replan(id, firm.ann_id, 18)
     firm.lena.send(Server.people.disable(bo_id))
     senders = [anonymous(), bo, copy firm.ann]
-    expect senders.map(it => it.post_call(Server.undo.latest(id, 2)).status()) == [401, 401, 200]
+    expect senders.map(it => it.post_call(Server.undo.latest(id, 2, "")).status())
+      == [401, 401, 200]
   })
 }
 
@@ -157,5 +161,58 @@ test "no undo gives a step to someone who has left, until their access is restor
     firm.lena.send(Server.people.enable(firm.ann_id, Seen.of(1)))
     undo(firm, firm.lena, id)
     expect step_of(firm, id) == ("Ann", march(15), 0)
+  })
+}
+
+// ## Deadlines
+
+test "a deadline gets back its date or its words, and a tick from before that is refused" {
+  with_brandt((firm, id) => {
+    (bo, _) = invited("Bo")
+    firm.add_deadline(id, "Hearing", 10)
+    (before, ticked) = (firm.next(id), firm.deadline(id, "Hearing"))
+    firm.change_deadline(firm.lena, id, terms("Hearing", 51), reason: "Adjourned")
+    expect firm.ann.send(Server.agenda.today()).deadlines.is_empty()
+    undo(firm, firm.lena, id)
+    expect firm.ann.send(Server.agenda.today()).deadlines.map(it => copy it.deadline.terms)
+      == [terms("Hearing", 10)]
+
+    next = plan("File", firm.ann_id, march(8))
+    report = Report { done_on: march(3), next, meets: [ticked] }
+    expect firm.ann.send(Server.steps.finish(id, Seen.of(before.step), report)) fails e
+      and e.message == "“Hearing” has been changed since you saw it. Check it, and try again."
+
+    seen = firm.deadline(id, "Hearing")
+    rewording = Edit.of(seen.terms, terms("Trial", 10))
+    _ = firm.ann.send(Server.deadlines.change(id, Seen.of(seen), rewording, ""))
+    undo(firm, bo, id)
+    expect_no_undo(firm, id)
+    expect firm.deadline(id, "Hearing").terms == terms("Hearing", 10)
+    expect (firm.next(id).step, firm.next(id).silence) == (before.step, before.silence)
+    expect marks(firm, id)[2..] == [("Lena", true), ("Lena", false), ("Ann", true), ("Bo", false)]
+  })
+}
+
+test "anyone undoes the lawyer's easing of a deadline, and the others stay as they were" {
+  with_hearing((firm, id) => {
+    firm.add_deadline(id, "Reply", 20)
+    hearing = firm.deadline(id, "Hearing")
+    firm.change_deadline(firm.lena, id, terms("Reply", 40, warning: 3), reason: "Extended")
+    undo(firm, firm.ann, id)
+    expect firm.deadline(id, "Reply").terms == terms("Reply", 20)
+    expect firm.deadline(id, "Hearing") == hearing
+  })
+}
+
+test "an undo that makes a deadline later or shortens its warning takes the lawyer, and a reason" {
+  slip =
+    each(terms("Hearing", 29), terms("Hearing", 30, warning: 15), terms("Hearing", 31, warning: 15))
+  with_hearing((firm, id) => {
+    firm.change_deadline(firm.lena, id, slip, reason: "Moved")
+    expect undo(firm, firm.ann, id, reason: "Wrong row") fails e and e.kind is :forbidden
+    expect undo(firm, firm.lena, id, reason: " \u{200b}") fails e and e.message == "Give a reason."
+    expect firm.deadline(id, "Hearing").terms == slip
+    undo(firm, firm.lena, id, reason: "Wrong row")
+    expect firm.deadline(id, "Hearing").terms == terms("Hearing", 30)
   })
 }

@@ -2,6 +2,7 @@
 import icons { Icon }
 import time { Date, days_between }
 import widgets/dialog
+import ../../src/deadline { Terms }
 import ../../src/history { History, Line }
 import ../../src/matter { Finish, Plan }
 import ../../src/matters { MatterFile }
@@ -12,7 +13,11 @@ pub view Timeline(file: MatterFile, history: History, today: Date) {
   <ol class="timeline">
     for line in history.lines {
       is_work = line.event is :finished(_) and not line.is_taken_back
-      <li class.is-work={is_work} class.is-taken-back={line.is_taken_back} class.is-undone={line.is_undone}>
+      <li
+        class.is-work={is_work}
+        class.is-taken-back={line.is_taken_back}
+        class.is-undone={line.is_undone}
+      >
         <span class="mark">
           if is_work { <Icon name={icons.check}/> }
         </span>
@@ -131,14 +136,11 @@ view Happening(line: Line, names: Map<Text, Text>, today: Date) {
     }
     :deadline_changed(_, was, now, reason) => {
       <p class="headline">"{line.author} changed the deadline “{was.words}”"</p>
-      if now.words != was.words { <small>"Now reads “{now.words}”"</small> }
-      if now.due != was.due {
-        <small>"From {words.date(was.due, today)} to {words.date(now.due, today)}"</small>
-      }
-      if now.warning != was.warning {
-        <small>"Warning: from {was.warning} to {words.days(now.warning)}"</small>
-      }
-      if not reason.is_blank() { <p class="written">"Reason: {reason}"</p> }
+      <TermsChanges was={was} now={now} reason={reason} today={today}/>
+    }
+    :deadline_put_back(_, was, now, reason) => {
+      <p class="headline">"{line.author} undid the change to the deadline “{now.words}”"</p>
+      <TermsChanges was={was} now={now} reason={reason} today={today}/>
     }
     :struck_out(_, was, reason) => {
       <p class="headline">"{line.author} struck out the deadline “{was.words}”"</p>
@@ -156,6 +158,17 @@ view PlanChanges(was: Plan, now: Plan, names: Map<Text, Text>, today: Date) {
   if now.due != was.due {
     <small>"From {words.date(was.due, today)} to {words.date(now.due, today)}"</small>
   }
+}
+
+view TermsChanges(was: Terms, now: Terms, reason: Str, today: Date) {
+  if now.words != was.words { <small>"Now reads “{now.words}”"</small> }
+  if now.due != was.due {
+    <small>"From {words.date(was.due, today)} to {words.date(now.due, today)}"</small>
+  }
+  if now.warning != was.warning {
+    <small>"Warning: from {was.warning} to {words.days(now.warning)}"</small>
+  }
+  if not reason.is_blank() { <p class="written">"Reason: {reason}"</p> }
 }
 
 fn replanning_verb(was: Plan, now: Plan) -> Str {
