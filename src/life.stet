@@ -14,6 +14,8 @@ fn is_allowed(change: Change) -> Bool {
     and change.keeps_deadlines()
     and change.names_real_deadlines()
     and change.backdates_properly()
+    and change.undoes_properly()
+    and change.counts_postponements()
     and change.numbers_step_properly()
     and (change.takes_back_properly(_ => true) or change.takes_back_properly(_ => false))
 }
@@ -26,6 +28,7 @@ fn is_life(changes: [Change]) -> Bool {
     and every i in 1..changes.size {
       changes[i].before == changes[i - 1].after
         and changes[i].origin == origin_of(changes, changes[i - 1].after)
+        and changes[i].previous == changes[i - 1].entry
         and changes[i].standing_finishes
           == changes[i - 1].standing_finishes + finishes_added(changes[i - 1])
     }

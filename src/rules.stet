@@ -6,11 +6,13 @@ import ./matter { Entry, Matter, Plan, Step }
 import ./visible
 
 // A matter before and after a change, and the history's entry for that. `origin` is the entry that
-// named the step which was next before it, and `standing_finishes` is from before it too.
+// named the step which was next before it, and `previous` is the one just before its own.
+// `standing_finishes` is from before it too.
 pub data Change {
   before: Matter?,
   after: Matter,
   origin: Entry?,
+  previous: Entry?,
   entry: Entry?,
   standing_finishes: Int,
 }
@@ -71,6 +73,34 @@ pub fn Change.takes_back_properly(self, works_here: fn(Str) -> Bool) -> Bool {
 
 pub fn Change.takes_back_earlier_change(self) -> Bool {
   @entry?.event is some(:taken_back(_)) and @before?.next_step()?.number != @before?.revision
+}
+
+// An undo is the reverse of the entry just before it, so it can't follow another.
+pub fn Change.undoes_properly(self) -> Bool {
+  match @entry?.event {
+    some(:step_put_back(was, now)) => @previous?.event == :replanned(now, was)
+    some(:deadline_put_back(number, was, now, _)) => @previous?.event
+        is some(:deadline_changed(changed, earlier, later, _))
+      and changed == number
+      and earlier == now
+      and later == was
+    else => true
+  }
+}
+
+// An undo works out the old count from this, since the history doesn't have it.
+pub fn Change.counts_postponements(self) -> Bool {
+  (some(was), some(now)) = (@before?.next_step(), @after.next_step()) else return true
+  match @entry?.event {
+    some(:replanned(_, _)) => is_counted(was, now)
+    some(:step_put_back(_, _)) => is_counted(now, was)
+    else => true
+  }
+}
+
+fn is_counted(earlier: Step, later: Step) -> Bool {
+  later.postponements - earlier.postponements
+    == (if later.plan.due > earlier.plan.due { 1 } else { 0 })
 }
 
 // The entry says what became of the step and the details, and nothing else about them has changed.

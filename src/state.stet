@@ -220,6 +220,14 @@ pub State is saved_state.Stored {
     kept_reasons = tx.keeps_rule("a deadline is only eased with a reason", are_explained)
     proved require kept_reasons
 
+    undo_last = all_changes(before, after, reader, it => it.undoes_properly())
+    kept_undos = tx.keeps_rule("an undo reverses the change just before it", undo_last)
+    proved require kept_undos
+
+    are_counted = all_changes(before, after, reader, it => it.counts_postponements())
+    kept_counts = tx.keeps_rule("a postponement counts once, until it's undone", are_counted)
+    proved require kept_counts
+
     labels_differ = matters.all_new_values(
       before.matters,
       stored => stored.read(reader)?.details.label,
@@ -316,11 +324,13 @@ fn all_changes(before: State, after: State, reader: Reader, rule: fn(Change) -> 
       none
     }
 
+    previous = before.history.get((id, was?.revision else 0))
     entry = after.history.get((id, changed.revision))
     rule(Change {
       before: was,
       after: changed,
       origin: origin?.read(reader),
+      previous: previous?.read(reader),
       entry: entry?.read(reader),
       standing_finishes: before.standing_finishes(id),
     })

@@ -456,6 +456,72 @@ test "only the lawyer eases a deadline, and only with a reason" {
   expect broken_by_easing(way, :lawyer, "Adjourned") == ""
 }
 
+const reverses = "an undo reverses the change just before it"
+
+fn office_after_postponing() -> State {
+  var db = office_with_one_matter()
+  change(edit db, it => it.replan(plan("Call", ann, march(20))))
+  db
+}
+
+fn broken_by_undoing(before: State, step: Step) -> Text {
+  broken_in(before, role: :lawyer, db => change(edit db, it => it.put_step_back(step)))
+}
+
+test "an undo of a step reverses the change just before it, and can't itself be undone" {
+  var db = office_after_postponing()
+  postponed = saved_matter(db).next_step() else panic("it's open")
+  expect broken_by_undoing(db, first_step()) == ""
+  expect broken_by_undoing(db, Step { number: 1, plan: plan("Call", ann, march(2)) }) == reverses
+
+  var edited = copy db
+  change(edit edited, it => it.set_details(details("Brandt")))
+  expect broken_by_undoing(edited, first_step()) == reverses
+
+  change(edit db, it => it.put_step_back(first_step()))
+  expect broken_by_undoing(db, each(first_step(), postponed)) == reverses
+}
+
+test "an undo doesn't move the silence" {
+  expect broken_in(office_after_postponing(), db => change(edit db, it => {
+    it.silent_since = march(2)
+    it.put_step_back(first_step())
+  })) == "only finishing a step resets the silence"
+}
+
+test "a postponement counts once, until it's undone" {
+  rule = "a postponement counts once, until it's undone"
+  miscounted = Step { ..first_step(), postponements: each(-1, 1) }
+  expect broken_by_undoing(office_after_postponing(), miscounted) == rule
+  expect broken_by(db => change(edit db, it => {
+    later = plan("Call", ann, march(20))
+    event = it.replan(later)
+    it.status = :open(Step { number: 1, plan: later })
+    event
+  })) == rule
+}
+
+test "an undo of a deadline reverses the change just before it, and is held to the rules on easing" {
+  var before = office_with_one_matter()
+  for _ in 0..2 {
+    change(edit before, it => it.add_deadline(terms("Hearing", 20)))
+  }
+
+  change(edit before, it => it.change_deadline(0, terms("Hearing", 10), ""))
+  change(edit before, it => it.change_deadline(1, terms("Hearing", 10), ""))
+  for (number, due, role, reason, rule) in [
+    (1, 20, Role.lawyer, "Wrong row", ""),
+    (0, 20, Role.lawyer, "Wrong row", reverses),
+    (1, 21, Role.lawyer, "Wrong row", reverses),
+    (1, 20, :assistant, "Wrong row", "only the lawyer eases a deadline"),
+    (1, 20, :lawyer, " ", "a deadline is only eased with a reason"),
+  ] {
+    expect broken_in(before, role: role, db => {
+      change(edit db, it => it.put_deadline_back(number, terms("Hearing", due), reason))
+    }) == rule
+  }
+}
+
 fn open_twin(edit db: State, label: Str) {
   first = first_step().plan
   db.matters.put("2", Private(row_owner, Matter(details(label), march(1), first)))
