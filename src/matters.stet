@@ -9,6 +9,7 @@ import ./matter { Details, Matter, Plan }
 import ./next_step { NextStep }
 import ./state { State }
 import ./steps
+import ./undo { Offer }
 import ./visible
 
 pub data Opening { details: Details, last_worked_on: Date, next: Plan }
@@ -90,6 +91,7 @@ pub data MatterFile {
   deadlines: List<Deadline>,  // earliest first
   may_take_back: Bool,        // the finish that named `next`
   may_backdate: Bool,
+  undo: Offer,
 }
 
 export query one(user: User, db: State, now: Now, id: Text) -> MatterFile {
@@ -106,6 +108,7 @@ export query one(user: User, db: State, now: Now, id: Text) -> MatterFile {
     deadlines: deadline.earliest_first(saved.deadlines),
     may_take_back: mistake is not none,
     may_backdate: db.standing_finishes(id) == 0,
+    undo: undo.offer(db, viewer, id, saved),
   }
 }
 

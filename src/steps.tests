@@ -352,8 +352,12 @@ test "postponing a step shows what it costs, and goes in the history" with test_
     tab.click("Save step")
     expect tab.texts(css(".postponed, .outlook"))
       == ["Postponed once", "The next step comes 3 days too late."]
-    expect tab.texts(css(".timeline li:first-child div > *"))
-      == ["Ann postponed “Call the client”", "From Ann to Lena", "From Mon, Mar 1 to Mon, Mar 8"]
+    expect tab.texts(css(".timeline li:first-child div > *")) == [
+      "Ann postponed “Call the client”",
+      "From Ann to Lena",
+      "From Mon, Mar 1 to Mon, Mar 8",
+      "Undo",
+    ]
   })
 }
 

@@ -136,7 +136,7 @@ test "only the lawyer is offered an earlier finish, and she's told what will be 
 
     tab = firm.lena.open_tab("/matters/{id}")
     for (finished, dropped) in [("File", "Serve"), ("Call the client", "File")] {
-      expect tab.texts(css("li:has(button) .headline")) == ["Ann finished “{finished}”"]
+      expect tab.texts(css("li:has(.take-back) .headline")) == ["Ann finished “{finished}”"]
       wait(1s)
       tab.click("Finished by mistake?")
       expect tab.has_text(css("dialog"), "“{finished}” becomes the next step again")

@@ -10,6 +10,14 @@ import ./state { State }
 // What an undo would put back.
 pub type Undo = step(Step) | deadline(number: Int, terms: Terms, needs_reason: Bool)
 
+// What the matter's latest entry offers to one person.
+pub type Offer = nothing | undo(Undo) | barred(why: Text)
+
+pub fn offer(db: State, viewer: Viewer, id: Str, saved: Matter) -> Offer {
+  found = find(db, viewer, id, saved) catch refusal { return :barred(refusal.message) }
+  if found is some(undo) { :undo(undo) } else { :nothing }
+}
+
 // `revision` is the change that the screen showed. An undo makes a new one, so it only works once.
 export mutation latest(
   user: User,
@@ -17,7 +25,7 @@ export mutation latest(
   edit tx: Tx,
   id: Text,
   revision: Int,
-  reason: Note,
+  reason: Note = "",
 ) {
   viewer = access.viewer(db, user)
   var saved = viewer.matter(db, id)

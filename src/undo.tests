@@ -1,8 +1,9 @@
 // Undoing a matter's latest change.
 import calls { Edit, Seen }
 import tasks
+import test_tabs { BrowserTab, css }
 import time
-import server/scenarios { TestClient, anonymous, kill, move_clock, start }
+import server/scenarios { TestClient, anonymous, kill, move_clock, start, wait }
 import ./agenda
 import ./closing { Reopening }
 import ./deadlines
@@ -111,6 +112,7 @@ test "an undo is a change to the matter, so only the lawyer can take back the fi
 }
 
 fn expect_no_undo(firm: Firm, id: Str) {
+  expect firm.lena.send(Server.matters.one(id)).undo is :nothing
   expect undo(firm, firm.lena, id) fails e and e.message == wrong_kind
 }
 
@@ -214,5 +216,107 @@ test "an undo that makes a deadline later or shortens its warning takes the lawy
     expect firm.deadline(id, "Hearing").terms == slip
     undo(firm, firm.lena, id, reason: "Wrong row")
     expect firm.deadline(id, "Hearing").terms == terms("Hearing", 30)
+  })
+}
+
+// ## Through the page
+
+fn latest_entry(tab: BrowserTab) -> List<Text> {
+  tab.texts(css(".timeline > li:first-child > div > *"))
+}
+
+test "only the latest change offers an undo, which says what will come back" with test_tabs {
+  in_firm(firm => {
+    id = firm.open("Okafor", since: -8, due: 2)
+    move_clock(48h)
+    step = firm.next(id).step
+    slip = Edit.of(step.plan, plan("Call the clerk", firm.lena_id, march(17)))
+    _ = firm.lena.send(Server.steps.replan(id, step.number, slip))
+    tab = firm.ann.open_tab("/matters/{id}")
+    tab.click("Undo")
+    expect tab.texts(css("dialog p, dialog label"))
+      == ["The step goes back to “Call the client”, for Ann on Tue, Mar 2, never postponed."]
+    tab.click("Undo the change")
+    expect tab.texts(css("#next-step :is(.task, .owner, .badge)"))
+      == ["Call the client", "Ann", "1 day overdue"]
+    expect latest_entry(tab) == [
+      "Ann undid the change to “Call the client”",
+      "Now reads “Call the client”",
+      "From Lena to Ann",
+      "From Wed, Mar 17 to Tue, Mar 2",
+    ]
+    expect tab.texts(css(".is-undone :is(.headline, .badge)"))
+      == ["Lena postponed “Call the client”", "Undone"]
+    expect not tab.is_visible("Undo") and tab.count(css("dialog")) == 0
+  })
+}
+
+test "an undo is refused if the matter changes while the question is open" with test_tabs {
+  with_brandt((firm, id) => {
+    for due in [18, 19] { firm.replan(id, firm.ann_id, due) }
+
+    tab = firm.ann.open_tab("/matters/{id}")
+    tab.click("Undo")
+    firm.replan(id, firm.lena_id, 19)
+    wait(5s)
+    expect tab.has_text(css("dialog"), "for Ann on Thu, Mar 18, postponed once.")
+    tab.click("Undo the change")
+    expect tab.has_text(css("dialog"), too_late)
+    expect step_of(firm, id) == ("Lena", march(19), 2)
+  })
+}
+
+test "an undo whose reply is lost is made once" with test_tabs {
+  with_brandt((firm, id) => {
+    firm.replan(id, firm.ann_id, 18)
+    tab = firm.ann.open_tab("/matters/{id}")
+    tab.click("Undo")
+    tab.set_network(:lost_reply(1))
+    tab.click("Undo the change")
+    wait(20s)
+    expect firm.revision(id) == 3 and tab.count(css("dialog")) == 0
+  })
+}
+
+test "an adjournment is undone with nothing typed, and the hearing is back on Today"
+    with test_tabs {
+  with_brandt((firm, id) => {
+    firm.add_deadline(id, "Hearing", 10)
+    firm.change_deadline(firm.lena, id, terms("Hearing", 51), reason: "Adjourned")
+    tab = firm.lena.open_tab("/matters/{id}")
+    tab.click("Undo")
+    expect tab.texts(css("dialog p, dialog label"))
+      == ["The deadline goes back to “Hearing”, due Wed, Mar 10, with a warning of 14 days."]
+    tab.click("Undo the change")
+    tab.visit("/")
+    expect tab.texts(css("#deadlines .badge")) == ["7 days left"]
+  })
+}
+
+test "where an undo would ease a deadline, the assistant is told so, and the lawyer is asked why"
+    with test_tabs {
+  with_hearing((firm, id) => {
+    firm.change_deadline(firm.ann, id, terms("Hearing", 20))
+    expect latest_entry(firm.ann.open_tab("/matters/{id}"))[2..] == [
+      "Only the lawyer can undo this, since that moves the deadline later or shortens its warning.",
+    ]
+
+    tab = firm.lena.open_tab("/matters/{id}")
+    tab.click("Undo")
+    tab.type("Reason", "Wrong row")
+    tab.click("Undo the change")
+    expect latest_entry(tab) == [
+      "Lena undid the change to the deadline “Hearing”",
+      "From Sat, Mar 20 to Tue, Mar 30",
+      "Reason: Wrong row",
+    ]
+  })
+}
+
+test "the handing over of a leaver's step says why it has no undo" with test_tabs {
+  with_brandt((firm, id) => {
+    firm.lena.send(Server.people.disable(firm.ann_id))
+    expect latest_entry(firm.lena.open_tab("/matters/{id}"))[1..]
+      == ["From Ann to Lena", "This can't be undone, since Ann no longer works in the office."]
   })
 }

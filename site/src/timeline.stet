@@ -7,9 +7,12 @@ import ../../src/history { History, Line }
 import ../../src/matter { Finish, Plan }
 import ../../src/matters { MatterFile }
 import ../../src/steps
+import ./undo_dialog { UndoDialog, Undoing }
 import ./words
 
 pub view Timeline(file: MatterFile, history: History, today: Date) {
+  var undoing: Undoing? = none
+
   <ol class="timeline">
     for line in history.lines {
       is_work = line.event is :finished(_) and not line.is_taken_back
@@ -31,16 +34,37 @@ pub view Timeline(file: MatterFile, history: History, today: Date) {
               and line.event is :finished(finish) {
             <TakeBackButton file={file} finish={finish} dropped={step.plan}/>
           }
+          if line.revision == file.revision {
+            match file.undo {
+              :undo(undo) => <button
+                class="link"
+                on.click={@undoing = Undoing { revision: line.revision, undo }}
+              >
+                "Undo"
+              </button>
+              :barred(why) => <small>{why}</small>
+              :nothing => {}
+            }
+          }
         </div>
         <small class="day">{words.date(line.day, today)}</small>
       </li>
     }
   </ol>
+  if @undoing is some(undoing) {
+    <UndoDialog
+      matter_id={file.id}
+      undoing={undoing}
+      names={history.names}
+      today={today}
+      on.close={@undoing = none}
+    />
+  }
 }
 
 view TakeBackButton(file: MatterFile, finish: Finish, dropped: Plan) {
   <button
-    class="link"
+    class="link take-back"
     on.click={
       // The matter may change while the question is open, and the answer is about what it said.
       revision = copy file.revision
@@ -153,7 +177,7 @@ view Happening(line: Line, names: Map<Text, Text>, today: Date) {
 view PlanChanges(was: Plan, now: Plan, names: Map<Text, Text>, today: Date) {
   if now.task != was.task { <small>"Now reads “{now.task}”"</small> }
   if now.owner_id != was.owner_id {
-    <small>"From {owner(was, names)} to {owner(now, names)}"</small>
+    <small>"From {words.owner(was, names)} to {words.owner(now, names)}"</small>
   }
   if now.due != was.due {
     <small>"From {words.date(was.due, today)} to {words.date(now.due, today)}"</small>
@@ -176,10 +200,8 @@ fn replanning_verb(was: Plan, now: Plan) -> Str {
   if now.owner_id != was.owner_id { "reassigned" } else { "changed" }
 }
 
-fn owner(plan: Plan, names: Map<Text, Text>) -> Text { names.get(plan.owner_id) else "Someone" }
-
 fn planned(plan: Plan, names: Map<Text, Text>, today: Date) -> Text {
-  "{plan.task} · {owner(plan, names)} · {words.date(plan.due, today)}"
+  "{plan.task} · {words.owner(plan, names)} · {words.date(plan.due, today)}"
 }
 
 fn when_done(finish: Finish, today: Date) -> Text {

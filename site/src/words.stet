@@ -2,6 +2,7 @@
 import locale
 import time { Date, days_between }
 import ../../share/silence { Silence }
+import ../../src/matter { Plan }
 
 pub fn days(count: Int) -> Text { count.with_noun("day", "days") }
 
@@ -38,8 +39,11 @@ pub fn outlook(silence: Silence) -> Text {
   }
 }
 
+pub fn owner(plan: Plan, names: Map<Text, Text>) -> Text { names.get(plan.owner_id) else "Someone" }
+
 pub fn postponed(times: Int) -> Text {
   match times {
+    0 => "Never postponed"
     1 => "Postponed once"
     2 => "Postponed twice"
     else => "Postponed {times} times"
