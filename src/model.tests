@@ -16,6 +16,7 @@ import ./next_step { NextStep }
 import ./office
 import ./people { invited }
 import ./steps { Report }
+import ./undo
 
 table Who | title: Str {
   lena    | "Lena"
@@ -58,6 +59,7 @@ type Request =
   | change_deadline(which: Which, due_in: Days, warning: Warning, has_reason: Bool)
   | strike_out(which: Which, has_reason: Bool)
   | take_back
+  | undo(has_reason: Bool)
   | replan(owner: Who, due_in: Days)
   | set_limit(Limit)
   | backdate(earlier_by: DaysAgo)
@@ -71,6 +73,9 @@ type Move =
   | send(by: Who, about: Label, request: Request)
   | send_late(by: Who, about: Label, request: Request, behind: Behind)
   | finish_and_regret(about: Label, owner: Who, ticks: Ticks, meanwhile: [Meanwhile; 2])
+  | slip_and_undo(about: Label, slip: Slip, by: Who, has_reason: Bool, owner_leaves: Bool)
+
+type Slip = step(owner: Who, due_in: Days) | deadline(which: Which, due_in: Days, warning: Warning)
 
 // Chance alone seldom puts these between a finish and its taking back.
 type Meanwhile =
@@ -95,6 +100,9 @@ data Finished { step: Todo, place: Int, met: List<Int> }
 
 data Hearing { due: Int, warning: Int, outcome: Outcome = :pending, changes: Int = 0 }
 
+// What a change to the step, or to one of the deadlines, replaced.
+type Replaced = step(Todo) | hearing(at: Int, was: Hearing)
+
 data File {
   limit: Int,
   worked: List<Int>,  // its "last worked on" day, and then that of each finish that stands
@@ -103,12 +111,15 @@ data File {
   finished: List<Finished> = [],  // those that stand, since it was last closed
   taken_back: List<Int> = [],     // their places
   hearings: List<Hearing> = [],
+  replaced: Replaced? = none,  // by its latest change
+  undone: List<Int> = [],      // their places
 }
 
 fn File.since(self) -> Int { @worked.last() else panic("it was opened") }
 
-fn File.record(edit self, by: Who, step: Todo?) {
+fn File.record(edit self, by: Who, step: Todo?, replaced: Replaced? = none) {
   @step = step
+  @replaced = replaced
   @authors.push(by)
 }
 
@@ -133,6 +144,11 @@ fn File.is_pending_as_seen(self, seen: File, at: Int) -> Bool {
   @hearings[at] == seen.hearings[at] and @hearings[at].outcome is :pending
 }
 
+fn File.would_ease(self) -> Bool {
+  @replaced is some(:hearing(at, was))
+    and (was.due > @hearings[at].due or was.warning < @hearings[at].warning)
+}
+
 // `hour` counts from the start of March 1 in UTC.
 data Model {
   files: List<File>,
@@ -143,6 +159,14 @@ data Model {
 
 fn Model.today(self) -> Int { 1 + (@hour + @zone.hours_ahead).floor_div(24) }
 fn Model.works_here(self, who: Who) -> Bool { not @has_left[Int(who)] }
+
+fn Model.offers_undo(self, who: Who, file: File) -> Bool {
+  match file.replaced {
+    some(:step(was)) => @works_here(was.owner)
+    some(:hearing(_, _)) => who is :lena or not file.would_ease()
+    none => false
+  }
+}
 
 // Returns whether the request is accepted. `seen` is the file as its sender's screen had it.
 fn Model.apply(edit self, by: Who, label: Label, seen: File, request: Request) -> Bool {
@@ -165,7 +189,7 @@ fn Model.apply(edit self, by: Who, label: Label, seen: File, request: Request) -
         return false
       }
 
-      file.record(by, copy file.step)
+      file.record(by, copy file.step, replaced: :hearing(at, was))
       file.hearings[at] = Hearing { due, warning, changes: was.changes + 1 }
     }
     :strike_out(which, has_reason) => {
@@ -204,12 +228,24 @@ fn Model.apply(edit self, by: Who, label: Label, seen: File, request: Request) -
       if (step.serial, step.owner, step.due) != (was.serial, was.owner, was.due) { return false }
       if (owner, due) == (step.owner, step.due) { return true }
       if not @works_here(owner) or (due < today and due != step.due) { return false }
-      file.record(by, Todo {
-        ..step,
-        owner,
-        due,
-        postponements: step.postponements + Int(due > step.due),
-      })
+      file.record(
+        by,
+        Todo { ..step, owner, due, postponements: step.postponements + Int(due > step.due) },
+        replaced: :step(step),
+      )
+    }
+    :undo(has_reason) => {
+      if file != seen or not @offers_undo(by, file) { return false }
+      match seen.replaced else panic("it's offered") {
+        :step(was) => file.record(by, was)
+        :hearing(at, was) => {
+          if seen.would_ease() and not has_reason { return false }
+          file.record(by, copy file.step)
+          file.hearings[at] = Hearing { ..was, changes: seen.hearings[at].changes + 1 }
+        }
+      }
+
+      file.undone.push(serial - 1)
     }
     :set_limit(limit) => {
       if file.limit != seen.limit { return false }
@@ -246,7 +282,9 @@ fn Model.end_or_restore_access(edit self, by: Who, who: Who) -> Bool {
   @has_left[Int(who)] = @works_here(who)
   for edit file in @files {
     step = copy file.step else continue
-    if step.owner == who { file.record(by, Todo { ..step, owner: by }) }
+    if step.owner == who {
+      file.record(by, Todo { ..step, owner: by }, replaced: :step(step))
+    }
   }
 
   true
@@ -304,6 +342,8 @@ fn Office.post(self, by: Who, screen: Screen, request: Request) -> Bool {
       step is some(seen) and @is_accepted(by, Server.steps.finish(id, Seen.of(seen), report))
     }
     :take_back => @is_accepted(by, Server.steps.take_back(id, shown.revision))
+    :undo(has_reason) =>
+      @is_accepted(by, Server.undo.latest(id, shown.revision, reason(has_reason)))
     :replan(owner, due_in) => {
       seen = step else return false
       @is_accepted(
@@ -384,6 +424,16 @@ fn Office.play(edit self, move: Move) {
 
       @play(:send(owner, label, :take_back))
       @send(:lena, label, :take_back, 0)
+    }
+    :slip_and_undo(label, slip, by, has_reason, owner_leaves) => {
+      was_owner = @model.files[Int(label)].step?.owner else :lena
+      @play(:send(:lena, label, match slip {
+        :step(owner, due_in) => :replan(owner, due_in)
+        :deadline(which, due_in, warning) => :change_deadline(which, due_in, warning, true)
+      }))
+
+      if owner_leaves { @play(:end_or_restore_access(:lena, was_owner)) }
+      @send(by, label, :undo(has_reason), 0)
     }
   }
 
@@ -480,12 +530,14 @@ fn Office.compare(edit self) {
   for label in Label.all {
     (file, id) = (@model.files[Int(label)], @matter_ids[Int(label)])
     expect done.count(it => it.matter_id == id) == file.worked[1..].count(it => it == today)
+    shown = @lena().send(Server.matters.one(id))
+    expect (shown.undo is :undo(_)) == @model.offers_undo(:lena, file)
     if @screens[Int(label)].last()?.file == file { continue }
     lines = @lena().send(Server.history.of_matter(id)).lines
     expect lines.reversed().map(it => copy it.author) == file.authors.map(it => Text(it.title))
     expect lines.reversed().filter(it => it.is_taken_back).map(it => it.revision - 1)
       == file.taken_back.sorted()
-    shown = @lena().send(Server.matters.one(id))
+    expect lines.reversed().filter(it => it.is_undone).map(it => it.revision - 1) == file.undone
     expect shown.deadlines.sorted_by(it => it.number).map(it => it.outcome)
       == file.hearings.map(it => it.outcome)
     @screens[Int(label)].push(Screen { file, shown })
