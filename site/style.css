@@ -67,6 +67,8 @@ form[aria-busy=true] .too-late { display: none }
 .facts dt { color: var(--muted-foreground); font-weight: 400 }
 
 /* Today */
+.summary a { color: inherit; white-space: nowrap }
+.compact, .desk > section { scroll-margin-block-start: 4.5rem }  /* clear of the top bar */
 .desk { display: grid; gap: 2rem 3rem; align-items: start }
 .desk > section { display: grid; gap: 0.75rem; min-width: 0; margin: 0; padding: 0; border: 0 }
 .desk header { display: flex; align-items: center; justify-content: space-between; gap: 1rem; min-height: 2.25rem }
@@ -117,6 +119,20 @@ main > .docket { margin-block: 0 2rem; padding: 0; border: 0 }
 @media (width > 40rem) {
   .deadlines .when { min-width: 14.5rem }
   .deadlines .when .date { min-width: 6rem }
+}
+
+/* On Today they have to leave room for the steps. A row is one line where that fits. */
+main > .compact { margin-block-end: 1.25rem }
+.compact > h2 { margin-block-end: 0.5rem }
+.compact .deadlines > li { gap: 0 0.75rem; padding: 0.375rem 1rem }
+.compact .what { display: flex; flex-wrap: wrap; align-items: baseline; column-gap: 0.75rem }
+
+@media (width <= 40rem) {
+  .compact .deadlines > li { padding-inline: 0.75rem; font-size: 0.9rem }
+  .compact .what { display: contents }
+  .compact .wording { flex: auto }
+  .compact .when { column-gap: 0.5rem }
+  .compact small { order: 1; width: 100%; font-size: 0.8125rem; line-height: 1.35 }
 }
 
 @media print {

@@ -24,13 +24,13 @@ view TodayScreen(edit only_mine: Bool = false) at "/" in Shell {
   <header>
     <hgroup>
       <h1>{locale.date(@overview.today, :full)}</h1>
-      <p class="summary">{summary(@day)}</p>
+      <Summary day={@day}/>
     </hgroup>
     <a class="button primary" href="/new"><Icon name={icons.plus}/>"Open a matter"</a>
   </header>
   if @overview.is_lawyer { <SetupBanner/> }
   if not @day.deadlines.is_empty() {
-    <section class="docket" id="deadlines">
+    <section class="docket compact" id="deadlines">
       <h2>"Deadlines"</h2>
       <Listings listings={@day.deadlines} today={@overview.today}/>
     </section>
@@ -67,21 +67,22 @@ view TodayScreen(edit only_mine: Bool = false) at "/" in Shell {
 }
 
 // These are the whole office's figures, whoever's steps are listed.
-fn summary(day: Agenda) -> Text {
-  if day.open_count == 0 {
-    return "No matters are open. Open one, and its steps will be listed here."
-  }
+view Summary(day: Agenda) {
+  live overdue = day.due.count(it => it.step.plan.due < it.silence.today)
 
-  overdue = day.due.count(it => it.step.plan.due < it.silence.today)
-  var parts: List<Text> = ["{day.open_count.with_noun("open matter", "open matters")}"]
-  parts.push("{day.due.size - overdue} due today")
-  if overdue > 0 { parts.push("{overdue} overdue") }
-  parts.push("{day.too_quiet.size} too quiet")
-  if not day.deadlines.is_empty() {
-    parts.push(day.deadlines.size.with_noun("deadline", "deadlines"))
-  }
-
-  parts.join(" · ")
+  <p class="summary">
+    if day.open_count == 0 {
+      "No matters are open. Open one, and its steps will be listed here."
+    } else {
+      <a href="/matters">{day.open_count.with_noun("open matter", "open matters")}</a>
+      " · " <a href="#due">"{day.due.size - @overdue} due today"</a>
+      if @overdue > 0 { " · " <a href="#due">"{@overdue} overdue"</a> }
+      " · " <a href="#too-quiet">"{day.too_quiet.size} too quiet"</a>
+      if not day.deadlines.is_empty() {
+        " · " <a href="#deadlines">{day.deadlines.size.with_noun("deadline", "deadlines")}</a>
+      }
+    }
+  </p>
 }
 
 view Steps(steps: [NextStep], empty: Str, on.act: Intent) {
