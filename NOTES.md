@@ -73,7 +73,7 @@ Deadlines:
 - Days are calendar days in the office's time zone, which is UTC until the lawyer sets one.
 - The banner on Today names only what the lawyer has still to do, out of setting the time zone, inviting her assistant and entering her name. It goes when nothing is left. Any invitation counts, unless it was withdrawn, and any name but "Lawyer".
 - Each count in Today's summary leads to its list: those due and overdue to today's steps, and the open matters to the Matters screen. "Mine" stays as it was.
-- The finish form's buttons stay in view however long it is.
+- The finish form's buttons stay in view however long it is. So do its warnings, unless the window is very short.
 - Each silence bar says in words what its solid part, its hatched part and its tick are, and the limit is written at the tick.
 
 Undoing:

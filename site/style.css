@@ -48,6 +48,28 @@ form > [role=status]:empty { display: none }
 .outcome { grid-template-columns: 1fr }
 @media (width > 36rem) { .outcome { grid-template-columns: 1fr 10rem } }
 
+/* The finish form can be taller than the window, so its buttons stay along the bottom. So do its
+   warnings, if there's room, since nobody has to scroll past them to reach the buttons. */
+.step-dialog:has(.finishing) { --footer-height: 4rem; padding-block-end: 0; scroll-padding-block-end: var(--footer-height) }
+.finishing { gap: 0.75rem }
+.finishing .choices { margin-block-start: -0.25rem }
+.finishing .alert { padding: 0.5rem 0.75rem; font-size: 0.875rem }
+.finishing > footer { position: sticky; inset-block-end: 0; align-items: center; min-height: var(--footer-height); margin: 0 -0.375rem; padding: 0.5rem 0.375rem; background: var(--popover) }
+.finishing > footer ~ * { margin-block: 0 1rem }  /* a refusal */
+
+@media (width <= 36rem) {
+  .step-dialog:has(.finishing) { gap: 0.75rem; padding: 1rem 1rem 0 }
+  .finishing, .finishing .outcome { gap: 0.5rem }
+  .finishing .alert { font-size: 0.8125rem }
+}
+
+@media (height > 40rem) {
+  .step-dialog:has(.finishing .warning) { scroll-padding-block-end: 13rem }
+  .finishing > [role=status]:has(.warning), .finishing > .too-late { position: sticky; inset-block-end: var(--footer-height) }
+  .finishing > [role=status]:has(.warning) { margin: -0.375rem; padding: 0.375rem; background: var(--popover) }
+  .finishing > [role=status]:has(~ .too-late) { position: static }
+}
+
 /* While a save is under way, news that the step has gone may be of that very save. */
 form[aria-busy=true] .too-late { display: none }
 

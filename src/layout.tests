@@ -1,7 +1,7 @@
 // What's in view on a laptop and on a phone. These need a real browser's layout.
 import test_tabs { BrowserTab, css }
 import server/scenarios { move_clock, wait }
-import ./fixtures { Firm, in_firm }
+import ./fixtures { Firm, in_firm, with_hearing }
 
 with scenarios, test_tabs
 
@@ -67,5 +67,45 @@ test "each count leads to its list, and each of ten deadlines still says everyth
     expect tab.attribute("Mine", "aria-pressed") == "true"
     tab.click("7 open matters")
     expect tab.address() == "/matters"
+  })
+}
+
+// It's inside the dialog's box, and so hasn't been scrolled out of sight.
+fn is_in_dialog(tab: BrowserTab, target: Str) -> Bool {
+  (box, frame) = (tab.bounding_box(target), tab.bounding_box(css("dialog")))
+  frame.y <= box.y and box.y + box.height <= min(frame.y + frame.height, F64(height))
+}
+
+fn finish_form(firm: Firm, id: Str, deadlines: Int, width: Int) -> BrowserTab {
+  for day in 1..deadlines { firm.add_deadline(id, "Filing", 30 + day) }
+
+  tab = firm.lena.open_tab("/matters/{id}")
+  tab.resize(width, height)
+  tab.click("Finish")
+  tab.type("Date", "2027-04-30")
+  tab.scroll_by(css("dialog"), 0.0, -5_000.0)
+  wait(1s)
+  tab
+}
+
+test "the finish form's buttons and warnings are in view without scrolling, however long it is" {
+  set_time_limit(2m)
+  (width, deadlines) = (each(1280, 390), each(3, 20))
+  with_hearing((firm, id) => {
+    tab = finish_form(firm, id, deadlines, width)
+    (warnings, buttons) = (css("dialog [role=status]"), css("dialog footer"))
+    expect tab.count(css("dialog .warning")) == 2
+    for part in [css("dialog h2"), warnings, "Cancel", "Finish and plan next"] {
+      expect is_in_dialog(tab, part)
+    }
+
+    expect not tab.bounding_box(warnings).overlaps(tab.bounding_box(buttons))
+    if deadlines == 3 {
+      expect not tab.bounding_box(warnings).overlaps(tab.bounding_box("Date"))
+    }
+
+    firm.finish(id, "File", done_on: 3)
+    wait(5s)
+    expect is_in_dialog(tab, css(".too-late"))
   })
 }

@@ -42,6 +42,7 @@ pub view FinishForm(
   }
 
   <form
+    class="finishing"
     edits={edit @draft}
     key={next.matter_id}
     on.submit={
