@@ -85,8 +85,8 @@ spec fn stated_day(changes: [Change], at: Int) -> Date? {
 
 // ## What follows
 
-// No run of postponing, reassigning, editing, closing, reopening, backdating or taking back hides
-// any silence.
+// No run of postponing, reassigning, editing, closing, reopening, backdating, undoing or taking
+// back hides any silence.
 pub proof fn silence_runs_from_last_finish(changes: [Change], at: Int) {
   require is_life(changes) and 0 <= at < changes.size
   claim last_worked_on(changes, at) == changes[at].after.silent_since
@@ -223,6 +223,29 @@ pub proof fn nothing_comes_back_past_a_closing(changes: [Change], closed: Int, a
       nothing_comes_back_past_a_closing(changes, closed, finish - 1)
     }
   }
+}
+
+// An undo leaves the matter as it was before the change that it undoes, apart from the revisions.
+// That change wasn't an undo, so nothing is undone twice.
+pub proof fn an_undo_puts_everything_back(changes: [Change], at: Int) {
+  require is_life(changes) and 0 <= at < changes.size
+  require event_at(changes, at) is some(:step_put_back(_, _) | :deadline_put_back(_, _, _, _))
+  claim event_at(changes, at - 1) is some(:replanned(_, _) | :deadline_changed(_, _, _, _))
+  claim at >= 2 and are_alike(changes[at - 2].after, changes[at].after)
+
+  prove is_allowed(changes[at]) and at >= 1
+  prove is_allowed(changes[at - 1]) and at >= 2
+}
+
+spec fn are_alike(was: Matter, now: Matter) -> Bool {
+  now.status == was.status
+    and now.details == was.details
+    and now.silent_since == was.silent_since
+    and now.deadlines.size == was.deadlines.size
+    and every i in 0..was.deadlines.size {
+      now.deadlines[i].terms == was.deadlines[i].terms
+        and now.deadlines[i].outcome == was.deadlines[i].outcome
+    }
 }
 
 // A deadline stays pending until it's struck out, or a finish that still stands has met it.

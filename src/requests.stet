@@ -14,6 +14,7 @@ import ./matters { Opening }
 import ./roles { Role }
 import ./state { State }
 import ./steps { Report }
+import ./undo
 import ./visible
 
 pub fn open(user: User, edit db: State, edit tx: Tx, opening: Opening) -> Text {
@@ -216,6 +217,34 @@ pub fn strike_out(
   claim if succeeds { keeps_silence(old db, db, id) and keeps_step(old db, db, id) }
 
   deadlines.strike_out(user, edit db, edit tx, id, seen, reason)
+}
+
+// The revision that it names is then past, so the same request can't succeed again.
+pub fn undo_latest(user: User, edit db: State, edit tx: Tx, id: Text, revision: Int, reason: Note) {
+  spec is_proper = may_undo(old db, id, revision, user.role >= Role.lawyer.rank(), reason)
+  claim succeeds == ((old db).works_here(user.id) and is_proper)
+  claim if succeeds { db.saved_matter(id)?.revision == revision + 1 }
+  claim if succeeds {
+    db.saved_entry(id, revision + 1)?.event
+      is some(:step_put_back(_, _) | :deadline_put_back(_, _, _, _))
+  }
+
+  claim if succeeds { leaves_others_alone(old db, db, id) }
+  claim if succeeds { keeps_silence(old db, db, id) }
+
+  undo.latest(user, edit db, edit tx, id, revision, reason: reason)
+}
+
+spec fn may_undo(db: State, id: Str, revision: Int, is_lawyer: Bool, reason: Str) -> Bool {
+  db.saved_matter(id) is some(saved)
+    and saved.revision == revision
+    and saved.status is :open(_)
+    and match db.saved_entry(id, revision)?.event {
+      some(:replanned(was, _)) => db.works_here(was.owner_id)
+      some(:deadline_changed(_, was, now, _)) => (was.due <= now.due and was.warning >= now.warning)
+        or (is_lawyer and not visible.is_blank(reason))
+      else => false
+    }
 }
 
 spec fn saved_deadline(db: State, id: Str, number: Int) -> Deadline? {

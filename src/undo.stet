@@ -51,6 +51,7 @@ fn find(db: State, viewer: Viewer, id: Str, saved: Matter) -> Undo? {
   step = try saved.next_step()
   match (try viewer.entry(db, id, saved.revision)).event {
     :replanned(was, now) => {
+      if step.plan != now { panic("the history says what the step became") }
       check_owner(db, was)
 
       // The entry doesn't have the old count, but only a later date added to it.
@@ -58,6 +59,7 @@ fn find(db: State, viewer: Viewer, id: Str, saved: Matter) -> Undo? {
       :step(Step { number: step.number, plan: was, postponements })
     }
     :deadline_changed(number, was, now, _) => {
+      if saved.deadlines[number].terms != now { panic("the history says what the deadline became") }
       would_ease = was.is_easier_than(now)
       if would_ease { viewer.permit(:undo_to_ease) }
       :deadline(number, was, would_ease)
