@@ -2,8 +2,8 @@
 """Fills the built server with many years' matters, at the largest sizes that it accepts.
 
 It then races two requests to finish each step, kills the server, and reads the lists back.
-Last, it gives one matter a long run of finishes, and takes them all back, and gives another a long
-list of deadlines, which one finish meets.
+Last, it gives one matter a long run of finishes, and takes them all back, gives another a long
+list of deadlines, which one finish meets, and races two undos of each of a third's many slips.
 """
 import json
 import os
@@ -20,6 +20,7 @@ MATTERS = 1500
 OPEN_MATTERS = 300
 FINISHES_IN_A_ROW = 500
 DEADLINES = 500
+SLIPS = 300
 URL = os.environ["URL"]
 LOGIN = {"email": "lena@example.com", "password": "a-long-test-password"}
 
@@ -126,13 +127,45 @@ def meet_every_deadline():
     first, second = call("matters/one", id=matter_id)["deadlines"][:2]
     moving = {"was": first["terms"], "now": {**first["terms"], "due": "9999-12-31"}}
     call("deadlines/change", id=matter_id, seen=first, terms=moving, reason="é" * 2000)
+    call("undo/latest", id=matter_id, revision=DEADLINES + 4, reason="é" * 2000)
+    first = call("matters/one", id=matter_id)["deadlines"][0]
+    assert first["terms"] == moving["was"]
+    call("deadlines/change", id=matter_id, seen=first, terms=moving, reason="é" * 2000)
     call("deadlines/strike_out", id=matter_id, seen=second, reason="é" * 2000)
     assert len(call("docket/all")) == DEADLINES - 1
     assert len(call("agenda/today")["deadlines"]) == DEADLINES // 2 - 2
 
 
+def try_to_undo(matter_id, revision):
+    try:
+        call("undo/latest", id=matter_id, revision=revision)
+        return True
+    except urllib.error.HTTPError as refusal:
+        assert b"The matter has changed since then" in refusal.read(), refusal
+        return False
+
+
+def undo_every_slip(pool):
+    office = call("office/overview")
+    matter_id = open_matter(office, MATTERS + 2)
+    slip = {"was": plan(office, 5), "now": {**plan(office, 5), "due": "9999-12-31"}}
+    for undone in range(SLIPS):
+        call("steps/replan", id=matter_id, number=1, next=slip)
+        assert sum(pool.map(lambda it: try_to_undo(matter_id, it), [2 + 2 * undone] * 2)) == 1
+
+    lines = call("history/of_matter", id=matter_id)["lines"]
+    assert [it["is_undone"] for it in lines] == [False, True] * SLIPS + [False]
+    assert call("matters/one", id=matter_id)["next"]["step"] == first_step(office)
+
+
 with tempfile.TemporaryDirectory() as data, ThreadPoolExecutor(4) as workers:
-    for stage in [lambda: fill(workers), read_back, go_all_the_way_back, meet_every_deadline]:
+    for stage in [
+        lambda: fill(workers),
+        read_back,
+        go_all_the_way_back,
+        meet_every_deadline,
+        lambda: undo_every_slip(workers),
+    ]:
         running = start(data)
         try:
             stage()
