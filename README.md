@@ -1,6 +1,6 @@
 # Always a Next Step
 
-A small law office's task list, where finishing a step requires naming the next one. Each matter has a longest acceptable silence, counted from its last finished step. The first screen shows today's steps, and the matters that are too quiet or will be by their next step. Hearings and other deadlines are kept beside the next step, come onto that screen as they get near, and have a screen of their own to print. A slip in a step or a deadline can be undone from the history, while it's the matter's latest change. NOTES.md has the rules, and the choices made where SPEC.md is silent.
+A small law office's task list, where finishing a step requires naming the next one. Each matter has a longest acceptable silence, counted from its last finished step. The first screen shows today's steps, and the matters that are too quiet or will be by their next step. Hearings and other deadlines are kept beside the next step, come onto that screen as they get near, and have a screen of their own to print. A slip in a step or a deadline can be undone from the history, while it's the matter's latest change, with two exceptions. NOTES.md has those, the other rules, and the choices made where SPEC.md is silent.
 
 ## Starting it
 
@@ -14,40 +14,61 @@ Open http://127.0.0.1:8081 and sign in with those, as the lawyer. Under Office, 
 
 ## What's proved
 
-The proofs take Stet's store and its sign-in on trust, and say nothing of a call that panics, which saves nothing. Wherever they speak of today, working out the office's date is only tested.
+A matter's *start* is the day that its silence is counted from. A finish *stands* until it's taken back. These gaps apply throughout:
 
-**Of every mutation,** including any that's added later (src/state.stet and src/rules.stet):
+- The proofs take Stet's store and its sign-in on trust, and say nothing of a call that panics, which saves nothing.
+- They're about the server, and not the page. A request that's taken for a repeat of an earlier one gets that one's answer, and isn't run. REVIEWS.md has a case where that drops a change.
+- Working out the office's date is only tested, and so is telling whether a text is blank.
 
-- An open matter can't be saved with no next step or with two, since its type holds exactly one.
-- A step is only recorded as finished while it's the matter's next step, and a new one takes its place in the same save. The silence then starts on the day that it was done, which is never after today.
-- Taking back undoes the finish that named the next step. The silence's start and the step come back as they were, except that a leaver's step goes to whoever takes it back. Only finishing, taking back and correcting "last worked on" move the start.
-- A correction only moves the start earlier, and only while the matter has no more finishes than take-backs. Its entry gives both days. The indexes that count those changes are only tested.
-- Each new or reworded step has words that show, though an undo brings back whatever it had. Telling which characters show is only tested.
+**Of every change that this build saves,** even by code that's added later (src/state.stet and src/rules.stet):
+
+- An open matter has exactly one next step, and a closed one has no pending deadline. Their type allows nothing else.
+- Only the next step can be finished, and a new one takes its place in the same save. The start becomes the day that it was done, which is never after today.
+- Taking back reverses the finish that named the next step. The start and the step come back as they were, except that a leaver's step goes to whoever takes it back.
+- Correcting "last worked on" only moves the start earlier, and only while no finish stands. Its entry gives both days. Counting the finishes that stand is only tested.
+- Nothing but a finish, a take-back or that correction moves the start.
+- No new or reworded step is blank, though an undo or a take-back brings back whatever words it had.
 - A step keeps its number, and each new step gets one that its matter has never had.
 - A next step always belongs to someone on the office's list of people who hasn't left.
 - Only a lawyer closes a matter, reopens one, changes its limit, takes back a finish that isn't its latest change, sets the time zone, or decides who is on that list.
-- A closed matter can't be saved with a pending deadline, since its type rules that out.
 - A deadline is never removed, and only changes as the history's entry says. Only a pending one is changed, struck out or met, and only a finish meets one, on the day that it was done. Taking back makes just those that its finish met pending again, on the same terms.
-- Only a lawyer makes a deadline later, shortens its warning or strikes it out, even by an undo, and the entry then has a reason that shows.
-- An undo reverses the entry just before it, which was a change to the step or to a deadline, and leaves the silence's start alone. It counts as a change to any deadline that it puts back.
-- A change to a step adds one to its count of postponements exactly when it makes its date later, and undoing that takes the one off.
-- No matter is deleted. Each change to one adds an entry to its history, with who made it and when, and no entry is ever changed or removed. The entry says truly what became of the step's plan and the matter's details, and nothing else about those has changed.
+- Only a lawyer makes a deadline later, shortens its warning or strikes it out, even by an undo, and the entry then has a reason that isn't blank.
+- An undo reverses the entry just before it, which was a change to the step or to a deadline. It counts as a change to any deadline that it puts back.
+- A change to a step counts as a postponement exactly when it makes the date later. Undoing it takes that off the count.
+- No matter is deleted. Each change to one adds an entry to its history, with who made it and when, and no entry is ever changed or removed. The entry says truly what became of the step's words, owner and date, and of the matter's label, description and limit.
 
-Those are about this build's changes. Of rows that an earlier one saved, a new release only tests that each matter can be read, and that its step's owner hasn't left.
+Of what an earlier build saved, a new release only checks that each matter can be read, and that its step's owner hasn't left.
 
-**Of a matter's whole life,** if each change keeps those rules (src/life.stet): its silence runs from the last finish that still stands, or else from its "last worked on" day as last corrected, which never moves later. A step that has been finished or dropped never comes back, unless its own finish is taken back, and none comes back from before a closing. A deadline that isn't pending was struck out by an entry in the history, or met by a finish that hasn't been taken back. After an undo, the step, its count of postponements and every deadline's terms are as they were before the change that it undid, and no undo is itself undone.
+**Of a matter's whole life,** if each change keeps those rules (src/life.stet):
 
-**Of today's requests** (src/requests.stet):
+- Its silence runs from the last finish that stands, or else from its "last worked on" day, which never moves later.
+- A step that has been finished or dropped never comes back, unless its own finish is taken back. None comes back from before a closing.
+- A deadline stays pending until an entry in the history strikes it out, or a finish that stands has met it.
+- After an undo, the step, its count of postponements and every deadline's words, date and warning are as they were before the change that it undid. No undo is itself undone.
 
-- Finishing, replanning and closing act only on the step that the request names. Taking back, undoing and reopening act only on the revision that it names, and an undo moves the matter past that, so it works only once.
-- A request about one matter changes no other. Replanning, undoing, closing, reopening and editing leave the silence's start alone, and editing leaves the step alone. Correcting "last worked on" never moves the start later, and leaves the step and the details alone. A mutation that's added later could save a finish, so it needs such a claim of its own.
-- Changing, striking out and meeting a deadline are refused unless it's still just as the request shows it. Adding, changing and striking one out leave the step and the silence's start alone. Adding saves the terms that were asked for, and a finish meets exactly the deadlines that the request names.
-- A finish, a take-back, an undo, a closing, or the adding or striking out of a deadline is accepted exactly when it's a proper one, from someone who may make it. Its save still has to pass the checks below.
-- Opening, finishing and reopening save the step that was asked for, and the first two save the start that was asked for. Opening saves its label and limit too.
+**Of the requests that the app has now** (src/requests.stet). One that's added later needs claims of its own.
 
-**Of the day's lists,** from the saved rows to the query's reply (src/agenda.stet): every open matter is among today's steps exactly when its step is due or overdue, and among the next seven days' exactly when it's due in those. It's listed as too quiet exactly when today, or its step's date, is more than its limit after its start. Each row has that matter's own saved label, step, start and limit, and no closed matter is listed. The list behind the table of matters has every open one too. Neither postponing nor waiting clears a warning. Today has exactly the pending deadlines that are overdue, within their warning or before their matter's next step, and the list behind the Deadlines screen has exactly the pending ones. Each comes with its own matter's label and step.
+- A request about one matter changes no other.
+- A request to finish a step, change it or close its matter never acts on a different step.
+- Taking back, undoing and reopening are refused if the matter has changed since the screen showed it. An undo works only once.
+- A request to change, strike out or meet a deadline is refused unless that's still just as the request shows it.
+- Changing a step, undoing, closing and reopening leave the start alone. Editing the details and adding, changing or striking out a deadline leave both the start and the step alone.
+- Correcting "last worked on" never moves the start later, and leaves the step and the details alone.
+- An undo is accepted from anyone in the office when the latest change was to the step or to a deadline, with two exceptions. The step's earlier owner mustn't have left, and making a deadline later or shortening its warning takes a lawyer and a reason.
+- A finish, a take-back, a closing, or the adding or striking out of a deadline is accepted exactly when NOTES.md's rules allow it. Like an undo, it still has to pass the checks below.
+- Opening, finishing and reopening save the step that was asked for, and the first two save the start that was asked for. Opening saves the label and limit too.
+- A new deadline is saved as it was asked for, and a finish meets exactly the deadlines that the request names.
 
-**Of today's queries,** apart from the lawyer's own (src/privacy.stet): for someone who doesn't work in the office, no reply or refusal depends on any matter or its history. A new query has to be added to that proof by hand. The compiler also checks that only `access.viewer` and the store's rules can open a saved matter. That doesn't cover the indexes, from which a new query could read labels, owners, the days of finishes and which were taken back.
+It's only tested that an accepted take-back is carried out, and that a change to a step, a deadline, the details or "last worked on" is saved as it was typed.
+
+**Of the lists that the server sends** (src/agenda.stet and src/docket.stet):
+
+- An open matter is among today's steps exactly when its step is due or overdue, and among the next seven days' exactly when it's due in those.
+- It's listed as too quiet exactly when today, or its step's date, is more than its limit after its start. Neither postponing nor waiting takes it off that list.
+- The list for the table of matters has every open one. In all these lists, each row has its matter's own label, step, start and limit, and no closed matter is listed.
+- Today has exactly the pending deadlines that are overdue, within their warning or before their matter's next step. The list for the Deadlines screen has exactly the pending ones. Each comes with its own matter's label and step.
+
+**Of privacy** (src/privacy.stet): no query tells someone who doesn't work in the office anything about a matter or its history, even by refusing. That leaves out the queries that only a lawyer can call, and a new query has to be added to the proof by hand. The compiler also checks that only `access.viewer` and the store's rules can open a saved matter. That doesn't cover the indexes, from which a new query could read labels, owners, the days of finishes and which were taken back.
 
 ## What's checked on every save
 
@@ -62,10 +83,10 @@ Those are about this build's changes. Of rows that an earlier one saved, a new r
 - That a blank label or name is refused, and that a late request doesn't restore someone's access, undo a withdrawal, a newer invitation or a change of role, or change the role of someone who has accepted.
 - The order of each list, that it has no matter or deadline twice, the owner's name, the count of open matters, Done today, and which entries the history marks as taken back or undone.
 - Which entry offers "Undo", and what its confirmation says.
-- What's in view at 1280 by 800 and at 390 by 800: today's steps under four deadlines, the list that each count jumps to, and the finish form's buttons and warnings.
-- A form's warning of a deadline, which boxes it sends as ticked, which deadlines are marked as met late, which one a refused closing names, and that a change to one and its reason are saved as they were typed.
-- That a new step starts as never postponed, the day that a matter was closed, and that a note or an edit is saved as it was typed.
-- That the other proper requests succeed. src/model.tests plays random weeks against a plain model, with three matters, their deadlines, undos, leavers, changes of time zone, out-of-date screens, and assistants who try what's only for the lawyer.
+- What's in view at 1280 by 800 and at 390 by 800: the first of today's steps under four deadlines, the list that each count jumps to, and the finish form's buttons and warnings.
+- A form's warning of a deadline, which boxes it sends as ticked, which deadlines are marked as met late, which one a refused closing names, and that the reason for a change to one is saved as it was typed.
+- That a new step starts as never postponed, the day that a matter was closed, and that a note is saved as it was typed.
+- That the other requests succeed when the rules allow them. src/model.tests plays random weeks against a plain model, with three matters, their deadlines, undos, leavers, changes of time zone, out-of-date screens, and assistants who try what's only for the lawyer.
 - Two people acting at once, lost replies and restarts. test/busy_office.py also races requests on the built server, with 1,500 matters, gives one 500 deadlines, and races two undos of each of 300 slips.
 - Signing in and invitations, and that a stranger or someone who has left changes nothing, and learns nothing about a matter from a mutation.
 
