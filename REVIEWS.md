@@ -27,3 +27,27 @@ In the cases below it's Mar 3, 2027, and "Brandt" has "Draft the brief" for Ann 
 - **A slip can't be undone once the step's earlier owner has left.** Ann moves her step to Mar 25 and gives it to Lena, and then her access is ended. The old date and count can't be put back. This is the second open question. A take-back, in the same position, gives the step to whoever pressed it.
 - **The finish form's warnings can cover the date that's being typed.** At 390 by 800 with six deadlines, tab to Date and enter Apr 30. The two warnings hide Owner and Date until the form is scrolled, while "Finish and plan next" can be pressed. They overlap Date from five deadlines on, and at 1280 by 800 with ten.
 - **A step of just U+2800, the blank Braille cell, counts as named,** though it shows nothing. README.md names this gap. It's unlikely to happen by accident.
+
+## 2027-01-09, of 49c2c3e (a second look)
+
+**Tried,** mostly on the built server and in Chromium, where the review above didn't look: upgrading the data of 964fc75 and 188e3d6 with their pages still open, and then undoing and taking back their entries; a downgrade, a second server on one folder, and a data file that's cut short, damaged or missing; ending the access of someone who has 3,000 steps; replaced and withdrawn links, and a leaver's old link and session; a relay that refuses a mail; two people in one browser; a session that ends under an open dialog; Cancel, Escape and leaving during a save; a screen that's offline for two weeks; four screens left open over a real midnight; dates typed key by key; the longest texts; printing, in dark mode too; widths from 320 to 1280; and punctuation, accents and other alphabets in labels, names and Find. No rule that's called proved was broken, and nothing panicked.
+
+### Bugs
+
+**1. A label or a name is accepted though it looks exactly like one that's taken.**
+- *Input:* Open "2027-014". Then open "2027\u{2011}014", with the non-breaking hyphen that a file number may have when it's pasted from a letter. Also, as Ann, change your name to "L\u{435}na", with a Cyrillic "е".
+- *Right:* Both are refused. Two of NOTES.md's rules that always hold are that no matter is given a label that looks the same as another's, and that nobody takes a name that looks like a colleague's. Its list of what makes two labels the same doesn't mention hyphens or alphabets, but these can't be told apart on the screen.
+- *Seen:* Both are saved, with no warning. Find offers two rows that read "2027-014", so one file has two next steps and two lists of deadlines. Ann's step reads as Lena's, and her earlier entry reads "Lena opened the matter". "O'Brien" and "O’Brien" can both be opened too, which could come of one person typing on a phone and the other at a desk.
+
+**2. Escape on the "Your session has ended" screen throws away what was typed in the dialog behind it.** This is minor.
+- *Input:* In Chromium, Ann presses Finish and types "Settled for 40,000." as the note. She changes her password on another device, so the sign-in screen covers the form. She presses Escape three times, a second apart, and then signs in.
+- *Right:* The note is back, or is quoted. README.md says that words typed in a dialog outlast the end of a session. Escape does discard a dialog's typing, but she pressed it on the sign-in screen, where it seems to do nothing.
+- *Seen:* The form has closed, and there's no notice. The note doesn't come back when the form is opened again, or after a reload. "Add a deadline" loses its words in the same way. With two presses or fewer, the note is kept.
+
+### For the owner to decide
+
+- **Closing after a last hearing is a dead end.** In the finish form, Lena ticks "Hearing", types "Won", and presses "Close the matter instead". The tick is dropped, and the closing is refused because "Hearing" is still pending. There's no way back to the finish form but Cancel, which discards the note. To record the hearing as met, she has to name a next step that she doesn't mean, and then close.
+- **The lawyer isn't told when an invitation can't be delivered.** If the relay refuses the address with 550, she still sees "The invitation is on its way", and the person stays listed as "Invited" and can be given steps. Only the server's log says that the mail was given up.
+- **The finish form can refuse with its reason out of view.** At 1280 by 800, a note of 2,100 characters only gets a red outline, however often the button is pressed, since "Keep this to 2,000 characters" is about 450 pixels above the window. At 390 by 800 with eight deadlines, "Choose today or a later date" is behind the buttons.
+- **A dialog that was open when a session ended is covered, but is still in a printout.** Saving the sign-in screen as a PDF gives a file whose hidden text has the matter's label, its step and the typed note, or Find's list of labels. The screen behind the dialog is left out. It takes someone at that device.
+- **Two slips of layout.** At 820 wide, a lawyer named "Maria Fernández-García" has "Sign out" off the right edge. A label that has the invisible U+202E mirrors the rest of its deadline's line, so the step's date of Jan 12 reads "21 naJ".
