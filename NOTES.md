@@ -2,10 +2,7 @@
 
 ## Open questions about the spec
 
-Each has the answer that the app gives today.
-
-- **May anyone undo a change that moved a deadline earlier or lengthened its warning, with nothing typed?** No. That undo makes the deadline later or shortens its warning, which only the lawyer may do, with a reason. So she's asked for one, and an assistant is told why there's no "Undo".
-- **What should an undo do if the step's earlier owner has left?** It isn't offered, and the entry says why, since a step can't belong to someone who has left. That covers the handing over of a leaver's steps. It's offered again if their access is restored.
+None.
 
 ## Rules that always hold
 
@@ -78,7 +75,9 @@ Deadlines:
 
 Undoing:
 
-- While a matter's latest change is to its step (date, owner or words) or to a deadline (date, warning or words), that entry offers "Undo" to anyone in the office, apart from the two open questions above. No other kind of entry does, and nor does an undo.
+- While a matter's latest change is to its step (date, owner or words) or to a deadline (date, warning or words), that entry offers "Undo" to anyone in the office, apart from the next two cases. No other kind of entry does, and nor does an undo.
+- An undo that makes a deadline later or shortens its warning is the lawyer's, and she's asked for a reason. An assistant is told why there's no "Undo".
+- None is offered while the step's earlier owner has left, and the entry says why. That covers the handing over of a leaver's steps. It's offered again if their access is restored.
 - The confirmation says what will come back. The step or the deadline is then as it was just before that change, and so is the step's count of postponements.
 - The undo is a new entry, under the name of whoever pressed it, and the earlier one is marked as undone.
 - It's a change to the matter, so the assistant can't then take back an earlier finish. It's also a change to any deadline that it puts back, so an earlier tick of that is refused.
