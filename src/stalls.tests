@@ -1,0 +1,116 @@
+// A request that was made before a step was changed never acts on it afterwards.
+import calls { Edit }
+import test_tabs { BrowserTab, css }
+import server/scenarios { wait }
+import ./fixtures { Firm, details, march, with_brandt }
+import ./history
+import ./matters
+import ./steps
+import ./undo
+
+with scenarios, test_tabs
+
+// No try at the request gets through until `meanwhile` is over, 20 seconds later.
+fn press_and_stall(tab: BrowserTab, button: Str, meanwhile: fn()) {
+  tab.set_network(:lost_request(100))
+  tab.click(button)
+  wait(5s)
+  meanwhile()
+  wait(15s)
+  tab.set_network(:ok)
+  wait(10s)
+}
+
+fn is_told_of_change(tab: BrowserTab) -> Bool {
+  tab.texts(css(".form-error")).any(it => it.contains("changed since you saw it"))
+}
+
+fn begin_postponing(firm: Firm, id: Str) -> BrowserTab {
+  phone = firm.ann.open_tab("/matters/{id}")
+  phone.click("Postpone or reassign")
+  phone.type("Date", "2027-03-25")
+  phone
+}
+
+fn postpone_and_undo(firm: Firm, id: Str, due: Int) {
+  firm.replan(id, firm.ann_id, due)
+  wait(2s)
+  firm.ann.send(Server.undo.latest(id, firm.revision(id), ""))
+}
+
+fn finish_and_take_back(firm: Firm, id: Str) {
+  firm.finish(id, "Check for a reply", done_on: 3, due: 10)
+  wait(2s)
+  firm.ann.send(Server.steps.take_back(id, firm.revision(id)))
+}
+
+test "a stalled postponement doesn't redo one that was undone, and the next press saves it" {
+  with_brandt((firm, id) => {
+    phone = begin_postponing(firm, id)
+    press_and_stall(phone, "Save step", () => postpone_and_undo(firm, id, 25))
+    expect (firm.next(id).step.plan.due, firm.next(id).step.postponements) == (march(15), 0)
+    expect firm.ann.send(Server.history.of_matter(id)).lines[0].event is :step_put_back(_, _)
+    expect is_told_of_change(phone) and phone.value("Date") == "2027-03-25"
+
+    phone.click("Save step")
+    expect (firm.next(id).step.plan.due, firm.next(id).step.postponements) == (march(25), 1)
+  })
+}
+
+test "a new deadline and a corrected label don't stop a stalled postponement" {
+  with_brandt((firm, id) => {
+    phone = begin_postponing(firm, id)
+    press_and_stall(phone, "Save step", () => {
+      firm.add_deadline(id, "Hearing", 30)
+      correction = Edit.of(details("Brandt", limit: 21), details("Brandt lease", limit: 21))
+      _ = firm.lena.send(Server.matters.edit_details(id, correction))
+    })
+
+    expect firm.next(id).step.plan.due == march(25) and phone.count(css("dialog")) == 0
+  })
+}
+
+test "a stalled finish doesn't redo one that was taken back, and the next press saves it" {
+  with_brandt((firm, id) => {
+    phone = firm.ann.open_tab("/matters/{id}")
+    phone.click("Finish")
+    phone.type("What happened (optional)", "Sent it.")
+    phone.click("Check for a reply")
+    phone.click("In a week")
+    press_and_stall(phone, "Finish and plan next", () => finish_and_take_back(firm, id))
+    expect firm.next(id).step.plan.task == "Draft the brief"
+    expect firm.next(id).silence.days_so_far() == 2
+    expect is_told_of_change(phone) and phone.value("What happened (optional)") == "Sent it."
+
+    phone.click("Finish and plan next")
+    expect firm.next(id).step.plan.task == "Check for a reply"
+  })
+}
+
+test "a stalled closing is refused after a finish that was taken back" {
+  with_brandt((firm, id) => {
+    phone = firm.lena.open_tab("/matters/{id}")
+    phone.click("Close matter")
+    phone.type("Closing note (optional)", "Settled.")
+    press_and_stall(phone, "Close the matter", () => finish_and_take_back(firm, id))
+    expect firm.lena.send(Server.matters.one(id)).closed_on is none
+    expect is_told_of_change(phone) and phone.value("Closing note (optional)") == "Settled."
+
+    phone.click("Close the matter")
+    expect firm.lena.send(Server.matters.one(id)).closed_on == march(3)
+  })
+}
+
+test "a postponement that's still being typed outlasts the same one being made and undone" {
+  with_brandt((firm, id) => {
+    phone = begin_postponing(firm, id)
+    postpone_and_undo(firm, id, 25)
+    wait(2s)
+    phone.click("Save step")
+    expect is_told_of_change(phone) and phone.value("Date") == "2027-03-25"
+    expect firm.next(id).step.plan.due == march(15)
+
+    phone.click("Save step")
+    expect firm.next(id).step.plan.due == march(25)
+  })
+}
