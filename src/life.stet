@@ -2,7 +2,7 @@
 // change at a time, so this would catch a way round them that takes several.
 import time { Date }
 import ./deadline { Deadline }
-import ./matter { Entry, Event, Matter }
+import ./matter { Entry, Event, Matter, Step }
 import ./rules { Change }
 
 // Whoever made it, `State.rules` has asked at least this of it.
@@ -201,6 +201,18 @@ pub proof fn a_number_never_comes_back(changes: [Change], ended: Int, number: In
       a_number_never_comes_back(changes, ended, number, finish - 1)
     }
   }
+}
+
+// Once a step has been changed, finished or dropped, it's never again as a screen showed it. So a
+// request that was made before that is refused for good, whatever is undone or taken back.
+pub proof fn a_changed_step_is_never_as_seen(changes: [Change], seen: Step, changed: Int, at: Int) {
+  require is_life(changes) and 0 <= changed <= at < changes.size
+  require changes[changed].before?.next_step() == seen
+  require changes[changed].after.next_step() != seen
+  claim changes[at].after.next_step() != seen
+  decreases at
+
+  if at > changed { a_changed_step_is_never_as_seen(changes, seen, changed, at - 1) }
 }
 
 // No step from before a closing is ever next again, so no finish from then can be taken back.

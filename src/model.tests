@@ -73,9 +73,13 @@ type Move =
   | send(by: Who, about: Label, request: Request)
   | send_late(by: Who, about: Label, request: Request, behind: Behind)
   | finish_and_regret(about: Label, owner: Who, ticks: Ticks, meanwhile: [Meanwhile; 2])
+  | stall(by: Who, about: Label, request: Request, detour: Detour)
   | slip_and_undo(about: Label, slip: Slip, by: Who, has_reason: Bool, owner_leaves: Bool)
 
 type Slip = step(owner: Who, due_in: Days) | deadline(which: Which, due_in: Days, warning: Warning)
+
+// What's done and put back while a request is on its way.
+type Detour = slip(Slip) | finish(owner: Who, ticks: Ticks)
 
 // Chance alone seldom puts these between a finish and its taking back.
 type Meanwhile =
@@ -113,11 +117,13 @@ data File {
   hearings: List<Hearing> = [],
   replaced: Replaced? = none,  // by its latest change
   undone: List<Int> = [],      // their places
+  step_changes: Int = 0,       // even those that were put back
 }
 
 fn File.since(self) -> Int { @worked.last() else panic("it was opened") }
 
 fn File.record(edit self, by: Who, step: Todo?, replaced: Replaced? = none) {
+  if step != @step { @step_changes += 1 }
   @step = step
   @replaced = replaced
   @authors.push(by)
@@ -139,6 +145,8 @@ fn File.ticked(self, ticks: Ticks) -> List<Int> {
     :all_pending => @hearings[at].outcome is :pending
   })
 }
+
+fn File.has_step_as_seen(self, seen: File) -> Bool { @step_changes == seen.step_changes }
 
 fn File.is_pending_as_seen(self, seen: File, at: Int) -> Bool {
   @hearings[at] == seen.hearings[at] and @hearings[at].outcome is :pending
@@ -202,7 +210,7 @@ fn Model.apply(edit self, by: Who, label: Label, seen: File, request: Request) -
       met = seen.ticked(ticks)
       if not met.all(at => file.is_pending_as_seen(seen, at)) { return false }
       step = copy file.step else return false
-      if file.step != seen.step { return false }
+      if not file.has_step_as_seen(seen) { return false }
       if ago < 0 or (ago > 0 and today - ago < file.since()) { return false }
       if due_in < 0 or not @works_here(owner) { return false }
       file.record(by, Todo { serial, owner, due: today + due_in })
@@ -223,9 +231,9 @@ fn Model.apply(edit self, by: Who, label: Label, seen: File, request: Request) -
       for at in mistake.met { file.settle(at, :pending) }
     }
     :replan(owner, due_in) => {
-      (some(step), some(was)) = (copy file.step, seen.step) else return false
+      step = copy file.step else return false
+      if not file.has_step_as_seen(seen) { return false }
       due = today + due_in
-      if (step.serial, step.owner, step.due) != (was.serial, was.owner, was.due) { return false }
       if (owner, due) == (step.owner, step.due) { return true }
       if not @works_here(owner) or (due < today and due != step.due) { return false }
       file.record(
@@ -262,7 +270,7 @@ fn Model.apply(edit self, by: Who, label: Label, seen: File, request: Request) -
       file.worked = [file.since() - earlier_by]
     }
     :close_or_reopen(_, _) if seen.step is not none => {
-      if not is_lawyer or file.step != seen.step { return false }
+      if not is_lawyer or not file.has_step_as_seen(seen) { return false }
       if file.hearings.any(it => it.outcome is :pending) { return false }
       file.record(by, none)
       file.finished.clear()
@@ -425,6 +433,15 @@ fn Office.play(edit self, move: Move) {
       @play(:send(owner, label, :take_back))
       @send(:lena, label, :take_back, 0)
     }
+    :stall(by, label, request, detour) => {
+      shown = @screens[Int(label)].size
+      @play(match detour {
+        :slip(slip) => :slip_and_undo(label, slip, :lena, true, false)
+        :finish(owner, ticks) => :finish_and_regret(label, owner, ticks, [:nothing, :nothing])
+      })
+
+      @send(by, label, request, @screens[Int(label)].size - shown)
+    }
     :slip_and_undo(label, slip, by, has_reason, owner_leaves) => {
       was_owner = @model.files[Int(label)].step?.owner else :lena
       @play(:send(:lena, label, match slip {
@@ -578,4 +595,21 @@ test "the day's lists agree with a plain model, whatever is done" (moves: [Move;
     with scenarios {
   set_time_limit(5m)
   play_weeks(moves)
+}
+
+test "each kind of request agrees with the model when it stalls over each kind of detour"
+    with scenarios {
+  set_time_limit(2m)
+  request = each(
+    Request.finish(0, :ann, 2, :nothing),
+    Request.replan(:ann, 5),
+    Request.close_or_reopen(:ann, 5),
+  )
+  detour = each(
+    Detour.slip(:step(:ann, 5)),
+    Detour.slip(:step(:bo, 0)),
+    Detour.slip(:deadline(0, 9, 1)),
+    Detour.finish(:ann, :nothing),
+  )
+  play_weeks([:stall(:lena, :abara, request, detour), :stall(:lena, :brandt, request, detour)])
 }
