@@ -26,6 +26,7 @@ Matters and steps:
 - No step is recorded as done on a day that hasn't come yet.
 - A matter is listed as too quiet whenever its silence is over its limit, or will be by the date of its next step.
 - A request that was made for one step never acts on another, since no two steps of a matter have the same number.
+- A request that was made before a step was changed never acts on it afterwards.
 - A next step always belongs to someone who still works in the office, which means that they have an account that isn't disabled.
 - An undo acts only on the change that the screen showed, and only once.
 - An undo leaves the silence as it was, and never removes or rewrites an entry in the history.
@@ -50,6 +51,8 @@ Deadlines:
 - "Mine" narrows today's steps and the next seven days'. It never hides a deadline, or a matter that's too quiet.
 - A step can be recorded as done on an earlier day, back to the day that the matter was last worked on. Today is always allowed, even if a change of time zone has put it before that day.
 - A new date for a step is today or later, though an undo can bring back a past one. An overdue step can be reassigned and keep its date.
+- A request to change or finish a step, or to close its matter, is refused, with the reason, if that step has been changed or finished since the screen showed it, even if it has since been put back. A change to the details or to a deadline isn't a change to the step.
+- What was typed is then kept, and the next press goes by what the form shows. If both people changed the same field, the form first asks which to keep. Once something has been typed in "Postpone or reassign", someone else's change only comes into its fields with that refusal.
 - Anyone in the office can take back a finish while it's the matter's latest change. The lawyer can take back the one that named the next step whatever has come since, then the one before, and so on, but never past a closing.
 - Taking back drops the current step, which the confirmation says, and keeps edits to the details. The finish stays in the history, marked as taken back, and leaves Done today. It's refused if the matter has changed since the screen showed it.
 - Cancel and Escape discard what's typed in a dialog. "Close the matter instead" keeps the note, as the closing note.

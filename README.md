@@ -29,6 +29,7 @@ A matter's *start* is the day that its silence is counted from. A finish *stands
 - Nothing but a finish, a take-back or that correction moves the start.
 - No new or reworded step is blank, though an undo or a take-back brings back whatever words it had.
 - A step keeps its number, and each new step gets one that its matter has never had.
+- A step that changes in any way, even by being put back, is marked with its matter's new revision.
 - A next step always belongs to someone on the office's list of people who hasn't left.
 - Only a lawyer closes a matter, reopens one, changes its limit, takes back a finish that isn't its latest change, sets the time zone, or decides who is on that list.
 - A deadline is never removed, and only changes as the history's entry says. Only a pending one is changed, struck out or met, and only a finish meets one, on the day that it was done. Taking back makes just those that its finish met pending again, on the same terms.
@@ -43,13 +44,14 @@ Of what an earlier build saved, a new release only checks that each matter can b
 
 - Its silence runs from the last finish that stands, or else from its "last worked on" day, which never moves later.
 - A step that has been finished or dropped never comes back, unless its own finish is taken back. None comes back from before a closing.
+- Once a step has been changed, finished or dropped, it never again passes for the one that a screen showed before that, whatever is undone or taken back.
 - A deadline stays pending until an entry in the history strikes it out, or a finish that stands has met it.
 - After an undo, the step, its count of postponements and every deadline's words, date and warning are as they were before the change that it undid. No undo is itself undone.
 
 **Of the requests that the app has now** (src/requests.stet). One that's added later needs claims of its own.
 
 - A request about one matter changes no other.
-- A request to finish a step, change it or close its matter never acts on a different step.
+- A request to finish a step, change it or close its matter is refused unless that's still the next step, just as the request shows it. So one that was made before a step was changed never acts on it afterwards. That the page sends the step that it showed is only tested.
 - Taking back, undoing and reopening are refused if the matter has changed since the screen showed it. An undo works only once.
 - A request to change, strike out or meet a deadline is refused unless that's still just as the request shows it.
 - Changing a step, undoing, closing and reopening leave the start alone. Editing the details and adding, changing or striking out a deadline leave both the start and the step alone.

@@ -19,7 +19,7 @@ export mutation close(
   viewer = access.viewer(db, user)
   viewer.permit(:close)
   var saved = viewer.matter(db, id)
-  seen.check_unchanged(steps.current_step(db, viewer, id, saved, seen.value.number))
+  steps.check_step(db, viewer, id, saved, seen)
   if saved.pending_deadlines().first() is some(earliest) {
     fail calls.invalid(
       "“{earliest.terms.words}” is still pending. Every deadline has to be met or struck out before the matter is closed."

@@ -42,7 +42,7 @@ test "a closed matter's last step can't be finished, replanned or closed again" 
       next: other,
     })) fails e and e.message == closed
 
-    expect firm.ann.send(Server.steps.replan(id, step.number, Edit.of(step.plan, other))) fails e
+    expect firm.ann.send(Server.steps.replan(id, Seen.of(step), Edit.of(step.plan, other))) fails e
       and e.message == closed
     expect firm.lena.send(Server.closing.close(id, Seen.of(step), "")) fails e
       and e.message == closed

@@ -57,7 +57,7 @@ pub fn Firm.finish(self, id: Str, task: Str, done_on: Int = 1, due: Int = 8, mee
 pub fn Firm.replan(self, id: Str, owner_id: Str, due: Int) {
   step = @next(id).step
   change = Edit.of(step.plan, plan(step.plan.task, owner_id, march(due)))
-  _ = @ann.send(Server.steps.replan(id, step.number, change))
+  _ = @ann.send(Server.steps.replan(id, Seen.of(step), change))
 }
 
 pub fn Firm.revision(self, id: Str) -> Int { @lena.send(Server.matters.one(id)).revision }

@@ -78,6 +78,7 @@ spec fn was_replanned(start: State, db: State, tx: Tx, heir: Viewer, id: Str) ->
     and now.details == was.details
     and now.deadlines == was.deadlines
     and new_step.number == old_step.number
+    and new_step.revision == now.revision
     and new_step.postponements == old_step.postponements
     and new_step.plan == Plan { ..old_step.plan, owner_id: heir.id }
     and entry.event == :replanned(old_step.plan, new_step.plan)

@@ -17,6 +17,7 @@ fn is_allowed(change: Change) -> Bool {
     and change.undoes_properly()
     and change.counts_postponements()
     and change.numbers_step_properly()
+    and change.marks_changed_step()
     and (change.takes_back_properly(_ => true) or change.takes_back_properly(_ => false))
 }
 
@@ -209,10 +210,24 @@ pub proof fn a_changed_step_is_never_as_seen(changes: [Change], seen: Step, chan
   require is_life(changes) and 0 <= changed <= at < changes.size
   require changes[changed].before?.next_step() == seen
   require changes[changed].after.next_step() != seen
+  claim changes[at].after.next_step() is not some(step) or step.revision > seen.revision
   claim changes[at].after.next_step() != seen
   decreases at
 
-  if at > changed { a_changed_step_is_never_as_seen(changes, seen, changed, at - 1) }
+  step_is_from_last_finish(changes, at)
+  step_revision_is_past(changes, changed - 1)
+  if at > changed {
+    a_changed_step_is_never_as_seen(changes, seen, changed, at - 1)
+  }
+}
+
+proof fn step_revision_is_past(changes: [Change], at: Int) {
+  require is_life(changes) and 0 <= at < changes.size
+  claim changes[at].after.next_step() is not some(step) or step.revision <= at + 1
+  decreases at
+
+  step_is_from_last_finish(changes, at)
+  if at >= 1 { step_revision_is_past(changes, at - 1) }
 }
 
 // No step from before a closing is ever next again, so no finish from then can be taken back.
@@ -250,7 +265,9 @@ pub proof fn an_undo_puts_everything_back(changes: [Change], at: Int) {
 }
 
 spec fn are_alike(was: Matter, now: Matter) -> Bool {
-  now.status == was.status
+  was.next_step() is some(old_step)
+    and now.next_step() is some(step)
+    and step == Step { ..old_step, revision: step.revision }
     and now.details == was.details
     and now.silent_since == was.silent_since
     and now.deadlines.size == was.deadlines.size

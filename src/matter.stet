@@ -19,8 +19,10 @@ pub type Note = Text where it.char_count() <= 2_000, "Keep this to 2,000 charact
 pub data Plan { task: Task, owner_id: Text, due: Date }
 
 // A step's `number` is the revision that named it. It keeps that when it's replanned or comes back,
-// and no other step of its matter ever has it.
-pub data Step { number: Int, plan: Plan, postponements: Int = 0 }
+// and no other step of its matter ever has it. `revision` is the matter's that last changed it, so
+// a step that's put back doesn't pass for the one that an old screen shows. It's 0 in a step that
+// was saved before steps had one.
+pub data Step { number: Int, plan: Plan, postponements: Int = 0, revision: Int = 0 }
 
 // The step is part of being open, so an open matter can't be saved with none, or with two.
 pub type Status = open(Step) | closed(Date)
@@ -72,7 +74,7 @@ pub data Entry { at: Moment, author_id: Text, event: Event }
 pub fn Matter.new(details: Details, last_worked_on: Date, first: Plan) -> Matter {
   Matter {
     details,
-    status: :open(Step { number: 1, plan: first }),
+    status: :open(Step { number: 1, plan: first, revision: 1 }),
     silent_since: last_worked_on,
     revision: 1,
   }
@@ -118,7 +120,7 @@ pub fn Matter.finish(
   met = @deadlines.filter(it => meets.has(it))
   finish = Finish { step, done_on, note, next, was_silent_since: @silent_since, met }
   @revision += 1
-  @status = :open(Step { number: @revision, plan: next })
+  @status = :open(Step { number: @revision, plan: next, revision: @revision })
   @silent_since = done_on
   @deadlines = @deadlines.map(it => {
     if meets.has(it) {
@@ -134,18 +136,19 @@ pub fn Matter.finish(
 // Undoes a finish that was entered by mistake, so that it no longer hides the matter's silence.
 pub fn Matter.take_back(edit self, step: Step, was_silent_since: Date) -> Event {
   require @status is :open(_) and step.number <= @revision
-  claim @next_step() == step and @silent_since == was_silent_since
+  claim @next_step() == Step { ..step, revision: @revision } and @silent_since == was_silent_since
 
   finish = copy @next_step()?.number  // A step's number is the revision that named it.
   @revision += 1
-  @status = :open(step)
+  returned = Step { ..step, revision: @revision }
+  @status = :open(returned)
   @silent_since = was_silent_since
   @deadlines = @deadlines.map(it => {
     was_met_by_it = it.outcome is :met(_) and it.revision == finish
     if was_met_by_it { Deadline { ..it, revision: @revision, outcome: :pending } } else { copy it }
   })
 
-  :taken_back(step)
+  :taken_back(returned)
 }
 
 // Corrects the day that the matter was last worked on, which can only lengthen its silence.
@@ -165,7 +168,7 @@ pub fn Matter.replan(edit self, plan: Plan) -> Event {
   step = @next_step() else panic("it's open")
   postponements = step.postponements + (if plan.due > step.plan.due { 1 } else { 0 })
   @revision += 1
-  @status = :open(Step { number: step.number, plan, postponements })
+  @status = :open(Step { number: step.number, plan, postponements, revision: @revision })
   :replanned(step.plan, plan)
 }
 
@@ -175,7 +178,7 @@ pub fn Matter.put_step_back(edit self, earlier: Step) -> Event {
 
   step = @next_step() else panic("it's open")
   @revision += 1
-  @status = :open(earlier)
+  @status = :open(Step { ..earlier, revision: @revision })
   :step_put_back(step.plan, earlier.plan)
 }
 
@@ -192,7 +195,7 @@ pub fn Matter.reopen(edit self, next: Plan) -> Event {
   require @status is :closed(_)
 
   @revision += 1
-  @status = :open(Step { number: @revision, plan: next })
+  @status = :open(Step { number: @revision, plan: next, revision: @revision })
   :reopened(next)
 }
 

@@ -356,7 +356,7 @@ fn Office.post(self, by: Who, screen: Screen, request: Request) -> Bool {
       seen = step else return false
       @is_accepted(
         by,
-        Server.steps.replan(id, seen.number, Edit.of(seen.plan, @plan(owner, due_in))),
+        Server.steps.replan(id, Seen.of(seen), Edit.of(seen.plan, @plan(owner, due_in))),
       )
     }
     :set_limit(limit) => {

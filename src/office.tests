@@ -59,9 +59,10 @@ test "taking that finish back puts the silence back as it was, though that's lat
   in_firm(firm => {
     id = firm.open("Okafor")
     _ = firm.lena.send(Server.office.set_time_zone(Edit.of("UTC", "Pacific/Honolulu")))
-    before = firm.next(id)
+    var before = firm.next(id)
     firm.finish(id, "File", done_on: 0)
     firm.ann.send(Server.steps.take_back(id, 2))
+    before.step.revision = 3
     expect firm.next(id).silence.since == march(1) and firm.next(id) == before
   })
 }

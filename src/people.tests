@@ -4,6 +4,7 @@ import test_tabs { BrowserTab }
 import server/scenarios { TestClient, anonymous, checkpoint, kill, move_clock, start, wait }
 import ./account { mailed_code, signed_in }
 import ./fixtures { in_firm, march }
+import ./matter
 import ./main { play }
 import ./matters
 import ./people
@@ -93,7 +94,7 @@ test "when the assistant leaves, her steps become the lawyer's, and their silenc
     expect firm.lena.send(Server.office.overview()).colleagues.map(it => it.name) == ["Lena"]
     step = firm.next(ids[0]).step
     giving_back = Edit.of(step.plan, Plan { ..step.plan, owner_id: firm.ann_id })
-    expect firm.lena.send(Server.steps.replan(ids[0], step.number, giving_back)) fails e
+    expect firm.lena.send(Server.steps.replan(ids[0], Seen.of(step), giving_back)) fails e
       and e.message == "Choose someone who works in the office."
   })
 }
@@ -107,12 +108,12 @@ test "a step that's given to someone just as they leave ends up the lawyer's" wi
     simulate(only: [], () => {
       (_, status) = tasks.all(
         () => firm.lena.send(Server.people.disable(firm.ann_id)),
-        () => firm.lena.post_call(Server.steps.replan(id, step.number, giving)).status(),
+        () => firm.lena.post_call(Server.steps.replan(id, Seen.of(step), giving)).status(),
       )
 
       // It was either refused, or given and then handed back.
       expect (status, firm.lena.send(Server.matters.one(id)).revision) is (400, 2) | (200, 4)
-      expect firm.next(id).step == step
+      expect firm.next(id).step == matter.Step { ..step, revision: firm.revision(id) }
     })
   })
 }

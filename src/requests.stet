@@ -90,15 +90,15 @@ pub fn replan(
   edit db: State,
   edit tx: Tx,
   id: Text,
-  number: Int,
+  seen: Seen<Step>,
   next: Edit<Plan>,
 ) -> Plan {
-  claim if succeeds { (old db).saved_matter(id)?.next_step()?.number == number }
+  claim if succeeds { (old db).saved_matter(id)?.next_step() == seen.value }
   claim if succeeds { db.saved_matter(id)?.next_step()?.plan == result }
   claim if succeeds { leaves_others_alone(old db, db, id) }
   claim if succeeds { keeps_silence(old db, db, id) }
 
-  steps.replan(user, edit db, edit tx, id, number, next)
+  steps.replan(user, edit db, edit tx, id, seen, next)
 }
 
 pub fn close(user: User, edit db: State, edit tx: Tx, id: Text, seen: Seen<Step>, note: Note) {

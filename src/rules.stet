@@ -68,7 +68,8 @@ pub fn Change.takes_back_properly(self, works_here: fn(Str) -> Bool) -> Bool {
   some(:finished(mistake)) = @origin?.event else return false
   was = mistake.step
   owner_id = if works_here(was.plan.owner_id) { was.plan.owner_id } else { entry.author_id }
-  step == Step { ..was, plan: Plan { ..was.plan, owner_id } } and @after.next_step() == step
+  step == Step { ..was, plan: Plan { ..was.plan, owner_id }, revision: @after.revision }
+    and @after.next_step() == step
 }
 
 pub fn Change.takes_back_earlier_change(self) -> Bool {
@@ -141,6 +142,12 @@ pub fn Change.numbers_step_properly(self) -> Bool {
     some(:taken_back(_)) => true  // `takes_back_properly` says which step comes back.
     else => step.number == @before?.next_step()?.number
   }
+}
+
+// This goes by the step itself, whatever the entry says.
+pub fn Change.marks_changed_step(self) -> Bool {
+  step = @after.next_step() else return true
+  step == @before?.next_step() or step.revision == @after.revision
 }
 
 // Only opening a matter and finishing a step date any work. `keeps_silence` covers the rest.

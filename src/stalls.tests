@@ -2,7 +2,7 @@
 import calls { Edit }
 import test_tabs { BrowserTab, css }
 import server/scenarios { wait }
-import ./fixtures { Firm, details, march, with_brandt }
+import ./fixtures { Firm, details, march, with_brandt, with_hearing }
 import ./history
 import ./matters
 import ./steps
@@ -38,8 +38,8 @@ fn postpone_and_undo(firm: Firm, id: Str, due: Int) {
   firm.ann.send(Server.undo.latest(id, firm.revision(id), ""))
 }
 
-fn finish_and_take_back(firm: Firm, id: Str) {
-  firm.finish(id, "Check for a reply", done_on: 3, due: 10)
+fn finish_and_take_back(firm: Firm, id: Str, meets: [Str] = []) {
+  firm.finish(id, "Check for a reply", done_on: 3, due: 10, meets: meets)
   wait(2s)
   firm.ann.send(Server.steps.take_back(id, firm.revision(id)))
 }
@@ -84,6 +84,30 @@ test "a stalled finish doesn't redo one that was taken back, and the next press 
 
     phone.click("Finish and plan next")
     expect firm.next(id).step.plan.task == "Check for a reply"
+  })
+}
+
+test "a finish is refused just once, though its ticked deadline was met and put back too" {
+  is_stalled = each(true, false)
+  with_hearing((firm, id) => {
+    phone = firm.ann.open_tab("/matters/{id}")
+    phone.click("Finish")
+    phone.click("Hearing · Tue, Mar 30")
+    phone.click("Check for a reply")
+    phone.click("In a week")
+    if is_stalled {
+      press_and_stall(phone, "Finish and plan next", () => {
+        finish_and_take_back(firm, id, meets: ["Hearing"])
+      })
+    } else {
+      finish_and_take_back(firm, id, meets: ["Hearing"])
+      wait(2s)
+      phone.click("Finish and plan next")
+    }
+
+    expect firm.outcomes(id) == [:pending] and phone.count(css(".form-error")) == 1
+    phone.click("Finish and plan next")
+    expect firm.outcomes(id) == [:met(march(3))]
   })
 }
 

@@ -228,6 +228,10 @@ pub State is saved_state.Stored {
     kept_counts = tx.keeps_rule("a postponement counts once, until it's undone", are_counted)
     proved require kept_counts
 
+    are_marked = all_changes(before, after, reader, it => it.marks_changed_step())
+    kept_marks = tx.keeps_rule("a step that changes takes its matter's new revision", are_marked)
+    proved require kept_marks
+
     labels_differ = matters.all_new_values(
       before.matters,
       stored => stored.read(reader)?.details.label,

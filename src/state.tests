@@ -501,6 +501,15 @@ test "a postponement counts once, until it's undone" {
   })) == rule
 }
 
+test "a step that changes takes its matter's new revision, even if it's only put back" {
+  stale = each(0, 1, 2)
+  expect broken_in(office_after_postponing(), db => change(edit db, it => {
+    event = it.put_step_back(first_step())
+    it.status = :open(Step { ..first_step(), revision: stale })
+    event
+  })) == "a step that changes takes its matter's new revision"
+}
+
 test "an undo of a deadline reverses the change just before it, and is held to the rules on easing" {
   var before = office_with_one_matter()
   for _ in 0..2 {

@@ -23,7 +23,7 @@ export mutation finish(
 ) {
   (viewer, today) = (access.viewer(db, user), db.date_at(tx.now))
   var saved = viewer.matter(db, id)
-  seen.check_unchanged(current_step(db, viewer, id, saved, seen.value.number))
+  check_step(db, viewer, id, saved, seen)
   check_ticks(saved, report.meets)
   check_done_on(report.done_on, saved.silent_since, today)
   next_step.check_plan(db, report.next, today)
@@ -83,12 +83,13 @@ export mutation replan(
   edit db: State,
   edit tx: Tx,
   id: Text,
-  number: Int,
+  seen: Seen<Step>,
   next: Edit<Plan>,
 ) -> Plan {
   viewer = access.viewer(db, user)
   var saved = viewer.matter(db, id)
-  was = current_step(db, viewer, id, saved, number).plan
+  check_step(db, viewer, id, saved, seen)
+  was = seen.value.plan
   plan = next.over(was)
   if plan == was { return plan }
 
@@ -111,12 +112,18 @@ export query latest(user: User, db: State, now: Now, id: Text, number: Int) -> L
   }
 }
 
-// Refuses unless the step with this number is still the matter's next one.
-pub fn current_step(db: State, viewer: Viewer, id: Str, saved: Matter, number: Int) -> Step {
-  claim succeeds == (saved.next_step()?.number == number)
+// Refuses unless it's still the matter's next step, and is just as the screen showed it.
+pub fn check_step(db: State, viewer: Viewer, id: Str, saved: Matter, seen: Seen<Step>) {
+  claim succeeds == (saved.next_step() == seen.value)
 
-  if saved.next_step() is some(step) and step.number == number { return step }
-  fail calls.invalid(what_became_of(db, viewer, id, saved, number))
+  if saved.next_step() is some(step) and step.number == seen.value.number {
+    seen.check_unchanged(
+      step,
+      message: "This step has been finished or changed since you saw it, even if it's now as it was. Check it, and try again.",
+    )
+  } else {
+    fail calls.invalid(what_became_of(db, viewer, id, saved, seen.value.number))
+  }
 }
 
 fn what_became_of(db: State, viewer: Viewer, id: Str, saved: Matter, number: Int) -> Text {

@@ -78,7 +78,7 @@ test "when both finish a step at once, one succeeds, and the other is told who" 
       expect refusals.sorted()
         == ["", "{winner} has already finished this step. The next one is “{winner}'s idea”."]
       expect firm.next(id).step
-        == Step { number: 2, plan: plan("{winner}'s idea", firm.ann_id, march(2)) }
+        == Step { number: 2, plan: plan("{winner}'s idea", firm.ann_id, march(2)), revision: 2 }
     })
   })
 }
@@ -133,7 +133,7 @@ test "a late postponement doesn't move the following step, even if that's just l
     step = firm.next(id).step
     firm.finish(id, step.plan.task, due: 1)
     change = Edit.of(step.plan, Plan { ..step.plan, due: march(30) })
-    expect firm.lena.send(Server.steps.replan(id, step.number, change)) fails e
+    expect firm.lena.send(Server.steps.replan(id, Seen.of(step), change)) fails e
       and e.message.starts_with("Ann has already finished")
     expect firm.next(id).step.plan.due == march(1)
   })

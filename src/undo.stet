@@ -56,7 +56,7 @@ fn find(db: State, viewer: Viewer, id: Str, saved: Matter) -> Undo? {
 
       // The entry doesn't have the old count, but only a later date added to it.
       postponements = step.postponements - (if now.due > was.due { 1 } else { 0 })
-      :step(Step { number: step.number, plan: was, postponements })
+      :step(Step { ..step, plan: was, postponements })
     }
     :deadline_changed(number, was, now, _) => {
       if saved.deadlines[number].terms != now { panic("the history says what the deadline became") }

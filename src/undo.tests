@@ -79,7 +79,7 @@ test "an undo is refused after a newer change, and of two at once only one succe
     firm.replan(id, firm.ann_id, 18)
     step = firm.next(id).step
     giving = Edit.of(step.plan, Plan { ..step.plan, owner_id: bo_id })
-    _ = firm.lena.send(Server.steps.replan(id, step.number, giving))
+    _ = firm.lena.send(Server.steps.replan(id, Seen.of(step), giving))
     expect firm.ann.send(Server.undo.latest(id, 2, "")) fails e and e.message == too_late
     expect step_of(firm, id) == ("Bo", march(18), 1)
 
@@ -231,7 +231,7 @@ test "only the latest change offers an undo, which says what will come back" wit
     move_clock(48h)
     step = firm.next(id).step
     slip = Edit.of(step.plan, plan("Call the clerk", firm.lena_id, march(17)))
-    _ = firm.lena.send(Server.steps.replan(id, step.number, slip))
+    _ = firm.lena.send(Server.steps.replan(id, Seen.of(step), slip))
     tab = firm.ann.open_tab("/matters/{id}")
     tab.click("Undo")
     expect tab.texts(css("dialog p, dialog label"))

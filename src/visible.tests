@@ -32,7 +32,7 @@ test "no request saves a step, a label or a name that shows nothing" {
     (lena, no_step) = (copy firm.lena, "Say what happens next.")
     expect lena.send(Server.matters.open(opening)) fails e and e.message == no_step
     expect firm.finish(id, blank) fails e and e.message == no_step
-    expect lena.send(Server.steps.replan(id, 1, Edit.of(step.plan, next))) fails e
+    expect lena.send(Server.steps.replan(id, Seen.of(step), Edit.of(step.plan, next))) fails e
       and e.message == no_step
     expect lena.send(Server.closing.reopen(closed_id, Seen.of(2), Reopening { next })) fails e
       and e.message == no_step

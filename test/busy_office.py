@@ -62,8 +62,8 @@ def open_matter(office, number):
     return call("matters/open", opening=opening)
 
 
-def first_step(office):
-    return {"number": 1, "plan": plan(office, 5), "postponements": 0}
+def first_step(office, revision=1):
+    return {"number": 1, "plan": plan(office, 5), "postponements": 0, "revision": revision}
 
 
 def try_to_finish(office, matter_id):
@@ -98,7 +98,8 @@ def go_all_the_way_back():
     matter_id = open_matter(office, MATTERS)
     for number in range(1, FINISHES_IN_A_ROW + 1):
         report = {"done_on": office["today"], "note": "é" * 2000, "next": plan(office, 5)}
-        call("steps/finish", id=matter_id, seen={**first_step(office), "number": number}, report=report)
+        seen = {**first_step(office, revision=number), "number": number}
+        call("steps/finish", id=matter_id, seen=seen, report=report)
     for taken_back in range(FINISHES_IN_A_ROW):
         call("steps/take_back", id=matter_id, revision=1 + FINISHES_IN_A_ROW + taken_back)
 
@@ -107,7 +108,8 @@ def go_all_the_way_back():
     assert all(it["matter_id"] != matter_id for it in call("history/done_today"))
     call("matters/backdate", id=matter_id, last_worked_on={"was": office["today"], "now": "0001-01-01"})
     matter = call("matters/one", id=matter_id)
-    assert (matter["next"]["step"], matter["silent_since"]) == (first_step(office), "0001-01-01")
+    assert matter["next"]["step"] == first_step(office, revision=1 + 2 * FINISHES_IN_A_ROW)
+    assert matter["silent_since"] == "0001-01-01"
 
 
 def meet_every_deadline():
@@ -150,12 +152,12 @@ def undo_every_slip(pool):
     matter_id = open_matter(office, MATTERS + 2)
     slip = {"was": plan(office, 5), "now": {**plan(office, 5), "due": "9999-12-31"}}
     for undone in range(SLIPS):
-        call("steps/replan", id=matter_id, number=1, next=slip)
+        call("steps/replan", id=matter_id, seen=first_step(office, revision=1 + 2 * undone), next=slip)
         assert sum(pool.map(lambda it: try_to_undo(matter_id, it), [2 + 2 * undone] * 2)) == 1
 
     lines = call("history/of_matter", id=matter_id)["lines"]
     assert [it["is_undone"] for it in lines] == [False, True] * SLIPS + [False]
-    assert call("matters/one", id=matter_id)["next"]["step"] == first_step(office)
+    assert call("matters/one", id=matter_id)["next"]["step"] == first_step(office, revision=1 + 2 * SLIPS)
 
 
 with tempfile.TemporaryDirectory() as data, ThreadPoolExecutor(4) as workers:

@@ -47,7 +47,7 @@ pub view FinishForm(
     key={next.matter_id}
     on.submit={
       await Server.steps.finish(next.matter_id, @decision.seen, form) catch refusal {
-        if refusal.code == "deadline_changed" { await renew_ticks() }
+        if refusal.code is some("deadline_changed" | "changed_elsewhere") { await renew_ticks() }
         fail refusal
       }
 

@@ -1,3 +1,4 @@
+import calls
 import editing { Draft }
 import widgets/toasts
 import ../../src/next_step { NextStep }
@@ -8,14 +9,38 @@ import ./step_dialog { Buttons }
 import ./words
 
 pub view ReplanForm(next: NextStep, office: Office, too_late: Text?, on.close) {
-  var draft = Draft.of(next.step.plan)
+  var seen = next.step
+  var draft = Draft.of(@seen.plan)
+  live is_edited = @draft.value() != @seen.plan
+
+  // Once they've begun, the form stays with the step as it was then. A draft that followed a change
+  // just like theirs would count it as saved, and lose it if that change were undone.
+  task follow_step {
+    restart on next.step
+
+    if not @is_edited { @seen = next.step }
+  }
+
+  // After a press that fails, the next is for the step as it is now. If the server can't be asked,
+  // that press is checked against the old one again.
+  fn renew_step() {
+    latest = await Server.steps.latest(next.matter_id, next.step.number) catch _ { return }
+    if latest is :current(current) { @seen = current.step }
+  }
 
   <form
     edits={edit @draft}
     key={next.matter_id}
     on.submit={
-      await Server.steps.replan(next.matter_id, next.step.number, form)
-      toasts.show("The step for {next.label} has been changed.")
+      is_change = copy @is_edited
+
+      // allow(unchecked-edit): `seen` is left behind by a change, so the server refuses the press.
+      await Server.steps.replan(next.matter_id, calls.Seen.of(@seen), form) catch refusal {
+        await renew_step()
+        fail refusal
+      }
+
+      if is_change { toasts.show("The step for {next.label} has been changed.") }
       on.close()
     }
   >

@@ -53,6 +53,7 @@ pub view StepDialog(intent: Intent, office: Office, on.close) {
         on.close_instead={close_instead(value)}
       />
       :replan => <ReplanForm
+        key={@next.matter_id}
         next={@next}
         office={office}
         too_late={@too_late}
