@@ -6,6 +6,8 @@ None.
 
 ## Rules that always hold
 
+- When the page says that a change is saved, it has been.
+
 Who may do what:
 
 - Someone who isn't signed in sees nothing about any matter, and changes nothing.
@@ -55,6 +57,7 @@ Deadlines:
 - What was typed is then kept, and the next press goes by what the form shows. If both people changed the same field, the form first asks which to keep. Once something has been typed in "Postpone or reassign", someone else's change only comes into its fields with that refusal.
 - Anyone in the office can take back a finish while it's the matter's latest change. The lawyer can take back the one that named the next step whatever has come since, then the one before, and so on, but never past a closing.
 - Taking back drops the current step, which the confirmation says, and keeps edits to the details. The finish stays in the history, marked as taken back, and leaves Done today. It's refused if the matter has changed since the screen showed it.
+- After a lost reply, pressing again in the same form saves only once. A form that's opened afresh makes a new request, which the page may first stop once, keeping what was typed, to say that the earlier try was saved.
 - Cancel and Escape discard what's typed in a dialog. "Close the matter instead" keeps the note, as the closing note.
 - Closing a matter drops its next step, and doesn't count that as finished. A closed matter keeps its label, and its details can still be corrected.
 - When someone's access is ended or their invitation is withdrawn, their steps go to the lawyer who did it, on the same dates. If a step of theirs is taken back later, it goes to whoever takes it back.

@@ -17,7 +17,7 @@ Open http://127.0.0.1:8081 and sign in with those, as the lawyer. Under Office, 
 A matter's *start* is the day that its silence is counted from. A finish *stands* until it's taken back. These gaps apply throughout:
 
 - The proofs take Stet's store and its sign-in on trust, and say nothing of a call that panics, which saves nothing.
-- They're about the server, and not the page. A request that's taken for a repeat of an earlier one gets that one's answer, and isn't run. REVIEWS.md has a case where that drops a change.
+- They're about the server, and not the page. A request that's taken for a repeat of an earlier one gets that one's answer, and isn't run. That the page tells a repeat from a new request is only tested.
 - Working out the office's date is only tested, and so is telling whether a text is blank.
 
 **Of every change that this build saves,** even by code that's added later (src/state.stet and src/rules.stet):
@@ -89,7 +89,8 @@ It's only tested that an accepted take-back is carried out, and that a change to
 - A form's warning of a deadline, which boxes it sends as ticked, which deadlines are marked as met late, which one a refused closing names, and that the reason for a change to one is saved as it was typed.
 - That a new step starts as never postponed, the day that a matter was closed, and that a note is saved as it was typed.
 - That the other requests succeed when the rules allow them. src/model.tests plays random weeks against a plain model, with three matters, their deadlines, undos, leavers, changes of time zone, out-of-date screens, and assistants who try what's only for the lawyer.
-- Two people acting at once, lost replies and restarts. test/busy_office.py also races requests on the built server, with 1,500 matters, gives one 500 deadlines, and races two undos of each of 300 slips.
+- That a change which is reversed after a lost reply is saved when it's made again. src/lost_replies.tests tries each form and button whose change can be reversed, and a new one has to be added by hand.
+- Two people acting at once, lost replies, stalled requests and restarts. test/busy_office.py also races requests on the built server, with 1,500 matters, gives one 500 deadlines, and races two undos of each of 300 slips.
 - Signing in and invitations, and that a stranger or someone who has left changes nothing, and learns nothing about a matter from a mutation.
 
 ## The code

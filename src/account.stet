@@ -1,6 +1,7 @@
 // Signing in, and a user's own account.
 import calls { Edit }
 import server/backend { Password, Session, Tx, User }
+import ../share/attempt { Attempt }
 import ./access
 import ./roles { Role }
 import ./state { database, Person, State }
@@ -15,7 +16,13 @@ export query me(user: User, db: State) -> Me {
   Me { id: viewer.id, name: db.name_of(viewer.id), role: viewer.role }
 }
 
-export mutation rename(user: User, edit db: State, edit tx: Tx, name: Edit<UserName>) -> UserName {
+export mutation rename(
+  user: User,
+  edit db: State,
+  edit tx: Tx,
+  name: Edit<UserName>,
+  _attempt: Attempt = "",
+) -> UserName {
   viewer = access.viewer(db, user)
   person = db.people.get(viewer.id) else panic("a viewer works here")
   new_name = name.over(person.name)

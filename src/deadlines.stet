@@ -1,13 +1,21 @@
 // Adding a matter's deadlines, changing them and striking them out. Only a finish meets one.
 import calls { Edit, Seen }
 import server/backend { Tx, User }
+import ../share/attempt { Attempt }
 import ./access
 import ./deadline { Deadline, Terms }
 import ./matter { Matter, Note }
 import ./state { State }
 import ./visible
 
-export mutation add(user: User, edit db: State, edit tx: Tx, id: Text, terms: Terms) {
+export mutation add(
+  user: User,
+  edit db: State,
+  edit tx: Tx,
+  id: Text,
+  terms: Terms,
+  _attempt: Attempt = "",
+) {
   viewer = access.viewer(db, user)
   var saved = viewer.matter(db, id)
   if saved.status is :closed(_) { fail calls.invalid("This matter has been closed.") }

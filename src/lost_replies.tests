@@ -257,7 +257,7 @@ test "any change that's reversed after a lost reply is saved when it's made agai
     for _ in 0..3 {
       tab.click(change.button)
       wait(2s)
-      if is_made(firm, id, change) { return }
+      if is_made(firm, id, change) { break }
       said = tab.texts(css("#notices, .form-error")).join(" ")
       expect said.contains("this one wasn't sent") or said.contains("That wasn't saved")
       if change is :set_role | :end_access { enter(tab, change) }

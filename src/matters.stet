@@ -3,6 +3,7 @@ import calls { Edit }
 import fields
 import time { Date }
 import server/backend { Now, Tx, User }
+import ../share/attempt { Attempt }
 import ./access
 import ./deadline { Deadline }
 import ./matter { Details, Matter, Plan }
@@ -15,7 +16,13 @@ import ./visible
 pub data Opening { details: Details, last_worked_on: Date, next: Plan }
 
 // Returns the new matter's id.
-export mutation open(user: User, edit db: State, edit tx: Tx, opening: Opening) -> Text {
+export mutation open(
+  user: User,
+  edit db: State,
+  edit tx: Tx,
+  opening: Opening,
+  _attempt: Attempt = "",
+) -> Text {
   viewer = access.viewer(db, user)
   Opening { details, last_worked_on, next } = opening
   (id, today) = (tx.new_id(), db.date_at(tx.now))
@@ -36,6 +43,7 @@ export mutation edit_details(
   edit tx: Tx,
   id: Text,
   details: Edit<Details>,
+  _attempt: Attempt = "",
 ) -> Details {
   viewer = access.viewer(db, user)
   var saved = viewer.matter(db, id)

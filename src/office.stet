@@ -3,6 +3,7 @@ import calls { Edit }
 import time { Date }
 import tzdata
 import server/backend { Now, Staff, User }
+import ../share/attempt { Attempt }
 import ./access
 import ./people { starting_name }
 import ./state { database, State }
@@ -41,7 +42,12 @@ export query time_zone(_: Staff, db: State) -> Text { db.time_zone else "UTC" }
 
 export query time_zones(_: Staff) -> List<Text> { tzdata.names() }
 
-export mutation set_time_zone(_: Staff, edit db: State, change: Edit<Text>) -> Text {
+export mutation set_time_zone(
+  _: Staff,
+  edit db: State,
+  change: Edit<Text>,
+  _attempt: Attempt = "",
+) -> Text {
   name = change.over(db.time_zone else "UTC")
   if tzdata.load(name) is none { fail calls.invalid("Choose a time zone from the list.") }
   db.time_zone = name

@@ -7,6 +7,7 @@ import calls { Seen }
 import server/backend { After, Staff, Tx, User }
 import server/members
 import server/password_reset
+import ../share/attempt { Attempt }
 import ./access { Viewer }
 import ./account { UserName }
 import ./account_mail
@@ -161,7 +162,13 @@ export mutation withdraw(staff: Staff, edit db: State, edit tx: Tx, id: Text) {
 }
 
 // For someone who has left. They're signed out, and can't sign in.
-export mutation disable(staff: Staff, edit db: State, edit tx: Tx, id: Text) {
+export mutation disable(
+  staff: Staff,
+  edit db: State,
+  edit tx: Tx,
+  id: Text,
+  _attempt: Attempt = "",
+) {
   members.disable(edit tx, id, members.as_staff(staff), database)
   let_go(edit db, tx, access.viewer(db, User.of_staff(staff)), id)
 }

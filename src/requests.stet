@@ -6,6 +6,7 @@
 import calls { Edit, Seen }
 import time { Date }
 import server/backend { Tx, User }
+import ../share/attempt { Attempt }
 import ./closing { Reopening }
 import ./deadline { Deadline, Terms }
 import ./deadlines
@@ -17,7 +18,7 @@ import ./steps { Report }
 import ./undo
 import ./visible
 
-pub fn open(user: User, edit db: State, edit tx: Tx, opening: Opening) -> Text {
+pub fn open(user: User, edit db: State, edit tx: Tx, opening: Opening, attempt: Attempt) -> Text {
   claim if succeeds {
     db.saved_matter(result) is some(opened)
       and opened.details == opening.details
@@ -27,7 +28,7 @@ pub fn open(user: User, edit db: State, edit tx: Tx, opening: Opening) -> Text {
 
   claim if succeeds { leaves_others_alone(old db, db, result) }
 
-  matters.open(user, edit db, edit tx, opening)
+  matters.open(user, edit db, edit tx, opening, _attempt: attempt)
 }
 
 pub fn finish(user: User, edit db: State, edit tx: Tx, id: Text, seen: Seen<Step>, report: Report) {
@@ -139,6 +140,7 @@ pub fn edit_details(
   edit tx: Tx,
   id: Text,
   details: Edit<Details>,
+  attempt: Attempt,
 ) -> Details {
   claim if succeeds {
     db.saved_matter(id)?.status == (old db).saved_matter(id)?.status
@@ -147,7 +149,7 @@ pub fn edit_details(
   claim if succeeds { leaves_others_alone(old db, db, id) }
   claim if succeeds { keeps_silence(old db, db, id) }
 
-  matters.edit_details(user, edit db, edit tx, id, details)
+  matters.edit_details(user, edit db, edit tx, id, details, _attempt: attempt)
 }
 
 pub fn backdate(user: User, edit db: State, edit tx: Tx, id: Text, day: Edit<Date>) -> Date {
@@ -165,7 +167,14 @@ pub fn backdate(user: User, edit db: State, edit tx: Tx, id: Text, day: Edit<Dat
   matters.backdate(user, edit db, edit tx, id, day)
 }
 
-pub fn add_deadline(user: User, edit db: State, edit tx: Tx, id: Text, terms: Terms) {
+pub fn add_deadline(
+  user: User,
+  edit db: State,
+  edit tx: Tx,
+  id: Text,
+  terms: Terms,
+  attempt: Attempt,
+) {
   spec is_open = (old db).saved_matter(id)?.status is some(:open(_))
   claim succeeds == ((old db).works_here(user.id) and is_open and not visible.is_blank(terms.words))
   claim if succeeds {
@@ -178,7 +187,7 @@ pub fn add_deadline(user: User, edit db: State, edit tx: Tx, id: Text, terms: Te
   claim if succeeds { leaves_others_alone(old db, db, id) }
   claim if succeeds { keeps_silence(old db, db, id) and keeps_step(old db, db, id) }
 
-  deadlines.add(user, edit db, edit tx, id, terms)
+  deadlines.add(user, edit db, edit tx, id, terms, _attempt: attempt)
 }
 
 pub fn change_deadline(

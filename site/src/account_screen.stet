@@ -2,6 +2,7 @@
 import editing { Draft }
 import widgets/toasts
 import ../../src/account
+import ./attempts
 import ./layout { Field }
 import ./shell { Shell }
 
@@ -17,6 +18,7 @@ view AccountScreen() at "/account" in Shell {
 }
 
 view NameForm(name: account.UserName) {
+  live attempt = attempts.changing(name)
   var draft = Draft.of(name)
 
   <form
@@ -24,7 +26,7 @@ view NameForm(name: account.UserName) {
     edits={edit @draft}
     key={1}
     on.submit={
-      await Server.account.rename(form)
+      await Server.account.rename(form, _attempt: @attempt.current)
       toasts.show("Your name has been changed.", kind: :success)
     }
   >

@@ -6,11 +6,13 @@ import widgets/dialog
 import ../../src/deadline { Deadline, Outcome, Terms }
 import ../../src/deadlines
 import ../../src/matters { MatterFile }
+import ./attempts
 import ./layout { Field }
 import ./step_dialog { Buttons }
 import ./words
 
 pub view AddDialog(file: MatterFile, on.close) {
+  var attempt = attempts.fresh()
   var draft = Draft<Terms>.blank()
 
   <dialog.AlertDialog class="step-dialog" aria-label="New deadline" on.close={on.close()}>
@@ -19,7 +21,7 @@ pub view AddDialog(file: MatterFile, on.close) {
       edits={edit @draft}
       key={file.id}
       on.submit={
-        await Server.deadlines.add(file.id, form)
+        await Server.deadlines.add(file.id, form, _attempt: @attempt)
         on.close()
       }
     >

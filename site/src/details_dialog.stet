@@ -2,10 +2,12 @@
 import editing { Draft }
 import widgets/dialog
 import ../../src/matters { MatterFile }
+import ./attempts
 import ./layout { Field }
 import ./step_dialog { Buttons }
 
 pub view DetailsDialog(file: MatterFile, may_change_limit: Bool, on.close) {
+  live attempt = attempts.changing(file.details)
   var draft = Draft.of(file.details)
 
   <dialog.AlertDialog class="step-dialog" aria-label="Edit this matter" on.close={on.close()}>
@@ -14,7 +16,7 @@ pub view DetailsDialog(file: MatterFile, may_change_limit: Bool, on.close) {
       edits={edit @draft}
       key={file.id}
       on.submit={
-        await Server.matters.edit_details(file.id, form)
+        await Server.matters.edit_details(file.id, form, _attempt: @attempt.current)
         on.close()
       }
     >

@@ -7,6 +7,7 @@ import widgets/toasts
 import ../../src/office
 import ../../src/people { Account, Withdrawals }
 import ../../src/roles { Role }
+import ./attempts
 import ./layout { Field }
 import ./shell { Shell }
 import ./time_zone_form { TimeZoneForm }
@@ -72,6 +73,7 @@ const lawyers_powers = "A lawyer can close matters, and end anyone else's access
 
 view AccessButton(account: Account) {
   live decision = calls.deciding_on(account.revision)
+  live attempt = attempts.changing(account.revision)
 
   fn agrees(question: Str, accept: Str) -> Bool {
     await dialog.confirm(
@@ -108,7 +110,7 @@ view AccessButton(account: Account) {
       aria-label="End {account.name}'s access"
       on.click={
         if await agrees("End {account.name}'s access?", "End access") {
-          await Server.people.disable(account.id)
+          await Server.people.disable(account.id, _attempt: @attempt.current)
         }
       }
     >

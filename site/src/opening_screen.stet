@@ -3,6 +3,7 @@ import editing { Draft }
 import router
 import ../../src/matters { Opening }
 import ../../src/office
+import ./attempts
 import ./layout { Field }
 import ./plan_fields { PlanFields }
 import ./shell { Shell }
@@ -11,6 +12,7 @@ const usual_limit = 21
 
 view OpeningScreen() at "/new" in Shell {
   live overview = await Server.office.overview()
+  var attempt = attempts.fresh()
   var draft = Draft<Opening>.blank().preset((edit new) => {
     new.details.limit.set(usual_limit)
     new.last_worked_on.set(@overview.today)
@@ -23,7 +25,7 @@ view OpeningScreen() at "/new" in Shell {
     edits={edit @draft}
     key={1}
     on.submit={
-      id = await Server.matters.open(form)
+      id = await Server.matters.open(form, _attempt: @attempt)
       router.push("/matters/{id}")
     }
   >

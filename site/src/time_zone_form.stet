@@ -2,15 +2,17 @@ import editing { Draft }
 import locale
 import widgets/toasts
 import ../../src/office
+import ./attempts
 
 pub view TimeZoneForm(saved: Text, names: [Text]) {
+  live attempt = attempts.changing(saved)
   var draft = Draft.of(saved)
 
   <form
     edits={edit @draft}
     key={1}
     on.submit={
-      await Server.office.set_time_zone(form)
+      await Server.office.set_time_zone(form, _attempt: @attempt.current)
       toasts.show("The time zone has been saved.", kind: :success)
     }
   >
