@@ -69,7 +69,9 @@ Deadlines:
 - People choose their own names, and the history shows each person's current one.
 - A new name, in a renaming or an invitation, is refused if it looks like another person's, by the test for labels below. Those who've only been invited count, and so do those whose access has been ended. A withdrawn invitation frees its name.
 - Anyone may respell their own name, and an invitation may be sent again under the same one. Twins that are already saved stay until one is changed. A lawyer who's added at start-up is named "Lawyer", even if someone else is.
-- Labels that differ only in capitals, in invisible characters, or in the kind or number of their spaces are the same label. "Okafor estate" and "Okaforestate" differ. A pair that an earlier release let in stays until one is corrected.
+- Labels that differ only in capitals, in invisible characters, or in the kind or number of their spaces are the same label. "Okafor estate" and "Okaforestate" differ.
+- Every hyphen, dash and minus sign counts as one character, straight and curly apostrophes as another, and straight and curly double quotes as a third. A Greek or Cyrillic letter that's drawn like a Latin one counts as that letter, as far as README.md's list goes. Accents and digits still tell labels apart.
+- A label or a name is saved as it was typed. A pair of labels that an earlier release let in stays usable until one is corrected, and either of them keeps that label taken.
 - A label, a step, a deadline, a required reason or a name that has only spaces and invisible characters is blank, and is refused.
 - Find offers ten matters at most: the one whose whole label was typed, then open ones, then closed ones.
 - A limit is 1 to 365 days. A label has up to 80 characters, a step or a deadline 200, and a note, a reason or a description 2,000.

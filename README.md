@@ -78,6 +78,15 @@ It's only tested that an accepted take-back is carried out, and that a change to
 - Only a lawyer gives a role.
 - No matter is given a label that looks like another's. Nobody is given a name that looks like that of someone else with an account, unless it's a respelling of their own or they're a lawyer who's added at start-up. Telling which look alike is only tested.
 
+### Which characters look alike
+
+That goes by a fixed list, in src/visible.stet. Besides the dashes, apostrophes and double quotes, it has these letters, in both cases and with any accents:
+
+- Greek Α Β Ε Ζ Η Ι Κ Μ Ν Ο Ρ Τ Υ Χ, and the rare Ϲ Ϝ Ϳ Ϻ. A small γ, ν or υ also counts as y, v or u.
+- Cyrillic А В Е К М Н О Р С Т У Х, and Ѕ І Ј Ѵ Ү Һ Ӏ Ԁ Ԍ Ԛ Ԝ. A small ӏ also counts as l.
+
+Capitals make no difference, so "вот" is taken if "bot" is. Any other look-alike passes for a different character. That includes other alphabets, full-width and mathematical letters, a prime or an accent that's typed as an apostrophe, "rn" for "m", "I" for "l", and "0" for "O".
+
 ## What's only tested
 
 - Everything that the page shows, the words of each refusal, and that words typed in a dialog outlast Back, a reload, an outage and the end of a session.

@@ -39,16 +39,17 @@ pub fn check_name(name: Str) {
 // Anyone may respell their own name, even if it has a twin. Everyone with an account holds theirs,
 // which leaves out only those whose invitation was withdrawn.
 pub fn check_name_is_free(db: State, tx: Tx, person_id: Str, name: Str) {
-  key = visible.label_key(name)
-  holders = db.people.all().keys().filter(id => {
-    tx.members.get(id) is not none and visible.label_key(db.name_of(id)) == key
-  })
+  for key in visible.label_keys(name) {
+    holders = db.people.all().keys().filter(id => {
+      tx.members.get(id) is not none and visible.label_keys(db.name_of(id)).has(key)
+    })
 
-  if not holders.is_empty() and not holders.any(id => id == person_id) {
-    fail calls.invalid(
-      "Someone else in the office has that name, or had it when they left.",
-      field: "name",
-    )
+    if not holders.is_empty() and not holders.any(id => id == person_id) {
+      fail calls.invalid(
+        "Someone else in the office has that name, or had it when they left.",
+        field: "name",
+      )
+    }
   }
 }
 

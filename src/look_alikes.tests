@@ -51,3 +51,19 @@ test "nobody is renamed or invited as Lena with a Cyrillic e" {
     expect invite_as(firm.lena, "L\u{435}na", "bo@example.com") fails e and e.message == name_taken
   })
 }
+
+test "a Greek nu is taken for an N or a v, which still differ from each other" {
+  in_firm(firm => {
+    for label in ["Ivan", "Inan", "\u{3bd}era"] { _ = firm.open(label) }
+
+    for label in ["I\u{3bd}an", "I\u{39d}AN", "Vera", "\u{39d}ERA"] {
+      expect firm.open(label) fails e and e.message == label_taken
+    }
+
+    // Nor can someone get to a colleague's name by respelling their own.
+    _ = firm.lena.send(Server.account.rename(Edit.of("Lena", "Ivy")))
+    _ = firm.ann.send(Server.account.rename(Edit.of("Ann", "Iny")))
+    expect firm.ann.send(Server.account.rename(Edit.of("Iny", "I\u{3bd}y"))) fails e
+      and e.message == name_taken
+  })
+}

@@ -61,7 +61,8 @@ fn check_label(db: State, id: Str, label: Str) {
     fail calls.invalid("Enter a file label.", field: "details.label")
   }
 
-  holders = db.matters.all_with_key(it => it.label, visible.label_key(label)).keys()
+  holders =
+    visible.label_keys(label).flat_map(key => db.matters.all_with_key(it => it.label, key).keys())
   if holders.any(it => it != id) {
     fail calls.invalid("Another matter, open or closed, has that label.", field: "details.label")
   }

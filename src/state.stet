@@ -36,7 +36,8 @@ pub data MatterIndexes {
 
 pub MatterIndexes is store.Indexes<Text, Private<Matter>> {
   fn add_keys(edit self, _id: Text, stored: Private<Matter>) {
-    @label.add(visible.label_key(stored.read_for_index(@label).details.label))
+    for key in visible.label_keys(stored.read_for_index(@label).details.label) { @label.add(key) }
+
     if stored.read_for_index(@step_owner).status is :open(step) {
       @step_owner.add(step.plan.owner_id)
     }
@@ -236,7 +237,7 @@ pub State is saved_state.Stored {
       before.matters,
       stored => stored.read(reader)?.details.label,
       label => label is not some(text)
-        or matters.count_by(it => it.label, visible.label_key(text)) == 1,
+        or visible.label_keys(text).all(key => matters.count_by(it => it.label, key) == 1),
     )
 
     tx.guard_rule("no matter is given a label that looks like another's", labels_differ)
@@ -244,11 +245,12 @@ pub State is saved_state.Stored {
     // A proof can't follow the library's accounts, so these three are only checked.
     names_differ = people.all_changes(before.people, (id, old_person, new_person) => {
       person = new_person else return true
-      key = visible.label_key(person.name)
       is_added_at_start = old_person is none and id == tx.user_id
-      is_added_at_start
-        or (old_person is some(was) and visible.label_key(was.name) == key)
-        or tx.members.list().items.count(it => visible.label_key(after.name_of(it.id)) == key) <= 1
+      is_added_at_start or visible.label_keys(person.name).all(key => {
+        (old_person is some(was) and visible.label_keys(was.name).has(key))
+          or tx.members.list().items.count(it => visible.label_keys(after.name_of(it.id)).has(key))
+            <= 1
+      })
     })
 
     tx.guard_rule("nobody takes a name that looks like a colleague's", names_differ)

@@ -550,6 +550,22 @@ test "no matter is given a label that looks like another's, though old twins can
     == rule
 }
 
+test "old twins that differ in an apostrophe can be worked on, and each holds the label" {
+  var before = office_with_one_matter()
+  change(edit before, it => it.set_details(details("O'Brien")))
+  open_twin(edit before, "O\u{2019}Brien")
+  for edited in [details("O'Brien", limit: 30), details("O'Brien lease")] {
+    expect broken_in(before, role: :lawyer, db => change(edit db, it => it.set_details(edited)))
+      == ""
+  }
+
+  expect broken_in(before, db => change(edit db, it => it.finish(march(9), "", first_step().plan)))
+    == ""
+  change(edit before, it => it.set_details(details("O'Brien lease")))
+  expect broken_in(before, db => change(edit db, it => it.set_details(details("o'brien"))))
+    == "no matter is given a label that looks like another's"
+}
+
 test "nobody takes a name that looks like a colleague's, though old twins can stay" {
   rule = "nobody takes a name that looks like a colleague's"
   var before = office_with_one_matter()

@@ -70,7 +70,9 @@ test "a label is taken exactly when another shows the same words" (gap: [u8; 2],
 
 // ## Characters that are drawn alike
 
-fn are_same(first: Str, second: Str) -> Bool { label_key(first) == label_key(second) }
+fn are_same(first: Str, second: Str) -> Bool {
+  label_keys(first).any(key => label_keys(second).has(key))
+}
 
 // Each string's characters are drawn like its first. Greek comes before Cyrillic.
 const drawn_alike: List<Text> = [
