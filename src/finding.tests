@@ -35,3 +35,47 @@ test "a label with an invisible or a Cyrillic character is found by its plain sp
     expect offered(tab, "Okafor estate") == ["{label} (closed)", "Okafor estate appeal"]
   })
 }
+
+// The parts of one label, each in spellings that count as the same.
+const parts: List<List<Text>> = [
+  ["O", "o", "\u{41e}", "\u{3bf}", "\u{200e} O"],
+  ["'", "\u{2019}", "\u{2bc}"],
+  ["Br", "\u{412}R", "b\u{200b}r", "B\u{ad}r"],
+  ["ë", "e\u{308}", "\u{451}", "\u{401}"],
+  ["v", "V", "\u{3bd}"],
+  [" ", "  ", "\u{a0}", "\u{2060} ", " \u{200b} ", "\u{3000}"],
+  ["\"", "\u{201c}", "\u{201e}"],
+  ["ß", "ss", "SS", "\u{455}\u{405}"],
+  ["\"", "\u{201d}"],
+  ["-", "\u{2011}", "\u{2212}"],
+  ["14", "1\u{fe0f}4", "14\u{a0}"],
+]
+
+fn spelling(picks: [u8]) -> Text {
+  List.filled_by(parts.size, i => copy parts[i][Int(picks[i]) % parts[i].size]).join("")
+}
+
+test "whatever is refused as taken finds that matter, however each is spelled" (
+  saved: [u8; 11],
+  tries: [[u8; 11]; 6],
+  is_closed: Bool,
+) {
+  set_time_limit(2m)
+  in_firm(firm => {
+    (id, _) = (firm.open(spelling(saved)), firm.open("Brandt"))
+    _ = firm.open("A. {spelling(tries[0])}")  // This contains it, and would be listed before it.
+    if is_closed { firm.close(id) }
+    tab = firm.ann.open_tab("/")
+    for typed in tries.map(it => spelling(it)) {
+      expect firm.open(typed) fails e and e.message.starts_with("Another matter")
+      tab.visit(if is_closed { "/matters?shelf=closed" } else { "/matters" })
+      expect searched(tab, typed).size == if is_closed { 1 } else { 2 }
+      expect tab.count(css("a[href='/matters/{id}']")) == 1
+
+      tab.click("Find a matter")
+      tab.type(css("dialog input"), typed)
+      tab.press("enter")
+      expect tab.address() == "/matters/{id}"
+    }
+  })
+}
