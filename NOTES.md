@@ -33,6 +33,7 @@ Matters and steps:
 - An undo acts only on the change that the screen showed, and only once.
 - An undo leaves the silence as it was, and never removes or rewrites an entry in the history.
 - No matter is given a file label that another has, or that looks the same.
+- A label that's refused as taken can be found by typing it.
 - A matter is never deleted. Every change to it is in its history, as it happened and under the name of whoever made it, and the history is never rewritten.
 
 Deadlines:
@@ -73,7 +74,8 @@ Deadlines:
 - Every hyphen, dash and minus sign counts as one character, straight and curly apostrophes as another, and straight and curly double quotes as a third. A Greek or Cyrillic letter that's drawn like a Latin one counts as that letter, as far as README.md's list goes. Accents and digits still tell labels apart.
 - A label or a name is saved as it was typed. A pair of labels that an earlier release let in stays usable until one is corrected, and either of them keeps that label taken.
 - A label, a step, a deadline, a required reason or a name that has only spaces and invisible characters is blank, and is refused.
-- Find offers ten matters at most: the one whose whole label was typed, then open ones, then closed ones.
+- Find and the search on the Matters screen take any part of a label, in any spelling that counts as the same, with or without its accents.
+- Find offers ten matters at most: the one whose whole label was typed, then open ones, then closed ones. If more match, those that only match by a look-alike are left out first.
 - A limit is 1 to 365 days. A label has up to 80 characters, a step or a deadline 200, and a note, a reason or a description 2,000.
 - Days are calendar days in the office's time zone, which is UTC until the lawyer sets one.
 - The banner on Today names only what the lawyer has still to do, out of setting the time zone, inviting her assistant and entering her name. It goes when nothing is left. Any invitation counts, unless it was withdrawn, and any name but "Lawyer".

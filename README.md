@@ -80,7 +80,7 @@ It's only tested that an accepted take-back is carried out, and that a change to
 
 ### Which characters look alike
 
-That goes by a fixed list, in src/visible.stet. Besides the dashes, apostrophes and double quotes, it has these letters, in both cases and with any accents:
+That goes by a fixed list, in share/visible.stet. Besides the dashes, apostrophes and double quotes, it has these letters, in both cases and with any accents:
 
 - Greek Α Β Ε Ζ Η Ι Κ Μ Ν Ο Ρ Τ Υ Χ, and the rare Ϲ Ϝ Ϳ Ϻ. A small γ, ν or υ also counts as y, v or u.
 - Cyrillic А В Е К М Н О Р С Т У Х, and Ѕ І Ј Ѵ Ү Һ Ӏ Ԁ Ԍ Ԛ Ԝ. A small ӏ also counts as l.
@@ -93,6 +93,7 @@ Capitals make no difference, so "вот" is taken if "bot" is. Any other look-al
 - That a name is free again once its invitation is withdrawn, and what the banner counts as done.
 - That a blank label or name is refused, and that a late request doesn't restore someone's access, undo a withdrawal, a newer invitation or a change of role, or change the role of someone who has accepted.
 - The order of each list, that it has no matter or deadline twice, the owner's name, the count of open matters, Done today, and which entries the history marks as taken back or undone.
+- That Find and the Matters screen find a matter by any spelling that's refused as its label.
 - Which entry offers "Undo", and what its confirmation says.
 - What's in view at 1280 by 800 and at 390 by 800: the first of today's steps under four deadlines, the list that each count jumps to, and the finish form's buttons and warnings.
 - A form's warning of a deadline, which boxes it sends as ticked, which deadlines are marked as met late, which one a refused closing names, and that the reason for a change to one is saved as it was typed.

@@ -2,10 +2,10 @@
 import calls { Edit }
 import server/backend { Password, Session, Tx, User }
 import ../share/attempt { Attempt }
+import ../share/visible
 import ./access
 import ./roles { Role }
 import ./state { database, Person, State }
-import ./visible
 
 pub type UserName = state.UserName
 

@@ -2,11 +2,11 @@
 import calls { Edit, Seen }
 import server/backend { Tx, User }
 import ../share/attempt { Attempt }
+import ../share/visible
 import ./access
 import ./deadline { Deadline, Terms }
 import ./matter { Matter, Note }
 import ./state { State }
-import ./visible
 
 export mutation add(
   user: User,

@@ -1,9 +1,9 @@
 // Opening matters, editing their details, and looking them up.
 import calls { Edit }
-import fields
 import time { Date }
 import server/backend { Now, Tx, User }
 import ../share/attempt { Attempt }
+import ../share/visible
 import ./access
 import ./deadline { Deadline }
 import ./matter { Details, Matter, Plan }
@@ -11,7 +11,6 @@ import ./next_step { NextStep }
 import ./state { State }
 import ./steps
 import ./undo { Offer }
-import ./visible
 
 pub data Opening { details: Details, last_worked_on: Date, next: Plan }
 
@@ -128,8 +127,6 @@ export query list_open(user: User, db: State, now: Now) -> List<NextStep> {
 }
 
 pub data ClosedMatter { id: Text, label: Text, about: Text, closed_on: Date }
-
-pub ClosedMatter is fields.Fields
 
 export query list_closed(user: User, db: State) -> List<ClosedMatter> {
   access.viewer(db, user).all_matters(db).filter_map(((id, saved)) => {

@@ -2,11 +2,11 @@
 import calls
 import time { Date }
 import ../share/silence { Silence }
+import ../share/visible
 import ./access { Viewer }
 import ./deadline { Deadline }
 import ./matter { Matter, Plan, Step }
 import ./state { State }
-import ./visible
 
 pub data NextStep {
   key matter_id: Text,

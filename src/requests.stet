@@ -7,6 +7,7 @@ import calls { Edit, Seen }
 import time { Date }
 import server/backend { Tx, User }
 import ../share/attempt { Attempt }
+import ../share/visible
 import ./closing { Reopening }
 import ./deadline { Deadline, Terms }
 import ./deadlines
@@ -16,7 +17,6 @@ import ./roles { Role }
 import ./state { State }
 import ./steps { Report }
 import ./undo
-import ./visible
 
 pub fn open(user: User, edit db: State, edit tx: Tx, opening: Opening, attempt: Attempt) -> Text {
   claim if succeeds {

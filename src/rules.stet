@@ -1,9 +1,9 @@
 // What any change to a matter has to obey. `State.rules` tests these after every mutation. They
 // don't call the methods in matter.stet that make the changes, so a mistake there can't pass here.
 import time { Date }
+import ../share/visible
 import ./deadline { Deadline }
 import ./matter { Entry, Matter, Plan, Step }
-import ./visible
 
 // A matter before and after a change, and the history's entry for that. `origin` is the entry that
 // named the step which was next before it, and `previous` is the one just before its own.

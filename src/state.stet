@@ -6,10 +6,10 @@ import server/members
 import server/private_rows { Private, Reader }
 import server/saved_state
 import server/store
+import ../share/visible
 import ./matter { Entry, Matter }
 import ./roles { Role }
 import ./rules { Change }
-import ./visible
 
 // A form shows the message that follows each `where`.
 pub type UserName = Text

@@ -14,11 +14,26 @@ test "typing a matter's label as it looks puts that matter first" (
     looks = label_of(chosen, " ")
     if everything.any(it => it.id == looks) { continue }
     label = label_of(chosen, if is_closed { " \u{a0}" } else { " " })
-    everything.push(Found { id: looks, label, is_closed })
+    everything.push(Found(looks, label, is_closed: is_closed))
   }
 
   for found in everything {
     expect best_matches(everything, found.id).first()?.id == found.id
     expect best_matches(everything, " {found.id.lower_ascii()}").any(it => it.id == found.id)
   }
+}
+
+fn labels_found(labels: [Str], typed: Str) -> List<Text> {
+  best_matches(labels.map(it => Found(it, it)), typed).map(it => copy it.label)
+}
+
+test "the label that's taken comes before one that differs in an accent, and twins are both offered" {
+  expect labels_found(["Lée", "l\u{435}e", "Lee 2"], "LEE") == ["l\u{435}e", "Lée", "Lee 2"]
+  expect labels_found(["O'Brien", "O’Brien"], "O’Brien") == ["O’Brien", "O'Brien"]
+}
+
+test "look-alikes don't crowd out a label that has just what was typed" {
+  halls = List.filled_by(12, i => "Hall {i}")
+  found = labels_found(halls.map(it => it[..]) + ["Нана"], "на")
+  expect found.size == 10 and found.has("Нана")
 }

@@ -3,10 +3,11 @@ import fields
 import icons { Icon }
 import locale
 import time { Date }
-import extra/data_table { column, DataTable }
+import extra/data_table { column, DataTable, Query }
 import widgets/tabs
 import ../../src/matters { ClosedMatter }
 import ../../src/next_step { NextStep }
+import ./label_search { Spellings }
 import ./shell { Shell }
 import ./silence_meter { SilenceMeter }
 import ./words
@@ -38,10 +39,26 @@ view MattersScreen(edit shelf: Shelf = :open) at "/matters" in Shell {
   </tabs.Panel>
 }
 
+// A table's own search knows nothing of look-alikes. So each row is given the words of the search
+// that its label has in any spelling, in a field that the table searches and doesn't draw.
+helper label_matching(labels: List<Text>) {
+  pub var query = Query {}
+  live spellings = labels.map(it => Spellings(it))
+  live wanted = @query.search_words().map(it => (Spellings(it), copy it))
+
+  // There's one for each label.
+  pub live hits: List<Text> = @spellings.map(label => {
+    @wanted.filter(it => label.contains(it.0)).map(it => copy it.1).join(" ")
+  })
+
+  pub fn search(next: Query) { @query = next }
+}
+
 // The table sorts, searches and filters by these fields.
 data OpenRow {
   id: Text,
   label: Text,
+  label_hits: Text,
   task: Text,
   owner: Text,
   due: Date,
@@ -51,10 +68,11 @@ data OpenRow {
 
 OpenRow is fields.Fields
 
-fn OpenRow.new(next: NextStep) -> OpenRow {
+fn OpenRow.new(next: NextStep, label_hits: Str) -> OpenRow {
   OpenRow {
     id: next.matter_id,
     label: next.label,
+    label_hits,
     task: next.step.plan.task,
     owner: next.owner,
     due: next.step.plan.due,
@@ -66,15 +84,23 @@ fn OpenRow.new(next: NextStep) -> OpenRow {
 view OpenTable(steps: [NextStep]) {
   live silences = Map.of(steps, it => (Text(it.matter_id), copy it.silence))
   live columns = [
-    column("label", "File", cell_class: "wraps"),
+    column("label", "File", cell_class: "wraps", also_shows: ["label_hits"]),
     column("task", "Next step", cell_class: "wraps"),
     column("owner", "Owner", filter: true),
     column("due", "Date", searchable: false),
     column("silent_days", "Silence", searchable: false),
     column("standing", "Standing", filter: true),
   ]
-  live table =
-    data_table.table(steps.map(it => OpenRow(it)), row => row.id, @columns, default_sort: "label")
+  live matching = label_matching(steps.map(it => copy it.label))
+  live rows = List.filled_by(steps.size, i => OpenRow(steps[i], @matching.hits[i]))
+  live table = data_table.table(
+    @rows,
+    row => row.id,
+    @columns,
+    @matching.query,
+    default_sort: "label",
+    on.query: @matching.search(value),
+  )
 
   <DataTable table={@table} label="Open matters" empty="No matters are open.">
     view cell(row, field) {
@@ -94,13 +120,31 @@ view OpenTable(steps: [NextStep]) {
   </DataTable>
 }
 
+data ClosedRow { id: Text, label: Text, label_hits: Text, about: Text, closed_on: Date }
+
+ClosedRow is fields.Fields
+
+fn ClosedRow.new(matter: ClosedMatter, label_hits: Str) -> ClosedRow {
+  ClosedMatter { id, label, about, closed_on } = matter
+  ClosedRow { id, label, label_hits, about, closed_on }
+}
+
 view ClosedTable(closed: List<ClosedMatter>) {
   live columns = [
-    column("label", "File", cell_class: "wraps"),
+    column("label", "File", cell_class: "wraps", also_shows: ["label_hits"]),
     column("about", "About", cell_class: "wraps"),
     column("closed_on", "Closed on", searchable: false),
   ]
-  live table = data_table.table(closed, row => row.id, @columns, default_sort: "-closed_on")
+  live matching = label_matching(closed.map(it => copy it.label))
+  live rows = List.filled_by(closed.size, i => ClosedRow(closed[i], @matching.hits[i]))
+  live table = data_table.table(
+    @rows,
+    row => row.id,
+    @columns,
+    @matching.query,
+    default_sort: "-closed_on",
+    on.query: @matching.search(value),
+  )
 
   <DataTable table={@table} label="Closed matters" empty="No matter has been closed.">
     view cell(row, field) {

@@ -27,6 +27,11 @@ pub fn label_keys(label: Str) -> List<Text> {
   if as_drawn == shown { [key_of(shown)] } else { [key_of(shown), key_of(as_drawn)] }
 }
 
+pub fn are_same(first: Str, second: Str) -> Bool {
+  keys = label_keys(first)
+  label_keys(second).any(it => keys.has(it))
+}
+
 // Accents are split from their letters, so that they stay when a letter is replaced.
 fn key_of(shown: Str) -> Text {
   replace_chars(unicode.nfd(unicode.name_key(shown)), counts_as)
