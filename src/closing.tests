@@ -2,7 +2,7 @@ import calls { Edit, Seen }
 import tasks
 import test_tabs { css }
 import server/scenarios { becomes_true }
-import ./fixtures { Firm, in_firm, march, plan }
+import ./fixtures { Firm, in_firm, march, plan, with_brandt }
 import ./steps { Report }
 import ./matters
 
@@ -126,5 +126,30 @@ test "what happened isn't lost when the lawyer closes the matter instead" with t
     tab.click("Close the matter instead")
     tab.click("Close the matter")
     expect tab.texts(css(".timeline .written")) == ["Settled for 40,000."]
+  })
+}
+
+test "after a last hearing, the lawyer keeps her tick and her note, and is shown how to close"
+    with test_tabs {
+  with_brandt((firm, id) => {
+    firm.add_deadline(id, "Hearing", 3)
+    tab = firm.lena.open_tab("/matters/{id}")
+    tab.click("Finish")
+    tab.click("Hearing · Wed, Mar 3")
+    tab.type("What happened (optional)", "Won")
+    tab.click("Close the matter instead")
+    expect tab.is_visible("Finish and plan next") and firm.revision(id) == 2
+    expect tab.is_checked("Hearing · Wed, Mar 3") and tab.value("What happened (optional)") == "Won"
+    expect tab.texts(css(".still-pending")) == [
+      "“Hearing”, on Wed, Mar 3, is still pending. To meet it, tick it and finish with “Review for closing”. Then close the matter.",
+    ]
+
+    tab.click("Review for closing")
+    tab.click(css("dialog button", text: "Today"))
+    tab.click("Finish and plan next")
+    tab.click("Close matter")
+    tab.click("Close the matter")
+    expect tab.is_visible("Closed on Wed, Mar 3") and firm.outcomes(id) == [:met(march(3))]
+    expect tab.texts(css(".timeline .written")) == ["Won"]
   })
 }
