@@ -1,7 +1,7 @@
 import calls { Edit, Seen }
 import tasks
 import test_tabs { css }
-import server/scenarios { becomes_true }
+import server/scenarios { becomes_true, wait }
 import ./fixtures { Firm, in_firm, march, plan, with_brandt }
 import ./steps { Report }
 import ./matters
@@ -151,5 +151,47 @@ test "after a last hearing, the lawyer keeps her tick and her note, and is shown
     tab.click("Close the matter")
     expect tab.is_visible("Closed on Wed, Mar 3") and firm.outcomes(id) == [:met(march(3))]
     expect tab.texts(css(".timeline .written")) == ["Won"]
+  })
+}
+
+type Fate = met | struck_out | pending | ticked | added_since | added_unseen
+
+test "“Close the matter instead” leads to a closing that works, or else leaves the form as it was"
+    with test_tabs {
+  set_time_limit(2m)
+  (fate, has_later) = (Fate.all[each(0..Fate.all.size)], each(false, true))
+  with_brandt((firm, id) => {
+    if has_later { firm.add_deadline(id, "Trial", 30) }
+    if fate is not :added_since | :added_unseen { firm.add_deadline(id, "Hearing", 10) }
+    if fate is :met { firm.finish(id, "File", meets: ["Hearing"]) }
+    if fate is :struck_out { firm.strike_out(firm.lena, id, "Hearing") }
+    tab = firm.lena.open_tab("/matters/{id}")
+    tab.click("Finish")
+    entries = [
+      ("What happened (optional)", "Won"),
+      ("Done on", "2027-03-02"),
+      ("Next step", "Send the bill"),
+      ("Owner", firm.ann_id[..]),
+      ("Date", "2027-03-05"),
+    ]
+    for (field, text) in entries { tab.type(field, text) }
+
+    if fate is :ticked { tab.click("Hearing · Wed, Mar 10") }
+    if fate is :added_unseen { tab.set_network(:hold_streams) }
+    if fate is :added_since | :added_unseen { firm.add_deadline(id, "Hearing", 10) }
+    wait(1s)
+    revision = firm.revision(id)
+    tab.click("Close the matter instead")
+    wait(1s)
+    is_settled = fate is :met | :struck_out
+    if is_settled and not has_later {
+      tab.click("Close the matter")
+      expect tab.is_visible("Closed on Wed, Mar 3") and tab.is_visible("Won")
+    } else {
+      expect tab.is_visible("Finish and plan next") and firm.revision(id) == revision
+      expect tab.has_text(css(".still-pending"), if is_settled { "“Trial”" } else { "“Hearing”" })
+      expect is_settled or tab.is_checked("Hearing · Wed, Mar 10") == (fate is :ticked)
+      for (field, text) in entries { expect tab.value(field) == text }
+    }
   })
 }

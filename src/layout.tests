@@ -109,3 +109,20 @@ test "the finish form's buttons and warnings are in view without scrolling, howe
     expect is_in_dialog(tab, css(".too-late"))
   })
 }
+
+test "why the matter can't be closed yet is in view, along with the warnings and the buttons" {
+  set_time_limit(2m)
+  (width, deadlines) = (each(1280, 390), each(1, 20))
+  with_hearing((firm, id) => {
+    tab = finish_form(firm, id, deadlines, width)
+    tab.click("Close the matter instead")
+    wait(1s)
+    expect tab.count(css("dialog .warning")) == 3
+    for part in [css(".still-pending"), css(".forecast"), css(".after-deadline"), "Cancel"] {
+      expect is_in_dialog(tab, part)
+    }
+
+    expect not tab.bounding_box(css(".still-pending"))
+      .overlaps(tab.bounding_box(css("dialog footer")))
+  })
+}
