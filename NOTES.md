@@ -102,6 +102,7 @@ Deadlines:
 - Taking a finish back makes those that it met pending again, which the confirmation says, and undoes nothing else about deadlines. Nothing brings back one that was struck out.
 - A request to change, strike out or meet a deadline is refused whole if that has been changed, met or struck out since the screen showed it, even if it has since been put back as it was. For a tick, that's since it was ticked. What was typed is kept, and the next press goes by what the form then shows.
 - A form warns if its step is dated after a pending deadline that it isn't meeting, and names the earliest. The step is still saved.
-- A closing that's refused names the earliest pending deadline.
+- A closing meets no deadline, and one that's refused names the earliest pending one.
+- While any is pending, ticked or not, "Close the matter instead" leaves the finish form as it is. The form then names the earliest, among its warnings, and says to meet it by finishing with "Review for closing" and then close the matter.
 - Today and the Deadlines screen list the earliest first, then by label as the steps are, then in the order of adding. A row says so whenever it's before its matter's next step. With none on Today, neither the list nor its count is shown.
 - A matter's screen has its pending ones, and then those met or struck out, each earliest first.

@@ -95,7 +95,7 @@ Capitals make no difference, so "вот" is taken if "bot" is. Any other look-al
 - The order of each list, that it has no matter or deadline twice, the owner's name, the count of open matters, Done today, and which entries the history marks as taken back or undone.
 - That Find and the Matters screen find a matter by any spelling that's refused as its label.
 - Which entry offers "Undo", and what its confirmation says.
-- What's in view at 1280 by 800 and at 390 by 800: the first of today's steps under four deadlines, the list that each count jumps to, and the finish form's buttons and warnings.
+- What's in view at 1280 by 800 and at 390 by 800: the first of today's steps under four deadlines, the list that each count jumps to, and the finish form's buttons and warnings, including why the matter can't be closed yet.
 - A form's warning of a deadline, which boxes it sends as ticked, which deadlines are marked as met late, which one a refused closing names, and that the reason for a change to one is saved as it was typed.
 - That a new step starts as never postponed, the day that a matter was closed, and that a note is saved as it was typed.
 - That the other requests succeed when the rules allow them. src/model.tests plays random weeks against a plain model, with three matters, their deadlines, undos, leavers, changes of time zone, out-of-date screens, and assistants who try what's only for the lawyer.

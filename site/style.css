@@ -43,7 +43,7 @@ form > [role=status]:empty { display: none }
 .step-dialog { width: 38rem }
 .step-dialog[open] { display: grid; gap: 1.25rem; overflow-wrap: anywhere }
 .step-dialog hgroup h2 { margin-block-start: 0.375rem }
-.forecast + .after-deadline { margin-block-start: 0.5rem }
+form > [role=status] > .alert + .alert { margin-block-start: 0.5rem }
 .outcome textarea { min-height: 0 }
 .outcome { grid-template-columns: 1fr }
 @media (width > 36rem) { .outcome { grid-template-columns: 1fr 10rem } }
@@ -65,6 +65,7 @@ form > [role=status]:empty { display: none }
 
 @media (height > 40rem) {
   .step-dialog:has(.finishing .warning) { scroll-padding-block-end: 13rem }
+  .step-dialog:has(.finishing .still-pending) { scroll-padding-block-end: 19rem }
   .finishing > [role=status]:has(.warning), .finishing > .too-late { position: sticky; inset-block-end: var(--footer-height) }
   .finishing > [role=status]:has(.warning) { margin: -0.375rem; padding: 0.375rem; background: var(--popover) }
   .finishing > [role=status]:has(~ .too-late) { position: static }

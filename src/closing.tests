@@ -177,9 +177,14 @@ test "“Close the matter instead” leads to a closing that works, or else leav
     for (field, text) in entries { tab.type(field, text) }
 
     if fate is :ticked { tab.click("Hearing · Wed, Mar 10") }
-    if fate is :added_unseen { tab.set_network(:hold_streams) }
+    if fate is :added_unseen {
+      tab.set_network(:lost_request(1_000), only: "/_calls/live")
+      wait(1m)  // for the request that's already waiting to end
+    }
+
     if fate is :added_since | :added_unseen { firm.add_deadline(id, "Hearing", 10) }
     wait(1s)
+    if fate is :added_unseen { expect not tab.has_text(css("dialog"), "Hearing") }
     revision = firm.revision(id)
     tab.click("Close the matter instead")
     wait(1s)

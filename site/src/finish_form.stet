@@ -25,6 +25,8 @@ pub view FinishForm(
     new.next.owner_id.set(office.my_id)
   })
 
+  var wants_to_close = false
+
   // A tick is for the deadline as it was then, so the server refuses it if that has changed since.
   live ticked = @draft.meets.value() else []
 
@@ -39,6 +41,19 @@ pub view FinishForm(
   fn renew_ticks() {
     :current(latest) = await Server.steps.latest(next.matter_id, next.step.number) else return
     @draft.meets.set(latest.deadlines.filter(it => is_among(it, @ticked)))
+  }
+
+  // A closing is refused while any deadline is pending, and its form has no way back to this one.
+  // So this asks the server too, in case the screen hasn't heard of a new deadline.
+  fn close_instead() {
+    @wants_to_close = true
+    if not @pending.is_empty() { return }
+    latest = some(await Server.steps.latest(next.matter_id, next.step.number)) catch _ { none }
+    if latest is some(:current(current)) and not current.deadlines.is_empty() {
+      Server.refresh()
+    } else {
+      await on.close_instead(@draft.note.text())
+    }
   }
 
   <form
@@ -83,11 +98,17 @@ pub view FinishForm(
       since={@draft.done_on.value()}
       limit={next.silence.limit}
       deadlines={@pending.filter(it => not is_among(it, @ticked))}
-    />
+    >
+      if @wants_to_close and @pending.first()?.terms is some(earliest) {
+        <p class="alert warning still-pending">
+          "“{earliest.words}”, on {words.date(earliest.due, office.today)}, is still pending. To meet it, tick it and finish with “Review for closing”. Then close the matter."
+        </p>
+      }
+    </PlanFields>
     <p class="last-step">
       "Nothing left to do? "
       if office.is_lawyer {
-        <button type="button" class="link" on.click={on.close_instead(@draft.note.text())}>
+        <button type="button" class="link" on.click={await close_instead()}>
           "Close the matter instead"
         </button>
       } else {

@@ -12,12 +12,14 @@ const usual_tasks: List<Task> = ["Check for a reply", "Update the client", "Revi
 
 // `since` and `limit` are the matter's as they'll be once the form is saved. Each is none while
 // the field that it comes from is unfinished. `deadlines` will still be pending, earliest first.
+// `children` goes with the warnings.
 pub view PlanFields(
   edit plan: Draft<Plan>,
   office: Office,
   since: Date?,
   limit: Limit?,
   deadlines: [Deadline] = [],
+  children: view(),
 ) {
   <div class="field-with-choices">
     <Field label="Next step" value={edit @plan.task} required autocomplete="off"/>
@@ -53,6 +55,7 @@ pub view PlanFields(
         "That's after the deadline “{earliest.words}”, on {words.date(earliest.due, office.today)}."
       </p>
     }
+    children()
   </div>
 }
 
