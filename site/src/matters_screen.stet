@@ -2,6 +2,7 @@
 import fields
 import icons { Icon }
 import locale
+import text_search
 import time { Date }
 import extra/data_table { column, DataTable, Query }
 import widgets/tabs
@@ -40,15 +41,17 @@ view MattersScreen(edit shelf: Shelf = :open) at "/matters" in Shell {
 }
 
 // A table's own search knows nothing of look-alikes. So each row is given the words of the search
-// that its label has in any spelling, in a field that the table searches and doesn't draw.
+// that its label only has in another spelling, in a field that the table searches and doesn't draw.
+// Most keys then change no row, which saves the table from reading them all again.
 helper label_matching(labels: List<Text>) {
   pub var query = Query {}
-  live spellings = labels.map(it => Spellings(it))
-  live wanted = @query.search_words().map(it => (Spellings(it), copy it))
+  live spelled = labels.map(it => (text_search.fold(it), Spellings(it)))
+  live wanted = @query.search_words().map(it => (copy it, Spellings(it)))
 
   // There's one for each label.
-  pub live hits: List<Text> = @spellings.map(label => {
-    @wanted.filter(it => label.contains(it.0)).map(it => copy it.1).join(" ")
+  pub live hits: List<Text> = @spelled.map(((plain, spellings)) => {
+    missed = @wanted.filter(((word, part)) => not plain.contains(word) and spellings.contains(part))
+    missed.map(it => copy it.0).join(" ")
   })
 
   pub fn search(next: Query) { @query = next }
