@@ -1,5 +1,7 @@
 # Reviews
 
+These have since been fixed: both of the first review's bugs and its stalled request, and the second's look-alikes and its dead end in closing. The first's two questions on undoing are now rules in NOTES.md. The rest is still open.
+
 ## 2027-01-09, of e870721 (undo)
 
 **Tried,** in scenes, in Chromium at 1280 and 390 wide, and on the built server: undos among finishes, take-backs and deadline changes from four callers at once; an undo repeated across a kill; strangers; two lawyers demoting each other at once; lost replies and stalled requests; forms left open over midnight, or while the other person changed the matter; Back, reload and signing in after a jump on Today; an invitation 400 days old; ADMIN_EMAIL set to an invited, withdrawn or disabled address; the years 0 and 9999; invisible characters; and random clicking. No rule that's called proved was broken, and nothing panicked.

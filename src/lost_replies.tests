@@ -93,6 +93,21 @@ test "a postponement that's undone after a lost reply can be made again" {
   })
 }
 
+test "pressing again in the form whose reply was lost postpones the step only once" {
+  with_brandt((firm, id) => {
+    tab = firm.ann.open_tab("/matters/{id}")
+    enter_postponement(tab)
+    press_and_lose_reply(tab, "Save step")
+    for _ in 0..3 {
+      if tab.is_visible("Save step") { tab.click("Save step") }
+      wait(2s)
+    }
+
+    expect tab.count(css("dialog")) == 0 and firm.revision(id) == 2
+    expect firm.next(id).step.plan.due == march(25)
+  })
+}
+
 test "a finish that's taken back after a lost reply can be made again" {
   with_brandt((firm, id) => {
     tab = firm.ann.open_tab("/matters/{id}")
