@@ -9,6 +9,7 @@ table Form      | button: Str                  | field: Str {
   finish        | "Finish"                     | "What happened (optional)"
   finish_today  | "Finish the step for Okafor" | "What happened (optional)"
   finish_close  | "Finish"                     | "What happened (optional)"
+  cannot_close  | "Finish"                     | "What happened (optional)"
   replan        | "Postpone or reassign"       | "Next step"
   close         | "Close matter"               | "Closing note (optional)"
   reopen        | "Reopen"                     | "Next step"
@@ -33,12 +34,13 @@ test "what's typed in any dialog outlasts any mishap" with scenarios, test_tabs 
   (form, mishap) = (Form.all[each(0..Form.all.size)], Mishap.all[each(0..Mishap.all.size)])
   in_firm(firm => {
     id = firm.open("Okafor")
-    if form is :reopen { firm.close(id) } else { firm.add_deadline(id, "Hearing", 30) }
+    if form is not :reopen | :finish_close { firm.add_deadline(id, "Hearing", 30) }
+    if form is :reopen { firm.close(id) }
     tab = firm.lena.open_tab(if form is :reopen { "/matters?shelf=closed" } else { "/matters" })
     tab.click(if form is :finish_today { "Today" } else { "Okafor" })
     tab.click(form.button)
     tab.type(form.field, words)
-    if form is :finish_close { tab.click("Close the matter instead") }
+    if form is :finish_close | :cannot_close { tab.click("Close the matter instead") }
 
     match mishap {
       :back_and_forward => {
