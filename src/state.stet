@@ -36,12 +36,17 @@ pub data MatterIndexes {
 
 pub MatterIndexes is store.Indexes<Text, Private<Matter>> {
   fn add_keys(edit self, _id: Text, stored: Private<Matter>) {
-    for key in visible.label_keys(stored.read_for_index(@label).details.label) { @label.add(key) }
-
+    keys = visible.label_keys(stored.read_for_index(@label).details.label)
+    add_each(edit @label, keys)
     if stored.read_for_index(@step_owner).status is :open(step) {
       @step_owner.add(step.plan.owner_id)
     }
   }
+}
+
+// A loop in `add_keys` itself would hide from the proofs what goes in the other index.
+fn add_each(edit index: store.Index<Text>, keys: [Text]) {
+  for key in keys { index.add(key) }
 }
 
 pub data HistoryIndexes {
