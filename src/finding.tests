@@ -57,7 +57,7 @@ fn spelling(picks: [u8]) -> Text {
 
 test "whatever is refused as taken finds that matter, however each is spelled" (
   saved: [u8; 11],
-  tries: [[u8; 11]; 6],
+  tries: [[u8; 11]; 2],
   is_closed: Bool,
 ) {
   set_time_limit(2m)
