@@ -78,15 +78,6 @@ It's only tested that an accepted take-back is carried out, and that a change to
 - Only a lawyer gives a role.
 - No matter is given a label that looks like another's. Nobody is given a name that looks like that of someone else with an account, unless it's a respelling of their own or they're a lawyer who's added at start-up. Telling which look alike is only tested.
 
-### Which characters look alike
-
-That goes by a fixed list, in share/visible.stet. Besides the dashes, apostrophes and double quotes, it has these letters, in both cases and with any accents:
-
-- Greek Α Β Ε Ζ Η Ι Κ Μ Ν Ο Ρ Τ Υ Χ, and the rare Ϲ Ϝ Ϳ Ϻ. A small γ, ν or υ also counts as y, v or u.
-- Cyrillic А В Е К М Н О Р С Т У Х, and Ѕ І Ј Ѵ Ү Һ Ӏ Ԁ Ԍ Ԛ Ԝ. A small ӏ also counts as l.
-
-Capitals make no difference, so "вот" is taken if "bot" is. Any other look-alike passes for a different character. That includes other alphabets, full-width and mathematical letters, a prime or an accent that's typed as an apostrophe, "rn" for "m", "I" for "l", and "0" for "O".
-
 ## What's only tested
 
 - Everything that the page shows, the words of each refusal, and that words typed in a dialog outlast Back, a reload, an outage and the end of a session.
@@ -102,6 +93,16 @@ Capitals make no difference, so "вот" is taken if "bot" is. Any other look-al
 - That a change which is reversed after a lost reply is saved when it's made again. src/lost_replies.tests tries each form and button whose change can be reversed, and a new one has to be added by hand.
 - Two people acting at once, lost replies, stalled requests and restarts. test/busy_office.py also races requests on the built server, with 1,500 matters, gives one 500 deadlines, and races two undos of each of 300 slips.
 - Signing in and invitations, and that a stranger or someone who has left changes nothing, and learns nothing about a matter from a mutation.
+
+## Known limits
+
+- Three presses of Escape on "Your session has ended" discard the dialog behind it. That dialog is also still in a printout of the screen.
+- If the very change that you're typing for a deadline, a matter's details or your name is made and reversed elsewhere, your typing is lost and your press saves nothing. The form may still look as if it had saved.
+- A deadline that's added once the closing form is open refuses the closing, and Cancel is the only way back.
+- The finish form's warnings can cover Owner and Date when there are many deadlines, and its refusal of a long note can be out of view.
+- The lawyer isn't told when an invitation can't be delivered.
+- A long name can push "Sign out" off a narrow window.
+- The invisible character U+202E in a label mirrors its deadline's line, and the blank Braille cell U+2800 counts as text.
 
 ## The code
 
