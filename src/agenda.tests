@@ -1,7 +1,6 @@
 import test_tabs { BrowserTab, css }
 import server/scenarios { becomes_true, move_clock, wait }
 import ./fixtures { Firm, in_firm }
-import ./steps
 
 with scenarios
 
@@ -106,7 +105,7 @@ test "Done today has only what was done today and still stands, newest first" wi
     firm.finish(ids[0], "File")
     firm.finish(ids[1], "File", done_on: 0)
     firm.finish(ids[2], "File")
-    firm.ann.send(Server.steps.take_back(ids[2], 2))
+    firm.take_back(firm.ann, ids[2])
     wait(1s)
     firm.finish(ids[3], "File")
     firm.close(ids[3])

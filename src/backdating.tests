@@ -38,7 +38,7 @@ test "the day moves earlier and never later, while no finished step stands" {
 
     firm.finish(id, "File", done_on: 3)
     expect backdate(firm.ann, id, -27) fails e and e.message == finish_stands
-    firm.ann.send(Server.steps.take_back(id, 3))
+    firm.take_back(firm.ann, id)
     expect firm.next(id).silence.since == march(-18)
     backdate(firm.ann, id, -27)
     expect firm.next(id).silence.days_so_far() == 30
@@ -76,7 +76,7 @@ test "a correction that races a finish counts if it came first, and outlasts the
         () => firm.ann.send(Server.steps.finish(id, seen, report)),
       )
       expect firm.next(id).silence.since == march(1)
-      firm.ann.send(Server.steps.take_back(id, firm.revision(id)))
+      firm.take_back(firm.ann, id)
       expect (status, firm.next(id).silence.days_so_far()) is (200, 10) | (400, 0)
     })
   })

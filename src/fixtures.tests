@@ -1,5 +1,6 @@
 // Values and scenes that many tests need.
 import calls { Edit, Seen }
+import test_tabs { BrowserTab }
 import time { Date }
 import server/scenarios { TestClient, move_clock }
 import ./account { signed_in }
@@ -12,6 +13,7 @@ import ./matters { Opening }
 import ./next_step { NextStep }
 import ./people { invited }
 import ./steps { Report }
+import ./undo
 
 // A scene starts on Monday, March 1, 2027. Day 0 is February 28, and day 32 is April 1.
 pub fn march(day: Int) -> Date {
@@ -61,6 +63,15 @@ pub fn Firm.replan(self, id: Str, owner_id: Str, due: Int) {
 }
 
 pub fn Firm.revision(self, id: Str) -> Int { @lena.send(Server.matters.one(id)).revision }
+
+// These two are sent from a screen that's up to date.
+pub fn Firm.take_back(self, by: TestClient, id: Str) {
+  by.send(Server.steps.take_back(id, @revision(id)))
+}
+
+pub fn Firm.undo(self, by: TestClient, id: Str, reason: Str = "") {
+  by.send(Server.undo.latest(id, @revision(id), reason))
+}
 
 pub fn Firm.close(self, id: Str) {
   @lena.send(Server.closing.close(id, Seen.of(@next(id).step), ""))
@@ -120,4 +131,18 @@ pub fn Firm.change_deadline(self, by: TestClient, id: Str, now: Terms, reason: S
 
 pub fn Firm.strike_out(self, by: TestClient, id: Str, words: Str, reason: Str = "Settled") {
   by.send(Server.deadlines.strike_out(id, Seen.of(@deadline(id, words)), reason))
+}
+
+// ## Forms
+// Each opens a form on a matter's screen and fills it in, but doesn't send it.
+
+pub fn begin_finishing(tab: BrowserTab, next_task: Str = "Check for a reply") {
+  tab.click("Finish")
+  tab.type("Next step", next_task)
+  tab.click("In a week")
+}
+
+pub fn begin_postponing(tab: BrowserTab) {
+  tab.click("Postpone or reassign")
+  tab.type("Date", "2027-03-25")
 }

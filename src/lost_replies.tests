@@ -4,13 +4,13 @@ import test_tabs { BrowserTab, css }
 import server/scenarios { wait }
 import ./account
 import ./closing { Reopening }
-import ./fixtures { Firm, details, march, plan, terms, with_brandt, with_hearing }
+import ./fixtures {
+  Firm, begin_finishing, begin_postponing, details, march, plan, terms, with_brandt, with_hearing,
+}
 import ./history
 import ./matters
 import ./office
 import ./people { Account, id_of }
-import ./steps
-import ./undo
 
 with scenarios, test_tabs
 
@@ -31,34 +31,23 @@ fn press_past_notice(tab: BrowserTab, button: Str) {
   if tab.has_text(css("body"), "Your earlier try was saved") { tab.click(button) }
 }
 
-fn enter_hearing(tab: BrowserTab) {
+fn begin_adding_hearing(tab: BrowserTab) {
   tab.click("Add a deadline")
   tab.type("Deadline", "Hearing")
-  tab.type("Date", "2027-03-10")
-}
-
-fn enter_postponement(tab: BrowserTab) {
-  tab.click("Postpone or reassign")
-  tab.type("Date", "2027-03-25")
-}
-
-fn enter_finish(tab: BrowserTab) {
-  tab.click("Finish")
-  tab.click("Check for a reply")
   tab.type("Date", "2027-03-10")
 }
 
 test "a deadline that's struck out after a lost reply can be added again" {
   with_brandt((firm, id) => {
     tab = firm.lena.open_tab("/matters/{id}")
-    enter_hearing(tab)
+    begin_adding_hearing(tab)
     press_and_lose_reply(tab, "Add deadline")
     tab.click("Cancel")
     tab.click("Strike out Hearing")
     tab.type("Reason", "Entered twice")
     tab.click("Strike it out")
 
-    enter_hearing(tab)
+    begin_adding_hearing(tab)
     press_past_notice(tab, "Add deadline")
     expect firm.outcomes(id) == [:struck_out, :pending]
     tab.click("Today")
@@ -70,7 +59,7 @@ test "a deadline that's struck out after a lost reply can be added again" {
 test "pressing again in the form whose reply was lost adds the deadline only once" {
   with_brandt((firm, id) => {
     tab = firm.lena.open_tab("/matters/{id}")
-    enter_hearing(tab)
+    begin_adding_hearing(tab)
     press_and_lose_reply(tab, "Add deadline")
     tab.click("Add deadline")
     expect firm.outcomes(id) == [:pending] and tab.count(css("dialog")) == 0
@@ -80,13 +69,13 @@ test "pressing again in the form whose reply was lost adds the deadline only onc
 test "a postponement that's undone after a lost reply can be made again" {
   with_brandt((firm, id) => {
     tab = firm.ann.open_tab("/matters/{id}")
-    enter_postponement(tab)
+    begin_postponing(tab)
     press_and_lose_reply(tab, "Save step")
     tab.click("Cancel")
     tab.click("Undo")
     tab.click("Undo the change")
 
-    enter_postponement(tab)
+    begin_postponing(tab)
     press_past_notice(tab, "Save step")
     expect (firm.next(id).step.plan.due, firm.next(id).step.postponements) == (march(25), 1)
     expect firm.ann.send(Server.history.of_matter(id)).lines[0].event is :replanned(_, _)
@@ -96,7 +85,7 @@ test "a postponement that's undone after a lost reply can be made again" {
 test "pressing again in the form whose reply was lost postpones the step only once" {
   with_brandt((firm, id) => {
     tab = firm.ann.open_tab("/matters/{id}")
-    enter_postponement(tab)
+    begin_postponing(tab)
     press_and_lose_reply(tab, "Save step")
     for _ in 0..3 {
       if tab.is_visible("Save step") { tab.click("Save step") }
@@ -111,13 +100,13 @@ test "pressing again in the form whose reply was lost postpones the step only on
 test "a finish that's taken back after a lost reply can be made again" {
   with_brandt((firm, id) => {
     tab = firm.ann.open_tab("/matters/{id}")
-    enter_finish(tab)
+    begin_finishing(tab)
     press_and_lose_reply(tab, "Finish and plan next")
     tab.click("Cancel")
     tab.click("Finished by mistake?")
     tab.click("Take it back")
 
-    enter_finish(tab)
+    begin_finishing(tab)
     press_past_notice(tab, "Finish and plan next")
     expect firm.next(id).step.plan.task == "Check for a reply"
     expect firm.next(id).silence.days_so_far() == 0
@@ -157,9 +146,9 @@ fn enter(tab: BrowserTab, change: Change) {
       tab.click("Edit")
       tab.type("File label", "Brandt lease")
     }
-    :postpone => enter_postponement(tab)
+    :postpone => begin_postponing(tab)
     :undo => tab.click("Undo")
-    :finish => enter_finish(tab)
+    :finish => begin_finishing(tab)
     :take_back => tab.click("Finished by mistake?")
     :close => tab.click("Close matter")
     :reopen => {
@@ -167,7 +156,7 @@ fn enter(tab: BrowserTab, change: Change) {
       tab.click("Check for a reply")
       tab.click("In a week")
     }
-    :add_deadline => enter_hearing(tab)
+    :add_deadline => begin_adding_hearing(tab)
     :change_deadline => {
       tab.click("Change Trial")
       tab.type("Date", "2027-03-20")
@@ -219,16 +208,16 @@ fn reverse_it(firm: Firm, id: Str, change: Change) {
   match change {
     :open => relabel(firm, "Okafor", "Okafor will")
     :edit_details => relabel(firm, "Brandt lease", "Brandt")
-    :postpone => lena.send(Server.undo.latest(id, revision, ""))
+    :postpone => firm.undo(lena, id)
     :undo => firm.replan(id, firm.ann_id, 25)
-    :finish => lena.send(Server.steps.take_back(id, revision))
+    :finish => firm.take_back(lena, id)
     :take_back => firm.finish(id, "File")
     :close => lena.send(Server.closing.reopen(id, Seen.of(revision), Reopening {
       next: plan("Draft the brief", firm.ann_id, march(15)),
     }))
     :reopen => firm.close(id)
     :add_deadline => firm.strike_out(lena, id, "Hearing")
-    :change_deadline => lena.send(Server.undo.latest(id, revision, "Wrong row"))
+    :change_deadline => firm.undo(lena, id, reason: "Wrong row")
     :rename => {
       _ = lena.send(Server.account.rename(Edit.of("Lena Ortiz", "Lena")))
     }

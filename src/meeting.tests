@@ -3,7 +3,7 @@ import calls { Seen }
 import tasks
 import test_tabs { BrowserTab, css }
 import server/scenarios { move_clock, wait }
-import ./fixtures { in_firm, march, plan, terms, with_hearing }
+import ./fixtures { begin_finishing, in_firm, march, plan, terms, with_hearing }
 import ./steps { Report }
 
 with scenarios
@@ -24,8 +24,7 @@ test "a finish meets the deadlines that are ticked, and taking it back undoes ju
     expect firm.next(id).silence.days_so_far() == 1
 
     firm.add_deadline(id, "Mediation", 66)
-    expect firm.ann.send(Server.steps.take_back(id, firm.revision(id))) fails e
-      and e.kind is :forbidden
+    expect firm.take_back(firm.ann, id) fails e and e.kind is :forbidden
     firm.change_deadline(firm.lena, id, terms("Inventory", 75), reason: "Extended")
     tab = firm.lena.open_tab("/matters/{id}")
     expect tab.is_visible("Met late: “Answer due”, due Mon, Mar 1")
@@ -47,7 +46,7 @@ test "taking back leaves what an earlier finish met, and what has been struck ou
     firm.finish(id, "File", meets: ["Hearing", "Hearing"])
     firm.finish(id, "Serve", meets: ["Reply"])
     firm.strike_out(firm.lena, id, "Trial")
-    firm.lena.send(Server.steps.take_back(id, firm.revision(id)))
+    firm.take_back(firm.lena, id)
     expect firm.outcomes(id) == [:met(march(1)), :pending, :struck_out]
 
     expect firm.finish(id, "Serve", meets: ["Reply", "Hearing"]) fails e
@@ -56,7 +55,7 @@ test "taking back leaves what an earlier finish met, and what has been struck ou
       and e.message == "“Trial” has been struck out."
     expect firm.change_deadline(firm.ann, id, terms("Hearing", 20)) fails e
       and e.message == "“Hearing” has already been met."
-    firm.lena.send(Server.steps.take_back(id, firm.revision(id)))
+    firm.take_back(firm.lena, id)
     expect firm.outcomes(id) == [:pending, :pending, :struck_out]
   })
 }
@@ -126,10 +125,8 @@ test "a finish is refused once if a ticked deadline has changed, before the pres
   (is_ticked, is_in_flight, is_struck) = (each(true, false), each(true, false), each(false, true))
   with_hearing((firm, id) => {
     (before, tab) = (firm.next(id), firm.ann.open_tab("/matters/{id}"))
-    tab.click("Finish")
+    begin_finishing(tab)
     tab.type("What happened (optional)", "Argued it.")
-    tab.click("Check for a reply")
-    tab.click("In a week")
     if is_ticked { tab.click(hearing) }
     tab.set_network(:late_request(5s), only: "/_calls/steps/finish")
     if is_in_flight { tab.click("Finish and plan next") }

@@ -4,7 +4,6 @@ import ./account { signed_in }
 import ./fixtures { in_firm, march }
 import ./main { play }
 import ./people { id_of, invite_as, invited }
-import ./steps
 
 with scenarios
 
@@ -61,7 +60,7 @@ test "taking that finish back puts the silence back as it was, though that's lat
     _ = firm.lena.send(Server.office.set_time_zone(Edit.of("UTC", "Pacific/Honolulu")))
     var before = firm.next(id)
     firm.finish(id, "File", done_on: 0)
-    firm.ann.send(Server.steps.take_back(id, 2))
+    firm.take_back(firm.ann, id)
     before.step.revision = 3
     expect firm.next(id).silence.since == march(1) and firm.next(id) == before
   })

@@ -2,11 +2,11 @@
 import calls { Edit }
 import test_tabs { BrowserTab, css }
 import server/scenarios { wait }
-import ./fixtures { Firm, details, march, with_brandt, with_hearing }
+import ./fixtures {
+  Firm, begin_finishing, begin_postponing, details, march, with_brandt, with_hearing,
+}
 import ./history
 import ./matters
-import ./steps
-import ./undo
 
 with scenarios, test_tabs
 
@@ -25,28 +25,22 @@ fn is_told_of_change(tab: BrowserTab) -> Bool {
   tab.texts(css(".form-error")).any(it => it.contains("changed since you saw it"))
 }
 
-fn begin_postponing(firm: Firm, id: Str) -> BrowserTab {
-  phone = firm.ann.open_tab("/matters/{id}")
-  phone.click("Postpone or reassign")
-  phone.type("Date", "2027-03-25")
-  phone
-}
-
 fn postpone_and_undo(firm: Firm, id: Str, due: Int) {
   firm.replan(id, firm.ann_id, due)
   wait(2s)
-  firm.ann.send(Server.undo.latest(id, firm.revision(id), ""))
+  firm.undo(firm.ann, id)
 }
 
 fn finish_and_take_back(firm: Firm, id: Str, meets: [Str] = []) {
   firm.finish(id, "Check for a reply", done_on: 3, due: 10, meets: meets)
   wait(2s)
-  firm.ann.send(Server.steps.take_back(id, firm.revision(id)))
+  firm.take_back(firm.ann, id)
 }
 
 test "a stalled postponement doesn't redo one that was undone, and the next press saves it" {
   with_brandt((firm, id) => {
-    phone = begin_postponing(firm, id)
+    phone = firm.ann.open_tab("/matters/{id}")
+    begin_postponing(phone)
     press_and_stall(phone, "Save step", () => postpone_and_undo(firm, id, 25))
     expect (firm.next(id).step.plan.due, firm.next(id).step.postponements) == (march(15), 0)
     expect firm.ann.send(Server.history.of_matter(id)).lines[0].event is :step_put_back(_, _)
@@ -59,7 +53,8 @@ test "a stalled postponement doesn't redo one that was undone, and the next pres
 
 test "a new deadline and a corrected label don't stop a stalled postponement" {
   with_brandt((firm, id) => {
-    phone = begin_postponing(firm, id)
+    phone = firm.ann.open_tab("/matters/{id}")
+    begin_postponing(phone)
     press_and_stall(phone, "Save step", () => {
       firm.add_deadline(id, "Hearing", 30)
       correction = Edit.of(details("Brandt", limit: 21), details("Brandt lease", limit: 21))
@@ -73,10 +68,8 @@ test "a new deadline and a corrected label don't stop a stalled postponement" {
 test "a stalled finish doesn't redo one that was taken back, and the next press saves it" {
   with_brandt((firm, id) => {
     phone = firm.ann.open_tab("/matters/{id}")
-    phone.click("Finish")
+    begin_finishing(phone)
     phone.type("What happened (optional)", "Sent it.")
-    phone.click("Check for a reply")
-    phone.click("In a week")
     press_and_stall(phone, "Finish and plan next", () => finish_and_take_back(firm, id))
     expect firm.next(id).step.plan.task == "Draft the brief"
     expect firm.next(id).silence.days_so_far() == 2
@@ -91,10 +84,8 @@ test "a finish is refused just once, though its ticked deadline was met and put 
   is_stalled = each(true, false)
   with_hearing((firm, id) => {
     phone = firm.ann.open_tab("/matters/{id}")
-    phone.click("Finish")
+    begin_finishing(phone)
     phone.click("Hearing · Tue, Mar 30")
-    phone.click("Check for a reply")
-    phone.click("In a week")
     if is_stalled {
       press_and_stall(phone, "Finish and plan next", () => {
         finish_and_take_back(firm, id, meets: ["Hearing"])
@@ -127,7 +118,8 @@ test "a stalled closing is refused after a finish that was taken back" {
 
 test "a postponement that's still being typed outlasts the same one being made and undone" {
   with_brandt((firm, id) => {
-    phone = begin_postponing(firm, id)
+    phone = firm.ann.open_tab("/matters/{id}")
+    begin_postponing(phone)
     postpone_and_undo(firm, id, 25)
     wait(2s)
     phone.click("Save step")

@@ -3,7 +3,7 @@ import tasks
 import test_tabs { BrowserTab, css }
 import server/scenarios { anonymous, move_clock, power_loss, start, becomes_true, wait }
 import ./closing { Reopening }
-import ./fixtures { in_firm, march, plan }
+import ./fixtures { begin_finishing, in_firm, march, plan }
 import ./people
 import ./matters
 
@@ -192,7 +192,7 @@ test "a step whose finish was taken back isn't said to be finished" {
   in_firm(firm => {
     id = firm.open("Okafor")
     firm.finish(id, "File")
-    firm.ann.send(Server.steps.take_back(id, 2))
+    firm.take_back(firm.ann, id)
     firm.close(id)
     reopening = Reopening { next: plan("Appeal", firm.ann_id, march(2)) }
     firm.lena.send(Server.closing.reopen(id, Seen.of(4), reopening))
@@ -221,7 +221,7 @@ test "after any four turns, an old form names the person whose finish stands, an
           since_closing += 1
         }
         :take_back => if since_closing > 0 and (name == "Lena" or turns[i - 1] is :finish) {
-          client.send(Server.steps.take_back(id, revision))
+          firm.take_back(client, id)
           _ = finishes.pop()
           since_closing -= 1
         }
@@ -250,18 +250,12 @@ test "a step that's taken back doesn't return to someone who has left" {
     report = Report { done_on: march(1), next: plan("File", firm.lena_id, march(2)) }
     firm.ann.send(Server.steps.finish(id, Seen.of(firm.next(id).step), report))
     firm.lena.send(Server.people.disable(firm.ann_id))
-    firm.lena.send(Server.steps.take_back(id, 2))
+    firm.take_back(firm.lena, id)
     expect firm.next(id).step.plan == plan("Call the client", firm.lena_id, march(1))
   })
 }
 
 // ## Through the page
-
-fn begin_finishing(tab: BrowserTab, next_task: Str) {
-  tab.click("Finish")
-  tab.type("Next step", next_task)
-  tab.click("In a week")
-}
 
 test "finishing asks for the next step, and the history tells what happened" with test_tabs {
   in_firm(firm => {

@@ -13,10 +13,6 @@ import ./steps { Report }
 
 with scenarios
 
-fn take_back(firm: Firm, by: TestClient, id: Str) {
-  by.send(Server.steps.take_back(id, firm.revision(id)))
-}
-
 // Oldest first.
 fn marks(firm: Firm, id: Str) -> List<Bool> {
   firm.lena.send(Server.history.of_matter(id)).lines.reversed().map(it => it.is_taken_back)
@@ -30,9 +26,9 @@ test "the lawyer takes back a false finish, though a postponement and an edit ca
     firm.replan(id, firm.ann_id, 9)
     relabeling = Edit.of(details("Marsh will", limit: 10), details("Marsh estate", limit: 10))
     _ = firm.ann.send(Server.matters.edit_details(id, relabeling))
-    expect take_back(firm, firm.ann, id) fails e and e.kind is :forbidden
+    expect firm.take_back(firm.ann, id) fails e and e.kind is :forbidden
 
-    take_back(firm, firm.lena, id)
+    firm.take_back(firm.lena, id)
     next = firm.next(id)
     expect next.step.plan == plan("Call the client", firm.ann_id, march(5))
     expect (next.label[..], next.silence.days_so_far()) == ("Marsh estate", 23)
@@ -48,15 +44,15 @@ test "the lawyer goes back one finish after another, until none is left" {
     id = firm.open("Okafor", since: -8, due: 3)
     firm.finish(id, "File", done_on: -3)
     firm.finish(id, "Serve", done_on: 2)
-    take_back(firm, firm.ann, id)
+    firm.take_back(firm.ann, id)
     expect firm.next(id).step.plan.task == "File" and firm.next(id).silence.days_so_far() == 6
-    expect take_back(firm, firm.ann, id) fails e and e.kind is :forbidden
+    expect firm.take_back(firm.ann, id) fails e and e.kind is :forbidden
 
-    take_back(firm, firm.lena, id)
+    firm.take_back(firm.lena, id)
     next = firm.next(id)
     expect next.step.plan.task == "Call the client" and next.silence.days_so_far() == 11
     expect marks(firm, id) == [false, true, true, false, false]
-    expect take_back(firm, firm.lena, id) fails e
+    expect firm.take_back(firm.lena, id) fails e
       and e.message == "Only a finished step can be taken back."
   })
 }
@@ -66,7 +62,7 @@ test "a step that came back can be finished again, and only its first finish is 
     id = firm.open("Okafor")
     firm.finish(id, "File")
     firm.replan(id, firm.ann_id, 9)
-    take_back(firm, firm.lena, id)
+    firm.take_back(firm.lena, id)
     firm.finish(id, "Serve")
     expect marks(firm, id) == [false, true, false, false, false]
     expect firm.lena.send(Server.history.done_today()).map(it => it.revision) == [5]
@@ -81,7 +77,7 @@ test "a leaver's finish is taken back after the handover, and their step is the 
     bo.send(Server.steps.finish(id, Seen.of(firm.next(id).step), report))
     firm.lena.send(Server.people.disable(bo_id))
     expect firm.next(id).step.plan == plan("File", firm.lena_id, march(8))
-    take_back(firm, firm.lena, id)
+    firm.take_back(firm.lena, id)
     expect firm.next(id).step.plan == plan("Call the client", firm.lena_id, march(4))
   })
 }
@@ -91,14 +87,14 @@ test "nobody goes back past a closing" {
     id = firm.open("Okafor")
     firm.finish(id, "File")
     firm.close(id)
-    expect take_back(firm, firm.lena, id) fails e and e.message == "This matter has been closed."
+    expect firm.take_back(firm.lena, id) fails e and e.message == "This matter has been closed."
     reopening = Reopening { next: plan("Appeal", firm.ann_id, march(2)) }
     firm.lena.send(Server.closing.reopen(id, Seen.of(3), reopening))
-    expect take_back(firm, firm.lena, id) fails e and e.kind is :invalid
+    expect firm.take_back(firm.lena, id) fails e and e.kind is :invalid
 
     firm.finish(id, "Serve")
-    take_back(firm, firm.lena, id)
-    expect take_back(firm, firm.lena, id) fails e and e.kind is :invalid
+    firm.take_back(firm.lena, id)
+    expect firm.take_back(firm.lena, id) fails e and e.kind is :invalid
     expect firm.next(id).step.plan == reopening.next
   })
 }

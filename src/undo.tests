@@ -18,10 +18,6 @@ with scenarios
 const too_late = "The matter has changed since then, so that can't be undone."
 const wrong_kind = "Only a change to a step or a deadline can be undone."
 
-fn undo(firm: Firm, by: TestClient, id: Str, reason: Str = "") {
-  by.send(Server.undo.latest(id, firm.revision(id), reason))
-}
-
 // Each entry's author, and whether it's marked as undone. Oldest first.
 fn marks(firm: Firm, id: Str) -> List<(Text, Bool)> {
   lines = firm.lena.send(Server.history.of_matter(id)).lines
@@ -42,7 +38,7 @@ test "an overdue step gets back its owner, its past date and its count, and the 
     slipped = firm.ann.send(Server.agenda.today())
     expect (slipped.due.size, slipped.too_quiet.size) == (0, 1)
 
-    undo(firm, firm.ann, id)
+    firm.undo(firm.ann, id)
     for _ in 0..2 {
       day = firm.ann.send(Server.agenda.today())
       expect day.due == [firm.next(id)] and day.too_quiet.is_empty()
@@ -60,14 +56,14 @@ test "an undo goes back one change and no further, and only uncounts a postponem
     (bo, _) = invited("Bo")
     for due in [18, 25] { firm.replan(id, firm.ann_id, due) }
 
-    undo(firm, firm.lena, id)
+    firm.undo(firm.lena, id)
     expect step_of(firm, id) == ("Ann", march(18), 1)
-    expect undo(firm, firm.lena, id) fails e and e.message == wrong_kind
+    expect firm.undo(firm.lena, id) fails e and e.message == wrong_kind
     expect firm.lena.send(Server.undo.latest(id, each(2, 3), "")) fails e and e.message == too_late
 
     for due in [25, 20] { firm.replan(id, firm.ann_id, due) }
 
-    undo(firm, bo, id)
+    firm.undo(bo, id)
     expect step_of(firm, id) == ("Ann", march(25), 2)
     expect firm.ann.send(Server.agenda.today()).too_quiet == [firm.next(id)]
   })
@@ -100,12 +96,11 @@ test "an undo is a change to the matter, so only the lawyer can take back the fi
   with_brandt((firm, id) => {
     firm.finish(id, "Check for a reply", done_on: 3, due: 10)
     firm.replan(id, firm.ann_id, 12)
-    undo(firm, firm.ann, id)
+    firm.undo(firm.ann, id)
     expect (firm.next(id).step.plan.due, firm.next(id).silence.days_so_far()) == (march(10), 0)
 
-    taking_back = Server.steps.take_back(id, firm.revision(id))
-    expect firm.ann.send(taking_back) fails e and e.kind is :forbidden
-    firm.lena.send(taking_back)
+    expect firm.take_back(firm.ann, id) fails e and e.kind is :forbidden
+    firm.take_back(firm.lena, id)
     next = firm.next(id)
     expect (next.step.plan.task[..], next.silence.days_so_far()) == ("Draft the brief", 2)
   })
@@ -113,7 +108,7 @@ test "an undo is a change to the matter, so only the lawyer can take back the fi
 
 fn expect_no_undo(firm: Firm, id: Str) {
   expect firm.lena.send(Server.matters.one(id)).undo is :nothing
-  expect undo(firm, firm.lena, id) fails e and e.message == wrong_kind
+  expect firm.undo(firm.lena, id) fails e and e.message == wrong_kind
 }
 
 test "no other kind of entry can be undone" {
@@ -122,7 +117,7 @@ test "no other kind of entry can be undone" {
     firm.replan(id, firm.ann_id, 18)
     firm.finish(id, "File")
     expect_no_undo(firm, id)
-    firm.ann.send(Server.steps.take_back(id, firm.revision(id)))
+    firm.take_back(firm.ann, id)
     expect_no_undo(firm, id)
     firm.close(id)
     expect_no_undo(firm, id)
@@ -157,11 +152,11 @@ test "no undo gives a step to someone who has left, until their access is restor
   with_brandt((firm, id) => {
     if not is_handed_over { firm.replan(id, firm.lena_id, 18) }
     firm.lena.send(Server.people.disable(firm.ann_id))
-    expect undo(firm, firm.lena, id) fails e
+    expect firm.undo(firm.lena, id) fails e
       and e.message == "This can't be undone, since Ann no longer works in the office."
 
     firm.lena.send(Server.people.enable(firm.ann_id, Seen.of(1)))
-    undo(firm, firm.lena, id)
+    firm.undo(firm.lena, id)
     expect step_of(firm, id) == ("Ann", march(15), 0)
   })
 }
@@ -175,7 +170,7 @@ test "a deadline gets back its date or its words, and a tick from before that is
     (before, ticked) = (firm.next(id), firm.deadline(id, "Hearing"))
     firm.change_deadline(firm.lena, id, terms("Hearing", 51), reason: "Adjourned")
     expect firm.ann.send(Server.agenda.today()).deadlines.is_empty()
-    undo(firm, firm.lena, id)
+    firm.undo(firm.lena, id)
     expect firm.ann.send(Server.agenda.today()).deadlines.map(it => copy it.deadline.terms)
       == [terms("Hearing", 10)]
 
@@ -187,7 +182,7 @@ test "a deadline gets back its date or its words, and a tick from before that is
     seen = firm.deadline(id, "Hearing")
     rewording = Edit.of(seen.terms, terms("Trial", 10))
     _ = firm.ann.send(Server.deadlines.change(id, Seen.of(seen), rewording, ""))
-    undo(firm, bo, id)
+    firm.undo(bo, id)
     expect_no_undo(firm, id)
     expect firm.deadline(id, "Hearing").terms == terms("Hearing", 10)
     expect (firm.next(id).step, firm.next(id).silence) == (before.step, before.silence)
@@ -200,7 +195,7 @@ test "anyone undoes the lawyer's easing of a deadline, and the others stay as th
     firm.add_deadline(id, "Reply", 20)
     hearing = firm.deadline(id, "Hearing")
     firm.change_deadline(firm.lena, id, terms("Reply", 40, warning: 3), reason: "Extended")
-    undo(firm, firm.ann, id)
+    firm.undo(firm.ann, id)
     expect firm.deadline(id, "Reply").terms == terms("Reply", 20)
     expect firm.deadline(id, "Hearing") == hearing
   })
@@ -211,10 +206,10 @@ test "an undo that makes a deadline later or shortens its warning takes the lawy
     each(terms("Hearing", 29), terms("Hearing", 30, warning: 15), terms("Hearing", 31, warning: 15))
   with_hearing((firm, id) => {
     firm.change_deadline(firm.lena, id, slip, reason: "Moved")
-    expect undo(firm, firm.ann, id, reason: "Wrong row") fails e and e.kind is :forbidden
-    expect undo(firm, firm.lena, id, reason: " \u{200b}") fails e and e.message == "Give a reason."
+    expect firm.undo(firm.ann, id, reason: "Wrong row") fails e and e.kind is :forbidden
+    expect firm.undo(firm.lena, id, reason: " \u{200b}") fails e and e.message == "Give a reason."
     expect firm.deadline(id, "Hearing").terms == slip
-    undo(firm, firm.lena, id, reason: "Wrong row")
+    firm.undo(firm.lena, id, reason: "Wrong row")
     expect firm.deadline(id, "Hearing").terms == terms("Hearing", 30)
   })
 }
