@@ -1,4 +1,4 @@
-// A label that's refused as taken can be found by typing it.
+// Finding a matter, with Find or with the search on the Matters screen.
 import test_tabs { BrowserTab, css }
 import server/scenarios { wait }
 import ./fixtures { in_firm }
@@ -17,6 +17,30 @@ fn searched(tab: BrowserTab, typed: Str) -> List<Text> {
   tab.type(css("input[type=search]"), typed)
   wait(1s)
   tab.texts(css(".row-link"))
+}
+
+test "a matter is found by part of its label, even if it's closed" {
+  in_firm(firm => {
+    (_, id) = (firm.open("2026-114 Okafor"), firm.open("2025-031 Brandt"))
+    firm.close(id)
+    tab = firm.ann.open_tab("/")
+    tab.click("Find a matter")
+    tab.type(css("dialog input"), "bran")
+    expect tab.texts(css("[role=option]")) == ["2025-031 Brandt (closed)"]
+    tab.press("enter")
+    expect tab.address() == "/matters/{id}" and tab.count(css("dialog")) == 0
+  })
+}
+
+test "a short file number is found, though many others contain it" {
+  in_firm(firm => {
+    for number in [5, 15, 25, 35, 45, 105, 115, 125, 135, 145, 150] { _ = firm.open("{number}") }
+    tab = firm.ann.open_tab("/")
+    tab.click("Find a matter")
+    tab.type(css("dialog input"), "5")
+    tab.press("enter")
+    expect tab.texts(css("h1")) == ["5"]
+  })
 }
 
 test "a label with an invisible or a Cyrillic character is found by its plain spelling" {

@@ -24,6 +24,12 @@ pub fn details(label: Str, limit: Int = 14) -> Details { Details { label, limit 
 
 pub fn plan(task: Str, owner_id: Str, due: Date) -> Plan { Plan { task, owner_id, due } }
 
+// Controls, a soft hyphen, zero-width characters, direction marks, a filler and a selector.
+pub const unseen: List<Text> = [
+  "\u{0}", "\u{7f}", "\u{ad}", "\u{200b}", "\u{200d}", "\u{200e}", "\u{202a}", "\u{2060}",
+  "\u{3164}", "\u{fe0f}",
+]
+
 // Lena is the lawyer, and Ann is her assistant.
 pub data Firm { lena: TestClient, lena_id: Text, ann: TestClient, ann_id: Text }
 

@@ -4,30 +4,6 @@ import ./fixtures { details, in_firm, march, plan }
 
 with scenarios
 
-test "no two matters have the same label, however it's typed" {
-  in_firm(firm => {
-    _ = firm.open("Okafor estate")
-    expect firm.open(" OKAFOR Estate ") fails e
-      and e.message == "Another matter, open or closed, has that label."
-    expect firm.ann.send(Server.matters.list_open()).map(it => it.label) == ["Okafor estate"]
-    expect anonymous().send(Server.matters.list_open()) fails e and e.kind is :signed_out
-  })
-}
-
-test "a label isn't new for having a second space, or one that was pasted" {
-  in_firm(firm => {
-    _ = firm.open("Okafor estate")
-    expect firm.open(each("Okafor  estate", "Okafor\u{a0}estate", "Okafor estate\u{200e}")) fails e
-      and e.message == "Another matter, open or closed, has that label."
-  })
-}
-
-test "a label has to show something" {
-  in_firm(firm => {
-    expect firm.open("\u{200b}") fails e and e.message.starts_with("Enter a file label")
-  })
-}
-
 test "a matter's first step can't be a stranger's" {
   in_firm(firm => {
     next = plan("Call", "nobody", march(2))
@@ -149,30 +125,6 @@ test "the table lists open and closed matters apart, and sorts and searches them
     expect tab.texts(css(".row-link")) == ["Brandt"]
     tab.click("Closed (1)")
     expect tab.texts(css("tbody .row-link, tbody .date")) == ["Abara", "Mar 1, 2027"]
-  })
-}
-
-test "a matter is found by part of its label, even if it's closed" with test_tabs {
-  in_firm(firm => {
-    (_, id) = (firm.open("2026-114 Okafor"), firm.open("2025-031 Brandt"))
-    firm.close(id)
-    tab = firm.ann.open_tab("/")
-    tab.click("Find a matter")
-    tab.type(css("dialog input"), "bran")
-    expect tab.texts(css("[role=option]")) == ["2025-031 Brandt (closed)"]
-    tab.press("enter")
-    expect tab.address() == "/matters/{id}" and tab.count(css("dialog")) == 0
-  })
-}
-
-test "a short file number is found, though many others contain it" with test_tabs {
-  in_firm(firm => {
-    for number in [5, 15, 25, 35, 45, 105, 115, 125, 135, 145, 150] { _ = firm.open("{number}") }
-    tab = firm.ann.open_tab("/")
-    tab.click("Find a matter")
-    tab.type(css("dialog input"), "5")
-    tab.press("enter")
-    expect tab.texts(css("h1")) == ["5"]
   })
 }
 

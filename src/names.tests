@@ -25,6 +25,21 @@ test "the assistant can't take the lawyer's name, but can respell her own" {
   })
 }
 
+test "nobody is renamed or invited as Lena with a Cyrillic e" {
+  in_firm(firm => {
+    expect rename(firm.ann, "L\u{435}na") fails e and e.message == taken
+    expect invite_as(firm.lena, "L\u{435}na", "bo@example.com") fails e and e.message == taken
+  })
+}
+
+test "nobody gets to a colleague's name by respelling their own with a Greek nu" {
+  in_firm(firm => {
+    rename(firm.lena, "Ivy")
+    rename(firm.ann, "Iny")
+    expect rename(firm.ann, "I\u{3bd}y") fails e and e.message == taken
+  })
+}
+
 type Holder = working | invited | ended | withdrawn | ended_and_withdrawn | renamed
 type Way = renaming | inviting | inviting_again
 

@@ -54,13 +54,6 @@ test "a caller who goes round the page can't leave out the next step" {
   })
 }
 
-test "a next step that shows nothing doesn't count as naming one" {
-  in_firm(firm => {
-    id = firm.open("Okafor", since: -19)
-    expect firm.finish(id, "\u{200b}") fails e and e.message.starts_with("Say what happens next")
-  })
-}
-
 test "when both finish a step at once, one succeeds, and the other is told who" {
   in_firm(firm => {
     id = firm.open("Okafor")

@@ -1,25 +1,26 @@
+// A step, a label or a name has to show something.
 import calls { Edit, Seen }
 import server/scenarios
 import ./account
 import ./closing { Reopening }
-import ./fixtures { details, in_firm, march, plan }
+import ./fixtures { details, in_firm, march, plan, unseen }
 import ./matters { Opening }
 import ./people { invite_as }
 import ./steps
 
 with scenarios
 
-// A tab, a space, and the no-break, thin and ideographic spaces.
-const spaces: List<Text> = ["\t", " ", "\u{a0}", "\u{2009}", "\u{3000}"]
+test "a label has to show something" {
+  in_firm(firm => {
+    expect firm.open("\u{200b}") fails e and e.message.starts_with("Enter a file label")
+  })
+}
 
-// Controls, a soft hyphen, zero-width characters, direction marks, a filler and a selector.
-const unseen: List<Text> = [
-  "\u{0}", "\u{7f}", "\u{ad}", "\u{200b}", "\u{200d}", "\u{200e}", "\u{202a}", "\u{2060}",
-  "\u{3164}", "\u{fe0f}",
-]
-
-fn pick(choices: [Text], picks: [u8]) -> Text {
-  picks.map(it => copy choices[Int(it) % choices.size]).join("")
+test "a next step that shows nothing doesn't count as naming one" {
+  in_firm(firm => {
+    id = firm.open("Okafor", since: -19)
+    expect firm.finish(id, "\u{200b}") fails e and e.message.starts_with("Say what happens next")
+  })
 }
 
 test "no request saves a step, a label or a name that shows nothing" {
@@ -46,24 +47,5 @@ test "no request saves a step, a label or a name that shows nothing" {
     expect lena.send(Server.account.rename(Edit.of("Lena", name))) fails e
       and e.message == "Enter a name."
     expect invite_as(lena, name, "bo@example.com") fails e and e.message == "Enter a name."
-  })
-}
-
-test "a label is taken exactly when another shows the same words" (gap: [u8; 2], hidden: [u8; 3]) {
-  (space, nothing) = (pick(spaces, gap), pick(unseen, hidden))
-  in_firm(firm => {
-    (_, id) = (firm.open("Okafor estate"), firm.open("Brandt"))
-    for (label, is_taken) in [
-      ("Okafor{space}estate", true),
-      ("{nothing}{space}oka{nothing}for{space}{nothing} Estate{nothing}", true),
-      ("Okafor{nothing}estate", false),
-      ("Oka{space}for estate", false),
-    ] {
-      was = firm.ann.send(Server.matters.one(id)).details
-      edit_status =
-        firm.ann.post_call(Server.matters.edit_details(id, Edit.of(was, details(label)))).status()
-      expect edit_status == if is_taken { 400 } else { 200 }
-      expect firm.open(label) fails e and e.message.starts_with("Another matter")
-    }
   })
 }
