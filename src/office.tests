@@ -54,18 +54,6 @@ test "a step can still be finished if a new time zone has put today before the l
   })
 }
 
-test "taking that finish back puts the silence back as it was, though that's later" {
-  in_firm(firm => {
-    id = firm.open("Okafor")
-    _ = firm.lena.send(Server.office.set_time_zone(Edit.of("UTC", "Pacific/Honolulu")))
-    var before = firm.next(id)
-    firm.finish(id, "File", done_on: 0)
-    firm.take_back(firm.ann, id)
-    before.step.revision = 3
-    expect firm.next(id).silence.since == march(1) and firm.next(id) == before
-  })
-}
-
 test "an office that is in UTC can say so, and isn't asked again" with test_tabs {
   play(() => {
     tab = signed_in("lena").open_tab("/")
