@@ -1,9 +1,8 @@
 import tasks
 import test_tabs { css }
-import server/scenarios
 import server/scenarios { wait }
 import ./closing { Reopening }
-import ./fixtures { in_firm, march, plan, terms, with_hearing }
+import ./fixtures { in_firm, march, plan, terms, with_brandt, with_hearing }
 import ./deadlines
 
 with scenarios
@@ -206,5 +205,52 @@ test "a change that's overtaken is refused with the reason, and keeps what was t
     )
     expect tab.value("Reason") == "Adjourned" and tab.value("Date") == "2027-04-20"
     expect tab.is_disabled("Save deadline") == is_met and firm.revision(id) == 3
+  })
+}
+
+test "a form for a new deadline keeps its words, and says so, if the matter is closed"
+    with test_tabs {
+  with_brandt((firm, id) => {
+    tab = firm.ann.open_tab("/matters/{id}")
+    tab.click("Add a deadline")
+    tab.type("Deadline", "Hearing")
+    firm.close(id)
+    wait(5s)
+    expect tab.is_visible("This matter has been closed. This form can no longer be sent.")
+    expect tab.value("Deadline") == "Hearing" and tab.is_disabled("Add deadline")
+  })
+}
+
+test "a form for changing a deadline keeps its words, and says so, if that's struck out"
+    with test_tabs {
+  with_hearing((firm, id) => {
+    tab = firm.ann.open_tab("/matters/{id}")
+    tab.click("Change Hearing")
+    tab.type("Deadline", "Trial")
+    firm.strike_out(firm.lena, id, "Hearing")
+    wait(5s)
+    expect tab.is_visible("This deadline has been struck out. This form can no longer be sent.")
+    expect tab.value("Deadline") == "Trial" and tab.is_disabled("Save deadline")
+  })
+}
+
+test "a deadline that's met and put back while its form is open is struck out at the second press"
+    with test_tabs {
+  with_hearing((firm, id) => {
+    tab = firm.lena.open_tab("/matters/{id}")
+    tab.click("Strike out Hearing")
+    tab.type("Reason", "Settled")
+    firm.finish(id, "File", done_on: 3, meets: ["Hearing"])
+    wait(5s)
+    expect tab.texts(css(".too-late"))
+      == ["This deadline has been met. This form can no longer be sent."]
+
+    firm.take_back(firm.ann, id)
+    wait(5s)
+    expect tab.count(css(".too-late")) == 0 and tab.value("Reason") == "Settled"
+    tab.click("Strike it out")
+    expect tab.count(css(".form-error")) == 1 and firm.outcomes(id) == [:pending]
+    tab.click("Strike it out")
+    expect firm.outcomes(id) == [:struck_out]
   })
 }

@@ -1,7 +1,7 @@
 // Finding a matter, with Find or with the search on the Matters screen.
 import test_tabs { BrowserTab, css }
 import server/scenarios { wait }
-import ./fixtures { in_firm }
+import ./fixtures { in_firm, with_brandt }
 
 with scenarios, test_tabs
 
@@ -57,6 +57,39 @@ test "a label with an invisible or a Cyrillic character is found by its plain sp
     tab.visit("/matters?shelf=closed")
     expect searched(tab, "Okafor estate") == [label] and searched(tab, "cafe").is_empty()
     expect offered(tab, "Okafor estate") == ["{label} (closed)", "Okafor estate appeal"]
+  })
+}
+
+test "the Matters screen takes each word by itself, and Find takes them as one piece of a label" {
+  okafor = "\u{41e}kafor estate"
+  with_brandt((firm, _) => {
+    _ = firm.open(okafor, due: 3)
+    tab = firm.ann.open_tab("/matters")
+    for typed in ["okafor client", "estate okafor", "okafor ann"] {
+      expect searched(tab, typed) == [okafor]
+    }
+
+    for typed in ["okafor brief", "okafor lena"] { expect searched(tab, typed).is_empty() }
+
+    expect searched(tab, "brief") == ["Brandt"]
+    expect offered(tab, "okafor estate") == [okafor]
+    tab.click("Find a matter")
+    for typed in ["estate okafor", "brief"] {
+      tab.type(css("dialog input"), typed)
+      expect tab.is_visible("No matter has that in its label.")
+    }
+  })
+}
+
+test "a Greek nu is found by a v or an n, and Find offers every matter until something is typed" {
+  ivan = "I\u{3bd}an"
+  with_brandt((firm, _) => {
+    _ = firm.open(ivan, due: 3)
+    tab = firm.ann.open_tab("/matters")
+    expect offered(tab, "") == ["Brandt", ivan]
+    for typed in ["ivan", "inan"] {
+      expect offered(tab, typed) == [ivan] and searched(tab, typed) == [ivan]
+    }
   })
 }
 

@@ -1,6 +1,6 @@
 import test_tabs { BrowserTab, css }
 import server/scenarios { anonymous, move_clock, wait }
-import ./fixtures { details, in_firm, march, plan }
+import ./fixtures { details, in_firm, march, plan, with_brandt }
 
 with scenarios
 
@@ -98,6 +98,27 @@ test "the assistant corrects a label, but only the lawyer changes a limit" with 
       "Limit: from 14 to 30 days",
       "Ann edited the matter",
       "Label: from “Okafro” to “Okafor”",
+    ]
+  })
+}
+
+test "the history has each detail that an edit changed" with test_tabs {
+  with_brandt((firm, id) => {
+    (tab, latest) = (firm.lena.open_tab("/matters/{id}"), css(".timeline li:first-child div small"))
+    tab.click("Edit")
+    tab.type("About (optional)", "Lease dispute")
+    tab.click("Save matter")
+    expect tab.texts(latest) == ["Added a description"]
+
+    tab.click("Edit")
+    tab.type("File label", "Brandt lease")
+    tab.type("Longest silence, in days", "30")
+    tab.type("About (optional)", "Eviction")
+    tab.click("Save matter")
+    expect tab.texts(latest) == [
+      "Label: from “Brandt” to “Brandt lease”",
+      "Limit: from 21 to 30 days",
+      "The description was “Lease dispute”",
     ]
   })
 }
