@@ -5,7 +5,7 @@ import server/scenarios { wait }
 import ./account
 import ./closing { Reopening }
 import ./fixtures {
-  Firm, begin_finishing, begin_postponing, details, march, plan, terms, with_brandt, with_hearing,
+  Firm, begin_finishing, begin_postponing, details, march, plan, terms, with_brandt,
 }
 import ./history
 import ./matters

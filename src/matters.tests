@@ -1,5 +1,5 @@
 import test_tabs { BrowserTab, css }
-import server/scenarios { anonymous, move_clock, wait }
+import server/scenarios { move_clock, wait }
 import ./fixtures { details, in_firm, march, plan, with_brandt }
 
 with scenarios

@@ -1,8 +1,8 @@
 // Finishing a step. replanning.tests and take_back.tests have the rest of this module.
-import calls { Edit, Seen }
+import calls { Seen }
 import tasks
-import test_tabs { BrowserTab, css }
-import server/scenarios { anonymous, move_clock, power_loss, start, becomes_true, wait }
+import test_tabs { css }
+import server/scenarios { anonymous, power_loss, start, becomes_true, wait }
 import ./fixtures { begin_finishing, in_firm, march, plan }
 
 with scenarios
