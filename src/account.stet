@@ -2,6 +2,7 @@
 import calls { Edit }
 import server/backend { Password, Session, Tx, User }
 import ../share/attempt { Attempt }
+import ../share/look_alikes
 import ../share/visible
 import ./access
 import ./roles { Role }
@@ -39,9 +40,9 @@ pub fn check_name(name: Str) {
 // Anyone may respell their own name, even if it has a twin. Everyone with an account holds theirs,
 // which leaves out only those whose invitation was withdrawn.
 pub fn check_name_is_free(db: State, tx: Tx, person_id: Str, name: Str) {
-  for key in visible.label_keys(name) {
+  for key in look_alikes.keys_of(name) {
     holders = db.people.all().keys().filter(id => {
-      tx.members.get(id) is not none and visible.label_keys(db.name_of(id)).has(key)
+      tx.members.get(id) is not none and look_alikes.keys_of(db.name_of(id)).has(key)
     })
 
     if not holders.is_empty() and not holders.any(id => id == person_id) {

@@ -3,6 +3,7 @@ import calls { Edit }
 import time { Date }
 import server/backend { Now, Tx, User }
 import ../share/attempt { Attempt }
+import ../share/look_alikes
 import ../share/visible
 import ./access
 import ./deadline { Deadline }
@@ -61,7 +62,7 @@ fn check_label(db: State, id: Str, label: Str) {
   }
 
   holders =
-    visible.label_keys(label).flat_map(key => db.matters.all_with_key(it => it.label, key).keys())
+    look_alikes.keys_of(label).flat_map(key => db.matters.all_with_key(it => it.label, key).keys())
   if holders.any(it => it != id) {
     fail calls.invalid("Another matter, open or closed, has that label.", field: "details.label")
   }

@@ -6,7 +6,7 @@ import server/members
 import server/private_rows { Private, Reader }
 import server/saved_state
 import server/store
-import ../share/visible
+import ../share/look_alikes
 import ./matter { Entry, Matter }
 import ./roles { Role }
 import ./rules { Change }
@@ -36,7 +36,7 @@ pub data MatterIndexes {
 
 pub MatterIndexes is store.Indexes<Text, Private<Matter>> {
   fn add_keys(edit self, _id: Text, stored: Private<Matter>) {
-    keys = visible.label_keys(stored.read_for_index(@label).details.label)
+    keys = look_alikes.keys_of(stored.read_for_index(@label).details.label)
     add_each(edit @label, keys)
     if stored.read_for_index(@step_owner).status is :open(step) {
       @step_owner.add(step.plan.owner_id)
@@ -242,7 +242,7 @@ pub State is saved_state.Stored {
       before.matters,
       stored => stored.read(reader)?.details.label,
       label => label is not some(text)
-        or visible.label_keys(text).all(key => matters.count_by(it => it.label, key) == 1),
+        or look_alikes.keys_of(text).all(key => matters.count_by(it => it.label, key) == 1),
     )
 
     tx.guard_rule("no matter is given a label that looks like another's", labels_differ)
@@ -251,9 +251,9 @@ pub State is saved_state.Stored {
     names_differ = people.all_changes(before.people, (id, old_person, new_person) => {
       person = new_person else return true
       is_added_at_start = old_person is none and id == tx.user_id
-      is_added_at_start or visible.label_keys(person.name).all(key => {
-        (old_person is some(was) and visible.label_keys(was.name).has(key))
-          or tx.members.list().items.count(it => visible.label_keys(after.name_of(it.id)).has(key))
+      is_added_at_start or look_alikes.keys_of(person.name).all(key => {
+        (old_person is some(was) and look_alikes.keys_of(was.name).has(key))
+          or tx.members.list().items.count(it => look_alikes.keys_of(after.name_of(it.id)).has(key))
             <= 1
       })
     })

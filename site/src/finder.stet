@@ -4,7 +4,7 @@ import text_search
 import unicode
 import widgets/combobox { Combobox }
 import widgets/dialog
-import ../../share/visible
+import ../../share/look_alikes
 import ../../src/matters
 import ./label_search { Spellings }
 
@@ -72,7 +72,7 @@ data Match { found: Found, distance: Int, is_plain: Bool }
 fn distance(found: Found, wanted: Str, spellings: Spellings) -> Int {
   if not found.spellings.matches(spellings) { return 3 }
   if single_spaced(found.label) == wanted { return 0 }
-  if visible.are_same(found.label, wanted) { 1 } else { 2 }
+  if look_alikes.are_same(found.label, wanted) { 1 } else { 2 }
 }
 
 fn single_spaced(text: Str) -> Text { unicode.words(text).join(" ") }

@@ -1,13 +1,13 @@
 // Searching labels by any spelling that the server counts as the same.
 import text_search
 import unicode
-import ../../share/visible
+import ../../share/look_alikes
 
 // A label or something typed, as its keys without their accents.
 pub type Spellings { folded: List<Text> }
 
 pub fn Spellings.new(text: Str) -> Spellings {
-  Spellings { folded: visible.label_keys(text).map(key => text_search.fold(unicode.nfc(key))) }
+  Spellings { folded: look_alikes.keys_of(text).map(key => text_search.fold(unicode.nfc(key))) }
 }
 
 pub fn Spellings.contains(self, part: Spellings) -> Bool {
