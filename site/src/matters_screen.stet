@@ -2,13 +2,12 @@
 import fields
 import icons { Icon }
 import locale
-import text_search
 import time { Date }
 import extra/data_table { column, DataTable, Query }
 import widgets/tabs
 import ../../src/matters { ClosedMatter }
 import ../../src/next_step { NextStep }
-import ./label_search { Spellings }
+import ./label_search { look_alike_words }
 import ./shell { Shell }
 import ./silence_meter { SilenceMeter }
 import ./words
@@ -40,28 +39,11 @@ view MattersScreen(edit shelf: Shelf = :open) at "/matters" in Shell {
   </tabs.Panel>
 }
 
-// A table's own search knows nothing of look-alikes. So each row is given the words of the search
-// that its label only has in another spelling, in a field that the table searches and doesn't draw.
-// Most keys then change no row, which saves the table from reading them all again.
-helper label_matching(labels: List<Text>) {
-  pub var query = Query {}
-  live spelled = labels.map(it => (text_search.fold(it), Spellings(it)))
-  live wanted = @query.search_words().map(it => (copy it, Spellings(it)))
-
-  // There's one for each label.
-  pub live hits: List<Text> = @spelled.map(((plain, spellings)) => {
-    missed = @wanted.filter(((word, part)) => not plain.contains(word) and spellings.contains(part))
-    missed.map(it => copy it.0).join(" ")
-  })
-
-  pub fn search(next: Query) { @query = next }
-}
-
-// The table sorts, searches and filters by these fields.
+// The table sorts, searches and filters by these fields. `alike` has its `look_alike_words`.
 data OpenRow {
   id: Text,
   label: Text,
-  label_hits: Text,
+  alike: Text,
   task: Text,
   owner: Text,
   due: Date,
@@ -71,11 +53,11 @@ data OpenRow {
 
 OpenRow is fields.Fields
 
-fn OpenRow.new(next: NextStep, label_hits: Str) -> OpenRow {
+fn OpenRow.new(next: NextStep, alike_by_label: Map<Text, Text>) -> OpenRow {
   OpenRow {
     id: next.matter_id,
     label: next.label,
-    label_hits,
+    alike: alike_by_label.get(next.label) else "",
     task: next.step.plan.task,
     owner: next.owner,
     due: next.step.plan.due,
@@ -87,22 +69,23 @@ fn OpenRow.new(next: NextStep, label_hits: Str) -> OpenRow {
 view OpenTable(steps: [NextStep]) {
   live silences = Map.of(steps, it => (Text(it.matter_id), copy it.silence))
   live columns = [
-    column("label", "File", cell_class: "wraps", also_shows: ["label_hits"]),
+    column("label", "File", cell_class: "wraps", also_shows: ["alike"]),
     column("task", "Next step", cell_class: "wraps"),
     column("owner", "Owner", filter: true),
     column("due", "Date", searchable: false),
     column("silent_days", "Silence", searchable: false),
     column("standing", "Standing", filter: true),
   ]
-  live matching = label_matching(steps.map(it => copy it.label))
-  live rows = List.filled_by(steps.size, i => OpenRow(steps[i], @matching.hits[i]))
+  var query = Query {}
+  live alike = look_alike_words(steps.map(it => copy it.label), @query.search_words())
+  live rows = steps.map(it => OpenRow(it, @alike.by_label))
   live table = data_table.table(
     @rows,
     row => row.id,
     @columns,
-    @matching.query,
+    @query,
     default_sort: "label",
-    on.query: @matching.search(value),
+    on.query: @query = value,
   )
 
   <DataTable table={@table} label="Open matters" empty="No matters are open.">
@@ -123,30 +106,31 @@ view OpenTable(steps: [NextStep]) {
   </DataTable>
 }
 
-data ClosedRow { id: Text, label: Text, label_hits: Text, about: Text, closed_on: Date }
+data ClosedRow { id: Text, label: Text, alike: Text, about: Text, closed_on: Date }
 
 ClosedRow is fields.Fields
 
-fn ClosedRow.new(matter: ClosedMatter, label_hits: Str) -> ClosedRow {
+fn ClosedRow.new(matter: ClosedMatter, alike_by_label: Map<Text, Text>) -> ClosedRow {
   ClosedMatter { id, label, about, closed_on } = matter
-  ClosedRow { id, label, label_hits, about, closed_on }
+  ClosedRow { id, label, alike: alike_by_label.get(label) else "", about, closed_on }
 }
 
 view ClosedTable(closed: List<ClosedMatter>) {
   live columns = [
-    column("label", "File", cell_class: "wraps", also_shows: ["label_hits"]),
+    column("label", "File", cell_class: "wraps", also_shows: ["alike"]),
     column("about", "About", cell_class: "wraps"),
     column("closed_on", "Closed on", searchable: false),
   ]
-  live matching = label_matching(closed.map(it => copy it.label))
-  live rows = List.filled_by(closed.size, i => ClosedRow(closed[i], @matching.hits[i]))
+  var query = Query {}
+  live alike = look_alike_words(closed.map(it => copy it.label), @query.search_words())
+  live rows = closed.map(it => ClosedRow(it, @alike.by_label))
   live table = data_table.table(
     @rows,
     row => row.id,
     @columns,
-    @matching.query,
+    @query,
     default_sort: "-closed_on",
-    on.query: @matching.search(value),
+    on.query: @query = value,
   )
 
   <DataTable table={@table} label="Closed matters" empty="No matter has been closed.">
