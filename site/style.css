@@ -32,17 +32,17 @@ form.card { align-content: start }
 .pair { display: grid; grid-template-columns: repeat(auto-fit, minmax(9rem, 1fr)); gap: 1rem; align-items: start }
 .hint, .last-step { font-size: 0.875rem; color: var(--muted-foreground) }
 .hint { margin-block: -0.75rem 0 }
-.step-dialog form > :is(.muted, .alert, .last-step) { margin-block: 0 }
+.form-dialog form > :is(.muted, .alert, .last-step) { margin-block: 0 }
 .last-step button { font: inherit }
-form hr, form h1, .step-dialog > :is(h2, hgroup, form) { margin-block: 0 }
+form hr, form h1, .form-dialog > :is(h2, hgroup, form) { margin-block: 0 }
 form > [role=status]:empty { display: none }
 .field-with-choices { display: grid; gap: 0.5rem }
 .row:has(> .choice) { --gap: 0.375rem }
 .choices { margin-block-start: -0.5rem }
 .choice { min-height: 1.75rem; padding: 0 0.7rem; border-radius: 1rem; font-size: 0.8125rem; font-weight: 400 }
-.step-dialog { width: 38rem }
-.step-dialog[open] { display: grid; gap: 1.25rem; overflow-wrap: anywhere }
-.step-dialog hgroup h2 { margin-block-start: 0.375rem }
+.form-dialog { width: 38rem }
+.form-dialog[open] { display: grid; gap: 1.25rem; overflow-wrap: anywhere }
+.form-dialog hgroup h2 { margin-block-start: 0.375rem }
 form > [role=status] > .alert + .alert { margin-block-start: 0.5rem }
 .outcome textarea { min-height: 0 }
 .outcome { grid-template-columns: 1fr }
@@ -50,7 +50,7 @@ form > [role=status] > .alert + .alert { margin-block-start: 0.5rem }
 
 /* The finish form can be taller than the window, so its buttons stay along the bottom. So do its
    warnings, if there's room, since nobody has to scroll past them to reach the buttons. */
-.step-dialog:has(.finishing) { --footer-height: 4rem; padding-block-end: 0; scroll-padding-block-end: var(--footer-height) }
+.form-dialog:has(.finishing) { --footer-height: 4rem; padding-block-end: 0; scroll-padding-block-end: var(--footer-height) }
 .finishing { gap: 0.75rem }
 .finishing .choices { margin-block-start: -0.25rem }
 .finishing .alert { padding: 0.5rem 0.75rem; font-size: 0.875rem }
@@ -58,14 +58,14 @@ form > [role=status] > .alert + .alert { margin-block-start: 0.5rem }
 .finishing > footer ~ * { margin-block: 0 1rem }  /* a refusal */
 
 @media (width <= 36rem) {
-  .step-dialog:has(.finishing) { gap: 0.75rem; padding: 1rem 1rem 0 }
+  .form-dialog:has(.finishing) { gap: 0.75rem; padding: 1rem 1rem 0 }
   .finishing, .finishing .outcome { gap: 0.5rem }
   .finishing .alert { font-size: 0.8125rem }
 }
 
 @media (height > 40rem) {
-  .step-dialog:has(.finishing .warning) { scroll-padding-block-end: 13rem }
-  .step-dialog:has(.finishing .still-pending) { scroll-padding-block-end: 19rem }
+  .form-dialog:has(.finishing .warning) { scroll-padding-block-end: 13rem }
+  .form-dialog:has(.finishing .still-pending) { scroll-padding-block-end: 19rem }
   .finishing > [role=status]:has(.warning), .finishing > .too-late { position: sticky; inset-block-end: var(--footer-height) }
   .finishing > [role=status]:has(.warning) { margin: -0.375rem; padding: 0.375rem; background: var(--popover) }
   .finishing > [role=status]:has(~ .too-late) { position: static }

@@ -1,18 +1,20 @@
 // Correcting the day that a matter was last worked on.
 import editing { Draft }
 import time { Date }
-import widgets/dialog
 import ../../share/silence { Silence }
 import ../../src/matters { MatterFile }
+import ./form_dialog { Buttons, FormDialog }
 import ./layout { Field }
-import ./step_dialog { Buttons }
 import ./words
 
 pub view BackdateDialog(file: MatterFile, today: Date, on.close) {
   var draft = Draft.of(file.silent_since)
 
-  <dialog.AlertDialog class="step-dialog" aria-label="Correct this day" on.close={on.close()}>
-    <h2>"When was “{file.details.label}” last worked on?"</h2>
+  <FormDialog
+    name="Correct this day"
+    heading="When was “{file.details.label}” last worked on?"
+    on.close={on.close()}
+  >
     <form
       edits={edit @draft}
       key={file.id}
@@ -40,5 +42,5 @@ pub view BackdateDialog(file: MatterFile, today: Date, on.close) {
         on.close={on.close()}
       />
     </form>
-  </dialog.AlertDialog>
+  </FormDialog>
 }

@@ -1,14 +1,13 @@
 // The lawyer's forms for closing a matter and reopening it.
 import calls
 import editing { Draft }
-import widgets/dialog
 import widgets/toasts
 import ../../src/closing { Reopening }
 import ../../src/matters { MatterFile }
 import ../../src/next_step { NextStep }
 import ../../src/office { Office }
+import ./form_dialog { Buttons, FormDialog }
 import ./plan_fields { PlanFields }
-import ./step_dialog { Buttons }
 import ./words
 
 pub view CloseForm(next: NextStep, too_late: Text?, on.close) {
@@ -35,8 +34,7 @@ pub view ReopenDialog(file: MatterFile, office: Office, on.close) {
   live decision = calls.deciding_on(file.revision)
   var draft = Draft<Reopening>.blank().preset((edit new) => new.next.owner_id.set(office.my_id))
 
-  <dialog.AlertDialog class="step-dialog" aria-label="Reopen this matter" on.close={on.close()}>
-    <h2>"Reopen {file.details.label}"</h2>
+  <FormDialog name="Reopen this matter" heading="Reopen {file.details.label}" on.close={on.close()}>
     <form
       edits={edit @draft}
       key={file.id}
@@ -54,7 +52,7 @@ pub view ReopenDialog(file: MatterFile, office: Office, on.close) {
         since={file.silent_since}
         limit={file.details.limit}
       />
-      <Buttons label="Reopen the matter" too_late={none} on.close={on.close()}/>
+      <Buttons label="Reopen the matter" on.close={on.close()}/>
     </form>
-  </dialog.AlertDialog>
+  </FormDialog>
 }

@@ -2,21 +2,23 @@
 import calls
 import editing { Draft }
 import time { Date }
-import widgets/dialog
 import ../../src/deadline { Deadline, Outcome, Terms }
 import ../../src/deadlines
 import ../../src/matters { MatterFile }
 import ./attempts
+import ./form_dialog { Buttons, FormDialog }
 import ./layout { Field }
-import ./step_dialog { Buttons }
 import ./words
 
 pub view AddDialog(file: MatterFile, on.close) {
   var attempt = attempts.fresh()
   var draft = Draft<Terms>.blank()
 
-  <dialog.AlertDialog class="step-dialog" aria-label="New deadline" on.close={on.close()}>
-    <h2>"Add a deadline to {file.details.label}"</h2>
+  <FormDialog
+    name="New deadline"
+    heading="Add a deadline to {file.details.label}"
+    on.close={on.close()}
+  >
     <form
       edits={edit @draft}
       key={file.id}
@@ -32,14 +34,13 @@ pub view AddDialog(file: MatterFile, on.close) {
         on.close={on.close()}
       />
     </form>
-  </dialog.AlertDialog>
+  </FormDialog>
 }
 
 pub view ChangeDialog(matter_id: Text, shown: Deadline, is_lawyer: Bool, on.close) {
   var draft = Draft.of(shown.terms)
 
-  <dialog.AlertDialog class="step-dialog" aria-label="Change this deadline" on.close={on.close()}>
-    <h2>"Change this deadline"</h2>
+  <FormDialog name="Change this deadline" heading="Change this deadline" on.close={on.close()}>
     <form
       edits={edit @draft}
       key={shown.number}
@@ -60,18 +61,17 @@ pub view ChangeDialog(matter_id: Text, shown: Deadline, is_lawyer: Bool, on.clos
       </p>
       <Buttons label="Save deadline" too_late={too_late(shown.outcome)} on.close={on.close()}/>
     </form>
-  </dialog.AlertDialog>
+  </FormDialog>
 }
 
 pub view StrikeDialog(matter_id: Text, shown: Deadline, today: Date, on.close) {
   live decision = calls.deciding_on(shown)
 
-  <dialog.AlertDialog
-    class="step-dialog"
-    aria-label="Strike out this deadline"
+  <FormDialog
+    name="Strike out this deadline"
+    heading="Strike out “{shown.terms.words}”"
     on.close={on.close()}
   >
-    <h2>"Strike out “{shown.terms.words}”"</h2>
     <form
       key={shown.number}
       on.submit={
@@ -85,7 +85,7 @@ pub view StrikeDialog(matter_id: Text, shown: Deadline, today: Date, on.close) {
       <label>"Reason" <textarea name="reason" required autofocus></textarea></label>
       <Buttons label="Strike it out" too_late={too_late(shown.outcome)} on.close={on.close()}/>
     </form>
-  </dialog.AlertDialog>
+  </FormDialog>
 }
 
 view TermsFields(edit terms: Draft<Terms>) {

@@ -1,17 +1,15 @@
 // Correcting a matter's label and description, and changing its limit.
 import editing { Draft }
-import widgets/dialog
 import ../../src/matters { MatterFile }
 import ./attempts
+import ./form_dialog { Buttons, FormDialog }
 import ./layout { Field }
-import ./step_dialog { Buttons }
 
 pub view DetailsDialog(file: MatterFile, may_change_limit: Bool, on.close) {
   live attempt = attempts.changing(file.details)
   var draft = Draft.of(file.details)
 
-  <dialog.AlertDialog class="step-dialog" aria-label="Edit this matter" on.close={on.close()}>
-    <h2>"Edit this matter"</h2>
+  <FormDialog name="Edit this matter" heading="Edit this matter" on.close={on.close()}>
     <form
       edits={edit @draft}
       key={file.id}
@@ -32,7 +30,7 @@ pub view DetailsDialog(file: MatterFile, may_change_limit: Bool, on.close) {
       if not may_change_limit {
         <p class="hint">"Only the lawyer can change the limit."</p>
       }
-      <Buttons label="Save matter" too_late={none} on.close={on.close()}/>
+      <Buttons label="Save matter" on.close={on.close()}/>
     </form>
-  </dialog.AlertDialog>
+  </FormDialog>
 }

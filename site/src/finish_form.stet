@@ -5,9 +5,9 @@ import ../../src/deadline { Deadline }
 import ../../src/next_step { NextStep }
 import ../../src/office { Office }
 import ../../src/steps { Report }
+import ./form_dialog { Buttons }
 import ./layout { Field }
 import ./plan_fields { PlanFields }
-import ./step_dialog { Buttons }
 import ./words
 
 // `on.close_instead` is given the note that has been typed.

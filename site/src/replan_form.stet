@@ -4,8 +4,8 @@ import widgets/toasts
 import ../../src/next_step { NextStep }
 import ../../src/office { Office }
 import ../../src/steps
+import ./form_dialog { Buttons }
 import ./plan_fields { PlanFields }
-import ./step_dialog { Buttons }
 import ./words
 
 pub view ReplanForm(next: NextStep, office: Office, too_late: Text?, on.close) {

@@ -2,12 +2,12 @@
 // it stays open with what was typed if the other person's change takes that row away. If the shell
 // drew it, the page wouldn't keep that typing through Back and Forward.
 import form_state
-import widgets/dialog
 import ../../src/next_step { NextStep }
 import ../../src/office { Office }
 import ../../src/steps
 import ./closing_forms { CloseForm }
 import ./finish_form { FinishForm }
+import ./form_dialog { FormDialog }
 import ./replan_form { ReplanForm }
 
 pub table Purpose | title: Str {
@@ -34,16 +34,12 @@ pub view StepDialog(intent: Intent, office: Office, on.close) {
     await form_state.enter("closing", "note", note)
   }
 
-  <dialog.AlertDialog class="step-dialog" aria-label={@purpose.title} on.close={on.close()}>
-    <hgroup>
-      if @purpose is :close {
-        <p class="eyebrow">{@purpose.title}</p>
-        <h2>{@next.label}</h2>
-      } else {
-        <p class="eyebrow">"{@purpose.title} · {@next.label}"</p>
-        <h2>{@next.step.plan.task}</h2>
-      }
-    </hgroup>
+  <FormDialog
+    name={@purpose.title}
+    eyebrow={if @purpose is :close { @purpose.title } else { "{@purpose.title} · {@next.label}" }}
+    heading={if @purpose is :close { @next.label } else { @next.step.plan.task }}
+    on.close={on.close()}
+  >
     match @purpose {
       :finish => <FinishForm
         next={@next}
@@ -61,16 +57,5 @@ pub view StepDialog(intent: Intent, office: Office, on.close) {
       />
       :close => <CloseForm next={@next} too_late={@too_late} on.close={on.close()}/>
     }
-  </dialog.AlertDialog>
-}
-
-// The end of each of those forms. `too_late` says what became of the step, if it has gone.
-pub view Buttons(label: Str, too_late: Text?, on.close) {
-  if too_late is some(why) {
-    <p class="alert danger too-late" role="alert">"{why} This form can no longer be sent."</p>
-  }
-  <footer>
-    <button type="button" on.click={on.close()}>"Cancel"</button>
-    <button class="primary" disabled={too_late is not none}>{label}</button>
-  </footer>
+  </FormDialog>
 }

@@ -1,8 +1,7 @@
 // Asks before a matter's latest change is undone, and says what will come back.
 import time { Date }
-import widgets/dialog
 import ../../src/undo { Undo }
-import ./step_dialog { Buttons }
+import ./form_dialog { Buttons, FormDialog }
 import ./words
 
 // The matter may change while the question is open, and the answer is about what it said.
@@ -15,8 +14,7 @@ pub view UndoDialog(
   today: Date,
   on.close,
 ) {
-  <dialog.AlertDialog class="step-dialog" aria-label="Undo this change" on.close={on.close()}>
-    <h2>"Undo this change?"</h2>
+  <FormDialog name="Undo this change" heading="Undo this change?" on.close={on.close()}>
     <form
       key={(matter_id, undoing.revision)}
       on.submit={
@@ -29,9 +27,9 @@ pub view UndoDialog(
         <label>"Reason" <textarea name="reason" required autofocus></textarea></label>
         <p class="hint">"A reason is needed, since this moves it later or shortens its warning."</p>
       }
-      <Buttons label="Undo the change" too_late={none} on.close={on.close()}/>
+      <Buttons label="Undo the change" on.close={on.close()}/>
     </form>
-  </dialog.AlertDialog>
+  </FormDialog>
 }
 
 fn coming_back(undo: Undo, names: Map<Text, Text>, today: Date) -> Text {
