@@ -1,3 +1,4 @@
+// Postponing, reassigning or rewording a step. seen.stet says why this form holds its step.
 import calls
 import editing { Draft }
 import widgets/toasts
@@ -6,26 +7,27 @@ import ../../src/office { Office }
 import ../../src/steps
 import ./form_dialog { Buttons }
 import ./plan_fields { PlanFields }
+import ./seen
 import ./words
 
 pub view ReplanForm(next: NextStep, office: Office, too_late: Text?, on.close) {
-  var seen = next.step
-  var draft = Draft.of(@seen.plan)
-  live is_edited = @draft.value() != @seen.plan
+  var held = next.step
+  var draft = Draft.of(@held.plan)
+  live is_edited = @draft.value() != @held.plan
 
   // Once they've begun, the form stays with the step as it was then. A draft that followed a change
   // just like theirs would count it as saved, and lose it if that change were undone.
   task follow_step {
     restart on next.step
 
-    if not @is_edited { @seen = next.step }
+    if not @is_edited { @held = next.step }
   }
 
   // After a press that fails, the next is for the step as it is now. If the server can't be asked,
   // that press is checked against the old one again.
   fn renew_step() {
-    latest = await Server.steps.latest(next.matter_id, next.step.number) catch _ { return }
-    if latest is :current(current) { @seen = current.step }
+    latest = await seen.ask_again(next) catch _ { return }
+    if latest is some(current) { @held = current.step }
   }
 
   <form
@@ -34,8 +36,8 @@ pub view ReplanForm(next: NextStep, office: Office, too_late: Text?, on.close) {
     on.submit={
       is_change = copy @is_edited
 
-      // allow(unchecked-edit): `seen` is left behind by a change, so the server refuses the press.
-      await Server.steps.replan(next.matter_id, calls.Seen.of(@seen), form) catch refusal {
+      // allow(unchecked-edit): `held` is left behind by a change, so the server refuses the press.
+      await Server.steps.replan(next.matter_id, calls.Seen.of(@held), form) catch refusal {
         await renew_step()
         fail refusal
       }
