@@ -5,6 +5,12 @@ import time { Date, days_between }
 // The longest acceptable stretch of silence, in days.
 pub type Limit = Int where 1 <= it <= 365, "Enter a number of days from 1 to 365."
 
+// A change of time zone can put today before `since`.
+pub fn days_silent(since: Date, today: Date) -> Int { max(0, days_between(since, today)) }
+
+// The last day on which a step keeps the matter within its limit. It's none beyond the year 9999.
+pub fn last_day_within(limit: Limit, since: Date) -> Date? { since.plus_days(limit) }
+
 // An open matter's silence, as it stands on `today`. `due` is the date of its next step.
 pub data Silence { since: Date, limit: Limit, due: Date, today: Date }
 
@@ -13,8 +19,7 @@ pub type Standing =
   | planned_too_late  // It's within its limit now, but won't be when its next step is due.
   | over_limit
 
-// A change of time zone can put today before `since`.
-pub fn Silence.days_so_far(self) -> Int { max(0, days_between(@since, @today)) }
+pub fn Silence.days_so_far(self) -> Int { days_silent(@since, @today) }
 
 // How long it will have lasted by the next step. One that's overdue can't be done before today.
 pub fn Silence.days_by_next_step(self) -> Int { max(@days_so_far(), days_between(@since, @due)) }
@@ -37,8 +42,7 @@ pub fn Silence.is_too_long(self) -> Bool {
   @standing() is not :on_track
 }
 
-// The last day on which a step keeps the matter within its limit. It's none beyond the year 9999.
-pub fn Silence.last_safe_day(self) -> Date? { @since.plus_days(@limit) }
+pub fn Silence.last_safe_day(self) -> Date? { last_day_within(@limit, @since) }
 
 // A warning can't be cleared by putting the step off, or by waiting for its date to pass.
 pub proof fn delay_never_clears_a_warning(silence: Silence, due: Date, today: Date) {

@@ -1,7 +1,7 @@
 // Correcting the day that a matter was last worked on.
 import editing { Draft }
 import time { Date }
-import ../../share/silence { Silence }
+import ../../share/silence { days_silent }
 import ../../src/matters { MatterFile }
 import ./form_dialog { Buttons, FormDialog }
 import ./layout { Field }
@@ -29,8 +29,7 @@ pub view BackdateDialog(file: MatterFile, today: Date, on.close) {
       <Field label="Last worked on" type="date" value={edit @draft} required autofocus/>
       <div role="status">
         if file.may_backdate and @draft.value() is some(day) and day < file.silent_since {
-          so_far =
-            Silence { since: day, limit: file.details.limit, due: today, today }.days_so_far()
+          so_far = days_silent(day, today)
           <p class="alert forecast">
             "That makes {words.days(so_far)} of silence so far. The limit is {file.details.limit}."
           </p>

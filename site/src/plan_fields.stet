@@ -1,7 +1,7 @@
 // The fields for a next step, which every form that plans one shares.
 import editing { Draft }
 import time { Date }
-import ../../share/silence { Limit, Silence }
+import ../../share/silence { Limit, Silence, last_day_within }
 import ../../src/deadline { Deadline }
 import ../../src/matter { Plan, Task }
 import ../../src/office { Office }
@@ -66,7 +66,7 @@ fn usual_dates(today: Date, since: Date?, limit: Limit?) -> List<(Text, Date)> {
   }
 
   if (since, limit) is (some(start), some(days)) {
-    last = Silence { since: start, limit: days, due: today, today }.last_safe_day()
+    last = last_day_within(days, start)
     if last is some(day) and day >= today { dates.push(("Last day within the limit", day)) }
   }
 
