@@ -1,14 +1,15 @@
-import calls { Edit, ExportCall, Seen }
+import calls { Edit, ExportCall }
 import server/access_test { Customer }
 import server/scenarios { TestClient, anonymous }
 import server/two_worlds
 import ./account { signed_in }
 import ./deadlines
 import ./fixtures { details, march, plan, terms }
+import ./invitations
 import ./main { play }
 import ./matters { Opening }
 import ./office
-import ./people { id_of, invite_as, invited }
+import ./people { id_of, invite_as, invited, seen_tally }
 
 // This finds each export by itself, and fails if an assistant can use what's only for the lawyer,
 // or if someone who has left can use anything. The office's matters are meant to be shared.
@@ -34,12 +35,12 @@ test "only the lawyer can tell what someone's email address is" with scenarios {
   set_time_limit(5m)
   two_worlds.run(play, worlds => {
     (lena, (bo, _)) = (signed_in("lena"), invited("bo"))
-    seen = Seen.of(lena.send(Server.people.list()).withdrawals)
+    seen = seen_tally(lena)
     _ = worlds.secretly_either(
       owner: lena,
       outsiders: [bo, anonymous()],
-      () => lena.post_call(Server.people.invite(seen, 1, "Ann", "ann@example.com", :assistant)),
-      () => lena.post_call(Server.people.invite(seen, 1, "Ann", "amy@example.com", :assistant)),
+      () => lena.post_call(Server.invitations.send(seen, "Ann", "ann@example.com", :assistant)),
+      () => lena.post_call(Server.invitations.send(seen, "Ann", "amy@example.com", :assistant)),
     )
 
     try_time_zone([bo, anonymous()])
@@ -92,6 +93,7 @@ fn set_up_users(name: Str) -> Customer {
     staff_only: [
       "/_calls/closing/*",
       "/_calls/deadlines/strike_out",
+      "/_calls/invitations/*",
       "/_calls/people/*",
       "/_calls/office/* except /_calls/office/overview",
     ],

@@ -6,7 +6,7 @@ import server/scenarios { anonymous, checkpoint, wait }
 import ./account { mailed_code, signed_in }
 import ./fixtures { in_firm }
 import ./office
-import ./people { id_of, invite_as, invited }
+import ./people { id_of, invite_as, invited, seen_tally }
 import ./roles { Role }
 import ./reset
 
@@ -32,7 +32,7 @@ const role_changed = "That person's role has been changed since you saw the list
 test "a late invitation doesn't undo a withdrawal, and a new one goes through" {
   in_firm(firm => {
     phone = firm.lena.open_tab("/office", browser: "phone")
-    phone.set_network(:late_request(20s), only: "/_calls/people/invite")
+    phone.set_network(:late_request(20s), only: "/_calls/invitations/send")
     invite(phone, "Dee")
     desk = firm.lena.open_tab("/office")
     invite(desk, "Dee")
@@ -54,8 +54,8 @@ test "a late invitation doesn't undo a newer one to its address, and others go t
   in_firm(firm => {
     phone = firm.lena.open_tab("/office", browser: "phone")
     tablet = firm.lena.open_tab("/office", browser: "tablet")
-    phone.set_network(:late_request(20s), only: "/_calls/people/invite")
-    tablet.set_network(:late_request(20s), only: "/_calls/people/invite")
+    phone.set_network(:late_request(20s), only: "/_calls/invitations/send")
+    tablet.set_network(:late_request(20s), only: "/_calls/invitations/send")
     phone.type("Their role", "lawyer")
     invite(phone, "Dee")
     invite(tablet, "Eve")
@@ -80,8 +80,8 @@ test "a late invitation doesn't undo a change of role, and others go through" {
     invite_as(firm.lena, "Dee", "dee@example.com", role: :lawyer)
     phone = firm.lena.open_tab("/office", browser: "phone")
     tablet = firm.lena.open_tab("/office", browser: "tablet")
-    phone.set_network(:late_request(20s), only: "/_calls/people/invite")
-    tablet.set_network(:late_request(20s), only: "/_calls/people/invite")
+    phone.set_network(:late_request(20s), only: "/_calls/invitations/send")
+    tablet.set_network(:late_request(20s), only: "/_calls/invitations/send")
     phone.type("Their role", "lawyer")
     invite(phone, "Dee")
     invite(tablet, "Eve")
@@ -105,26 +105,21 @@ test "a late invitation doesn't undo a change of role, and others go through" {
 test "a role that was changed and changed back still refuses an invitation from before that" {
   in_firm(firm => {
     invite_as(firm.lena, "Dee", "dee@example.com")
-    (shown, dee) = (firm.lena.send(Server.people.list()), id_of(firm.lena, "dee"))
+    (seen, dee) = (seen_tally(firm.lena), id_of(firm.lena, "dee"))
     firm.lena.send(Server.people.set_role(dee, Seen.of(0), :lawyer))
     firm.lena.send(Server.people.set_role(dee, Seen.of(1), :assistant))
-    (seen, last_seen) = (Seen.of(shown.withdrawals), shown.last_change)
-    expect firm.lena.send(
-      Server.people.invite(seen, last_seen, "Dee", "dee@example.com", :lawyer)
-    ) fails e and e.message == role_changed
+    expect firm.lena.send(Server.invitations.send(seen, "Dee", "dee@example.com", :lawyer)) fails e
+      and e.message == role_changed
   })
 }
 
-const anns_invitation = 1
-
 test "a late invitation is refused however its address is spelled, and the newer link still works" {
   in_firm(firm => {
-    (seen, since) = (Seen.of(firm.lena.send(Server.people.list()).withdrawals), checkpoint())
+    (seen, since) = (seen_tally(firm.lena), checkpoint())
     invite_as(firm.lena, "Dee", "dee@example.com")
     code = mailed_code("dee", since)
-    expect firm.lena.send(
-      Server.people.invite(seen, anns_invitation, "Di", "DEE@Example.com", :lawyer)
-    ) fails e and e.message == overtaken
+    expect firm.lena.send(Server.invitations.send(seen, "Di", "DEE@Example.com", :lawyer)) fails e
+      and e.message == overtaken
     anonymous().send(Server.reset.set_password(code, "a-password"))
     expect signed_in("dee").send(Server.account.me()).role == :assistant
   })
@@ -132,11 +127,10 @@ test "a late invitation is refused however its address is spelled, and the newer
 
 test "of two invitations to one address at once, one is sent, and gives the role" {
   in_firm(firm => {
-    seen = Seen.of(firm.lena.send(Server.people.list()).withdrawals)
+    seen = seen_tally(firm.lena)
     simulate(only: [], () => {
       were_sent = tasks.map_index(2, i => {
-        inviting =
-          Server.people.invite(seen, anns_invitation, "Dee", "dee@example.com", Role.all[i])
+        inviting = Server.invitations.send(seen, "Dee", "dee@example.com", Role.all[i])
         firm.lena.post_call(inviting).status() == 200
       })
 
@@ -152,9 +146,8 @@ test "a lawyer who has left or signed out can't invite anyone, and nor can a str
     ((leaver, leaver_id), (signed_out, _)) = (invited("Bo", :lawyer), invited("Cy", :lawyer))
     firm.lena.send(Server.people.disable(leaver_id))
     expect signed_out.post("/_calls/sign_out", "").status() == 204
-    shown = firm.lena.send(Server.people.list())
-    (seen, last_seen) = (Seen.of(shown.withdrawals), shown.last_change)
-    inviting = Server.people.invite(seen, last_seen, "Dee", "dee@example.com", :assistant)
+    seen = seen_tally(firm.lena)
+    inviting = Server.invitations.send(seen, "Dee", "dee@example.com", :assistant)
     senders = [leaver, signed_out, anonymous(), copy firm.ann, copy firm.lena]
     expect senders.map(it => it.post_call(inviting).status()) == [401, 401, 401, 403, 200]
   })

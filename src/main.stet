@@ -13,8 +13,8 @@ import server/http
 import server/private_rows
 import server/saved_state
 import ./access
-import ./life  // for its proofs
-import ./people
+import ./first_lawyer
+import ./life      // for its proofs
 import ./privacy   // for its proof
 import ./requests  // for its proofs
 import ./routes
@@ -36,7 +36,7 @@ fn main() {
   with saved_state.Store = database.open(state.store_options) {
     // After a deploy, a returning visitor then downloads only what has changed in the scripts.
     earlier_pages.remember(edit page, database.upload_folder().path)
-    people.add_first_lawyer()
+    first_lawyer.add()
 
     // Up to four cores serve requests. They share what's provided above, and each has its own
     // copy of anything that's created inside this call (stet doc SERVICE.cores).

@@ -5,7 +5,7 @@ import tzdata
 import server/backend { Now, Staff, User }
 import ../share/attempt { Attempt }
 import ./access
-import ./people { starting_name }
+import ./first_lawyer { starting_name }
 import ./state { database, State }
 
 pub data Colleague { key id: Text, name: Text }

@@ -2,7 +2,7 @@ import calls { Edit, Seen }
 import tasks
 import test_tabs { BrowserTab }
 import server/scenarios { TestClient, anonymous, checkpoint, kill, move_clock, start, wait }
-import ./account { mailed_code, signed_in }
+import ./account { UserName, mailed_code, signed_in }
 import ./fixtures { in_firm, march }
 import ./matter
 import ./main { play }
@@ -14,10 +14,13 @@ import ./office
 import ./steps
 import ./matter { Plan }
 
+pub fn seen_tally(lawyer: TestClient) -> Seen<Tally> {
+  Seen.of(lawyer.send(Server.people.list()).tally)
+}
+
 // Sends an invitation from a screen that's up to date.
 pub fn invite_as(lawyer: TestClient, name: UserName, email: Str, role: Role = :assistant) {
-  People { withdrawals, last_change: last_seen, .. } = lawyer.send(Server.people.list())
-  lawyer.send(Server.people.invite(Seen.of(withdrawals), last_seen, name, email, role))
+  lawyer.send(Server.invitations.send(seen_tally(lawyer), name, email, role))
 }
 
 // Returns someone whom the lawyer has invited, and their account's id.
@@ -63,7 +66,7 @@ test "the assistant can't invite anyone, give a role or end someone's access"
     ((ann, ann_id), (_, bo_id)) = (invited("ann"), invited("bo"))
     expect not ann.open_tab("/").is_visible("Office")
     inviting =
-      Server.people.invite(Seen.of(Withdrawals { count: 0 }), 2, "cy", "cy@example.com", :assistant)
+      Server.invitations.send(seen_tally(signed_in("lena")), "cy", "cy@example.com", :assistant)
     expect ann.send(inviting) fails e and e.kind is :forbidden
     expect ann.send(Server.people.set_role(ann_id, Seen.of(0), :lawyer)) fails e
       and e.kind is :forbidden

@@ -8,6 +8,7 @@ import ./closing
 import ./deadlines
 import ./docket
 import ./history
+import ./invitations
 import ./matters
 import ./office
 import ./people
@@ -31,6 +32,7 @@ pub fn add(edit router: backend.Router) {
   deadlines.add_routes(edit router)
   docket.add_routes(edit router)
   history.add_routes(edit router)
+  invitations.add_routes(edit router)
   matters.add_routes(edit router)
   office.add_routes(edit router)
   people.add_routes(edit router)

@@ -4,8 +4,9 @@ import avatar { Avatar }
 import calls
 import widgets/dialog
 import widgets/toasts
+import ../../src/invitations { Tally }
 import ../../src/office
-import ../../src/people { Account, Withdrawals }
+import ../../src/people { Account }
 import ../../src/roles { Role }
 import ./attempts
 import ./layout { Field }
@@ -30,7 +31,7 @@ view OfficeScreen() at "/office" in Shell {
     </section>
     <section>
       <h2>"Invite someone"</h2>
-      <InvitationForm withdrawals={@people.withdrawals} last_change={@people.last_change}/>
+      <InvitationForm tally={@people.tally}/>
     </section>
   </div>
 }
@@ -119,11 +120,11 @@ view AccessButton(account: Account) {
   }
 }
 
-view InvitationForm(withdrawals: Withdrawals, last_change: Int) {
+view InvitationForm(tally: Tally) {
   <form
     on.submit={
-      // allow(unchecked-edit): a screen that shows the latest withdrawal is up to date.
-      await Server.people.invite(calls.Seen.of(withdrawals), last_change, form)
+      // allow(unchecked-edit): a screen that shows the latest list is up to date.
+      await Server.invitations.send(calls.Seen.of(tally), form)
       form.reset()
       toasts.show("The invitation is on its way.", kind: :success)
     }
