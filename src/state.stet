@@ -3,13 +3,13 @@
 import time { Date }
 import tzdata
 import server/members
-import server/private_rows { Private, Reader }
+import server/private_rows { Private }
 import server/saved_state
 import server/store
 import ../share/look_alikes
 import ./matter { Entry, Matter }
 import ./roles { Role }
-import ./rules { Change }
+import ./save_rules { Save }
 
 // A form shows the message that follows each `where`.
 pub type UserName = Text
@@ -117,153 +117,27 @@ pub State is saved_state.Stored {
   staff_role = Role.lawyer.rank()  // The lowest rank for an export that takes `Staff`.
 
   // This runs after every change, whichever mutation made it. If a rule is broken, nothing is
-  // saved.
+  // saved, and the log names the first.
   fn rules(before: State, after: State, edit tx: saved_state.Tx) {
-    State { people, matters, history, time_zone } = after
-    reader = private_rows.read_as(row_owner)
-    is_lawyer = tx.role >= Role.lawyer.rank()
+    // A new table won't compile until it's listed here, as a reminder to give it rules.
+    State { people: _, matters, history: _, time_zone: _ } = after
 
-    only_renames_self = people.all_changes(before.people, (id, old_person, new_person) => {
-      id == tx.user_id and old_person?.is_active == new_person?.is_active
-    })
-
-    kept_people =
-      tx.keeps_rule("only the lawyer decides who works here", is_lawyer or only_renames_self)
-    proved require kept_people
-
-    kept_time_zone = tx.keeps_rule(
-      "only the lawyer sets the time zone",
-      is_lawyer or time_zone == before.time_zone,
-    )
-    proved require kept_time_zone
-
+    // The other rules on matters rely on this one. It stays here because their proofs only reach
+    // the mutations through a function that has a `proved require` of its own.
     none_deleted = matters.all_changes(before.matters, (_, _, stored) => stored?.owner == row_owner)
     kept_matters = tx.keeps_rule("a matter is never deleted", none_deleted)
     proved require kept_matters
 
-    history_is_fixed = history.all_old_rows(before.history, _ => false)
-    kept_history = tx.keeps_rule("the history is never rewritten", history_is_fixed)
-    proved require kept_history
-
-    history_is_real = history.all_changes(before.history, ((id, revision), _, _) => {
-      after.revision_of(reader, id) == revision and before.revision_of(reader, id) != revision
-    })
-
-    kept_entries = tx.keeps_rule("the history has only changes that were made", history_is_real)
-    proved require kept_entries
-
-    are_recorded = all_changes(before, after, reader, it => it.is_recorded(tx.user_id, tx.now))
-    kept_records =
-      tx.keeps_rule("each change is in the history, under its maker's name", are_recorded)
-    proved require kept_records
-
-    stay_open = all_changes(before, after, reader, it => not it.closes_or_reopens())
-    kept_closing =
-      tx.keeps_rule("only the lawyer closes or reopens a matter", is_lawyer or stay_open)
-    proved require kept_closing
-
-    limits_stay = all_changes(before, after, reader, it => it.keeps_limit())
-    kept_limits = tx.keeps_rule("only the lawyer changes a limit", is_lawyer or limits_stay)
-    proved require kept_limits
-
-    silence_goes_on = all_changes(before, after, reader, it => it.keeps_silence())
-    kept_silence = tx.keeps_rule("only finishing a step resets the silence", silence_goes_on)
-    proved require kept_silence
-
-    lengthen_silence = all_changes(before, after, reader, it => it.backdates_properly())
-    kept_backdating = tx.keeps_rule(
-      "the day last worked on only moves earlier, while no finish stands",
-      lengthen_silence,
-    )
-    proved require kept_backdating
-
-    have_next_steps = all_changes(before, after, reader, it => it.finishes_properly())
-    kept_steps =
-      tx.keeps_rule("a step is finished once, and another takes its place", have_next_steps)
-    proved require kept_steps
-
-    undo_finishes =
-      all_changes(before, after, reader, it => it.takes_back_properly(id => after.works_here(id)))
-    kept_take_backs =
-      tx.keeps_rule("taking back undoes the finish that named the step", undo_finishes)
-    proved require kept_take_backs
-
-    undo_latest = all_changes(before, after, reader, it => not it.takes_back_earlier_change())
-    kept_reach =
-      tx.keeps_rule("only the lawyer takes back an earlier change", is_lawyer or undo_latest)
-    proved require kept_reach
-
-    no_future_work =
-      all_changes(before, after, reader, it => it.has_no_future_work(before.date_at(tx.now)))
-    kept_dates = tx.keeps_rule("no work is dated in the future", no_future_work)
-    proved require kept_dates
-
-    are_described = all_changes(before, after, reader, it => it.is_as_described())
-    kept_events = tx.keeps_rule("the history says what really changed", are_described)
-    proved require kept_events
-
-    are_numbered = all_changes(before, after, reader, it => it.numbers_step_properly())
-    kept_numbers = tx.keeps_rule("a step keeps its number, and no other step gets it", are_numbered)
-    proved require kept_numbers
-
-    are_named = all_changes(before, after, reader, it => it.names_next_step())
-    kept_names = tx.keeps_rule("every new step is named", are_named)
-    proved require kept_names
-
-    deadlines_stay = all_changes(before, after, reader, it => it.keeps_deadlines())
-    kept_deadlines = tx.keeps_rule("a deadline only changes as the history says", deadlines_stay)
-    proved require kept_deadlines
-
-    are_real = all_changes(before, after, reader, it => it.names_real_deadlines())
-    kept_real = tx.keeps_rule("the history names only deadlines that were pending", are_real)
-    proved require kept_real
-
-    none_eased = all_changes(before, after, reader, it => not it.eases_a_deadline())
-    kept_easing = tx.keeps_rule("only the lawyer eases a deadline", is_lawyer or none_eased)
-    proved require kept_easing
-
-    are_explained = all_changes(before, after, reader, it => it.explains_any_easing())
-    kept_reasons = tx.keeps_rule("a deadline is only eased with a reason", are_explained)
-    proved require kept_reasons
-
-    undo_last = all_changes(before, after, reader, it => it.undoes_properly())
-    kept_undos = tx.keeps_rule("an undo reverses the change just before it", undo_last)
-    proved require kept_undos
-
-    are_counted = all_changes(before, after, reader, it => it.counts_postponements())
-    kept_counts = tx.keeps_rule("a postponement counts once, until it's undone", are_counted)
-    proved require kept_counts
-
-    are_marked = all_changes(before, after, reader, it => it.marks_changed_step())
-    kept_marks = tx.keeps_rule("a step that changes takes its matter's new revision", are_marked)
-    proved require kept_marks
-
-    labels_differ = matters.all_new_values(
-      before.matters,
-      stored => stored.read(reader)?.details.label,
-      label => label is not some(text)
-        or look_alikes.keys_of(text).all(key => matters.count_by(it => it.label, key) == 1),
-    )
-
-    tx.guard_rule("no matter is given a label that looks like another's", labels_differ)
-
-    // A proof can't follow the library's accounts, so these three are only checked.
-    names_differ = people.all_changes(before.people, (id, old_person, new_person) => {
-      person = new_person else return true
-      is_added_at_start = old_person is none and id == tx.user_id
-      is_added_at_start or look_alikes.keys_of(person.name).all(key => {
-        (old_person is some(was) and look_alikes.keys_of(was.name).has(key))
-          or tx.members.list().items.count(it => look_alikes.keys_of(after.name_of(it.id)).has(key))
-            <= 1
-      })
-    })
-
-    tx.guard_rule("nobody takes a name that looks like a colleague's", names_differ)
-    tx.guard_rule("only the lawyer gives roles", is_lawyer or tx.members.new_roles().is_empty())
-    tx.guard_rule(
-      "those who work here are those who have an account",
-      after.agrees_with(tx.members),
-    )
+    reader = private_rows.read_as(row_owner)
+    save = Save { before, after, reader }
+    save.check_history(edit tx)
+    save.check_powers(edit tx)
+    save.check_silence(edit tx)
+    save.check_reversals(edit tx)
+    save.check_steps(edit tx)
+    save.check_deadlines(edit tx)
+    save.check_look_alikes(edit tx)
+    save.check_accounts(edit tx)
   }
 
   // These run after every change too, and a new release also tests them on the rows that it finds.
@@ -315,40 +189,4 @@ pub spec fn State.saved_matter(self, id: Str) -> Matter? {
 pub spec fn State.saved_entry(self, id: Str, revision: Int) -> Entry? {
   stored = try @history.row((id, revision))
   stored.read(private_rows.read_as(row_owner))
-}
-
-// An account can change while `people` doesn't, so this reads all of both. An office has few
-// people. Someone who has been invited has an account, though no password yet.
-fn State.agrees_with(self, accounts: members.Members) -> Bool {
-  @people.all().keys().all(id => @works_here(id) == (accounts.get(id)?.disabled == false))
-    and accounts.list().items.all(account => @people.has(account.id))
-}
-
-// Tests each matter that has been added or changed.
-fn all_changes(before: State, after: State, reader: Reader, rule: fn(Change) -> Bool) -> Bool {
-  after.matters.all_changes(before.matters, (id, old_row, new_row) => {
-    changed = new_row?.read(reader) else return true
-    was = old_row?.read(reader)
-    origin = if was?.next_step() is some(step) {
-      before.history.get((id, step.number))
-    } else {
-      none
-    }
-
-    previous = before.history.get((id, was?.revision else 0))
-    entry = after.history.get((id, changed.revision))
-    rule(Change {
-      before: was,
-      after: changed,
-      origin: origin?.read(reader),
-      previous: previous?.read(reader),
-      entry: entry?.read(reader),
-      standing_finishes: before.standing_finishes(id),
-    })
-  })
-}
-
-fn State.revision_of(self, reader: Reader, id: Str) -> Int? {
-  stored = try @matters.get(id)
-  stored.read(reader)?.revision
 }

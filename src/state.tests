@@ -232,7 +232,7 @@ test "only the lawyer takes back a finish that isn't the latest change" {
 }
 
 test "taking back a finish brings back its step, with a new owner only if that one has left" {
-  rule = "taking back undoes the finish that named the step"
+  rule = "taking back reverses the finish that named the step"
   var db = office_after_finish()
   db.people.put(bo, Person { name: "Bo" })
   other = each(
