@@ -32,7 +32,7 @@ export mutation close(
 
 pub data Reopening { next: Plan }
 
-// Without `seen_revision`, a call that came late could undo a newer closing.
+// Without `seen_revision`, a call that came late could reverse a newer closing.
 export mutation reopen(
   user: User,
   edit db: State,

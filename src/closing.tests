@@ -65,7 +65,7 @@ test "if a matter is closed just as its step is finished, only one of those happ
   })
 }
 
-test "reopening takes a step that's still to come, and can't undo a newer closing" {
+test "reopening takes a step that's still to come, and can't reverse a newer closing" {
   in_firm(firm => {
     id = firm.open("Okafor")
     firm.close(id)

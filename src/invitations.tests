@@ -29,7 +29,7 @@ const too_late = "An invitation has been withdrawn since you saw the list of peo
 const overtaken = "That address has been invited since you saw the list of people, so this invitation wasn't sent. Look at the list, and send it again if you still want to."
 const role_changed = "That person's role has been changed since you saw the list of people, so this invitation wasn't sent. Look at the list, and send it again if you still want to."
 
-test "a late invitation doesn't undo a withdrawal, and a new one goes through" {
+test "a late invitation doesn't reverse a withdrawal, and a new one goes through" {
   in_firm(firm => {
     phone = firm.lena.open_tab("/office", browser: "phone")
     phone.set_network(:late_request(20s), only: "/_calls/invitations/send")
@@ -50,7 +50,7 @@ test "a late invitation doesn't undo a withdrawal, and a new one goes through" {
   })
 }
 
-test "a late invitation doesn't undo a newer one to its address, and others go through" {
+test "a late invitation doesn't reverse a newer one to its address, and others go through" {
   in_firm(firm => {
     phone = firm.lena.open_tab("/office", browser: "phone")
     tablet = firm.lena.open_tab("/office", browser: "tablet")
@@ -75,7 +75,7 @@ test "a late invitation doesn't undo a newer one to its address, and others go t
   })
 }
 
-test "a late invitation doesn't undo a change of role, and others go through" {
+test "a late invitation doesn't reverse a change of role, and others go through" {
   in_firm(firm => {
     invite_as(firm.lena, "Dee", "dee@example.com", role: :lawyer)
     phone = firm.lena.open_tab("/office", browser: "phone")

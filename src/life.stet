@@ -53,7 +53,7 @@ fn origin_of(changes: [Change], saved: Matter) -> Entry? {
 
 spec fn event_at(changes: [Change], at: Int) -> Event? { (try changes.get(at)).entry?.event }
 
-// Where the last finish that still stands is, or -1. Each taking back strikes out the last one.
+// Where the last finish that still stands is, or -1. Each take-back reverses the last one.
 spec fn last_finish(changes: [Change], at: Int) -> Int {
   decreases max(at + 1, 0)
   claim -1 <= result <= max(at, -1)
@@ -136,7 +136,7 @@ proof fn standing_finish_fixes_stated_day(changes: [Change], at: Int) {
   if at >= 1 {
     standing_finish_fixes_stated_day(changes, at - 1)
     if event_at(changes, at) is some(:taken_back(_)) {
-      taking_back_undoes_last_finish(changes, at)
+      taking_back_reverses_last_finish(changes, at)
       standing_finish_fixes_stated_day(changes, last_finish(changes, at - 1) - 1)
     }
   }
@@ -162,7 +162,7 @@ proof fn step_is_from_last_finish(changes: [Change], at: Int) {
   }
 }
 
-proof fn taking_back_undoes_last_finish(changes: [Change], at: Int) {
+proof fn taking_back_reverses_last_finish(changes: [Change], at: Int) {
   require is_life(changes) and event_at(changes, at) is some(:taken_back(_))
 
   spec finish = last_finish(changes, at - 1)
@@ -196,7 +196,7 @@ pub proof fn a_number_never_comes_back(changes: [Change], ended: Int, number: In
   if event_at(changes, at) is some(:taken_back(_)) {
     finish = last_finish(changes, at - 1)
     step_is_from_last_finish(changes, finish - 1)
-    taking_back_undoes_last_finish(changes, at)
+    taking_back_reverses_last_finish(changes, at)
     prove not takes_back(changes, at, ended)
     if finish > ended {
       a_number_never_comes_back(changes, ended, number, finish - 1)
@@ -289,7 +289,9 @@ pub proof fn no_deadline_is_settled_silently(changes: [Change], at: Int, positio
   step_is_from_last_finish(changes, at)
   if at >= 1 and position < changes[at - 1].after.deadlines.size {
     no_deadline_is_settled_silently(changes, at - 1, position)
-    if event_at(changes, at) is some(:taken_back(_)) { taking_back_undoes_last_finish(changes, at) }
+    if event_at(changes, at) is some(:taken_back(_)) {
+      taking_back_reverses_last_finish(changes, at)
+    }
   }
 }
 

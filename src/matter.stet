@@ -133,18 +133,19 @@ pub fn Matter.finish(
   :finished(finish)
 }
 
-// Undoes a finish that was entered by mistake, so that it no longer hides the matter's silence.
+// Reverses a finish that was entered by mistake, so that it no longer hides the matter's silence.
 pub fn Matter.take_back(edit self, step: Step, was_silent_since: Date) -> Event {
   require @status is :open(_) and step.number <= @revision
   claim @next_step() == Step { ..step, revision: @revision } and @silent_since == was_silent_since
 
-  finish = copy @next_step()?.number  // A step's number is the revision that named it.
+  // A step's number is the revision that named it.
+  finish_revision = copy @next_step()?.number
   @revision += 1
   returned = Step { ..step, revision: @revision }
   @status = :open(returned)
   @silent_since = was_silent_since
   @deadlines = @deadlines.map(it => {
-    was_met_by_it = it.outcome is :met(_) and it.revision == finish
+    was_met_by_it = it.outcome is :met(_) and it.revision == finish_revision
     if was_met_by_it { Deadline { ..it, revision: @revision, outcome: :pending } } else { copy it }
   })
 

@@ -8,7 +8,7 @@ import ./steps { Report }
 
 with scenarios
 
-test "a finish meets the deadlines that are ticked, and taking it back undoes just that"
+test "a finish meets the deadlines that are ticked, and taking it back reverses just that"
     with test_tabs {
   in_firm(firm => {
     move_clock(48h)

@@ -121,7 +121,7 @@ test "a step that's given to someone just as they leave ends up the lawyer's" wi
   })
 }
 
-test "a late request to restore someone's access doesn't undo a newer ending of it"
+test "a late request to restore someone's access doesn't reverse a newer ending of it"
     with scenarios, test_tabs {
   in_firm(firm => {
     firm.lena.send(Server.people.disable(firm.ann_id))

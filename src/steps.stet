@@ -52,7 +52,7 @@ fn check_done_on(done_on: Date, silent_since: Date, today: Date) {
   }
 }
 
-// Undoes the finish that named the next step, and drops that step. `revision` is the matter's as
+// Reverses the finish that named the next step, and drops that step. `revision` is the matter's as
 // the person saw it, so they can't drop a step, or a change to one, unread.
 export mutation take_back(user: User, edit db: State, edit tx: Tx, id: Text, revision: Int) {
   viewer = access.viewer(db, user)
