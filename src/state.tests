@@ -208,17 +208,19 @@ test "taking back a finish puts the silence back as it was, and no earlier or la
     == "only finishing a step resets the silence"
 }
 
+type Sequel = closed_and_reopened | finished_again | taken_back
+
 test "only the finish that named the next step is taken back, even by the lawyer" {
   rule = "only finishing a step resets the silence"
   expect broken_by_taking_back(office_with_one_matter(), first_step(), role: :lawyer) == rule
   var db = office_after_finish()
-  match each(1, 2, 3) {
-    1 => {
+  match each(Sequel.all) {
+    :closed_and_reopened => {
       change(edit db, it => it.close(march(10), ""))
       change(edit db, it => it.reopen(plan("Write", ann, march(13))))
     }
-    2 => change(edit db, it => it.finish(march(10), "", plan("File", ann, march(13))))
-    else => change(edit db, it => it.take_back(first_step(), march(1)))
+    :finished_again => change(edit db, it => it.finish(march(10), "", plan("File", ann, march(13))))
+    :taken_back => change(edit db, it => it.take_back(first_step(), march(1)))
   }
 
   expect broken_by_taking_back(db, first_step(), role: :lawyer) == rule
@@ -278,16 +280,44 @@ test "no work is dated in the future" {
   })) == "no work is dated in the future"
 }
 
-type Kind = opened | finished | taken_back | replanned | closed | reopened | edited | backdated
+// There's one for each kind of event.
+type Kind =
+  | opened
+  | finished
+  | taken_back
+  | replanned
+  | step_put_back
+  | closed
+  | reopened
+  | edited
+  | backdated
+  | deadline_added
+  | deadline_changed
+  | deadline_put_back
+  | struck_out
+
+fn office_ready_for(kind: Kind) -> State {
+  var db = office_after_finish()
+  match kind {
+    :opened => db = State { people: db.people }
+    :backdated => db = office_with_one_matter()
+    :step_put_back => db = office_after_postponing()
+    :reopened => change(edit db, it => it.close(march(10), ""))
+    :deadline_changed | :struck_out => db = office_with_deadlines()
+    :deadline_put_back => {
+      db = office_with_deadlines()
+      change(edit db, it => it.change_deadline(hearing, terms("Trial", 40), "Adjourned"))
+    }
+    :finished | :taken_back | :replanned | :closed | :edited | :deadline_added => {}
+  }
+
+  db
+}
 
 // Makes a proper change of that kind, lets `spoil` alter what's saved, and returns the broken rule.
 fn broken_by_spoiling(kind: Kind, spoil: fn(edit Matter, edit Event)) -> Text {
-  var before = office_after_finish()
-  if kind is :reopened { change(edit before, it => it.close(march(10), "")) }
-  if kind is :backdated { before = office_with_one_matter() }
-  if kind is :opened { before = State { people: before.people } }
   next = plan("File", ann, march(20))
-  broken_in(before, role: :lawyer, db => {
+  broken_in(office_ready_for(kind), role: :lawyer, db => {
     var changed = if kind is :opened {
       Matter(details("Okafor"), march(1), next)
     } else {
@@ -299,10 +329,15 @@ fn broken_by_spoiling(kind: Kind, spoil: fn(edit Matter, edit Event)) -> Text {
       :finished => changed.finish(march(10), "", next)
       :taken_back => changed.take_back(first_step(), march(1))
       :replanned => changed.replan(next)
+      :step_put_back => changed.put_step_back(first_step())
       :closed => changed.close(march(10), "")
       :reopened => changed.reopen(next)
       :edited => changed.set_details(details("Brandt"))
       :backdated => changed.backdate(march(0))
+      :deadline_added => changed.add_deadline(terms("Hearing", 30))
+      :deadline_changed => changed.change_deadline(hearing, terms("Trial", 40), "Adjourned")
+      :deadline_put_back => changed.put_deadline_back(hearing, terms("Hearing", 30), "")
+      :struck_out => changed.strike_out(hearing, "Settled")
     }
 
     spoil(edit changed, edit event)
@@ -325,7 +360,8 @@ test "every kind of proper change is allowed" {
 }
 
 test "a step or a label can't be swapped under an entry that doesn't say so" {
-  for kind in [Kind.opened, :replanned, :closed, :reopened, :edited, :backdated] {
+  // A finish and a take-back each have a rule of their own for the step.
+  for kind in Kind.all.filter(it => it is not :finished | :taken_back) {
     expect broken_by_spoiling(kind, (changed, _) => put_step(edit changed, due: march(99)))
       == described
   }
@@ -335,7 +371,15 @@ test "a step or a label can't be swapped under an entry that doesn't say so" {
       == described
   }
 
-  for kind in [Kind.opened, :replanned, :reopened, :edited, :backdated] {
+  for kind in [
+    Kind.opened,
+    :replanned,
+    :step_put_back,
+    :reopened,
+    :edited,
+    :backdated,
+    :struck_out,
+  ] {
     expect broken_by_spoiling(kind, (changed, _) => { changed.status = :closed(march(10)) })
       == described
   }
@@ -400,12 +444,16 @@ test "every new step is named" {
   }) == rule
 }
 
+// The numbers of the deadlines below.
+const hearing = 0
+const answer = 1
+
 // The hearing is pending, and the answer was met by the latest finish.
 fn office_with_deadlines() -> State {
   var db = office_with_one_matter()
   change(edit db, it => it.add_deadline(terms("Hearing", 30)))
   change(edit db, it => it.add_deadline(terms("Answer", 9)))
-  meet(edit db, 1)
+  meet(edit db, answer)
   db
 }
 
@@ -414,43 +462,47 @@ fn meet(edit db: State, number: Int) {
   change(edit db, it => it.finish(march(9), "", plan("File", ann, march(12)), meets: [ticked]))
 }
 
+type Slip = nothing | moved | met | left_met | removed | doubled
+
 test "a deadline only changes as the history says" {
   (rule, before) = ("a deadline only changes as the history says", office_with_deadlines())
-  expect broken_in(before, db => meet(edit db, 0)) == ""
-  expect broken_in(before, db => meet(edit db, 1)) == rule
-  slip = each(0..6)
+  expect broken_in(before, db => meet(edit db, hearing)) == ""
+  expect broken_in(before, db => meet(edit db, answer)) == rule
+  slip = each(Slip.all)
   expect broken_in(before, role: :lawyer, db => change(edit db, it => {
     event = it.take_back(first_step(), march(1))
     match slip {
-      1 => it.deadlines[0].terms.due = march(29)
-      2 => it.deadlines[0].outcome = :met(march(9))
-      3 => it.deadlines[1].outcome = :met(march(9))
-      4 => it.deadlines.clear()
-      5 => it.deadlines.push(copy it.deadlines[0])
-      else => {}
+      :nothing => {}
+      :moved => it.deadlines[hearing].terms.due = march(29)
+      :met => it.deadlines[hearing].outcome = :met(march(9))
+      :left_met => it.deadlines[answer].outcome = :met(march(9))
+      :removed => it.deadlines.clear()
+      :doubled => it.deadlines.push(copy it.deadlines[hearing])
     }
 
     event
-  })) == if slip == 0 { "" } else { rule }
+  })) == if slip is :nothing { "" } else { rule }
 }
 
 test "the history names only deadlines that were pending" {
   expect broken_in(office_with_deadlines(), role: :lawyer, db => change(edit db, it => {
-    _ = it.strike_out(0, "Settled")
-    :struck_out(0, terms("Lunch", 30), "Settled")
+    _ = it.strike_out(hearing, "Settled")
+    :struck_out(hearing, terms("Lunch", 30), "Settled")
   })) == "the history names only deadlines that were pending"
 }
 
-fn broken_by_easing(way: Int, role: Role, reason: Str) -> Text {
+type Easing = later | shorter_warning | struck_out
+
+fn broken_by_easing(way: Easing, role: Role, reason: Str) -> Text {
   broken_in(office_with_deadlines(), role: role, db => change(edit db, it => match way {
-    0 => it.change_deadline(0, terms("Hearing", 31), reason)
-    1 => it.change_deadline(0, terms("Hearing", 29, warning: 13), reason)
-    else => it.strike_out(0, reason)
+    :later => it.change_deadline(hearing, terms("Hearing", 31), reason)
+    :shorter_warning => it.change_deadline(hearing, terms("Hearing", 29, warning: 13), reason)
+    :struck_out => it.strike_out(hearing, reason)
   }))
 }
 
 test "only the lawyer eases a deadline, and only with a reason" {
-  way = each(0..3)
+  way = each(Easing.all)
   expect broken_by_easing(way, :assistant, "Adjourned") == "only the lawyer eases a deadline"
   expect broken_by_easing(way, :lawyer, " ") == "a deadline is only eased with a reason"
   expect broken_by_easing(way, :lawyer, "Adjourned") == ""
@@ -609,6 +661,8 @@ test "only the lawyer gives roles" {
   }
 }
 
+type AccountChange = added | disabled | enabled | removed
+
 test "an account can't be added, disabled, enabled or removed unless `people` follows it" {
   rule = "those who work here are those who have an account"
   var db = office_with_one_matter(), tx = tx_with_accounts(ann, :lawyer)
@@ -618,13 +672,13 @@ test "an account can't be added, disabled, enabled or removed unless `people` fo
   members.disable(edit tx, cy, permission, database)
   expect broken_with(db, db, copy tx) == ""
 
-  match each(1, 2, 3, 4) {
-    1 => {
+  match each(AccountChange.all) {
+    :added => {
       _ = members.add_account(edit tx, "stranger", members.no_password(), database)
     }
-    2 => members.disable(edit tx, bo, permission, database)
-    3 => members.enable(edit tx, cy, permission, database)
-    else => members.remove_account(edit tx, bo, permission, database)
+    :disabled => members.disable(edit tx, bo, permission, database)
+    :enabled => members.enable(edit tx, cy, permission, database)
+    :removed => members.remove_account(edit tx, bo, permission, database)
   }
 
   expect broken_with(db, db, tx) == rule
