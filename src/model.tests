@@ -102,10 +102,10 @@ data Todo { serial: Int, owner: Who, due: Int, postponements: Int = 0 }
 // `place` is where its finish comes among the matter's changes, counting from 0.
 data Finished { step: Todo, place: Int, met: List<Int> }
 
-data Hearing { due: Int, warning: Int, outcome: Outcome = :pending, changes: Int = 0 }
+data Deadline { due: Int, warning: Int, outcome: Outcome = :pending, changes: Int = 0 }
 
 // What a change to the step, or to one of the deadlines, replaced.
-type Replaced = step(Todo) | hearing(at: Int, was: Hearing)
+type Replaced = step(Todo) | deadline(at: Int, was: Deadline)
 
 data File {
   limit: Int,
@@ -114,13 +114,16 @@ data File {
   authors: List<Who>,             // one for each change
   finished: List<Finished> = [],  // those that stand, since it was last closed
   taken_back: List<Int> = [],     // their places
-  hearings: List<Hearing> = [],
+  deadlines: List<Deadline> = [],
   replaced: Replaced? = none,  // by its latest change
   undone: List<Int> = [],      // their places
   step_changes: Int = 0,       // even those that were put back
 }
 
 fn File.since(self) -> Int { @worked.last() else panic("it was opened") }
+
+// The place that its next change will have.
+fn File.next_place(self) -> Int { @authors.size }
 
 fn File.record(edit self, by: Who, step: Todo?, replaced: Replaced? = none) {
   if step != @step { @step_changes += 1 }
@@ -130,31 +133,31 @@ fn File.record(edit self, by: Who, step: Todo?, replaced: Replaced? = none) {
 }
 
 fn File.settle(edit self, at: Int, outcome: Outcome) {
-  @hearings[at].outcome = outcome
-  @hearings[at].changes += 1
+  @deadlines[at].outcome = outcome
+  @deadlines[at].changes += 1
 }
 
 fn File.pick(self, which: Int) -> Int? {
-  if @hearings.is_empty() { none } else { which % @hearings.size }
+  if @deadlines.is_empty() { none } else { which % @deadlines.size }
 }
 
 fn File.ticked(self, ticks: Ticks) -> List<Int> {
-  List.filled_by(@hearings.size, i => Int(i)).filter(at => match ticks {
+  List.filled_by(@deadlines.size, i => Int(i)).filter(at => match ticks {
     :nothing => false
     :one(which) => @pick(which) == at
-    :all_pending => @hearings[at].outcome is :pending
+    :all_pending => @deadlines[at].outcome is :pending
   })
 }
 
 fn File.has_step_as_seen(self, seen: File) -> Bool { @step_changes == seen.step_changes }
 
 fn File.is_pending_as_seen(self, seen: File, at: Int) -> Bool {
-  @hearings[at] == seen.hearings[at] and @hearings[at].outcome is :pending
+  @deadlines[at] == seen.deadlines[at] and @deadlines[at].outcome is :pending
 }
 
 fn File.would_ease(self) -> Bool {
-  @replaced is some(:hearing(at, was))
-    and (was.due > @hearings[at].due or was.warning < @hearings[at].warning)
+  @replaced is some(:deadline(at, was))
+    and (was.due > @deadlines[at].due or was.warning < @deadlines[at].warning)
 }
 
 // `hour` counts from the start of March 1 in UTC.
@@ -171,117 +174,166 @@ fn Model.works_here(self, who: Who) -> Bool { not @has_left[Int(who)] }
 fn Model.offers_undo(self, who: Who, file: File) -> Bool {
   match file.replaced {
     some(:step(was)) => @works_here(was.owner)
-    some(:hearing(_, _)) => who is :lena or not file.would_ease()
+    some(:deadline(_, _)) => who is :lena or not file.would_ease()
     none => false
   }
 }
 
-// Returns whether the request is accepted. `seen` is the file as its sender's screen had it.
-fn Model.apply(edit self, by: Who, label: Label, seen: File, request: Request) -> Bool {
-  if not @works_here(by) { return false }
-  (today, is_lawyer) = (@today(), by is :lena)
+// ## What the model makes of each request
+
+// `seen` is the file as their screen had it.
+data Sender { who: Who, seen: File }
+
+fn Sender.is_lawyer(self) -> Bool { @who is :lena }
+
+// Returns whether the request is accepted, as does each of the methods that it calls.
+fn Model.apply(edit self, by: Sender, label: Label, request: Request) -> Bool {
+  if not @works_here(by.who) { return false }
   var file = copy @files[Int(label)]
-  serial = file.authors.size
-  match request {
-    :add_deadline(due_in, warning) => {
-      if file.step is none { return false }
-      file.record(by, copy file.step)
-      file.hearings.push(Hearing { due: today + due_in, warning })
-    }
-    :change_deadline(which, due_in, warning, has_reason) => {
-      at = seen.pick(which) else return false
-      if not file.is_pending_as_seen(seen, at) { return false }
-      (was, due) = (seen.hearings[at], today + due_in)
-      if due == was.due and warning == was.warning { return true }
-      if (due > was.due or warning < was.warning) and not (is_lawyer and has_reason) {
-        return false
-      }
+  is_accepted = match request {
+    :finish(ago, owner, due_in, ticks) => @finish(edit file, by, ago, owner, due_in, ticks)
+    :take_back => @take_back(edit file, by)
+    :replan(owner, due_in) => @replan(edit file, by, owner, @today() + due_in)
+    :undo(has_reason) => @undo(edit file, by, has_reason)
+    :add_deadline(due_in, warning) => file.add_deadline(by, @today() + due_in, warning)
+    :change_deadline(which, due_in, warning, has_reason) =>
+      file.change_deadline(by, which, @today() + due_in, warning, has_reason)
+    :strike_out(which, has_reason) => file.strike_out(by, which, has_reason)
+    :set_limit(limit) => file.set_limit(by, limit)
+    :backdate(earlier_by) => file.backdate(by, earlier_by)
+    :close_or_reopen(_, _) if by.seen.step is not none => file.close(by)
+    :close_or_reopen(owner, due_in) => @reopen(edit file, by, owner, due_in)
+  }
 
-      file.record(by, copy file.step, replaced: :hearing(at, was))
-      file.hearings[at] = Hearing { due, warning, changes: was.changes + 1 }
-    }
-    :strike_out(which, has_reason) => {
-      at = seen.pick(which) else return false
-      if not (is_lawyer and has_reason and file.is_pending_as_seen(seen, at)) { return false }
-      file.record(by, copy file.step)
-      file.settle(at, :struck_out)
-    }
-    :finish(ago, owner, due_in, ticks) => {
-      met = seen.ticked(ticks)
-      if not met.all(at => file.is_pending_as_seen(seen, at)) { return false }
-      step = copy file.step else return false
-      if not file.has_step_as_seen(seen) { return false }
-      if ago < 0 or (ago > 0 and today - ago < file.since()) { return false }
-      if due_in < 0 or not @works_here(owner) { return false }
-      file.record(by, Todo { serial, owner, due: today + due_in })
-      file.worked.push(today - ago)
-      for at in met { file.settle(at, :met(march(today - ago))) }
+  if is_accepted { @files[Int(label)] = file }
+  is_accepted
+}
 
-      file.finished.push(Finished { step, place: serial, met })
-    }
-    :take_back => {
-      if file != seen { return false }
-      mistake = file.finished.pop() else return false
-      if not is_lawyer and mistake.place != serial - 1 { return false }
-      var step = copy mistake.step
-      if not @works_here(step.owner) { step.owner = by }
-      file.record(by, step)
-      _ = file.worked.pop()
-      file.taken_back.push(mistake.place)
-      for at in mistake.met { file.settle(at, :pending) }
-    }
-    :replan(owner, due_in) => {
-      step = copy file.step else return false
-      if not file.has_step_as_seen(seen) { return false }
-      due = today + due_in
-      if (owner, due) == (step.owner, step.due) { return true }
-      if not @works_here(owner) or (due < today and due != step.due) { return false }
-      file.record(
-        by,
-        Todo { ..step, owner, due, postponements: step.postponements + Int(due > step.due) },
-        replaced: :step(step),
-      )
-    }
-    :undo(has_reason) => {
-      if file != seen or not @offers_undo(by, file) { return false }
-      match seen.replaced else panic("it's offered") {
-        :step(was) => file.record(by, was)
-        :hearing(at, was) => {
-          if seen.would_ease() and not has_reason { return false }
-          file.record(by, copy file.step)
-          file.hearings[at] = Hearing { ..was, changes: seen.hearings[at].changes + 1 }
-        }
-      }
+fn Model.finish(
+  self,
+  edit file: File,
+  by: Sender,
+  ago: Int,
+  owner: Who,
+  due_in: Int,
+  ticks: Ticks,
+) -> Bool {
+  (today, place, met) = (@today(), file.next_place(), by.seen.ticked(ticks))
+  if not met.all(at => file.is_pending_as_seen(by.seen, at)) { return false }
+  step = copy file.step else return false
+  if not file.has_step_as_seen(by.seen) { return false }
+  if ago < 0 or (ago > 0 and today - ago < file.since()) { return false }
+  if due_in < 0 or not @works_here(owner) { return false }
+  file.record(by.who, Todo { serial: place, owner, due: today + due_in })
+  file.worked.push(today - ago)
+  for at in met { file.settle(at, :met(march(today - ago))) }
 
-      file.undone.push(serial - 1)
-    }
-    :set_limit(limit) => {
-      if file.limit != seen.limit { return false }
-      if limit == file.limit { return true }
-      if not is_lawyer { return false }
-      file.record(by, copy file.step)
-      file.limit = limit
-    }
-    :backdate(earlier_by) => {
-      if file.worked.size > 1 { return false }
-      if earlier_by == 0 and file.since() == seen.since() { return true }
-      if earlier_by < 0 or file.since() != seen.since() { return false }
-      file.record(by, copy file.step)
-      file.worked = [file.since() - earlier_by]
-    }
-    :close_or_reopen(_, _) if seen.step is not none => {
-      if not is_lawyer or not file.has_step_as_seen(seen) { return false }
-      if file.hearings.any(it => it.outcome is :pending) { return false }
-      file.record(by, none)
-      file.finished.clear()
-    }
-    :close_or_reopen(owner, due_in) => {
-      if not is_lawyer or file != seen or due_in < 0 or not @works_here(owner) { return false }
-      file.record(by, Todo { serial, owner, due: today + due_in })
+  file.finished.push(Finished { step, place, met })
+  true
+}
+
+fn Model.take_back(self, edit file: File, by: Sender) -> Bool {
+  if file != by.seen { return false }
+  mistake = file.finished.pop() else return false
+  if not by.is_lawyer() and mistake.place != file.next_place() - 1 { return false }
+  var step = copy mistake.step
+  if not @works_here(step.owner) { step.owner = by.who }
+  file.record(by.who, step)
+  _ = file.worked.pop()
+  file.taken_back.push(mistake.place)
+  for at in mistake.met { file.settle(at, :pending) }
+
+  true
+}
+
+fn Model.replan(self, edit file: File, by: Sender, owner: Who, due: Int) -> Bool {
+  step = copy file.step else return false
+  if not file.has_step_as_seen(by.seen) { return false }
+  if (owner, due) == (step.owner, step.due) { return true }
+  if not @works_here(owner) or (due < @today() and due != step.due) { return false }
+  postponements = step.postponements + Int(due > step.due)
+  file.record(by.who, Todo { ..step, owner, due, postponements }, replaced: :step(step))
+  true
+}
+
+fn Model.undo(self, edit file: File, by: Sender, has_reason: Bool) -> Bool {
+  if file != by.seen or not @offers_undo(by.who, file) { return false }
+  if file.would_ease() and not has_reason { return false }
+  file.undone.push(file.next_place() - 1)
+  match by.seen.replaced else panic("it's offered") {
+    :step(was) => file.record(by.who, was)
+    :deadline(at, was) => {
+      file.record(by.who, copy file.step)
+      file.deadlines[at] = Deadline { ..was, changes: by.seen.deadlines[at].changes + 1 }
     }
   }
 
-  @files[Int(label)] = file
+  true
+}
+
+fn File.add_deadline(edit self, by: Sender, due: Int, warning: Int) -> Bool {
+  if @step is none { return false }
+  @record(by.who, copy @step)
+  @deadlines.push(Deadline { due, warning })
+  true
+}
+
+fn File.change_deadline(
+  edit self,
+  by: Sender,
+  which: Int,
+  due: Int,
+  warning: Int,
+  has_reason: Bool,
+) -> Bool {
+  at = by.seen.pick(which) else return false
+  if not @is_pending_as_seen(by.seen, at) { return false }
+  was = by.seen.deadlines[at]
+  if due == was.due and warning == was.warning { return true }
+  eases = due > was.due or warning < was.warning
+  if eases and not (by.is_lawyer() and has_reason) { return false }
+  @record(by.who, copy @step, replaced: :deadline(at, was))
+  @deadlines[at] = Deadline { due, warning, changes: was.changes + 1 }
+  true
+}
+
+fn File.strike_out(edit self, by: Sender, which: Int, has_reason: Bool) -> Bool {
+  at = by.seen.pick(which) else return false
+  if not (by.is_lawyer() and has_reason and @is_pending_as_seen(by.seen, at)) { return false }
+  @record(by.who, copy @step)
+  @settle(at, :struck_out)
+  true
+}
+
+fn File.set_limit(edit self, by: Sender, limit: Int) -> Bool {
+  if @limit != by.seen.limit { return false }
+  if limit == @limit { return true }
+  if not by.is_lawyer() { return false }
+  @record(by.who, copy @step)
+  @limit = limit
+  true
+}
+
+fn File.backdate(edit self, by: Sender, earlier_by: Int) -> Bool {
+  if @worked.size > 1 { return false }
+  if earlier_by == 0 and @since() == by.seen.since() { return true }
+  if earlier_by < 0 or @since() != by.seen.since() { return false }
+  @record(by.who, copy @step)
+  @worked = [@since() - earlier_by]
+  true
+}
+
+fn File.close(edit self, by: Sender) -> Bool {
+  if not by.is_lawyer() or not @has_step_as_seen(by.seen) { return false }
+  if @deadlines.any(it => it.outcome is :pending) { return false }
+  @record(by.who, none)
+  @finished.clear()
+  true
+}
+
+fn Model.reopen(self, edit file: File, by: Sender, owner: Who, due_in: Int) -> Bool {
+  if not by.is_lawyer() or file != by.seen or due_in < 0 or not @works_here(owner) { return false }
+  file.record(by.who, Todo { serial: file.next_place(), owner, due: @today() + due_in })
   true
 }
 
@@ -465,7 +517,8 @@ fn Office.sign_in(edit self, who: Who) {
 fn Office.send(edit self, by: Who, label: Label, request: Request, behind: Int) {
   screens = @screens[Int(label)]
   screen = copy screens[max(0, screens.size - 1 - behind)]
-  expect @post(by, screen, request) == @model.apply(by, label, screen.file, request)
+  expect @post(by, screen, request)
+    == @model.apply(Sender { who: by, seen: screen.file }, label, request)
 }
 
 // ## Comparing them
@@ -516,7 +569,7 @@ fn Model.pending(self) -> List<Dated> {
   for label in Label.all {
     file = @files[Int(label)]
     for number in file.ticked(:all_pending) {
-      Hearing { due, warning, .. } = file.hearings[number]
+      Deadline { due, warning, .. } = file.deadlines[number]
       step_due = file.step?.due else panic("a closed matter has no pending deadline")
       found.push(Dated { label: label.text, number, due, warning, step_due })
     }
@@ -556,7 +609,7 @@ fn Office.compare(edit self) {
       == file.taken_back.sorted()
     expect lines.reversed().filter(it => it.is_undone).map(it => it.revision - 1) == file.undone
     expect shown.deadlines.sorted_by(it => it.number).map(it => it.outcome)
-      == file.hearings.map(it => it.outcome)
+      == file.deadlines.map(it => it.outcome)
     @screens[Int(label)].push(Screen { file, shown })
   }
 }
