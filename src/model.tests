@@ -355,8 +355,8 @@ fn Model.end_or_restore_access(edit self, by: Who, who: Who) -> Bool {
 // One matter at one time, as the model had it and as the server showed it.
 data Screen { file: File, shown: MatterFile }
 
-// `screens` has every revision of each matter, oldest first.
-data Office {
+// The model and the real server. `screens` has every revision of each matter, oldest first.
+data SideBySide {
   model: Model,
   clients: List<TestClient>,
   person_ids: List<Text>,
@@ -364,20 +364,20 @@ data Office {
   screens: List<List<Screen>> = [[], [], []],
 }
 
-fn Office.lena(self) -> TestClient { @clients[Int(Who.lena)] }
+fn SideBySide.lena(self) -> TestClient { @clients[Int(Who.lena)] }
 
 // A 500 would mean that a rule had to stop what the mutation should have refused.
-fn Office.is_accepted<T: Owned>(self, by: Who, call: ExportCall<T>) -> Bool {
+fn SideBySide.is_accepted<T: Owned>(self, by: Who, call: ExportCall<T>) -> Bool {
   status = @clients[Int(by)].post_call(call).status()
   expect status < 500
   status == 200
 }
 
-fn Office.plan(self, owner: Who, due_in: Int) -> Plan {
+fn SideBySide.plan(self, owner: Who, due_in: Int) -> Plan {
   plan("Call", @person_ids[Int(owner)], march(@model.today() + due_in))
 }
 
-fn Office.post(self, by: Who, screen: Screen, request: Request) -> Bool {
+fn SideBySide.post(self, by: Who, screen: Screen, request: Request) -> Bool {
   Screen { file, shown } = screen
   listed = shown.deadlines.sorted_by(it => it.number)
   (id, step) = (shown.id, shown.next?.step)
@@ -435,90 +435,124 @@ fn reason(is_given: Bool) -> Text {
 }
 
 // Makes the move in both, and expects the server to refuse just what the model does.
-fn Office.play(edit self, move: Move) {
+fn SideBySide.play(edit self, move: Move) {
   match move {
-    :let_time_pass(hours) => {
-      move_clock(1h * hours)
-      @model.hour += hours
-      for who in Who.all { @sign_in(who) }  // A session lasts 30 days.
-    }
-    :set_zone(by, zone) => {
-      change = Edit.of(Text(@model.zone.id), Text(zone.id))
-      expect @is_accepted(by, Server.office.set_time_zone(change)) == (by is :lena)
-      if by is :lena { @model.zone = zone }
-    }
-    :end_or_restore_access(by, who) => {
-      id = @person_ids[Int(who)]
-      call = if @model.works_here(who) {
-        Server.people.disable(id)
-      } else {
-        listed = @lena().send(Server.people.list()).accounts.first_where(it => it.id == id)
-        Server.people.enable(id, Seen.of(listed?.revision else panic("everyone is listed")))
-      }
-
-      expect @is_accepted(by, call) == @model.end_or_restore_access(by, who)
-      @sign_in(who)
-    }
+    :let_time_pass(hours) => @let_time_pass(hours)
+    :set_zone(by, zone) => @set_zone(by, zone)
+    :end_or_restore_access(by, who) => @end_or_restore_access(by, who)
     :restart => {
       kill()
       start([])
     }
     :send(by, label, request) => @send(by, label, request, 0)
     :send_late(by, label, request, behind) => @send(by, label, request, behind)
-    :finish_and_regret(label, owner, ticks, meanwhile) => {
-      was_owner = @model.files[Int(label)].step?.owner else :lena
-      @play(:send(:lena, label, :finish(0, owner, 1, ticks)))
-      for happening in meanwhile {
-        match happening {
-          :nothing => {}
-          :owner_leaves => @play(:end_or_restore_access(:lena, was_owner))
-          :heir_leaves => @play(:end_or_restore_access(:lena, owner))
-          :zone_changes(zone) => @play(:set_zone(:lena, zone))
-          :postponed => @play(:send(owner, label, :replan(owner, 9)))
-          :edited(limit) => @play(:send(:lena, label, :set_limit(limit)))
-          :finished_too => @play(:send(owner, label, :finish(0, :lena, 2, :all_pending)))
-          :deadline_added => @play(:send(owner, label, :add_deadline(5, 2)))
-          :deadline_struck(which) => @play(:send(:lena, label, :strike_out(which, true)))
-        }
-      }
-
-      @play(:send(owner, label, :take_back))
-      @send(:lena, label, :take_back, 0)
-    }
-    :stall(by, label, request, detour) => {
-      shown = @screens[Int(label)].size
-      @play(match detour {
-        :slip(slip) => :slip_and_undo(label, slip, :lena, true, false)
-        :finish(owner, ticks) => :finish_and_regret(label, owner, ticks, [:nothing, :nothing])
-      })
-
-      @send(by, label, request, @screens[Int(label)].size - shown)
-    }
-    :slip_and_undo(label, slip, by, has_reason, owner_leaves) => {
-      was_owner = @model.files[Int(label)].step?.owner else :lena
-      @play(:send(:lena, label, match slip {
-        :step(owner, due_in) => :replan(owner, due_in)
-        :deadline(which, due_in, warning) => :change_deadline(which, due_in, warning, true)
-      }))
-
-      if owner_leaves { @play(:end_or_restore_access(:lena, was_owner)) }
-      @send(by, label, :undo(has_reason), 0)
-    }
+    :finish_and_regret(label, owner, ticks, meanwhile) =>
+      @finish_and_regret(label, owner, ticks, meanwhile)
+    :stall(by, label, request, detour) => @stall(by, label, request, detour)
+    :slip_and_undo(label, slip, by, has_reason, owner_leaves) =>
+      @slip_and_undo(label, slip, by, has_reason, owner_leaves)
   }
 
   @compare()
 }
 
+fn SideBySide.let_time_pass(edit self, hours: Hours) {
+  move_clock(1h * hours)
+  @model.hour += hours
+  for who in Who.all { @sign_in(who) }  // A session lasts 30 days.
+}
+
+fn SideBySide.set_zone(edit self, by: Who, zone: Zone) {
+  change = Edit.of(Text(@model.zone.id), Text(zone.id))
+  expect @is_accepted(by, Server.office.set_time_zone(change)) == (by is :lena)
+  if by is :lena { @model.zone = zone }
+}
+
+fn SideBySide.end_or_restore_access(edit self, by: Who, who: Who) {
+  id = @person_ids[Int(who)]
+  call = if @model.works_here(who) {
+    Server.people.disable(id)
+  } else {
+    listed = @lena().send(Server.people.list()).accounts.first_where(it => it.id == id)
+    Server.people.enable(id, Seen.of(listed?.revision else panic("everyone is listed")))
+  }
+
+  expect @is_accepted(by, call) == @model.end_or_restore_access(by, who)
+  @sign_in(who)
+}
+
 // Someone who has left keeps their old session, and goes on trying with that.
-fn Office.sign_in(edit self, who: Who) {
+fn SideBySide.sign_in(edit self, who: Who) {
   if @model.works_here(who) { @clients[Int(who)] = signed_in(who.name) }
 }
 
-fn Office.send(edit self, by: Who, label: Label, request: Request, behind: Int) {
+fn SideBySide.send(edit self, by: Who, label: Label, request: Request, behind: Int) {
   screens = @screens[Int(label)]
   screen = copy screens[max(0, screens.size - 1 - behind)]
   expect @post(by, screen, request)
     == @model.apply(Sender { who: by, seen: screen.file }, label, request)
+}
+
+// ## Moves that are made of others
+
+fn SideBySide.finish_and_regret(
+  edit self,
+  label: Label,
+  owner: Who,
+  ticks: Ticks,
+  meanwhile: [Meanwhile],
+) {
+  was_owner = @model.files[Int(label)].step?.owner else :lena
+  @play(:send(:lena, label, :finish(0, owner, 1, ticks)))
+  for happening in meanwhile {
+    if happening.move(label, was_owner, owner) is some(move) { @play(move) }
+  }
+
+  @play(:send(owner, label, :take_back))
+  @send(:lena, label, :take_back, 0)
+}
+
+// `owner` had the step that was finished, and `heir` has the next.
+fn Meanwhile.move(self, label: Label, owner: Who, heir: Who) -> Move? {
+  match self {
+    :nothing => none
+    :owner_leaves => :end_or_restore_access(:lena, owner)
+    :heir_leaves => :end_or_restore_access(:lena, heir)
+    :zone_changes(zone) => :set_zone(:lena, zone)
+    :postponed => :send(heir, label, :replan(heir, 9))
+    :edited(limit) => :send(:lena, label, :set_limit(limit))
+    :finished_too => :send(heir, label, :finish(0, :lena, 2, :all_pending))
+    :deadline_added => :send(heir, label, :add_deadline(5, 2))
+    :deadline_struck(which) => :send(:lena, label, :strike_out(which, true))
+  }
+}
+
+fn SideBySide.stall(edit self, by: Who, label: Label, request: Request, detour: Detour) {
+  shown = @screens[Int(label)].size
+  @play(match detour {
+    :slip(slip) => :slip_and_undo(label, slip, :lena, true, false)
+    :finish(owner, ticks) => :finish_and_regret(label, owner, ticks, [:nothing, :nothing])
+  })
+
+  @send(by, label, request, @screens[Int(label)].size - shown)
+}
+
+fn SideBySide.slip_and_undo(
+  edit self,
+  label: Label,
+  slip: Slip,
+  by: Who,
+  has_reason: Bool,
+  owner_leaves: Bool,
+) {
+  was_owner = @model.files[Int(label)].step?.owner else :lena
+  @play(:send(:lena, label, match slip {
+    :step(owner, due_in) => :replan(owner, due_in)
+    :deadline(which, due_in, warning) => :change_deadline(which, due_in, warning, true)
+  }))
+
+  if owner_leaves { @play(:end_or_restore_access(:lena, was_owner)) }
+  @send(by, label, :undo(has_reason), 0)
 }
 
 // ## Comparing them
@@ -578,7 +612,7 @@ fn Model.pending(self) -> List<Dated> {
   found.sorted_by(it => it.due)
 }
 
-fn Office.compare(edit self) {
+fn SideBySide.compare(edit self) {
   (today, open) = (@model.today(), @model.rows())
   by_date = open.sorted_by(it => it.due)
   day = @lena().send(Server.agenda.today())
@@ -614,7 +648,7 @@ fn Office.compare(edit self) {
   }
 }
 
-fn Office.open(edit self, label: Label, owner: Who, limit: Int, since: Int, due_in: Int) {
+fn SideBySide.open(edit self, label: Label, owner: Who, limit: Int, since: Int, due_in: Int) {
   @matter_ids.push(@lena().send(Server.matters.open(Opening {
     details: details(label.text, limit: limit),
     last_worked_on: march(since),
@@ -628,19 +662,19 @@ fn Office.open(edit self, label: Label, owner: Who, limit: Int, since: Int, due_
 fn play_weeks(moves: [Move]) {
   in_firm(firm => {
     (bo, bo_id) = invited("Bo")
-    var place = Office {
+    var both = SideBySide {
       model: Model { files: [] },
       clients: [firm.lena, firm.ann, bo],
       person_ids: [firm.lena_id, firm.ann_id, bo_id],
     }
 
-    place.open(:abara, :ann, 5, 1, 0)
-    place.open(:brandt, :bo, 3, -2, 1)
-    place.open(:castellano, :bo, 9, 0, 8)
-    place.compare()
-    for due_in in [6, 3] { place.play(:send(:ann, :brandt, :add_deadline(due_in, 2))) }
+    both.open(:abara, :ann, 5, 1, 0)
+    both.open(:brandt, :bo, 3, -2, 1)
+    both.open(:castellano, :bo, 9, 0, 8)
+    both.compare()
+    for due_in in [6, 3] { both.play(:send(:ann, :brandt, :add_deadline(due_in, 2))) }
 
-    for move in moves { place.play(move) }
+    for move in moves { both.play(move) }
   })
 }
 
