@@ -4,6 +4,7 @@
 // may match *by a look-alike*, which is any other spelling that the server counts as the same.
 import text_search
 import unicode
+import extra/data_table { Query }
 import ../../share/look_alikes
 
 // A label or something typed, as its keys without their accents. They're slow to work out, so each
@@ -92,26 +93,30 @@ fn fill(places: Int, matches: [Match]) -> List<Choice> {
 
 // ## The Matters screen
 
-// A table's own search only matches plainly. So this gives the words of a search that a label has
-// by a look-alike, to put in a field that the table searches and doesn't draw. Most keystrokes then
-// change no row, which saves the table from reading them all again.
-pub helper look_alike_words(labels: List<Text>, search_words: List<Text>) {
-  live spelled = labels.map(it => (copy it, text_search.fold(it), Spellings(it)))
-  live wanted = search_words.map(it => (copy it, Spellings(it)))
+// A table's rows, and its search. The table itself only matches plainly. So `row_of` is also given
+// the words of the search that the matter's label has by a look-alike, to put in a field that the
+// table searches and doesn't draw.
+pub helper searched<M: Owned + Copy, Row: Owned + Copy>(
+  matters: List<M>,
+  label_of: fn(M) -> Text,
+  row_of: fn(M, Str) -> Row,
+) {
+  pub var query = Query {}
+  live labels = matters.map(it => plain_and_spellings(label_of(it)))
+  live wanted = @query.search_words().map(it => (copy it, Spellings(it)))
 
-  // A label that has none is left out.
-  pub live by_label: Map<Text, Text> = words_by_label(@spelled, @wanted)
+  // Most keystrokes leave this as it was, which saves making the rows and reading them all again.
+  live alike = @labels.map(((plain, spellings)) => alike_words(plain, spellings, @wanted))
+  pub live rows: List<Row> = List.filled_by(matters.size, i => row_of(matters[i], @alike[i]))
+
+  pub fn show(next: Query) { @query = next }
 }
 
-fn words_by_label(
-  labels: [(Text, Text, Spellings)],
-  wanted: [(Text, Spellings)],
-) -> Map<Text, Text> {
-  var found = Map<Text, Text>()
-  for (label, plain, spellings) in labels {
-    words = wanted.filter(((word, part)) => not plain.contains(word) and spellings.has_part(part))
-    if not words.is_empty() { found[label] = words.map(it => copy it.0).join(" ") }
-  }
+fn plain_and_spellings(label: Str) -> (Text, Spellings) {
+  (text_search.fold(label), Spellings(label))
+}
 
-  found
+fn alike_words(plain: Str, label: Spellings, wanted: [(Text, Spellings)]) -> Text {
+  words = wanted.filter(((word, part)) => not plain.contains(word) and label.has_part(part))
+  words.map(it => copy it.0).join(" ")
 }

@@ -3,11 +3,11 @@ import fields
 import icons { Icon }
 import locale
 import time { Date }
-import extra/data_table { column, DataTable, Query }
+import extra/data_table { column, DataTable }
 import widgets/tabs
 import ../../src/matters { ClosedMatter }
 import ../../src/next_step { NextStep }
-import ./label_search { look_alike_words }
+import ./label_search
 import ./shell { Shell }
 import ./silence_meter { SilenceMeter }
 import ./words
@@ -39,7 +39,7 @@ view MattersScreen(edit shelf: Shelf = :open) at "/matters" in Shell {
   </tabs.Panel>
 }
 
-// The table sorts, searches and filters by these fields. `alike` has its `look_alike_words`.
+// The table sorts, searches and filters by these fields. `label_search.searched` explains `alike`.
 data OpenRow {
   id: Text,
   label: Text,
@@ -53,11 +53,11 @@ data OpenRow {
 
 OpenRow is fields.Fields
 
-fn OpenRow.new(next: NextStep, alike_by_label: Map<Text, Text>) -> OpenRow {
+fn OpenRow.new(next: NextStep, alike: Str) -> OpenRow {
   OpenRow {
     id: next.matter_id,
     label: next.label,
-    alike: alike_by_label.get(next.label) else "",
+    alike,
     task: next.step.plan.task,
     owner: next.owner,
     due: next.step.plan.due,
@@ -76,16 +76,14 @@ view OpenTable(steps: [NextStep]) {
     column("silent_days", "Silence", searchable: false),
     column("standing", "Standing", filter: true),
   ]
-  var query = Query {}
-  live alike = look_alike_words(steps.map(it => copy it.label), @query.search_words())
-  live rows = steps.map(it => OpenRow(it, @alike.by_label))
+  live search = label_search.searched(steps, it => copy it.label, (it, alike) => OpenRow(it, alike))
   live table = data_table.table(
-    @rows,
+    @search.rows,
     row => row.id,
     @columns,
-    @query,
+    @search.query,
     default_sort: "label",
-    on.query: @query = value,
+    on.query: @search.show(value),
   )
 
   <DataTable table={@table} label="Open matters" empty="No matters are open.">
@@ -110,9 +108,9 @@ data ClosedRow { id: Text, label: Text, alike: Text, about: Text, closed_on: Dat
 
 ClosedRow is fields.Fields
 
-fn ClosedRow.new(matter: ClosedMatter, alike_by_label: Map<Text, Text>) -> ClosedRow {
+fn ClosedRow.new(matter: ClosedMatter, alike: Str) -> ClosedRow {
   ClosedMatter { id, label, about, closed_on } = matter
-  ClosedRow { id, label, alike: alike_by_label.get(label) else "", about, closed_on }
+  ClosedRow { id, label, alike, about, closed_on }
 }
 
 view ClosedTable(closed: List<ClosedMatter>) {
@@ -121,16 +119,15 @@ view ClosedTable(closed: List<ClosedMatter>) {
     column("about", "About", cell_class: "wraps"),
     column("closed_on", "Closed on", searchable: false),
   ]
-  var query = Query {}
-  live alike = look_alike_words(closed.map(it => copy it.label), @query.search_words())
-  live rows = closed.map(it => ClosedRow(it, @alike.by_label))
+  live search =
+    label_search.searched(closed, it => copy it.label, (it, alike) => ClosedRow(it, alike))
   live table = data_table.table(
-    @rows,
+    @search.rows,
     row => row.id,
     @columns,
-    @query,
+    @search.query,
     default_sort: "-closed_on",
-    on.query: @query = value,
+    on.query: @search.show(value),
   )
 
   <DataTable table={@table} label="Closed matters" empty="No matter has been closed.">
