@@ -55,7 +55,7 @@ Labels, names and other text:
 - Anyone may respell their own name, and an invitation may be sent again under the same one. A lawyer who's added at start-up is named "Lawyer", even if someone else is.
 - A label, a step, a deadline, a required reason or a name is refused as blank if it has only spaces and invisible characters.
 - A label has up to 80 characters, a step or a deadline 200, and a note, a reason or a description 2,000.
-- Find and the search on the Matters screen take any part of a label, in any spelling that looks the same, with or without its accents. Find takes what's typed as one piece of a label. The Matters screen takes each word by itself, and also looks in an open matter's step and owner, and in a closed one's description.
+- Find and the search on the Matters screen take any part of a label, in any spelling that looks the same, with or without its accents. Find takes what's typed as one piece of a label. The Matters screen takes each word by itself, and also looks in an open matter's step, owner and standing, and in a closed one's description.
 - Find offers ten matters at most: the one whose whole label was typed, then open ones, then closed ones. If more match, those that only match by a look-alike are left out first.
 
 Silence and dates:
